@@ -1,0 +1,42 @@
+// A quotation, and the years for which it counts as evidence.
+import ./years { Span }
+
+// A scribe who worked this long after the author may have put in his own generation's forms.
+pub const late_copy_years = 50
+
+pub type Form = older | newer
+
+// In a writer's own manuscript, `copied` is the same as `composed`.
+pub data Quotation {
+  form: Form,
+  writer: Text,
+  region: Text,
+  composed: Span,
+  copied: Span,
+  text: Text = "",
+  translation: Text = "",
+}
+
+pub fn Quotation.is_original(self) -> Bool { @copied == @composed }
+
+// Where the dates are ranges, a copy is late if any reading of them makes it so.
+pub fn Quotation.is_late_copy(self) -> Bool {
+  claim if @copied.from - @composed.to > 50 { result }
+  claim if @copied.to - @composed.from <= 50 or @copied == @composed { not result }
+
+  not @is_original() and @copied.to - @composed.from > late_copy_years
+}
+
+pub table LateCopies | label: Str {
+  set_aside          | "Set aside"
+  by_composition     | "Date by composition"
+  by_copy            | "Date by the copy"
+}
+
+pub fn Quotation.is_counted(self, late_copies: LateCopies) -> Bool {
+  late_copies != :set_aside or not @is_late_copy()
+}
+
+pub fn Quotation.date(self, late_copies: LateCopies) -> Span {
+  if late_copies == :by_copy and @is_late_copy() { @copied } else { @composed }
+}
