@@ -11,3 +11,25 @@ pub fn quote(writer: Str, form: Form, date: Str, region: Str = "North") -> Quota
 pub fn copied_in(quotation: Quotation, date: Str) -> Quotation {
   Quotation { ..quotation, copied: span(date) }
 }
+
+pub type Few = Int where 0 <= it <= 11
+pub type Offset = Int where 0 <= it <= 90
+
+// A generated quotation. There are few writers and years to choose from, so that they overlap.
+pub data Sketch {
+  writer: Few,
+  form: Form,
+  is_northern: Bool,
+  start: Offset,
+  length: Few,
+  delay: Offset,
+}
+
+pub fn sketched(sketches: [Sketch]) -> List<Quotation> {
+  sketches.map(it => {
+    (from, to) = (1400 + it.start, 1400 + it.start + 4 * it.length)
+    region = if it.is_northern { "North" } else { "South" }
+    original = quote("Writer {it.writer}", it.form, "{from}-{to}", region: region)
+    copied_in(original, "{from + it.delay}-{to + it.delay}")
+  })
+}
