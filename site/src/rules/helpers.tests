@@ -33,3 +33,12 @@ pub fn sketched(sketches: [Sketch]) -> List<Quotation> {
     copied_in(original, "{from + it.delay}-{to + it.delay}")
   })
 }
+
+// A different writer for every year of `span`, each with one exactly dated quotation.
+pub fn yearly(form: Form, years: Str, region: Str = "North") -> List<Quotation> {
+  dates = span(years)
+  List.filled_by(dates.length(), i => {
+    year = dates.from + i
+    quote("{region} {form.name} {year}", form, "{year}", region: region)
+  })
+}

@@ -1,0 +1,82 @@
+// The newer form's share, year by year, with its uncertainty.
+import ./gaps { attested_spans, gap_years }
+import ./ledger { Ledger }
+import ./votes { Tally, whole }
+import ./years { Span }
+
+// A year's share takes in the years around it, which count for less and less until `reach`.
+pub table Smoothing | label: Str  | reach: Int {
+  light             | "±15 years" | 15
+  medium            | "±30 years" | 30
+  heavy             | "±50 years" | 50
+}
+
+// The normal deviate for a 95% interval.
+const deviate = 1.96
+
+pub data Point { year: Int, tally: Tally }
+
+pub fn Point.share(self) -> F64 { F64(@tally.newer) / F64(@tally.older + @tally.newer) }
+
+pub fn Point.writers(self) -> F64 { F64(@tally.writers) / F64(whole) }
+
+// Wilson's interval. Its sample is the writers and not their quotations, so nobody can narrow it by
+// repeating themselves.
+pub fn Point.band(self) -> (F64, F64) {
+  (share, spread) = (@share(), deviate * deviate / @writers())
+  middle = (share + spread / 2.0) / (1.0 + spread)
+  half = (share * (1.0 - share) * spread + spread * spread / 4.0).sqrt() / (1.0 + spread)
+  (max(middle - half, 0.0), min(middle + half, 1.0))
+}
+
+// There's a point for each year of each stretch, in order, and none in the gaps between them.
+pub data Curve { stretches: List<Span>, points: List<Point> }
+
+pub fn Curve.new(ledger: Ledger, smoothing: Smoothing) -> Curve {
+  stretches = attested_spans(ledger)
+  var points = List<Point>()
+  for stretch in stretches { points.append(smoothed(ledger, stretch, smoothing.reach)) }
+  Curve { stretches, points }
+}
+
+// Smoothing stops half a gap beyond each end of the stretch. If it reached the far side, a change
+// that happened in the gap could be dragged out of it, and dated.
+fn smoothed(ledger: Ledger, stretch: Span, reach: Int) -> List<Point> {
+  (start, end) = (stretch.from - gap_years / 2, stretch.to + gap_years / 2 + 1)
+  first = stretch.from - reach + 1
+
+  // Sums of the ledger's running totals, from which each year's tapered sum takes three lookups.
+  var sums: List<Tally> = [Tally {}]
+  for i in 0..stretch.length() + 2 * reach - 1 {
+    sums.push(sums[i].plus(ledger.before((first + i).clamp(start, end))))
+  }
+
+  List.filled_by(stretch.length(), i => {
+    later = sums[i + 2 * reach].minus(sums[i + reach])
+    earlier = sums[i + reach].minus(sums[i])
+    Point { year: stretch.from + i, tally: later.minus(earlier).divided_by(reach) }
+  })
+}
+
+pub fn Curve.at(self, year: Int) -> Point? {
+  point = try @points.get(@points.partition_point(it => it.year < year))
+  if point.year == year { point } else { none }
+}
+
+pub fn Curve.points_in(self, span: Span) -> [Point] {
+  @points[
+    @points.partition_point(it => it.year < span.from)..@points.partition_point(
+      it => it.year <= span.to
+    )
+  ]
+}
+
+// The gaps that have evidence on both sides.
+pub fn Curve.gaps(self) -> List<Span> {
+  var gaps = List<Span>()
+  for i in 1..@stretches.size {
+    gaps.push(Span { from: @stretches[i - 1].to + 1, to: @stretches[i].from - 1 })
+  }
+
+  gaps
+}

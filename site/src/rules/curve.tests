@@ -1,0 +1,89 @@
+import ./helpers { Sketch, quote, sketched, span, yearly }
+import ./quotation { Quotation }
+import ./votes { Method }
+
+fn curve_of(quotations: [Quotation], smoothing: Smoothing = :medium) -> Curve {
+  Curve(Ledger(quotations, Method {}), smoothing)
+}
+
+fn share_at(curve: Curve, year: Int) -> F64 { (curve.at(year) else panic("a gap")).share() }
+
+test "with no quotations there's no curve" {
+  expect curve_of([]) == Curve { stretches: [], points: [] }
+}
+
+test "twenty-five years with one writer are a gap, and twenty-three with none aren't" {
+  early = yearly(:older, "1300-1399")
+  expect curve_of(early + yearly(:newer, "1423-1500")).gaps() == []
+  expect curve_of(early + yearly(:newer, "1424-1500")).gaps() == [span("1399-1424")]
+}
+
+test "neither a prolific writer nor a few vague dates can fill a gap" {
+  around = yearly(:older, "1300-1399") + yearly(:newer, "1450-1500")
+  prolific = List.filled_by(200, i => quote("Jón", :newer, "{1400 + i % 50}"))
+  vague = List.filled_by(5, i => quote("Scribe {i}", :newer, "1300-1500"))
+  expect curve_of(around + prolific).at(1425) is none
+  expect curve_of(around + vague).at(1425) is none
+}
+
+test "nearer years count for more" {
+  // In 1399 the older form has the weights 30, 29 … 1, and the newer 29, 28 … 1.
+  curve = curve_of(yearly(:older, "1300-1399") + yearly(:newer, "1400-1499"))
+  expect share_at(curve, 1399).is_near(435.0 / 900.0, 0.000_001)
+  expect share_at(curve, 1370) == 0.0 and share_at(curve, 1371) > 0.0
+  expect curve.at(1399)?.writers() == 30.0
+}
+
+test "smoothing doesn't reach across a gap" {
+  curve = curve_of(yearly(:older, "1300-1399") + yearly(:newer, "1426-1499"), smoothing: :heavy)
+  expect curve.points.all(it => it.share() == if it.year < 1400 { 0.0 } else { 1.0 })
+}
+
+test "the band is Wilson's interval for the number of writers" {
+  // Tables give 0.108 to 0.603 for 3 out of 10.
+  point = Point {
+    year: 1400,
+    tally: Tally { older: 700 * whole, newer: 300 * whole, writers: 10 * whole },
+  }
+
+  (low, high) = point.band()
+  expect (low.to_fixed(3), high.to_fixed(3)) == ("0.108", "0.603")
+}
+
+fn is_in_plain_gap(ledger: Ledger, year: Int) -> Bool {
+  for start in year - 24..=year {
+    if ledger.between(start, start + 24).writers < 2_000_000 { return true }
+  }
+
+  false
+}
+
+fn plain_tally(ledger: Ledger, stretch: Span, year: Int, reach: Int) -> Tally {
+  var sum = Tally {}
+  for other in stretch.from - 12..=stretch.to + 12 {
+    for _ in 0..reach - (other - year).abs() { sum = sum.plus(ledger.between(other, other)) }
+  }
+
+  sum.divided_by(reach)
+}
+
+test "the curve matches a slow, plain version" (
+  sketches: List<Sketch>,
+  method: Method,
+  smoothing: Smoothing,
+) {
+  ledger = Ledger(sketched(sketches) + yearly(:older, "1430-1440"), method)
+  curve = Curve(ledger, smoothing)
+  for year in 1380..1650 {
+    expect (curve.at(year) is none) == is_in_plain_gap(ledger, year)
+  }
+
+  for stretch in curve.stretches {
+    expect curve.points_in(stretch).size == stretch.length()
+    for point in curve.points_in(stretch) {
+      expect point.tally == plain_tally(ledger, stretch, point.year, smoothing.reach)
+      (low, high) = point.band()
+      expect low - 0.000_001 <= point.share() <= high + 0.000_001
+    }
+  }
+}
