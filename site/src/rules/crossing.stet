@@ -1,0 +1,88 @@
+// When the newer form's share rose past a level, if the evidence can say.
+import ./curve { Point }
+
+pub type Percent = Int where 0 <= it <= 100
+
+pub type Crossing =
+  | dated(Int)                  // The first year at or above the level.
+  | in_gap(from: Int, to: Int)  // The gap's first and last years.
+  | before_evidence(Int)        // The first year that has evidence.
+  | not_reached(Int)            // The last year that has evidence.
+  | no_evidence
+
+// What's known of a year or a number of years. An end that's none is open.
+pub data Bounds { low: Int? = none, high: Int? = none }
+
+pub fn Crossing.year(self) -> Int? {
+  if self is :dated(year) { year } else { none }
+}
+
+pub fn Crossing.bounds(self) -> Bounds {
+  match self {
+    :dated(year) => Bounds { low: year, high: year }
+    :in_gap(from, to) => Bounds { low: from, high: to + 1 }
+    :before_evidence(year) => Bounds { high: year }
+    :not_reached(year) => Bounds { low: year + 1 }
+    :no_evidence => Bounds {}
+  }
+}
+
+// How far a point is above the level, weighted by its evidence.
+fn excess(point: Point, level: Percent) -> Int {
+  100 * point.tally.newer - level * (point.tally.older + point.tally.newer)
+}
+
+// A curve can wobble across a level several times. This picks the place that leaves the most weight
+// below the level before it, and above it afterward, as a monotone fit would.
+fn best_split(points: [Point], level: Percent) -> Int {
+  var best = 0, excess_since_best = 0
+  for i, point in points {
+    excess_since_best += excess(point, level)
+    if excess_since_best < 0 { (best, excess_since_best) = (i + 1, 0) }
+  }
+
+  best
+}
+
+pub fn crossing(points: [Point], level: Percent) -> Crossing {
+  if points.is_empty() { return :no_evidence }
+  split = best_split(points, level)
+  if split == 0 { return :before_evidence(points[0].year) }
+  below = points[split - 1].year
+  if split == points.size { return :not_reached(below) }
+  above = points[split].year
+  if above == below + 1 { :dated(above) } else { :in_gap(below + 1, above - 1) }
+}
+
+pub fn turning_point(points: [Point]) -> Crossing { crossing(points, 50) }
+
+// The years around a turning point in which the band still allows an even split.
+pub fn plausible_years(points: [Point], turning_year: Int) -> Bounds {
+  surely_below = points.last_where(it => it.year < turning_year and it.band().1 < 0.5)
+  surely_above = points.first_where(it => it.year >= turning_year and it.band().0 > 0.5)
+  Bounds { low: surely_below.map(it => it.year + 1), high: surely_above?.year }
+}
+
+// The change is timed from when one use in five is the newer form until four in five are.
+pub const start_level = 20
+pub const end_level = 80
+
+pub data Rise { start: Crossing, end: Crossing }
+
+pub fn Rise.new(points: [Point]) -> Rise {
+  Rise { start: crossing(points, start_level), end: crossing(points, end_level) }
+}
+
+// How many years it took. That's exact only if both ends are dated.
+pub fn Rise.years(self) -> Bounds {
+  // If neither end was seen, the two forms may simply have lived side by side.
+  if @start is :before_evidence(_) and @end is :not_reached(_) { return Bounds {} }
+  (start, end) = (@start.bounds(), @end.bounds())
+  Bounds { low: years_between(start.high, end.low), high: years_between(start.low, end.high) }
+}
+
+// This is none unless `later` is known to be later.
+fn years_between(earlier: Int?, later: Int?) -> Int? {
+  years = (try later) - (try earlier)
+  if years >= 0 { years } else { none }
+}

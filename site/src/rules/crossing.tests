@@ -1,0 +1,85 @@
+import ./curve { Curve, Smoothing }
+import ./helpers { Sketch, quote, sketched, yearly }
+import ./ledger { Ledger }
+import ./quotation { Quotation }
+import ./votes { Method, Tally, whole }
+
+fn points_of(quotations: [Quotation], smoothing: Smoothing = :medium) -> List<Point> {
+  Curve(Ledger(quotations, Method {}), smoothing).points
+}
+
+// A point for each year from 1400, with these shares, and a hundred writers behind each.
+fn with_shares(percents: [Int]) -> List<Point> {
+  List.filled_by(percents.size, i => Point {
+    year: 1400 + i,
+    tally: Tally { older: 100 - percents[i], newer: percents[i], writers: 100 * whole },
+  })
+}
+
+test "the turning point is the first year at half or more" {
+  expect turning_point(with_shares([10, 49, 50, 90])) == :dated(1402)
+}
+
+test "a brief early spike, or a late dip, isn't the turning point" {
+  expect turning_point(with_shares([10, 60, 10, 20, 70, 90, 40, 90])) == :dated(1404)
+}
+
+test "a change outside the evidence isn't dated" {
+  expect turning_point([]) == :no_evidence
+  expect turning_point(with_shares([60, 80])) == :before_evidence(1400)
+  expect turning_point(with_shares([10, 55, 20])) == :not_reached(1402)
+}
+
+test "a turning point in a gap isn't dated, however heavy the smoothing or the later evidence" {
+  later = yearly(:newer, "1430-1499")
+    .flat_map(it => List.filled_by(20, i => Quotation { ..it, writer: "{it.writer} {i}" }))
+  points = points_of(yearly(:older, "1300-1399") + later, smoothing: each(Smoothing.all))
+  expect turning_point(points) == :in_gap(1399, 1429)
+}
+
+test "a gap elsewhere doesn't stop the dating" {
+  points = points_of(
+    yearly(:older, "1200-1250") + yearly(:older, "1300-1399") + yearly(:newer, "1400-1499")
+  )
+  expect turning_point(points) == :dated(1400)
+}
+
+test "one writer who changes forms isn't evidence of a change" {
+  diary = List.filled_by(100, i => quote("Jón", if i < 50 { :older } else { :newer }, "{1400 + i}"))
+  expect turning_point(points_of(diary)) == :no_evidence
+}
+
+test "the plausible years end where the band leaves half" {
+  // With a hundred writers, the band is about ten points either way.
+  expect plausible_years(with_shares([10, 38, 42, 55, 58, 62]), 1403)
+    == Bounds { low: 1402, high: 1405 }
+  expect plausible_years(with_shares([45, 55]), 1401) == Bounds {}
+}
+
+test "a rise is timed from a fifth to four fifths" {
+  expect Rise(with_shares([0, 19, 20, 50, 79, 80, 100])).years() == Bounds { low: 3, high: 3 }
+}
+
+test "a rise that isn't seen whole has only bounds" {
+  expect Rise(with_shares([0, 20, 50, 70])).years() == Bounds { low: 3 }
+  expect Rise(with_shares([30, 50, 80])).years() == Bounds { low: 2 }
+  expect Rise(with_shares([40, 50, 40])).years() == Bounds {}
+  expect Rise { start: :dated(1380), end: :in_gap(1400, 1449) }.years()
+    == Bounds { low: 20, high: 70 }
+  expect Rise { start: :in_gap(1400, 1449), end: :in_gap(1400, 1449) }.years()
+    == Bounds { high: 50 }
+}
+
+test "no other split leaves more weight below the level before it" (
+  percents: List<Percent>,
+  level: Percent,
+) {
+  points = with_shares(percents)
+  best = points[..best_split(points, level)].sum(it => excess(it, level))
+  for split in 0..=points.size { expect best <= points[..split].sum(it => excess(it, level)) }
+}
+
+test "a rise starts before it turns, and turns before it ends" (sketches: List<Sketch>) {
+  points = points_of(sketched(sketches) + yearly(:older, "1420-1425") + yearly(:newer, "1460-1465"))
+  expect best_split(points, start_level) <= best_split(points, 50) <= best_split(points, end_level)
+}
