@@ -1,0 +1,42 @@
+// Measures a set of quotations, for the whole country and for each region.
+import ./crossing { Crossing, Rise, turning_point }
+import ./curve { Curve, Smoothing }
+import ./lead { Lead, Turn }
+import ./ledger { Ledger }
+import ./quotation { Quotation }
+import ./votes { Method }
+
+pub data Series { ledger: Ledger, curve: Curve, turning: Crossing }
+
+pub fn Series.new(take ledger: Ledger, smoothing: Smoothing) -> Series {
+  curve = Curve(ledger, smoothing)
+  turning = turning_point(curve.points)
+  Series { ledger, curve, turning }
+}
+
+pub data Region { key name: Text, series: Series }
+
+pub data Findings { turning: Crossing, rise: Rise, lead: Lead }
+
+pub fn Findings.new(country: Series, turns: [Turn]) -> Findings {
+  Findings { turning: country.turning, rise: Rise(country.curve.points), lead: lead.lead(turns) }
+}
+
+pub data Analysis { method: Method, smoothing: Smoothing, country: Series, regions: List<Region> }
+
+pub fn Analysis.new(quotations: [Quotation], method: Method, smoothing: Smoothing) -> Analysis {
+  regions = quotations
+    .group_by(it => it.region)
+    .map((name, local) => Region { name, series: Series(Ledger(local, method), smoothing) })
+
+  Analysis {
+    method,
+    smoothing,
+    country: Series(Ledger(quotations, method), smoothing),
+    regions: regions.sorted_by(it => it.name[..]),
+  }
+}
+
+pub fn Analysis.findings(self) -> Findings {
+  Findings(@country, @regions.map(it => Turn { region: it.name, turning: it.series.turning }))
+}

@@ -1,0 +1,30 @@
+fn lead_of(north: Crossing, south: Crossing, west: Crossing = :no_evidence) -> Lead {
+  lead([
+    Turn { region: "North", turning: north },
+    Turn { region: "South", turning: south },
+    Turn { region: "West", turning: west },
+  ])
+}
+
+test "the earliest region leads by its distance from the next" {
+  expect lead_of(:dated(1450), :dated(1400), west: :dated(1420)) == :led("South", 20)
+}
+
+test "a tie has no leader" {
+  expect lead_of(:dated(1400), :dated(1400), west: :dated(1420)) == :unclear
+}
+
+test "a region that may have turned earlier, unseen, leaves the lead unclear" {
+  expect lead_of(:dated(1400), :in_gap(1390, 1450)) == :unclear
+  expect lead_of(:dated(1400), :before_evidence(1500)) == :unclear
+  expect lead_of(:dated(1400), :not_reached(1350)) == :unclear
+}
+
+test "a region can lead without a date" {
+  expect lead_of(:in_gap(1350, 1389), :dated(1400)) == :led("North", 10)
+  expect lead_of(:before_evidence(1300), :not_reached(1399)) == :led("North", 100)
+}
+
+test "one region has nobody to lead" {
+  expect lead_of(:dated(1400), :no_evidence) == :too_few_regions
+}
