@@ -36,3 +36,7 @@ pub fn Ledger.before(self, year: Int) -> Tally {
 pub fn Ledger.between(self, from: Int, to: Int) -> Tally { @before(to + 1).minus(@before(from)) }
 
 pub fn Ledger.total(self) -> Tally { @between(first_year, last_year) }
+
+pub fn Ledger.minus(self, other: Ledger) -> Ledger {
+  Ledger { entries: List.filled_by(entry_count, i => @entries[i].minus(other.entries[i])) }
+}

@@ -1,0 +1,66 @@
+// Leaves out each writer in turn, to see whether the findings rest on any one of them.
+import ./analysis { Analysis, Findings, Region, Series }
+import ./crossing { Crossing }
+import ./lead { Turn }
+import ./ledger { Ledger, counted_by_writer }
+import ./quotation { Quotation }
+
+// How far a year may move and still be the same finding. A duration has two ends that can move.
+pub const year_tolerance = 10
+pub const duration_tolerance = 2 * year_tolerance
+
+pub table Finding | label: Str {
+  turning         | "the turning point"
+  duration        | "the duration"
+  lead            | "the leading region"
+}
+
+// The findings without one writer, and those of them that no longer stand.
+pub data Trial { key writer: Text, quotation_count: Int, findings: Findings, upsets: List<Finding> }
+
+pub fn leave_each_out(quotations: [Quotation], analysis: Analysis) -> List<Trial> {
+  usual = analysis.findings()
+  counted_by_writer(quotations, analysis.method.late_copies).map((writer, own) => {
+    findings = findings_without(analysis, own)
+    upsets = Finding.all.filter(it => not stands(it, usual, findings))
+    Trial { writer, quotation_count: own.size, findings, upsets }
+  })
+}
+
+// Votes add up, so taking one writer's from the ledgers is the same as counting again without them.
+fn findings_without(analysis: Analysis, own: [Quotation]) -> Findings {
+  turns = analysis.regions.map(it => Turn {
+    region: it.name,
+    turning: turning_without(analysis, it, own),
+  })
+
+  Findings(series_without(analysis, analysis.country, own), turns)
+}
+
+fn turning_without(analysis: Analysis, region: Region, own: [Quotation]) -> Crossing {
+  local = own.filter(it => it.region == region.name)
+  if local.is_empty() { return region.series.turning }
+  series_without(analysis, region.series, local).turning
+}
+
+fn series_without(analysis: Analysis, series: Series, own: [Quotation]) -> Series {
+  Series(series.ledger.minus(Ledger(own, analysis.method)), analysis.smoothing)
+}
+
+// A finding that there's no answer has to stand too: it's upset if an answer appears.
+fn stands(finding: Finding, usual: Findings, trial: Findings) -> Bool {
+  match finding {
+    :turning => are_close(usual.turning.year(), trial.turning.year(), year_tolerance)
+    :duration => {
+      (before, after) = (usual.rise.years(), trial.rise.years())
+      are_close(before.low, after.low, duration_tolerance)
+        and are_close(before.high, after.high, duration_tolerance)
+    }
+    :lead => usual.lead.region() == trial.lead.region()
+  }
+}
+
+fn are_close(a: Int?, b: Int?, tolerance: Int) -> Bool {
+  (some(first), some(second)) = (a, b) else return a == b
+  (first - second).abs() <= tolerance
+}
