@@ -1,0 +1,25 @@
+import ../rules/helpers { span }
+import ../rules/votes { Tally, whole }
+
+fn point(year: Int, percent: Int) -> Point {
+  Point { year, tally: Tally { older: 100 - percent, newer: percent, writers: 10 * whole } }
+}
+
+fn broken_curve() -> Curve {
+  Curve {
+    stretches: [span("1400-1401"), span("1448-1449")],
+    points: [point(1400, 0), point(1401, 30), point(1448, 70), point(1449, 100)],
+  }
+}
+
+const half_century = Viewport { from: 1400.0, to: 1450.0 }
+
+test "the line is broken at a gap" {
+  expect line(broken_curve(), half_century) == "M1.00,100.00 3.00,70.00M97.00,30.00 99.00,0.00"
+}
+
+test "the band and the area leave out a stretch that's out of view" {
+  early = Viewport { from: 1400.0, to: 1410.0 }
+  expect band(broken_curve(), early) == "M5.00,72.25 15.00,39.68 15.00,89.22 5.00,100.00Z"
+  expect area(broken_curve(), early) == "M5.00,100.00 5.00,100.00 15.00,70.00 15.00,100.00Z"
+}

@@ -1,0 +1,21 @@
+// What's on the scholar's desk: the study, how it's measured, and all that follows from those.
+import ./rules/analysis { Analysis, Series }
+import ./rules/curve { Smoothing }
+import ./rules/ledger { Ledger }
+import ./rules/votes { Method }
+import ./studies/samples { Sample }
+
+// Every quotation taken at face value, for comparison.
+const naive_method = Method { weighting: :by_quotation, late_copies: :by_composition }
+
+pub var sample = Sample.man
+pub var method = Method {}
+pub var smoothing = Smoothing.medium
+
+pub live study = @sample.study()
+pub live quotations = @study.quotations
+pub live analysis = Analysis(@quotations, @method, @smoothing)
+pub live findings = @analysis.findings()
+pub live naive = Series(Ledger(@quotations, naive_method), @smoothing)
+
+pub fn open(chosen: Sample) { @sample = chosen }

@@ -1,0 +1,99 @@
+/* A plot's drawings are stretched to fill it, so their strokes are kept from scaling. */
+.plot {
+  position: relative;
+  overflow: hidden;
+  background: color-mix(in srgb, var(--older) 5%, var(--leaf));
+
+  > svg { position: absolute; inset: 0; width: 100%; height: 100% }
+  path { fill: none; stroke-linejoin: round; stroke-linecap: round; vector-effect: non-scaling-stroke }
+  .area { fill: color-mix(in srgb, var(--newer) 7%, var(--leaf)) }
+  .band { fill: var(--ink); opacity: 0.12 }
+  .half { stroke: var(--ink); opacity: 0.2 }
+  .share { stroke: var(--ink); stroke-width: 2.5 }
+  .naive { stroke: var(--gold); stroke-width: 1.75; stroke-dasharray: 5 5 }
+}
+
+.gap {
+  position: absolute;
+  inset-block: 0;
+  display: grid;
+  place-items: center;
+  background: repeating-linear-gradient(135deg, var(--rule) 0 1px, var(--vellum) 1px 8px);
+
+  span { padding: 0.2rem 0.4rem; background: var(--vellum); font-size: 0.8rem; text-align: center }
+}
+
+.turning {
+  position: absolute;
+  inset-block: 50% 0;
+  border-left: 1px solid var(--ink);
+
+  &::before {
+    content: "";
+    position: absolute;
+    width: 11px;
+    height: 11px;
+    border: 2px solid var(--ink);
+    border-radius: 50%;
+    background: var(--leaf);
+    translate: -6px -5px;
+  }
+
+  span {
+    position: absolute;
+    bottom: 0;
+    padding: 0 0.4rem;
+    background: var(--ink);
+    color: var(--leaf);
+    font-size: 0.8rem;
+    font-weight: 600;
+  }
+}
+
+.year-axis {
+  position: relative;
+  height: 1.6rem;
+  border-top: 1px solid var(--muted-foreground);
+  color: var(--muted-foreground);
+  font-size: 0.78rem;
+
+  span { position: absolute; top: 0.3rem; translate: -50% }
+  span::before { content: ""; position: absolute; top: -0.3rem; left: 50%; height: 4px; border-left: 1px solid }
+}
+
+.chart {
+  display: grid;
+  grid-template-columns: 2.6rem minmax(0, 1fr);
+  margin: 0;
+
+  > * { grid-column: 2 }
+  .plot { height: clamp(20rem, 50vh, 32rem) }
+}
+
+.chart > .share-axis {
+  grid-column: 1;
+  display: flex;
+  flex-direction: column;
+  justify-content: space-between;
+  padding-right: 0.4rem;
+  color: var(--muted-foreground);
+  font-size: 0.75rem;
+  line-height: 0;
+  text-align: right;
+}
+
+.legend {
+  display: flex;
+  flex-wrap: wrap;
+  gap: 0.1rem 1.1rem;
+  margin: 0 0 0.6rem;
+  padding: 0;
+  font-size: 0.82rem;
+  list-style: none;
+
+  li { display: flex; align-items: center; gap: 0.4rem; margin: 0 }
+  li::before { content: ""; flex: none }
+  i { font-size: 1.15em }
+  .key-share::before { width: 1.3rem; border-top: 2px solid; box-shadow: 0 0 0 4px color-mix(in srgb, var(--ink) 12%, transparent) }
+  .key-naive::before { width: 1.3rem; border-top: 2px dashed var(--gold) }
+}
