@@ -1,6 +1,7 @@
 import widgets/tabs
 import ./chart/chart { Chart }
 import ./desk
+import ./panels/findings { Findings, Headline }
 import ./studies/samples { Sample }
 
 view Page() {
@@ -19,7 +20,9 @@ view Page() {
     </header>
     <main>
       <tabs.Panel id="studies">
+        <Headline/>
         <p class="about">{desk.study.about}</p>
+        <Findings/>
         <Chart/>
       </tabs.Panel>
     </main>

@@ -14,3 +14,30 @@ test "the second study has a gap, and no turning point is marked in it" {
   expect tab.texts(css("#plot .gap")) == ["Gap, 1401–1447"]
   expect tab.count(css("#plot .turning")) == 0
 }
+
+test "the first study's findings are all dated" {
+  tab = open_tab("/")
+  expect tab.texts(css(".headline")) == ["maður overtook maðr around 1379."]
+  expect tab.texts(css("#turning dd")) == ["1379", "The band allows 1350 to 1426."]
+  expect tab.texts(css("#duration dd")) == ["112 years", "From 20% (1330) to 80% (1442)."]
+  expect tab.texts(css("#lead dd")) == ["Norðurland", "It turned 36 years before the next."]
+  expect tab.texts(css("#survival dd"))
+    == ["It survives", "No finding rests on any one of 287 writers."]
+}
+
+test "the second study's turning point is declined" {
+  tab = open_tab("/")
+  tab.click("ek → eg")
+  expect tab.texts(css(".headline")) == ["eg overtook ek, but the evidence can’t say when."]
+  expect tab.texts(css("#turning dd"))
+    == ["Not dated", "It falls in a gap in the evidence, 1401–1447."]
+  expect tab.texts(css("#lead dd"))
+    == ["No clear leader", "No region can be shown to have turned first."]
+}
+
+test "the third study names the writer on whom its lead rests" {
+  tab = open_tab("/")
+  tab.click("vér → við")
+  expect tab.texts(css("#survival dd"))
+    == ["It’s fragile", "Leaving out Ari Hákonarson changes the leading region."]
+}

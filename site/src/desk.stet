@@ -2,6 +2,7 @@
 import ./rules/analysis { Analysis, Series }
 import ./rules/curve { Smoothing }
 import ./rules/ledger { Ledger }
+import ./rules/trials { leave_each_out }
 import ./rules/votes { Method }
 import ./studies/samples { Sample }
 
@@ -16,6 +17,7 @@ pub live study = @sample.study()
 pub live quotations = @study.quotations
 pub live analysis = Analysis(@quotations, @method, @smoothing)
 pub live findings = @analysis.findings()
+pub live trials = leave_each_out(@quotations, @analysis)
 pub live naive = Series(Ledger(@quotations, naive_method), @smoothing)
 
 pub fn open(chosen: Sample) { @sample = chosen }

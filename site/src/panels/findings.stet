@@ -1,0 +1,62 @@
+// The answers, at the top of the page.
+import ../desk
+import ../rules/quotation { Form }
+import ../wording { Answer }
+
+pub view Headline() {
+  <h2 class="headline">
+    match desk.findings.turning {
+      :dated(year) => {
+        <Word form={:newer}/> " overtook " <Word form={:older}/> " around {year}."
+      }
+      :in_gap(_, _) => {
+        <Word form={:newer}/>
+        " overtook "
+        <Word form={:older}/>
+        ", but the evidence can’t say when."
+      }
+      :before_evidence(_) | :not_reached(_) => {
+        "This evidence doesn’t show " <Word form={:newer}/> " overtaking " <Word form={:older}/> "."
+      }
+      :no_evidence => {
+        "There’s too little evidence to weigh "
+        <Word form={:newer}/>
+        " against "
+        <Word form={:older}/> "."
+      }
+    }
+  </h2>
+}
+
+pub view Word(form: Form) {
+  <i lang="is" class={form.name}>{desk.study.word(form)}</i>
+}
+
+pub view Findings() {
+  <dl class="findings" aria-live="polite">
+    <Finding id="turning" question="Turning point" answer={wording.turning(desk.analysis.country)}/>
+    <Finding
+      id="duration"
+      question="How long it took"
+      answer={wording.duration(desk.findings.rise)}
+    />
+    <Finding
+      id="lead"
+      question="Which region led"
+      answer={wording.leadership(desk.analysis, desk.findings.lead)}
+    />
+    <Finding
+      id="survival"
+      question="Leaving out any one writer"
+      answer={wording.survival(desk.trials)}
+    />
+  </dl>
+}
+
+view Finding(question: Str, answer: Answer, ...div) {
+  <div ...>
+    <dt>{question}</dt>
+    <dd class="figure">{answer.figure}</dd>
+    <dd>{answer.detail}</dd>
+  </div>
+}

@@ -1,0 +1,111 @@
+// Puts the findings into words.
+import ./rules/analysis { Analysis, Findings, Series }
+import ./rules/crossing { Bounds, Crossing, Rise, plausible_years }
+import ./rules/lead { Lead }
+import ./rules/trials { Finding, Trial }
+
+// A short answer, and a sentence that backs it up.
+pub data Answer { figure: Text, detail: Text }
+
+pub fn years(count: Int) -> Text { count.with_noun("year", "years") }
+
+pub fn percent(share: F64) -> Text { "{(share * 100.0).to_fixed(0)}%" }
+
+// Joins names as in "a, b and c".
+pub fn listed(names: [Text]) -> Text {
+  last = names.last() else return ""
+  if names.size == 1 { last } else { "{names[..names.size - 1].join(", ")} and {last}" }
+}
+
+pub fn when(crossing: Crossing) -> Text {
+  match crossing {
+    :dated(year) => "{year}"
+    :in_gap(from, to) => "in the gap of {from}–{to}"
+    :before_evidence(year) => "by {year}"
+    :not_reached(year) => "not by {year}"
+    :no_evidence => "too little evidence"
+  }
+}
+
+pub fn turning(series: Series) -> Answer {
+  match series.turning {
+    :dated(year) => Answer {
+      figure: "{year}",
+      detail: allowed(plausible_years(series.curve.points, year)),
+    }
+    :in_gap(from, to) => undated("It falls in a gap in the evidence, {from}–{to}.")
+    :before_evidence(year) => undated("It isn’t seen after the evidence begins, in {year}.")
+    :not_reached(year) => undated("It isn’t seen before the evidence ends, in {year}.")
+    :no_evidence => undated("There are too few writers, too far apart.")
+  }
+}
+
+fn undated(reason: Str) -> Answer { Answer { figure: "Not dated", detail: reason } }
+
+fn allowed(plausible: Bounds) -> Text {
+  match (plausible.low, plausible.high) {
+    (some(low), some(high)) => "The band allows {low} to {high}."
+    (some(low), none) => "The band allows any year from {low} on."
+    (none, some(high)) => "The band allows any year up to {high}."
+    (none, none) => "The band is too wide to rule out any year."
+  }
+}
+
+pub fn length(bounds: Bounds) -> Text {
+  match (bounds.low, bounds.high) {
+    (some(low), some(high)) => if low == high { years(low) } else { "{low} to {years(high)}" }
+    (some(low), none) => "At least {years(low)}"
+    (none, some(high)) => "At most {years(high)}"
+    (none, none) => "Unknown"
+  }
+}
+
+pub fn duration(rise: Rise) -> Answer {
+  detail = if rise.start == :no_evidence {
+    "There’s no curve to measure."
+  } else {
+    "From 20% ({when(rise.start)}) to 80% ({when(rise.end)})."
+  }
+
+  Answer { figure: length(rise.years()), detail }
+}
+
+pub fn leader(lead: Lead) -> Text { lead.region() else "No clear leader" }
+
+pub fn leadership(analysis: Analysis, lead: Lead) -> Answer {
+  compared = analysis.regions.filter(it => it.series.turning != :no_evidence)
+  is_exact = compared.all(it => it.series.turning is :dated(_))
+  detail = match lead {
+    :led(_, margin) =>
+      "It turned {if is_exact { "" } else { "at least " }}{years(margin)} before the next."
+    :unclear => if is_exact {
+      "The earliest regions turned in the same year."
+    } else {
+      "No region can be shown to have turned first."
+    }
+    :too_few_regions => "Fewer than two regions have enough evidence."
+  }
+
+  Answer { figure: leader(lead), detail }
+}
+
+pub fn survival(trials: [Trial]) -> Answer {
+  if trials.is_empty() {
+    return Answer { figure: "Untested", detail: "No writer is counted." }
+  }
+
+  upsetting = trials.filter(it => not it.upsets.is_empty())
+  if upsetting.is_empty() {
+    return Answer {
+      figure: "It survives",
+      detail: "No finding rests on any one of {trials.size.with_noun("writer", "writers")}.",
+    }
+  }
+
+  upset = Finding.all.filter(finding => upsetting.any(it => it.upsets.has(finding)))
+  who = if upsetting.size == 1 { upsetting[0].writer } else { "any of {upsetting.size} writers" }
+  Answer {
+    figure: "It’s fragile",
+    detail: "Leaving out {who} changes {listed(upset.map(it => it.label))}.",
+  }
+}

@@ -1,0 +1,37 @@
+import ./rules/helpers { yearly }
+import ./rules/quotation { Quotation }
+import ./rules/votes { Method }
+
+fn analysis_of(quotations: [Quotation]) -> Analysis { Analysis(quotations, Method {}, :medium) }
+
+fn lead_detail(quotations: [Quotation]) -> Text {
+  analysis = analysis_of(quotations)
+  leadership(analysis, analysis.findings().lead).detail
+}
+
+expect listed(["a"]) == "a" and listed(["a", "b", "c"]) == "a, b and c"
+
+test "a length says only what's known" {
+  expect length(Bounds { low: 1, high: 1 }) == "1 year"
+  expect length(Bounds { low: 20, high: 70 }) == "20 to 70 years"
+  expect length(Bounds { low: 20 }) == "At least 20 years"
+  expect length(Bounds { high: 70 }) == "At most 70 years"
+  expect length(Bounds {}) == "Unknown"
+}
+
+test "a turning point outside the evidence is declined, with the reason" {
+  expect turning(analysis_of(yearly(:newer, "1400-1450")).country)
+    == undated("It isn’t seen after the evidence begins, in 1401.")
+  expect turning(analysis_of(yearly(:older, "1400-1450")).country)
+    == undated("It isn’t seen before the evidence ends, in 1449.")
+  expect turning(analysis_of([]).country) == undated("There are too few writers, too far apart.")
+}
+
+test "a lead over a region that isn't dated is only a least margin" {
+  north = yearly(:older, "1350-1399") + yearly(:newer, "1400-1450")
+  south = yearly(:older, "1350-1429", region: "South")
+  expect lead_detail(north + south + yearly(:newer, "1430-1480", region: "South"))
+    == "It turned 30 years before the next."
+  expect lead_detail(north + south) == "It turned at least 29 years before the next."
+  expect lead_detail(north) == "Fewer than two regions have enough evidence."
+}
