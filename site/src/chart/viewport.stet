@@ -1,14 +1,13 @@
 // The years that a chart shows. Charts are drawn in hundredths of their width and height.
-import ../rules/quotation { LateCopies, Quotation }
+import ../rules/quotation { LateCopies, Quotation, years_covered }
 import ../rules/years { Span }
 
 pub data Viewport { from: F64, to: F64 }
 
 // All the years that the quotations cover, out to whole decades.
 pub fn Viewport.around(quotations: [Quotation], late_copies: LateCopies) -> Viewport {
-  from = quotations.map(it => it.date(late_copies).from).min() else 1300
-  to = quotations.map(it => it.date(late_copies).to).max() else 1599
-  Viewport { from: F64(from / 10 * 10), to: F64(to / 10 * 10 + 10) }
+  span = years_covered(quotations, late_copies) else Span { from: 1300, to: 1599 }
+  Viewport { from: F64(span.from / 10 * 10), to: F64(span.to / 10 * 10 + 10) }
 }
 
 pub fn Viewport.width(self) -> F64 { @to - @from }

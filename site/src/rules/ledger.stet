@@ -1,24 +1,20 @@
 // All the votes, added up by year. Everything that the page measures is worked out from a ledger.
-import ./quotation { LateCopies, Quotation }
+import ./quotation { Quotation, years_covered }
 import ./votes { Method, Tally, vote_before }
 import ./years { first_year, last_year }
 
-const entry_count = last_year - first_year + 2
-
-// Entry i is the tally of the years before `first_year + i`.
-pub type Ledger { entries: List<Tally> } where entries.size == entry_count
-
-pub fn counted_by_writer(
-  quotations: [Quotation],
-  late_copies: LateCopies,
-) -> Map<Text, List<Quotation>> {
-  quotations.filter(it => it.is_counted(late_copies)).group_by(it => it.writer)
-}
+// Entry i is the tally of the years before `first + i`. The entries run from the first year of any
+// quotation to just after the last, since nothing changes outside those.
+pub type Ledger { first: Int, entries: List<Tally> } where entries.size > 0
 
 pub fn Ledger.new(quotations: [Quotation], method: Method) -> Ledger {
-  writers = counted_by_writer(quotations, method.late_copies).values()
+  counted = quotations.filter(it => it.is_counted(method.late_copies))
+  span = years_covered(counted, method.late_copies)
+    else return Ledger { first: first_year, entries: [Tally {}] }
+  writers = counted.group_by(it => it.writer).values()
   Ledger {
-    entries: List.filled_by(entry_count, i => tally_before(writers, method, first_year + i)),
+    first: span.from,
+    entries: List.filled_by(span.length() + 1, i => tally_before(writers, method, span.from + i)),
   }
 }
 
@@ -29,7 +25,7 @@ fn tally_before(writers: [List<Quotation>], method: Method, year: Int) -> Tally 
 }
 
 pub fn Ledger.before(self, year: Int) -> Tally {
-  @entries[year.clamp(first_year, last_year + 1) - first_year]
+  @entries[year.clamp(@first, @first + @entries.size - 1) - @first]
 }
 
 // Both ends are included.
@@ -37,6 +33,10 @@ pub fn Ledger.between(self, from: Int, to: Int) -> Tally { @before(to + 1).minus
 
 pub fn Ledger.total(self) -> Tally { @between(first_year, last_year) }
 
+// `other` has to be the ledger of some of the same writers.
 pub fn Ledger.minus(self, other: Ledger) -> Ledger {
-  Ledger { entries: List.filled_by(entry_count, i => @entries[i].minus(other.entries[i])) }
+  Ledger {
+    first: @first,
+    entries: List.filled_by(@entries.size, i => @entries[i].minus(other.before(@first + i))),
+  }
 }

@@ -1,4 +1,5 @@
 import ./helpers { Sketch, copied_in, quote, sketched }
+import ./quotation { LateCopies }
 import ./votes { whole }
 
 const by_quotation = Method { weighting: :by_quotation }

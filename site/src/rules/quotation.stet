@@ -40,3 +40,13 @@ pub fn Quotation.is_counted(self, late_copies: LateCopies) -> Bool {
 pub fn Quotation.date(self, late_copies: LateCopies) -> Span {
   if late_copies == :by_copy and @is_late_copy() { @copied } else { @composed }
 }
+
+pub fn years_covered(quotations: [Quotation], late_copies: LateCopies) -> Span? {
+  var covered = (try quotations.first()).date(late_copies)
+  for quotation in quotations {
+    date = quotation.date(late_copies)
+    covered = Span { from: min(covered.from, date.from), to: max(covered.to, date.to) }
+  }
+
+  covered
+}

@@ -2,7 +2,7 @@
 import ./analysis { Analysis, Findings, Region, Series }
 import ./crossing { Crossing }
 import ./lead { Turn }
-import ./ledger { Ledger, counted_by_writer }
+import ./ledger { Ledger }
 import ./quotation { Quotation }
 
 // How far a year may move and still be the same finding. A duration has two ends that can move.
@@ -20,7 +20,8 @@ pub data Trial { key writer: Text, quotation_count: Int, findings: Findings, ups
 
 pub fn leave_each_out(quotations: [Quotation], analysis: Analysis) -> List<Trial> {
   usual = analysis.findings()
-  counted_by_writer(quotations, analysis.method.late_copies).map((writer, own) => {
+  counted = quotations.filter(it => it.is_counted(analysis.method.late_copies))
+  counted.group_by(it => it.writer).map((writer, own) => {
     findings = findings_without(analysis, own)
     upsets = Finding.all.filter(it => not stands(it, usual, findings))
     Trial { writer, quotation_count: own.size, findings, upsets }
