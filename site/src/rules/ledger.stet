@@ -1,24 +1,56 @@
 // All the votes, added up by year. Everything that the page measures is worked out from a ledger.
-import ./quotation { Quotation, years_covered }
-import ./votes { Method, Tally, vote_before }
-import ./years { first_year, last_year }
+import ./quotation { LateCopies, Quotation, is_cover, years_covered }
+import ./votes { Column, Method, Tally, vote, vote_before }
+import ./years { Span, first_year, last_year }
+
+part proofs/ledger
 
 // Entry i is the tally of the years before `first + i`. The entries run from the first year of any
 // quotation to just after the last, since nothing changes outside those.
 pub type Ledger { first: Int, entries: List<Tally> } where entries.size > 0
 
 pub fn Ledger.new(quotations: [Quotation], method: Method) -> Ledger {
-  counted = quotations.filter(it => it.is_counted(method.late_copies))
-  span = years_covered(counted, method.late_copies)
+  claim result.is_count_of(counted(quotations, method.late_copies), method)
+
+  kept = quotations.filter(it => it.is_counted(method.late_copies))
+  span = years_covered(kept, method.late_copies)
     else return Ledger { first: first_year, entries: [Tally {}] }
-  writers = counted.group_by(it => it.writer).values()
-  Ledger {
-    first: span.from,
-    entries: List.filled_by(span.length() + 1, i => tally_before(writers, method, span.from + i)),
+  writers = split_by_writer(kept)
+  var entries = List<Tally>()
+  for i in 0..span.length() + 1 {
+    invariant entries.size == i
+    invariant every j in 0..i {
+      every column: Column {
+        entries[j].get(column) == votes_in(kept, method, span.from + j, column)
+      }
+    }
+
+    entries.push(tally_before(writers, method, span.from + i))
   }
+
+  Ledger { first: span.from, entries }
+}
+
+fn split_by_writer(quotations: [Quotation]) -> List<List<Quotation>> {
+  claim result.size == writers_in(quotations).size
+  claim every i, own in result { own == written_by(quotations, writers_in(quotations)[i]) }
+
+  var groups = Map<Text, List<Quotation>>()
+  for at, quotation in quotations {
+    invariant groups.keys() == writers_in(quotations[..at])
+    invariant every writer, own in groups { own == written_by(quotations[..at], writer) }
+
+    groups.get_or_insert(quotation.writer, []).push(quotation)
+  }
+
+  groups.values()
 }
 
 fn tally_before(writers: [List<Quotation>], method: Method, year: Int) -> Tally {
+  claim every column: Column {
+    result.get(column) == writers.sum(own => vote(own, method, year, column))
+  }
+
   var tally = Tally {}
   for own in writers { tally = tally.plus(vote_before(own, method, year)) }
   tally
@@ -35,8 +67,50 @@ pub fn Ledger.total(self) -> Tally { @between(first_year, last_year) }
 
 // `other` has to be the ledger of some of the same writers.
 pub fn Ledger.minus(self, other: Ledger) -> Ledger {
-  Ledger {
-    first: @first,
-    entries: List.filled_by(@entries.size, i => @entries[i].minus(other.before(@first + i))),
+  entries = List.filled_by(@entries.size, i => @entries[i].minus(other.before(@first + i)))
+  Ledger { first: @first, entries }
+}
+
+// What a ledger means, for claims to refer to.
+
+pub spec fn counted(quotations: [Quotation], late_copies: LateCopies) -> [Quotation] {
+  quotations.filter(it => it.is_counted(late_copies))
+}
+
+pub spec fn written_by(quotations: [Quotation], writer: Str) -> [Quotation] {
+  quotations.filter(it => it.writer == writer)
+}
+
+// Each writer once, in order of appearance.
+pub spec fn writers_in(quotations: [Quotation]) -> [Text] {
+  claim every it in quotations { result.has(it.writer) }
+  claim every writer in result {
+    any it in quotations { it.writer == writer }
+  }
+
+  claim result.all_distinct(writer => writer)
+
+  last = quotations.last() else return []
+  earlier = writers_in(quotations[..quotations.size - 1])
+  if earlier.has(last.writer) { earlier } else { earlier + [last.writer] }
+}
+
+pub spec fn votes_in(quotations: [Quotation], method: Method, year: Int, column: Column) -> Int {
+  writers_in(quotations).sum(writer => vote(written_by(quotations, writer), method, year, column))
+}
+
+pub spec fn Ledger.is_count_of(self, quotations: [Quotation], method: Method) -> Bool {
+  last = @first + @entries.size - 2
+  has_right_years = if quotations.size == 0 {
+    @first == first_year and @entries.size == 1
+  } else {
+    first_year <= @first <= last <= last_year
+      and is_cover(Span { from: @first, to: last }, quotations, method.late_copies)
+  }
+
+  has_right_years and every i, entry in @entries {
+    every column: Column {
+      entry.get(column) == votes_in(quotations, method, @first + i, column)
+    }
   }
 }

@@ -42,6 +42,9 @@ pub fn Quotation.date(self, late_copies: LateCopies) -> Span {
 }
 
 pub fn years_covered(quotations: [Quotation], late_copies: LateCopies) -> Span? {
+  claim (result is none) == quotations.is_empty()
+  claim if result is some(span) { is_cover(span, quotations, late_copies) }
+
   var covered = (try quotations.first()).date(late_copies)
   for quotation in quotations {
     date = quotation.date(late_copies)
@@ -49,4 +52,12 @@ pub fn years_covered(quotations: [Quotation], late_copies: LateCopies) -> Span? 
   }
 
   covered
+}
+
+pub spec fn is_cover(span: Span, quotations: [Quotation], late_copies: LateCopies) -> Bool {
+  (every it in quotations {
+    span.from <= it.date(late_copies).from and it.date(late_copies).to <= span.to
+  })
+    and (any it in quotations { it.date(late_copies).from == span.from })
+    and (any it in quotations { it.date(late_copies).to == span.to })
 }

@@ -1,0 +1,80 @@
+part of votes
+
+// A quotation's years never have a negative part, only those of its date have any, and however the
+// centuries are cut up, the parts come to exactly one quotation.
+pub proof fn a_quotation_counts_once(date: Span, earlier: Int, later: Int) {
+  require earlier <= later
+
+  claim part_before(date, earlier) <= part_before(date, later)
+  claim if later <= date.from or date.to < earlier {
+    part_before(date, earlier) == part_before(date, later)
+  }
+
+  claim if earlier <= date.from and date.to < later {
+    part_before(date, later) - part_before(date, earlier) == whole
+  }
+}
+
+pub proof fn parts_add_up(own: [Quotation], late_copies: LateCopies, year: Int) {
+  spec sum = parts(own, :older, late_copies, year) + parts(own, :newer, late_copies, year)
+  claim sum <= whole * own.size
+  claim if every it in own { it.date(late_copies).to < year } { sum == whole * own.size }
+}
+
+// A writer never has more than one vote, and has exactly one once all their quotations are in.
+pub proof fn a_writer_has_one_vote(own: [Quotation], method: Method, year: Int) {
+  claim 0 <= vote(own, method, year, :writers) <= whole
+  claim if own.size > 0 and every it in own { it.date(method.late_copies).to < year } {
+    vote(own, method, year, :writers) == whole
+  }
+
+  parts_add_up(own, method.late_copies, year)
+}
+
+proof fn doubling_keeps_a_quotient(total: Int, count: Int) {
+  require total >= 0, count > 0
+
+  claim (total + total) / (count + count) == total / count
+  claim (total + total + count + count - 1) / (count + count) == (total + count - 1) / count
+
+  division_is_unique(total + total, count + count, total / count, 2 * (total % count))
+  spec raised = total + count - 1
+  division_is_unique(
+    total + total + count + count - 1,
+    count + count,
+    raised / count,
+    2 * (raised % count) + 1,
+  )
+}
+
+proof fn doubling_doubles_parts(own: [Quotation], form: Form, late_copies: LateCopies, year: Int) {
+  claim parts(own + own, form, late_copies, year) == 2 * parts(own, form, late_copies, year)
+}
+
+pub proof fn doubling_keeps_a_vote(own: [Quotation], method: Method, year: Int, column: Column) {
+  require method.weighting == :by_writer
+
+  claim vote(own + own, method, year, column) == vote(own, method, year, column)
+
+  if own.size == 0 { return }
+  doubling_doubles_parts(own, :older, method.late_copies, year)
+  doubling_doubles_parts(own, :newer, method.late_copies, year)
+  doubling_keeps_a_quotient(parts(own, :older, method.late_copies, year), own.size)
+  doubling_keeps_a_quotient(parts(own, :newer, method.late_copies, year), own.size)
+}
+
+// A writer adds nothing to years for which they have no quotation.
+pub proof fn silence_adds_nothing(
+  own: [Quotation],
+  method: Method,
+  earlier: Int,
+  later: Int,
+  column: Column,
+) {
+  require earlier <= later
+  require every it in own {
+    later <= it.date(method.late_copies).from or it.date(method.late_copies).to < earlier
+  }
+
+  claim vote(own, method, earlier, column) == vote(own, method, later, column)
+}
