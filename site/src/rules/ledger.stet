@@ -1,9 +1,10 @@
 // All the votes, added up by year. Everything that the page measures is worked out from a ledger.
 import ./quotation { LateCopies, Quotation, is_cover, years_covered }
-import ./votes { Column, Method, Tally, vote, vote_before }
+import ./votes { Column, Method, Tally, vote, vote_before, whole }
 import ./years { Span, first_year, last_year }
 
 part proofs/ledger
+part proofs/totals
 
 // Entry i is the tally of the years before `first + i`. The entries run from the first year of any
 // quotation to just after the last, since nothing changes outside those.

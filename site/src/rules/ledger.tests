@@ -1,5 +1,4 @@
 import ./helpers { Sketch, copied_in, quote, sketched }
-import ./votes { whole }
 
 const by_quotation = Method { weighting: :by_quotation }
 
