@@ -1,14 +1,23 @@
 // Measures a set of quotations, for the whole country and for each region.
 import ./crossing { Crossing, Rise, turning_point }
 import ./curve { Curve, Smoothing }
+import ./gaps { is_in_gap }
 import ./lead { Lead, Turn }
 import ./ledger { Ledger }
 import ./quotation { Quotation }
 import ./votes { Method }
+import ./years
+
+part proofs/analysis
 
 pub data Series { ledger: Ledger, curve: Curve, turning: Crossing }
 
 pub fn Series.new(take ledger: Ledger, smoothing: Smoothing) -> Series {
+  claim identical(result.ledger, old ledger)
+  claim if result.turning is :dated(year) {
+    not is_in_gap(result.ledger, year) and not is_in_gap(result.ledger, year - 1)
+  }
+
   curve = Curve(ledger, smoothing)
   turning = turning_point(curve.points)
   Series { ledger, curve, turning }

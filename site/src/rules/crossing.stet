@@ -27,6 +27,20 @@ pub fn Crossing.bounds(self) -> Bounds {
   }
 }
 
+pub spec fn is_at_least(point: Point, level: Percent) -> Bool {
+  100 * point.tally.newer >= level * (point.tally.older + point.tally.newer)
+}
+
+// Whether the curve has this year and the one before, and rises to the level between them.
+pub spec fn rises_in(points: [Point], level: Percent, year: Int) -> Bool {
+  any i in 1..points.size {
+    points[i - 1].year == year - 1
+      and points[i].year == year
+      and not is_at_least(points[i - 1], level)
+      and is_at_least(points[i], level)
+  }
+}
+
 // How far a point is above the level, weighted by its evidence.
 fn excess(point: Point, level: Percent) -> Int {
   100 * point.tally.newer - level * (point.tally.older + point.tally.newer)
@@ -35,6 +49,10 @@ fn excess(point: Point, level: Percent) -> Int {
 // A curve can wobble across a level several times. This picks the place that leaves the most weight
 // below the level before it, and above it afterward, as a monotone fit would.
 fn best_split(points: [Point], level: Percent) -> Int {
+  claim 0 <= result <= points.size
+  claim result == 0 or not is_at_least(points[result - 1], level)
+  claim result == points.size or is_at_least(points[result], level)
+
   var best = 0, excess_since_best = 0
   for i, point in points {
     excess_since_best += excess(point, level)
@@ -45,6 +63,16 @@ fn best_split(points: [Point], level: Percent) -> Int {
 }
 
 pub fn crossing(points: [Point], level: Percent) -> Crossing {
+  claim if result is :dated(year) { rises_in(points, level, year) }
+
+  // It doesn't decline without a reason: a clean rise between two neighboring years is dated.
+  claim every split in 1..points.size {
+    if points[split].year == points[split - 1].year + 1
+        and every i, point in points { is_at_least(point, level) == (i >= split) } {
+      result == :dated(points[split].year)
+    }
+  }
+
   if points.is_empty() { return :no_evidence }
   split = best_split(points, level)
   if split == 0 { return :before_evidence(points[0].year) }

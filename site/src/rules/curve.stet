@@ -1,8 +1,8 @@
 // The newer form's share, year by year, with its uncertainty.
-import ./gaps { attested_spans, gap_years }
+import ./gaps { attested_spans, gap_years, is_in_gap }
 import ./ledger { Ledger }
 import ./votes { Tally, whole }
-import ./years { Span }
+import ./years { Span, first_year, last_year }
 
 // A year's share takes in the years around it, which count for less and less until `reach`.
 pub table Smoothing | label: Str  | reach: Int {
@@ -33,6 +33,10 @@ pub fn Point.band(self) -> (F64, F64) {
 pub data Curve { stretches: List<Span>, points: List<Point> }
 
 pub fn Curve.new(ledger: Ledger, smoothing: Smoothing) -> Curve {
+  claim every point in result.points {
+    first_year <= point.year <= last_year and not is_in_gap(ledger, point.year)
+  }
+
   stretches = attested_spans(ledger)
   var points = List<Point>()
   for stretch in stretches { points.append(smoothed(ledger, stretch, smoothing.reach)) }
@@ -42,6 +46,9 @@ pub fn Curve.new(ledger: Ledger, smoothing: Smoothing) -> Curve {
 // Smoothing stops half a gap beyond each end of the stretch. If it reached the far side, a change
 // that happened in the gap could be dragged out of it, and dated.
 fn smoothed(ledger: Ledger, stretch: Span, reach: Int) -> List<Point> {
+  claim result.size == stretch.length()
+    and every i, point in result { point.year == stretch.from + i }
+
   (start, end) = (stretch.from - gap_years / 2, stretch.to + gap_years / 2 + 1)
   first = stretch.from - reach + 1
 

@@ -16,6 +16,16 @@ pub fn Lead.region(self) -> Text? {
 // can have. So a gap in one region's evidence can't hand the lead to another. A region with no
 // curve at all isn't compared.
 pub fn lead(turns: [Turn]) -> Lead {
+  claim if result is :led(region, years) {
+    years > 0 and any leader in turns {
+      leader.region == region and every other in turns {
+        other == leader
+          or other.turning == :no_evidence
+          or is_ahead(leader.turning, other.turning, years)
+      }
+    }
+  }
+
   compared = turns.filter(it => it.turning != :no_evidence)
   if compared.size < 2 { return :too_few_regions }
   for i, turn in compared {
@@ -26,6 +36,12 @@ pub fn lead(turns: [Turn]) -> Lead {
 }
 
 fn head_start(turns: [Turn], index: Int) -> Int? {
+  claim if result is some(years) {
+    years > 0 and every i, other in turns {
+      i == index or is_ahead(turns[index].turning, other.turning, years)
+    }
+  }
+
   latest = try turns[index].turning.bounds().high
   var years = Int.max_value()
   for i, other in turns {
@@ -34,4 +50,10 @@ fn head_start(turns: [Turn], index: Int) -> Int? {
   }
 
   if years > 0 { years } else { none }
+}
+
+pub spec fn is_ahead(leader: Crossing, other: Crossing, years: Int) -> Bool {
+  leader.bounds().high is some(latest)
+    and other.bounds().low is some(earliest)
+    and latest + years <= earliest
 }
