@@ -1,8 +1,14 @@
 import widgets/tabs
 import ./chart/chart { Chart }
+import ./chart/lens
 import ./desk
 import ./panels/findings { Findings, Headline }
 import ./studies/samples { Sample }
+
+fn open(sample: Sample) {
+  desk.open(sample)
+  lens.show_all()
+}
 
 view Page() {
   <div class="page">
@@ -13,7 +19,7 @@ view Page() {
         aria-label="Studies"
         items={Sample.all}
         selected={desk.sample}
-        on.select={desk.open(value)}
+        on.select={open(value)}
       >
         view label(sample) { <i lang="is">"{sample.older} → {sample.newer}"</i> }
       </tabs.Tabs>

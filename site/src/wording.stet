@@ -1,6 +1,7 @@
 // Puts the findings into words.
 import ./rules/analysis { Analysis, Findings, Series }
 import ./rules/crossing { Bounds, Crossing, Rise, plausible_years }
+import ./rules/curve { Curve }
 import ./rules/lead { Lead }
 import ./rules/trials { Finding, Trial }
 
@@ -15,6 +16,12 @@ pub fn percent(share: F64) -> Text { "{(share * 100.0).to_fixed(0)}%" }
 pub fn listed(names: [Text]) -> Text {
   last = names.last() else return ""
   if names.size == 1 { last } else { "{names[..names.size - 1].join(", ")} and {last}" }
+}
+
+pub fn reading(curve: Curve, year: Int) -> Text {
+  point = curve.at(year) else return "{year}: too little evidence"
+  (low, high) = point.band()
+  "{year}: {percent(point.share())} (band {percent(low)} to {percent(high)})"
 }
 
 pub fn when(crossing: Crossing) -> Text {

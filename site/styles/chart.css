@@ -97,3 +97,34 @@
   .key-share::before { width: 1.3rem; border-top: 2px solid; box-shadow: 0 0 0 4px color-mix(in srgb, var(--ink) 12%, transparent) }
   .key-naive::before { width: 1.3rem; border-top: 2px dashed var(--gold) }
 }
+
+#plot { cursor: crosshair; touch-action: pan-y; user-select: none }
+
+.readout {
+  position: absolute;
+  inset-block: 0;
+  border-left: 1px dotted var(--ink);
+  pointer-events: none;
+
+  p {
+    position: absolute;
+    margin: 0;
+    padding: 0.1rem 0.45rem;
+    background: var(--ink);
+    color: var(--leaf);
+    font-size: 0.78rem;
+    white-space: nowrap;
+  }
+
+  &.flipped p { right: 0 }
+}
+
+.zoom {
+  --gap: 0.4rem;
+
+  > :first-child { flex: 1 1 14rem }
+  output { min-width: 5.2rem; font-size: 0.85rem; font-variant-numeric: tabular-nums; text-align: center }
+  .primary { min-width: 8.5rem }
+}
+
+.chart figcaption { margin-top: 0.4rem; color: var(--muted-foreground); font-size: 0.8rem }

@@ -1,34 +1,86 @@
-// The main chart.
+// The main chart, with its legend, its axes and the controls that zoom it.
+import icons { Icon }
+import widgets/range_slider { Range }
 import ../desk
-import ./layers { Gaps, Share, TurningPoint, YearAxis }
-import ./paths
+import ./layers { YearAxis }
+import ./lens
+import ./plot { Plot }
 import ./viewport { Viewport }
 
 pub view Chart() {
-  live viewport = Viewport.around(desk.quotations, desk.method.late_copies)
-
   <figure class="chart">
     <Legend/>
     <div class="share-axis" aria-hidden="true">
       for percent in [100, 75, 50, 25, 0] { <span>"{percent}%"</span> }
     </div>
-    <div class="plot" id="plot">
-      <Gaps series={desk.analysis.country} viewport={@viewport} is_labeled={true}/>
-      <Share series={desk.analysis.country} viewport={@viewport}/>
-      <svg viewBox="0 0 100 100" preserveAspectRatio="none" aria-hidden="true">
-        <path class="naive" d={paths.line(desk.naive.curve, @viewport)}/>
-      </svg>
-      <TurningPoint series={desk.analysis.country} viewport={@viewport}/>
+    <Plot/>
+    <YearAxis viewport={lens.shown}/>
+    <div class="zoom row">
+      <YearSlider/>
+      <output id="years-shown">{lens.years.text()}</output>
+      <ZoomButtons/>
     </div>
-    <YearAxis viewport={@viewport}/>
+    <figcaption>"Drag to move, and double-click, pinch or Ctrl-scroll to zoom."</figcaption>
   </figure>
 }
 
 view Legend() {
   <ul class="legend">
     <li class="key-share">
-      <span>"Share of " <i lang="is">{desk.study.newer}</i> ", with its 95% band"</span>
+      <span>"Share of " <i lang="is">{desk.study.newer}</i> ", with 95% band"</span>
     </li>
     <li class="key-naive">"Naive count"</li>
   </ul>
+}
+
+view YearSlider() {
+  var range = Range { low: lens.years.from, high: lens.years.to }
+
+  task follow_the_chart {
+    restart on lens.years
+
+    @range = Range { low: lens.years.from, high: lens.years.to }
+  }
+
+  <range_slider.Slider
+    aria-label="Years shown"
+    low_label="First year shown"
+    high_label="Last year shown"
+    min={lens.whole.years().from}
+    max={lens.whole.years().to}
+    value={edit @range}
+    on.input={lens.show(Viewport { from: F64(@range.low), to: F64(@range.high + 1) })}
+  />
+}
+
+view ZoomButtons() {
+  // With no turning point to go to, the middle of the view will do.
+  live goal = if desk.findings.turning.year() is some(year) {
+    F64(year) + 0.5
+  } else {
+    lens.shown.year_at(50.0)
+  }
+
+  <button
+    class="icon small"
+    aria-label="Zoom out"
+    disabled={not lens.can_zoom_out}
+    on.click={lens.zoom(0.5)}
+  >
+    <Icon name={icons.minus}/>
+  </button>
+  <button
+    class="icon small"
+    aria-label="Zoom in"
+    disabled={not lens.can_zoom_in}
+    on.click={lens.zoom(2.0)}
+  >
+    <Icon name={icons.plus}/>
+  </button>
+  <button
+    class="primary small"
+    on.click={if lens.can_zoom_out { lens.glide_to(lens.whole) } else { lens.read_around(@goal) }}
+  >
+    if lens.can_zoom_out { "Show all the years" } else { "Zoom in to read" }
+  </button>
 }

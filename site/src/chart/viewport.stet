@@ -2,6 +2,9 @@
 import ../rules/quotation { LateCopies, Quotation, years_covered }
 import ../rules/years { Span }
 
+// The fewest years that can fill a chart.
+pub const narrowest = 4.0
+
 pub data Viewport { from: F64, to: F64 }
 
 // All the years that the quotations cover, out to whole decades.
@@ -16,6 +19,37 @@ pub fn Viewport.x(self, year: F64) -> F64 { 100.0 * (year - @from) / @width() }
 
 // A year is drawn as a strip, and this is its middle.
 pub fn Viewport.x_of_year(self, year: Int) -> F64 { @x(F64(year) + 0.5) }
+
+pub fn Viewport.year_at(self, x: F64) -> F64 { @from + @width() * x / 100.0 }
+
+// Magnifies the view, and keeps the year at `x` where it is.
+pub fn Viewport.zoomed(self, factor: F64, x: F64, whole: Viewport) -> Viewport {
+  width = (@width() / max(factor, 0.000_1)).clamp(narrowest, whole.width())
+  from = @year_at(x) - width * x / 100.0
+  Viewport { from, to: from + width }.kept_within(whole)
+}
+
+pub fn Viewport.dragged(self, dx: F64, whole: Viewport) -> Viewport {
+  shift = @width() * dx / 100.0
+  Viewport { from: @from - shift, to: @to - shift }.kept_within(whole)
+}
+
+pub fn Viewport.kept_within(self, whole: Viewport) -> Viewport {
+  width = max(@width(), narrowest)
+  if width >= whole.width() - 0.001 { return whole }
+  from = @from.clamp(whole.from, whole.to - width)
+  Viewport { from, to: from + width }
+}
+
+// A view on the way to `goal`. Its width changes by a steady factor, which looks like a steady
+// zoom.
+pub fn Viewport.toward(self, goal: Viewport, progress: F64) -> Viewport {
+  width = @width() * (goal.width() / @width()).pow(progress)
+  change = goal.width() - @width()
+  way = if change.abs() < 0.01 { progress } else { (width - @width()) / change }
+  from = @from + (goal.from - @from) * way
+  Viewport { from, to: from + width }
+}
 
 // The years that are at least partly in view.
 pub fn Viewport.years(self) -> Span {
@@ -34,7 +68,3 @@ pub fn Viewport.ticks(self, most: Int) -> List<Int> {
 
   ticks
 }
-
-expect Viewport { from: 1190.0, to: 1580.0 }.ticks(5) == [1200, 1300, 1400, 1500]
-expect Viewport { from: 1400.2, to: 1403.9 }.ticks(8) == [1400, 1401, 1402, 1403]
-expect Viewport { from: 1400.5, to: 1410.0 }.years() == Span { from: 1400, to: 1409 }

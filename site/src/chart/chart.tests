@@ -1,0 +1,61 @@
+import test_tabs { BrowserTab, css, open_tab, wait }
+
+with test_tabs
+
+fn years_shown(tab: BrowserTab) -> Text { tab.texts(css("#years-shown")).join("") }
+
+test "the buttons zoom in and out about the middle" {
+  tab = open_tab("/")
+  expect years_shown(tab) == "1180–1589" and tab.is_disabled("Zoom out")
+  tab.click("Zoom in")
+  expect years_shown(tab) == "1282–1487"
+  expect tab.value("First year shown") == "1282"
+  tab.click("Zoom out")
+  expect years_shown(tab) == "1180–1589"
+  for _ in 0..7 { tab.click("Zoom in") }
+  expect years_shown(tab) == "1383–1386" and tab.is_disabled("Zoom in")
+}
+
+test "the slider and the keys move the view" {
+  tab = open_tab("/")
+  tab.type("First year shown", "1300")
+  tab.type("Last year shown", "1399")
+  expect years_shown(tab) == "1300–1399"
+  tab.press_in(css("#plot"), "right")
+  expect years_shown(tab) == "1310–1409"
+  tab.press_in(css("#plot"), "0")
+  expect years_shown(tab) == "1180–1589"
+}
+
+test "zooming in to read goes to the turning point, and back" {
+  tab = open_tab("/")
+  tab.click("Zoom in to read")
+  wait(2s)
+  expect years_shown(tab) == "1374–1384"
+  tab.click("Show all the years")
+  wait(2s)
+  expect years_shown(tab) == "1180–1589"
+}
+
+test "opening another study stops a glide, and shows all of its years" {
+  tab = open_tab("/")
+  tab.click("Zoom in to read")
+  wait(400ms)
+  tab.click("ek → eg")
+  wait(2s)
+  expect tab.is_disabled("Zoom out")
+}
+
+test "dragging moves the years with the pointer, until it's let go" {
+  tab = open_tab("/")
+  tab.type("First year shown", "1300")
+  tab.type("Last year shown", "1399")
+  width = tab.bounding_box(css("#plot")).width
+  tab.point_at(css("#plot"), width * 0.7, 30.0)
+  tab.pointer_down()
+  tab.point_at(css("#plot"), width * 0.495, 30.0)
+  tab.pointer_up()
+  tab.point_at(css("#plot"), width * 0.59, 30.0)
+  expect years_shown(tab) == "1320–1420"
+  expect tab.texts(css(".readout")) == ["1379: 50% (band 32% to 69%)"]
+}

@@ -1,0 +1,71 @@
+// The main chart's drawing, and the gestures on it.
+import extra/gestures
+import ../desk
+import ../wording
+import ./layers { Gaps, Share, TurningPoint }
+import ./lens
+import ./paths
+
+pub view Plot() {
+  var pointers = gestures.Pointers.new()
+  var taps = gestures.Taps.new()
+  var pointer_x: F64? = none
+
+  fn move(event: PointerEvent) {
+    if @pointers.move(event) is some(motion) { lens.follow(motion, event.width) }
+    @pointer_x = across(event)
+  }
+
+  fn lift(event: PointerEvent) {
+    if not @pointers.lift(event) { return }
+    if @taps.is_double(event) { lens.zoom(3.0, x: across(event)) }
+  }
+
+  <div
+    id="plot"
+    class="plot"
+    role="group"
+    aria-label="Chart. Plus and minus zoom it, and the arrow keys move it."
+    tabindex="0"
+    on.pointerdown={if event.button == 0 { @pointers.press(event) }}
+    on.pointermove={move(event)}
+    on.pointerup={lift(event)}
+    on.pointercancel={@pointers.cancel(event)}
+    on.pointerleave={@pointer_x = none}
+    on.wheel={turn_wheel(event)}
+    on.keydown={press_key(event)}
+  >
+    <Gaps series={desk.analysis.country} viewport={lens.shown} is_labeled={true}/>
+    <Share series={desk.analysis.country} viewport={lens.shown}/>
+    <svg viewBox="0 0 100 100" preserveAspectRatio="none" aria-hidden="true">
+      <path class="naive" d={paths.line(desk.naive.curve, lens.shown)}/>
+    </svg>
+    <TurningPoint series={desk.analysis.country} viewport={lens.shown}/>
+    if @pointer_x is some(x) and 0.0 <= x < 100.0 { <Readout x={x}/> }
+  </div>
+}
+
+fn across(event: PointerEvent) -> F64 { 100.0 * event.x / max(event.width, 1.0) }
+
+// A plain turn of the wheel is left to scroll the page.
+fn turn_wheel(event: PointerEvent) {
+  motion = gestures.wheel(event)
+  if motion.scale == 1.0 and motion.dx.abs() <= motion.dy.abs() { return }
+  event.prevent_default()
+  lens.follow(motion, event.width)
+}
+
+fn press_key(event: KeyEvent) {
+  motion = gestures.key(event, 100.0, 100.0) else return
+  if motion.dy != 0.0 { return }
+  event.prevent_default()
+  lens.follow(motion, 100.0)
+}
+
+view Readout(x: F64) {
+  year = lens.shown.year_at(x).floor().to_int_clamped()
+
+  <div class="readout" class.flipped={x > 50.0} style.left="{x.round_to(2)}%">
+    <p>{wording.reading(desk.analysis.country.curve, year)}</p>
+  </div>
+}
