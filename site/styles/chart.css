@@ -128,3 +128,25 @@
 }
 
 .chart figcaption { margin-top: 0.4rem; color: var(--muted-foreground); font-size: 0.8rem }
+
+/* As the scholar zooms in, the curve gives way to the quotations. */
+#plot {
+  .share, .naive { opacity: calc(1 - 0.7 * var(--closeness)) }
+  .band { opacity: calc(0.12 - 0.06 * var(--closeness)) }
+}
+
+.dots {
+  --dot: calc(1px + 0.75px * var(--closeness));
+  opacity: calc(0.5 + 0.5 * var(--closeness));
+
+  path { stroke: currentColor }
+  .slight { stroke-width: calc(1.8 * var(--dot)) }
+  .middling { stroke-width: calc(3.2 * var(--dot)) }
+  .heavy, .set_aside { stroke-width: calc(4.8 * var(--dot)) }
+  .hole { stroke: var(--leaf); stroke-width: calc(3 * var(--dot)) }
+
+  @media (width < 40rem) { --dot: calc(0.6px + 1.1px * var(--closeness)) }
+}
+
+.legend :is(.key-dot, .key-ring)::before { width: 8px; height: 8px; border: 1.5px solid; border-radius: 50% }
+.legend .key-dot::before { background: currentColor }

@@ -20,7 +20,9 @@ pub view Chart() {
       <output id="years-shown">{lens.years.text()}</output>
       <ZoomButtons/>
     </div>
-    <figcaption>"Drag to move, and double-click, pinch or Ctrl-scroll to zoom."</figcaption>
+    <figcaption>
+      "Each dot is a quotation, sized by its part of a vote. Drag to move, and double-click, pinch or Ctrl-scroll to zoom."
+    </figcaption>
   </figure>
 }
 
@@ -30,6 +32,9 @@ view Legend() {
       <span>"Share of " <i lang="is">{desk.study.newer}</i> ", with 95% band"</span>
     </li>
     <li class="key-naive">"Naive count"</li>
+    <li class="key-dot older"><i lang="is">{desk.study.older}</i></li>
+    <li class="key-dot newer"><i lang="is">{desk.study.newer}</i></li>
+    if desk.method.late_copies == :set_aside { <li class="key-ring">"Late copy, set aside"</li> }
   </ul>
 }
 

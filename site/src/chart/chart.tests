@@ -59,3 +59,15 @@ test "dragging moves the years with the pointer, until it's let go" {
   expect years_shown(tab) == "1320–1420"
   expect tab.texts(css(".readout")) == ["1379: 50% (band 32% to 69%)"]
 }
+
+fn dot_count(tab: BrowserTab, kind: Str) -> Int {
+  path = tab.attribute(css(".dots {kind}"), "d") else panic("there's a path for each kind")
+  path.bytes.count(it => it == 'M')
+}
+
+test "every quotation is drawn once" {
+  tab = open_tab("/")
+  weights = ["set_aside", "slight", "middling", "heavy"]
+  expect weights.sum(it => dot_count(tab, ".older.{it}") + dot_count(tab, ".newer.{it}")) == 1509
+  expect dot_count(tab, ".newer.slight") == 220
+}

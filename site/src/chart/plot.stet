@@ -2,8 +2,10 @@
 import extra/gestures
 import ../desk
 import ../wording
+import ./dots { Dots }
 import ./layers { Gaps, Share, TurningPoint }
 import ./lens
+import ./marks
 import ./paths
 
 pub view Plot() {
@@ -27,6 +29,7 @@ pub view Plot() {
     role="group"
     aria-label="Chart. Plus and minus zoom it, and the arrow keys move it."
     tabindex="0"
+    style.--closeness={marks.closeness(lens.shown).round_to(2)}
     on.pointerdown={if event.button == 0 { @pointers.press(event) }}
     on.pointermove={move(event)}
     on.pointerup={lift(event)}
@@ -40,6 +43,7 @@ pub view Plot() {
     <svg viewBox="0 0 100 100" preserveAspectRatio="none" aria-hidden="true">
       <path class="naive" d={paths.line(desk.naive.curve, lens.shown)}/>
     </svg>
+    <Dots/>
     <TurningPoint series={desk.analysis.country} viewport={lens.shown}/>
     if @pointer_x is some(x) and 0.0 <= x < 100.0 { <Readout x={x}/> }
   </div>

@@ -1,0 +1,110 @@
+// Where each quotation is drawn. Across, that's the middle of its date. Up and down, it's scattered
+// on its form's side of the curve, and settles into a row as the scholar zooms in to read.
+import ../rules/curve { Curve }
+import ../rules/quotation { Form, Quotation }
+import ../rules/votes { Method }
+import ./paths
+import ./viewport { Viewport }
+
+pub const row_count = 18
+
+// Marks settle into their rows as the view narrows from the first of these widths to the second.
+const scattered_years = 260.0
+const settled_years = 110.0
+
+// How much of a vote a quotation has.
+pub type Weight = set_aside | slight | middling | heavy
+
+// `index` is the quotation's position in its list.
+pub data Mark { index: Int, form: Form, weight: Weight, year: F64, scattered_y: F64, row: Int = 0 }
+
+// There's one for each quotation, in order of year.
+pub fn marks(quotations: [Quotation], method: Method, curve: Curve) -> List<Mark> {
+  counted = quotations.filter(it => it.is_counted(method.late_copies)).group_by(it => it.writer)
+  var all = List.filled_by(quotations.size, index => {
+    quotation = quotations[index]
+
+    // Quotations with the same date are nudged apart, within their year.
+    year = quotation.date(method.late_copies).middle() + 0.9 * (spread(index, 0.754_877_7) - 0.5)
+    Mark {
+      index,
+      form: quotation.form,
+      weight: weight(quotation, method, counted.get(quotation.writer)?.size else 0),
+      year,
+      scattered_y: scatter(quotation.form, nearest_share(curve, year), spread(index, 0.569_840_3)),
+    }
+  })
+
+  all.sort_by(it => it.year.ordered_bits())
+  assign_rows(edit all)
+  all
+}
+
+// Multiples of an irrational step fall evenly between 0 and 1, and the same way every time.
+fn spread(index: Int, step: F64) -> F64 { (0.5 + F64(index) * step).floor_mod(1.0) }
+
+fn weight(quotation: Quotation, method: Method, own_count: Int) -> Weight {
+  if not quotation.is_counted(method.late_copies) { return :set_aside }
+  if method.weighting == :by_quotation { return :middling }
+  if own_count <= 3 { :heavy } else if own_count <= 12 { :middling } else { :slight }
+}
+
+fn nearest_share(curve: Curve, year: F64) -> F64 {
+  next = curve.points.partition_point(it => F64(it.year) < year)
+  (curve.points.get(next) else curve.points.last())?.share() else 0.5
+}
+
+// Even the rarer form is left a strip to be seen in.
+fn scatter(form: Form, share: F64, fraction: F64) -> F64 {
+  border = share.clamp(0.14, 0.86)
+  (bottom, top) = if form == :newer { (0.015, border - 0.01) } else { (border + 0.01, 0.985) }
+  paths.y(bottom + (top - bottom) * fraction)
+}
+
+// The older form gets the upper rows, as many as its part of the marks nearby. Each mark takes one
+// of its form's rows that has long been free, which leaves the most room for labels.
+fn assign_rows(edit all: List<Mark>) {
+  var last_used = List.filled(row_count, -row_count)
+  for i in 0..all.size {
+    nearby = all[max(i - row_count, 0)..min(i + row_count, all.size)]
+    border =
+      (row_count * nearby.count(it => it.form == :older) / nearby.size).clamp(2, row_count - 2)
+    (first, end) = if all[i].form == :older { (0, border) } else { (border, row_count) }
+    rows = List.filled_by(end - first, n => first + n)
+
+    // Without the small shuffle, the marks would line up in stripes.
+    row = rows.min_by(it => last_used[it] + (it * 7 + i * 3) % 5) else panic("each form has rows")
+    all[i].row = row
+    last_used[row] = i
+  }
+}
+
+pub fn in_view(all: [Mark], viewport: Viewport) -> [Mark] {
+  all[
+    all.partition_point(it => it.year < viewport.from)..all.partition_point(
+      it => it.year < viewport.to
+    )
+  ]
+}
+
+// This runs from 0, where the marks are scattered, to 1, where they're in rows.
+pub fn closeness(viewport: Viewport) -> F64 {
+  ((scattered_years - viewport.width()) / (scattered_years - settled_years)).clamp(0.0, 1.0)
+}
+
+// The top and the bottom of the chart are left clear for the readout and the turning point.
+pub fn Mark.position(self, viewport: Viewport) -> (F64, F64) {
+  row_y = 7.0 + 85.0 * F64(@row) / F64(row_count - 1)
+  (viewport.x(@year), @scattered_y + (row_y - @scattered_y) * closeness(viewport))
+}
+
+// A path of lines with no length, whose round ends are drawn as dots.
+pub fn dots(some_marks: [Mark], viewport: Viewport) -> Text {
+  var path = ""
+  for mark in some_marks {
+    (x, y) = mark.position(viewport)
+    path.add("M{x.to_fixed(2)},{y.to_fixed(2)}h0")
+  }
+
+  path
+}

@@ -1,0 +1,32 @@
+import ../rules/curve { Smoothing }
+import ../rules/helpers { Sketch, copied_in, quote, sketched, yearly }
+import ../rules/ledger { Ledger }
+
+fn marks_of(quotations: [Quotation], method: Method = Method {}) -> List<Mark> {
+  marks(quotations, method, Curve(Ledger(quotations, method), Smoothing.medium))
+}
+
+test "each quotation has one mark, within its date" (sketches: List<Sketch>, method: Method) {
+  quotations = sketched(sketches)
+  all = marks_of(quotations, method: method)
+  expect all.map(it => it.index).sorted() == List.filled_by(quotations.size, i => i)
+  for mark in all {
+    quotation = quotations[mark.index]
+    expect quotation.date(method.late_copies).has(mark.year.floor().to_int_clamped())
+    expect mark.form == quotation.form
+    expect (mark.weight == :set_aside) == not quotation.is_counted(method.late_copies)
+  }
+}
+
+test "a prolific writer's marks are slight, unless each quotation has a vote" {
+  prolific = List.filled(13, quote("Jón", :newer, "1400"))
+  quotations =
+    prolific + [quote("Ari", :older, "1450"), copied_in(quote("Ari", :newer, "1460"), "1700")]
+  expect marks_of(quotations)[12..].map(it => it.weight) == [:slight, :heavy, :set_aside]
+  expect marks_of(quotations, method: Method { weighting: :by_quotation })[0].weight == :middling
+}
+
+test "the newer form is drawn below the older" {
+  all = marks_of(yearly(:older, "1400-1449") + yearly(:newer, "1400-1449"))
+  expect all.all(it => (it.scattered_y > 50.0) == (it.form == :newer))
+}
