@@ -137,7 +137,7 @@
 
 .dots {
   --dot: calc(1px + 0.75px * var(--closeness));
-  opacity: calc(0.5 + 0.5 * var(--closeness));
+  opacity: calc(0.45 + 0.55 * var(--closeness));
 
   path { stroke: currentColor }
   .slight { stroke-width: calc(1.8 * var(--dot)) }
@@ -150,3 +150,21 @@
 
 .legend :is(.key-dot, .key-ring)::before { width: 8px; height: 8px; border: 1.5px solid; border-radius: 50% }
 .legend .key-dot::before { background: currentColor }
+
+.label {
+  position: absolute;
+  padding-inline: 8px 6px;
+  overflow: hidden;
+  font-size: 0.92rem;
+  line-height: 1.25;
+  text-overflow: ellipsis;
+  white-space: nowrap;
+  translate: 0 -50%;
+  animation: appear 0.3s;
+
+  > span { padding-inline: 2px; border-radius: 3px; background: color-mix(in srgb, var(--leaf) 70%, transparent) }
+  &.flipped { padding-inline: 6px 8px; text-align: right }
+  &.set-aside { font-style: italic; opacity: 0.6 }
+}
+
+@keyframes appear { from { opacity: 0 } }

@@ -65,9 +65,26 @@ fn dot_count(tab: BrowserTab, kind: Str) -> Int {
   path.bytes.count(it => it == 'M')
 }
 
+fn all_dots(tab: BrowserTab) -> Int {
+  weights = ["set_aside", "slight", "middling", "heavy"]
+  weights.sum(it => dot_count(tab, ".older.{it}") + dot_count(tab, ".newer.{it}"))
+}
+
 test "every quotation is drawn once" {
   tab = open_tab("/")
-  weights = ["set_aside", "slight", "middling", "heavy"]
-  expect weights.sum(it => dot_count(tab, ".older.{it}") + dot_count(tab, ".newer.{it}")) == 1509
+  expect all_dots(tab) == 1509
   expect dot_count(tab, ".newer.slight") == 220
+}
+
+test "the curve resolves into words, and then into sentences" {
+  tab = open_tab("/")
+  expect tab.count(css(".label")) == 0
+  tab.type("First year shown", "1350")
+  tab.type("Last year shown", "1409")
+  wait(100ms)
+  expect Set.of(tab.texts(css(".label.word"))) == Set.of<Text>(["maðr", "maður"])
+  tab.type("Last year shown", "1355")
+  sentences = tab.texts(css(".label.sentence"))
+  expect sentences.size == all_dots(tab) and sentences.size > 0
+  expect sentences.all(it => it.contains(" mað") and it.ends_with("."))
 }

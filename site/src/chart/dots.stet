@@ -1,6 +1,9 @@
 // The quotations, drawn as dots. There are too many for an element each, so each kind is one path.
+import page
 import ../desk
 import ../rules/quotation { Form }
+import ../sentence { Sentence }
+import ./labels
 import ./lens
 import ./marks { Weight }
 
@@ -18,4 +21,39 @@ pub view Dots() {
       }
     }
   </svg>
+}
+
+pub view Labels() {
+  var pixels_wide = 0.0
+
+  // The chart is only measured while it's close enough to have labels.
+  task measure {
+    run while marks.closeness(lens.shown) == 1.0
+
+    loop {
+      await next_draw()
+      @pixels_wide = page.rect("#plot")?.width else 0.0
+      await Window.wait_for(["resize"])
+    }
+  }
+
+  if @pixels_wide <= 0.0 { return }
+  for label in labels.labels(@shown_marks, lens.shown, @pixels_wide) {
+    quotation = desk.quotations.get(label.index) else continue
+    <div
+      class="label {label.detail.name}"
+      class.flipped={label.is_flipped}
+      class.set-aside={not quotation.is_counted(desk.method.late_copies)}
+      style.left="{label.left().round_to(2)}%"
+      style.top="{label.y.round_to(2)}%"
+      style.width="{label.width.round_to(2)}%"
+    >
+      match label.detail {
+        :word => <span lang="is" class={quotation.form.name}>
+          {desk.study.word(quotation.form)}
+        </span>
+        :sentence => <Sentence quotation={quotation}/>
+      }
+    </div>
+  }
 }

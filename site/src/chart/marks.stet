@@ -1,5 +1,6 @@
 // Where each quotation is drawn. Across, that's the middle of its date. Up and down, it's scattered
 // on its form's side of the curve, and settles into a row as the scholar zooms in to read.
+import random
 import ../rules/curve { Curve }
 import ../rules/quotation { Form, Quotation }
 import ../rules/votes { Method }
@@ -23,15 +24,16 @@ pub fn marks(quotations: [Quotation], method: Method, curve: Curve) -> List<Mark
   counted = quotations.filter(it => it.is_counted(method.late_copies)).group_by(it => it.writer)
   var all = List.filled_by(quotations.size, index => {
     quotation = quotations[index]
+    var rng = random.stream(1, index)
 
     // Quotations with the same date are nudged apart, within their year.
-    year = quotation.date(method.late_copies).middle() + 0.9 * (spread(index, 0.754_877_7) - 0.5)
+    year = quotation.date(method.late_copies).middle() + 0.9 * (rng.float() - 0.5)
     Mark {
       index,
       form: quotation.form,
       weight: weight(quotation, method, counted.get(quotation.writer)?.size else 0),
       year,
-      scattered_y: scatter(quotation.form, nearest_share(curve, year), spread(index, 0.569_840_3)),
+      scattered_y: scatter(quotation.form, nearest_share(curve, year), rng.float()),
     }
   })
 
@@ -39,9 +41,6 @@ pub fn marks(quotations: [Quotation], method: Method, curve: Curve) -> List<Mark
   assign_rows(edit all)
   all
 }
-
-// Multiples of an irrational step fall evenly between 0 and 1, and the same way every time.
-fn spread(index: Int, step: F64) -> F64 { (0.5 + F64(index) * step).floor_mod(1.0) }
 
 fn weight(quotation: Quotation, method: Method, own_count: Int) -> Weight {
   if not quotation.is_counted(method.late_copies) { return :set_aside }

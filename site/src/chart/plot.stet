@@ -2,7 +2,7 @@
 import extra/gestures
 import ../desk
 import ../wording
-import ./dots { Dots }
+import ./dots { Dots, Labels }
 import ./layers { Gaps, Share, TurningPoint }
 import ./lens
 import ./marks
@@ -43,8 +43,9 @@ pub view Plot() {
     <svg viewBox="0 0 100 100" preserveAspectRatio="none" aria-hidden="true">
       <path class="naive" d={paths.line(desk.naive.curve, lens.shown)}/>
     </svg>
-    <Dots/>
     <TurningPoint series={desk.analysis.country} viewport={lens.shown}/>
+    <Dots/>
+    <Labels/>
     if @pointer_x is some(x) and 0.0 <= x < 100.0 { <Readout x={x}/> }
   </div>
 }
