@@ -1,5 +1,6 @@
 @import "stet/look";
 @import "./styles/chart.css";
+@import "./styles/panels.css";
 
 @palette { color: #a8351f; gray: warm }
 

@@ -3,6 +3,7 @@ import ./chart/chart { Chart }
 import ./chart/lens
 import ./desk
 import ./panels/findings { Findings, Headline }
+import ./panels/quotation_card { QuotationCard }
 import ./studies/samples { Sample }
 
 fn open(sample: Sample) {
@@ -29,7 +30,10 @@ view Page() {
         <Headline/>
         <p class="about">{desk.study.about}</p>
         <Findings/>
-        <Chart/>
+        <div class="workbench">
+          <Chart/>
+          <aside><QuotationCard/></aside>
+        </div>
       </tabs.Panel>
     </main>
   </div>

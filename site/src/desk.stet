@@ -13,6 +13,9 @@ pub var sample = Sample.man
 pub var method = Method {}
 pub var smoothing = Smoothing.medium
 
+// The position of the quotation that's being read. It's cleared whenever the list changes.
+pub var chosen: Int? = none
+
 pub live study = @sample.study()
 pub live quotations = @study.quotations
 pub live analysis = Analysis(@quotations, @method, @smoothing)
@@ -20,4 +23,9 @@ pub live findings = @analysis.findings()
 pub live trials = leave_each_out(@quotations, @analysis)
 pub live naive = Series(Ledger(@quotations, naive_method), @smoothing)
 
-pub fn open(chosen: Sample) { @sample = chosen }
+pub fn open(sample: Sample) {
+  @sample = sample
+  @chosen = none
+}
+
+pub fn choose(index: Int?) { @chosen = index }

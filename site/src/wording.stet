@@ -3,7 +3,9 @@ import ./rules/analysis { Analysis, Findings, Series }
 import ./rules/crossing { Bounds, Crossing, Rise, plausible_years }
 import ./rules/curve { Curve }
 import ./rules/lead { Lead }
+import ./rules/quotation { Quotation }
 import ./rules/trials { Finding, Trial }
+import ./rules/votes { Method }
 
 // A short answer, and a sentence that backs it up.
 pub data Answer { figure: Text, detail: Text }
@@ -114,5 +116,31 @@ pub fn survival(trials: [Trial]) -> Answer {
   Answer {
     figure: "It’s fragile",
     detail: "Leaving out {who} changes {listed(upset.map(it => it.label))}.",
+  }
+}
+
+pub fn copying(quotation: Quotation) -> Text {
+  if quotation.is_original() { return "Original" }
+  "{quotation.copied.text()}{if quotation.is_late_copy() { ", late" } else { "" }}"
+}
+
+// What a quotation adds to the curve.
+pub fn counting(quotation: Quotation, all: [Quotation], method: Method) -> Text {
+  if not quotation.is_counted(method.late_copies) {
+    return "Set aside. So late a copy may show the scribe’s form, and not the writer’s."
+  }
+
+  own = all.count(it => it.writer == quotation.writer and it.is_counted(method.late_copies))
+  weight = if method.weighting == :by_quotation or own == 1 {
+    "One vote"
+  } else {
+    "1/{own} of its writer’s vote"
+  }
+
+  date = quotation.date(method.late_copies)
+  if date.length() == 1 {
+    "{weight}, in {date.text()}."
+  } else {
+    "{weight}, spread over {date.text()}."
   }
 }

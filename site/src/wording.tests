@@ -1,6 +1,4 @@
-import ./rules/helpers { yearly }
-import ./rules/quotation { Quotation }
-import ./rules/votes { Method }
+import ./rules/helpers { copied_in, quote, yearly }
 
 fn analysis_of(quotations: [Quotation]) -> Analysis { Analysis(quotations, Method {}, :medium) }
 
@@ -34,4 +32,17 @@ test "a lead over a region that isn't dated is only a least margin" {
     == "It turned 30 years before the next."
   expect lead_detail(north + south) == "It turned at least 29 years before the next."
   expect lead_detail(north) == "Fewer than two regions have enough evidence."
+}
+
+test "a quotation says what it counts for" {
+  (letter, saga) = (quote("Ari", :older, "1400"), quote("Ari", :newer, "1410-1430"))
+  late = copied_in(saga, "1650")
+  all = [letter, saga, late, quote("Björn", :newer, "1400")]
+  expect counting(letter, all, Method {}) == "1/2 of its writer’s vote, in 1400."
+  expect counting(saga, all, Method { weighting: :by_quotation })
+    == "One vote, spread over 1410–1430."
+  expect counting(late, all, Method {}).starts_with("Set aside.")
+  expect counting(late, all, Method { late_copies: :by_copy })
+    == "1/3 of its writer’s vote, in 1650."
+  expect [letter, copied_in(saga, "1440"), late].map(copying) == ["Original", "1440", "1650, late"]
 }

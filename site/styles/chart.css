@@ -168,3 +168,10 @@
 }
 
 @keyframes appear { from { opacity: 0 } }
+
+.label { cursor: pointer }
+.label:hover > span { background: var(--leaf); box-shadow: 0 0 0 1px var(--rule) }
+
+.chosen-ring, .chosen-date { position: absolute; box-sizing: border-box }
+.chosen-ring { width: 17px; height: 17px; border: 2px solid var(--ink); border-radius: 50%; translate: -50% -50% }
+.chosen-date { height: 1.25rem; border-radius: 3px; background: currentColor; opacity: 0.25; translate: 0 -50% }

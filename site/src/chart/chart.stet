@@ -21,7 +21,7 @@ pub view Chart() {
       <ZoomButtons/>
     </div>
     <figcaption>
-      "Each dot is a quotation, sized by its part of a vote. Drag to move, and double-click, pinch or Ctrl-scroll to zoom."
+      "Each dot is a quotation, sized by its part of a vote. Click one to read it. Drag to move, and double-click, pinch or Ctrl-scroll to zoom."
     </figcaption>
   </figure>
 }

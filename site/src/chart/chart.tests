@@ -88,3 +88,22 @@ test "the curve resolves into words, and then into sentences" {
   expect sentences.size == all_dots(tab) and sentences.size > 0
   expect sentences.all(it => it.contains(" mað") and it.ends_with("."))
 }
+
+test "clicking a sentence opens that quotation, but dragging from it doesn't" {
+  tab = open_tab("/")
+  tab.click("Zoom in to read")
+  wait(2s)
+  label = css(".label", text: "Þá gekk maðr á land, sem fyrr er ritað.")
+  tab.point_at(label, 100.0, 8.0)
+  tab.pointer_down()
+  tab.point_at(label, 130.0, 8.0)
+  tab.pointer_up()
+  expect tab.count(css("#quotation")) == 0
+
+  tab.click(label)
+  expect tab.texts(css("#quotation :is(blockquote, p)"))
+    == ["Þá gekk maðr á land, sem fyrr er ritað.", "Then a man went ashore, as is written above."]
+  expect tab.count(css(".chosen-ring")) == 1
+  tab.click("ek → eg")
+  expect tab.count(css("#quotation, .chosen-ring")) == 0
+}

@@ -23,7 +23,25 @@ pub view Dots() {
   </svg>
 }
 
-pub view Labels() {
+// A ring round the chosen quotation, on a bar that spans its date.
+pub view Chosen() {
+  index = desk.chosen else return
+  mark = @all_marks.first_where(it => it.index == index) else return
+  date = (desk.quotations.get(index) else return).date(desk.method.late_copies)
+  (x, y) = mark.position(lens.shown)
+  (left, right) = (lens.shown.x(F64(date.from)), lens.shown.x(F64(date.to + 1)))
+
+  <div
+    class="chosen-date {mark.form.name}"
+    style.left="{left.round_to(2)}%"
+    style.top="{y.round_to(2)}%"
+    style.width="{(right - left).round_to(2)}%"
+  ></div>
+  <div class="chosen-ring" style.left="{x.round_to(2)}%" style.top="{y.round_to(2)}%"></div>
+}
+
+// `on.press` gives the position of the quotation whose label was pressed.
+pub view Labels(on.press: Int) {
   var pixels_wide = 0.0
 
   // The chart is only measured while it's close enough to have labels.
@@ -44,6 +62,7 @@ pub view Labels() {
       class="label {label.detail.name}"
       class.flipped={label.is_flipped}
       class.set-aside={not quotation.is_counted(desk.method.late_copies)}
+      on.pointerdown={on.press(label.index)}
       style.left="{label.left().round_to(2)}%"
       style.top="{label.y.round_to(2)}%"
       style.width="{label.width.round_to(2)}%"

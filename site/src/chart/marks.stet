@@ -8,6 +8,7 @@ import ./paths
 import ./viewport { Viewport }
 
 pub const row_count = 18
+const reach_pixels = 14.0
 
 // Marks settle into their rows as the view narrows from the first of these widths to the second.
 const scattered_years = 260.0
@@ -95,6 +96,18 @@ pub fn closeness(viewport: Viewport) -> F64 {
 pub fn Mark.position(self, viewport: Viewport) -> (F64, F64) {
   row_y = 7.0 + 85.0 * F64(@row) / F64(row_count - 1)
   (viewport.x(@year), @scattered_y + (row_y - @scattered_y) * closeness(viewport))
+}
+
+// The mark that a click at this pixel means, on a chart of this size.
+pub fn nearest(shown: [Mark], viewport: Viewport, pixel: (F64, F64), size: (F64, F64)) -> Int? {
+  var best: Int? = none, best_distance = reach_pixels
+  for mark in shown {
+    (x, y) = mark.position(viewport)
+    distance = (x * size.0 / 100.0 - pixel.0).hypot(y * size.1 / 100.0 - pixel.1)
+    if distance < best_distance { (best, best_distance) = (mark.index, distance) }
+  }
+
+  best
 }
 
 // A path of lines with no length, whose round ends are drawn as dots.

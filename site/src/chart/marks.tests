@@ -30,3 +30,12 @@ test "the newer form is drawn below the older" {
   all = marks_of(yearly(:older, "1400-1449") + yearly(:newer, "1400-1449"))
   expect all.all(it => (it.scattered_y > 50.0) == (it.form == :newer))
 }
+
+test "a click picks the nearest mark, if one is within reach" {
+  viewport = Viewport { from: 1000.0, to: 2000.0 }
+  left = Mark { index: 7, form: :older, weight: :heavy, year: 1500.0, scattered_y: 25.0 }
+  both = [left, Mark { ..left, index: 8, year: 1510.0 }]
+  expect nearest(both, viewport, (504.0, 103.0), (1000.0, 400.0)) == 7
+  expect nearest(both, viewport, (506.0, 103.0), (1000.0, 400.0)) == 8
+  expect nearest(both, viewport, (504.0, 120.0), (1000.0, 400.0)) is none
+}

@@ -2,7 +2,7 @@
 import extra/gestures
 import ../desk
 import ../wording
-import ./dots { Dots, Labels }
+import ./dots { Chosen, Dots, Labels }
 import ./layers { Gaps, Share, TurningPoint }
 import ./lens
 import ./marks
@@ -12,6 +12,7 @@ pub view Plot() {
   var pointers = gestures.Pointers.new()
   var taps = gestures.Taps.new()
   var pointer_x: F64? = none
+  var pressed_label: Int? = none
 
   fn move(event: PointerEvent) {
     if @pointers.move(event) is some(motion) { lens.follow(motion, event.width) }
@@ -19,8 +20,21 @@ pub view Plot() {
   }
 
   fn lift(event: PointerEvent) {
+    label = @pressed_label.take()
     if not @pointers.lift(event) { return }
-    if @taps.is_double(event) { lens.zoom(3.0, x: across(event)) }
+    if @taps.is_double(event) { return lens.zoom(3.0, x: across(event)) }
+    dot = marks.nearest(
+      dots.shown_marks,
+      lens.shown,
+      (event.x, event.y),
+      (event.width, event.height),
+    )
+    desk.choose(label else dot)
+  }
+
+  fn cancel(event: PointerEvent) {
+    @pressed_label = none
+    @pointers.cancel(event)
   }
 
   <div
@@ -33,7 +47,7 @@ pub view Plot() {
     on.pointerdown={if event.button == 0 { @pointers.press(event) }}
     on.pointermove={move(event)}
     on.pointerup={lift(event)}
-    on.pointercancel={@pointers.cancel(event)}
+    on.pointercancel={cancel(event)}
     on.pointerleave={@pointer_x = none}
     on.wheel={turn_wheel(event)}
     on.keydown={press_key(event)}
@@ -44,8 +58,9 @@ pub view Plot() {
       <path class="naive" d={paths.line(desk.naive.curve, lens.shown)}/>
     </svg>
     <TurningPoint series={desk.analysis.country} viewport={lens.shown}/>
+    <Chosen/>
     <Dots/>
-    <Labels/>
+    <Labels on.press={@pressed_label = value}/>
     if @pointer_x is some(x) and 0.0 <= x < 100.0 { <Readout x={x}/> }
   </div>
 }

@@ -1,0 +1,28 @@
+// The chosen quotation, in full.
+import icons { Icon }
+import ../desk
+import ../sentence { Sentence }
+import ../wording
+
+pub view QuotationCard() {
+  quotation = desk.quotations.get(desk.chosen else return) else return
+
+  <article class="leaf quotation" id="quotation" aria-label="Chosen quotation" tabindex="-1">
+    <button
+      class="ghost icon small close"
+      aria-label="Close the quotation"
+      on.click={desk.choose(none)}
+    >
+      <Icon name={icons.x}/>
+    </button>
+    <blockquote><Sentence quotation={quotation}/></blockquote>
+    if not quotation.translation.is_empty() { <p class="muted">{quotation.translation}</p> }
+    <dl>
+      <dt>"Writer"</dt><dd>{quotation.writer}</dd>
+      <dt>"Region"</dt><dd>{quotation.region}</dd>
+      <dt>"Composed"</dt><dd>{quotation.composed.text()}</dd>
+      <dt>"Copied"</dt><dd>{wording.copying(quotation)}</dd>
+      <dt>"Counts as"</dt><dd>{wording.counting(quotation, desk.quotations, desk.method)}</dd>
+    </dl>
+  </article>
+}
