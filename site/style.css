@@ -41,7 +41,16 @@ h1, h2, h3, [lang="is"] { font-family: var(--font-heading) }
 
 .about { margin: 0; color: var(--muted-foreground) }
 
-.headline { margin: 1.3rem 0 0.3rem; font-size: clamp(1.6rem, 3.6vw, 2.5rem); font-weight: 400; line-height: 1.15; overflow-wrap: anywhere }
+.lede { display: flex; flex-wrap: wrap; align-items: center; gap: 0.3rem 0.6rem; margin: 1.3rem 0 0.3rem }
+.headline { margin: 0 auto 0 0; font-size: clamp(1.6rem, 3.6vw, 2.5rem); font-weight: 400; line-height: 1.15; overflow-wrap: anywhere }
+
+.caption, .findings dt {
+  color: var(--muted-foreground);
+  font-size: 0.72rem;
+  font-weight: 600;
+  letter-spacing: 0.06em;
+  text-transform: uppercase;
+}
 
 .findings {
   display: grid;
@@ -50,7 +59,6 @@ h1, h2, h3, [lang="is"] { font-family: var(--font-heading) }
   margin: 1.1rem 0 1.3rem;
 
   > div { padding-left: 0.8rem; border-left: 2px solid var(--rule); overflow-wrap: anywhere }
-  dt { color: var(--muted-foreground); font-size: 0.72rem; font-weight: 600; letter-spacing: 0.06em; text-transform: uppercase }
   dd { margin: 0; font-size: 0.85rem }
   .figure { font: 600 1.5rem/1.3 var(--font-heading) }
 

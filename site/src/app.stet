@@ -3,6 +3,7 @@ import ./chart/chart { Chart }
 import ./chart/lens
 import ./desk
 import ./panels/findings { Findings, Headline }
+import ./panels/method { Cautions, MethodChoices }
 import ./panels/quotation_card { QuotationCard }
 import ./studies/samples { Sample }
 
@@ -27,11 +28,17 @@ view Page() {
     </header>
     <main>
       <tabs.Panel id="studies">
-        <Headline/>
+        <div class="lede">
+          <Headline/>
+          <Cautions/>
+        </div>
         <p class="about">{desk.study.about}</p>
         <Findings/>
         <div class="workbench">
-          <Chart/>
+          <div>
+            <Chart/>
+            <MethodChoices/>
+          </div>
           <aside><QuotationCard/></aside>
         </div>
       </tabs.Panel>

@@ -29,3 +29,7 @@ pub fn open(sample: Sample) {
 }
 
 pub fn choose(index: Int?) { @chosen = index }
+
+pub fn count_by(method: Method) { @method = method }
+
+pub fn smooth_by(smoothing: Smoothing) { @smoothing = smoothing }

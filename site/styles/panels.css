@@ -19,3 +19,15 @@
   dt { color: var(--muted-foreground); white-space: nowrap }
   dd { margin: 0 }
 }
+
+.method {
+  display: flex;
+  flex-wrap: wrap;
+  gap: 0.8rem 1.2rem;
+  margin: 1rem 0 0 2.6rem;
+
+  .caption { display: block; margin-bottom: 0.25rem }
+  .segmented { flex-wrap: wrap }
+
+  @media (width < 40rem) { margin-left: 0 }
+}
