@@ -2,12 +2,14 @@ import widgets/tabs
 import ./chart/chart { Chart }
 import ./chart/lens
 import ./desk
+import ./panels/tampering { Experiments }
 import ./panels/findings { Findings, Headline }
 import ./panels/method { Cautions, MethodChoices }
 import ./panels/quotation_card { QuotationCard }
 import ./studies/samples { Sample }
 
 fn open(sample: Sample) {
+  if sample == desk.sample { return }
   desk.open(sample)
   lens.show_all()
 }
@@ -39,7 +41,10 @@ view Page() {
             <Chart/>
             <MethodChoices/>
           </div>
-          <aside><QuotationCard/></aside>
+          <aside>
+            <QuotationCard/>
+            <Experiments/>
+          </aside>
         </div>
       </tabs.Panel>
     </main>

@@ -1,15 +1,18 @@
 // What's on the scholar's desk: the study, how it's measured, and all that follows from those.
 import ./rules/analysis { Analysis, Series }
 import ./rules/curve { Smoothing }
+import ./rules/experiments { Experiment, after_all, forgery_count }
 import ./rules/ledger { Ledger }
 import ./rules/trials { leave_each_out }
 import ./rules/votes { Method }
 import ./studies/samples { Sample }
+import ./studies/study { most_quotations }
 
 // Every quotation taken at face value, for comparison.
 const naive_method = Method { weighting: :by_quotation, late_copies: :by_composition }
 
 pub var sample = Sample.man
+pub var tried = List<Experiment>()
 pub var method = Method {}
 pub var smoothing = Smoothing.medium
 
@@ -17,14 +20,19 @@ pub var smoothing = Smoothing.medium
 pub var chosen: Int? = none
 
 pub live study = @sample.study()
-pub live quotations = @study.quotations
+pub live quotations = after_all(@study.quotations, @tried)
 pub live analysis = Analysis(@quotations, @method, @smoothing)
 pub live findings = @analysis.findings()
 pub live trials = leave_each_out(@quotations, @analysis)
 pub live naive = Series(Ledger(@quotations, naive_method), @smoothing)
 
+// The same two curves without the experiments.
+pub live untouched = Series(Ledger(@study.quotations, @method), @smoothing)
+pub live untouched_naive = Series(Ledger(@study.quotations, naive_method), @smoothing)
+
 pub fn open(sample: Sample) {
   @sample = sample
+  @tried = []
   @chosen = none
 }
 
@@ -33,3 +41,23 @@ pub fn choose(index: Int?) { @chosen = index }
 pub fn count_by(method: Method) { @method = method }
 
 pub fn smooth_by(smoothing: Smoothing) { @smoothing = smoothing }
+
+pub fn can_try(experiment: Experiment) -> Bool {
+  added = match experiment {
+    :duplicate(writer) => @quotations.count(it => it.writer == writer)
+    :forge(_) => forgery_count
+    :leave_out(_) | :burn(_) => 0
+  }
+
+  @quotations.size + added <= most_quotations
+}
+
+pub fn try_out(experiment: Experiment) {
+  @tried.push(experiment)
+  @chosen = none
+}
+
+pub fn take_back(position: Int) {
+  @tried.remove(position)
+  @chosen = none
+}

@@ -31,3 +31,38 @@
 
   @media (width < 40rem) { margin-left: 0 }
 }
+
+.quotation .row { --gap: 0.4rem; margin-top: 0.8rem }
+
+.experiments {
+  display: grid;
+  gap: 0.45rem;
+
+  h3 { margin: 0 0 0.2rem; font-size: 1.2rem }
+  > button { justify-content: start; min-height: 2.2rem }
+  > button svg { color: var(--newer) }
+  p { margin: 0; font-size: 0.82rem }
+}
+
+.outcome {
+  display: grid;
+  grid-template-columns: auto 1fr;
+  align-items: baseline;
+  gap: 0.1rem 0.5rem;
+  margin: 0.5rem 0 0;
+
+  dt { font-size: 0.85rem; font-weight: 400 }
+  dd { margin: 0; text-align: right }
+  del { color: var(--muted-foreground); font-size: 0.85rem }
+  strong { font: 600 1.3rem var(--font-heading) }
+  #naive-date strong { color: var(--gold) }
+}
+
+.tried {
+  margin: 0;
+  padding: 0;
+  font-size: 0.82rem;
+  list-style: none;
+
+  li { display: flex; align-items: center; justify-content: space-between; margin: 0; border-top: 1px solid var(--rule) }
+}

@@ -49,6 +49,11 @@ view Choice(label: Str, is_chosen: Bool, ...button) {
 
 // These go beside the findings, so that nobody quotes one without knowing how it was reached.
 pub view Cautions() {
+  if not desk.tried.is_empty() {
+    <span class="badge warning">
+      "After {desk.tried.size.with_noun("experiment", "experiments")}"
+    </span>
+  }
   if desk.method.weighting == :by_quotation {
     <span class="badge warning">"A prolific writer can sway this"</span>
   }

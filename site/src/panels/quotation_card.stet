@@ -1,8 +1,10 @@
 // The chosen quotation, in full.
 import icons { Icon }
 import ../desk
+import ../rules/experiments { Experiment }
 import ../sentence { Sentence }
 import ../wording
+import ./tampering { ExperimentButton }
 
 pub view QuotationCard() {
   quotation = desk.quotations.get(desk.chosen else return) else return
@@ -24,5 +26,13 @@ pub view QuotationCard() {
       <dt>"Copied"</dt><dd>{wording.copying(quotation)}</dd>
       <dt>"Counts as"</dt><dd>{wording.counting(quotation, desk.quotations, desk.method)}</dd>
     </dl>
+    <div class="row">
+      <ExperimentButton experiment={Experiment.duplicate(quotation.writer)}>
+        "Duplicate writer"
+      </ExperimentButton>
+      <ExperimentButton experiment={Experiment.leave_out(quotation.writer)}>
+        "Leave writer out"
+      </ExperimentButton>
+    </div>
   </article>
 }

@@ -1,0 +1,57 @@
+// Ways to tamper with the evidence, to see what the findings will stand.
+import ./ledger { written_by }
+import ./quotation { Quotation }
+import ./years { Span, last_year }
+
+pub const forgery_count = 200
+const forgery_delay = 100
+
+pub type Experiment =
+  | duplicate(writer: Text)
+  | leave_out(writer: Text)
+  // Adds late copies, by as many new writers, that put the newer form in these years.
+  | forge(Span)
+  | burn(Span)  // Removes everything that may have been composed or copied in these years.
+
+pub fn tampered(quotations: [Quotation], experiment: Experiment) -> List<Quotation> {
+  claim if experiment is :duplicate(writer) {
+    result == quotations + written_by(quotations, writer)
+  }
+
+  match experiment {
+    :duplicate(writer) => quotations + quotations.filter(it => it.writer == writer)
+    :leave_out(writer) => quotations.filter(it => it.writer != writer)
+    :forge(span) => quotations + forgeries(span, Set.of(quotations.map(it => it.region)).keys())
+    :burn(span) =>
+      quotations.filter(it => not it.composed.overlaps(span) and not it.copied.overlaps(span))
+  }
+}
+
+pub fn after_all(quotations: [Quotation], experiments: [Experiment]) -> List<Quotation> {
+  var current = quotations.list()
+  for experiment in experiments { current = tampered(current, experiment) }
+  current
+}
+
+fn forgeries(span: Span, regions: [Text]) -> List<Quotation> {
+  claim every it in result { it.is_late_copy() }
+
+  var forged = List<Quotation>()
+  if regions.is_empty() { return forged }
+  for i in 0..forgery_count {
+    year = min(span.from + span.length() * i / forgery_count, last_year - forgery_delay)
+    forged.push(Quotation {
+      form: :newer,
+      writer: "Forger {i + 1}",
+      region: regions[i % regions.size],
+      composed: Span { from: year, to: year },
+      copied: Span { from: year + forgery_delay, to: year + forgery_delay },
+    })
+  }
+
+  forged
+}
+
+pub fn most_prolific(quotations: [Quotation]) -> Text? {
+  (try quotations.group_by(it => it.writer).values().max_by(own => own.size))[0].writer
+}

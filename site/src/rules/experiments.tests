@@ -1,0 +1,31 @@
+import ./analysis { Analysis }
+import ./curve { Smoothing }
+import ./helpers { Sketch, copied_in, quote, sketched, span }
+import ./quotation { LateCopies }
+import ./votes { Method }
+
+test "duplicating a writer, again and again, changes nothing in any region" (
+  sketches: List<Sketch>,
+  late_copies: LateCopies,
+  smoothing: Smoothing,
+) {
+  quotations = sketched(sketches)
+  writer = most_prolific(quotations) else return
+  doubled = after_all(quotations, [:duplicate(writer), :duplicate(writer)])
+  expect doubled.size == quotations.size + 3 * quotations.count(it => it.writer == writer)
+  expect Analysis(doubled, Method { late_copies }, smoothing)
+    == Analysis(quotations, Method { late_copies }, smoothing)
+}
+
+test "forged late copies change nothing in any region" (sketches: List<Sketch>, years: Span) {
+  quotations = sketched(sketches) + [quote("Ari", :older, "1400")]
+  forged = tampered(quotations, :forge(years))
+  expect forged.size == quotations.size + 200
+  expect Analysis(forged, Method {}, :medium) == Analysis(quotations, Method {}, :medium)
+}
+
+test "a fire takes whatever was composed or copied in its years" {
+  spared = quote("Ari", :older, "1380-1399")
+  quotations = [spared, quote("Ari", :older, "1380-1400"), copied_in(spared, "1440")]
+  expect tampered(quotations, :burn(span("1400-1440"))) == [spared]
+}
