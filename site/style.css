@@ -1,6 +1,7 @@
 @import "stet/look";
 @import "./styles/chart.css";
 @import "./styles/panels.css";
+@import "./styles/regions.css";
 
 @palette { color: #a8351f; gray: warm }
 
@@ -66,4 +67,14 @@ h1, h2, h3, [lang="is"] { font-family: var(--font-heading) }
     grid-template-columns: repeat(2, minmax(0, 1fr));
     .figure { font-size: 1.2rem }
   }
+}
+
+.chapter {
+  margin-top: 2.8rem;
+  padding-top: 1.4rem;
+  border-top: 1px solid var(--rule);
+
+  > h2 { margin: 0; font-size: 1.7rem; font-weight: 400 }
+  > h2::first-letter { color: var(--newer); font-weight: 600 }
+  .intro { max-width: 52rem; margin: 0.3rem 0 1.2rem; color: var(--muted-foreground) }
 }

@@ -6,6 +6,7 @@ import ./panels/tampering { Experiments }
 import ./panels/findings { Findings, Headline }
 import ./panels/method { Cautions, MethodChoices }
 import ./panels/quotation_card { QuotationCard }
+import ./panels/regions { RegionCharts }
 import ./studies/samples { Sample }
 
 fn open(sample: Sample) {
@@ -46,7 +47,20 @@ view Page() {
             <Experiments/>
           </aside>
         </div>
+        <Chapter title="Region by region">
+          <p class="intro">
+            "Each region is measured from its own quotations. One leads only if it can be shown to have turned before all the others."
+          </p>
+          <RegionCharts/>
+        </Chapter>
       </tabs.Panel>
     </main>
   </div>
+}
+
+view Chapter(title: Str, children: view()) {
+  <section class="chapter" aria-label={title}>
+    <h2>{title}</h2>
+    children()
+  </section>
 }

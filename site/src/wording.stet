@@ -49,6 +49,11 @@ pub fn turning(series: Series) -> Answer {
   }
 }
 
+pub fn regional_turning(series: Series) -> Text {
+  answer = turning(series)
+  "{if series.turning is :dated(_) { "Turned in " } else { "" }}{answer.figure}. {answer.detail}"
+}
+
 fn undated(reason: Str) -> Answer { Answer { figure: "Not dated", detail: reason } }
 
 fn allowed(plausible: Bounds) -> Text {
