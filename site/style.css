@@ -16,6 +16,11 @@
   --newer: light-dark(#b0381f, #f2906f);
   --older: light-dark(#2c5a7c, #86b7dc);
   --gold: light-dark(#8a6409, #e2b950);
+  --secondary: light-dark(#ebe2cc, #332d26);
+  --muted: light-dark(#ede5d1, #2b2620);
+  --border: var(--rule);
+  --background: var(--vellum);
+  --card: var(--leaf);
 }
 
 html, body { background: var(--vellum); color: var(--ink) }

@@ -7,6 +7,7 @@ import ./panels/findings { Findings, Headline }
 import ./panels/method { Cautions, MethodChoices }
 import ./panels/quotation_card { QuotationCard }
 import ./panels/regions { RegionCharts }
+import ./panels/spread_map { SpreadMap }
 import ./studies/samples { Sample }
 
 fn open(sample: Sample) {
@@ -51,7 +52,10 @@ view Page() {
           <p class="intro">
             "Each region is measured from its own quotations. One leads only if it can be shown to have turned before all the others."
           </p>
-          <RegionCharts/>
+          <div class="regions">
+            <RegionCharts/>
+            <SpreadMap key={desk.sample.name}/>
+          </div>
         </Chapter>
       </tabs.Panel>
     </main>

@@ -42,6 +42,7 @@
   span {
     position: absolute;
     bottom: 0;
+    z-index: 1;
     padding: 0 0.4rem;
     background: var(--ink);
     color: var(--leaf);
