@@ -1,6 +1,6 @@
 // Puts the findings into words.
 import ./rules/analysis { Analysis, Findings, Series }
-import ./rules/crossing { Bounds, Crossing, Rise, plausible_years }
+import ./rules/crossing { Bounds, Crossing, Rise }
 import ./rules/curve { Curve }
 import ./rules/lead { Lead }
 import ./rules/quotation { Quotation }
@@ -38,10 +38,7 @@ pub fn when(crossing: Crossing) -> Text {
 
 pub fn turning(series: Series) -> Answer {
   match series.turning {
-    :dated(year) => Answer {
-      figure: "{year}",
-      detail: allowed(plausible_years(series.curve.points, year)),
-    }
+    :dated(year) => Answer { figure: "{year}", detail: allowed(series.plausible_years()) }
     :in_gap(from, to) => undated("It falls in a gap in the evidence, {from}–{to}.")
     :before_evidence(year) => undated("It isn’t seen after the evidence begins, in {year}.")
     :not_reached(year) => undated("It isn’t seen before the evidence ends, in {year}.")
@@ -90,8 +87,15 @@ pub fn leadership(analysis: Analysis, lead: Lead) -> Answer {
   compared = analysis.regions.filter(it => it.series.turning != :no_evidence)
   is_exact = compared.all(it => it.series.turning is :dated(_))
   detail = match lead {
-    :led(_, margin) =>
-      "It turned {if is_exact { "" } else { "at least " }}{years(margin)} before the next."
+    :led(name, margin) => {
+      caveat = if analysis.is_band_ahead(name) {
+        ""
+      } else {
+        ", though that’s within the uncertainty"
+      }
+
+      "It turned {if is_exact { "" } else { "at least " }}{years(margin)} before the next{caveat}."
+    }
     :unclear => if is_exact {
       "The earliest regions turned in the same year."
     } else {

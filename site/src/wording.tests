@@ -46,3 +46,11 @@ test "a quotation says what it counts for" {
     == "1/3 of its writer’s vote, in 1650."
   expect [letter, copied_in(saga, "1440"), late].map(copying) == ["Original", "1440", "1650, late"]
 }
+
+test "a lead that's smaller than the bands says so" {
+  north = yearly(:older, "1350-1399") + yearly(:newer, "1400-1450")
+  south =
+    yearly(:older, "1350-1404", region: "South") + yearly(:newer, "1405-1450", region: "South")
+  expect lead_detail(north + south)
+    == "It turned 5 years before the next, though that’s within the uncertainty."
+}

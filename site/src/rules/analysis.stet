@@ -1,5 +1,5 @@
 // Measures a set of quotations, for the whole country and for each region.
-import ./crossing { Crossing, Rise, turning_point }
+import ./crossing { Bounds, Crossing, Rise, plausible_years, turning_point }
 import ./curve { Curve, Smoothing }
 import ./gaps { is_in_gap }
 import ./lead { Lead, Turn }
@@ -21,6 +21,12 @@ pub fn Series.new(take ledger: Ledger, smoothing: Smoothing) -> Series {
   curve = Curve(ledger, smoothing)
   turning = turning_point(curve.points)
   Series { ledger, curve, turning }
+}
+
+// The years in which it may have turned, allowing for the band.
+pub fn Series.plausible_years(self) -> Bounds {
+  bounds = @turning.bounds()
+  plausible_years(@curve.points, bounds.high else bounds.low else return Bounds {})
 }
 
 pub data Region { key name: Text, series: Series }
@@ -48,4 +54,12 @@ pub fn Analysis.new(quotations: [Quotation], method: Method, smoothing: Smoothin
 
 pub fn Analysis.findings(self) -> Findings {
   Findings(@country, @regions.map(it => Turn { region: it.name, turning: it.series.turning }))
+}
+
+// Whether a region is still ahead of all the others when their bands are allowed for.
+pub fn Analysis.is_band_ahead(self, name: Str) -> Bool {
+  leader = @regions.first_where(it => it.name == name) else return false
+  latest = leader.series.plausible_years().high else return false
+  rivals = @regions.filter(it => it.name != name and it.series.turning != :no_evidence)
+  rivals.all(it => it.series.plausible_years().low is some(earliest) and latest < earliest)
 }
