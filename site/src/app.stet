@@ -8,6 +8,9 @@ import ./panels/method { Cautions, MethodChoices }
 import ./panels/quotation_card { QuotationCard }
 import ./panels/regions { RegionCharts }
 import ./panels/spread_map { SpreadMap }
+import ./panels/spreads { Spreads }
+import ./panels/writers { WriterTable }
+import ./rules/trials { duration_tolerance, year_tolerance }
 import ./studies/samples { Sample }
 
 fn open(sample: Sample) {
@@ -56,6 +59,14 @@ view Page() {
             <RegionCharts/>
             <SpreadMap key={desk.sample.name}/>
           </div>
+        </Chapter>
+        <Chapter title="Without each writer">
+          <p class="intro">
+            "Everything is measured again with each writer left out in turn. The result survives if the turning point never moves more than {year_tolerance} years, "
+            "the duration never changes by more than {duration_tolerance}, and the same region leads."
+          </p>
+          <Spreads/>
+          <WriterTable key={desk.sample.name}/>
         </Chapter>
       </tabs.Panel>
     </main>

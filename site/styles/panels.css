@@ -66,3 +66,19 @@
 
   li { display: flex; align-items: center; justify-content: space-between; margin: 0; border-top: 1px solid var(--rule) }
 }
+
+.spreads {
+  display: grid;
+  grid-template-columns: repeat(auto-fit, minmax(min(18rem, 100%), 1fr));
+  gap: 1rem;
+  margin-bottom: 1.2rem;
+
+  figure { margin: 0 }
+  ul { display: grid; grid-template-columns: auto 1fr auto; gap: 0.15rem 0.6rem; margin: 0.5rem 0 0; padding: 0 }
+  li { display: grid; grid-column: 1 / -1; grid-template-columns: subgrid; align-items: center; margin: 0; font-size: 0.85rem }
+  li > :last-child { text-align: right }
+  .bar { width: max(3px, 100% * var(--part)); height: 0.7rem; border-radius: 2px; background: var(--older) }
+  .usual { font-weight: 600 }
+  .upset { color: var(--newer) }
+  .upset .bar { background: var(--newer) }
+}

@@ -1,0 +1,34 @@
+import test_tabs { css, open_tab }
+
+with test_tabs
+
+test "the writer on whom a finding rests is listed first, and leaving him out does what the row says" {
+  tab = open_tab("/")
+  tab.click("vér → við")
+  expect tab.texts(css("#writers tbody tr:first-child td")) == [
+    "Ari Hákonarson",
+    "3",
+    "1680",
+    "137 years",
+    "Suðurland",
+    "Changes the leading region",
+    "Leave out",
+  ]
+  expect tab.texts(css("#spread-lead li span:not(.bar)"))
+    == ["Vesturland", "229 writers", "Suðurland", "1 writer"]
+  tab.click("Leave out Ari Hákonarson")
+  expect tab.texts(css(".findings .figure"))[..3] == ["1680", "137 years", "Suðurland"]
+}
+
+test "the abbot hardly matters, unless each quotation has a vote" {
+  tab = open_tab("/")
+  expect tab.texts(css("#spread-turning li span:not(.bar)")) == [
+    "1377", "5 writers", "1378", "13 writers", "1379", "255 writers", "1380", "9 writers", "1381",
+    "5 writers",
+  ]
+  expect tab.count(css(".spreads .upset")) == 0
+  tab.click("Each quotation")
+  tab.click("Date by composition")
+  expect tab.texts(css("#writers tbody tr:first-child td"))[..5]
+    == ["Bergur ábóti Sölvason", "220", "1371", "137 years", "Norðurland"]
+}
