@@ -6,6 +6,9 @@ import ./phrases { Clause }
 
 const career_years = 24
 
+// Icelanders went on copying books by hand until about then.
+const last_copying_year = 1900
+
 // The newer form reaches half in `turning_year`, and a writer appears every `writer_interval`
 // years.
 pub data Province { name: Text, turning_year: Int, writer_interval: Int = 6 }
@@ -59,7 +62,7 @@ fn career(
     composed = dated_around(edit rng, year)
     is_late = rng.chance(history.late_copy_rate)
     copied = if is_late {
-      dated_around(edit rng, year + rng.between(180, 240))
+      dated_around(edit rng, min(year + rng.between(180, 240), last_copying_year))
     } else {
       prompt_copy(edit rng, composed)
     }

@@ -37,6 +37,6 @@ test "every invented quotation has its own form in it, and was copied after it w
   study = each(Sample.all).study()
   for quotation in study.quotations {
     expect quotation.text.contains(" {study.word(quotation.form)} ")
-    expect quotation.copied.from >= quotation.composed.from
+    expect quotation.composed.from <= quotation.copied.from and quotation.copied.to < 1920
   }
 }
