@@ -6,6 +6,7 @@ import ./panels/tampering { Experiments }
 import ./panels/findings { Findings, Headline }
 import ./panels/method { Cautions, MethodChoices }
 import ./panels/quotation_card { QuotationCard }
+import ./panels/quotations { QuotationTable }
 import ./panels/regions { RegionCharts }
 import ./panels/spread_map { SpreadMap }
 import ./panels/spreads { Spreads }
@@ -41,7 +42,7 @@ view Page() {
         </div>
         <p class="about">{desk.study.about}</p>
         <Findings/>
-        <div class="workbench">
+        <div class="workbench" id="workbench">
           <div>
             <Chart/>
             <MethodChoices/>
@@ -68,6 +69,7 @@ view Page() {
           <Spreads/>
           <WriterTable key={desk.sample.name}/>
         </Chapter>
+        <Chapter title="The quotations"><QuotationTable key={desk.sample.name}/></Chapter>
       </tabs.Panel>
     </main>
   </div>

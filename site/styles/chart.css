@@ -99,7 +99,7 @@
   .key-naive::before { width: 1.3rem; border-top: 2px dashed var(--gold) }
 }
 
-#plot { cursor: crosshair; touch-action: pan-y; user-select: none }
+#plot { contain: strict; cursor: crosshair; touch-action: pan-y; user-select: none }
 
 .readout {
   position: absolute;

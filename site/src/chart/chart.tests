@@ -29,6 +29,7 @@ test "the slider and the keys move the view" {
 
 test "zooming in to read goes to the turning point, and back" {
   tab = open_tab("/")
+  tab.set_frame_rate(5)
   tab.click("Zoom in to read")
   wait(2s)
   expect years_shown(tab) == "1374–1384"
@@ -39,6 +40,7 @@ test "zooming in to read goes to the turning point, and back" {
 
 test "opening another study stops a glide, and shows all of its years" {
   tab = open_tab("/")
+  tab.set_frame_rate(5)
   tab.click("Zoom in to read")
   wait(400ms)
   tab.click("ek → eg")
@@ -91,6 +93,7 @@ test "the curve resolves into words, and then into sentences" {
 
 test "clicking a sentence opens that quotation, but dragging from it doesn't" {
   tab = open_tab("/")
+  tab.set_frame_rate(5)
   tab.click("Zoom in to read")
   wait(2s)
   label = css(".label", text: "Þá gekk maðr á land, sem fyrr er ritað.")

@@ -1,0 +1,100 @@
+// The quotations that are in the chart's view, as a table.
+import fields
+import extra/data_table { DataTable, Query }
+import ../chart/lens
+import ../desk
+import ../sentence { Sentence }
+import ../wording
+
+// `year` and `copy_year` are what the two dates are sorted by.
+data QuotationRow {
+  index: Int,
+  text: Text,
+  form: Text,
+  writer: Text,
+  region: Text,
+  year: Int,
+  copy_year: Int,
+  status: Text,
+}
+
+QuotationRow is fields.Fields
+
+const columns = [
+  data_table.column("text", "Quotation", cell_class: "wrap"),
+  data_table.column("form", "Form", filter: true),
+  data_table.column("writer", "Writer"),
+  data_table.column("region", "Region", filter: true),
+  data_table.column("year", "Composed", searchable: false),
+  data_table.column("copy_year", "Copied", searchable: false),
+  data_table.column("status", "Status", filter: true),
+]
+
+pub view QuotationTable() {
+  var query = Query { page_size: 10 }
+  var span = lens.years
+  live all_rows = List.filled_by(desk.quotations.size, index => row_of(index))
+  live rows = @all_rows.filter(
+    row => desk.quotations[row.index].date(desk.method.late_copies).overlaps(@span)
+  )
+  live table = data_table.table(
+    @rows,
+    row => "{row.index}",
+    columns,
+    @query,
+    default_sort: "year",
+    on.query: @query = value,
+  )
+
+  // Sorting the table at every frame of a drag would make the chart stutter.
+  task follow_the_chart {
+    restart on lens.years
+
+    await sleep(250ms)
+    @span = lens.years
+  }
+
+  <p class="intro" id="in-view">
+    "{@rows.size.with_commas()} of {desk.quotations.size.with_commas()} may be from {@span.text()}, the years that the chart shows. "
+    "Choose one to find it there."
+  </p>
+  <DataTable
+    table={@table}
+    label="Quotations"
+    id="quotations"
+    empty="No quotation is from these years."
+  >
+    view cell(row, field) {
+      quotation = desk.quotations.get(row.index) else return
+      match field {
+        "text" => <button class="plain" on.click={go_to(row.index)}>
+          <Sentence quotation={quotation}/>
+        </button>
+        "year" => "{quotation.composed.text()}"
+        "copy_year" => "{wording.copying(quotation)}"
+        else => "{@table.cell_text(row, field)}"
+      }
+    }
+  </DataTable>
+}
+
+fn row_of(index: Int) -> QuotationRow {
+  quotation = desk.quotations[index]
+  QuotationRow {
+    index,
+    text: quotation.text,
+    form: desk.study.word(quotation.form),
+    writer: quotation.writer,
+    region: quotation.region,
+    year: quotation.composed.from,
+    copy_year: quotation.copied.from,
+    status: if quotation.is_counted(desk.method.late_copies) { "Counted" } else { "Set aside" },
+  }
+}
+
+fn go_to(index: Int) {
+  desk.choose(index)
+  lens.read_around(desk.quotations[index].date(desk.method.late_copies).middle())
+  Window.focus("quotation")
+  Window.scroll_to("workbench")
+}

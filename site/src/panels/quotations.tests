@@ -1,0 +1,37 @@
+import test_tabs { css, open_tab, wait }
+
+with test_tabs
+
+test "the table follows the years in the chart" {
+  tab = open_tab("/")
+  expect tab.texts(css("#in-view"))[0].starts_with("1,509 of 1,509 may be from 1180–1589")
+  tab.type("First year shown", "1300")
+  tab.type("Last year shown", "1399")
+  wait(1s)
+  expect tab.texts(css("#in-view"))[0].starts_with("473 of 1,509 may be from 1300–1399")
+  tab.click("ek → eg")
+  tab.type("First year shown", "1410")
+  tab.type("Last year shown", "1440")
+  wait(1s)
+  expect tab.texts(css("#in-view"))[0].starts_with("0 of 1,035 may be from 1410–1440")
+  expect tab.is_visible("No quotation is from these years.")
+}
+
+test "choosing a row opens its quotation, and takes the chart there" {
+  tab = open_tab("/")
+  tab.set_frame_rate(5)
+  tab.click(css("#quotations tbody tr:first-child button"))
+  wait(2s)
+  expect tab.is_focused(css("#quotation"))
+  expect tab.texts(css("#quotation dd")) == [
+    "Loftur Hákonarson",
+    "Vesturland",
+    "1181–1205",
+    "Original",
+    "1/6 of its writer’s vote, spread over 1181–1205.",
+  ]
+  expect tab.texts(css("#years-shown")) == ["1188–1198"]
+  tab.click("Leave writer out")
+  expect tab.count(css("#quotation")) == 0
+  expect tab.texts(css(".tried li")) == ["Left out Loftur Hákonarson"]
+}
