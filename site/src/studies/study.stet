@@ -1,5 +1,8 @@
 // One word's two forms, and the quotations that show them.
+import ../rules/ledger { Ledger }
 import ../rules/quotation { Form, Quotation }
+import ../rules/votes { Method }
+import ../rules/years { first_year, last_year }
 
 // Beyond this, leaving out each writer in turn would stall the page for too long.
 pub const most_quotations = 10_000
@@ -11,4 +14,26 @@ pub fn Study.word(self, form: Form) -> Str {
     :older => @older
     :newer => @newer
   }
+}
+
+pub fn Study.with_newer(self, word: Str) -> Study {
+  if word != @older { return self }
+  quotations =
+    @quotations.map(it => Quotation { ..it, form: if it.form == :older { :newer } else { :older } })
+  Study { ..self, older: @newer, newer: @older, quotations }
+}
+
+// The form whose votes fall later on average. Going by votes keeps a prolific writer or a late copy
+// from turning the change round.
+pub fn Study.likely_newer(self) -> Str {
+  ledger = Ledger(@quotations, Method {})
+  var older_years = 0.0, newer_years = 0.0
+  for year in first_year..=last_year {
+    tally = ledger.between(year, year)
+    older_years += F64(year * tally.older)
+    newer_years += F64(year * tally.newer)
+  }
+
+  total = ledger.total()
+  if older_years * F64(total.newer) > newer_years * F64(total.older) { @older } else { @newer }
 }

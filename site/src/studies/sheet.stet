@@ -1,0 +1,127 @@
+// Reads and writes a study as CSV, with a row for each quotation.
+import csv
+import unicode
+import ../rules/quotation { Form, Quotation }
+import ../rules/years { Span, first_year, last_year }
+import ./study { Study, most_quotations }
+
+const most_writers = 2_000
+const most_regions = 40
+
+const required_columns: List<Text> = ["form", "writer", "region", "composed"]
+const optional_columns: List<Text> = ["copied", "text", "translation"]
+
+pub data Problem { message: Text }
+
+// Gives each name its first spelling, so that "Jón" and "JÓN " can't have a vote each.
+type Names { spellings: Map<Text, Text> = Map() }
+
+fn Names.spelling(edit self, typed: Str) -> Text {
+  tidy = unicode.words(typed).map(word => "{word}").join(" ")
+  @spellings.get_or_insert(unicode.name_key(tidy), tidy)
+}
+
+type Roll { forms: Names = Names {}, writers: Names = Names {}, regions: Names = Names {} }
+
+// A sheet doesn't say which form is the older, so this takes it to be the one in the first row.
+pub fn read_study(text: Str) -> Study fails Problem {
+  var roll = Roll {}
+  quotations = read_rows(text, edit roll) catch csv.ParseError(error) {
+    fail Problem { message: "This isn’t well-formed CSV: {error}." }
+  }
+
+  if quotations.is_empty() {
+    fail Problem { message: "There are no quotations under the headings." }
+  }
+
+  if roll.writers.spellings.size > most_writers { fail too_many(most_writers, "writers") }
+  if roll.regions.spellings.size > most_regions { fail too_many(most_regions, "regions") }
+  forms = roll.forms.spellings.values()
+  [older, newer] = forms
+    else fail Problem { message: "Every row has the same form, and a change needs two." }
+  Study { older, newer, about: "Your own quotations, which stay in this browser.", quotations }
+}
+
+fn read_rows(text: Str, edit roll: Roll) -> List<Quotation> {
+  separator = csv.guess_separator(text)
+  repaired = csv.repair(text, separator)
+  var reader = csv.named_reader(repaired, separator)
+  reader.rename_columns(name => name.trim().lower_ascii())
+  if required_columns.first_where(name => not reader.names.has(name)) is some(name) {
+    fail Problem { message: "The first line needs a column headed “{name}”." }
+  }
+
+  var quotations = List<Quotation>()
+  while reader.next() {
+    if reader.row.all(it => it.is_blank()) { continue }
+    if quotations.size == most_quotations { fail too_many(most_quotations, "quotations") }
+    quotations.push(read_row(reader, edit roll))
+  }
+
+  quotations
+}
+
+fn read_row(row: csv.Reader, edit roll: Roll) -> Quotation {
+  for column in required_columns {
+    if cell(row, column).is_empty() { fail on_line(row, "“{column}” is blank") }
+  }
+
+  word = roll.forms.spelling(cell(row, "form"))
+  forms = roll.forms.spellings.values()
+  if forms.size > 2 {
+    fail on_line(row, "“{word}” is a third form, after “{forms[0]}” and “{forms[1]}”")
+  }
+
+  composed = date(row, "composed")
+  copied = if cell(row, "copied").is_empty() { composed } else { date(row, "copied") }
+  if copied.to < composed.from { fail on_line(row, "it’s copied before it was composed") }
+  Quotation {
+    form: if word == forms[0] { Form.older } else { Form.newer },
+    writer: roll.writers.spelling(cell(row, "writer")),
+    region: roll.regions.spelling(cell(row, "region")),
+    composed,
+    copied,
+    text: cell(row, "text"),
+    translation: cell(row, "translation"),
+  }
+}
+
+fn cell(row: csv.Reader, column: Str) -> Text {
+  unicode.trim(csv.unescape_formula(row.get(column) else ""))
+}
+
+fn date(row: csv.Reader, column: Str) -> Span {
+  typed = cell(row, column)
+  Span.read(typed) else fail on_line(
+    row,
+    "“{typed}” isn’t a year from {first_year} to {last_year}, or a range such as 1325-1375",
+  )
+}
+
+fn on_line(row: csv.Reader, fault: Str) -> Problem {
+  Problem { message: "On line {row.line}, {fault}." }
+}
+
+fn too_many(limit: Int, things: Str) -> Problem {
+  Problem { message: "The page can measure at most {limit.with_commas()} {things}." }
+}
+
+pub fn write_study(study: Study) -> Text {
+  var writer = csv.Writer.for_people(',')
+  writer.write_row(required_columns + optional_columns)
+  for it in study.quotations {
+    copied = if it.is_original() { "" } else { it.copied.text() }
+    writer.write_row([
+      study.word(it.form),
+      it.writer,
+      it.region,
+      it.composed.text(),
+      copied,
+      it.text,
+      it.translation,
+    ])
+  }
+
+  // Excel needs this mark to know that the file is UTF-8.
+  "\u{feff}{writer.take_text()}"
+}

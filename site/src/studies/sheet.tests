@@ -1,0 +1,71 @@
+import ../rules/helpers { copied_in, quote }
+import ./samples { Sample }
+
+const headings = "form,writer,region,composed,copied\n"
+
+fn problem(text: Str) -> Text {
+  _ = read_study(text) catch found { return found.message }
+  "none"
+}
+
+test "a study reads back as it was written" {
+  study = each(Sample.all).study()
+  read_back = read_study(write_study(study)).with_newer(study.newer)
+  expect Study { ..read_back, about: study.about } == study
+  expect read_study(write_study(study)).likely_newer() == study.newer
+}
+
+test "a text that looks like a formula is disarmed in the file, and comes back whole" {
+  tricky = Quotation { ..quote("Ari", :older, "1400"), text: "=1+1, \"ek\"" }
+  study = Study {
+    older: "ek",
+    newer: "eg",
+    about: "",
+    quotations: [tricky, quote("Ari", :newer, "1500")],
+  }
+
+  expect write_study(study).contains("'=1+1")
+  expect read_study(write_study(study)).quotations == study.quotations
+}
+
+test "a sheet may have semicolons, any order of columns, blank rows and careless spelling" {
+  study = read_study(
+    "Writer; Form ;Region;Composed;Copied;Notes\nJón Arason;eg;North;1500-1520;1650;x\n;;;;;\n JÓN  arason ;Ek;north;1400;;"
+  )
+  expect (study.older, study.newer) == ("eg", "Ek")
+  expect study.quotations == [
+    copied_in(quote("Jón Arason", :older, "1500-1520"), "1650"),
+    quote("Jón Arason", :newer, "1400"),
+  ]
+}
+
+test "a mistake is named, with its line" {
+  expect problem("") == "The first line needs a column headed “form”."
+  expect problem("form,writer,composed\n") == "The first line needs a column headed “region”."
+  expect problem(headings) == "There are no quotations under the headings."
+  expect problem(headings + "ek,Ari,N,1400,")
+    == "Every row has the same form, and a change needs two."
+  expect problem(headings + "ek,Ari,N,1400,\neg,,N,1400,") == "On line 3, “writer” is blank."
+  expect problem(headings + "\nek,Ari,N,1400,\n\neg,Ari,,1400,") == "On line 5, “region” is blank."
+  expect problem(headings + "ek,Ari,N,1400,1399")
+    == "On line 2, it’s copied before it was composed."
+  expect problem(headings + "ek,Ari,N,c. 1400,").starts_with("On line 2, “c. 1400” isn’t a year")
+  expect problem(headings + "ek,A,N,1400,\neg,B,N,1400,\nég,C,N,1400,")
+    == "On line 4, “ég” is a third form, after “ek” and “eg”."
+  expect problem(headings + "ek,Ari,N,1400,,extra").starts_with("This isn’t well-formed CSV: ")
+}
+
+fn rows(count: Int, writers: Int, regions: Int) -> Text {
+  headings + List.filled_by(count, i => "f{i % 2},w{i % writers},r{i % regions},1400,").join("\n")
+}
+
+test "a sheet may reach each limit, but not pass it" {
+  expect problem(rows(10_000, 2_000, 40)) == "none"
+  expect problem(rows(10_001, 1, 1)) == "The page can measure at most 10,000 quotations."
+  expect problem(rows(2_001, 2_001, 1)) == "The page can measure at most 2,000 writers."
+  expect problem(rows(41, 1, 41)) == "The page can measure at most 40 regions."
+}
+
+test "no text makes the reader panic" (cells: List<Text>) {
+  _ = problem(headings + cells.join(","))
+}
