@@ -34,14 +34,14 @@ h1, h2, h3, [lang="is"] { font-family: var(--font-heading) }
   display: flex;
   flex-wrap: wrap;
   align-items: center;
-  justify-content: space-between;
-  gap: 0.25rem 2rem;
+  gap: 0.25rem 1.5rem;
   padding-top: 0.6rem;
   border-bottom: 1px solid var(--rule);
 
-  h1 { margin: 0; font-size: 1.35rem; font-weight: 600; letter-spacing: 0 }
+  h1 { margin: 0 auto 0 0; font-size: 1.35rem; font-weight: 600; letter-spacing: 0 }
   h1::first-letter { color: var(--newer); font-size: 1.4em }
   [role="tablist"] { border: 0; box-shadow: none }
+  .row { --gap: 0 }
   [role="tab"] i { font-size: 1.1rem }
 }
 

@@ -5,13 +5,15 @@ import ./rules/experiments { Experiment, after_all, forgery_count }
 import ./rules/ledger { Ledger }
 import ./rules/trials { leave_each_out }
 import ./rules/votes { Method }
+import ./shelf { Choice }
 import ./studies/samples { Sample }
 import ./studies/study { most_quotations }
 
 // Every quotation taken at face value, for comparison.
 const naive_method = Method { weighting: :by_quotation, late_copies: :by_composition }
 
-pub var sample = Sample.man
+var opened: Choice = :sample(:man)
+pub var times_opened = 0
 pub var tried = List<Experiment>()
 pub var method = Method {}
 pub var smoothing = Smoothing.medium
@@ -19,7 +21,19 @@ pub var smoothing = Smoothing.medium
 // The position of the quotation that's being read. It's cleared whenever the list changes.
 pub var chosen: Int? = none
 
-pub live study = @sample.study()
+// Another tab may remove the scholar's own study while it's open here.
+pub live choice: Choice = if @opened == :own and shelf.own is none {
+  :sample(:man)
+} else {
+  @opened
+}
+
+pub live study = if @choice is :sample(sample) {
+  sample.study()
+} else {
+  shelf.own else Sample.man.study()
+}
+
 pub live quotations = after_all(@study.quotations, @tried)
 pub live analysis = Analysis(@quotations, @method, @smoothing)
 pub live findings = @analysis.findings()
@@ -30,8 +44,9 @@ pub live naive = Series(Ledger(@quotations, naive_method), @smoothing)
 pub live untouched = Series(Ledger(@study.quotations, @method), @smoothing)
 pub live untouched_naive = Series(Ledger(@study.quotations, naive_method), @smoothing)
 
-pub fn open(sample: Sample) {
-  @sample = sample
+pub fn open(choice: Choice) {
+  @opened = choice
+  @times_opened += 1
   @tried = []
   @chosen = none
 }
@@ -60,4 +75,9 @@ pub fn try_out(experiment: Experiment) {
 pub fn take_back(position: Int) {
   @tried.remove(position)
   @chosen = none
+}
+
+// The experiments and the chosen quotation mean nothing once another tab has changed the sheet.
+pub fn reopen_own() {
+  if @opened == :own { open(@choice) }
 }

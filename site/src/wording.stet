@@ -153,3 +153,9 @@ pub fn counting(quotation: Quotation, all: [Quotation], method: Method) -> Text 
     "{weight}, spread over {date.text()}."
   }
 }
+
+pub fn extent(quotations: [Quotation]) -> Text {
+  writers = Set.of(quotations.map(it => it.writer)).size
+  late = quotations.count(it => it.is_late_copy())
+  "{quotations.size.with_noun("quotation", "quotations")} by {writers.with_noun("writer", "writers")}, with {late.with_noun("late copy", "late copies")}"
+}

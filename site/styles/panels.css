@@ -82,3 +82,14 @@
   .upset { color: var(--newer) }
   .upset .bar { background: var(--newer) }
 }
+
+.own-study {
+  width: min(46rem, 100vw - 1.5rem);
+  max-width: none;
+
+  form { max-width: none }
+  p { margin: 0 }
+  .drop-zone { display: grid; justify-items: start; gap: 0.5rem; padding: 0; border: 0 }
+  textarea { width: 100%; height: 12rem; field-sizing: fixed; font: 0.8rem/1.5 ui-monospace, monospace }
+  footer .danger { margin-right: auto }
+}

@@ -1,0 +1,151 @@
+// The dialog in which a scholar brings their own quotations.
+import uploads
+import widgets/dialog
+import ../shelf { Saved }
+import ../studies/sheet { read_study }
+import ../studies/study { Study }
+import ../wording
+
+const example = """
+  form,writer,region,composed,copied,text
+  ek,Ari Jónsson,Norðurland,1320-1340,,Þá reið ek til þings.
+  eg,Helga Finnsdóttir,Suðurland,1502,1510-1530,Þar beið eg byrjar.
+  """
+
+type Reading = blank | faulty(Text) | sound(Study)
+
+// What's been typed outlasts the dialog, which a stray click can close.
+var draft: Text? = none
+var picked_newer: Text? = none
+var is_file_unreadable = false
+
+live sheet_text = @draft else shelf.saved.sheet
+live reading = reading_of(@sheet_text)
+
+fn reading_of(text: Str) -> Reading {
+  if text.is_blank() { return :blank }
+  :sound(read_study(text) catch problem { return :faulty(problem.message) })
+}
+
+fn newer_form(study: Study) -> Text {
+  preferred = @picked_newer else shelf.saved.newer
+  if preferred == study.older or preferred == study.newer {
+    preferred
+  } else {
+    study.likely_newer()
+  }
+}
+
+fn rewrite(text: Text?) {
+  @draft = text
+  @is_file_unreadable = false
+}
+
+action open_file(file: File) {
+  restart if running
+
+  if await Files.read_text(file) is some(text) { rewrite(text) } else { @is_file_unreadable = true }
+}
+
+// `on.change` is sent once a study has been kept or forgotten.
+pub view OwnStudyDialog(on.close, on.change) {
+  fn keep(saved: Saved) {
+    shelf.keep(saved)
+    rewrite(none)
+    @picked_newer = none
+    on.change()
+  }
+
+  <dialog.Dialog class="own-study" aria-labelledby="own-title" on.close={on.close()}>
+    <form
+      on.submit={
+        if @reading is :sound(study) {
+          keep(Saved { sheet: @sheet_text, newer: newer_form(study) })
+        }
+      }
+    >
+      <h2 id="own-title">"Your own quotations"</h2>
+      <p>
+        "Paste from a spreadsheet, or open a CSV file, with the columns "
+        <b>"form, writer, region"</b>
+        " and "
+        <b>"composed"</b> ". "
+        "You can add "
+        <b>"copied, text"</b>
+        " and "
+        <b>"translation"</b>
+        ". A date is a year or a range. "
+        "Leave " <b>"copied"</b> " blank for an original. Nothing leaves this browser."
+      </p>
+      <uploads.DropZone on.files={for file in value { open_file(file) }}>
+        <textarea
+          aria-label="Quotations as CSV"
+          placeholder={example}
+          spellcheck="false"
+          wrap="off"
+          value={@sheet_text}
+          on.input={rewrite(value)}
+        ></textarea>
+        <uploads.FileButton
+          accept=".csv,.tsv,.txt"
+          multiple={false}
+          on.files={for file in value { open_file(file) }}
+        >
+          "Open a file"
+        </uploads.FileButton>
+      </uploads.DropZone>
+      <Verdict/>
+      <footer>
+        if not shelf.saved.sheet.is_empty() {
+          <button
+            type="button"
+            class="ghost danger"
+            on.click={if await confirm_forgetting() { keep(Saved {}) }}
+          >
+            "Forget them"
+          </button>
+        }
+        <button type="button" on.click={on.close()}>"Close"</button>
+        <button class="primary" disabled={@reading is not :sound(_)}>"Measure them"</button>
+      </footer>
+    </form>
+  </dialog.Dialog>
+}
+
+fn confirm_forgetting() -> Bool {
+  await dialog.confirm(
+    "Remove your quotations from this browser?",
+    accept: "Remove",
+    is_destructive: true,
+  )
+}
+
+view Verdict() {
+  <div id="verdict" role="status">
+    if @is_file_unreadable {
+      <p class="danger">"That file isn’t UTF-8 text. In Excel, save it as “CSV UTF-8”."</p>
+    }
+    match @reading {
+      :blank => {}
+      :faulty(message) => <p class="danger">{message}</p>
+      :sound(study) => <p>"Found {wording.extent(study.quotations)}."</p>
+    }
+  </div>
+  if @reading is :sound(study) {
+    newer = newer_form(study)
+    <fieldset class="row">
+      <legend>"Which is the newer form?"</legend>
+      for word in [study.older, study.newer] {
+        <label>
+          <input
+            type="radio"
+            name="newer"
+            checked={word == newer}
+            on.change={@picked_newer = word}
+          />
+          {word}
+        </label>
+      }
+    </fieldset>
+  }
+}

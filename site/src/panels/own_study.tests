@@ -1,0 +1,123 @@
+import test_tabs { BrowserTab, css, open_tab, wait }
+
+with test_tabs
+
+// A new writer every year, who uses "ek" until 1399 and "eg" from then on. The newer come first.
+fn century(first_newer_year: Int = 1400) -> Text {
+  rows = List.filled_by(
+    100,
+    i => "{if 1449 - i < first_newer_year { "ek" } else { "eg" }},Writer {i},Strandir,{1449 - i}",
+  )
+  "form,writer,region,composed\n{rows.join("\n")}"
+}
+
+fn paste_sheet(tab: BrowserTab, text: Str) {
+  tab.type("Quotations as CSV", "")
+  tab.paste("Quotations as CSV", text)
+}
+
+fn bring(tab: BrowserTab, text: Str) {
+  tab.click("Use your own")
+  paste_sheet(tab, text)
+  tab.click("Measure them")
+}
+
+test "pasted quotations are measured, and are still there after a reload" {
+  tab = open_tab("/")
+  bring(tab, century())
+
+  // With the taper, k years' weights add up to k(k + 1)/2 out of 900. That first reaches a fifth 11
+  // years before 1400, where k is 19, and the curve is symmetrical.
+  expect tab.texts(css(".headline")) == ["eg overtook ek around 1400."]
+  expect tab.texts(css("#duration dd")) == ["22 years", "From 20% (1389) to 80% (1411)."]
+  expect tab.texts(css("#lead dd"))
+    == ["No clear leader", "Fewer than two regions have enough evidence."]
+  expect tab.texts(css("#survival dd"))
+    == ["It survives", "No finding rests on any one of 100 writers."]
+  expect tab.count(css(".spread-map")) == 0
+  tab.reload()
+  expect tab.count(css(".spread-map")) == 1
+  tab.click("Yours")
+  expect tab.texts(css(".headline")) == ["eg overtook ek around 1400."]
+}
+
+test "the scholar can say that the other form is the newer" {
+  tab = open_tab("/")
+  tab.click("Use your own")
+  paste_sheet(tab, century())
+  expect tab.texts(css("#verdict")) == ["Found 100 quotations by 100 writers, with 0 late copies."]
+  expect tab.is_checked("eg")
+  tab.click(css("label", text: "ek"))
+  tab.click("Measure them")
+  expect tab.texts(css(".headline")) == ["This evidence doesn’t show ek overtaking eg."]
+}
+
+test "a faulty sheet is explained, and isn't lost when the dialog is closed" {
+  tab = open_tab("/")
+  tab.click("Use your own")
+  expect tab.is_disabled("Measure them")
+  faulty = "form,writer,region,composed\nek,Ari,,1400"
+  tab.type("Quotations as CSV", faulty)
+  expect tab.texts(css("#verdict")) == ["On line 2, “region” is blank."]
+    and tab.is_disabled("Measure them")
+  tab.press("escape")
+  tab.click("Use your own")
+  expect tab.value("Quotations as CSV") == faulty
+}
+
+test "too few quotations get no curve, and no findings" {
+  tab = open_tab("/")
+  bring(tab, "form,writer,region,composed,copied\nek,Ari,N,1400,1700\neg,Ari,N,1500,1700")
+  expect tab.texts(css(".findings .figure"))
+    == ["Not dated", "Unknown", "No clear leader", "Untested"]
+  expect tab.attribute(css("#plot .share"), "d") == ""
+}
+
+test "a downloaded study has no experiments in it, and gives the same findings when it's opened" {
+  tab = open_tab("/")
+  tab.click("vér → við")
+  findings = tab.texts(css(".findings dd"))
+  tab.click("Burn the turning years")
+  tab.click("Download CSV")
+  file = tab.downloads()[0]
+  expect file.name == "vér-við.csv"
+  tab.add_file("mine.csv", "text/csv", file.body)
+  tab.click("Use your own")
+  tab.drop_files(css(".drop-zone"), ["mine.csv"])
+  tab.click("Measure them")
+  expect tab.texts(css(".findings dd")) == findings
+}
+
+test "a file that isn't UTF-8 is refused" {
+  tab = open_tab("/")
+  tab.add_file("old.csv", "text/csv", [0x6d, 0x61, 0xf0, 0x72])
+  tab.click("Use your own")
+  tab.drop_files(css(".drop-zone"), ["old.csv"])
+  expect tab.has_text(css("#verdict"), "isn’t UTF-8")
+}
+
+test "another tab's changes are followed, and clear the experiments" {
+  first = open_tab("/")
+  bring(first, century())
+  first.click("Burn the turning years")
+  second = open_tab("/")
+  bring(second, century(first_newer_year: 1410))
+  wait(1s)
+  expect first.texts(css(".headline")) == ["eg overtook ek around 1410."]
+
+  second.click("Use your own")
+  second.click("Forget them")
+  second.click("Remove")
+  wait(1s)
+  for tab in [first, second] {
+    expect tab.texts(css(".headline")) == ["maður overtook maðr around 1379."]
+      and not tab.is_visible("Yours")
+  }
+}
+
+test "quotations that the browser has no room to keep are still measured" {
+  tab = open_tab("/")
+  tab.set_storage_full(true)
+  bring(tab, century())
+  expect tab.texts(css(".headline")) == ["eg overtook ek around 1400."]
+}
