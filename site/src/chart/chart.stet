@@ -59,13 +59,6 @@ view YearSlider() {
 }
 
 view ZoomButtons() {
-  // With no turning point to go to, the middle of the view will do.
-  live goal = if desk.findings.turning.year() is some(year) {
-    F64(year) + 0.5
-  } else {
-    lens.shown.year_at(50.0)
-  }
-
   <button
     class="icon small"
     aria-label="Zoom out"
@@ -84,8 +77,19 @@ view ZoomButtons() {
   </button>
   <button
     class="primary small"
-    on.click={if lens.can_zoom_out { lens.glide_to(lens.whole) } else { lens.read_around(@goal) }}
+    on.click={
+      if lens.can_zoom_out { lens.glide_to(lens.whole) } else { lens.read_around(place_to_read()) }
+    }
   >
     if lens.can_zoom_out { "Show all the years" } else { "Zoom in to read" }
   </button>
+}
+
+// With no turning point to go to, this goes to the median quotation, which can't be in an empty
+// gap.
+fn place_to_read() -> F64 {
+  if desk.findings.turning.year() is some(year) { return F64(year) + 0.5 }
+  dates =
+    desk.quotations.map(it => it.date(desk.method.late_copies)).sorted_by(it => it.from + it.to)
+  dates.get(dates.size / 2)?.middle() else lens.shown.year_at(50.0)
 }

@@ -110,3 +110,12 @@ test "clicking a sentence opens that quotation, but dragging from it doesn't" {
   tab.click("ek → eg")
   expect tab.count(css("#quotation, .chosen-ring")) == 0
 }
+
+test "where the turning point is in a gap, zooming in to read still finds quotations" {
+  tab = open_tab("/")
+  tab.click("ek → eg")
+  tab.set_frame_rate(5)
+  tab.click("Zoom in to read")
+  wait(2s)
+  expect tab.count(css(".label.sentence")) >= 10
+}

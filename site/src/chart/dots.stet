@@ -14,8 +14,10 @@ pub view Dots() {
   <svg class="dots" viewBox="0 0 100 100" preserveAspectRatio="none" aria-hidden="true">
     for weight in Weight.all {
       for form in Form.all {
-        path =
-          marks.dots(@shown_marks.filter(it => it.form == form and it.weight == weight), lens.shown)
+        path = marks.dots(
+          @shown_marks.filter(it => it.form == form and it.weight == weight),
+          lens.camera,
+        )
         <path class="{form.name} {weight.name}" d={path}/>
         if weight == :set_aside { <path class="hole" d={path}/> }
       }
@@ -28,7 +30,7 @@ pub view Chosen() {
   index = desk.chosen else return
   mark = @all_marks.first_where(it => it.index == index) else return
   date = (desk.quotations.get(index) else return).date(desk.method.late_copies)
-  (x, y) = mark.position(lens.shown)
+  (x, y) = mark.position(lens.camera)
   (left, right) = (lens.shown.x(F64(date.from)), lens.shown.x(F64(date.to + 1)))
 
   <div
@@ -46,7 +48,7 @@ pub view Labels(on.press: Int) {
 
   // The chart is only measured while it's close enough to have labels.
   task measure {
-    run while marks.closeness(lens.shown) == 1.0
+    run while lens.camera.closeness == 1.0
 
     loop {
       await next_draw()
@@ -56,7 +58,7 @@ pub view Labels(on.press: Int) {
   }
 
   if @pixels_wide <= 0.0 { return }
-  for label in labels.labels(@shown_marks, lens.shown, @pixels_wide) {
+  for label in labels.labels(@shown_marks, lens.camera, @pixels_wide) {
     quotation = desk.quotations.get(label.index) else continue
     <div
       class="label {label.detail.name}"

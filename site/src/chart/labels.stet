@@ -1,7 +1,6 @@
 // What's written beside each mark. That depends only on the room in its row, so a dot becomes a
 // word, and then a sentence, as the scholar zooms in.
-import ./marks { Mark, closeness, row_count }
-import ./viewport { Viewport }
+import ./marks { Camera, Mark, row_count }
 
 const word_pixels = 54.0
 const shortest_sentence_pixels = 170.0
@@ -12,23 +11,23 @@ pub type Detail = word | sentence
 // A label starts at its mark and runs right for `width`, or left if it's flipped.
 pub data Label { key index: Int, x: F64, y: F64, width: F64, is_flipped: Bool, detail: Detail }
 
-pub fn labels(shown: [Mark], viewport: Viewport, pixels_wide: F64) -> List<Label> {
+pub fn labels(shown: [Mark], camera: Camera, pixels_wide: F64) -> List<Label> {
   var all = List<Label>()
-  if closeness(viewport) < 1.0 { return all }
+  if camera.closeness < 1.0 { return all }
   for row in 0..row_count {
-    all.append(label_row(shown.filter(it => it.row == row), viewport, 100.0 / pixels_wide))
+    all.append(label_row(shown.filter(it => it.row == row), camera, 100.0 / pixels_wide))
   }
 
   all
 }
 
-fn label_row(row: [Mark], viewport: Viewport, pixel: F64) -> List<Label> {
+fn label_row(row: [Mark], camera: Camera, pixel: F64) -> List<Label> {
   var placed = List<Label>(), taken_until = 0.0
   full_width = full_sentence_pixels * pixel
   for i, mark in row {
-    (x, y) = mark.position(viewport)
+    (x, y) = mark.position(camera)
     room_left = x - taken_until
-    room_right = (row.get(i + 1).map(next => viewport.x(next.year)) else 100.0) - x
+    room_right = (row.get(i + 1).map(next => camera.viewport.x(next.year)) else 100.0) - x
     is_flipped =
       room_right < full_width and room_left > max(room_right, shortest_sentence_pixels * pixel)
     room = if is_flipped { room_left } else { room_right }

@@ -1,17 +1,19 @@
 // Which years the scholar is looking at.
 import extra/gestures { Motion }
 import ../desk
+import ./marks { Camera }
 import ./viewport { Viewport }
 
 const glide_ms = 900.0
 
-// How many years are shown on going in to read.
+// How many years are shown on going in to read, unless the study is very short.
 const reading_years = 10.0
 
 var zoomed: Viewport? = none
 
 pub live whole = Viewport.around(desk.quotations, desk.method.late_copies)
 pub live shown = @zoomed?.kept_within(@whole) else @whole
+pub live camera = Camera(@shown, @whole)
 pub live years = @shown.years()
 pub live can_zoom_out = @shown != @whole
 pub live can_zoom_in = @shown.width() > viewport.narrowest + 0.001
@@ -38,11 +40,8 @@ pub fn follow(motion: Motion, pixels_wide: F64) {
 }
 
 pub fn read_around(year: F64) {
-  glide_to(
-    Viewport { from: year - reading_years / 2.0, to: year + reading_years / 2.0 }.kept_within(
-      @whole
-    )
-  )
+  width = min(reading_years, 0.4 * @whole.width())
+  glide_to(Viewport { from: year - width / 2.0, to: year + width / 2.0 }.kept_within(@whole))
 }
 
 pub action glide_to(goal: Viewport) {

@@ -10,9 +10,9 @@ import ./viewport { Viewport }
 pub const row_count = 18
 const reach_pixels = 14.0
 
-// Marks settle into their rows as the view narrows from the first of these widths to the second.
+// Marks begin to settle into rows at a view this wide, and have settled at this part of that.
 const scattered_years = 260.0
-const settled_years = 110.0
+const settled_part = 0.42
 
 // How much of a vote a quotation has.
 pub type Weight = set_aside | slight | middling | heavy
@@ -87,22 +87,26 @@ pub fn in_view(all: [Mark], viewport: Viewport) -> [Mark] {
   ]
 }
 
-// This runs from 0, where the marks are scattered, to 1, where they're in rows.
-pub fn closeness(viewport: Viewport) -> F64 {
-  ((scattered_years - viewport.width()) / (scattered_years - settled_years)).clamp(0.0, 1.0)
+// `closeness` runs from 0, where the marks are scattered, to 1, where they're in rows.
+pub data Camera { viewport: Viewport, closeness: F64 }
+
+// However few years a study covers, a view of them all is left to the curve.
+pub fn Camera.new(viewport: Viewport, whole: Viewport) -> Camera {
+  part = viewport.width() / min(scattered_years, whole.width())
+  Camera { viewport, closeness: ((1.0 - part) / (1.0 - settled_part)).clamp(0.0, 1.0) }
 }
 
 // The top and the bottom of the chart are left clear for the readout and the turning point.
-pub fn Mark.position(self, viewport: Viewport) -> (F64, F64) {
+pub fn Mark.position(self, camera: Camera) -> (F64, F64) {
   row_y = 7.0 + 85.0 * F64(@row) / F64(row_count - 1)
-  (viewport.x(@year), @scattered_y + (row_y - @scattered_y) * closeness(viewport))
+  (camera.viewport.x(@year), @scattered_y + (row_y - @scattered_y) * camera.closeness)
 }
 
 // The mark that a click at this pixel means, on a chart of this size.
-pub fn nearest(shown: [Mark], viewport: Viewport, pixel: (F64, F64), size: (F64, F64)) -> Int? {
+pub fn nearest(shown: [Mark], camera: Camera, pixel: (F64, F64), size: (F64, F64)) -> Int? {
   var best: Int? = none, best_distance = reach_pixels
   for mark in shown {
-    (x, y) = mark.position(viewport)
+    (x, y) = mark.position(camera)
     distance = (x * size.0 / 100.0 - pixel.0).hypot(y * size.1 / 100.0 - pixel.1)
     if distance < best_distance { (best, best_distance) = (mark.index, distance) }
   }
@@ -111,10 +115,10 @@ pub fn nearest(shown: [Mark], viewport: Viewport, pixel: (F64, F64), size: (F64,
 }
 
 // A path of lines with no length, whose round ends are drawn as dots.
-pub fn dots(some_marks: [Mark], viewport: Viewport) -> Text {
+pub fn dots(some_marks: [Mark], camera: Camera) -> Text {
   var path = ""
   for mark in some_marks {
-    (x, y) = mark.position(viewport)
+    (x, y) = mark.position(camera)
     path.add("M{x.to_fixed(2)},{y.to_fixed(2)}h0")
   }
 

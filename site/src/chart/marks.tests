@@ -32,10 +32,16 @@ test "the newer form is drawn below the older" {
 }
 
 test "a click picks the nearest mark, if one is within reach" {
-  viewport = Viewport { from: 1000.0, to: 2000.0 }
+  camera = Camera { viewport: Viewport { from: 1000.0, to: 2000.0 }, closeness: 0.0 }
   left = Mark { index: 7, form: :older, weight: :heavy, year: 1500.0, scattered_y: 25.0 }
   both = [left, Mark { ..left, index: 8, year: 1510.0 }]
-  expect nearest(both, viewport, (504.0, 103.0), (1000.0, 400.0)) == 7
-  expect nearest(both, viewport, (506.0, 103.0), (1000.0, 400.0)) == 8
-  expect nearest(both, viewport, (504.0, 120.0), (1000.0, 400.0)) is none
+  expect nearest(both, camera, (504.0, 103.0), (1000.0, 400.0)) == 7
+  expect nearest(both, camera, (506.0, 103.0), (1000.0, 400.0)) == 8
+  expect nearest(both, camera, (504.0, 120.0), (1000.0, 400.0)) is none
+}
+
+test "a study of a few years also starts as a curve, and resolves when zoomed" {
+  whole = Viewport { from: 1400.0, to: 1420.0 }
+  expect Camera(whole, whole).closeness == 0.0
+  expect Camera(Viewport { from: 1400.0, to: 1408.0 }, whole).closeness == 1.0
 }

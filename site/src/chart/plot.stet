@@ -25,7 +25,7 @@ pub view Plot() {
     if @taps.is_double(event) { return lens.zoom(3.0, x: across(event)) }
     dot = marks.nearest(
       dots.shown_marks,
-      lens.shown,
+      lens.camera,
       (event.x, event.y),
       (event.width, event.height),
     )
@@ -43,7 +43,7 @@ pub view Plot() {
     role="group"
     aria-label="Chart. Plus and minus zoom it, and the arrow keys move it."
     tabindex="0"
-    style.--closeness={marks.closeness(lens.shown).round_to(2)}
+    style.--closeness={lens.camera.closeness.round_to(2)}
     on.pointerdown={if event.button == 0 { @pointers.press(event) }}
     on.pointermove={move(event)}
     on.pointerup={lift(event)}
