@@ -2,6 +2,7 @@ import widgets/tabs
 import ./chart/chart { Chart }
 import ./desk
 import ./masthead { Masthead }
+import ./panels/explanation { Explanation }
 import ./panels/findings { Findings, Headline }
 import ./panels/method { Cautions, MethodChoices }
 import ./panels/quotation_card { QuotationCard }
@@ -19,6 +20,7 @@ view Page() {
     <main>
       // The key clears the tables' searches and the map's year when a study is opened.
       <tabs.Panel id="studies"><Report key={desk.times_opened}/></tabs.Panel>
+      <Chapter title="How it’s measured"><Explanation/></Chapter>
     </main>
   </div>
 }
@@ -28,7 +30,10 @@ view Report() {
     <Headline/>
     <Cautions/>
   </div>
-  <p class="about">{desk.study.about}</p>
+  <p class="about">
+    if desk.choice != :own { <strong>"Invented quotations. "</strong> }
+    {desk.study.about}
+  </p>
   <Findings/>
   <div class="workbench" id="workbench">
     <div>

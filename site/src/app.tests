@@ -42,3 +42,8 @@ test "the third study names the writer on whom its lead rests" {
   expect tab.texts(css("#survival dd"))
     == ["It’s fragile", "Leaving out Ari Hákonarson changes the leading region."]
 }
+
+test "a sample says that it's invented" {
+  tab = open_tab("/")
+  expect tab.texts(css(".about strong")) == ["Invented quotations."]
+}

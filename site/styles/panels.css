@@ -93,3 +93,13 @@
   textarea { width: 100%; height: 12rem; field-sizing: fixed; font: 0.8rem/1.5 ui-monospace, monospace }
   footer .danger { margin-right: auto }
 }
+
+.explanation {
+  display: grid;
+  grid-template-columns: repeat(auto-fill, minmax(min(20rem, 100%), 1fr));
+  gap: 1.2rem 2.5rem;
+  margin: 1rem 0 0;
+
+  dt { color: var(--ink); font: 600 1.1rem var(--font-heading) }
+  dd { margin: 0.2rem 0 0; color: var(--muted-foreground) }
+}

@@ -34,7 +34,7 @@ test "pasted quotations are measured, and are still there after a reload" {
     == ["No clear leader", "Fewer than two regions have enough evidence."]
   expect tab.texts(css("#survival dd"))
     == ["It survives", "No finding rests on any one of 100 writers."]
-  expect tab.count(css(".spread-map")) == 0
+  expect tab.count(css(".spread-map, .about strong")) == 0
   tab.reload()
   expect tab.count(css(".spread-map")) == 1
   tab.click("Yours")

@@ -12,9 +12,9 @@ pub table Sample | older: Str | newer: Str | meaning: Str {
 }
 
 table about(sample: Sample) -> Str {
-  :man => "A vowel creeps in before the final r. One tireless abbot and a shelf of late copies make it look a century older than it is."
+  :man => "A vowel creeps in before the final r. One tireless abbot and a shelf of late copies make the change look a century older than it is."
   :i   => "The k softens to g. Almost nothing survives from the decades after the plague of 1402, just when it matters."
-  :we  => "The word for “we two” takes over the plural. The date is firm, but the regions ran close, and one of them left few writers."
+  :we  => "The word for “we two” takes over the plural. Two regions ran close, and one of them left fewer writers."
 }
 
 pub fn Sample.study(self) -> Study {

@@ -1,0 +1,37 @@
+// How the page measures, for anyone who has to defend a date that it gave.
+import ../rules/crossing { end_level, start_level }
+import ../rules/gaps { fewest_votes, gap_years }
+import ../rules/quotation { late_copy_years }
+
+pub view Explanation() {
+  <dl class="explanation">
+    <Note title="A quotation counts once">
+      "If its date is a range, it’s spread evenly over those years. "
+      "One from 1400–1439 puts a quarter of itself in each decade."
+    </Note>
+    <Note title="A writer has one vote">
+      "It’s shared among their quotations, so two hundred weigh no more than two. "
+      "You can give each quotation a vote instead, to see what that would do."
+    </Note>
+    <Note title="Late copies are set aside">
+      "Scribes modernized as they went. A copy is late if it may have been made more than "
+      "{late_copy_years} years after the text was composed."
+    </Note>
+    <Note title="Gaps aren’t bridged">
+      "A gap is any {gap_years} years that hold fewer than {fewest_votes} writers’ votes. "
+      "The curve stops there, smoothing never reaches across, and nothing in it is given a date."
+    </Note>
+    <Note title="The band goes by writers">
+      "It’s a 95% Wilson interval, whose sample is the writers’ votes near each year. "
+      "It allows for how few they are, but not for dates that are wrong."
+    </Note>
+    <Note title="The turning point is at half">
+      "The change is timed from {start_level}% to {end_level}%. Where the curve crosses a level more than once, "
+      "the page takes the crossing that best splits the evidence."
+    </Note>
+  </dl>
+}
+
+view Note(title: Str, children: view()) {
+  <div><dt>{title}</dt><dd>children()</dd></div>
+}
