@@ -1,4 +1,5 @@
 import widgets/tabs
+import widgets/toasts
 import ./chart/chart { Chart }
 import ./desk
 import ./masthead { Masthead }
@@ -22,6 +23,7 @@ view Page() {
       <tabs.Panel id="studies"><Report key={desk.times_opened}/></tabs.Panel>
       <Chapter title="How it’s measured"><Explanation/></Chapter>
     </main>
+    <toasts.ToastList/>
   </div>
 }
 

@@ -1,12 +1,12 @@
 // What happens to the findings without each writer.
 import fields
 import extra/data_table { DataTable, Query }
+import widgets/toasts
 import ../desk
 import ../rules/analysis { Findings }
 import ../rules/experiments { Experiment }
 import ../rules/trials { Trial }
 import ../wording
-import ./tampering { ExperimentButton }
 
 data WriterRow {
   writer: Text,
@@ -41,16 +41,28 @@ pub view WriterTable() {
         "verdict" => <span class={if row.verdict == "Stands" { "muted" } else { "badge warning" }}>
           {row.verdict}
         </span>
-        "actions" => <ExperimentButton
-          experiment={Experiment.leave_out(row.writer)}
+        "actions" => <button
+          class="small"
           aria-label="Leave out {row.writer}"
+          on.click={leave_out(row.writer)}
         >
           "Leave out"
-        </ExperimentButton>
+        </button>
         else => "{@table.cell_text(row, field)}"
       }
     }
   </DataTable>
+}
+
+// The list of experiments is far up the page, so a toast offers to undo this one.
+action leave_out(writer: Text) {
+  overlap if running
+
+  experiment = Experiment.leave_out(writer)
+  desk.try_out(experiment)
+  if await toasts.show_with_button("Left out {writer}.", "Undo") {
+    desk.take_back(desk.tried.find(experiment) else return)
+  }
 }
 
 fn most_telling_first(trials: [Trial], usual: Findings) -> List<Trial> {

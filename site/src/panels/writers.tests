@@ -32,3 +32,17 @@ test "the abbot hardly matters, unless each quotation has a vote" {
   expect tab.texts(css("#writers tbody tr:first-child td"))[..5]
     == ["Bergur ábóti Sölvason", "220", "1371", "137 years", "Norðurland"]
 }
+
+test "a toast's Undo brings a writer back, and does nothing once he's back already" {
+  tab = open_tab("/")
+  tab.click("vér → við")
+  tab.click("Leave out Ari Hákonarson")
+  tab.click("Undo")
+  expect tab.texts(css("#lead .figure")) == ["Vesturland"]
+
+  tab.click("Leave out Ari Hákonarson")
+  tab.click("Undo experiment 1")
+  tab.click("Duplicate the busiest writer")
+  tab.click("Undo")
+  expect tab.count(css(".tried li")) == 1
+}
