@@ -21,6 +21,7 @@
   --border: var(--rule);
   --background: var(--vellum);
   --card: var(--leaf);
+  --popover: var(--leaf);
 }
 
 html, body { background: var(--vellum); color: var(--ink) }
@@ -62,7 +63,8 @@ h1, h2, h3, [lang="is"] { font-family: var(--font-heading) }
   display: grid;
   grid-template-columns: repeat(4, minmax(0, 1fr));
   gap: 1rem 1.5rem;
-  margin: 1.1rem 0 1.3rem;
+  min-height: 5.5rem;
+  margin: 1rem 0;
 
   > div { padding-left: 0.8rem; border-left: 2px solid var(--rule); overflow-wrap: anywhere }
   dd { margin: 0; font-size: 0.85rem }
@@ -70,6 +72,7 @@ h1, h2, h3, [lang="is"] { font-family: var(--font-heading) }
 
   @media (width < 50rem) {
     grid-template-columns: repeat(2, minmax(0, 1fr));
+    dt { letter-spacing: 0.02em; font-size: 0.66rem }
     .figure { font-size: 1.2rem }
   }
 }

@@ -47,3 +47,13 @@ test "a sample says that it's invented" {
   tab = open_tab("/")
   expect tab.texts(css(".about strong")) == ["Invented quotations."]
 }
+
+test "the page fits a phone, with a quotation open" {
+  tab = open_tab("/")
+  tab.resize(360, 740)
+  tab.set_frame_rate(5)
+  tab.click(css("#quotations tbody tr:first-child button"))
+  expect not tab.overflows_horizontally(css("html"))
+  card = tab.bounding_box(css("#quotation"))
+  expect card.width <= 360.0 and card.height <= 740.0
+}

@@ -2,11 +2,12 @@
 .plot {
   position: relative;
   overflow: hidden;
-  background: color-mix(in srgb, var(--older) 5%, var(--leaf));
+  /* The hatching shows wherever there's no curve to cover it. */
+  background: repeating-linear-gradient(135deg, var(--rule) 0 1px, var(--vellum) 1px 8px);
 
   > svg { position: absolute; inset: 0; width: 100%; height: 100% }
   path { fill: none; stroke-linejoin: round; stroke-linecap: round; vector-effect: non-scaling-stroke }
-  .area { fill: color-mix(in srgb, var(--newer) 7%, var(--leaf)) }
+  .area { fill: color-mix(in srgb, currentColor 7%, var(--leaf)) }
   .band { fill: var(--ink); opacity: 0.12 }
   .half { stroke: var(--ink); opacity: 0.2 }
   .share { stroke: var(--ink); stroke-width: 2.5 }
@@ -17,10 +18,10 @@
   position: absolute;
   inset-block: 0;
   display: grid;
-  place-items: center;
-  background: repeating-linear-gradient(135deg, var(--rule) 0 1px, var(--vellum) 1px 8px);
+  place-content: center;
 
-  span { padding: 0.2rem 0.4rem; background: var(--vellum); font-size: 0.8rem; text-align: center }
+  span { z-index: 1; padding: 0.2rem 0.3rem; background: var(--vellum); font-size: 0.8rem; text-align: center }
+  small { font-size: inherit; white-space: nowrap }
 }
 
 .turning {
@@ -68,7 +69,7 @@
   margin: 0;
 
   > * { grid-column: 2 }
-  .plot { height: clamp(20rem, 50vh, 32rem) }
+  .plot { height: clamp(22rem, 48vh, 34rem) }
 }
 
 .chart > .share-axis {
@@ -138,7 +139,8 @@
 
 .dots {
   --dot: calc(1px + 0.75px * var(--closeness));
-  opacity: calc(0.45 + 0.55 * var(--closeness));
+  pointer-events: none;
+  opacity: calc(0.55 + 0.45 * var(--closeness));
 
   path { stroke: currentColor }
   .slight { stroke-width: calc(1.8 * var(--dot)) }
@@ -176,3 +178,13 @@
 .chosen-ring, .chosen-date { position: absolute; box-sizing: border-box }
 .chosen-ring { width: 17px; height: 17px; border: 2px solid var(--ink); border-radius: 50%; translate: -50% -50% }
 .chosen-date { height: 1.25rem; border-radius: 3px; background: currentColor; opacity: 0.25; translate: 0 -50% }
+
+@media (width < 40rem) {
+  .chart { grid-template-columns: 2.1rem minmax(0, 1fr) }
+  .chart > :is(.legend, .zoom, figcaption) { grid-column: 1 / -1 }
+  .chart > .share-axis { padding-right: 0.2rem; font-size: 0.68rem }
+  .zoom > :first-child { flex-basis: 100% }
+  .zoom output { margin-right: auto }
+  .year-axis { font-size: 0.68rem }
+  .label { font-size: 0.85rem }
+}

@@ -18,6 +18,16 @@
   dl { display: grid; grid-template-columns: auto 1fr; gap: 0.25rem 0.8rem; margin: 0.8rem 0 0; font-size: 0.85rem }
   dt { color: var(--muted-foreground); white-space: nowrap }
   dd { margin: 0 }
+
+  /* With no room beside the chart, it rises from the bottom of the window. */
+  @media (width < 62rem) {
+    position: fixed;
+    inset: auto 0.5rem 0.5rem;
+    z-index: 5;
+    max-height: 60vh;
+    overflow: auto;
+    box-shadow: 0 4px 24px rgb(0 0 0 / 0.3);
+  }
 }
 
 .method {

@@ -1,5 +1,6 @@
 // The parts that the main chart and the regions' charts share. Each fills the nearest `.plot`.
 import ../rules/analysis { Series }
+import ../rules/quotation { Form }
 import ./paths
 import ./viewport { Viewport }
 
@@ -9,14 +10,16 @@ pub view Gaps(series: Series, viewport: Viewport, is_labeled: Bool = false) {
     right = min(viewport.x(F64(gap.to + 1)), 100.0)
     if left >= right { continue }
     <div class="gap" style.left="{left.round_to(2)}%" style.width="{(right - left).round_to(2)}%">
-      if is_labeled { <span>"Gap, {gap.text()}"</span> }
+      if is_labeled { <span>"Gap, " <small>{gap.text()}</small></span> }
     </div>
   }
 }
 
 pub view Share(series: Series, viewport: Viewport) {
   <svg viewBox="0 0 100 100" preserveAspectRatio="none" aria-hidden="true">
-    <path class="area" d={paths.area(series.curve, viewport)}/>
+    for form in Form.all {
+      <path class="area {form.name}" d={paths.area(series.curve, viewport, form)}/>
+    }
     <path class="band" d={paths.band(series.curve, viewport)}/>
     <path class="half" d="M0,50 100,50"/>
     <path class="share" d={paths.line(series.curve, viewport)}/>

@@ -1,5 +1,6 @@
 // Turns a curve into SVG paths, with a separate piece for each stretch, so that none crosses a gap.
 import ../rules/curve { Curve, Point }
+import ../rules/quotation { Form }
 import ../rules/years { Span }
 import ./viewport { Viewport }
 
@@ -19,11 +20,12 @@ pub fn band(curve: Curve, viewport: Viewport) -> Text {
   outlines.join("")
 }
 
-// The region under the curve, which belongs to the newer form.
-pub fn area(curve: Curve, viewport: Viewport) -> Text {
+// The newer form has the region under the curve, and the older has the one above it.
+pub fn area(curve: Curve, viewport: Viewport, form: Form) -> Text {
+  edge = if form == :newer { 0.0 } else { 1.0 }
   outlines = pieces(curve, viewport).map(points => {
-    start = vertex(viewport, points[0].year, 0.0)
-    end = vertex(viewport, points[points.size - 1].year, 0.0)
+    start = vertex(viewport, points[0].year, edge)
+    end = vertex(viewport, points[points.size - 1].year, edge)
     "M{start} {vertices(points, viewport, it => it.share())} {end}Z"
   })
 

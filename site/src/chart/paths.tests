@@ -21,5 +21,6 @@ test "the line is broken at a gap" {
 test "the band and the area leave out a stretch that's out of view" {
   early = Viewport { from: 1400.0, to: 1410.0 }
   expect band(broken_curve(), early) == "M5.00,72.25 15.00,39.68 15.00,89.22 5.00,100.00Z"
-  expect area(broken_curve(), early) == "M5.00,100.00 5.00,100.00 15.00,70.00 15.00,100.00Z"
+  expect area(broken_curve(), early, :newer) == "M5.00,100.00 5.00,100.00 15.00,70.00 15.00,100.00Z"
+  expect area(broken_curve(), early, :older) == "M5.00,0.00 5.00,100.00 15.00,70.00 15.00,0.00Z"
 }

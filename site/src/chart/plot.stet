@@ -59,8 +59,8 @@ pub view Plot() {
     </svg>
     <TurningPoint series={desk.analysis.country} viewport={lens.shown}/>
     <Chosen/>
-    <Dots/>
     <Labels on.press={@pressed_label = value}/>
+    <Dots/>
     if @pointer_x is some(x) and 0.0 <= x < 100.0 { <Readout x={x}/> }
   </div>
 }

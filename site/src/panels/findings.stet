@@ -47,7 +47,7 @@ pub view Findings() {
     />
     <Finding
       id="survival"
-      question="Leaving out any one writer"
+      question="Without any one writer"
       answer={wording.survival(desk.trials)}
     />
   </dl>
