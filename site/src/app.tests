@@ -57,3 +57,10 @@ test "the page fits a phone, with a quotation open" {
   card = tab.bounding_box(css("#quotation"))
   expect card.width <= 360.0 and card.height <= 740.0
 }
+
+test "clicking about at random breaks nothing" {
+  set_time_limit(5m)
+  tab = open_tab("/")
+  tab.set_frame_rate(2)
+  tab.run_random_steps(60)
+}

@@ -119,3 +119,32 @@ test "where the turning point is in a gap, zooming in to read still finds quotat
   wait(2s)
   expect tab.count(css(".label.sentence")) >= 10
 }
+
+test "clicking a dot opens its quotation, and clicking bare chart closes it" {
+  tab = open_tab("/")
+  tab.click("ek → eg")
+  path = tab.attribute(css(".dots .newer.heavy"), "d") else ""
+  (x, y) = path.split('M').list()[20].trim_suffix("h0").cut(',')
+  box = tab.bounding_box(css("#plot"))
+  tab.point_at(
+    css("#plot"),
+    box.width * (x.to_float() else 0.0) / 100.0,
+    box.height * (y?.to_float() else 0.0) / 100.0,
+  )
+  tab.pointer_down()
+  tab.pointer_up()
+  expect tab.texts(css("#quotation b")) == ["eg"]
+  expect tab.attribute(css(".chosen-ring"), "style")?.contains("left: {x.to_float() else 0.0}%")
+    == true
+
+  // The middle of the chart is in the gap.
+  wait(1s)
+  tab.click(css("#plot"))
+  expect tab.count(css("#quotation")) == 0
+}
+
+test "a double click zooms in threefold" {
+  tab = open_tab("/")
+  tab.double_click(css("#plot"))
+  expect years_shown(tab) == "1316–1453"
+}

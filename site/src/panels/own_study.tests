@@ -41,6 +41,20 @@ test "pasted quotations are measured, and are still there after a reload" {
   expect tab.texts(css(".headline")) == ["eg overtook ek around 1400."]
 }
 
+test "the chart draws the share and the band that were worked out by hand" {
+  tab = open_tab("/")
+  bring(tab, century())
+
+  // In 1400, halfway across, the share is 465/900 from 30 votes, and Wilson gives 34.64% to 68.32%.
+  for chart in ["#plot", ".region"] {
+    share = tab.attribute(css("{chart} .share"), "d") else ""
+    expect share.starts_with("M1.50,100.00 ") and share.ends_with(" 98.50,0.00")
+    expect share.contains(" 50.50,48.33 ")
+    band = tab.attribute(css("{chart} .band"), "d") else ""
+    expect band.contains(" 50.50,31.68 ") and band.contains(" 50.50,65.36 ")
+  }
+}
+
 test "the scholar can say that the other form is the newer" {
   tab = open_tab("/")
   tab.click("Use your own")
