@@ -32,14 +32,33 @@ pub fn Point.band(self) -> (F64, F64) {
 // There's a point for each year of each stretch, in order, and none in the gaps between them.
 pub data Curve { stretches: List<Span>, points: List<Point> }
 
+pub spec fn has_year(points: [Point], year: Int) -> Bool {
+  any point in points { point.year == year }
+}
+
 pub fn Curve.new(ledger: Ledger, smoothing: Smoothing) -> Curve {
   claim every point in result.points {
     first_year <= point.year <= last_year and not is_in_gap(ledger, point.year)
   }
 
+  claim every year in first_year..=last_year {
+    is_in_gap(ledger, year) or has_year(result.points, year)
+  }
+
   stretches = attested_spans(ledger)
   var points = List<Point>()
-  for stretch in stretches { points.append(smoothed(ledger, stretch, smoothing.reach)) }
+  for at, stretch in stretches {
+    invariant every span in stretches[..at] {
+      every year in span.from..=span.to { has_year(points, year) }
+    }
+
+    spec before = points
+    points.append(smoothed(ledger, stretch, smoothing.reach))
+    prove every year in stretch.from..=stretch.to {
+      points[before.size + year - stretch.from].year == year
+    }
+  }
+
   Curve { stretches, points }
 }
 
