@@ -19,6 +19,7 @@
   --secondary: light-dark(#ebe2cc, #332d26);
   --muted: light-dark(#ede5d1, #2b2620);
   --border: var(--rule);
+  --input: light-dark(#7a705f, #8d8374);
   --background: var(--vellum);
   --card: var(--leaf);
   --popover: var(--leaf);
