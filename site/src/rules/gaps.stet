@@ -31,12 +31,13 @@ pub fn attested_spans(ledger: Ledger) -> List<Span> {
   var gap_end = first_year - 1
   for year in first_year - gap_years..last_year + 1 {
     invariant gap_end == first_year - 1 or (gap_end - 24 < year and is_thin(ledger, gap_end - 24))
-    invariant gap_end >= first_year - 1
     invariant every start in first_year - 25..year {
       not is_thin(ledger, start) or start + 24 <= gap_end
     }
 
     invariant every span in spans { span.to < year }
+
+    // A year is settled once it's passed, since any gap that it's in has begun by then.
     invariant every past in first_year..year {
       is_in_gap(ledger, past) == (every span in spans { not span.has(past) })
     }

@@ -4,13 +4,6 @@ proof fn a_count_is_unique(a: Ledger, b: Ledger, quotations: [Quotation], method
   require a.is_count_of(quotations, method), b.is_count_of(quotations, method)
 
   claim a == b
-
-  prove a.first == b.first and a.entries.size == b.entries.size
-  prove every i in 0..a.entries.size { a.entries[i] == b.entries[i] } by {
-    prove a.entries[i].get(:older) == b.entries[i].get(:older)
-    prove a.entries[i].get(:newer) == b.entries[i].get(:newer)
-    prove a.entries[i].get(:writers) == b.entries[i].get(:writers)
-  }
 }
 
 proof fn known_writers_add_no_names(quotations: [Quotation], more: [Quotation]) {
@@ -20,8 +13,6 @@ proof fn known_writers_add_no_names(quotations: [Quotation], more: [Quotation]) 
 
   if more.size > 0 {
     known_writers_add_no_names(quotations, more[..more.size - 1])
-    prove (quotations + more)[..quotations.size + more.size - 1]
-      == quotations + more[..more.size - 1]
   }
 }
 
@@ -50,7 +41,6 @@ proof fn duplicating_keeps_the_votes(
       votes.doubling_keeps_a_vote(own, method, year, column)
     } else {
       filter_none(written_by(quotations, writer), it => it.writer == name)
-      prove written_by(doubled, name) == own
     }
   }
 }
@@ -107,13 +97,4 @@ pub proof fn late_copies_change_nothing(
   require both == quotations + forged
 
   claim Ledger(both, method) == Ledger(quotations, method)
-
-  prove counted(both, :set_aside) == counted(quotations, :set_aside)
-
-  a_count_is_unique(
-    Ledger(both, method),
-    Ledger(quotations, method),
-    counted(quotations, :set_aside),
-    method,
-  )
 }

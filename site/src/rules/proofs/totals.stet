@@ -59,7 +59,6 @@ proof fn each_quotation_has_one_writer(quotations: [Quotation], names: [Text]) {
   last = quotations.last() else return
   spec earlier = quotations[..quotations.size - 1]
   each_quotation_has_one_writer(earlier, names)
-  a_name_is_listed_once(names, last.writer, 1)
   prove every name in names {
     written_by(quotations, name).size
       == written_by(earlier, name).size + (if name == last.writer { 1 } else { 0 })
@@ -131,7 +130,6 @@ pub proof fn a_lone_writer_has_one_vote(
       <= if name == writer { whole } else { 0 }
   } by {
     spec own = written_by(quotations, name)
-    votes.a_writer_has_one_vote(own, method, from)
     votes.a_writer_has_one_vote(own, method, to + 1)
     if name != writer {
       votes.silence_adds_nothing(own, method, from, to + 1, :writers)

@@ -36,19 +36,6 @@ proof fn doubling_keeps_a_quotient(total: Int, count: Int) {
 
   claim (total + total) / (count + count) == total / count
   claim (total + total + count + count - 1) / (count + count) == (total + count - 1) / count
-
-  division_is_unique(total + total, count + count, total / count, 2 * (total % count))
-  spec raised = total + count - 1
-  division_is_unique(
-    total + total + count + count - 1,
-    count + count,
-    raised / count,
-    2 * (raised % count) + 1,
-  )
-}
-
-proof fn doubling_doubles_parts(own: [Quotation], form: Form, late_copies: LateCopies, year: Int) {
-  claim parts(own + own, form, late_copies, year) == 2 * parts(own, form, late_copies, year)
 }
 
 pub proof fn doubling_keeps_a_vote(own: [Quotation], method: Method, year: Int, column: Column) {
@@ -57,8 +44,6 @@ pub proof fn doubling_keeps_a_vote(own: [Quotation], method: Method, year: Int, 
   claim vote(own + own, method, year, column) == vote(own, method, year, column)
 
   if own.size == 0 { return }
-  doubling_doubles_parts(own, :older, method.late_copies, year)
-  doubling_doubles_parts(own, :newer, method.late_copies, year)
   doubling_keeps_a_quotient(parts(own, :older, method.late_copies, year), own.size)
   doubling_keeps_a_quotient(parts(own, :newer, method.late_copies, year), own.size)
 }
