@@ -34,10 +34,14 @@ pub table LateCopies | label: Str {
 }
 
 pub fn Quotation.is_counted(self, late_copies: LateCopies) -> Bool {
+  claim if not @is_late_copy() { result }
+
   late_copies != :set_aside or not @is_late_copy()
 }
 
 pub fn Quotation.date(self, late_copies: LateCopies) -> Span {
+  claim if not @is_late_copy() { result == @composed }
+
   if late_copies == :by_copy and @is_late_copy() { @copied } else { @composed }
 }
 
