@@ -16,8 +16,8 @@
   --newer: light-dark(#b0381f, #f2906f);
   --older: light-dark(#2c5a7c, #86b7dc);
   --gold: light-dark(#8a6409, #e2b950);
-  --secondary: light-dark(#ebe2cc, #332d26);
-  --muted: light-dark(#ede5d1, #2b2620);
+  --secondary: light-dark(#efe7d3, #332d26);
+  --muted: light-dark(#efe7d4, #2b2620);
   --border: var(--rule);
   --input: light-dark(#7a705f, #8d8374);
   --background: var(--vellum);
