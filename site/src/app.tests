@@ -6,6 +6,9 @@ test "the page opens on the first study, with its turning point marked" {
   tab = open_tab("/")
   expect tab.texts(css("#plot .turning")) == ["1379"]
   expect tab.count(css("#plot .gap")) == 0
+
+  // The middle of 1379 is 199.5 years into the 410 that are shown.
+  expect tab.attribute(css("#plot .turning"), "style") == "left: 48.66%;"
 }
 
 test "the second study has a gap, and no turning point is marked in it" {
@@ -13,6 +16,9 @@ test "the second study has a gap, and no turning point is marked in it" {
   tab.click("ek → eg")
   expect tab.texts(css("#plot .gap")) == ["Gap, 1401–1447"]
   expect tab.count(css("#plot .turning")) == 0
+
+  // It's 47 years long, and starts 171 years into the 390 that are shown.
+  expect tab.attribute(css("#plot .gap"), "style") == "left: 43.85%; width: 12.05%;"
 }
 
 test "the first study's findings are all dated" {

@@ -31,6 +31,10 @@ test "choosing a row opens its quotation, and takes the chart there" {
     "1/6 of its writer’s vote, spread over 1181–1205.",
   ]
   expect tab.texts(css("#years-shown")) == ["1188–1198"]
+
+  // Its 25 years start 7.5 before the 10 that are shown.
+  bar = tab.attribute(css(".chosen-date"), "style") else ""
+  expect bar.contains("left: -75%") and bar.contains("width: 250%")
   tab.click("Leave writer out")
   expect tab.count(css("#quotation")) == 0
   expect tab.texts(css(".tried li")) == ["Left out Loftur Hákonarson"]

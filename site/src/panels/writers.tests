@@ -16,6 +16,7 @@ test "the writer on whom a finding rests is listed first, and leaving him out do
   ]
   expect tab.texts(css("#spread-lead li span:not(.bar)"))
     == ["Vesturland", "229 writers", "Suðurland", "1 writer"]
+  expect tab.texts(css(".spreads .upset span:first-child")) == ["Suðurland"]
   tab.click("Leave out Ari Hákonarson")
   expect tab.texts(css(".findings .figure"))[..3] == ["1680", "137 years", "Suðurland"]
 }
