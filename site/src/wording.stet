@@ -15,9 +15,9 @@ pub fn years(count: Int) -> Text { count.with_noun("year", "years") }
 pub fn percent(share: F64) -> Text { "{(share * 100.0).to_fixed(0)}%" }
 
 // Joins names as in "a, b and c".
-pub fn listed(names: [Text]) -> Text {
+pub fn listed(names: [Text], joiner: Str = "and") -> Text {
   last = names.last() else return ""
-  if names.size == 1 { last } else { "{names[..names.size - 1].join(", ")} and {last}" }
+  if names.size == 1 { last } else { "{names[..names.size - 1].join(", ")} {joiner} {last}" }
 }
 
 pub fn reading(curve: Curve, year: Int) -> Text {
@@ -122,9 +122,10 @@ pub fn survival(trials: [Trial]) -> Answer {
 
   upset = Finding.all.filter(finding => upsetting.any(it => it.upsets.has(finding)))
   who = if upsetting.size == 1 { upsetting[0].writer } else { "any of {upsetting.size} writers" }
+  joiner = if upsetting.all(it => it.upsets == upset) { "and" } else { "or" }
   Answer {
     figure: "It’s fragile",
-    detail: "Leaving out {who} changes {listed(upset.map(it => it.label))}.",
+    detail: "Leaving out {who} changes {listed(upset.map(it => it.label), joiner: joiner)}.",
   }
 }
 

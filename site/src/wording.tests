@@ -54,3 +54,16 @@ test "a lead that's smaller than the bands says so" {
   expect lead_detail(north + south)
     == "It turned 5 years before the next, though that’s within the uncertainty."
 }
+
+test "writers who upset different findings aren't each said to upset them all" {
+  ari = Trial {
+    writer: "Ari",
+    quotation_count: 1,
+    findings: analysis_of([]).findings(),
+    upsets: [:duration, :lead],
+  }
+
+  expect survival([ari]).detail == "Leaving out Ari changes the duration and the leading region."
+  expect survival([ari, Trial { ..ari, writer: "Björn", upsets: [:lead] }]).detail
+    == "Leaving out any of 2 writers changes the duration or the leading region."
+}
