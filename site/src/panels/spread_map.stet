@@ -11,9 +11,7 @@ pub view SpreadMap() {
   var picked_year: Int? = none
   var is_playing = false
   live span = lens.whole.years()
-  live year = (@picked_year else desk.findings.turning.bounds().low else @span.from).clamp(
-    @span.from, @span.to,
-  )
+  live year = (@picked_year else opening_year() else @span.from).clamp(@span.from, @span.to)
 
   // The map is no use for regions that aren't on it.
   live is_iceland =
@@ -71,6 +69,15 @@ pub view SpreadMap() {
       "The share of " <i lang="is">{desk.study.newer}</i> " in " <strong>"{@year}"</strong>
     </figcaption>
   </figure>
+}
+
+// The first year, from the turning point on, for which every region has a share to show.
+fn opening_year() -> Int? {
+  earliest = desk.findings.turning.bounds().low else 0
+  regions = desk.analysis.regions
+  points = desk.analysis.country.curve.points.filter(it => it.year >= earliest)
+  full = points.first_where(point => regions.all(it => it.series.curve.at(point.year) is not none))
+  (full else points.first())?.year
 }
 
 fn share_in(quarter: Quarter, year: Int) -> F64? {

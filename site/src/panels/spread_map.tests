@@ -10,9 +10,12 @@ test "the map opens at the turning point, and shows each quarter's share" {
   expect tab.count(css("polygon.newer:nth-of-type(-n + 2), polygon.older:nth-of-type(n + 3)")) == 4
 }
 
-test "a year in a gap has no shares" {
+test "a year in a gap has no shares, so the map opens after it" {
   tab = open_tab("/")
   tab.click("ek → eg")
+
+  // The last region's gap ends in 1456.
+  expect tab.value("Year on the map") == "1457"
   tab.type("Year on the map", "1425")
   expect tab.texts(css(".spread-map .figure")) == ["?", "?", "?", "?"]
 }
