@@ -42,3 +42,26 @@ pub fn yearly(form: Form, years: Str, region: Str = "North") -> List<Quotation> 
     quote("{region} {form.name} {year}", form, "{year}", region: region)
   })
 }
+
+// For each (some, all), a writer with `all` quotations, of which `some` are from 1400 and the rest
+// from 900.
+fn fractions_of_votes(fractions: [(Int, Int)]) -> List<Quotation> {
+  fractions.flat_map(((part, all)) => {
+    List.filled_by(all, i => quote("Writer of {all}", :older, if i < part { "1400" } else { "900" }))
+  })
+}
+
+// In 1400, these come to two votes less 1/16,450,969,291,901.
+pub fn a_hair_under_two_votes() -> List<Quotation> {
+  fractions_of_votes([(18, 29), (2, 31), (3, 37), (10, 41), (20, 43), (6, 53), (14, 67), (16, 79)])
+}
+
+// And these come to two votes and 1/17,787,435,718,411.
+pub fn a_hair_over_two_votes() -> List<Quotation> {
+  fractions_of_votes([(2, 29), (9, 31), (19, 37), (12, 41), (23, 43), (11, 53), (3, 59), (4, 97)])
+}
+
+// So many different writers, each with one quotation of this date.
+pub fn crowd(count: Int, form: Form, date: Str, region: Str = "North") -> List<Quotation> {
+  List.filled_by(count, i => quote("{region} {form.name} {date} {i}", form, date, region: region))
+}

@@ -32,7 +32,7 @@ pub fn Ledger.new(quotations: [Quotation], method: Method) -> Ledger {
   Ledger { first: span.from, entries }
 }
 
-fn split_by_writer(quotations: [Quotation]) -> List<List<Quotation>> {
+pub fn split_by_writer(quotations: [Quotation]) -> List<List<Quotation>> {
   claim result.size == writers_in(quotations).size
   claim every i, own in result { own == written_by(quotations, writers_in(quotations)[i]) }
 

@@ -51,7 +51,7 @@ proof fn a_name_is_listed_once(names: [Text], name: Str, weight: Int) {
     == if names.has(name) { weight } else { 0 }
 }
 
-proof fn each_quotation_has_one_writer(quotations: [Quotation], names: [Text]) {
+pub proof fn each_quotation_has_one_writer(quotations: [Quotation], names: [Text]) {
   require names.all_distinct(it => it), every it in quotations { names.has(it.writer) }
 
   claim names.sum(name => written_by(quotations, name).size) == quotations.size
