@@ -33,7 +33,7 @@ The brief leaves these open, so they're this page's choices. A scholar should ch
 |-|-|
 | A vote | Each writer has one, shared equally among their counted quotations. Each of those is spread evenly over its years of composition. |
 | A late copy | One that may have been made more than 50 years after the composition. It's set aside, unless the scholar chooses otherwise. |
-| A gap | Any 25 years that hold fewer than two writers' votes. A shorter silence isn't one. No setting changes those numbers. |
+| A gap | Any 25 years that hold fewer than two writers' votes, counted with no rounding. A shorter silence isn't one. No setting changes those numbers. |
 | The curve | The newer form's share, with a triangular taper of ±30 years, or 15 or 50. It never takes in the far side of a gap. |
 | The band | A 95% Wilson interval, whose sample is the writers' votes under the taper. |
 | The turning point | Where the curve rises to half. If it does so more than once, it's the crossing that best splits the evidence. |

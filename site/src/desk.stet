@@ -2,7 +2,6 @@
 import ./rules/analysis { Analysis, Series }
 import ./rules/curve { Smoothing }
 import ./rules/experiments { Experiment, after_all, forgery_count }
-import ./rules/ledger { Ledger }
 import ./rules/trials { leave_each_out }
 import ./rules/votes { Method }
 import ./shelf { Choice }
@@ -38,11 +37,11 @@ pub live quotations = after_all(@study.quotations, @tried)
 pub live analysis = Analysis(@quotations, @method, @smoothing)
 pub live findings = @analysis.findings()
 pub live trials = leave_each_out(@quotations, @analysis)
-pub live naive = Series(Ledger(@quotations, naive_method), @smoothing)
+pub live naive = Series(@quotations, naive_method, @smoothing)
 
 // The same two curves without the experiments.
-pub live untouched = Series(Ledger(@study.quotations, @method), @smoothing)
-pub live untouched_naive = Series(Ledger(@study.quotations, naive_method), @smoothing)
+pub live untouched = Series(@study.quotations, @method, @smoothing)
+pub live untouched_naive = Series(@study.quotations, naive_method, @smoothing)
 
 pub fn open(choice: Choice) {
   @opened = choice

@@ -1,9 +1,8 @@
-import ../rules/curve { Smoothing }
+import ../rules/analysis { Series }
 import ../rules/helpers { Sketch, copied_in, quote, sketched, yearly }
-import ../rules/ledger { Ledger }
 
 fn marks_of(quotations: [Quotation], method: Method = Method {}) -> List<Mark> {
-  marks(quotations, method, Curve(Ledger(quotations, method), Smoothing.medium))
+  marks(quotations, method, Series(quotations, method, :medium).curve)
 }
 
 test "each quotation has one mark, within its date" (sketches: List<Sketch>, method: Method) {

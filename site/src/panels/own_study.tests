@@ -55,6 +55,22 @@ test "the chart draws the share and the band that were worked out by hand" {
   }
 }
 
+test "a sheet with exactly two votes in every 25 years gets its curve and its date" {
+  rows = List.filled_by(24, i => {
+    from = 1225 + 75 * (i / 6)
+    "{if from < 1375 { "ek" } else { "eg" }},Writer {i},Strandir,{from}-{from + 74}"
+  })
+
+  tab = open_tab("/")
+  bring(tab, "form,writer,region,composed\n{rows.join("\n")}")
+  expect tab.texts(css(".headline")) == ["eg overtook ek around 1375."]
+  expect tab.count(css("#plot .gap")) == 0
+
+  // Without any of the twelve writers next to 1375, a gap opens there.
+  expect tab.texts(css("#survival dd"))
+    == ["It’s fragile", "Leaving out any of 12 writers changes the turning point and the duration."]
+}
+
 test "the scholar can say that the other form is the newer" {
   tab = open_tab("/")
   tab.click("Use your own")

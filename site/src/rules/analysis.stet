@@ -1,9 +1,10 @@
 // Measures a set of quotations, for the whole country and for each region.
 import ./crossing { Bounds, Crossing, Rise, plausible_years, turning_point }
+import ./coverage { Coverage }
 import ./curve { Curve, Smoothing }
-import ./gaps { is_in_gap }
+import ./gaps { Gaps, is_in_gap }
 import ./lead { Lead, Turn }
-import ./ledger { Ledger }
+import ./ledger { Ledger, counted }
 import ./quotation { Quotation }
 import ./votes { Method }
 import ./years
@@ -12,13 +13,26 @@ part proofs/analysis
 
 pub data Series { ledger: Ledger, curve: Curve, turning: Crossing }
 
-pub fn Series.new(take ledger: Ledger, smoothing: Smoothing) -> Series {
-  claim identical(result.ledger, old ledger)
+pub fn Series.new(quotations: [Quotation], method: Method, smoothing: Smoothing) -> Series {
+  spec kept = counted(quotations, method.late_copies)
+  claim result.ledger.is_count_of(kept, method)
   claim if result.turning is :dated(year) {
-    not is_in_gap(result.ledger, year) and not is_in_gap(result.ledger, year - 1)
+    not is_in_gap(kept, method.late_copies, year)
+      and not is_in_gap(kept, method.late_copies, year - 1)
   }
 
-  curve = Curve(ledger, smoothing)
+  Series.from_counts(
+    Ledger(quotations, method),
+    Coverage(quotations, method.late_copies).gaps,
+    smoothing,
+  )
+}
+
+pub fn Series.from_counts(take ledger: Ledger, gaps: Gaps, smoothing: Smoothing) -> Series {
+  claim identical(result.ledger, old ledger)
+  claim if result.turning is :dated(year) { not gaps.has(year) and not gaps.has(year - 1) }
+
+  curve = Curve(ledger, gaps, smoothing)
   turning = turning_point(curve.points)
   Series { ledger, curve, turning }
 }
@@ -42,12 +56,12 @@ pub data Analysis { method: Method, smoothing: Smoothing, country: Series, regio
 pub fn Analysis.new(quotations: [Quotation], method: Method, smoothing: Smoothing) -> Analysis {
   regions = quotations
     .group_by(it => it.region)
-    .map((name, local) => Region { name, series: Series(Ledger(local, method), smoothing) })
+    .map((name, local) => Region { name, series: Series(local, method, smoothing) })
 
   Analysis {
     method,
     smoothing,
-    country: Series(Ledger(quotations, method), smoothing),
+    country: Series(quotations, method, smoothing),
     regions: regions.sorted_by(it => it.name[..]),
   }
 }

@@ -166,11 +166,14 @@ fn divide(number: Integer, divisor: Int) -> big.Division {
 pub spec fn is_thin(kept: [Quotation], late_copies: LateCopies, start: Int) -> Bool {
   opaque
 
-  unit = factorial(longest_date * kept.size)
+  unit = exact_unit(kept.size)
   votes_held(kept, late_copies, start, unit) < 2 * unit
 }
 
-const longest_date = last_year - first_year + 1
+// A multiple of any date's length times any writer's number of quotations.
+pub spec fn exact_unit(quotation_count: Int) -> Int {
+  factorial((last_year - first_year + 1) * quotation_count)
+}
 
 pub spec fn votes_held(kept: [Quotation], late_copies: LateCopies, start: Int, unit: Int) -> Int {
   writers_in(kept).sum(writer => vote_held(written_by(kept, writer), late_copies, start, unit))

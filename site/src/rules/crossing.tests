@@ -1,11 +1,11 @@
-import ./curve { Curve, Smoothing }
+import ./analysis { Series }
+import ./curve { Smoothing }
 import ./helpers { Sketch, quote, sketched, yearly }
-import ./ledger { Ledger }
 import ./quotation { Quotation }
 import ./votes { Method, Tally, whole }
 
 fn points_of(quotations: [Quotation], smoothing: Smoothing = :medium) -> List<Point> {
-  Curve(Ledger(quotations, Method {}), smoothing).points
+  Series(quotations, Method {}, smoothing).curve.points
 }
 
 // A point for each year from 1400, with these shares, and a hundred writers behind each.

@@ -1,5 +1,6 @@
 // The newer form's share, year by year, with its uncertainty.
-import ./gaps { attested_spans, gap_years, is_in_gap }
+import ./census { gap_years }
+import ./gaps { Gaps }
 import ./ledger { Ledger }
 import ./votes { Tally, whole }
 import ./years { Span, first_year, last_year }
@@ -36,16 +37,14 @@ pub spec fn has_year(points: [Point], year: Int) -> Bool {
   any point in points { point.year == year }
 }
 
-pub fn Curve.new(ledger: Ledger, smoothing: Smoothing) -> Curve {
+pub fn Curve.new(ledger: Ledger, gaps: Gaps, smoothing: Smoothing) -> Curve {
   claim every point in result.points {
-    first_year <= point.year <= last_year and not is_in_gap(ledger, point.year)
+    first_year <= point.year <= last_year and not gaps.has(point.year)
   }
 
-  claim every year in first_year..=last_year {
-    is_in_gap(ledger, year) or has_year(result.points, year)
-  }
+  claim every year in first_year..=last_year { gaps.has(year) or has_year(result.points, year) }
 
-  stretches = attested_spans(ledger)
+  stretches = gaps.attested_spans()
   var points = List<Point>()
   for at, stretch in stretches {
     invariant every span in stretches[..at] {

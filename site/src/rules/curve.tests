@@ -1,9 +1,10 @@
-import ./helpers { Sketch, quote, sketched, span, yearly }
+import ./analysis { Series }
+import ./helpers { Sketch, crowd, plain_thin_runs, quote, sketched, span, yearly }
 import ./quotation { Quotation }
 import ./votes { Method }
 
 fn curve_of(quotations: [Quotation], smoothing: Smoothing = :medium) -> Curve {
-  Curve(Ledger(quotations, Method {}), smoothing)
+  Series(quotations, Method {}, smoothing).curve
 }
 
 fn share_at(curve: Curve, year: Int) -> F64 { (curve.at(year) else panic("a gap")).share() }
@@ -24,6 +25,14 @@ test "neither a prolific writer nor a few vague dates can fill a gap" {
   vague = List.filled_by(5, i => quote("Scribe {i}", :newer, "1300-1500"))
   expect curve_of(around + prolific).at(1425) is none
   expect curve_of(around + vague).at(1425) is none
+}
+
+test "exactly two votes in every 25 years are enough for a curve" {
+  early = crowd(6, :older, "1225-1299") + crowd(6, :older, "1300-1374")
+  late = crowd(6, :newer, "1375-1449") + crowd(6, :newer, "1450-1524")
+  series = Series(early + late, Method {}, :medium)
+  expect series.curve.stretches == [span("1249-1500")] and series.turning == :dated(1375)
+  expect curve_of(early[1..] + late).stretches == [span("1324-1500")]
 }
 
 test "nearer years count for more" {
@@ -50,14 +59,6 @@ test "the band is Wilson's interval for the number of writers" {
   expect (low.to_fixed(3), high.to_fixed(3)) == ("0.108", "0.603")
 }
 
-fn is_in_plain_gap(ledger: Ledger, year: Int) -> Bool {
-  for start in year - 24..=year {
-    if ledger.between(start, start + 24).writers < 2_000_000 { return true }
-  }
-
-  false
-}
-
 fn plain_tally(ledger: Ledger, stretch: Span, year: Int, reach: Int) -> Tally {
   var sum = Tally {}
   for other in stretch.from - 12..=stretch.to + 12 {
@@ -72,10 +73,11 @@ test "the curve matches a slow, plain version" (
   method: Method,
   smoothing: Smoothing,
 ) {
-  ledger = Ledger(sketched(sketches) + yearly(:older, "1430-1440"), method)
-  curve = Curve(ledger, smoothing)
+  quotations = sketched(sketches) + yearly(:older, "1430-1440")
+  Series { ledger, curve, .. } = Series(quotations, method, smoothing)
+  thin = plain_thin_runs(quotations, method.late_copies, 1356, 1650)
   for year in 1380..1650 {
-    expect (curve.at(year) is none) == is_in_plain_gap(ledger, year)
+    expect (curve.at(year) is none) == thin[year - 1380..year - 1355].has(true)
   }
 
   for stretch in curve.stretches {

@@ -1,48 +1,49 @@
 // Where the evidence is too thin to say anything.
-import ./ledger { Ledger }
-import ./votes { whole }
+import ./census { first_start, gap_years, is_thin, start_count }
+import ./quotation { LateCopies, Quotation }
 import ./years { Span, first_year, last_year }
 
-// A gap is any run of this many years that holds fewer than this many writers' votes.
-pub const gap_years = 25
-pub const fewest_votes = 2
-
-pub spec fn is_thin(ledger: Ledger, start: Int) -> Bool {
-  ledger.before(start + 25).writers - ledger.before(start).writers < 2 * whole
+// The rule, in terms of the quotations that are counted: some 25 years around this one hold fewer
+// than two writers' votes.
+pub spec fn is_in_gap(kept: [Quotation], late_copies: LateCopies, year: Int) -> Bool {
+  any start in year - 24..=year { is_thin(kept, late_copies, start) }
 }
 
-pub spec fn is_in_gap(ledger: Ledger, year: Int) -> Bool {
-  any start in year - 24..=year { is_thin(ledger, start) }
+// Item i says whether the 25 years from `first_start + i` are a gap.
+pub data Gaps { thin: List<Bool> } where thin.size == start_count
+
+pub spec fn Gaps.are_those_of(self, kept: [Quotation], late_copies: LateCopies) -> Bool {
+  every i, thin in @thin { thin == is_thin(kept, late_copies, first_start + i) }
 }
 
-fn starts_gap(ledger: Ledger, year: Int) -> Bool {
-  claim result == is_thin(ledger, year)
+spec fn Gaps.start_in(self, year: Int) -> Bool {
+  not (first_start <= year <= last_year) or @thin[year - first_start]
+}
 
-  ledger.between(year, year + gap_years - 1).writers < fewest_votes * whole
+pub spec fn Gaps.has(self, year: Int) -> Bool {
+  any start in year - 24..=year { @start_in(start) }
 }
 
 // The stretches between the gaps, in order.
-pub fn attested_spans(ledger: Ledger) -> List<Span> {
+pub fn Gaps.attested_spans(self) -> List<Span> {
   claim every year in first_year..=last_year {
-    is_in_gap(ledger, year) == (every span in result { not span.has(year) })
+    @has(year) == (every span in result { not span.has(year) })
   }
 
   var spans = List<Span>()
   var gap_end = first_year - 1
-  for year in first_year - gap_years..last_year + 1 {
-    invariant gap_end == first_year - 1 or (gap_end - 24 < year and is_thin(ledger, gap_end - 24))
-    invariant every start in first_year - 25..year {
-      not is_thin(ledger, start) or start + 24 <= gap_end
-    }
+  for year in first_start..last_year + 1 {
+    invariant gap_end == first_year - 1 or (gap_end - 24 < year and @start_in(gap_end - 24))
+    invariant every start in first_year - 25..year { not @start_in(start) or start + 24 <= gap_end }
 
     invariant every span in spans { span.to < year }
 
     // A year is settled once it's passed, since any gap that it's in has begun by then.
     invariant every past in first_year..year {
-      is_in_gap(ledger, past) == (every span in spans { not span.has(past) })
+      @has(past) == (every span in spans { not span.has(past) })
     }
 
-    if starts_gap(ledger, year) { gap_end = year + gap_years - 1 }
+    if @thin[year - first_start] { gap_end = year + gap_years - 1 }
     if year <= gap_end { continue }
     if edit spans.last() is some(span) and span.to == year - 1 {
       span.to = year

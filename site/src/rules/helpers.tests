@@ -1,5 +1,6 @@
 // Short ways to write quotations in tests.
-import ./quotation { Form, Quotation }
+import big { Integer }
+import ./quotation { Form, LateCopies, Quotation }
 import ./years { Span }
 
 pub fn span(text: Str) -> Span { Span.read(text) else panic("that isn't a span") }
@@ -47,7 +48,10 @@ pub fn yearly(form: Form, years: Str, region: Str = "North") -> List<Quotation> 
 // from 900.
 fn fractions_of_votes(fractions: [(Int, Int)]) -> List<Quotation> {
   fractions.flat_map(((part, all)) => {
-    List.filled_by(all, i => quote("Writer of {all}", :older, if i < part { "1400" } else { "900" }))
+    List.filled_by(
+      all,
+      i => quote("Writer of {all}", :older, if i < part { "1400" } else { "900" }),
+    )
   })
 }
 
@@ -64,4 +68,33 @@ pub fn a_hair_over_two_votes() -> List<Quotation> {
 // So many different writers, each with one quotation of this date.
 pub fn crowd(count: Int, form: Form, date: Str, region: Str = "North") -> List<Quotation> {
   List.filled_by(count, i => quote("{region} {form.name} {date} {i}", form, date, region: region))
+}
+
+// For each start in `from..to`, whether its 25 years hold fewer than two votes. This adds up
+// fractions as they're taught in school.
+pub fn plain_thin_runs(
+  quotations: [Quotation],
+  late_copies: LateCopies,
+  from: Int,
+  to: Int,
+) -> List<Bool> {
+  kept = quotations.filter(it => it.is_counted(late_copies))
+  counts = kept.map(it => kept.count(other => other.writer == it.writer))
+  List.filled_by(to - from, i => {
+    var above = Integer.from_int(0), below = Integer.from_int(1)
+    for at, quotation in kept {
+      date = quotation.date(late_copies)
+      var years = 0
+      for year in from + i..from + i + 25 {
+        if date.has(year) { years += 1 }
+      }
+
+      if years == 0 { continue }
+      divisor = date.length() * counts[at]
+      above = above.mul_int(divisor).add(below.mul_int(years))
+      below = below.mul_int(divisor)
+    }
+
+    above.compare(below.mul_int(2)) < 0
+  })
 }

@@ -5,6 +5,7 @@ import ./years { Span, first_year, last_year }
 
 part proofs/ledger
 part proofs/totals
+part proofs/writers
 
 // Entry i is the tally of the years before `first + i`. The entries run from the first year of any
 // quotation to just after the last, since nothing changes outside those.
@@ -80,6 +81,10 @@ pub spec fn counted(quotations: [Quotation], late_copies: LateCopies) -> [Quotat
 
 pub spec fn written_by(quotations: [Quotation], writer: Str) -> [Quotation] {
   quotations.filter(it => it.writer == writer)
+}
+
+pub spec fn all_but(quotations: [Quotation], writer: Str) -> [Quotation] {
+  quotations.filter(it => it.writer != writer)
 }
 
 // Each writer once, in order of appearance.

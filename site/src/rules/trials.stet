@@ -1,6 +1,6 @@
 // Leaves out each writer in turn, to see whether the findings rest on any one of them.
-import ./analysis { Analysis, Findings, Region, Series }
-import ./crossing { Crossing }
+import ./analysis { Analysis, Findings, Series }
+import ./coverage { Coverage }
 import ./lead { Turn }
 import ./ledger { Ledger }
 import ./quotation { Quotation }
@@ -20,32 +20,50 @@ pub data Trial { key writer: Text, quotation_count: Int, findings: Findings, ups
 
 pub fn leave_each_out(quotations: [Quotation], analysis: Analysis) -> List<Trial> {
   usual = analysis.findings()
-  counted = quotations.filter(it => it.is_counted(analysis.method.late_copies))
-  counted.group_by(it => it.writer).map((writer, own) => {
-    findings = findings_without(analysis, own)
+  late_copies = analysis.method.late_copies
+  country = Coverage(quotations, late_copies)
+  regions = analysis.regions.map(
+    region => Coverage(quotations.filter(it => it.region == region.name), late_copies)
+  )
+  country.kept.group_by(it => it.writer).map((writer, own) => {
+    findings = findings_without(analysis, country, regions, writer, own)
     upsets = Finding.all.filter(it => not stands(it, usual, findings))
     Trial { writer, quotation_count: own.size, findings, upsets }
   })
 }
 
 // Votes add up, so taking one writer's from the ledgers is the same as counting again without them.
-fn findings_without(analysis: Analysis, own: [Quotation]) -> Findings {
-  turns = analysis.regions.map(it => Turn {
-    region: it.name,
-    turning: turning_without(analysis, it, own),
-  })
+fn findings_without(
+  analysis: Analysis,
+  country: Coverage,
+  regions: [Coverage],
+  writer: Str,
+  own: [Quotation],
+) -> Findings {
+  var turns = List<Turn>()
+  for i, region in analysis.regions {
+    local = own.filter(it => it.region == region.name)
+    turning = if local.is_empty() {
+      region.series.turning
+    } else {
+      series_without(analysis, region.series, regions[i], writer, local).turning
+    }
 
-  Findings(series_without(analysis, analysis.country, own), turns)
+    turns.push(Turn { region: region.name, turning })
+  }
+
+  Findings(series_without(analysis, analysis.country, country, writer, own), turns)
 }
 
-fn turning_without(analysis: Analysis, region: Region, own: [Quotation]) -> Crossing {
-  local = own.filter(it => it.region == region.name)
-  if local.is_empty() { return region.series.turning }
-  series_without(analysis, region.series, local).turning
-}
-
-fn series_without(analysis: Analysis, series: Series, own: [Quotation]) -> Series {
-  Series(series.ledger.minus(Ledger(own, analysis.method)), analysis.smoothing)
+fn series_without(
+  analysis: Analysis,
+  series: Series,
+  coverage: Coverage,
+  writer: Str,
+  own: [Quotation],
+) -> Series {
+  ledger = series.ledger.minus(Ledger(own, analysis.method))
+  Series.from_counts(ledger, coverage.gaps_without(writer, own), analysis.smoothing)
 }
 
 // A finding that there's no answer has to stand too: it's upset if an answer appears.

@@ -1,5 +1,7 @@
 part of analysis
 
+import ../census
+
 // The harm that the gap rule prevents, said without it: take any 25 years around a turning point
 // that was dated, and any one writer. Somebody else has a counted quotation that may be from those
 // years.
@@ -10,7 +12,7 @@ pub proof fn no_date_rests_on_one_writer(
   writer: Str,
   start: Int,
 ) {
-  claim if Series(Ledger(quotations, method), smoothing).turning is :dated(year)
+  claim if Series(quotations, method, smoothing).turning is :dated(year)
       and start <= year < start + 25 {
     any it in quotations {
       date = it.date(method.late_copies)
@@ -28,9 +30,6 @@ pub proof fn no_date_rests_on_one_writer(
       or start + 24 < it.date(method.late_copies).from
       or it.date(method.late_copies).to < start
   } {
-    ledger.a_lone_writer_has_one_vote(kept, method, writer, start, start + 24)
-    ledger.reads_every_year(Ledger(quotations, method), kept, method, start, :writers)
-    ledger.reads_every_year(Ledger(quotations, method), kept, method, start + 25, :writers)
-    prove gaps.is_thin(Ledger(quotations, method), start)
+    census.a_lone_writer_leaves_a_gap(kept, method.late_copies, writer, start)
   }
 }

@@ -42,16 +42,19 @@ proof fn factorial_is_a_multiple(n: Int, divisor: Int) {
 proof fn factorial_suits(kept: [Quotation], late_copies: LateCopies, size: Int) {
   require kept.size <= size
 
-  claim suits_all(factorial(longest_date * size), kept, late_copies)
+  claim suits_all(exact_unit(size), kept, late_copies)
 
   prove every writer in writers_in(kept) {
-    suits(factorial(longest_date * size), written_by(kept, writer), late_copies)
+    suits(exact_unit(size), written_by(kept, writer), late_copies)
   } by {
     spec own = written_by(kept, writer)
     prove every it in own {
-      factorial(longest_date * size) % divisor_of(it.date(late_copies), own.size) == 0
+      exact_unit(size) % divisor_of(it.date(late_copies), own.size) == 0
     } by {
-      factorial_is_a_multiple(longest_date * size, divisor_of(it.date(late_copies), own.size))
+      factorial_is_a_multiple(
+        (last_year - first_year + 1) * size,
+        divisor_of(it.date(late_copies), own.size),
+      )
     }
   }
 }
@@ -181,7 +184,7 @@ pub proof fn a_rounded_count_bounds_the_votes(
   claim if rounded >= 2 * unit { not is_thin(kept, late_copies, start) }
   claim if rounded + kept.size < 2 * unit { is_thin(kept, late_copies, start) }
 
-  spec exact = factorial(longest_date * kept.size)
+  spec exact = exact_unit(kept.size)
   spec real = votes_held(kept, late_copies, start, exact)
   factorial_suits(kept, late_copies, kept.size)
   votes_round_down(kept, late_copies, start, unit, exact)
@@ -197,11 +200,26 @@ proof fn any_exact_unit_will_do(kept: [Quotation], late_copies: LateCopies, star
   spec held = votes_held(kept, late_copies, start, unit)
   claim is_thin(kept, late_copies, start) == (held < 2 * unit)
 
-  spec exact = factorial(longest_date * kept.size)
+  spec exact = exact_unit(kept.size)
   a_rounded_count_bounds_the_votes(kept, late_copies, start, unit)
   votes_round_down(kept, late_copies, start, exact, unit)
   scaling_keeps_order(held, 2 * unit, exact)
   scaling_keeps_order(votes_held(kept, late_copies, start, exact), 2 * exact, unit)
+}
+
+pub proof fn a_larger_unit_will_do(
+  kept: [Quotation],
+  late_copies: LateCopies,
+  start: Int,
+  size: Int,
+) {
+  require kept.size <= size
+
+  claim is_thin(kept, late_copies, start)
+    == (votes_held(kept, late_copies, start, exact_unit(size)) < 2 * exact_unit(size))
+
+  factorial_suits(kept, late_copies, size)
+  any_exact_unit_will_do(kept, late_copies, start, exact_unit(size))
 }
 
 // The running totals that the census keeps, and the steps that it builds them from.
@@ -322,4 +340,62 @@ proof fn totals_tell_what_is_thin(
     == writers.sum(own => vote_held(own, late_copies, start, unit))
 
   any_exact_unit_will_do(kept, late_copies, start, unit)
+}
+
+// However much one writer wrote, years for which nobody else has a quotation are a gap.
+pub proof fn a_lone_writer_leaves_a_gap(
+  kept: [Quotation],
+  late_copies: LateCopies,
+  writer: Str,
+  start: Int,
+) {
+  require every it in kept {
+    it.writer == writer or start + 24 < it.date(late_copies).from or it.date(late_copies).to < start
+  }
+
+  claim is_thin(kept, late_copies, start)
+
+  spec unit = exact_unit(kept.size)
+  ledger.a_name_is_listed_once(writers_in(kept), writer, unit)
+  prove every name in writers_in(kept) {
+    vote_held(written_by(kept, name), late_copies, start, unit)
+      <= if name == writer { unit } else { 0 }
+  } by {
+    spec own = written_by(kept, name)
+    a_writer_holds_at_most_one_vote(own, late_copies, start, unit)
+    prove name == writer
+      or every it in own { share_held(it.date(late_copies), own.size, start, unit) == 0 }
+  }
+}
+
+pub proof fn a_writer_holds_at_most_one_vote(
+  own: [Quotation],
+  late_copies: LateCopies,
+  start: Int,
+  unit: Int,
+) {
+  require unit > 0
+
+  claim 0 <= vote_held(own, late_copies, start, unit) <= unit
+
+  if own.size == 0 { return }
+  prove every it in own {
+    0 <= share_held(it.date(late_copies), own.size, start, unit) <= unit / own.size
+  } by {
+    a_share_is_no_more_than_its_part(it.date(late_copies), own.size, start, unit)
+  }
+
+  sum_bounds(own, it => share_held(it.date(late_copies), own.size, start, unit), 0, unit / own.size)
+}
+
+proof fn a_share_is_no_more_than_its_part(date: Span, own_count: Int, start: Int, unit: Int) {
+  require unit > 0, own_count > 0
+
+  claim 0 <= share_held(date, own_count, start, unit) <= unit / own_count
+
+  spec length = date.to - date.from + 1
+  spec years_held = max(min(date.to + 1, start + 25) - max(date.from, start), 0)
+  scaling_keeps_order(years_held, length, unit)
+  scaling_keeps_order(unit, (unit / own_count + 1) * own_count, length)
+  quotient_bound(unit * years_held, length * own_count, unit / own_count + 1)
 }

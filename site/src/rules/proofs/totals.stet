@@ -44,7 +44,7 @@ pub proof fn reads_every_year(
   }
 }
 
-proof fn a_name_is_listed_once(names: [Text], name: Str, weight: Int) {
+pub proof fn a_name_is_listed_once(names: [Text], name: Str, weight: Int) {
   require names.all_distinct(it => it)
 
   claim names.sum(it => if it == name { weight } else { 0 })
