@@ -2,8 +2,10 @@
 import ./census { gap_years }
 import ./gaps { Gaps }
 import ./ledger { Ledger }
-import ./votes { Tally, whole }
+import ./votes { Column, Tally, whole }
 import ./years { Span, first_year, last_year }
+
+part proofs/curve
 
 // A year's share takes in the years around it, which count for less and less until `reach`.
 pub table Smoothing | label: Str  | reach: Int {
@@ -37,7 +39,43 @@ pub spec fn has_year(points: [Point], year: Int) -> Bool {
   any point in points { point.year == year }
 }
 
+pub spec fn are_in_order(points: [Point]) -> Bool {
+  every later in 0..points.size {
+    every earlier in 0..later { points[earlier].year < points[later].year }
+  }
+}
+
+// A triangular taper, as the mean of the runs year ± 0, year ± 1 and so on. Each run is cut off 12
+// years beyond the stretch.
+pub spec fn tapered(ledger: Ledger, stretch: Span, reach: Int, year: Int, column: Column) -> Int {
+  opaque
+
+  if reach < 1 { return 0 }
+  range_list(0, reach).sum(width => {
+    ledger.reading(min(year + width, stretch.to + 12) + 1, column)
+      - ledger.reading(max(year - width, stretch.from - 12), column)
+  }) / reach
+}
+
+pub spec fn Point.is_on(self, stretch: Span, ledger: Ledger, reach: Int) -> Bool {
+  stretch.from <= @year <= stretch.to and every column: Column {
+    @tally.get(column) == tapered(ledger, stretch, reach, @year, column)
+  }
+}
+
+pub spec fn Curve.is_drawn_from(self, ledger: Ledger, gaps: Gaps, smoothing: Smoothing) -> Bool {
+  gaps.lie_between(@stretches)
+    and are_in_order(@points)
+    and (every stretch in @stretches {
+      every year in stretch.from..=stretch.to { has_year(@points, year) }
+    })
+    and (every point in @points {
+      any stretch in @stretches { point.is_on(stretch, ledger, smoothing.reach) }
+    })
+}
+
 pub fn Curve.new(ledger: Ledger, gaps: Gaps, smoothing: Smoothing) -> Curve {
+  claim result.is_drawn_from(ledger, gaps, smoothing)
   claim every point in result.points {
     first_year <= point.year <= last_year and not gaps.has(point.year)
   }
@@ -47,11 +85,17 @@ pub fn Curve.new(ledger: Ledger, gaps: Gaps, smoothing: Smoothing) -> Curve {
   stretches = gaps.attested_spans()
   var points = List<Point>()
   for at, stretch in stretches {
+    invariant are_in_order(points)
+    invariant every point in points {
+      any span in stretches[..at] { point.is_on(span, ledger, smoothing.reach) }
+    }
+
     invariant every span in stretches[..at] {
       every year in span.from..=span.to { has_year(points, year) }
     }
 
     spec before = points
+    prove every point in points { point.year < stretch.from }
     points.append(smoothed(ledger, stretch, smoothing.reach))
     prove every year in stretch.from..=stretch.to {
       points[before.size + year - stretch.from].year == year
@@ -64,8 +108,10 @@ pub fn Curve.new(ledger: Ledger, gaps: Gaps, smoothing: Smoothing) -> Curve {
 // Smoothing stops half a gap beyond each end of the stretch. If it reached the far side, a change
 // that happened in the gap could be dragged out of it, and dated.
 fn smoothed(ledger: Ledger, stretch: Span, reach: Int) -> List<Point> {
+  proved require 0 < reach <= 50
   claim result.size == stretch.length()
     and every i, point in result { point.year == stretch.from + i }
+  claim every point in result { point.is_on(stretch, ledger, reach) }
 
   (start, end) = (stretch.from - gap_years / 2, stretch.to + gap_years / 2 + 1)
   first = stretch.from - reach + 1
@@ -73,10 +119,18 @@ fn smoothed(ledger: Ledger, stretch: Span, reach: Int) -> List<Point> {
   // Sums of the ledger's running totals, from which each year's tapered sum takes three lookups.
   var sums: List<Tally> = [Tally {}]
   for i in 0..stretch.length() + 2 * reach - 1 {
+    invariant sums.size == i + 1
+    invariant every j, sum in sums {
+      every column: Column {
+        sum.get(column) == readings_before(ledger, stretch, first, first + j, column)
+      }
+    }
+
     sums.push(sums[i].plus(ledger.before((first + i).clamp(start, end))))
   }
 
   List.filled_by(stretch.length(), i => {
+    proof three_lookups_give_the_taper(ledger, stretch, reach, first, stretch.from + i)
     later = sums[i + 2 * reach].minus(sums[i + reach])
     earlier = sums[i + reach].minus(sums[i])
     Point { year: stretch.from + i, tally: later.minus(earlier).divided_by(reach) }

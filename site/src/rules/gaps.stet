@@ -24,11 +24,22 @@ pub spec fn Gaps.has(self, year: Int) -> Bool {
   any start in year - 24..=year { @start_in(start) }
 }
 
+pub spec fn Gaps.lie_between(self, stretches: [Span]) -> Bool {
+  are_apart(stretches) and every year in first_year..=last_year {
+    @has(year) == (every span in stretches { not span.has(year) })
+  }
+}
+
+// In order, with at least a year between each and the next.
+spec fn are_apart(spans: [Span]) -> Bool {
+  every later in 0..spans.size {
+    every earlier in 0..later { spans[earlier].to + 1 < spans[later].from }
+  }
+}
+
 // The stretches between the gaps, in order.
 pub fn Gaps.attested_spans(self) -> List<Span> {
-  claim every year in first_year..=last_year {
-    @has(year) == (every span in result { not span.has(year) })
-  }
+  claim @lie_between(result)
 
   var spans = List<Span>()
   var gap_end = first_year - 1
@@ -36,7 +47,7 @@ pub fn Gaps.attested_spans(self) -> List<Span> {
     invariant gap_end == first_year - 1 or (gap_end - 24 < year and @start_in(gap_end - 24))
     invariant every start in first_year - 25..year { not @start_in(start) or start + 24 <= gap_end }
 
-    invariant every span in spans { span.to < year }
+    invariant are_apart(spans) and every span in spans { span.to < year }
 
     // A year is settled once it's passed, since any gap that it's in has begun by then.
     invariant every past in first_year..year {

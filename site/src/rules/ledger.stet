@@ -59,6 +59,8 @@ fn tally_before(writers: [List<Quotation>], method: Method, year: Int) -> Tally 
 }
 
 pub fn Ledger.before(self, year: Int) -> Tally {
+  claim every column: Column { result.get(column) == @reading(year, column) }
+
   @entries[year.clamp(@first, @first + @entries.size - 1) - @first]
 }
 
@@ -103,6 +105,16 @@ pub spec fn writers_in(quotations: [Quotation]) -> [Text] {
 
 pub spec fn votes_in(quotations: [Quotation], method: Method, year: Int, column: Column) -> Int {
   writers_in(quotations).sum(writer => vote(written_by(quotations, writer), method, year, column))
+}
+
+pub spec fn Ledger.reading(self, year: Int, column: Column) -> Int {
+  @entries[min(max(year - @first, 0), @entries.size - 1)].get(column)
+}
+
+pub spec fn Ledger.reads_like(self, other: Ledger) -> Bool {
+  every year: Int {
+    every column: Column { @reading(year, column) == other.reading(year, column) }
+  }
 }
 
 pub spec fn Ledger.is_count_of(self, quotations: [Quotation], method: Method) -> Bool {
