@@ -27,8 +27,10 @@ pub fn Crossing.bounds(self) -> Bounds {
   }
 }
 
+// A share is taken to the nearest thousandth of a percent. Its last digits are only the ledger's
+// rounding, which would otherwise decide when a share that stays exactly at a level got there.
 pub spec fn is_at_least(point: Point, level: Percent) -> Bool {
-  100 * point.tally.newer >= level * (point.tally.older + point.tally.newer)
+  200_000 * point.tally.newer >= (2_000 * level - 1) * (point.tally.older + point.tally.newer)
 }
 
 // Whether the curve has this year and the one before, and rises to the level between them.
@@ -43,7 +45,7 @@ pub spec fn rises_in(points: [Point], level: Percent, year: Int) -> Bool {
 
 // How far a point is above the level, weighted by its evidence.
 fn excess(point: Point, level: Percent) -> Int {
-  100 * point.tally.newer - level * (point.tally.older + point.tally.newer)
+  200_000 * point.tally.newer - (2_000 * level - 1) * (point.tally.older + point.tally.newer)
 }
 
 // A curve can wobble across a level several times. This picks the place that leaves the most weight

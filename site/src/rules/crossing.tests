@@ -1,6 +1,6 @@
 import ./analysis { Series }
 import ./curve { Smoothing }
-import ./helpers { Sketch, quote, sketched, yearly }
+import ./helpers { Sketch, crowd, quote, sketched, yearly }
 import ./quotation { Quotation }
 import ./votes { Method, Tally, whole }
 
@@ -18,6 +18,22 @@ fn with_shares(percents: [Int]) -> List<Point> {
 
 test "the turning point is the first year at half or more" {
   expect turning_point(with_shares([10, 49, 50, 90])) == :dated(1402)
+}
+
+test "a share that stays at exactly half turns when it gets there, however the votes round" {
+  last = each(1490..1530)
+  undecided =
+    crowd(12, :older, "1400-{last}").flat_map(it => [it, Quotation { ..it, form: :newer }])
+  expect turning_point(points_of(undecided)) is :before_evidence(_)
+
+  // The taper last takes in 1399 in 1428.
+  history = yearly(:older, "1350-1399") + undecided + yearly(:newer, "{last + 1}-{last + 50}")
+  expect turning_point(points_of(history)) == :dated(1429)
+}
+
+test "a thousandth of a percent short of half isn't half" {
+  short = Point { year: 1400, tally: Tally { older: 50_001, newer: 49_999 } }
+  expect turning_point([short]) == :not_reached(1400)
 }
 
 test "a brief early spike, or a late dip, isn't the turning point" {
