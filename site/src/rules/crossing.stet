@@ -1,5 +1,7 @@
 // When the newer form's share rose past a level, if the evidence can say.
-import ./curve { Point }
+import ./curve { Point, are_in_order }
+
+part proofs/crossing
 
 pub type Percent = Int where 0 <= it <= 100
 
@@ -13,11 +15,48 @@ pub type Crossing =
 // What's known of a year or a number of years. An end that's none is open.
 pub data Bounds { low: Int? = none, high: Int? = none }
 
+pub spec fn Bounds.has(self, number: Int) -> Bool {
+  (@low else number) <= number <= (@high else number)
+}
+
+// Whether this may be the first year at or above the level.
+pub spec fn Crossing.allows(self, year: Int) -> Bool {
+  match self {
+    :dated(dated) => year == dated
+    :in_gap(from, to) => from <= year <= to + 1
+    :before_evidence(first) => year <= first
+    :not_reached(last) => year > last
+    :no_evidence => true
+  }
+}
+
+// The ends of those years, where they have any.
+pub spec fn Crossing.earliest(self) -> Int? {
+  match self {
+    :dated(year) | :in_gap(year, _) => year
+    :not_reached(last) => last + 1
+    :before_evidence(_) | :no_evidence => none
+  }
+}
+
+pub spec fn Crossing.latest(self) -> Int? {
+  match self {
+    :dated(year) | :before_evidence(year) => year
+    :in_gap(_, to) => to + 1
+    :not_reached(_) | :no_evidence => none
+  }
+}
+
 pub fn Crossing.year(self) -> Int? {
+  claim every year: Int { (result == year) == (self == :dated(year)) }
+
   if self is :dated(year) { year } else { none }
 }
 
 pub fn Crossing.bounds(self) -> Bounds {
+  claim every year: Int { result.has(year) == @allows(year) }
+  claim result.low == @earliest() and result.high == @latest()
+
   match self {
     :dated(year) => Bounds { low: year, high: year }
     :in_gap(from, to) => Bounds { low: from, high: to + 1 }
@@ -29,8 +68,29 @@ pub fn Crossing.bounds(self) -> Bounds {
 
 // A share is taken to the nearest thousandth of a percent. Its last digits are only the ledger's
 // rounding, which would otherwise decide when a share that stays exactly at a level got there.
-pub spec fn is_at_least(point: Point, level: Percent) -> Bool {
-  200_000 * point.tally.newer >= (2_000 * level - 1) * (point.tally.older + point.tally.newer)
+pub spec fn is_at_least(point: Point, level: Percent) -> Bool { weight_above(point, level) >= 0 }
+
+pub spec fn weight_above(point: Point, level: Percent) -> Int {
+  200_000 * point.tally.newer - (2_000 * level - 1) * (point.tally.older + point.tally.newer)
+}
+
+pub spec fn weight_before(points: [Point], level: Percent, split: Int) -> Int {
+  points[..min(max(split, 0), points.size)].sum(it => weight_above(it, level))
+}
+
+// No other place leaves more weight below the level before it, and no earlier one leaves as much.
+pub spec fn is_best_split(points: [Point], level: Percent, split: Int) -> Bool {
+  every other in 0..=points.size {
+    weight_before(points, level, split) + (if other < split { 1 } else { 0 })
+      <= weight_before(points, level, other)
+  }
+}
+
+// The years that it allows are exactly those that split the curve best.
+pub spec fn Crossing.is_crossing_of(self, points: [Point], level: Percent) -> Bool {
+  (self == :no_evidence) == (points.size == 0) and every year: Int {
+    @allows(year) == is_best_split(points, level, points.count(it => it.year < year))
+  }
 }
 
 // Whether the curve has this year and the one before, and rises to the level between them.
@@ -45,18 +105,27 @@ pub spec fn rises_in(points: [Point], level: Percent, year: Int) -> Bool {
 
 // How far a point is above the level, weighted by its evidence.
 fn excess(point: Point, level: Percent) -> Int {
+  claim result == weight_above(point, level)
+
   200_000 * point.tally.newer - (2_000 * level - 1) * (point.tally.older + point.tally.newer)
 }
 
 // A curve can wobble across a level several times. This picks the place that leaves the most weight
 // below the level before it, and above it afterward, as a monotone fit would.
 fn best_split(points: [Point], level: Percent) -> Int {
-  claim 0 <= result <= points.size
+  claim 0 <= result <= points.size and is_best_split(points, level, result)
   claim result == 0 or not is_at_least(points[result - 1], level)
   claim result == points.size or is_at_least(points[result], level)
 
   var best = 0, excess_since_best = 0
   for i, point in points {
+    invariant 0 <= best <= i
+      and excess_since_best == weight_before(points, level, i) - weight_before(points, level, best)
+    invariant every other in 0..=i {
+      weight_before(points, level, best) + (if other < best { 1 } else { 0 })
+        <= weight_before(points, level, other)
+    }
+
     excess_since_best += excess(point, level)
     if excess_since_best < 0 { (best, excess_since_best) = (i + 1, 0) }
   }
@@ -66,6 +135,10 @@ fn best_split(points: [Point], level: Percent) -> Int {
 
 pub fn crossing(points: [Point], level: Percent) -> Crossing {
   claim if result is :dated(year) { rises_in(points, level, year) }
+  claim if are_in_order(points) { result.is_crossing_of(points, level) }
+  claim if are_in_order(points) and result is :in_gap(from, to) {
+    from <= to and every point in points { point.year < from or to < point.year }
+  }
 
   // It doesn't decline without a reason: a clean rise between two neighboring years is dated.
   claim every split in 1..points.size {
@@ -77,6 +150,7 @@ pub fn crossing(points: [Point], level: Percent) -> Crossing {
 
   if points.is_empty() { return :no_evidence }
   split = best_split(points, level)
+  proof only_one_split_is_best(points, level, split)
   if split == 0 { return :before_evidence(points[0].year) }
   below = points[split - 1].year
   if split == points.size { return :not_reached(below) }
@@ -100,15 +174,42 @@ pub const end_level = 80
 pub data Rise { start: Crossing, end: Crossing }
 
 pub fn Rise.new(points: [Point]) -> Rise {
+  claim if are_in_order(points) {
+    result.start.is_crossing_of(points, 20) and result.end.is_crossing_of(points, 80)
+  }
+
   Rise { start: crossing(points, start_level), end: crossing(points, end_level) }
 }
 
 // How many years it took. That's exact only if both ends are dated.
 pub fn Rise.years(self) -> Bounds {
+  // Whichever years it really began and ended in, its length is within the bounds.
+  claim every began: Int {
+    every ended: Int {
+      if @start.allows(began) and @end.allows(ended) { result.has(ended - began) }
+    }
+  }
+
+  // They're as tight as those years allow, and so they're equal if both ends are dated.
+  claim if @start is :before_evidence(_) and @end is :not_reached(_) {
+    result == Bounds {}
+  } else {
+    is_distance(result.low, @start.latest(), @end.earliest())
+      and is_distance(result.high, @start.earliest(), @end.latest())
+  }
+
   // If neither end was seen, the two forms may simply have lived side by side.
   if @start is :before_evidence(_) and @end is :not_reached(_) { return Bounds {} }
   (start, end) = (@start.bounds(), @end.bounds())
   Bounds { low: years_between(start.high, end.low), high: years_between(start.low, end.high) }
+}
+
+pub spec fn is_distance(years: Int?, earlier: Int?, later: Int?) -> Bool {
+  if earlier is some(from) and later is some(to) and from <= to {
+    years is some(count) and count == to - from
+  } else {
+    years is none
+  }
 }
 
 // This is none unless `later` is known to be later.

@@ -16,8 +16,21 @@ pub fn Lead.region(self) -> Text? {
 // can have. So a gap in one region's evidence can't hand the lead to another. A region with no
 // curve at all isn't compared.
 pub fn lead(turns: [Turn]) -> Lead {
+  claim (result == :too_few_regions) == (compared(turns).size < 2)
   claim if result is :led(region, years) {
-    years > 0 and any leader in turns {
+    years > 0 and any i, leader in compared(turns) {
+      leader.region == region
+        and leads_by(compared(turns), i, years)
+        and not leads_by(compared(turns), i, years + 1)
+    }
+  }
+
+  claim if result == :unclear {
+    every i in 0..compared(turns).size { not leads_by(compared(turns), i, 1) }
+  }
+
+  claim if result is :led(region, years) {
+    any leader in turns {
       leader.region == region and every other in turns {
         other == leader
           or other.turning == :no_evidence
@@ -26,25 +39,37 @@ pub fn lead(turns: [Turn]) -> Lead {
     }
   }
 
-  compared = turns.filter(it => it.turning != :no_evidence)
-  if compared.size < 2 { return :too_few_regions }
-  for i, turn in compared {
-    if head_start(compared, i) is some(years) { return :led(turn.region, years) }
+  lead_among(turns.filter(it => it.turning != :no_evidence))
+}
+
+fn lead_among(rivals: [Turn]) -> Lead {
+  if rivals.size < 2 { return :too_few_regions }
+  for i, turn in rivals {
+    if head_start(rivals, i) is some(years) { return :led(turn.region, years) }
   }
 
   :unclear
 }
 
 fn head_start(turns: [Turn], index: Int) -> Int? {
+  proved require 0 <= index < turns.size, turns.size >= 2
   claim if result is some(years) {
-    years > 0 and every i, other in turns {
-      i == index or is_ahead(turns[index].turning, other.turning, years)
-    }
+    years > 0 and leads_by(turns, index, years) and not leads_by(turns, index, years + 1)
+  } else {
+    not leads_by(turns, index, 1)
   }
 
   latest = try turns[index].turning.bounds().high
   var years = Int.max_value()
   for i, other in turns {
+    invariant every j in 0..i {
+      j == index or is_ahead(turns[index].turning, turns[j].turning, years)
+    }
+
+    invariant (years == Int.max_value() and (i == 0 or (i == 1 and index == 0))) or any j in 0..i {
+      j != index and not is_ahead(turns[index].turning, turns[j].turning, years + 1)
+    }
+
     if i == index { continue }
     years = min(years, (try other.turning.bounds().low) - latest)
   }
@@ -52,8 +77,33 @@ fn head_start(turns: [Turn], index: Int) -> Int? {
   if years > 0 { years } else { none }
 }
 
+pub spec fn compared(turns: [Turn]) -> [Turn] { turns.filter(it => it.turning != :no_evidence) }
+
+pub spec fn leads_by(turns: [Turn], index: Int, years: Int) -> Bool {
+  0 <= index < turns.size and every i, other in turns {
+    i == index or is_ahead(turns[index].turning, other.turning, years)
+  }
+}
+
 pub spec fn is_ahead(leader: Crossing, other: Crossing, years: Int) -> Bool {
-  leader.bounds().high is some(latest)
-    and other.bounds().low is some(earliest)
+  leader.latest() is some(latest)
+    and other.earliest() is some(earliest)
     and latest + years <= earliest
+}
+
+// The harm of a wrong leader: whichever years the two regions really turned in, it was first.
+pub proof fn being_ahead_means_turning_first(leader: Crossing, other: Crossing, years: Int) {
+  claim if is_ahead(leader, other, years) {
+    every first: Int {
+      every second: Int {
+        not (leader.allows(first) and other.allows(second)) or first + years <= second
+      }
+    }
+  }
+}
+
+pub proof fn only_compared_regions_matter(a: [Turn], b: [Turn]) {
+  require compared(a) == compared(b)
+
+  claim lead(a) == lead(b)
 }
