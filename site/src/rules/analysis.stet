@@ -11,30 +11,31 @@ import ./years
 
 part proofs/analysis
 
-pub data Series { ledger: Ledger, curve: Curve, turning: Crossing }
+pub data Series { ledger: Ledger, gaps: Gaps, curve: Curve, turning: Crossing }
 
 pub fn Series.new(quotations: [Quotation], method: Method, smoothing: Smoothing) -> Series {
   spec kept = counted(quotations, method.late_copies)
-  claim result.ledger.is_count_of(kept, method)
+  claim result.ledger.is_count_of(kept, method) and result.measures(kept, method, smoothing)
   claim if result.turning is :dated(year) {
     not is_in_gap(kept, method.late_copies, year)
       and not is_in_gap(kept, method.late_copies, year - 1)
   }
 
-  Series.from_counts(
-    Ledger(quotations, method),
-    Coverage(quotations, method.late_copies).gaps,
-    smoothing,
-  )
+  tallies = Ledger(quotations, method)
+  proof ledger.a_count_reads_right(tallies, kept, method)
+  Series.from_counts(tallies, Coverage(quotations, method.late_copies).gaps, smoothing)
 }
 
-pub fn Series.from_counts(take ledger: Ledger, gaps: Gaps, smoothing: Smoothing) -> Series {
-  claim identical(result.ledger, old ledger)
-  claim if result.turning is :dated(year) { not gaps.has(year) and not gaps.has(year - 1) }
+pub fn Series.from_counts(take ledger: Ledger, take gaps: Gaps, smoothing: Smoothing) -> Series {
+  claim identical(result.ledger, old ledger) and identical(result.gaps, old gaps)
+  claim result.follows_its_counts(smoothing)
+  claim if result.turning is :dated(year) {
+    not result.gaps.has(year) and not result.gaps.has(year - 1)
+  }
 
   curve = Curve(ledger, gaps, smoothing)
   turning = turning_point(curve.points)
-  Series { ledger, curve, turning }
+  Series { ledger, gaps, curve, turning }
 }
 
 // The years in which it may have turned, allowing for the band.
@@ -54,16 +55,29 @@ pub fn Findings.new(country: Series, turns: [Turn]) -> Findings {
 pub data Analysis { method: Method, smoothing: Smoothing, country: Series, regions: List<Region> }
 
 pub fn Analysis.new(quotations: [Quotation], method: Method, smoothing: Smoothing) -> Analysis {
-  regions = quotations
-    .group_by(it => it.region)
-    .map((name, local) => Region { name, series: Series(local, method, smoothing) })
+  claim result.is_analysis_of(quotations, method, smoothing)
 
-  Analysis {
-    method,
-    smoothing,
-    country: Series(quotations, method, smoothing),
-    regions: regions.sorted_by(it => it.name[..]),
+  var regions = List<Region>()
+  names = region_names(quotations)
+  for at, name in names {
+    invariant regions.size == at and every i, region in regions { region.name == names[i] }
+    invariant every region in regions {
+      region.series.is_series_of(from_region(quotations, region.name), method, smoothing)
+    }
+
+    regions.push(Region {
+      name,
+      series: Series(quotations.filter(it => it.region == name), method, smoothing),
+    })
   }
+
+  Analysis { method, smoothing, country: Series(quotations, method, smoothing), regions }
+}
+
+fn region_names(quotations: [Quotation]) -> List<Text> {
+  claim are_regions_of(result, quotations)
+
+  Set.of(quotations.map(it => it.region)).keys().sorted()
 }
 
 pub fn Analysis.findings(self) -> Findings {
@@ -76,4 +90,59 @@ pub fn Analysis.is_band_ahead(self, name: Str) -> Bool {
   latest = leader.series.plausible_years().high else return false
   rivals = @regions.filter(it => it.name != name and it.series.turning != :no_evidence)
   rivals.all(it => it.series.plausible_years().low is some(earliest) and latest < earliest)
+}
+
+// What an analysis means, for claims to refer to.
+
+pub spec fn from_region(quotations: [Quotation], name: Str) -> [Quotation] {
+  quotations.filter(it => it.region == name)
+}
+
+pub spec fn Series.follows_its_counts(self, smoothing: Smoothing) -> Bool {
+  @curve.is_drawn_from(@ledger, @gaps, smoothing)
+    and turning_point(@curve.points) returns _
+    and @turning == turning_point(@curve.points)
+}
+
+// `kept` has only quotations that are counted.
+pub spec fn Series.measures(self, kept: [Quotation], method: Method, smoothing: Smoothing) -> Bool {
+  @ledger.reads_as(kept, method)
+    and @gaps.are_those_of(kept, method.late_copies)
+    and @follows_its_counts(smoothing)
+}
+
+pub spec fn Series.is_series_of(
+  self,
+  quotations: [Quotation],
+  method: Method,
+  smoothing: Smoothing,
+) -> Bool {
+  opaque
+
+  kept = counted(quotations, method.late_copies)
+  @ledger.is_count_of(kept, method) and @measures(kept, method, smoothing)
+}
+
+// Each region once, in alphabetical order.
+pub spec fn are_regions_of(names: [Text], quotations: [Quotation]) -> Bool {
+  names.strictly_sorted((a, b) => a < b)
+    and (every it in quotations { names.has(it.region) })
+    and (every name in names {
+      any it in quotations { it.region == name }
+    })
+}
+
+pub spec fn Analysis.is_analysis_of(
+  self,
+  quotations: [Quotation],
+  method: Method,
+  smoothing: Smoothing,
+) -> Bool {
+  @method == method
+    and @smoothing == smoothing
+    and @country.is_series_of(quotations, method, smoothing)
+    and are_regions_of(@regions.map(it => it.name), quotations)
+    and every region in @regions {
+      region.series.is_series_of(from_region(quotations, region.name), method, smoothing)
+    }
 }

@@ -117,6 +117,15 @@ pub spec fn Ledger.reads_like(self, other: Ledger) -> Bool {
   }
 }
 
+// It's right about every year, whichever years it has entries for.
+pub spec fn Ledger.reads_as(self, quotations: [Quotation], method: Method) -> Bool {
+  every year: Int {
+    every column: Column {
+      @reading(year, column) == votes_in(quotations, method, year, column)
+    }
+  }
+}
+
 pub spec fn Ledger.is_count_of(self, quotations: [Quotation], method: Method) -> Bool {
   last = @first + @entries.size - 2
   has_right_years = if quotations.size == 0 {

@@ -32,7 +32,7 @@ pub proof fn reads_every_year(
 ) {
   require ledger.is_count_of(quotations, method)
 
-  claim ledger.before(year).get(column) == votes_in(quotations, method, year, column)
+  claim ledger.reading(year, column) == votes_in(quotations, method, year, column)
 
   spec last = ledger.first + ledger.entries.size - 1
   if year < ledger.first {
@@ -41,6 +41,22 @@ pub proof fn reads_every_year(
 
   if year > last {
     empty_years_add_nothing(quotations, method, last, year, column)
+  }
+}
+
+pub proof fn a_count_reads_right(ledger: Ledger, quotations: [Quotation], method: Method) {
+  require ledger.is_count_of(quotations, method)
+
+  claim ledger.reads_as(quotations, method)
+
+  prove every year: Int {
+    every column: Column {
+      ledger.reading(year, column) == votes_in(quotations, method, year, column)
+    }
+  } by {
+    reads_every_year(ledger, quotations, method, year, :older)
+    reads_every_year(ledger, quotations, method, year, :newer)
+    reads_every_year(ledger, quotations, method, year, :writers)
   }
 }
 
