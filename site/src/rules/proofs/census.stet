@@ -222,6 +222,28 @@ pub proof fn a_larger_unit_will_do(
   any_exact_unit_will_do(kept, late_copies, start, exact_unit(size))
 }
 
+pub proof fn more_quotations_have_less_each(
+  date: Span,
+  few: Int,
+  times: Int,
+  many: Int,
+  start: Int,
+  size: Int,
+) {
+  require few > 0, times > 0, many == times * few, many <= size
+
+  spec unit = exact_unit(size)
+  claim share_held(date, few, start, unit) == times * share_held(date, many, start, unit)
+
+  spec years_held = max(min(date.to + 1, start + 25) - max(date.from, start), 0)
+  factorial_is_a_multiple((last_year - first_year + 1) * size, divisor_of(date, many))
+  multiples_stay_multiples(unit, divisor_of(date, many), years_held)
+  spec share = share_held(date, many, start, unit)
+  prove unit * years_held == share * divisor_of(date, many)
+  prove divisor_of(date, many) == times * divisor_of(date, few)
+  division_is_unique(unit * years_held, divisor_of(date, few), times * share, 0)
+}
+
 // The running totals that the census keeps, and the steps that it builds them from.
 
 spec fn share_before(date: Span, own_count: Int, year: Int, unit: Int) -> Int {

@@ -3,7 +3,7 @@ part of ledger
 // Facts about any total that has a term for each writer.
 
 // Two lists of names give the same total if every name that counts is in both.
-proof fn names_may_be_in_any_order(a: [Text], b: [Text], term: fn(Text) -> Int) {
+pub proof fn names_may_be_in_any_order(a: [Text], b: [Text], term: fn(Text) -> Int) {
   require a.all_distinct(it => it), b.all_distinct(it => it)
   require every name in a { b.has(name) or term(name) == 0 }
   require every name in b { a.has(name) or term(name) == 0 }
