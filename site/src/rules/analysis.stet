@@ -1,21 +1,28 @@
 // Measures a set of quotations, for the whole country and for each region.
 import ./crossing { Bounds, Crossing, Rise, plausible_years, turning_point }
 import ./coverage { Coverage }
-import ./curve { Curve, Smoothing }
+import ./curve { Curve, Smoothing, has_year }
 import ./gaps { Gaps, is_in_gap }
 import ./lead { Lead, Turn }
 import ./ledger { Ledger, counted }
 import ./quotation { Quotation }
+import ./repeats { have_same_votes, is_repeated }
 import ./votes { Method }
-import ./years
+import ./years { first_year, last_year }
 
+part proofs/agreement
 part proofs/analysis
 
 pub data Series { ledger: Ledger, gaps: Gaps, curve: Curve, turning: Crossing }
 
 pub fn Series.new(quotations: [Quotation], method: Method, smoothing: Smoothing) -> Series {
   spec kept = counted(quotations, method.late_copies)
-  claim result.ledger.is_count_of(kept, method) and result.measures(kept, method, smoothing)
+  claim result.is_series_of(quotations, method, smoothing)
+  claim every year in first_year..=last_year {
+    has_year(result.curve.points, year) == not is_in_gap(kept, method.late_copies, year)
+  }
+
+  claim result.turning.is_crossing_of(result.curve.points, 50)
   claim if result.turning is :dated(year) {
     not is_in_gap(kept, method.late_copies, year)
       and not is_in_gap(kept, method.late_copies, year - 1)
@@ -29,6 +36,11 @@ pub fn Series.new(quotations: [Quotation], method: Method, smoothing: Smoothing)
 pub fn Series.from_counts(take ledger: Ledger, take gaps: Gaps, smoothing: Smoothing) -> Series {
   claim identical(result.ledger, old ledger) and identical(result.gaps, old gaps)
   claim result.follows_its_counts(smoothing)
+  claim every year in first_year..=last_year {
+    has_year(result.curve.points, year) == not result.gaps.has(year)
+  }
+
+  claim result.turning.is_crossing_of(result.curve.points, 50)
   claim if result.turning is :dated(year) {
     not result.gaps.has(year) and not result.gaps.has(year - 1)
   }
@@ -49,6 +61,8 @@ pub data Region { key name: Text, series: Series }
 pub data Findings { turning: Crossing, rise: Rise, lead: Lead }
 
 pub fn Findings.new(country: Series, turns: [Turn]) -> Findings {
+  claim result.are_read_from(country, turns)
+
   Findings { turning: country.turning, rise: Rise(country.curve.points), lead: lead.lead(turns) }
 }
 
@@ -81,6 +95,8 @@ fn region_names(quotations: [Quotation]) -> List<Text> {
 }
 
 pub fn Analysis.findings(self) -> Findings {
+  claim result.are_read_from(@country, @turns())
+
   Findings(@country, @regions.map(it => Turn { region: it.name, turning: it.series.turning }))
 }
 
@@ -106,6 +122,8 @@ pub spec fn Series.follows_its_counts(self, smoothing: Smoothing) -> Bool {
 
 // `kept` has only quotations that are counted.
 pub spec fn Series.measures(self, kept: [Quotation], method: Method, smoothing: Smoothing) -> Bool {
+  opaque
+
   @ledger.reads_as(kept, method)
     and @gaps.are_those_of(kept, method.late_copies)
     and @follows_its_counts(smoothing)
@@ -145,4 +163,59 @@ pub spec fn Analysis.is_analysis_of(
     and every region in @regions {
       region.series.is_series_of(from_region(quotations, region.name), method, smoothing)
     }
+}
+
+pub spec fn Analysis.turns(self) -> [Turn] {
+  @regions.map(it => Turn { region: it.name, turning: it.series.turning })
+}
+
+pub spec fn Findings.are_read_from(self, country: Series, turns: [Turn]) -> Bool {
+  @turning == country.turning
+    and Rise(country.curve.points) returns _
+    and @rise == Rise(country.curve.points)
+    and lead.lead(turns) returns _
+    and @lead == lead.lead(turns)
+}
+
+pub spec fn is_turning_of(
+  turning: Crossing,
+  kept: [Quotation],
+  method: Method,
+  smoothing: Smoothing,
+) -> Bool {
+  any series: Series {
+    series.measures(kept, method, smoothing) and series.turning == turning
+  }
+}
+
+// There's a turn for each region that has quotations, and maybe for some that have none.
+pub spec fn are_turns_of(
+  turns: [Turn],
+  kept: [Quotation],
+  method: Method,
+  smoothing: Smoothing,
+) -> Bool {
+  turns.strictly_sorted((a, b) => a.region < b.region)
+    and (every it in kept {
+      any turn in turns { turn.region == it.region }
+    })
+    and (every turn in turns {
+      is_turning_of(turn.turning, from_region(kept, turn.region), method, smoothing)
+    })
+}
+
+// These are the findings that measuring just those quotations gives.
+pub spec fn Findings.are_those_of(
+  self,
+  kept: [Quotation],
+  method: Method,
+  smoothing: Smoothing,
+) -> Bool {
+  any country: Series {
+    any turns: List<Turn> {
+      country.measures(kept, method, smoothing)
+        and are_turns_of(turns, kept, method, smoothing)
+        and @are_read_from(country, turns)
+    }
+  }
 }

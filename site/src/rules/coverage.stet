@@ -162,11 +162,19 @@ fn is_silent(own: [Quotation], late_copies: LateCopies, start: Int) -> Bool {
 fn vote(own: [Quotation], late_copies: LateCopies, start: Int) -> Int {
   claim result == vote_held(own, late_copies, start, unit)
 
-  own.sum(it => share(it.date(late_copies), own.size, start))
+  var held = 0
+  for at, quotation in own {
+    invariant held == own[..at].sum(it => share_held(it.date(late_copies), own.size, start, unit))
+
+    held += share(quotation.date(late_copies), own.size, start)
+  }
+
+  held
 }
 
 fn share(date: Span, own_count: Int, start: Int) -> Int {
-  claim own_count < 1 or result == share_held(date, own_count, start, unit)
+  proved require own_count > 0
+  claim result == share_held(date, own_count, start, unit)
 
   years_held = min(date.to + 1, start + gap_years) - max(date.from, start)
   if years_held > 0 { unit * years_held / (date.length() * own_count) } else { 0 }

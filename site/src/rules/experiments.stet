@@ -1,6 +1,7 @@
 // Ways to tamper with the evidence, to see what the findings will stand.
-import ./ledger { written_by }
+import ./ledger { all_but, counted, written_by }
 import ./quotation { Quotation }
+import ./repeats { is_repeated }
 import ./years { Span, last_year }
 
 pub const forgery_count = 200
@@ -16,6 +17,12 @@ pub type Experiment =
 pub fn tampered(quotations: [Quotation], experiment: Experiment) -> List<Quotation> {
   claim if experiment is :duplicate(writer) {
     result == quotations + written_by(quotations, writer)
+      and is_repeated(result, quotations, writer, 2)
+  }
+
+  claim if experiment is :leave_out(writer) { result == all_but(quotations, writer) }
+  claim if experiment is :forge(_) {
+    counted(result, :set_aside) == counted(quotations, :set_aside)
   }
 
   match experiment {

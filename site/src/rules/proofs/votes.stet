@@ -31,23 +31,6 @@ pub proof fn a_writer_has_one_vote(own: [Quotation], method: Method, year: Int) 
   parts_add_up(own, method.late_copies, year)
 }
 
-proof fn doubling_keeps_a_quotient(total: Int, count: Int) {
-  require total >= 0, count > 0
-
-  claim (total + total) / (count + count) == total / count
-  claim (total + total + count + count - 1) / (count + count) == (total + count - 1) / count
-}
-
-pub proof fn doubling_keeps_a_vote(own: [Quotation], method: Method, year: Int, column: Column) {
-  require method.weighting == :by_writer
-
-  claim vote(own + own, method, year, column) == vote(own, method, year, column)
-
-  if own.size == 0 { return }
-  doubling_keeps_a_quotient(parts(own, :older, method.late_copies, year), own.size)
-  doubling_keeps_a_quotient(parts(own, :newer, method.late_copies, year), own.size)
-}
-
 // A writer adds nothing to years for which they have no quotation.
 pub proof fn silence_adds_nothing(
   own: [Quotation],

@@ -1,0 +1,53 @@
+import random
+import ./helpers { Few, Sketch, copied_in, quote, sketched, yearly }
+
+// Enough for a curve in both regions, and a leader, which the sketches then disturb.
+fn history(sketches: [Sketch]) -> List<Quotation> {
+  north = yearly(:older, "1400-1429") + yearly(:newer, "1430-1459")
+  south =
+    yearly(:older, "1420-1449", region: "South") + yearly(:newer, "1450-1479", region: "South")
+  north + south + sketched(sketches)
+}
+
+fn shuffled(take rows: List<Quotation>, seed: u32) -> List<Quotation> {
+  var rng = random.new(seed)
+  rng.shuffle(edit rows)
+  rows
+}
+
+test "the history that these tests start from has all three findings" {
+  findings = Analysis(history([]), Method {}, :medium).findings()
+  expect findings.turning is :dated(_) and findings.rise.end is :dated(_)
+  expect findings.lead == :led("North", 20)
+}
+
+test "shuffling the rows changes nothing" (sketches: List<Sketch>, seed: u32, method: Method) {
+  rows = history(sketches)
+  expect Analysis(shuffled(rows, seed), method, :light) == Analysis(rows, method, :light)
+}
+
+test "a writer's rows can be scattered through the sheet any number of times" (
+  sketches: List<Sketch>,
+  seed: u32,
+  extra: Few,
+) {
+  rows = history(sketches)
+  own = rows.filter(it => it.writer == rows[rows.size - 1].writer)
+  padded = shuffled(rows + own.flat_map(it => List.filled(extra, it)), seed)
+  expect Analysis(padded, Method {}, :medium) == Analysis(rows, Method {}, :medium)
+}
+
+test "late copies anywhere change no finding, even from a region that has nothing else" (
+  sketches: List<Sketch>,
+  forged: List<Sketch>,
+  seed: u32,
+) {
+  rows = history(sketches)
+  late = (sketched(forged) + yearly(:newer, "1400-1409", region: "East")).map(
+    it => copied_in(it, "1900")
+  )
+  (before, after) =
+    (Analysis(rows, Method {}, :medium), Analysis(shuffled(rows + late, seed), Method {}, :medium))
+  expect after.findings() == before.findings() and after.country == before.country
+  expect after.regions[0].series.turning == :no_evidence and after.regions[1..] == before.regions
+}
