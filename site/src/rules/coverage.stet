@@ -7,6 +7,7 @@ import ./census {
 import ./gaps { Gaps }
 import ./ledger { all_but, counted, split_by_writer, writers_in, written_by }
 import ./quotation { LateCopies, Quotation }
+import ./votes { Method }
 import ./years { Span }
 
 part proofs/coverage
@@ -26,6 +27,10 @@ pub type Coverage {
   claim every i, held in @estimates {
     held == votes_held(@kept, @late_copies, first_start + i, unit)
   }
+
+pub spec fn Coverage.is_for(self, quotations: [Quotation], method: Method) -> Bool {
+  @kept == counted(quotations, method.late_copies) and @late_copies == method.late_copies
+}
 
 pub fn Coverage.new(quotations: [Quotation], late_copies: LateCopies) -> Coverage {
   claim result.kept == counted(quotations, late_copies) and result.late_copies == late_copies

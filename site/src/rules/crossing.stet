@@ -190,13 +190,7 @@ pub fn Rise.years(self) -> Bounds {
     }
   }
 
-  // They're as tight as those years allow, and so they're equal if both ends are dated.
-  claim if @start is :before_evidence(_) and @end is :not_reached(_) {
-    result == Bounds {}
-  } else {
-    is_distance(result.low, @start.latest(), @end.earliest())
-      and is_distance(result.high, @start.earliest(), @end.latest())
-  }
+  claim result.low == @shortest() and result.high == @longest()
 
   // If neither end was seen, the two forms may simply have lived side by side.
   if @start is :before_evidence(_) and @end is :not_reached(_) { return Bounds {} }
@@ -204,12 +198,16 @@ pub fn Rise.years(self) -> Bounds {
   Bounds { low: years_between(start.high, end.low), high: years_between(start.low, end.high) }
 }
 
-pub spec fn is_distance(years: Int?, earlier: Int?, later: Int?) -> Bool {
-  if earlier is some(from) and later is some(to) and from <= to {
-    years is some(count) and count == to - from
-  } else {
-    years is none
-  }
+// The bounds are as tight as the two ends allow, so they're equal if both ends are dated.
+pub spec fn Rise.shortest(self) -> Int? {
+  if @start is :before_evidence(_) and @end is :not_reached(_) { return none }
+  distance(@start.latest(), @end.earliest())
+}
+
+pub spec fn Rise.longest(self) -> Int? { distance(@start.earliest(), @end.latest()) }
+
+spec fn distance(earlier: Int?, later: Int?) -> Int? {
+  if earlier is some(from) and later is some(to) and from <= to { to - from } else { none }
 }
 
 // This is none unless `later` is known to be later.

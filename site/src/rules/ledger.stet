@@ -71,6 +71,8 @@ pub fn Ledger.total(self) -> Tally { @between(first_year, last_year) }
 
 // `other` has to be the ledger of some of the same writers.
 pub fn Ledger.minus(self, other: Ledger) -> Ledger {
+  claim result.is_difference(self, other)
+
   entries = List.filled_by(@entries.size, i => @entries[i].minus(other.before(@first + i)))
   Ledger { first: @first, entries }
 }
@@ -109,6 +111,14 @@ pub spec fn votes_in(quotations: [Quotation], method: Method, year: Int, column:
 
 pub spec fn Ledger.reading(self, year: Int, column: Column) -> Int {
   @entries[min(max(year - @first, 0), @entries.size - 1)].get(column)
+}
+
+pub spec fn Ledger.is_difference(self, all: Ledger, some_of_it: Ledger) -> Bool {
+  @first == all.first and @entries.size == all.entries.size and every i, entry in @entries {
+    every column: Column {
+      entry.get(column) == all.entries[i].get(column) - some_of_it.reading(@first + i, column)
+    }
+  }
 }
 
 pub spec fn Ledger.reads_like(self, other: Ledger) -> Bool {

@@ -1,9 +1,10 @@
 // What the page promises about all that it measures. This module has only claims.
-import ./analysis { Analysis, Region, Series }
+import ./analysis { Analysis, Findings, Region, Series }
 import ./curve { Smoothing }
-import ./ledger { counted }
+import ./ledger { all_but, counted, writers_in }
 import ./quotation { Quotation }
 import ./repeats { is_repeated }
+import ./trials { Trial, leave_each_out }
 import ./votes { Method }
 
 part proofs/promises
@@ -62,69 +63,156 @@ pub proof fn late_copies_change_nothing(
   original: [Quotation],
   method: Method,
   smoothing: Smoothing,
+  after: Analysis,
+  before: Analysis,
 ) {
   require method.late_copies == :set_aside
   require is_permutation(
     sheet.filter(it => not it.is_late_copy()),
     original.filter(it => not it.is_late_copy()),
   )
+  require after == Analysis(sheet, method, smoothing),
+    before == Analysis(original, method, smoothing)
 
-  claim if Analysis(sheet, method, smoothing) returns after {
-    if Analysis(original, method, smoothing) returns before {
-      after.country == before.country
-        and (every region in after.regions {
-          before.regions.has(region) or region.series.curve.points.size == 0
-        })
-        and after.findings() == before.findings()
-    }
+  claim after.country == before.country and after.findings() == before.findings()
+  claim every region in after.regions {
+    before.regions.has(region) or region.series.curve.points.size == 0
   }
 
-  if Analysis(sheet, method, smoothing) returns after {
-    if Analysis(original, method, smoothing) returns before {
-      uncounted_rows_change_nothing(after, before, sheet, original, method, smoothing)
+  uncounted_rows_change_nothing(after, before, sheet, original, method, smoothing)
+}
+
+// Nor does any of those three change who's tried, or what's found without them.
+pub proof fn the_same_evidence_gives_the_same_trials(
+  sheet: [Quotation],
+  original: [Quotation],
+  writer: Str,
+  times: Int,
+  method: Method,
+  smoothing: Smoothing,
+  after: List<Trial>,
+  before: List<Trial>,
+) {
+  spec (kept, kept_before) =
+    (counted(sheet, method.late_copies), counted(original, method.late_copies))
+
+  require is_repeated(sheet, original, writer, times)
+    or is_repeated(kept, kept_before, writer, times)
+  require times == 1 or method.weighting == :by_writer
+  require after == leave_each_out(sheet, Analysis(sheet, method, smoothing))
+  require before == leave_each_out(original, Analysis(original, method, smoothing))
+
+  claim are_among(after, before) and are_among(before, after)
+
+  if is_repeated(sheet, original, writer, times) {
+    repeats.a_part_is_repeated_too(
+      sheet,
+      original,
+      writer,
+      times,
+      it => it.is_counted(method.late_copies),
+    )
+  }
+
+  spec (measured, measured_before) =
+    (Analysis(sheet, method, smoothing), Analysis(original, method, smoothing))
+  analysis.an_analysis_has_the_findings(measured, measured.findings(), sheet, method, smoothing)
+  analysis.an_analysis_has_the_findings(
+    measured_before,
+    measured_before.findings(),
+    original,
+    method,
+    smoothing,
+  )
+  analysis.findings_agree(
+    measured.findings(),
+    measured_before.findings(),
+    kept,
+    kept_before,
+    writer,
+    times,
+    method,
+    smoothing,
+  )
+  trials_agree(
+    after,
+    before,
+    measured.findings(),
+    kept,
+    kept_before,
+    writer,
+    times,
+    method,
+    smoothing,
+  )
+}
+
+spec fn are_among(some_trials: [Trial], others: [Trial]) -> Bool {
+  every trial in some_trials {
+    any other in others {
+      other.writer == trial.writer
+        and other.findings == trial.findings
+        and other.upsets == trial.upsets
     }
   }
+}
+
+// A trial's findings are what the page would say if that writer's rows were deleted.
+pub proof fn a_trial_is_a_recount(
+  quotations: [Quotation],
+  others: [Quotation],
+  method: Method,
+  smoothing: Smoothing,
+  trial: Trial,
+  recount: Findings,
+) {
+  require leave_each_out(quotations, Analysis(quotations, method, smoothing)).has(trial)
+  require others == quotations.filter(it => it.writer != trial.writer)
+  require recount == Analysis(others, method, smoothing).findings()
+
+  claim trial.findings == recount
+
+  spec kept = counted(others, method.late_copies)
+  counting_and_leaving_out_commute(quotations, trial.writer, method.late_copies)
+  analysis.an_analysis_has_the_findings(
+    Analysis(others, method, smoothing),
+    recount,
+    others,
+    method,
+    smoothing,
+  )
+  analysis.findings_agree(trial.findings, recount, kept, kept, "", 1, method, smoothing)
 }
 
 // So whatever is claimed of a series holds for the country, and for each region by itself.
 pub proof fn each_region_is_measured_alone(
   quotations: [Quotation],
   local: [Quotation],
-  name: Str,
   method: Method,
   smoothing: Smoothing,
+  whole: Analysis,
+  region: Region,
 ) {
-  require local == quotations.filter(it => it.region == name)
+  require whole == Analysis(quotations, method, smoothing), whole.regions.has(region)
+  require local == quotations.filter(it => it.region == region.name)
 
-  claim if Analysis(quotations, method, smoothing) returns whole {
-    whole.country == Series(quotations, method, smoothing)
-      and whole.regions.count(it => it.name == name) == min(local.size, 1)
-      and every region in whole.regions {
-        region.name != name or region.series == Series(local, method, smoothing)
-      }
+  claim whole.country == Series(quotations, method, smoothing)
+  claim region.series == Series(local, method, smoothing)
+
+  if Series(quotations, method, smoothing) returns series {
+    analysis.whole_series_agree(
+      whole.country,
+      series,
+      quotations,
+      quotations,
+      "",
+      1,
+      method,
+      smoothing,
+    )
   }
 
-  if Analysis(quotations, method, smoothing) returns whole {
-    a_region_is_listed_once(whole.regions, quotations, name)
-    if Series(quotations, method, smoothing) returns series {
-      analysis.whole_series_agree(
-        whole.country,
-        series,
-        quotations,
-        quotations,
-        "",
-        1,
-        method,
-        smoothing,
-      )
-    }
-
-    if Series(local, method, smoothing) returns series {
-      prove every region in whole.regions {
-        if region.name == name { region.series == series }
-      } by {
-        analysis.whole_series_agree(region.series, series, local, local, "", 1, method, smoothing)
-      }
-    }
+  if Series(local, method, smoothing) returns series {
+    analysis.whole_series_agree(region.series, series, local, local, "", 1, method, smoothing)
   }
 }

@@ -60,11 +60,71 @@ proof fn uncounted_rows_change_nothing(
   }
 }
 
-proof fn a_region_is_listed_once(regions: [Region], quotations: [Quotation], name: Str) {
-  require analysis.are_regions_of(regions.map(it => it.name), quotations)
+proof fn counting_and_leaving_out_commute(
+  quotations: [Quotation],
+  writer: Str,
+  late_copies: quotation.LateCopies,
+) {
+  claim counted(all_but(quotations, writer), late_copies)
+    == all_but(counted(quotations, late_copies), writer)
+}
 
-  claim regions.count(it => it.name == name) == min(analysis.from_region(quotations, name).size, 1)
+proof fn trials_agree(
+  a: [Trial],
+  b: [Trial],
+  usual: Findings,
+  sheet: [Quotation],
+  original: [Quotation],
+  writer: Str,
+  times: Int,
+  method: Method,
+  smoothing: Smoothing,
+) {
+  require analysis.is_harmless(sheet, original, writer, times, method)
+  require a.map(it => it.writer) == writers_in(sheet),
+    b.map(it => it.writer) == writers_in(original)
+  require every trial in a { trial.is_trial_of(sheet, usual, method, smoothing) }
+  require every trial in b { trial.is_trial_of(original, usual, method, smoothing) }
 
-  prove regions.all_distinct(it => it.name)
-  prove regions.count(it => it.name == name) <= 1
+  claim are_among(a, b) and are_among(b, a)
+
+  repeats.repeating_keeps_the_rows(sheet, original, writer, times)
+  prove every trial in a {
+    writers_in(sheet).has(trial.writer)
+      and writers_in(original).has(trial.writer)
+      and any other in b { other.writer == trial.writer }
+  }
+
+  prove every trial in b {
+    writers_in(original).has(trial.writer)
+      and writers_in(sheet).has(trial.writer)
+      and any other in a { other.writer == trial.writer }
+  }
+
+  prove every trial in a {
+    every other in b {
+      trial.writer != other.writer
+        or (trial.findings == other.findings and trial.upsets == other.upsets)
+    }
+  } by {
+    if trial.writer == other.writer {
+      repeats.a_part_is_repeated_too(
+        sheet,
+        original,
+        writer,
+        times,
+        it => it.writer != trial.writer,
+      )
+      analysis.findings_agree(
+        trial.findings,
+        other.findings,
+        all_but(sheet, trial.writer),
+        all_but(original, trial.writer),
+        writer,
+        times,
+        method,
+        smoothing,
+      )
+    }
+  }
 }

@@ -69,3 +69,71 @@ proof fn others_keep_their_own(quotations: [Quotation], writer: Str, name: Str) 
   claim written_by(all_but(quotations, writer), name)
     == if name == writer { [] } else { written_by(quotations, name) }
 }
+
+proof fn one_writers_votes(
+  quotations: [Quotation],
+  writer: Str,
+  method: Method,
+  year: Int,
+  column: Column,
+) {
+  spec own = written_by(quotations, writer)
+  claim votes_in(all_but(quotations, writer), method, year, column)
+    == votes_in(quotations, method, year, column) - votes_in(own, method, year, column)
+
+  leaving_out_takes_one_term(quotations, writer, theirs => vote(theirs, method, year, column))
+  leaving_out_takes_one_term(own, writer, theirs => vote(theirs, method, year, column))
+  filter_all(own, it => it.writer == writer)
+  filter_none(own, it => it.writer != writer)
+}
+
+proof fn a_difference_reads_right_in(
+  rest: Ledger,
+  all: Ledger,
+  theirs: Ledger,
+  quotations: [Quotation],
+  writer: Str,
+  method: Method,
+  year: Int,
+  column: Column,
+) {
+  require all.is_count_of(quotations, method),
+    theirs.is_count_of(written_by(quotations, writer), method)
+  require rest.is_difference(all, theirs)
+
+  spec others = all_but(quotations, writer)
+  claim rest.reading(year, column) == votes_in(others, method, year, column)
+
+  spec nearest = min(max(year, all.first), all.first + all.entries.size - 1)
+  reads_every_year(theirs, written_by(quotations, writer), method, nearest, column)
+  one_writers_votes(quotations, writer, method, nearest, column)
+  if year != nearest {
+    empty_years_add_nothing(others, method, min(year, nearest), max(year, nearest), column)
+  }
+}
+
+// Taking a writer's ledger from everyone's is the same as counting again without them.
+pub proof fn a_difference_reads_right(
+  rest: Ledger,
+  all: Ledger,
+  theirs: Ledger,
+  quotations: [Quotation],
+  writer: Str,
+  method: Method,
+) {
+  require all.is_count_of(quotations, method),
+    theirs.is_count_of(written_by(quotations, writer), method)
+  require rest.is_difference(all, theirs)
+
+  claim rest.reads_as(all_but(quotations, writer), method)
+
+  prove every year: Int {
+    every column: Column {
+      rest.reading(year, column) == votes_in(all_but(quotations, writer), method, year, column)
+    }
+  } by {
+    a_difference_reads_right_in(rest, all, theirs, quotations, writer, method, year, :older)
+    a_difference_reads_right_in(rest, all, theirs, quotations, writer, method, year, :newer)
+    a_difference_reads_right_in(rest, all, theirs, quotations, writer, method, year, :writers)
+  }
+}
