@@ -108,6 +108,9 @@ pub fn leadership(analysis: Analysis, lead: Lead) -> Answer {
 }
 
 pub fn survival(trials: [Trial]) -> Answer {
+  claim (result.figure == "It survives")
+    == (trials.size > 0 and every trial in trials { trial.upsets.size == 0 })
+
   if trials.is_empty() {
     return Answer { figure: "Untested", detail: "No writer is counted." }
   }

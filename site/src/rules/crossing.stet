@@ -174,6 +174,8 @@ pub const end_level = 80
 pub data Rise { start: Crossing, end: Crossing }
 
 pub fn Rise.new(points: [Point]) -> Rise {
+  claim if result.start is :dated(year) { rises_in(points, 20, year) }
+  claim if result.end is :dated(year) { rises_in(points, 80, year) }
   claim if are_in_order(points) {
     result.start.is_crossing_of(points, 20) and result.end.is_crossing_of(points, 80)
   }

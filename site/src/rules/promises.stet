@@ -1,11 +1,14 @@
 // What the page promises about all that it measures. This module has only claims.
 import ./analysis { Analysis, Findings, Region, Series }
+import ./crossing { is_best_split }
 import ./curve { Smoothing }
+import ./gaps { is_in_gap }
 import ./ledger { all_but, counted, writers_in }
 import ./quotation { Quotation }
 import ./repeats { is_repeated }
 import ./trials { Trial, leave_each_out }
 import ./votes { Method }
+import ./lead
 
 part proofs/promises
 
@@ -215,4 +218,64 @@ pub proof fn each_region_is_measured_alone(
   if Series(local, method, smoothing) returns series {
     analysis.whole_series_agree(region.series, series, local, local, "", 1, method, smoothing)
   }
+}
+
+// Neither the turning point nor an end of the duration is ever dated in a gap, or just after one.
+pub proof fn nothing_is_dated_in_a_gap(
+  quotations: [Quotation],
+  method: Method,
+  smoothing: Smoothing,
+  findings: Findings,
+  year: Int,
+) {
+  require findings == Analysis(quotations, method, smoothing).findings()
+  require findings.turning == :dated(year)
+    or findings.rise.start == :dated(year)
+    or findings.rise.end == :dated(year)
+
+  spec kept = counted(quotations, method.late_copies)
+  claim not is_in_gap(kept, method.late_copies, year)
+    and not is_in_gap(kept, method.late_copies, year - 1)
+
+  spec country = Analysis(quotations, method, smoothing).country
+  prove curve.has_year(country.curve.points, year)
+    and curve.has_year(country.curve.points, year - 1)
+  a_point_is_in_no_gap(country, kept, method, smoothing, year)
+  a_point_is_in_no_gap(country, kept, method, smoothing, year - 1)
+}
+
+// The harm of a wrong leader: take any year in which its curve may have passed half, and any in
+// which another region's may have. The leader's is earlier, by at least the stated years.
+pub proof fn the_leader_turned_first(
+  quotations: [Quotation],
+  method: Method,
+  smoothing: Smoothing,
+  whole: Analysis,
+  leader: Region,
+  other: Region,
+  years: Int,
+  first: Int,
+  second: Int,
+) {
+  require whole == Analysis(quotations, method, smoothing),
+    whole.findings().lead == :led(leader.name, years)
+  require whole.regions.has(leader), whole.regions.has(other), other.name != leader.name
+  require other.series.curve.points.size > 0
+  require may_have_turned(leader, first), may_have_turned(other, second)
+
+  claim years > 0 and first + years <= second
+
+  a_region_allows(leader, analysis.from_region(quotations, leader.name), method, smoothing, first)
+  a_region_allows(other, analysis.from_region(quotations, other.name), method, smoothing, second)
+  prove every turn in whole.turns() {
+    turn.region != leader.name or turn.turning == leader.series.turning
+  }
+
+  prove whole.turns().has(lead.Turn { region: other.name, turning: other.series.turning })
+  prove lead.is_ahead(leader.series.turning, other.series.turning, years)
+}
+
+spec fn may_have_turned(region: Region, year: Int) -> Bool {
+  points = region.series.curve.points
+  is_best_split(points, 50, points.count(it => it.year < year))
 }

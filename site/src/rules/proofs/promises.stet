@@ -128,3 +128,34 @@ proof fn trials_agree(
     }
   }
 }
+
+proof fn a_point_is_in_no_gap(
+  series: Series,
+  kept: [Quotation],
+  method: Method,
+  smoothing: Smoothing,
+  year: Int,
+) {
+  require series.measures(kept, method, smoothing), curve.has_year(series.curve.points, year)
+
+  claim not is_in_gap(kept, method.late_copies, year)
+
+  prove any stretch in series.curve.stretches { stretch.has(year) }
+  prove not series.gaps.has(year)
+}
+
+proof fn a_region_allows(
+  region: Region,
+  local: [Quotation],
+  method: Method,
+  smoothing: Smoothing,
+  year: Int,
+) {
+  require region.series.is_series_of(local, method, smoothing), may_have_turned(region, year)
+
+  claim region.series.turning.allows(year)
+  claim (region.series.turning == :no_evidence) == (region.series.curve.points.size == 0)
+
+  prove region.series.follows_its_counts(smoothing)
+  prove region.series.turning.is_crossing_of(region.series.curve.points, 50)
+}
