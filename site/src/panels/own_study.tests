@@ -1,4 +1,8 @@
 import test_tabs { BrowserTab, css, open_tab, wait }
+import ../rules/helpers { copied_in }
+import ../rules/quotation { Quotation }
+import ../studies/samples { Sample }
+import ../studies/sheet { write_study }
 
 with test_tabs
 
@@ -116,6 +120,21 @@ test "a downloaded study has no experiments in it, and gives the same findings w
   tab.drop_files(css(".drop-zone"), ["mine.csv"])
   tab.click("Measure them")
   expect tab.texts(css(".findings dd")) == findings
+}
+
+test "a sheet that's reordered, and has duplicates and late copies all through it, reads the same" {
+  tab = open_tab("/")
+  tab.click("vér → við")
+  findings = tab.texts(css(".findings dd, .region p, .spreads li"))
+  study = Sample.we.study()
+  padded = study.quotations.reversed().flat_map(it => {
+    forged = Quotation { ..copied_in(it, "2050"), form: :newer }
+    List.filled(if it.writer == "Ari Hákonarson" { 7 } else { 1 }, it) + [forged]
+  })
+
+  bring(tab, write_study(Study { ..study, quotations: padded }))
+  expect tab.count(css(".about strong")) == 0
+  expect tab.texts(css(".findings dd, .region p, .spreads li")) == findings
 }
 
 test "a file that isn't UTF-8 is refused" {

@@ -55,6 +55,14 @@ test "a mistake is named, with its line" {
   expect problem(headings + "ek,Ari,N,1400,,extra").starts_with("This isn’t well-formed CSV: ")
 }
 
+test "the form that's suggested as the newer doesn't depend on which row is first" {
+  // In the first, the two forms are equally early. In the second, only one of them is counted.
+  (first, second) =
+    each(("Ek,Ari,N,1400,", "eg,Jón,N,1400,"), ("Ek,Ari,N,1400,", "eg,Jón,N,1400,1700"))
+  expect read_study("{headings}{first}\n{second}").likely_newer() == "Ek"
+  expect read_study("{headings}{second}\n{first}").likely_newer() == "Ek"
+}
+
 fn rows(count: Int, writers: Int, regions: Int) -> Text {
   headings + List.filled_by(count, i => "f{i % 2},w{i % writers},r{i % regions},1400,").join("\n")
 }

@@ -1,4 +1,5 @@
 // One word's two forms, and the quotations that show them.
+import unicode
 import ../rules/ledger { Ledger }
 import ../rules/quotation { Form, Quotation }
 import ../rules/votes { Method }
@@ -24,8 +25,14 @@ pub fn Study.with_newer(self, word: Str) -> Study {
 }
 
 // The form whose votes fall later on average. Going by votes keeps a prolific writer or a late copy
-// from turning the change round.
-pub fn Study.likely_newer(self) -> Str {
+// from turning the change round. If the votes can't say, it's the later in the alphabet, so that it
+// never depends on which row comes first.
+pub fn Study.likely_newer(self) -> Text {
+  is_alphabetical = unicode.name_key(@older) < unicode.name_key(@newer)
+  @with_newer(if is_alphabetical { @newer } else { @older }).later_by_votes()
+}
+
+fn Study.later_by_votes(self) -> Text {
   ledger = Ledger(@quotations, Method {})
   var older_years = 0.0, newer_years = 0.0
   for year in first_year..=last_year {
