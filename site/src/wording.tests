@@ -34,6 +34,13 @@ test "a lead over a region that isn't dated is only a least margin" {
   expect lead_detail(north) == "Fewer than two regions have enough evidence."
 }
 
+test "regions that turned in the same year have no leader, and the page says why" {
+  north = yearly(:older, "1350-1399") + yearly(:newer, "1400-1450")
+  south =
+    yearly(:older, "1350-1399", region: "South") + yearly(:newer, "1400-1450", region: "South")
+  expect lead_detail(north + south) == "The earliest regions turned in the same year."
+}
+
 test "a quotation says what it counts for" {
   (letter, saga) = (quote("Ari", :older, "1400"), quote("Ari", :newer, "1410-1430"))
   late = copied_in(saga, "1650")

@@ -148,3 +148,31 @@ test "a double click zooms in threefold" {
   tab.double_click(css("#plot"))
   expect years_shown(tab) == "1316–1453"
 }
+
+test "a pinch zooms in by as much as the fingers spread" {
+  tab = open_tab("/")
+
+  // The fingers move one at a time, which also drags the view, so it needs room on both sides.
+  tab.click("Zoom in")
+  plot = css("#plot")
+  middle = tab.bounding_box(plot).width / 2.0
+  tab.finger_down(plot, middle - 50.0, 100.0)
+  tab.finger_down(plot, middle + 50.0, 100.0, finger: 2)
+  tab.finger_move(plot, middle - 100.0, 100.0)
+  tab.finger_move(plot, middle + 100.0, 100.0, finger: 2)
+  tab.finger_up()
+  tab.finger_up(finger: 2)
+  expect years_shown(tab) == "1333–1436"
+}
+
+// A test can't hold Ctrl while it turns the wheel, so zooming that way isn't tried.
+test "a sideways scroll moves the view, and a plain one is left to the page" {
+  tab = open_tab("/")
+  tab.click("Zoom in")
+  tab.scroll_by(css("#plot"), 10.0, -100.0)
+  expect years_shown(tab) == "1282–1487"
+
+  // A tenth of the chart is 20.5 years.
+  tab.scroll_by(css("#plot"), tab.bounding_box(css("#plot")).width * 0.101, 0.0)
+  expect years_shown(tab) == "1303–1508"
+}

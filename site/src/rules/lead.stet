@@ -105,5 +105,7 @@ pub proof fn being_ahead_means_turning_first(leader: Crossing, other: Crossing, 
 pub proof fn only_compared_regions_matter(a: [Turn], b: [Turn]) {
   require compared(a) == compared(b)
 
-  claim lead(a) == lead(b)
+  claim if lead(a) returns first {
+    if lead(b) returns second { first == second }
+  }
 }

@@ -1,7 +1,7 @@
 import ./crossing { Rise }
 import ./curve { Smoothing }
-import ./helpers { Sketch, copied_in, quote, sketched, yearly }
-import ./votes { Method }
+import ./helpers { Sketch, copied_in, crowd, quote, sketched, yearly }
+import ./votes { Method, Weighting }
 
 fn trials_of(quotations: [Quotation]) -> List<Trial> {
   leave_each_out(quotations, Analysis(quotations, Method {}, :medium))
@@ -62,4 +62,32 @@ test "each trial matches counting again without its writer" (
     others = quotations.filter(it => it.writer != trial.writer)
     expect trial.findings == Analysis(others, method, smoothing).findings()
   }
+}
+
+test "a finding that there's no answer is upset when one appears" {
+  undated = Findings {
+    turning: :in_gap(1400, 1449),
+    rise: Rise { start: :no_evidence, end: :no_evidence },
+    lead: :unclear,
+  }
+
+  answered = Findings {
+    turning: :dated(1420),
+    rise: Rise { start: :dated(1400), end: :dated(1410) },
+    lead: :led("North", 1),
+  }
+
+  expect upsets(undated, answered) == [:turning, :duration, :lead]
+  expect upsets(undated, Findings { ..undated, turning: :no_evidence, lead: :too_few_regions })
+    == []
+}
+
+// The claims say nothing of a call that panics, and no sheet makes larger sums than this.
+test "the largest sheet, all in two years, overflows nothing" {
+  set_time_limit(2m)
+  writers = crowd(1_000, :older, "1400") + crowd(1_000, :newer, "1401")
+  quotations = writers.flat_map(it => List.filled(5, it))
+  analysis = Analysis(quotations, Method { weighting: each(Weighting.all) }, :heavy)
+  trials = leave_each_out(quotations, analysis)
+  expect trials.size == 2_000 and trials.all(it => it.findings.turning == :dated(1401))
 }
