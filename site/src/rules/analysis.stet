@@ -75,9 +75,6 @@ pub fn Analysis.new(quotations: [Quotation], method: Method, smoothing: Smoothin
   names = region_names(quotations)
   for at, name in names {
     invariant regions.size == at and every i, region in regions { region.name == names[i] }
-    invariant every region in regions {
-      region.series.is_series_of(from_region(quotations, region.name), method, smoothing)
-    }
 
     regions.push(Region {
       name,

@@ -38,9 +38,6 @@ fn common_unit(writers: [List<Quotation>], late_copies: LateCopies) -> Integer {
 
   var unit = Integer.from_int(1)
   for at, own in writers {
-    invariant unit.value() > 0
-      and every done in writers[..at] { suits(unit.value(), done, late_copies) }
-
     for i, quotation in own {
       invariant unit.value() > 0
         and every done in writers[..at] { suits(unit.value(), done, late_copies) }
@@ -60,11 +57,8 @@ fn multiple_of(number: Integer, divisor: Int) -> Integer {
   claim result.value() > 0 and result.value() % divisor == 0
   claim every other: Int {
     if other > 0 and number.value() % other == 0 { result.value() % other == 0 }
-  } by {
-    multiples_stay_multiples(number.value(), other, divisor)
   }
 
-  proof multiples_stay_multiples(divisor, divisor, number.value())
   if divide(number, divisor).remainder.is_zero() { number } else { number.mul_int(divisor) }
 }
 
@@ -80,11 +74,8 @@ fn running_totals(
     total.value() == total_before(writers, late_copies, first_start + i, unit.value())
   }
 
-  proof nothing_is_before_the_first_year(writers, late_copies, first_start - 1, unit.value())
-  proof nothing_is_before_the_first_year(writers, late_copies, first_start, unit.value())
   var totals: List<Integer> = [Integer.from_int(0)], yearly = Integer.from_int(0)
   for i, step in steps(writers, late_copies, unit) {
-    invariant totals.size == i + 1
     invariant every j, total in totals {
       total.value() == total_before(writers, late_copies, first_start + j, unit.value())
     }
@@ -109,11 +100,8 @@ fn steps(writers: [List<Quotation>], late_copies: LateCopies, unit: Integer) -> 
   }
 
   var all = List.filled(start_count + gap_years, Integer.from_int(0))
-  for at, own in writers {
+  for own in writers {
     invariant all.size == start_count + gap_years
-    invariant every i, step in all {
-      step.value() == step_in(writers[..at], late_copies, first_start + i, unit.value())
-    }
 
     add_steps(edit all, own, late_copies, unit)
   }
@@ -130,7 +118,6 @@ fn add_steps(edit all: List<Integer>, own: [Quotation], late_copies: LateCopies,
   }
 
   for at, quotation in own {
-    invariant all.size == old all.size
     invariant every i, step in all {
       step.value()
         == (old all)[i].value()
@@ -151,12 +138,6 @@ fn divide(number: Integer, divisor: Int) -> big.Division {
   claim result.remainder.value() == number.value() % divisor
 
   division = number.div_rem_floor(Integer.from_int(divisor)) else panic("the divisor is positive")
-  proof division_is_unique(
-    number.value(),
-    divisor,
-    division.quotient.value(),
-    division.remainder.value(),
-  )
   division
 }
 

@@ -38,14 +38,7 @@ pub fn Coverage.new(quotations: [Quotation], late_copies: LateCopies) -> Coverag
   kept = quotations.filter(it => it.is_counted(late_copies))
   writers = split_by_writer(kept)
   var estimates = List.filled(start_count, 0)
-  for at, own in writers {
-    invariant estimates.size == start_count
-    invariant every i, held in estimates {
-      held == writers[..at].sum(done => vote_held(done, late_copies, first_start + i, unit))
-    }
-
-    add_vote(edit estimates, own, late_copies)
-  }
+  for own in writers { add_vote(edit estimates, own, late_copies) }
 
   Coverage { kept, late_copies, gaps: settled(estimates, kept, late_copies), estimates }
 }
@@ -58,7 +51,6 @@ fn add_vote(edit estimates: List<Int>, own: [Quotation], late_copies: LateCopies
   }
 
   for at, quotation in own {
-    invariant estimates.size == start_count
     invariant every i, held in estimates {
       held
         == (old estimates)[i]
@@ -77,17 +69,6 @@ fn add_share(edit estimates: List<Int>, date: Span, own_count: Int) {
   }
 
   for start in date.from - gap_years + 1..date.to + 1 {
-    invariant estimates.size == start_count
-    invariant every i, held in estimates {
-      held
-        == (old estimates)[i]
-          + (if first_start + i < start {
-            share_held(date, own_count, first_start + i, unit)
-          } else {
-            0
-          })
-    }
-
     estimates[start - first_start] += share(date, own_count, start)
   }
 }
@@ -102,9 +83,6 @@ fn settled(estimates: [Int], kept: [Quotation], late_copies: LateCopies) -> Gaps
 
   var thin = List<Bool>()
   for i, held in estimates {
-    invariant thin.size == i
-    invariant every j, verdict in thin { verdict == is_thin(kept, late_copies, first_start + j) }
-
     proof census.a_rounded_count_bounds_the_votes(kept, late_copies, first_start + i, unit)
     thin.push(is_too_few(held, kept.size) else return Gaps { thin: thin_runs(kept, late_copies) })
   }
@@ -119,11 +97,6 @@ pub fn Coverage.gaps_without(self, writer: Str, own: [Quotation]) -> Gaps {
 
   var thin = List<Bool>()
   for i in 0..start_count {
-    invariant thin.size == i
-    invariant not is_own or every j, verdict in thin {
-      verdict == is_thin(all_but(@kept, writer), @late_copies, first_start + j)
-    }
-
     verdict = @is_thin_without(writer, own, i)
       else return Gaps { thin: thin_runs(@kept.filter(it => it.writer != writer), @late_copies) }
 

@@ -95,7 +95,6 @@ pub fn Curve.new(ledger: Ledger, gaps: Gaps, smoothing: Smoothing) -> Curve {
     }
 
     spec before = points
-    prove every point in points { point.year < stretch.from }
     points.append(smoothed(ledger, stretch, smoothing.reach))
     prove every year in stretch.from..=stretch.to {
       points[before.size + year - stretch.from].year == year

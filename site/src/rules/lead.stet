@@ -62,10 +62,6 @@ fn head_start(turns: [Turn], index: Int) -> Int? {
   latest = try turns[index].turning.bounds().high
   var years = Int.max_value()
   for i, other in turns {
-    invariant every j in 0..i {
-      j == index or is_ahead(turns[index].turning, turns[j].turning, years)
-    }
-
     invariant (years == Int.max_value() and (i == 0 or (i == 1 and index == 0))) or any j in 0..i {
       j != index and not is_ahead(turns[index].turning, turns[j].turning, years + 1)
     }

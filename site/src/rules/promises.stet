@@ -117,9 +117,12 @@ pub proof fn the_same_evidence_gives_the_same_trials(
     )
   }
 
+  // Both sets of trials are judged against the same findings.
   spec (measured, measured_before) =
     (Analysis(sheet, method, smoothing), Analysis(original, method, smoothing))
   analysis.an_analysis_has_the_findings(measured, measured.findings(), sheet, method, smoothing)
+
+  // And likewise for the original.
   analysis.an_analysis_has_the_findings(
     measured_before,
     measured_before.findings(),
@@ -240,6 +243,8 @@ pub proof fn nothing_is_dated_in_a_gap(
   spec country = Analysis(quotations, method, smoothing).country
   prove curve.has_year(country.curve.points, year)
     and curve.has_year(country.curve.points, year - 1)
+
+  // The curve has both years, so neither is in a gap.
   a_point_is_in_no_gap(country, kept, method, smoothing, year)
   a_point_is_in_no_gap(country, kept, method, smoothing, year - 1)
 }

@@ -40,19 +40,6 @@ pub proof fn repeating_keeps_the_rows(
 
   claim every it in sheet { original.has(it) }
   claim every it in original { sheet.has(it) }
-
-  prove every it in sheet { original.count_of(it) > 0 }
-  prove every it in original { sheet.count_of(it) > 0 } by {
-    scaling_keeps_order(0, original.count_of(it), times)
-  }
-}
-
-proof fn a_filter_keeps_all_copies_or_none(
-  rows: [Quotation],
-  keeps: fn(Quotation) -> Bool,
-  row: Quotation,
-) {
-  claim rows.filter(keeps).count_of(row) == if keeps(row) { rows.count_of(row) } else { 0 }
 }
 
 pub proof fn a_part_is_repeated_too(
@@ -74,10 +61,6 @@ pub proof fn a_part_is_repeated_too(
       } else {
         original_part.count_of(it)
       }
-  } by {
-    prove (sheet + original).has(it)
-    a_filter_keeps_all_copies_or_none(sheet, keeps, it)
-    a_filter_keeps_all_copies_or_none(original, keeps, it)
   }
 }
 
@@ -115,7 +98,6 @@ proof fn a_multiple_adds_up(
     many.count_of(it) == copies(own, times).count_of(it)
   } by {
     copies_add_up(own, times, term, it)
-    prove (many + own).has(it) or own.count_of(it) == 0
   }
 
   copies_add_up(own, times, term, own[0])
@@ -128,17 +110,6 @@ proof fn scaling_keeps_a_quotient(total: Int, count: Int, times: Int) {
 
   claim times * total / (times * count) == total / count
   claim (times * total + times * count - 1) / (times * count) == (total + count - 1) / count
-
-  spec (down, up) = (total / count, (total + count - 1) / count)
-  scaling_keeps_order(total - down * count, count, times)
-  division_is_unique(times * total, times * count, down, times * (total - down * count))
-  scaling_keeps_order(total + count - 1 - up * count, count, times)
-  division_is_unique(
-    times * total + times * count - 1,
-    times * count,
-    up,
-    times * (total + count - 1 - up * count) + times - 1,
-  )
 }
 
 proof fn a_multiple_has_the_same_vote(

@@ -40,9 +40,6 @@ pub fn leave_each_out(quotations: [Quotation], analysis: Analysis) -> List<Trial
   var trials = List<Trial>()
   for at, own in split_by_writer(country.kept) {
     invariant trials.size == at and every i, trial in trials { trial.writer == writers_in(kept)[i] }
-    invariant not is_current or every trial in trials {
-      trial.is_trial_of(kept, usual, analysis.method, analysis.smoothing)
-    }
 
     writer = own[0].writer
     findings = findings_without(analysis, country, regions, writer, own)
@@ -70,12 +67,7 @@ fn regional_coverage(quotations: [Quotation], analysis: Analysis) -> List<Covera
   }
 
   var all = List<Coverage>()
-  for at, region in analysis.regions {
-    invariant all.size == at
-    invariant every i, coverage in all {
-      coverage.is_for(from_region(quotations, analysis.regions[i].name), analysis.method)
-    }
-
+  for region in analysis.regions {
     all.push(
       Coverage(quotations.filter(it => it.region == region.name), analysis.method.late_copies)
     )
@@ -136,11 +128,7 @@ fn turning_without(
     is_turning_of(result, all_but(coverage.kept, writer), analysis.method, analysis.smoothing)
   }
 
-  if own.is_empty() {
-    prove own != written_by(coverage.kept, writer)
-      or all_but(coverage.kept, writer) == coverage.kept
-    return series.turning
-  }
+  if own.is_empty() { return series.turning }
 
   series_without(analysis, series, coverage, writer, own).turning
 }
@@ -162,7 +150,6 @@ fn series_without(
   rest = series.ledger.minus(theirs)
   proof {
     if is_sound {
-      filter_all(own, it => it.is_counted(analysis.method.late_copies))
       ledger.a_difference_reads_right(
         rest, series.ledger, theirs, coverage.kept, writer, analysis.method,
       )

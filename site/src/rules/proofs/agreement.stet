@@ -25,8 +25,6 @@ proof fn series_agree(
 
   claim a.gaps == b.gaps and a.curve == b.curve and a.turning == b.turning
 
-  prove a.gaps == b.gaps
-
   curve.a_curve_is_unique(a.curve, b.curve, a.ledger, b.ledger, a.gaps, smoothing)
 }
 
@@ -39,12 +37,6 @@ pub proof fn nothing_shows_nothing(
   require series.measures(kept, method, smoothing), kept.size == 0
 
   claim series.curve.points.size == 0 and series.turning == :no_evidence
-
-  prove every i, thin in series.gaps.thin { thin } by {
-    census.a_lone_writer_leaves_a_gap(kept, method.late_copies, "", census.first_start + i)
-  }
-
-  prove every year in years.first_year..=years.last_year { series.gaps.has(year) }
 
   if series.curve.stretches.first() is some(stretch) {
     prove series.gaps.has(stretch.from) and stretch.has(stretch.from)
@@ -136,7 +128,6 @@ proof fn a_region_keeps_its_votes(
   claim have_same_votes(local, original_local, method)
     and have_same_votes(original_local, local, method)
 
-  repeats.a_part_is_repeated_too(sheet, original, writer, times, it => it.region == name)
   repeats.repeating_keeps_the_votes(local, original_local, writer, times, method)
 }
 
@@ -155,7 +146,6 @@ proof fn turns_agree(
 
   claim lead.compared(a) == lead.compared(b)
 
-  repeats.repeating_keeps_the_rows(sheet, original, writer, times)
   prove every turn in lead.compared(a) { lead.compared(b).has(turn) } by {
     a_region_keeps_its_votes(sheet, original, writer, times, method, turn.region)
     a_turn_is_in_both(turn, b, sheet, original, method, smoothing)
@@ -240,11 +230,9 @@ pub proof fn an_analysis_has_the_findings(
     is_turning_of(region.series.turning, from_region(kept, region.name), method, smoothing)
   } by {
     counting_and_placing_commute(quotations, region.name, method.late_copies)
-    prove region.series.measures(from_region(kept, region.name), method, smoothing)
   }
 
   prove are_turns_of(analysis.turns(), kept, method, smoothing)
-  prove analysis.country.measures(kept, method, smoothing)
 }
 
 pub proof fn whole_series_agree(
@@ -269,6 +257,8 @@ pub proof fn whole_series_agree(
   repeats.repeating_keeps_the_votes(kept_a, kept_b, writer, times, method)
   series_agree(a, b, kept_a, kept_b, method, smoothing)
   prove a.ledger.is_count_of(kept_b, method)
+
+  // Both ledgers are then counts of the same quotations.
   ledger.a_count_is_unique(a.ledger, b.ledger, kept_b, method)
 }
 
@@ -304,7 +294,6 @@ pub proof fn analyses_agree(
     if region.name == other.name {
       counting_and_placing_commute(sheet, region.name, method.late_copies)
       counting_and_placing_commute(original, region.name, method.late_copies)
-      a_region_keeps_its_votes(kept_a, kept_b, writer, times, method, region.name)
       whole_series_agree(
         region.series,
         other.series,
@@ -326,7 +315,6 @@ pub proof fn analyses_agree(
     if local.size == 0 {
       nothing_shows_nothing(region.series, local, method, smoothing)
     } else {
-      prove kept_a.has(local[0]) and local[0].region == region.name
       prove original.has(local[0])
     }
   }

@@ -21,9 +21,6 @@ proof fn multiples_stay_multiples(number: Int, divisor: Int, factor: Int) {
 
   claim (number * factor) % divisor == 0
   claim number * factor / divisor == number / divisor * factor
-
-  multiply_both_sides(number, number / divisor * divisor, factor)
-  division_is_unique(number * factor, divisor, number / divisor * factor, 0)
 }
 
 proof fn factorial_is_a_multiple(n: Int, divisor: Int) {
@@ -31,12 +28,7 @@ proof fn factorial_is_a_multiple(n: Int, divisor: Int) {
 
   claim factorial(n) % divisor == 0
 
-  if divisor < n {
-    factorial_is_a_multiple(n - 1, divisor)
-    multiples_stay_multiples(factorial(n - 1), divisor, n)
-  } else {
-    multiples_stay_multiples(n, n, factorial(n - 1))
-  }
+  if divisor < n { factorial_is_a_multiple(n - 1, divisor) }
 }
 
 proof fn factorial_suits(kept: [Quotation], late_copies: LateCopies, size: Int) {
@@ -78,10 +70,6 @@ proof fn scaled_quotient(unit: Int, years_held: Int, divisor: Int, times: Int, e
 
   spec rounded = unit * years_held / divisor
   claim exact * rounded <= unit * (times * years_held) <= exact * rounded + exact - 1
-
-  scaling_keeps_order(divisor * rounded, unit * years_held, times)
-  scaling_keeps_order(unit * years_held, divisor * rounded + divisor, times)
-  multiply_both_sides(exact, times * divisor, rounded)
 }
 
 proof fn a_vote_rounds_down(
@@ -185,12 +173,8 @@ pub proof fn a_rounded_count_bounds_the_votes(
   claim if rounded + kept.size < 2 * unit { is_thin(kept, late_copies, start) }
 
   spec exact = exact_unit(kept.size)
-  spec real = votes_held(kept, late_copies, start, exact)
   factorial_suits(kept, late_copies, kept.size)
   votes_round_down(kept, late_copies, start, unit, exact)
-  scaling_keeps_order(real, 2 * exact, unit)
-  scaling_keeps_order(rounded, 2 * unit, exact)
-  scaling_keeps_order(rounded + kept.size, 2 * unit, exact)
 }
 
 // It doesn't matter which unit is used, so long as it needs no rounding.
@@ -203,8 +187,6 @@ proof fn any_exact_unit_will_do(kept: [Quotation], late_copies: LateCopies, star
   spec exact = exact_unit(kept.size)
   a_rounded_count_bounds_the_votes(kept, late_copies, start, unit)
   votes_round_down(kept, late_copies, start, exact, unit)
-  scaling_keeps_order(held, 2 * unit, exact)
-  scaling_keeps_order(votes_held(kept, late_copies, start, exact), 2 * exact, unit)
 }
 
 pub proof fn a_larger_unit_will_do(
@@ -239,8 +221,6 @@ pub proof fn more_quotations_have_less_each(
   factorial_is_a_multiple((last_year - first_year + 1) * size, divisor_of(date, many))
   multiples_stay_multiples(unit, divisor_of(date, many), years_held)
   spec share = share_held(date, many, start, unit)
-  prove unit * years_held == share * divisor_of(date, many)
-  prove divisor_of(date, many) == times * divisor_of(date, few)
   division_is_unique(unit * years_held, divisor_of(date, few), times * share, 0)
 }
 
@@ -282,19 +262,6 @@ spec fn step_in(writers: [List<Quotation>], late_copies: LateCopies, year: Int, 
   writers.sum(own => own_step(own, own.size, late_copies, year, unit))
 }
 
-proof fn nothing_is_before_the_first_year(
-  writers: [List<Quotation>],
-  late_copies: LateCopies,
-  year: Int,
-  unit: Int,
-) {
-  require year <= first_year
-
-  claim total_before(writers, late_copies, year, unit) == 0
-
-  prove every own in writers { own_before(own, late_copies, year, unit) == 0 }
-}
-
 proof fn steps_add_up(writers: [List<Quotation>], late_copies: LateCopies, year: Int, unit: Int) {
   claim total_before(writers, late_copies, year + 1, unit)
       - total_before(writers, late_copies, year, unit)
@@ -306,12 +273,6 @@ proof fn steps_add_up(writers: [List<Quotation>], late_copies: LateCopies, year:
     own_before(own, late_copies, year + 1, unit) + own_before(own, late_copies, year - 1, unit)
       == 2 * own_before(own, late_copies, year, unit)
         + own_step(own, own.size, late_copies, year, unit)
-  } by {
-    prove every it in own {
-      date = it.date(late_copies)
-      share_before(date, own.size, year + 1, unit) + share_before(date, own.size, year - 1, unit)
-        == 2 * share_before(date, own.size, year, unit) + share_step(date, own.size, year, unit)
-    }
   }
 }
 
@@ -385,8 +346,6 @@ pub proof fn a_lone_writer_leaves_a_gap(
   } by {
     spec own = written_by(kept, name)
     a_writer_holds_at_most_one_vote(own, late_copies, start, unit)
-    prove name == writer
-      or every it in own { share_held(it.date(late_copies), own.size, start, unit) == 0 }
   }
 }
 
@@ -403,21 +362,7 @@ pub proof fn a_writer_holds_at_most_one_vote(
   if own.size == 0 { return }
   prove every it in own {
     0 <= share_held(it.date(late_copies), own.size, start, unit) <= unit / own.size
-  } by {
-    a_share_is_no_more_than_its_part(it.date(late_copies), own.size, start, unit)
   }
 
   sum_bounds(own, it => share_held(it.date(late_copies), own.size, start, unit), 0, unit / own.size)
-}
-
-proof fn a_share_is_no_more_than_its_part(date: Span, own_count: Int, start: Int, unit: Int) {
-  require unit > 0, own_count > 0
-
-  claim 0 <= share_held(date, own_count, start, unit) <= unit / own_count
-
-  spec length = date.to - date.from + 1
-  spec years_held = max(min(date.to + 1, start + 25) - max(date.from, start), 0)
-  scaling_keeps_order(years_held, length, unit)
-  scaling_keeps_order(unit, (unit / own_count + 1) * own_count, length)
-  quotient_bound(unit * years_held, length * own_count, unit / own_count + 1)
 }

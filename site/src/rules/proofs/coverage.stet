@@ -38,5 +38,7 @@ proof fn leaving_out_only_takes_votes_away(
   census.a_writer_holds_at_most_one_vote(own, late_copies, start, exact)
   a_writers_votes_come_away(kept, writer, late_copies, start, exact)
   census.a_larger_unit_will_do(kept, late_copies, start, kept.size)
+
+  // The same unit serves for the other writers, so the two counts can be compared.
   census.a_larger_unit_will_do(all_but(kept, writer), late_copies, start, kept.size)
 }

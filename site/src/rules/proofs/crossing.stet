@@ -21,8 +21,6 @@ proof fn only_one_split_is_best(points: [Point], level: Percent, split: Int) {
     }
   } by {
     if are_in_order(points) { points_before_a_year(points, year) }
-    prove is_best_split(points, level, points.count(it => it.year < year))
-      == (points.count(it => it.year < year) == split)
   }
 }
 

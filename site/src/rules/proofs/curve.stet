@@ -63,10 +63,6 @@ proof fn a_stretch_ends_at_gaps(gaps: Gaps, stretches: [Span], span: Span) {
   claim span.from == first_year or gaps.has(span.from - 1)
   claim span.to == last_year or gaps.has(span.to + 1)
   claim every year in span.from..=span.to { not gaps.has(year) }
-
-  prove every other in stretches {
-    other == span or other.to + 1 < span.from or span.to + 1 < other.from
-  }
 }
 
 proof fn a_stretch_is_in_both(gaps: Gaps, a: [Span], b: [Span], span: Span) {
@@ -75,7 +71,6 @@ proof fn a_stretch_is_in_both(gaps: Gaps, a: [Span], b: [Span], span: Span) {
   claim b.has(span)
 
   a_stretch_ends_at_gaps(gaps, a, span)
-  prove not gaps.has(span.from)
   prove every other in b {
     if other.has(span.from) { other == span }
   } by {
@@ -104,30 +99,7 @@ proof fn a_point_is_on_both(
     prove every column: Column {
       tapered(ledger_a, stretch, smoothing.reach, point.year, column)
         == tapered(ledger_b, stretch, smoothing.reach, point.year, column)
-    } by {
-      tapers_agree(ledger_a, ledger_b, stretch, smoothing.reach, point.year, column)
     }
-
-    prove every other in b.points {
-      if other.year == point.year { other == point }
-    } by {
-      prove other.is_on(stretch, ledger_b, smoothing.reach)
-      prove other.tally.get(:older) == point.tally.get(:older)
-        and other.tally.get(:newer) == point.tally.get(:newer)
-        and other.tally.get(:writers) == point.tally.get(:writers)
-    }
-  }
-}
-
-proof fn tapers_agree(a: Ledger, b: Ledger, stretch: Span, reach: Int, year: Int, column: Column) {
-  require a.reads_like(b), stretch.from <= year <= stretch.to
-
-  claim tapered(a, stretch, reach, year, column) == tapered(b, stretch, reach, year, column)
-
-  prove every width in range_list(0, reach) {
-    (from, end) = (max(year - width, stretch.from - 12), min(year + width, stretch.to + 12) + 1)
-    a.reading(end, column) - a.reading(from, column)
-      == b.reading(end, column) - b.reading(from, column)
   }
 }
 
@@ -149,6 +121,7 @@ pub proof fn a_curve_is_unique(
     a_stretch_is_in_both(gaps, a.stretches, b.stretches, span)
   }
 
+  // And the other way round.
   prove every span in b.stretches { a.stretches.has(span) } by {
     a_stretch_is_in_both(gaps, b.stretches, a.stretches, span)
   }

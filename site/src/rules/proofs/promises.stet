@@ -15,6 +15,7 @@ proof fn repeating_keeps_the_analysis(
 
   claim a == b
 
+  // The counted rows are repeated in the same way.
   repeats.a_part_is_repeated_too(
     sheet,
     original,
@@ -54,6 +55,8 @@ proof fn uncounted_rows_change_nothing(
   if a.findings() returns first {
     if b.findings() returns second {
       analysis.an_analysis_has_the_findings(a, first, sheet, method, smoothing)
+
+      // And likewise for the original.
       analysis.an_analysis_has_the_findings(b, second, original, method, smoothing)
       analysis.findings_agree(first, second, kept_a, kept_b, "", 1, method, smoothing)
     }
@@ -88,6 +91,7 @@ proof fn trials_agree(
 
   claim are_among(a, b) and are_among(b, a)
 
+  // The same writers are tried in both.
   repeats.repeating_keeps_the_rows(sheet, original, writer, times)
   prove every trial in a {
     writers_in(sheet).has(trial.writer)
@@ -140,7 +144,6 @@ proof fn a_point_is_in_no_gap(
 
   claim not is_in_gap(kept, method.late_copies, year)
 
-  prove any stretch in series.curve.stretches { stretch.has(year) }
   prove not series.gaps.has(year)
 }
 
@@ -157,5 +160,4 @@ proof fn a_region_allows(
   claim (region.series.turning == :no_evidence) == (region.series.curve.points.size == 0)
 
   prove region.series.follows_its_counts(smoothing)
-  prove region.series.turning.is_crossing_of(region.series.curve.points, 50)
 }

@@ -54,9 +54,7 @@ pub proof fn a_count_reads_right(ledger: Ledger, quotations: [Quotation], method
       ledger.reading(year, column) == votes_in(quotations, method, year, column)
     }
   } by {
-    reads_every_year(ledger, quotations, method, year, :older)
-    reads_every_year(ledger, quotations, method, year, :newer)
-    reads_every_year(ledger, quotations, method, year, :writers)
+    reads_every_year(ledger, quotations, method, year, column)
   }
 }
 
@@ -90,9 +88,6 @@ pub proof fn everything_counts_once(quotations: [Quotation], method: Method) {
 
   spec ledger = Ledger(quotations, method)
   reads_every_year(ledger, kept, method, first_year, :older)
-  reads_every_year(ledger, kept, method, first_year, :newer)
-  reads_every_year(ledger, kept, method, last_year + 1, :older)
-  reads_every_year(ledger, kept, method, last_year + 1, :newer)
   all_votes_add_up(kept, method)
 }
 

@@ -83,8 +83,6 @@ proof fn one_writers_votes(
 
   leaving_out_takes_one_term(quotations, writer, theirs => vote(theirs, method, year, column))
   leaving_out_takes_one_term(own, writer, theirs => vote(theirs, method, year, column))
-  filter_all(own, it => it.writer == writer)
-  filter_none(own, it => it.writer != writer)
 }
 
 proof fn a_difference_reads_right_in(
