@@ -21,6 +21,15 @@ test "the writer on whom a finding rests is listed first, and leaving him out do
   expect tab.texts(css(".findings .figure"))[..3] == ["1680", "137 years", "Suðurland"]
 }
 
+test "the trials follow the experiments" {
+  tab = open_tab("/")
+  tab.click("Duplicate the busiest writer")
+  tab.click("Each quotation")
+  tab.click("Date by composition")
+  expect tab.texts(css("#writers tbody tr:first-child td"))[..3]
+    == ["Bergur ábóti Sölvason", "440", "1371"]
+}
+
 test "the abbot hardly matters, unless each quotation has a vote" {
   tab = open_tab("/")
   expect tab.texts(css("#spread-turning li span:not(.bar)")) == [

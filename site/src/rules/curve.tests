@@ -43,6 +43,13 @@ test "nearer years count for more" {
   expect curve.at(1399)?.writers() == 30.0
 }
 
+test "each smoothing reaches as far as its label says" {
+  (smoothing, years) = each((Smoothing.light, 15), (Smoothing.medium, 30), (Smoothing.heavy, 50))
+  curve = curve_of(yearly(:older, "1300-1399") + yearly(:newer, "1400-1499"), smoothing: smoothing)
+  expect smoothing.label == "±{years} years"
+  expect share_at(curve, 1400 - years) == 0.0 and share_at(curve, 1401 - years) > 0.0
+}
+
 test "smoothing doesn't reach across a gap" {
   curve = curve_of(yearly(:older, "1300-1399") + yearly(:newer, "1426-1499"), smoothing: :heavy)
   expect curve.points.all(it => it.share() == if it.year < 1400 { 0.0 } else { 1.0 })

@@ -22,7 +22,7 @@ pub fn Quotation.is_original(self) -> Bool { @copied == @composed }
 // Where the dates are ranges, a copy is late if any reading of them makes it so.
 pub fn Quotation.is_late_copy(self) -> Bool {
   claim if @copied.from - @composed.to > 50 { result }
-  claim if @copied.to - @composed.from <= 50 or @copied == @composed { not result }
+  claim result == (@copied != @composed and @copied.to - @composed.from > 50)
 
   not @is_original() and @copied.to - @composed.from > late_copy_years
 }
@@ -34,13 +34,16 @@ pub table LateCopies | label: Str {
 }
 
 pub fn Quotation.is_counted(self, late_copies: LateCopies) -> Bool {
-  claim if not @is_late_copy() { result }
+  claim result == not (late_copies == :set_aside and @is_late_copy())
 
   late_copies != :set_aside or not @is_late_copy()
 }
 
 pub fn Quotation.date(self, late_copies: LateCopies) -> Span {
   claim if not @is_late_copy() { result == @composed }
+  claim if @is_late_copy() {
+    result == if late_copies == :by_copy { @copied } else { @composed }
+  }
 
   if late_copies == :by_copy and @is_late_copy() { @copied } else { @composed }
 }
