@@ -23,6 +23,18 @@ test "with a vote for each quotation, duplicates do move the curve" {
   expect tab.texts(css("#outcome")) == ["The curve has changed."]
 }
 
+test "the curves for comparison follow the scholar's settings" {
+  tab = open_tab("/")
+  tab.click("±50 years")
+  tab.click("Date by composition")
+  tab.click("Duplicate the busiest writer")
+  expect tab.texts(css("#outcome")) == ["The curve hasn’t moved at all."]
+
+  // These are the naive count's own settings.
+  tab.click("Each quotation")
+  expect drawn(tab, ".naive") is not none and drawn(tab, ".naive") == drawn(tab, ".share")
+}
+
 test "burning the turning years takes the date away, until that's undone" {
   tab = open_tab("/")
   tab.click("Burn the turning years")
