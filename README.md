@@ -43,38 +43,60 @@ The brief leaves these open, so they're this page's choices. A scholar should ch
 
 ## What's proved
 
-These hold for any list of quotations, in any call that returns. The claims are in site/src/rules.
+These hold for any list of quotations, in any call that returns. The claims are in site/src/rules,
+and those that compare two sheets are in promises.stet.
 
 - **Each quotation is counted once.** The parts of a range are never negative, lie within it, and
   add up to exactly one. The tally of all the years comes to exactly the number of counted
   quotations, or of their writers when those are weighted equally. Only a late copy can go
   uncounted.
-- **With writers weighted equally, duplicating one writer's quotations changes nothing** in the
-  year-by-year tally, which is all that the curve, its band and its dates are worked out from.
-- **While late copies are set aside, adding any number of them changes nothing** in that tally.
-- **No turning point is dated in a gap.** The curve has a point for exactly the years that aren't
-  in one. A dated year is one in which the curve rises past half from the year before, and a curve
-  that does that just once, and stays there, does get its date.
+- **The order of the quotations changes nothing:** no curve or finding, for the country or a region,
+  and no finding without any one writer.
+- **With writers weighted equally, duplicating one writer's quotations changes none of those
+  either,** however many times all of theirs are repeated, and wherever the copies are put.
+- **Nor do late copies, while they're set aside,** in any number and anywhere. A region that has only
+  late copies is listed, with no curve.
+- **The gaps are exact.** The curve has a point for a year just when every 25 years around it hold at
+  least two writers' votes, with no rounding. Each point is the tally under the taper, which stops
+  12 years into a gap.
+- **Nothing is dated in a gap:** neither the turning point nor an end of the duration. A dated year
+  is one in which the curve rises to its level from the year before, and a curve that does that
+  just once, and stays there, does get its date.
 - **No date rests on a lone writer.** Any 25 years around a dated turning point have counted
   quotations by at least two writers that may be from those years.
-- **A region that's named as the leader** is ahead of every region that was compared, by at least
-  the stated years, going by the earliest and latest year at which each can have turned. Working
-  out those two years is only tested.
+- **The earliest and latest year** at which a curve can have passed a level enclose exactly the
+  years that split it best. If it passed just once, in a gap or not, the true year is among them.
+- **The duration** runs from 20% to 80%. Its bounds hold whichever of the possible years its ends
+  fell in, and are worked out from the earliest and latest of those.
+- **Each region is measured from its own quotations,** in the same way as the country.
+- **A region is named as the leader** if, and only if, at least two have a curve and its latest year
+  is before every other's earliest. The stated years are exactly that margin.
+- **Every counted writer is left out once,** and the findings without them are those of the sheet
+  with their rows deleted. A finding is marked as changed just when it passes the limits above, and
+  the answer is "It survives" just when somebody was left out and none is marked.
+
+**Where the proofs stop.** Apart from the gaps, they're about a tally in which each writer's running
+total is rounded to millionths. That its share is close to the exact one isn't proved. Comparing
+shares to a thousandth of a percent hides that rounding, though with ranges of more than about 150
+years it can still move the date of a share that stays at exactly half. The proofs start from a
+list of quotations, so they don't cover reading a sheet, and they end before anything is drawn.
 
 ## What's only tested
 
-- The smoothing, against a slow, plain version, and that it doesn't reach across a gap.
-- The band, the duration, and the choice among several crossings.
-- Splitting the quotations by region, and so that duplicates and late copies change nothing there.
-- Leaving out each writer, against counting again from the start without them.
-- Reading and writing CSV, and keeping it in the browser.
-- Everything that the page draws and says, and its controls. The pinch and the wheel aren't tested.
+- That nothing panics or overflows, up to the largest sheet. Sums and indexes that aren't proved
+  safe are checked at run time.
+- The band, the years that it allows, and whether a lead is within it.
+- That a rise starts before it turns, and turns before it ends.
+- Reading and writing CSV, matching names, suggesting the newer form, and keeping a study in the
+  browser.
+- Burning years, and that the page hands the right quotations and settings to the rules.
+- Everything else that the page draws and says, and its controls. Ctrl-scroll isn't tested.
 
 ## The code
 
 | In site/src | |
 |-|-|
-| rules/ | The measuring, with no vars or views. Start at votes.stet and ledger.stet. Lemmas are in rules/proofs. |
+| rules/ | The measuring, with no vars or views. Start at votes.stet and ledger.stet, and for the gaps at census.stet. Lemmas are in rules/proofs and repeats.stet. |
 | studies/ | The invented studies, and CSV. |
 | desk.stet, shelf.stet | The state: what's open, and what's saved. |
 | chart/ | The zoomable chart. |
