@@ -31,6 +31,11 @@ test "a share that stays at exactly half turns when it gets there, however the v
   expect turning_point(points_of(history)) == :dated(1429)
 }
 
+test "writers who use both forms equally get no turning point, however loosely they're dated" {
+  undecided = crowd(33, :older, "1000-1386").flat_map(it => [it, Quotation { ..it, form: :newer }])
+  expect turning_point(points_of(undecided, smoothing: :light)) is :before_evidence(_)
+}
+
 test "a thousandth of a percent short of half isn't half" {
   short = Point { year: 1400, tally: Tally { older: 50_001, newer: 49_999 } }
   expect turning_point([short]) == :not_reached(1400)
