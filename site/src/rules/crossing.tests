@@ -3,6 +3,7 @@ import ./curve { Smoothing }
 import ./helpers { Sketch, crowd, quote, sketched, yearly }
 import ./quotation { Quotation }
 import ./votes { Method, Tally, whole }
+import ./years { Span }
 
 fn points_of(quotations: [Quotation], smoothing: Smoothing = :medium) -> List<Point> {
   Series(quotations, Method {}, smoothing).curve.points
@@ -34,6 +35,29 @@ test "a share that stays at exactly half turns when it gets there, however the v
 test "writers who use both forms equally get no turning point, however loosely they're dated" {
   undecided = crowd(33, :older, "1000-1386").flat_map(it => [it, Quotation { ..it, form: :newer }])
   expect turning_point(points_of(undecided, smoothing: :light)) is :before_evidence(_)
+}
+
+type Copies = Int where 1 <= it <= 7
+
+test "a share that's exactly a level in every year is at that level all along the curve" (
+  dates: List<Span>,
+  copies: Copies,
+  method: Method,
+  smoothing: Smoothing,
+) {
+  (level, older, newer) = each((20, 4, 1), (50, 1, 1), (80, 1, 4))
+
+  // Each date gets just enough writers for a curve, which is where rounding counts for the most.
+  writers =
+    dates[..min(dates.size, 3)].flat_map(it => crowd(it.length() / 12 + 2, :older, it.text()))
+  quotations = writers.flat_map(it => {
+    List.filled(copies * older, it) + List.filled(copies * newer, Quotation { ..it, form: :newer })
+  })
+
+  for point in Series(quotations, method, smoothing).curve.points {
+    expect excess(point, level) >= 0
+    expect (100.0 * point.share()).is_near(F64(level), 0.000_5)
+  }
 }
 
 test "a thousandth of a percent short of half isn't half" {
