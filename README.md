@@ -76,10 +76,9 @@ and those that compare two sheets are in promises.stet.
   the answer is "It survives" just when somebody was left out and none is marked.
 
 **Where the proofs stop.** Apart from the gaps, they're about a tally in which each writer's running
-total is rounded to millionths. That its share is close to the exact one isn't proved. Comparing
-shares to a thousandth of a percent hides that rounding, though with ranges of more than about 150
-years it can still move the date of a share that stays at exactly half. The proofs start from a
-list of quotations, so they don't cover reading a sheet, and they end before anything is drawn.
+total is rounded to billionths. That its share is close to the exact one is only tested. The proofs
+start from a list of quotations, so they don't cover reading a sheet, and they end before anything
+is drawn.
 
 ## What's only tested
 

@@ -1,6 +1,6 @@
 // The writers' votes in every 25 years, with no rounding.
 //
-// Millionths can't tell two votes from a hair less, and that decides where the gaps are. So a
+// Billionths can't tell two votes from a hair less, and that decides where the gaps are. So a
 // census cuts a vote into `unit` parts, where the unit is a multiple of every divisor that comes
 // up. That can run to thousands of bits, so it's slow.
 import big { Integer }

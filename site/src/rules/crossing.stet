@@ -71,7 +71,8 @@ pub fn Crossing.bounds(self) -> Bounds {
 pub spec fn is_at_least(point: Point, level: Percent) -> Bool { weight_above(point, level) >= 0 }
 
 pub spec fn weight_above(point: Point, level: Percent) -> Int {
-  200_000 * point.tally.newer - (2_000 * level - 1) * (point.tally.older + point.tally.newer)
+  total = point.tally.older + point.tally.newer
+  100 * point.tally.newer - level * total + total / 2_000
 }
 
 pub spec fn weight_before(points: [Point], level: Percent, split: Int) -> Int {
@@ -107,7 +108,8 @@ pub spec fn rises_in(points: [Point], level: Percent, year: Int) -> Bool {
 fn excess(point: Point, level: Percent) -> Int {
   claim result == weight_above(point, level)
 
-  200_000 * point.tally.newer - (2_000 * level - 1) * (point.tally.older + point.tally.newer)
+  total = point.tally.older + point.tally.newer
+  100 * point.tally.newer - level * total + total / 2_000
 }
 
 // A curve can wobble across a level several times. This picks the place that leaves the most weight

@@ -16,9 +16,9 @@ test "a writer's one vote is split among their quotations" {
   ]
   quotations = ari[..] + [quote("Björn", :newer, "1410")]
   expect Ledger(quotations, Method {}).between(1405, 1415)
-    == Tally { older: 250_000, newer: 1_250_000, writers: 1_500_000 }
+    == Tally { older: whole / 4, newer: whole * 5 / 4, writers: whole * 3 / 2 }
   expect Ledger(quotations, by_quotation).between(1405, 1415)
-    == Tally { older: 1_000_000, newer: 2_000_000, writers: 1_500_000 }
+    == Tally { older: whole, newer: 2 * whole, writers: whole * 3 / 2 }
 }
 
 test "a late copy that's set aside takes none of its writer's vote" {

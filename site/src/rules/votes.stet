@@ -1,6 +1,6 @@
 // How much a quotation, and a writer, count for in a run of years.
 //
-// Weights are whole millionths, so that the rules about them hold exactly. They're running totals,
+// Weights are whole billionths, so that the rules about them hold exactly. They're running totals,
 // of all that falls before a year. The weight of a run of years is the difference of two of those,
 // so rounding can't lose a part or count it twice.
 import ./quotation { Form, LateCopies, Quotation }
@@ -8,8 +8,10 @@ import ./years { Span }
 
 part proofs/votes
 
-// The weight of one quotation, or of one writer.
-pub const whole = 1_000_000
+// The weight of one quotation, or of one writer. A range of a thousand years has to be cut so
+// finely that the rounding stays far below the thousandth of a percent to which shares are
+// compared.
+pub const whole = 1_000_000_000
 
 pub table Weighting | label: Str {
   by_writer         | "Each writer"
