@@ -1,7 +1,7 @@
 import ./analysis { Series }
 import ./curve { Smoothing }
 import ./helpers { Sketch, crowd, quote, sketched, yearly }
-import ./quotation { Quotation }
+import ./quotation { Form, Quotation }
 import ./votes { Method, Tally, whole }
 import ./years { Span }
 
@@ -80,6 +80,23 @@ test "a turning point in a gap isn't dated, however heavy the smoothing or the l
     .flat_map(it => List.filled_by(20, i => Quotation { ..it, writer: "{it.writer} {i}" }))
   points = points_of(yearly(:older, "1300-1399") + later, smoothing: each(Smoothing.all))
   expect turning_point(points) == :in_gap(1399, 1429)
+}
+
+test "quotations just inside a gap don't drag its turning point out, to be dated" {
+  before = crowd(2, :older, "1377") + [quote("Ari", :older, "1399")]
+  inside = [quote("Ari", :newer, "1401"), quote("Björn", :newer, "1401")]
+  expect turning_point(points_of(before + inside[..] + yearly(:newer, "1450-1499")))
+    == :in_gap(1400, 1450)
+}
+
+test "nor does a prolific writer in a gap, when each quotation has a vote" {
+  around = yearly(:older, "1300-1399") + yearly(:newer, "1450-1499")
+  (form, date, gap) = each(
+    (Form.newer, "1405", Crossing.in_gap(1400, 1450)),
+    (Form.older, "1445", Crossing.in_gap(1399, 1449)),
+  )
+  quotations = around + List.filled(200, quote("Jón", form, date))
+  expect Series(quotations, Method { weighting: :by_quotation }, :medium).turning == gap
 }
 
 test "a gap elsewhere doesn't stop the dating" {
