@@ -71,8 +71,11 @@ pub fn Crossing.bounds(self) -> Bounds {
 pub spec fn is_at_least(point: Point, level: Percent) -> Bool { weight_above(point, level) >= 0 }
 
 pub spec fn weight_above(point: Point, level: Percent) -> Int {
-  total = point.tally.older + point.tally.newer
-  100 * point.tally.newer - level * total + total / 2_000
+  surplus(point.tally.older, point.tally.newer, level)
+}
+
+pub spec fn surplus(older: Int, newer: Int, level: Percent) -> Int {
+  100 * newer - level * (older + newer) + (older + newer) / 2_000
 }
 
 pub spec fn weight_before(points: [Point], level: Percent, split: Int) -> Int {

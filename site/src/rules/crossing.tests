@@ -99,6 +99,20 @@ test "nor does a prolific writer in a gap, when each quotation has a vote" {
   expect Series(quotations, Method { weighting: :by_quotation }, :medium).turning == gap
 }
 
+type GapYear = Int where 1400 <= it <= 1449
+
+test "where the older form ends at a gap and the newer starts after it, nothing in it gives a date" (
+  inside: List<(Form, GapYear)>,
+  method: Method,
+  smoothing: Smoothing,
+) {
+  // They're all one writer's, so they can't close the gap.
+  prolific = inside.flat_map(((form, year)) => List.filled(20, quote("Jón", form, "{year}")))
+  quotations = yearly(:older, "1350-1399") + prolific + yearly(:newer, "1450-1499")
+  points = Series(quotations, method, smoothing).curve.points
+  expect crossing(points, each(20, 50, 80)) is :in_gap(_, _)
+}
+
 test "a gap elsewhere doesn't stop the dating" {
   points = points_of(
     yearly(:older, "1200-1250") + yearly(:older, "1300-1399") + yearly(:newer, "1400-1499")

@@ -1,5 +1,6 @@
 // The newer form's share, year by year, with its uncertainty.
 import ./census { gap_years }
+import ./crossing { Percent, surplus }
 import ./gaps { Gaps }
 import ./ledger { Ledger }
 import ./votes { Column, Tally, whole }
@@ -45,21 +46,55 @@ pub spec fn are_in_order(points: [Point]) -> Bool {
   }
 }
 
-// A triangular taper, as the mean of the runs year ± 0, year ± 1 and so on. Each run is cut off 12
-// years beyond the stretch.
-pub spec fn tapered(ledger: Ledger, stretch: Span, reach: Int, year: Int, column: Column) -> Int {
+// A triangular taper, as the mean of the runs year ± 0, year ± 1 and so on. Each run is cut off
+// `margin` years beyond the stretch.
+pub spec fn tapered(
+  ledger: Ledger,
+  stretch: Span,
+  margin: Int,
+  reach: Int,
+  year: Int,
+  column: Column,
+) -> Int {
   opaque
 
   if reach < 1 { return 0 }
   range_list(0, reach).sum(width => {
-    ledger.reading(min(year + width, stretch.to + 12) + 1, column)
-      - ledger.reading(max(year - width, stretch.from - 12), column)
+    ledger.reading(min(year + width, stretch.to + margin) + 1, column)
+      - ledger.reading(max(year - width, stretch.from - margin), column)
   }) / reach
+}
+
+// Whether the tapered share rises to the level in this year of the stretch, from the one before.
+pub spec fn taper_rises(
+  ledger: Ledger,
+  stretch: Span,
+  margin: Int,
+  reach: Int,
+  level: Percent,
+  year: Int,
+) -> Bool {
+  stretch.from < year <= stretch.to
+    and not taper_reaches(ledger, stretch, margin, reach, level, year - 1)
+    and taper_reaches(ledger, stretch, margin, reach, level, year)
+}
+
+spec fn taper_reaches(
+  ledger: Ledger,
+  stretch: Span,
+  margin: Int,
+  reach: Int,
+  level: Percent,
+  year: Int,
+) -> Bool {
+  older = tapered(ledger, stretch, margin, reach, year, :older)
+  newer = tapered(ledger, stretch, margin, reach, year, :newer)
+  surplus(older, newer, level) >= 0
 }
 
 pub spec fn Point.is_on(self, stretch: Span, ledger: Ledger, reach: Int) -> Bool {
   stretch.from <= @year <= stretch.to and every column: Column {
-    @tally.get(column) == tapered(ledger, stretch, reach, @year, column)
+    @tally.get(column) == tapered(ledger, stretch, 12, reach, @year, column)
   }
 }
 

@@ -1,7 +1,7 @@
 // What the page promises about all that it measures. This module has only claims.
 import ./analysis { Analysis, Findings, Region, Series }
-import ./crossing { is_best_split }
-import ./curve { Smoothing }
+import ./crossing { Percent, Rise, is_best_split }
+import ./curve { Smoothing, taper_rises }
 import ./gaps { is_in_gap }
 import ./ledger { all_but, counted, writers_in }
 import ./quotation { Quotation }
@@ -247,6 +247,26 @@ pub proof fn nothing_is_dated_in_a_gap(
   // The curve has both years, so neither is in a gap.
   a_point_is_in_no_gap(country, kept, method, smoothing, year)
   a_point_is_in_no_gap(country, kept, method, smoothing, year - 1)
+}
+
+// Nor is a date ever owed to what's inside a gap. Between two gaps, and with no margin of theirs
+// taken in, the share rises to its level in that very year.
+pub proof fn no_date_comes_from_a_gap(
+  quotations: [Quotation],
+  method: Method,
+  smoothing: Smoothing,
+  series: Series,
+  level: Percent,
+  year: Int,
+) {
+  require series == Series(quotations, method, smoothing)
+  require (level == 50 and series.turning == :dated(year))
+    or (level == 20 and Rise(series.curve.points).start == :dated(year))
+    or (level == 80 and Rise(series.curve.points).end == :dated(year))
+
+  claim any stretch in series.curve.stretches {
+    taper_rises(series.ledger, stretch, 0, smoothing.reach, level, year)
+  }
 }
 
 // The harm of a wrong leader: take any year in which its curve may have passed half, and any in

@@ -46,7 +46,7 @@ proof fn three_lookups_give_the_taper(
   require reach > 0, first <= year + 1 - reach, stretch.from <= year <= stretch.to
 
   claim every column: Column {
-    tapered(ledger, stretch, reach, year, column)
+    tapered(ledger, stretch, 12, reach, year, column)
       == (
         readings_before(ledger, stretch, first, year + 1 + reach, column)
           - 2 * readings_before(ledger, stretch, first, year + 1, column)
@@ -97,8 +97,8 @@ proof fn a_point_is_on_both(
   } by {
     prove has_year(b.points, point.year)
     prove every column: Column {
-      tapered(ledger_a, stretch, smoothing.reach, point.year, column)
-        == tapered(ledger_b, stretch, smoothing.reach, point.year, column)
+      tapered(ledger_a, stretch, 12, smoothing.reach, point.year, column)
+        == tapered(ledger_b, stretch, 12, smoothing.reach, point.year, column)
     }
   }
 }
