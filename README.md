@@ -23,7 +23,7 @@ quotations, writers and dates are invented, and no speaker has checked the sente
   optionally `copied`, `text` and `translation`. A date is `1350` or `1325-1375`, from 800 to 2100,
   and a blank `copied` means an original. Names that differ only in case or spacing are the same.
   The browser keeps one such study, of up to 10,000 quotations, 2,000 writers and 40 regions. At
-  that size, measuring takes about a second. **Download CSV** gives an example.
+  that size, measuring takes one to three seconds. **Download CSV** gives an example.
 
 ## How it measures
 
@@ -34,7 +34,7 @@ The brief leaves these open, so they're this page's choices. A scholar should ch
 | A vote | Each writer has one, shared equally among their counted quotations. Each of those is spread evenly over its years of composition. |
 | A late copy | One that may have been made more than 50 years after the composition. It's set aside, unless the scholar chooses otherwise. |
 | A gap | Any 25 years that hold fewer than two writers' votes, counted with no rounding. A shorter silence isn't one. No setting changes those numbers. |
-| The curve | The newer form's share, with a triangular taper of ±30 years, or 15 or 50. It never takes in the far side of a gap. |
+| The curve | The newer form's share, with a triangular taper of ±30 years, or 15 or 50. It takes in 12 years of a gap, and never the far side. If those years would make it rise to 20%, 50% or 80% in a year in which it otherwise wouldn't, that stretch of the curve takes in none. |
 | The band | A 95% Wilson interval, whose sample is the writers' votes under the taper. |
 | The turning point | Where the curve rises to half, to the nearest thousandth of a percent. If it does so more than once, it's the crossing that best splits the evidence. |
 | The duration | From 20% to 80%. If an end is in a gap or outside the evidence, only bounds are given. |
@@ -58,10 +58,12 @@ and those that compare two sheets are in promises.stet.
   late copies is listed, with no curve.
 - **The gaps are exact.** The curve has a point for a year just when every 25 years around it hold at
   least two writers' votes, with no rounding. Each point is the tally under the taper, which stops
-  12 years into a gap.
+  where the table says.
 - **Nothing is dated in a gap:** neither the turning point nor an end of the duration. A dated year
   is one in which the curve rises to its level from the year before, and a curve that does that
   just once, and stays there, does get its date.
+- **No date is owed to what's inside a gap.** In a dated year, the share also rises to its level
+  when only the years between the gaps on either side are tallied.
 - **No date rests on a lone writer.** Any 25 years around a dated turning point have counted
   quotations by at least two writers that may be from those years.
 - **The earliest and latest year** at which a curve can have passed a level enclose exactly the

@@ -19,7 +19,7 @@ pub view Explanation() {
     </Note>
     <Note title="Gaps aren’t bridged">
       "A gap is any {gap_years} years that hold fewer than {fewest_votes} writers’ votes. "
-      "The curve stops there, smoothing never reaches across, and nothing in it is given a date."
+      "The curve stops there, smoothing never reaches across, and no date is given in it or drawn from it."
     </Note>
     <Note title="The band goes by writers">
       "It’s a 95% Wilson interval, whose sample is the writers’ votes near each year. "

@@ -107,6 +107,17 @@ pub spec fn rises_in(points: [Point], level: Percent, year: Int) -> Bool {
   }
 }
 
+pub spec fn is_rise(points: [Point], level: Percent, i: Int) -> Bool {
+  0 < i < points.size and not is_at_least(points[i - 1], level) and is_at_least(points[i], level)
+}
+
+pub fn rises_at(points: [Point], level: Percent, i: Int) -> Bool {
+  proved require 0 < i < points.size
+  claim result == is_rise(points, level, i)
+
+  excess(points[i - 1], level) < 0 and excess(points[i], level) >= 0
+}
+
 // How far a point is above the level, weighted by its evidence.
 fn excess(point: Point, level: Percent) -> Int {
   claim result == weight_above(point, level)
@@ -175,6 +186,8 @@ pub fn plausible_years(points: [Point], turning_year: Int) -> Bounds {
 // The change is timed from when one use in five is the newer form until four in five are.
 pub const start_level = 20
 pub const end_level = 80
+
+pub const dated_levels: List<Percent> = [start_level, 50, end_level]
 
 pub data Rise { start: Crossing, end: Crossing }
 

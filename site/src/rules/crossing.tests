@@ -110,7 +110,11 @@ test "where the older form ends at a gap and the newer starts after it, nothing 
   prolific = inside.flat_map(((form, year)) => List.filled(20, quote("Jón", form, "{year}")))
   quotations = yearly(:older, "1350-1399") + prolific + yearly(:newer, "1450-1499")
   points = Series(quotations, method, smoothing).curve.points
-  expect crossing(points, each(20, 50, 80)) is :in_gap(_, _)
+  found = crossing(points, each(20, 50, 80))
+
+  // With a vote for each quotation, he can keep the share on one side of a level throughout.
+  expect found.year() is none
+  if method.weighting == :by_writer { expect found is :in_gap(_, _) }
 }
 
 test "a gap elsewhere doesn't stop the dating" {

@@ -1,6 +1,6 @@
 // The newer form's share, year by year, with its uncertainty.
 import ./census { gap_years }
-import ./crossing { Percent, surplus }
+import ./crossing { Percent, dated_levels, is_rise, rises_at, surplus }
 import ./gaps { Gaps }
 import ./ledger { Ledger }
 import ./votes { Column, Tally, whole }
@@ -92,9 +92,27 @@ spec fn taper_reaches(
   surplus(older, newer, level) >= 0
 }
 
+// How many years of the gaps beside it a stretch takes in.
+pub spec fn margin_of(ledger: Ledger, stretch: Span, reach: Int) -> Int {
+  opaque
+
+  is_harmless = every level in dated_levels {
+    every year in stretch.from..=stretch.to {
+      not taper_rises(ledger, stretch, 12, reach, level, year)
+        or taper_rises(ledger, stretch, 0, reach, level, year)
+    }
+  }
+
+  if is_harmless { 12 } else { 0 }
+}
+
 pub spec fn Point.is_on(self, stretch: Span, ledger: Ledger, reach: Int) -> Bool {
+  @is_tapered(stretch, ledger, margin_of(ledger, stretch, reach), reach)
+}
+
+spec fn Point.is_tapered(self, stretch: Span, ledger: Ledger, margin: Int, reach: Int) -> Bool {
   stretch.from <= @year <= stretch.to and every column: Column {
-    @tally.get(column) == tapered(ledger, stretch, 12, reach, @year, column)
+    @tally.get(column) == tapered(ledger, stretch, margin, reach, @year, column)
   }
 }
 
@@ -139,15 +157,40 @@ pub fn Curve.new(ledger: Ledger, gaps: Gaps, smoothing: Smoothing) -> Curve {
   Curve { stretches, points }
 }
 
-// Smoothing stops half a gap beyond each end of the stretch. If it reached the far side, a change
-// that happened in the gap could be dragged out of it, and dated.
+// A stretch takes in half a gap beyond each end, so that its first and last years don't hang on one
+// writer. But that could drag a change out of the gap, to be dated. So if it makes the share rise
+// to a level in any year in which it otherwise wouldn't, the stretch keeps to its own years.
 fn smoothed(ledger: Ledger, stretch: Span, reach: Int) -> List<Point> {
   proved require 0 < reach <= 50
   claim result.size == stretch.length()
     and every i, point in result { point.year == stretch.from + i }
   claim every point in result { point.is_on(stretch, ledger, reach) }
 
-  (start, end) = (stretch.from - gap_years / 2, stretch.to + gap_years / 2 + 1)
+  wide = taper(ledger, stretch, gap_years / 2, reach)
+  own = taper(ledger, stretch, 0, reach)
+  proof points_rise_with_the_taper(wide, ledger, stretch, 12, reach)
+  proof points_rise_with_the_taper(own, ledger, stretch, 0, reach)
+  if dated_levels.all(level => shares_every_rise(own, wide, level)) { wide } else { own }
+}
+
+fn shares_every_rise(own: [Point], wide: [Point], level: Percent) -> Bool {
+  proved require own.size == wide.size
+  claim result == every i in 1..wide.size { not is_rise(wide, level, i) or is_rise(own, level, i) }
+
+  for i in 1..wide.size {
+    if rises_at(wide, level, i) and not rises_at(own, level, i) { return false }
+  }
+
+  true
+}
+
+fn taper(ledger: Ledger, stretch: Span, margin: Int, reach: Int) -> List<Point> {
+  proved require 0 <= margin <= 12, 0 < reach <= 50
+  claim result.size == stretch.length()
+    and every i, point in result { point.year == stretch.from + i }
+  claim every point in result { point.is_tapered(stretch, ledger, margin, reach) }
+
+  (start, end) = (stretch.from - margin, stretch.to + margin + 1)
   first = stretch.from - reach + 1
 
   // Sums of the ledger's running totals, from which each year's tapered sum takes three lookups.
@@ -156,7 +199,7 @@ fn smoothed(ledger: Ledger, stretch: Span, reach: Int) -> List<Point> {
     invariant sums.size == i + 1
     invariant every j, sum in sums {
       every column: Column {
-        sum.get(column) == readings_before(ledger, stretch, first, first + j, column)
+        sum.get(column) == readings_before(ledger, stretch, margin, first, first + j, column)
       }
     }
 
@@ -164,7 +207,7 @@ fn smoothed(ledger: Ledger, stretch: Span, reach: Int) -> List<Point> {
   }
 
   List.filled_by(stretch.length(), i => {
-    proof three_lookups_give_the_taper(ledger, stretch, reach, first, stretch.from + i)
+    proof three_lookups_give_the_taper(ledger, stretch, margin, reach, first, stretch.from + i)
     later = sums[i + 2 * reach].minus(sums[i + reach])
     earlier = sums[i + reach].minus(sums[i])
     Point { year: stretch.from + i, tally: later.minus(earlier).divided_by(reach) }

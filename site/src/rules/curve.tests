@@ -66,13 +66,28 @@ test "the band is Wilson's interval for the number of writers" {
   expect (low.to_fixed(3), high.to_fixed(3)) == ("0.108", "0.603")
 }
 
-fn plain_tally(ledger: Ledger, stretch: Span, year: Int, reach: Int) -> Tally {
+fn plain_tally(ledger: Ledger, stretch: Span, margin: Int, year: Int, reach: Int) -> Tally {
   var sum = Tally {}
-  for other in stretch.from - 12..=stretch.to + 12 {
+  for other in stretch.from - margin..=stretch.to + margin {
     for _ in 0..reach - (other - year).abs() { sum = sum.plus(ledger.between(other, other)) }
   }
 
   sum.divided_by(reach)
+}
+
+// Each level, with each year in which the share rises to it.
+fn plain_rises(ledger: Ledger, stretch: Span, margin: Int, reach: Int) -> List<(Int, Int)> {
+  var rises = List<(Int, Int)>(), before = 100.0
+  for year in stretch.from..=stretch.to {
+    share = 100.0 * Point { year, tally: plain_tally(ledger, stretch, margin, year, reach) }.share()
+    for level in [20, 50, 80] {
+      if before < F64(level) - 0.000_5 <= share { rises.push((level, year)) }
+    }
+
+    before = share
+  }
+
+  rises
 }
 
 test "the curve matches a slow, plain version" (
@@ -89,8 +104,11 @@ test "the curve matches a slow, plain version" (
 
   for stretch in curve.stretches {
     expect curve.points_in(stretch).size == stretch.length()
+    own_rises = plain_rises(ledger, stretch, 0, smoothing.reach)
+    is_harmless = plain_rises(ledger, stretch, 12, smoothing.reach).all(it => own_rises.has(it))
+    margin = if is_harmless { 12 } else { 0 }
     for point in curve.points_in(stretch) {
-      expect point.tally == plain_tally(ledger, stretch, point.year, smoothing.reach)
+      expect point.tally == plain_tally(ledger, stretch, margin, point.year, smoothing.reach)
       (low, high) = point.band()
       expect low - 0.000_001 <= point.share() <= high + 0.000_001
     }

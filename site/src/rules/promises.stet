@@ -267,6 +267,10 @@ pub proof fn no_date_comes_from_a_gap(
   claim any stretch in series.curve.stretches {
     taper_rises(series.ledger, stretch, 0, smoothing.reach, level, year)
   }
+
+  prove series.follows_its_counts(smoothing)
+
+  curve.a_rise_is_the_stretchs_own(series.curve, series.ledger, series.gaps, smoothing, level, year)
 }
 
 // The harm of a wrong leader: take any year in which its curve may have passed half, and any in

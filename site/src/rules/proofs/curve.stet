@@ -4,6 +4,7 @@ part of curve
 spec fn readings_before(
   ledger: Ledger,
   stretch: Span,
+  margin: Int,
   first: Int,
   end: Int,
   column: Column,
@@ -11,49 +12,126 @@ spec fn readings_before(
   decreases end - first
 
   if end <= first { return 0 }
-  readings_before(ledger, stretch, first, end - 1, column)
-    + ledger.reading(min(max(end - 1, stretch.from - 12), stretch.to + 13), column)
+  readings_before(ledger, stretch, margin, first, end - 1, column)
+    + ledger.reading(min(max(end - 1, stretch.from - margin), stretch.to + margin + 1), column)
 }
 
 proof fn runs_add_up(
   ledger: Ledger,
   stretch: Span,
+  margin: Int,
   reach: Int,
   first: Int,
   year: Int,
   column: Column,
 ) {
-  require reach >= 0, first <= year + 1 - reach, stretch.from <= year <= stretch.to
+  require margin >= 0, reach >= 0, first <= year + 1 - reach, stretch.from <= year <= stretch.to
 
   claim range_list(0, reach).sum(width => {
-    ledger.reading(min(year + width, stretch.to + 12) + 1, column)
-      - ledger.reading(max(year - width, stretch.from - 12), column)
+    ledger.reading(min(year + width, stretch.to + margin) + 1, column)
+      - ledger.reading(max(year - width, stretch.from - margin), column)
   })
-    == readings_before(ledger, stretch, first, year + 1 + reach, column)
-      - 2 * readings_before(ledger, stretch, first, year + 1, column)
-      + readings_before(ledger, stretch, first, year + 1 - reach, column)
+    == readings_before(ledger, stretch, margin, first, year + 1 + reach, column)
+      - 2 * readings_before(ledger, stretch, margin, first, year + 1, column)
+      + readings_before(ledger, stretch, margin, first, year + 1 - reach, column)
 
-  if reach > 0 { runs_add_up(ledger, stretch, reach - 1, first, year, column) }
+  if reach > 0 {
+    runs_add_up(ledger, stretch, margin, reach - 1, first, year, column)
+  }
 }
 
 proof fn three_lookups_give_the_taper(
   ledger: Ledger,
   stretch: Span,
+  margin: Int,
   reach: Int,
   first: Int,
   year: Int,
 ) {
-  require reach > 0, first <= year + 1 - reach, stretch.from <= year <= stretch.to
+  require margin >= 0, reach > 0, first <= year + 1 - reach, stretch.from <= year <= stretch.to
 
   claim every column: Column {
-    tapered(ledger, stretch, 12, reach, year, column)
+    tapered(ledger, stretch, margin, reach, year, column)
       == (
-        readings_before(ledger, stretch, first, year + 1 + reach, column)
-          - 2 * readings_before(ledger, stretch, first, year + 1, column)
-          + readings_before(ledger, stretch, first, year + 1 - reach, column)
+        readings_before(ledger, stretch, margin, first, year + 1 + reach, column)
+          - 2 * readings_before(ledger, stretch, margin, first, year + 1, column)
+          + readings_before(ledger, stretch, margin, first, year + 1 - reach, column)
       ) / reach
   } by {
-    runs_add_up(ledger, stretch, reach, first, year, column)
+    runs_add_up(ledger, stretch, margin, reach, first, year, column)
+  }
+}
+
+proof fn points_rise_with_the_taper(
+  points: [Point],
+  ledger: Ledger,
+  stretch: Span,
+  margin: Int,
+  reach: Int,
+) {
+  require points.size == stretch.length(),
+    every i, point in points {
+      point.year == stretch.from + i and point.is_tapered(stretch, ledger, margin, reach)
+    }
+
+  claim every level in dated_levels {
+    every year in stretch.from..=stretch.to {
+      is_rise(points, level, year - stretch.from)
+        == taper_rises(ledger, stretch, margin, reach, level, year)
+    }
+  }
+}
+
+proof fn like_ledgers_taper_alike(a: Ledger, b: Ledger, stretch: Span, margin: Int, reach: Int) {
+  require a.reads_like(b), 0 <= margin <= 12, 0 < reach <= 50
+
+  claim every year in stretch.from..=stretch.to {
+    every column: Column {
+      tapered(a, stretch, margin, reach, year, column)
+        == tapered(b, stretch, margin, reach, year, column)
+    }
+  }
+}
+
+proof fn like_ledgers_have_like_margins(a: Ledger, b: Ledger, stretch: Span, reach: Int) {
+  require a.reads_like(b), 0 < reach <= 50
+
+  claim margin_of(a, stretch, reach) == margin_of(b, stretch, reach)
+
+  like_ledgers_taper_alike(a, b, stretch, 0, reach)
+  like_ledgers_taper_alike(a, b, stretch, 12, reach)
+}
+
+pub proof fn a_rise_is_the_stretchs_own(
+  curve: Curve,
+  ledger: Ledger,
+  gaps: Gaps,
+  smoothing: Smoothing,
+  level: Percent,
+  year: Int,
+) {
+  require curve.is_drawn_from(ledger, gaps, smoothing)
+  require dated_levels.has(level), crossing.rises_in(curve.points, level, year)
+
+  claim any stretch in curve.stretches {
+    taper_rises(ledger, stretch, 0, smoothing.reach, level, year)
+  }
+
+  prove every stretch in curve.stretches {
+    every other in curve.stretches {
+      not (stretch.has(year) and other.has(year - 1)) or stretch == other
+    }
+  }
+
+  prove any stretch in curve.stretches {
+    taper_rises(
+      ledger,
+      stretch,
+      margin_of(ledger, stretch, smoothing.reach),
+      smoothing.reach,
+      level,
+      year,
+    )
   }
 }
 
@@ -96,10 +174,14 @@ proof fn a_point_is_on_both(
     if point.is_on(stretch, ledger_a, smoothing.reach) { b.points.has(point) }
   } by {
     prove has_year(b.points, point.year)
-    prove every column: Column {
-      tapered(ledger_a, stretch, 12, smoothing.reach, point.year, column)
-        == tapered(ledger_b, stretch, 12, smoothing.reach, point.year, column)
-    }
+    like_ledgers_have_like_margins(ledger_a, ledger_b, stretch, smoothing.reach)
+    like_ledgers_taper_alike(
+      ledger_a,
+      ledger_b,
+      stretch,
+      margin_of(ledger_a, stretch, smoothing.reach),
+      smoothing.reach,
+    )
   }
 }
 
