@@ -75,6 +75,24 @@ test "a sheet with exactly two votes in every 25 years gets its curve and its da
     == ["It’s fragile", "Leaving out any of 12 writers changes the turning point and the duration."]
 }
 
+test "a change that one writer's absence takes away doesn't survive, even with no date" {
+  // The newer form has 4 writers in 10 in 1400, and 5 in 10 in 1500.
+  rows = List.filled_by(20, i => {
+    "{if 6 <= i < 15 { "eg" } else { "ek" }},Writer {i},Strandir,{if i < 10 { 1400 } else { 1500 }}"
+  })
+
+  tab = open_tab("/")
+  bring(tab, "form,writer,region,composed\n{rows.join("\n")}")
+  expect tab.texts(css(".headline")) == ["eg overtook ek, but the evidence can’t say when."]
+  expect tab.texts(css("#survival dd"))
+    == ["It’s fragile", "Leaving out any of 5 writers changes the turning point."]
+  expect tab.texts(css("#spread-turning li span:not(.bar)"))
+    == ["in the gap of 1401–1499", "15 writers", "not by 1500", "5 writers"]
+  expect tab.texts(css(".spreads .upset span:first-child")) == ["not by 1500"]
+  tab.click("Leave out Writer 10")
+  expect tab.texts(css(".headline")) == ["This evidence doesn’t show eg overtaking ek."]
+}
+
 test "the scholar can say that the other form is the newer" {
   tab = open_tab("/")
   tab.click("Use your own")
