@@ -3,7 +3,7 @@ import ./analysis { Analysis, Findings, Series, are_turns_of, from_region, is_tu
 import ./coverage { Coverage }
 import ./crossing { Crossing }
 import ./curve { Smoothing }
-import ./lead { Turn }
+import ./lead { Turn, is_ahead }
 import ./ledger { Ledger, all_but, counted, split_by_writer, writers_in, written_by }
 import ./quotation { Quotation }
 import ./votes { Method }
@@ -174,6 +174,14 @@ fn upsets(usual: Findings, trial: Findings) -> List<Finding> {
 fn stands(finding: Finding, usual: Findings, trial: Findings) -> Bool {
   claim result == survives(finding, usual, trial)
 
+  // The harm of a false survival: without the writer, the newer form no longer overtakes, or starts
+  // to, or must have done so more than 10 years earlier or later.
+  claim if finding == :turning and result {
+    is_overtaking(usual.turning) == is_overtaking(trial.turning)
+      and not is_ahead(usual.turning, trial.turning, 11)
+      and not is_ahead(trial.turning, usual.turning, 11)
+  }
+
   match finding {
     :turning => are_close(usual.turning.year(), trial.turning.year(), year_tolerance)
     :duration => {
@@ -224,6 +232,8 @@ pub spec fn survives(finding: Finding, usual: Findings, trial: Findings) -> Bool
     }
   }
 }
+
+spec fn is_overtaking(turning: Crossing) -> Bool { turning is :dated(_) | :in_gap(_, _) }
 
 spec fn is_within_20(before: Int?, after: Int?) -> Bool {
   if before is some(first) and after is some(second) {
