@@ -61,7 +61,8 @@ view Report() {
     <p class="intro">
       "Everything is measured again with each writer left out in turn. "
       "The result survives if the turning point never moves more than {year_tolerance} years, "
-      "the duration never changes by more than {duration_tolerance}, and the same region leads."
+      "the duration never changes by more than {duration_tolerance}, and the same region leads. "
+      "A turning point with no date has to stay in the same gap, or on the same side of the evidence."
     </p>
     <Spreads/>
     <WriterTable/>

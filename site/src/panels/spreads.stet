@@ -45,11 +45,7 @@ fn bars(trials: [Trial], finding: Finding) -> List<Bar> {
 // A finding in words, with a number by which to put it in order.
 fn answer(findings: Findings, finding: Finding) -> (Text, Int) {
   match finding {
-    :turning => if findings.turning.year() is some(year) {
-      ("{year}", year)
-    } else {
-      ("Not dated", 0)
-    }
+    :turning => (wording.when(findings.turning), findings.turning.bounds().low else 0)
     :duration => (wording.length(findings.rise.years()), findings.rise.years().low else 0)
     :lead => (wording.leader(findings.lead), 0)
   }

@@ -183,13 +183,24 @@ fn stands(finding: Finding, usual: Findings, trial: Findings) -> Bool {
   }
 
   match finding {
-    :turning => are_close(usual.turning.year(), trial.turning.year(), year_tolerance)
+    :turning => is_same_turning(usual.turning, trial.turning)
     :duration => {
       (before, after) = (usual.rise.years(), trial.rise.years())
       are_close(before.low, after.low, duration_tolerance)
         and are_close(before.high, after.high, duration_tolerance)
     }
     :lead => usual.lead.region() == trial.lead.region()
+  }
+}
+
+// One that isn't dated has to stay undated for the same reason. Its gap may widen, but not move.
+fn is_same_turning(usual: Crossing, trial: Crossing) -> Bool {
+  match usual {
+    :dated(year) => are_close(year, trial.year(), year_tolerance)
+    :in_gap(from, to) => trial is :in_gap(start, end) and start <= to and from <= end
+    :before_evidence(_) => trial is :before_evidence(_)
+    :not_reached(_) => trial is :not_reached(_)
+    :no_evidence => trial == :no_evidence
   }
 }
 
@@ -220,8 +231,10 @@ pub spec fn survives(finding: Finding, usual: Findings, trial: Findings) -> Bool
   match finding {
     :turning => match (usual.turning, trial.turning) {
       (:dated(before), :dated(after)) => -10 <= after - before <= 10
-      (:dated(_), _) | (_, :dated(_)) => false
-      else => true
+      (:in_gap(from, to), :in_gap(start, end)) => start <= to and from <= end
+      (:before_evidence(_), :before_evidence(_)) | (:not_reached(_), :not_reached(_)) => true
+      (:no_evidence, :no_evidence) => true
+      else => false
     }
     :duration => is_within_20(usual.rise.shortest(), trial.rise.shortest())
       and is_within_20(usual.rise.longest(), trial.rise.longest())

@@ -78,8 +78,20 @@ test "a finding that there's no answer is upset when one appears" {
   }
 
   expect upsets(undated, answered) == [:turning, :duration, :lead]
-  expect upsets(undated, Findings { ..undated, turning: :no_evidence, lead: :too_few_regions })
-    == []
+  expect upsets(undated, Findings {
+    ..undated,
+    turning: :in_gap(1370, 1480),
+    lead: :too_few_regions,
+  }) == []
+}
+
+test "an undated turning point is upset when it moves to another gap, or out of the evidence" {
+  expect not is_same_turning(
+    :in_gap(1400, 1449),
+    each(Crossing.in_gap(1451, 1499), Crossing.not_reached(1399), Crossing.no_evidence),
+  )
+  expect not is_same_turning(:before_evidence(1400), :not_reached(1500))
+  expect is_same_turning(:not_reached(1500), :not_reached(1480))
 }
 
 // The claims say nothing of a call that panics, and no sheet makes larger sums than this.
