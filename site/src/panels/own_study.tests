@@ -104,6 +104,16 @@ test "the scholar can say that the other form is the newer" {
   expect tab.texts(css(".headline")) == ["This evidence doesn’t show ek overtaking eg."]
 }
 
+test "the scholar's choice of the newer form outlasts a row that spells it with a capital" {
+  tab = open_tab("/")
+  tab.click("Use your own")
+  paste_sheet(tab, century())
+  tab.click(css("label", text: "ek"))
+  tab.click("Measure them")
+  bring(tab, century().replace("ek,Writer 50,", "Ek,Writer 50,"))
+  expect tab.texts(css(".headline")) == ["This evidence doesn’t show Ek overtaking eg."]
+}
+
 test "a faulty sheet is explained, and isn't lost when the dialog is closed" {
   tab = open_tab("/")
   tab.click("Use your own")

@@ -39,6 +39,14 @@ test "a sheet may have semicolons, any order of columns, blank rows and careless
   ]
 }
 
+test "what can't be seen in a heading or a name makes no difference" {
+  study = read_study(
+    "form,writer,region,composed,copied\u{a0}\nek,Sturla,N,1250,\neg,Stur\u{ad}la,N,1250,1650"
+  )
+  expect study.quotations[1].is_late_copy()
+  expect study.quotations.map(it => it.writer) == ["Sturla", "Sturla"]
+}
+
 test "a mistake is named, with its line" {
   expect problem("") == "The first line needs a column headed “form”."
   expect problem("form,writer,composed\n") == "The first line needs a column headed “region”."
