@@ -47,6 +47,40 @@ test "what can't be seen in a heading or a name makes no difference" {
   expect study.quotations.map(it => it.writer) == ["Sturla", "Sturla"]
 }
 
+type Disguise = capitals | space | no_break_space | soft_hyphen | zero_width_space | decomposed
+
+fn disguised(name: Str, disguise: Disguise) -> Text {
+  match disguise {
+    :capitals => unicode.upper(name)
+    :space => " {name.replace(" ", "  ")}"
+    :no_break_space => "{name.replace(" ", "\u{a0}")}\u{a0}"
+    :soft_hyphen => name.replace("r", "r\u{ad}")
+    :zero_width_space => "\u{200b}{name}"
+    :decomposed => unicode.nfd(name)
+  }
+}
+
+test "any heading, form, writer or region can be spelled in any way that reads the same" (
+  disguises: List<Disguise>,
+) {
+  var (heads, names) = (
+    headings.trim().split(',').map(it => "{it}"),
+    ["vér", "Jón Arason", "Efri Vík"].map(it => "{it}"),
+  )
+  plain =
+    read_study("{headings}{names.join(",")},1400,\nvið,Ari,N,1500,\n{names.join(",")},1400,1700")
+  first = names.join(",")
+  for disguise in disguises[..min(disguises.size, 4)] {
+    heads = heads.map(it => disguised(it, disguise))
+    names = names.map(it => disguised(it, disguise))
+  }
+
+  study =
+    read_study("{heads.join(",")}\n{first},1400,\nvið,Ari,N,1500,\n{names.join(",")},1400,1700")
+  expect study == plain
+  expect study.with_newer(names[0]).newer == "vér"
+}
+
 test "a mistake is named, with its line" {
   expect problem("") == "The first line needs a column headed “form”."
   expect problem("form,writer,composed\n") == "The first line needs a column headed “region”."
