@@ -28,12 +28,7 @@ fn reading_of(text: Str) -> Reading {
 }
 
 fn newer_form(study: Study) -> Text {
-  preferred = @picked_newer else shelf.saved.newer
-  if preferred == study.older or preferred == study.newer {
-    preferred
-  } else {
-    study.likely_newer()
-  }
+  study.spelling(@picked_newer else shelf.saved.newer) else study.likely_newer()
 }
 
 fn rewrite(text: Text?) {

@@ -3,7 +3,7 @@ import csv
 import unicode
 import ../rules/quotation { Form, Quotation }
 import ../rules/years { Span, first_year, last_year }
-import ./study { Study, most_quotations }
+import ./study { Study, most_quotations, spelling_key, tidied }
 
 const most_writers = 2_000
 const most_regions = 40
@@ -17,8 +17,7 @@ pub data Problem { message: Text }
 type Names { spellings: Map<Text, Text> = Map() }
 
 fn Names.spelling(edit self, typed: Str) -> Text {
-  tidy = unicode.words(typed).map(word => "{word}").join(" ")
-  @spellings.get_or_insert(unicode.name_key(tidy), tidy)
+  @spellings.get_or_insert(spelling_key(typed), tidied(typed))
 }
 
 type Roll { forms: Names = Names {}, writers: Names = Names {}, regions: Names = Names {} }
@@ -46,7 +45,7 @@ fn read_rows(text: Str, edit roll: Roll) -> List<Quotation> {
   separator = csv.guess_separator(text)
   repaired = csv.repair(text, separator)
   var reader = csv.named_reader(repaired, separator)
-  reader.rename_columns(name => name.trim().lower_ascii())
+  reader.rename_columns(spelling_key)
   if required_columns.first_where(name => not reader.names.has(name)) is some(name) {
     fail Problem { message: "The first line needs a column headed “{name}”." }
   }

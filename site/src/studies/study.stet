@@ -10,6 +10,15 @@ pub const most_quotations = 10_000
 
 pub data Study { older: Text, newer: Text, about: Text, quotations: List<Quotation> }
 
+// Two headings, forms or names are the same if they differ only in case, in spacing, or in
+// characters that aren't drawn, such as a soft hyphen.
+pub fn spelling_key(typed: Str) -> Text {
+  visible = Text.from_chars(typed.char_list().filter(it => not unicode.is_default_ignorable(it)))
+  unicode.name_key(tidied(visible))
+}
+
+pub fn tidied(typed: Str) -> Text { unicode.words(typed).map(word => "{word}").join(" ") }
+
 pub fn Study.word(self, form: Form) -> Str {
   match form {
     :older => @older
@@ -17,8 +26,13 @@ pub fn Study.word(self, form: Form) -> Str {
   }
 }
 
+// The study's own spelling of a word, if that's one of its two forms.
+pub fn Study.spelling(self, word: Str) -> Text? {
+  [@older, @newer].first_where(it => spelling_key(it) == spelling_key(word))
+}
+
 pub fn Study.with_newer(self, word: Str) -> Study {
-  if word != @older { return self }
+  if @spelling(word) != @older { return self }
   quotations =
     @quotations.map(it => Quotation { ..it, form: if it.form == :older { :newer } else { :older } })
   Study { ..self, older: @newer, newer: @older, quotations }
@@ -28,7 +42,7 @@ pub fn Study.with_newer(self, word: Str) -> Study {
 // from turning the change round. If the votes can't say, it's the later in the alphabet, so that it
 // never depends on which row comes first.
 pub fn Study.likely_newer(self) -> Text {
-  is_alphabetical = unicode.name_key(@older) < unicode.name_key(@newer)
+  is_alphabetical = spelling_key(@older) < spelling_key(@newer)
   @with_newer(if is_alphabetical { @newer } else { @older }).later_by_votes()
 }
 
