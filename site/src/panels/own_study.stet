@@ -123,7 +123,15 @@ view Verdict() {
     match @reading {
       :blank => {}
       :faulty(message) => <p class="danger">{message}</p>
-      :sound(study) => <p>"Found {wording.extent(study.quotations)}."</p>
+      :sound(study) => {
+        <p>"Found {wording.extent(study.quotations)}."</p>
+        if study.quotations.all(it => it.is_original()) {
+          <p>
+            "Every one counts as an original. If some are copies, their dates need a column headed "
+            <b>"copied"</b> "."
+          </p>
+        }
+      }
     }
   </div>
   if @reading is :sound(study) {

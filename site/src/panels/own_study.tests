@@ -97,7 +97,8 @@ test "the scholar can say that the other form is the newer" {
   tab = open_tab("/")
   tab.click("Use your own")
   paste_sheet(tab, century())
-  expect tab.texts(css("#verdict")) == ["Found 100 quotations by 100 writers, with 0 late copies."]
+  expect tab.texts(css("#verdict p"))[..1]
+    == ["Found 100 quotations by 100 writers, with 0 late copies."]
   expect tab.is_checked("eg")
   tab.click(css("label", text: "ek"))
   tab.click("Measure them")
@@ -112,6 +113,16 @@ test "the scholar's choice of the newer form outlasts a row that spells it with 
   tab.click("Measure them")
   bring(tab, century().replace("ek,Writer 50,", "Ek,Writer 50,"))
   expect tab.texts(css(".headline")) == ["This evidence doesn’t show Ek overtaking eg."]
+}
+
+test "a sheet in which no date of copying was found says so, since its heading may be wrong" {
+  tab = open_tab("/")
+  tab.click("Use your own")
+  rows = "\nek,Ari,N,1400,\neg,Jón,N,1200,1700"
+  paste_sheet(tab, "form,writer,region,composed,{each("copy", "Copied in", "")}{rows}")
+  expect tab.has_text(css("#verdict"), "Every one counts as an original")
+  paste_sheet(tab, "form,writer,region,composed,copied{rows}")
+  expect tab.texts(css("#verdict")) == ["Found 2 quotations by 2 writers, with 1 late copy."]
 }
 
 test "a faulty sheet is explained, and isn't lost when the dialog is closed" {
