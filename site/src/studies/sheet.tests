@@ -81,6 +81,22 @@ test "any heading, form, writer or region can be spelled in any way that reads t
   expect study.with_newer(names[0]).newer == "vér"
 }
 
+// A spreadsheet puts its cells on the clipboard as they are, with tabs between them.
+fn pasted(texts: [Text]) -> Text {
+  rows = List.filled_by(texts.size, i => "f{i % 2}\tAri\tN\t1400\t{texts[i]}")
+  "form\twriter\tregion\tcomposed\ttext\n{rows.join("\n")}"
+}
+
+test "a pasted sentence may have speech in it" {
+  texts: List<Text> = ["Hann sagði \"ek fer\"", "\"Eg fer,\" sagði hann"]
+  expect read_study(pasted(texts)).quotations.map(it => it.text) == texts
+}
+
+test "a pasted sentence that opens a quote doesn't swallow the rows under it" {
+  expect problem(pasted(["\"Ek fer", "Eg fer", "heim\"", "Eg kem"]))
+    == "On line 2, a cell opens a quote that runs on into the next row."
+}
+
 test "a mistake is named, with its line" {
   expect problem("") == "The first line needs a column headed “form”."
   expect problem("form,writer,composed\n") == "The first line needs a column headed “region”."
