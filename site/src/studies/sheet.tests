@@ -97,6 +97,22 @@ test "a pasted sentence that opens a quote doesn't swallow the rows under it" {
     == "On line 2, a cell opens a quote that runs on into the next row."
 }
 
+test "whatever its quotation marks, a pasted sheet that's accepted has a quotation for each row" (
+  marks: List<(Bool, Bool, Bool)>,
+) {
+  texts = marks.map(((opens, has_inner, closes)) => {
+    "{if opens { "\"" } else { "" }}ek{if has_inner { "\"" } else { "" }} fer{if closes { "\"" } else { "" }}"
+  })
+
+  study = read_study(pasted(texts)) catch _ {
+    // Only a quote at the start of a cell can be taken for the start of a quoted one.
+    expect texts.size < 2 or texts.any(it => it.starts_with("\""))
+    return
+  }
+
+  expect study.quotations.size == texts.size
+}
+
 test "a mistake is named, with its line" {
   expect problem("") == "The first line needs a column headed “form”."
   expect problem("form,writer,composed\n") == "The first line needs a column headed “region”."
