@@ -43,7 +43,13 @@ pub fn read_study(text: Str) -> Study fails Problem {
 
 fn read_rows(text: Str, edit roll: Roll) -> List<Quotation> {
   separator = csv.guess_separator(text)
-  repaired = csv.repair(text, separator)
+
+  // A spreadsheet pastes its cells with tabs between them, and doesn't escape their quotes.
+  is_pasted = separator == '\t'
+  repaired = csv.repair(text, separator, csv.Leniency {
+    quotes: if is_pasted { :allow_stray } else { :strict },
+  })
+
   var reader = csv.named_reader(repaired, separator)
   reader.rename_columns(spelling_key)
   if required_columns.first_where(name => not reader.names.has(name)) is some(name) {
@@ -53,6 +59,10 @@ fn read_rows(text: Str, edit roll: Roll) -> List<Quotation> {
   var quotations = List<Quotation>()
   while reader.next() {
     if reader.row.all(it => it.is_blank()) { continue }
+    if is_pasted and reader.row.any(it => it.has('\n') and it.has('\t')) {
+      fail on_line(reader, "a cell opens a quote that runs on into the next row")
+    }
+
     if quotations.size == most_quotations { fail too_many(most_quotations, "quotations") }
     quotations.push(read_row(reader, edit roll))
   }
