@@ -138,6 +138,51 @@ test "a faulty sheet is explained, and isn't lost when the dialog is closed" {
   expect tab.value("Quotations as CSV") == faulty
 }
 
+test "a reload asks first, while there are quotations that the browser hasn't kept" {
+  tab = open_tab("/")
+  is_storage_full = each(false, true)
+  tab.set_storage_full(is_storage_full)
+  tab.click("Use your own")
+  paste_sheet(tab, century())
+  tab.click(if is_storage_full { "Measure them" } else { "Close" })
+
+  // A test's tab answers no.
+  tab.reload()
+  tab.click("Use your own")
+  expect tab.value("Quotations as CSV") == century()
+}
+
+test "a file asks before it replaces quotations that were typed, or kept" {
+  tab = open_tab("/")
+  tab.add_file("other.csv", "text/csv", century(first_newer_year: 1410).bytes)
+  if each(false, true) { bring(tab, century()) }
+  tab.click("Use your own")
+  paste_sheet(tab, century())
+  tab.drop_files(css(".drop-zone"), ["other.csv"])
+  tab.click("Cancel")
+  expect tab.value("Quotations as CSV") == century()
+  tab.drop_files(css(".drop-zone"), ["other.csv"])
+  tab.click("Replace")
+  expect tab.value("Quotations as CSV") == century(first_newer_year: 1410)
+}
+
+test "a sheet asks before it replaces one that another tab kept while it was being typed" {
+  (first, second) = (open_tab("/"), open_tab("/"))
+  first.click("Use your own")
+  paste_sheet(first, century())
+  bring(second, century(first_newer_year: 1410))
+  wait(1s)
+  first.click("Measure them")
+  wait(1s)
+  expect second.texts(css(".headline")) == ["eg overtook ek around 1410."]
+  first.click("Cancel")
+  expect first.value("Quotations as CSV") == century()
+  first.click("Measure them")
+  first.click("Replace")
+  wait(1s)
+  expect second.texts(css(".headline")) == ["eg overtook ek around 1400."]
+}
+
 test "too few quotations get no curve, and no findings" {
   tab = open_tab("/")
   bring(tab, "form,writer,region,composed,copied\nek,Ari,N,1400,1700\neg,Ari,N,1500,1700")
