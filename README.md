@@ -23,7 +23,8 @@ quotations, writers and dates are invented, and no speaker has checked the sente
   optionally `copied`, `text` and `translation`. A date is `1350` or `1325-1375`, from 800 to 2100,
   and a blank `copied` means an original. Names and headings that differ only in case, spacing or
   invisible characters are the same. The browser keeps one such study, of up to 10,000 quotations, 2,000 writers and 40 regions. At
-  that size, measuring takes one to three seconds. **Download CSV** gives an example.
+  that size, measuring takes one to three seconds. **Download CSV** gives an example. The page asks
+  before a reload, a file or another tab's sheet would throw your quotations away.
 
 ## How it measures
 

@@ -16,6 +16,7 @@ Saved is Json
 live slot = storage.slot("own-study", Saved {}, on.outside_change: desk.reopen_own())
 
 pub live saved = @slot.value
+pub live is_unkept = @slot.has_failed
 pub live own = study_of(@saved)
 
 pub live choices =

@@ -1,4 +1,5 @@
 // The dialog in which a scholar brings their own quotations.
+import router
 import uploads
 import widgets/dialog
 import ../shelf { Saved }
@@ -16,11 +17,20 @@ type Reading = blank | faulty(Text) | sound(Study)
 
 // What's been typed outlasts the dialog, which a stray click can close.
 var draft: Text? = none
+
+// The sheet that was kept when the draft was begun. Another tab may have replaced it since.
+var drafted_from = ""
 var picked_newer: Text? = none
 var is_file_unreadable = false
 
 live sheet_text = @draft else shelf.saved.sheet
 live reading = reading_of(@sheet_text)
+
+task guard_unkept_work {
+  run while @sheet_text != shelf.saved.sheet or shelf.is_unkept
+
+  await router.ask_before_leaving("Leave without keeping your quotations?")
+}
 
 fn reading_of(text: Str) -> Reading {
   if text.is_blank() { return :blank }
@@ -32,6 +42,7 @@ fn newer_form(study: Study) -> Text {
 }
 
 fn rewrite(text: Text?) {
+  if @draft is none { @drafted_from = shelf.saved.sheet }
   @draft = text
   @is_file_unreadable = false
 }
@@ -39,7 +50,15 @@ fn rewrite(text: Text?) {
 action open_file(file: File) {
   restart if running
 
-  if await Files.read_text(file) is some(text) { rewrite(text) } else { @is_file_unreadable = true }
+  text = await Files.read_text(file) else {
+    @is_file_unreadable = true
+    return
+  }
+
+  if @sheet_text.is_blank()
+      or await confirm_replacing("Replace these quotations with the file’s?") {
+    rewrite(text)
+  }
 }
 
 // `on.change` is sent once a study has been kept or forgotten.
@@ -51,14 +70,20 @@ pub view OwnStudyDialog(on.close, on.change) {
     on.change()
   }
 
+  fn measure() {
+    :sound(study) = @reading else return
+    saved = Saved { sheet: @sheet_text, newer: newer_form(study) }
+    is_overtaken = @draft is not none and shelf.saved.sheet != @drafted_from
+    if not is_overtaken
+        or await confirm_replacing(
+          "Another tab has changed your quotations. Replace them with these?"
+        ) {
+      keep(saved)
+    }
+  }
+
   <dialog.Dialog class="own-study" aria-labelledby="own-title" on.close={on.close()}>
-    <form
-      on.submit={
-        if @reading is :sound(study) {
-          keep(Saved { sheet: @sheet_text, newer: newer_form(study) })
-        }
-      }
-    >
+    <form on.submit={await measure()}>
       <h2 id="own-title">"Your own quotations"</h2>
       <p>
         "Paste from a spreadsheet, or open a CSV file, with the columns "
@@ -113,6 +138,10 @@ fn confirm_forgetting() -> Bool {
     accept: "Remove",
     is_destructive: true,
   )
+}
+
+fn confirm_replacing(question: Str) -> Bool {
+  await dialog.confirm(question, accept: "Replace", is_destructive: true)
 }
 
 view Verdict() {

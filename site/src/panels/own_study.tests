@@ -145,11 +145,13 @@ test "a reload asks first, while there are quotations that the browser hasn't ke
   tab.click("Use your own")
   paste_sheet(tab, century())
   tab.click(if is_storage_full { "Measure them" } else { "Close" })
-
-  // A test's tab answers no.
   tab.reload()
-  tab.click("Use your own")
-  expect tab.value("Quotations as CSV") == century()
+  expect tab.browser_messages() == ["Leave site?"]
+
+  tab.set_storage_full(false)
+  bring(tab, century())
+  tab.reload()
+  expect tab.browser_messages() == ["Leave site?"]
 }
 
 test "a file asks before it replaces quotations that were typed, or kept" {
