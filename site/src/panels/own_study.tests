@@ -185,6 +185,20 @@ test "a sheet asks before it replaces one that another tab kept while it was bei
   expect second.texts(css(".headline")) == ["eg overtook ek around 1400."]
 }
 
+test "undoing a fire doesn't let later duplicates take the page past its limit" {
+  tab = open_tab("/")
+  bring(
+    tab,
+    century() + "\nek,Jón,Strandir,1350".repeat(2) + "\neg,Jón,Strandir,1410".repeat(1_998),
+  )
+  tab.click("Burn the turning years")
+  for _ in 0..3 { tab.click("Duplicate the busiest writer") }
+  tab.click("Undo experiment 1")
+  expect tab.has_text(css("#in-view"), " of 8,100 ")
+  expect tab.texts(css(".tried li"))
+    == ["Duplicated Jón", "Duplicated Jón", "Duplicated Jón (skipped: too many quotations)"]
+}
+
 test "too few quotations get no curve, and no findings" {
   tab = open_tab("/")
   bring(tab, "form,writer,region,composed,copied\nek,Ari,N,1400,1700\neg,Ari,N,1500,1700")
