@@ -2,11 +2,11 @@
 import ./rules/analysis { Analysis, Series }
 import ./rules/curve { Smoothing }
 import ./rules/experiments { Experiment, after_all, forgery_count }
+import ./rules/quotation { most_quotations }
 import ./rules/trials { leave_each_out }
 import ./rules/votes { Method }
 import ./shelf { Choice }
 import ./studies/samples { Sample }
-import ./studies/study { most_quotations }
 
 // Every quotation taken at face value, for comparison.
 const naive_method = Method { weighting: :by_quotation, late_copies: :by_composition }

@@ -1,6 +1,6 @@
 // Ways to tamper with the evidence, to see what the findings will stand.
 import ./ledger { all_but, counted, written_by }
-import ./quotation { Quotation }
+import ./quotation { Quotation, most_quotations }
 import ./repeats { is_repeated }
 import ./years { Span, last_year }
 
@@ -35,6 +35,8 @@ pub fn tampered(quotations: [Quotation], experiment: Experiment) -> List<Quotati
 }
 
 pub fn after_all(quotations: [Quotation], experiments: [Experiment]) -> List<Quotation> {
+  claim result.size <= max(quotations.size, most_quotations)
+
   var current = quotations.list()
   for experiment in experiments { current = tampered(current, experiment) }
   current

@@ -4,6 +4,9 @@ import ./years { Span }
 // A scribe who worked this long after the author may have put in his own generation's forms.
 pub const late_copy_years = 50
 
+// Beyond this, leaving out each writer in turn would stall the page for too long.
+pub const most_quotations = 10_000
+
 pub type Form = older | newer
 
 // In a writer's own manuscript, `copied` is the same as `composed`.

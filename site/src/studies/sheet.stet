@@ -1,9 +1,9 @@
 // Reads and writes a study as CSV, with a row for each quotation.
 import csv
 import unicode
-import ../rules/quotation { Form, Quotation }
+import ../rules/quotation { Form, Quotation, most_quotations }
 import ../rules/years { Span, first_year, last_year }
-import ./study { Study, most_quotations, spelling_key, tidied }
+import ./study { Study, spelling_key, tidied }
 
 const most_writers = 2_000
 const most_regions = 40

@@ -5,9 +5,6 @@ import ../rules/quotation { Form, Quotation }
 import ../rules/votes { Method }
 import ../rules/years { first_year, last_year }
 
-// Beyond this, leaving out each writer in turn would stall the page for too long.
-pub const most_quotations = 10_000
-
 pub data Study { older: Text, newer: Text, about: Text, quotations: List<Quotation> }
 
 // Two headings, forms or names are the same if they differ only in case, in spacing, or in
