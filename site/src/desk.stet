@@ -33,7 +33,9 @@ pub live study = if @choice is :sample(sample) {
   shelf.own else Sample.man.study()
 }
 
-pub live quotations = after_all(@study.quotations, @tried)
+live aftermath = after_all(@study.quotations, @tried)
+pub live quotations = @aftermath.quotations
+pub live skipped = @aftermath.skipped
 pub live analysis = Analysis(@quotations, @method, @smoothing)
 pub live findings = @analysis.findings()
 pub live trials = leave_each_out(@quotations, @analysis)

@@ -28,7 +28,10 @@ pub view Experiments() {
     <ol class="tried" tabindex="-1">
       for i, experiment in desk.tried key i {
         <li>
-          <span>{describe(experiment)}</span>
+          <span>
+            {describe(experiment)}
+            if desk.skipped.has(i) { " (skipped: too many quotations)" }
+          </span>
           <button
             class="ghost icon small"
             aria-label="Undo experiment {i + 1}"

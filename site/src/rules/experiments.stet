@@ -34,12 +34,20 @@ pub fn tampered(quotations: [Quotation], experiment: Experiment) -> List<Quotati
   }
 }
 
-pub fn after_all(quotations: [Quotation], experiments: [Experiment]) -> List<Quotation> {
-  claim result.size <= max(quotations.size, most_quotations)
+// `skipped` has the positions of the experiments that would have made too many quotations. One that
+// fitted when it was tried may not once an earlier one is taken back.
+pub data Aftermath { quotations: List<Quotation>, skipped: List<Int> }
 
-  var current = quotations.list()
-  for experiment in experiments { current = tampered(current, experiment) }
-  current
+pub fn after_all(quotations: [Quotation], experiments: [Experiment]) -> Aftermath {
+  claim result.quotations.size <= max(quotations.size, most_quotations)
+
+  var current = quotations.list(), skipped = List<Int>()
+  for i, experiment in experiments {
+    next = tampered(current, experiment)
+    if next.size <= max(current.size, most_quotations) { current = next } else { skipped.push(i) }
+  }
+
+  Aftermath { quotations: current, skipped }
 }
 
 fn forgeries(span: Span, regions: [Text]) -> List<Quotation> {

@@ -11,7 +11,7 @@ test "duplicating a writer, again and again, changes nothing in any region" (
 ) {
   quotations = sketched(sketches)
   writer = most_prolific(quotations) else return
-  doubled = after_all(quotations, [:duplicate(writer), :duplicate(writer)])
+  doubled = after_all(quotations, [:duplicate(writer), :duplicate(writer)]).quotations
   expect doubled.size == quotations.size + 3 * quotations.count(it => it.writer == writer)
   expect Analysis(doubled, Method { late_copies }, smoothing)
     == Analysis(quotations, Method { late_copies }, smoothing)
