@@ -24,3 +24,10 @@ test "the band and the area leave out a stretch that's out of view" {
   expect area(broken_curve(), early, :newer) == "M5.00,100.00 5.00,100.00 15.00,70.00 15.00,100.00Z"
   expect area(broken_curve(), early, :older) == "M5.00,0.00 5.00,100.00 15.00,70.00 15.00,0.00Z"
 }
+
+test "a stretch of a single year is drawn across that year" {
+  lone = Curve { stretches: [span("1410")], points: [point(1410, 30)] }
+  expect line(lone, half_century) == "M20.00,70.00 22.00,70.00"
+  expect band(lone, half_century) == "M20.00,39.68 22.00,39.68 22.00,89.22 20.00,89.22Z"
+  expect area(lone, half_century, :newer) == "M20.00,100.00 20.00,70.00 22.00,70.00 22.00,100.00Z"
+}
