@@ -31,3 +31,20 @@ test "a stretch of a single year is drawn across that year" {
   expect band(lone, half_century) == "M20.00,39.68 22.00,39.68 22.00,89.22 20.00,89.22Z"
   expect area(lone, half_century, :newer) == "M20.00,100.00 20.00,70.00 22.00,70.00 22.00,100.00Z"
 }
+
+type Length = Int where 1 <= it <= 4
+
+test "every stretch in view is drawn at least a year wide" (lengths: List<Length>) {
+  stretches =
+    List.filled_by(min(lengths.size, 10), i => span("{1400 + 5 * i}-{1399 + 5 * i + lengths[i]}"))
+  points = stretches.flat_map(it => List.filled_by(it.length(), i => point(it.from + i, 30)))
+  curve = Curve { stretches, points }
+  path =
+    each(line(curve, half_century), band(curve, half_century), area(curve, half_century, :older))
+  drawn = path.split('M').list()[1..]
+  expect drawn.size == stretches.size
+  for piece in drawn {
+    across = piece.split(' ').map(it => it.cut('.').0.to_int() else panic("it's a number"))
+    expect (across.max() else 0) - (across.min() else 0) >= 2
+  }
+}
