@@ -62,6 +62,15 @@ test "dragging moves the years with the pointer, until it's let go" {
   expect tab.texts(css(".readout")) == ["1379: 50% (band 32% to 69%)"]
 }
 
+test "any year's share and band can be read without a pointer" {
+  tab = open_tab("/")
+  tab.type("Share in the year", "1379")
+  expect tab.texts(css("#year-reading")) == ["1379: 50% (band 32% to 69%)"]
+  tab.click("ek → eg")
+  tab.type("Share in the year", "1420")
+  expect tab.texts(css("#year-reading")) == ["1420: too little evidence"]
+}
+
 fn dot_count(tab: BrowserTab, kind: Str) -> Int {
   path = tab.attribute(css(".dots {kind}"), "d") else panic("there's a path for each kind")
   path.bytes.count(it => it == 'M')
