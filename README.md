@@ -18,6 +18,7 @@ quotations, writers and dates are invented, and no speaker has checked the sente
 
 - **Zoom** by the buttons, the slider, a double click, a pinch, Ctrl-scroll or the + and − keys. The
   dots become words, and then sentences. Click one, or a row of the last table, to read it in full.
+- **Read a year's share** and its band by pointing at the chart, or by typing the year under it.
 - **Try to fool it** by duplicating a writer, forging late copies or burning the turning years.
 - **Use your own** takes CSV with the columns `form`, `writer`, `region` and `composed`, and
   optionally `copied`, `text` and `translation`. A date is `1350` or `1325-1375`, from 800 to 2100,

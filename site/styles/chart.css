@@ -129,6 +129,14 @@
   .primary { min-width: 8.5rem }
 }
 
+.year-reading {
+  margin-top: 0.4rem;
+  font-size: 0.85rem;
+
+  label { display: flex; flex-direction: row; align-items: center; gap: 0.5rem; margin: 0; font-size: inherit }
+  input { width: 5rem }
+}
+
 .chart figcaption { margin-top: 0.4rem; color: var(--muted-foreground); font-size: 0.8rem }
 
 /* As the scholar zooms in, the curve gives way to the quotations. */
@@ -181,7 +189,7 @@
 
 @media (width < 40rem) {
   .chart { grid-template-columns: 2.1rem minmax(0, 1fr) }
-  .chart > :is(.legend, .zoom, figcaption) { grid-column: 1 / -1 }
+  .chart > :is(.legend, .zoom, .year-reading, figcaption) { grid-column: 1 / -1 }
   .chart > .share-axis { padding-right: 0.2rem; font-size: 0.68rem }
   .zoom > :first-child { flex-basis: 100% }
   .zoom output { margin-right: auto }

@@ -2,6 +2,8 @@
 import icons { Icon }
 import widgets/range_slider { Range }
 import ../desk
+import ../rules/years { Year }
+import ../wording
 import ./layers { YearAxis }
 import ./lens
 import ./plot { Plot }
@@ -20,6 +22,7 @@ pub view Chart() {
       <output id="years-shown">{lens.years.text()}</output>
       <ZoomButtons/>
     </div>
+    <YearReading/>
     <figcaption>
       "Each dot is a quotation, sized by its part of a vote. Click one to read it. Drag to move, and double-click, pinch or Ctrl-scroll to zoom."
     </figcaption>
@@ -56,6 +59,18 @@ view YearSlider() {
     value={edit @range}
     on.input={lens.show(Viewport { from: F64(@range.low), to: F64(@range.high + 1) })}
   />
+}
+
+// What the readout shows under the pointer, for anyone who has none.
+view YearReading() {
+  var year: Year? = none
+
+  <div class="year-reading row">
+    <label>"Share in the year" <input inputmode="numeric" value={edit @year}/></label>
+    <output id="year-reading">
+      if @year is some(year) { {wording.reading(desk.analysis.country.curve, year)} }
+    </output>
+  </div>
 }
 
 view ZoomButtons() {
