@@ -34,6 +34,21 @@ test "a lead over a region that isn't dated is only a least margin" {
   expect lead_detail(north) == "Fewer than two regions have enough evidence."
 }
 
+test "a lead says if a region had too little evidence to be compared" {
+  north = yearly(:older, "1350-1399") + yearly(:newer, "1400-1450")
+  south =
+    yearly(:older, "1350-1429", region: "South") + yearly(:newer, "1430-1480", region: "South")
+  west = List.filled_by(10, i => quote("Writer {i}", :newer, "{1200 + 26 * i}", region: "West"))
+  expect lead_detail(north + south + west)
+    == "It turned 30 years before the next. West has too little evidence to compare."
+  expect lead_detail(north + south + west + [quote("Ari", :newer, "1200", region: "East")])
+    == "It turned 30 years before the next. 2 regions have too little evidence to compare."
+
+  // A region that has only late copies changes nothing.
+  expect lead_detail(north + south + west.map(it => copied_in(it, "1900")))
+    == "It turned 30 years before the next."
+}
+
 test "regions that turned in the same year have no leader, and the page says why" {
   north = yearly(:older, "1350-1399") + yearly(:newer, "1400-1450")
   south =
