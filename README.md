@@ -40,7 +40,7 @@ The brief leaves these open, so they're this page's choices. A scholar should ch
 | The band | A 95% Wilson interval, whose sample is the writers' votes under the taper. |
 | The turning point | Where the curve rises to half, to the nearest thousandth of a percent. If it does so more than once, it's the crossing that best splits the evidence. |
 | The duration | From 20% to 80%. If an end is in a gap or outside the evidence, only bounds are given. |
-| The leader | The region whose latest possible turning point is before every other's earliest. A region with no curve isn't compared. The page says if the lead is within the bands. |
+| The leader | The region whose latest possible turning point is before every other's earliest. A region with no curve isn't compared. The page says so, and says if the lead is within the bands. |
 | Surviving | Without any one writer, the turning point moves at most 10 years, the duration changes by at most 20, and the leader is the same. A finding of "no answer" has to stay one, and an undated turning point has to stay in the same gap, or on the same side of the evidence. |
 
 ## What's proved

@@ -50,7 +50,7 @@ view Report() {
   <Chapter title="Region by region">
     <p class="intro">
       "Each region is measured from its own quotations. "
-      "One leads only if its curve can be shown to pass half before all the others."
+      "One leads only if its curve can be shown to pass half before every other region’s curve."
     </p>
     <div class="regions">
       <RegionCharts/>

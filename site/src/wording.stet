@@ -94,7 +94,7 @@ pub fn leadership(analysis: Analysis, lead: Lead) -> Answer {
         ", though that’s within the uncertainty"
       }
 
-      "It turned {if is_exact { "" } else { "at least " }}{years(margin)} before the next{caveat}."
+      "It turned {if is_exact { "" } else { "at least " }}{years(margin)} before the next{caveat}.{left_out(analysis)}"
     }
     :unclear => if is_exact {
       "The earliest regions turned in the same year."
@@ -105,6 +105,18 @@ pub fn leadership(analysis: Analysis, lead: Lead) -> Answer {
   }
 
   Answer { figure: leader(lead), detail }
+}
+
+// A region that has counted quotations, but no curve, may have turned before the leader.
+fn left_out(analysis: Analysis) -> Text {
+  thin = analysis.regions.filter(
+    it => it.series.turning == :no_evidence and it.series.ledger.total().writers > 0
+  )
+  match thin {
+    [] => ""
+    [region] => " {region.name} has too little evidence to compare."
+    else => " {thin.size} regions have too little evidence to compare."
+  }
 }
 
 pub fn survival(trials: [Trial]) -> Answer {

@@ -13,8 +13,8 @@ pub fn Lead.region(self) -> Text? {
 }
 
 // A region leads only if the latest that it can have turned is before the earliest that any other
-// can have. So a gap in one region's evidence can't hand the lead to another. A region with no
-// curve at all isn't compared.
+// can have. So a gap in one region's curve can't hand the lead to another. But a region with no
+// curve at all isn't compared, and may have been first.
 pub fn lead(turns: [Turn]) -> Lead {
   claim (result == :too_few_regions) == (compared(turns).size < 2)
   claim if result is :led(region, years) {
