@@ -130,6 +130,7 @@
 }
 
 .year-reading {
+  align-items: center;
   margin-top: 0.4rem;
   font-size: 0.85rem;
 
