@@ -9,6 +9,28 @@ has only been tried in Chromium.
     stet prove          # proves the claims
     stet release        # writes the site to site/dist
 
+## Questions for the owner
+
+The brief doesn't settle these, and each can give a scholar a wrong impression. The claims allow
+them.
+
+1. **Should a period with more writers pull the date toward itself?** With one writer a year using
+   the older form until 1399, and five a year using the newer from 1400, the page says 1387, with a
+   band of 1383 to 1391. That's before any newer quotation, and it can decide which region leads.
+   Weighting years equally would stop it, but would let thin years count for more.
+2. **Is a silence of under 25 years a gap?** Here it isn't, so a turning point can be dated inside
+   one. A stricter rule would leave more regions with no date.
+3. **Should a leader be named when another region has no curve?** It is, with a note, though that
+   region may have been first. Otherwise one stray quotation from a new region would unseat it.
+4. **Are two identical rows one quotation?** They count as two. Repeating all of a writer's rows
+   changes nothing, but repeating only some moves that writer's one vote toward those.
+5. **Should a row's two dates narrow each other?** They don't. A text of 1300-1500 that was copied
+   in 1320 is still spread up to 1500, and one that's dated by its copy can be spread over years
+   before it was composed. The same range in both columns means an original, however long it is.
+6. **Is a stall on a contrived sheet acceptable?** If leaving out each of hundreds of writers leaves
+   exactly two votes in some 25 years, the slow, exact count runs for each. Such a sheet of 5,810
+   rows froze the page for nearly a minute.
+
 ## Using it
 
 The page starts with three studies. Icelandic really went through these changes, but the
@@ -23,9 +45,10 @@ quotations, writers and dates are invented, and no speaker has checked the sente
 - **Use your own** takes CSV with the columns `form`, `writer`, `region` and `composed`, and
   optionally `copied`, `text` and `translation`. A date is `1350` or `1325-1375`, from 800 to 2100,
   and a blank `copied` means an original. Names and headings that differ only in case, spacing or
-  invisible characters are the same. The browser keeps one such study, of up to 10,000 quotations, 2,000 writers and 40 regions. At
-  that size, measuring takes one to three seconds. **Download CSV** gives an example. The page asks
-  before a reload, a file or another tab's sheet would throw your quotations away.
+  invisible characters are the same. The browser keeps one such study, of up to 10,000 quotations,
+  2,000 writers and 40 regions. At that size, measuring takes one to three seconds. **Download CSV**
+  gives an example. The page asks before a reload, a file or another tab's sheet would throw your
+  quotations away.
 
 ## How it measures
 
@@ -56,18 +79,18 @@ and those that compare two sheets are in promises.stet.
   and no finding without any one writer.
 - **With writers weighted equally, duplicating one writer's quotations changes none of those
   either,** however many times all of theirs are repeated, and wherever the copies are put.
-- **Nor do late copies, while they're set aside,** in any number and anywhere. A region that has only
-  late copies is listed, with no curve.
-- **The gaps are exact.** The curve has a point for a year just when every 25 years around it hold at
-  least two writers' votes, with no rounding. Each point is the tally under the taper, which stops
-  where the table says.
+- **Nor do late copies, while they're set aside,** in any number and anywhere. A region that has
+  only late copies is listed, with no curve.
+- **The gaps are exact.** The curve has a point for a year just when every 25 years around it hold
+  at least two writers' votes, with no rounding. Each point is the tally under the taper, which
+  stops where the table says.
 - **Nothing is dated in a gap:** neither the turning point nor an end of the duration. A dated year
   is one in which the curve rises to its level from the year before, and a curve that does that
   just once, and stays there, does get its date.
-- **No date is owed to what's inside a gap.** In a dated year, the share also rises to its level
-  when only the years between the gaps on either side are tallied.
-- **No date rests on a lone writer.** Any 25 years around a dated turning point have counted
-  quotations by at least two writers that may be from those years.
+- **What's inside a gap never makes the rise that's dated.** In a dated year, the share also rises
+  to its level when only the years between the gaps on either side are tallied.
+- **No date is given where only one writer wrote.** Any 25 years around a dated turning point have
+  counted quotations by at least two writers that may be from those years.
 - **The earliest and latest year** at which a curve can have passed a level enclose exactly the
   years that split it best. If it passed just once, in a gap or not, the true year is among them.
 - **The duration** runs from 20% to 80%. Its bounds hold whichever of the possible years its ends
@@ -79,6 +102,7 @@ and those that compare two sheets are in promises.stet.
   with their rows deleted. A finding is marked as changed just when it passes the limits above, and
   the answer is "It survives" just when somebody was left out and none is marked. So it never
   survives if the newer form overtakes with a writer and not without them, or the other way round.
+- **No experiments, tried or undone, take a study past 10,000 quotations.**
 
 **Where the proofs stop.** Apart from the gaps, they're about a tally in which each writer's running
 total is rounded to billionths. That its share is close to the exact one is only tested. The proofs
@@ -93,8 +117,10 @@ is drawn.
 - That a rise starts before it turns, and turns before it ends.
 - Reading and writing CSV, matching names, suggesting the newer form, and keeping a study in the
   browser.
-- Burning years, and that the page hands the right quotations and settings to the rules.
-- Everything else that the page draws and says, and its controls. Ctrl-scroll isn't tested.
+- Burning years, that an experiment that fits is carried out, and that the page hands the right
+  quotations and settings to the rules.
+- Everything else that the page draws and says, and its controls. Ctrl-scroll has only been tried by
+  hand.
 
 ## The code
 

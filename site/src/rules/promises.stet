@@ -249,8 +249,8 @@ pub proof fn nothing_is_dated_in_a_gap(
   a_point_is_in_no_gap(country, kept, method, smoothing, year - 1)
 }
 
-// Nor is a date ever owed to what's inside a gap. Between two gaps, and with no margin of theirs
-// taken in, the share rises to its level in that very year.
+// Nor does what's inside a gap ever make the rise that's dated. With none of the gaps' years taken
+// in, the share rises to its level in that very year.
 pub proof fn no_date_comes_from_a_gap(
   quotations: [Quotation],
   method: Method,
