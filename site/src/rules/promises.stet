@@ -268,8 +268,6 @@ pub proof fn no_date_comes_from_a_gap(
     taper_rises(series.ledger, stretch, 0, smoothing.reach, level, year)
   }
 
-  prove series.follows_its_counts(smoothing)
-
   curve.a_rise_is_the_stretchs_own(series.curve, series.ledger, series.gaps, smoothing, level, year)
 }
 

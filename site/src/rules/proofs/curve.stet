@@ -117,12 +117,6 @@ pub proof fn a_rise_is_the_stretchs_own(
     taper_rises(ledger, stretch, 0, smoothing.reach, level, year)
   }
 
-  prove every stretch in curve.stretches {
-    every other in curve.stretches {
-      not (stretch.has(year) and other.has(year - 1)) or stretch == other
-    }
-  }
-
   prove any stretch in curve.stretches {
     taper_rises(
       ledger,
