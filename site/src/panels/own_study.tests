@@ -1,8 +1,9 @@
-import test_tabs { BrowserTab, css, open_tab, wait }
+import test_tabs { css, open_tab, wait }
 import ../rules/helpers { copied_in }
 import ../rules/quotation { Quotation }
 import ../studies/samples { Sample }
 import ../studies/sheet { write_study }
+import ./pasting { bring, paste_sheet }
 
 with test_tabs
 
@@ -13,17 +14,6 @@ fn century(first_newer_year: Int = 1400) -> Text {
     i => "{if 1449 - i < first_newer_year { "ek" } else { "eg" }},Writer {i},Strandir,{1449 - i}",
   )
   "form,writer,region,composed\n{rows.join("\n")}"
-}
-
-fn paste_sheet(tab: BrowserTab, text: Str) {
-  tab.type("Quotations as CSV", "")
-  tab.paste("Quotations as CSV", text)
-}
-
-fn bring(tab: BrowserTab, text: Str) {
-  tab.click("Use your own")
-  paste_sheet(tab, text)
-  tab.click("Measure them")
 }
 
 test "pasted quotations are measured, and are still there after a reload" {

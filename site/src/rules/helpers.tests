@@ -70,6 +70,11 @@ pub fn crowd(count: Int, form: Form, date: Str, region: Str = "North") -> List<Q
   List.filled_by(count, i => quote("{region} {form.name} {date} {i}", form, date, region: region))
 }
 
+// So many different writers for every year of `years`, each with one exactly dated quotation.
+pub fn crowded(count: Int, form: Form, years: Str, region: Str = "North") -> List<Quotation> {
+  yearly(form, years).flat_map(it => crowd(count, form, it.composed.text(), region: region))
+}
+
 // For each start in `from..to`, whether its 25 years hold fewer than two votes. This adds up
 // fractions as they're taught in school.
 pub fn plain_thin_runs(

@@ -1,0 +1,43 @@
+import test_tabs { BrowserTab, css }
+import ../rules/helpers { crowded, yearly }
+import ./pasting { tab_with }
+
+with test_tabs
+
+fn dates(tab: BrowserTab) -> List<Text> { tab.texts(css("#turning dd, #duration dd")) }
+
+test "five times the writers after a change pull its date back by only four years" {
+  tab = tab_with(yearly(:older, "1300-1399") + crowded(5, :newer, "1400-1499"))
+  expect dates(tab)
+    == ["1396", "The band allows 1391 to 1400.", "20 years", "From 20% (1386) to 80% (1406)."]
+}
+
+test "five times the writers before a change push its date on by only four years" {
+  tab = tab_with(crowded(5, :older, "1300-1399") + yearly(:newer, "1400-1499"))
+  expect dates(tab)
+    == ["1404", "The band allows 1400 to 1409.", "20 years", "From 20% (1394) to 80% (1414)."]
+}
+
+test "a change in even evidence is dated in its own year" {
+  tab = tab_with(yearly(:older, "1300-1399") + yearly(:newer, "1400-1499"))
+  expect dates(tab)
+    == ["1400", "The band allows 1394 to 1406.", "22 years", "From 20% (1389) to 80% (1411)."]
+}
+
+test "a region whose texts multiply doesn't take the lead from one that turned eight years before" {
+  north = yearly(:older, "1300-1399") + crowded(5, :newer, "1400-1499")
+  south =
+    yearly(:older, "1300-1391", region: "South") + yearly(:newer, "1392-1499", region: "South")
+  tab = tab_with(north + south)
+  expect tab.texts(css(".region h3, .region .turning")) == ["South", "1392", "North", "1396"]
+  expect tab.texts(css("#lead dd"))
+    == ["South", "It turned 4 years before the next, though that’s within the uncertainty."]
+  expect tab.texts(css("#turning .figure")) == ["1395"]
+}
+
+test "a turning point in a gap before a crowded period isn't dated, and that survives" {
+  tab = tab_with(crowded(2, :older, "1300-1399") + crowded(10, :newer, "1425-1499"))
+  expect tab.texts(css("#turning dd"))
+    == ["Not dated", "It falls in a gap in the evidence, 1400–1424."]
+  expect tab.texts(css("#survival .figure")) == ["It survives"]
+}
