@@ -1,6 +1,6 @@
 import ./analysis { Series }
 import ./curve { Smoothing }
-import ./helpers { Sketch, crowd, quote, sketched, yearly }
+import ./helpers { Sketch, crowd, crowded, quote, sketched, yearly }
 import ./quotation { Form, Quotation }
 import ./votes { Method, Tally, whole }
 import ./years { Span }
@@ -67,6 +67,18 @@ test "a thousandth of a percent short of half isn't half" {
 
 test "a brief early spike, or a late dip, isn't the turning point" {
   expect turning_point(with_shares([10, 60, 10, 20, 70, 90, 40, 90])) == :dated(1404)
+}
+
+type WritersAYear = Int where 1 <= it <= 20
+
+test "however the writers multiply or dwindle at a clean change, it's dated within seven years" (
+  before: WritersAYear,
+  after: WritersAYear,
+  method: Method,
+  smoothing: Smoothing,
+) {
+  quotations = crowded(before, :older, "1340-1399") + crowded(after, :newer, "1400-1459")
+  expect Series(quotations, method, smoothing).turning is :dated(year) and (year - 1400).abs() <= 7
 }
 
 test "a change outside the evidence isn't dated" {

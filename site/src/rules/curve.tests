@@ -1,6 +1,6 @@
 import ./analysis { Series }
-import ./helpers { Sketch, crowd, plain_thin_runs, quote, sketched, span, yearly }
-import ./quotation { Quotation }
+import ./helpers { Few, Offset, Sketch, crowd, plain_thin_runs, quote, sketched, span, yearly }
+import ./quotation { Form, Quotation }
 import ./votes { Method }
 
 fn curve_of(quotations: [Quotation], smoothing: Smoothing = :medium) -> Curve {
@@ -66,51 +66,103 @@ test "the band is Wilson's interval for the number of writers" {
   expect (low.to_fixed(3), high.to_fixed(3)) == ("0.108", "0.603")
 }
 
-fn plain_tally(ledger: Ledger, stretch: Span, margin: Int, year: Int, reach: Int) -> Tally {
-  var sum = Tally {}
-  for other in stretch.from - margin..=stretch.to + margin {
-    for _ in 0..reach - (other - year).abs() { sum = sum.plus(ledger.between(other, other)) }
+// The rest is a slow, plain version of README.md's table, in fractions of a vote.
+
+data Votes { older: F64 = 0.0, newer: F64 = 0.0, writers: F64 = 0.0 }
+
+// Item i is the year i's.
+fn plain_votes(quotations: [Quotation], method: Method) -> List<Votes> {
+  kept = quotations.filter(it => it.is_counted(method.late_copies))
+  var years = List.filled(last_year + 1, Votes {})
+  for quotation in kept {
+    date = quotation.date(method.late_copies)
+    part = 1.0 / F64(date.length())
+    vote = part / F64(kept.count(it => it.writer == quotation.writer))
+    weight = if method.weighting == :by_writer { vote } else { part }
+    for edit votes in years[date.from..date.to + 1] {
+      votes.writers += vote
+      if quotation.form == :older { votes.older += weight } else { votes.newer += weight }
+    }
   }
 
-  sum.divided_by(reach)
+  years
+}
+
+data PlainPoint { year: Int, share: F64, sample: F64 }
+
+fn plain_points(votes: [Votes], stretch: Span, margin: Int, reach: Int) -> List<PlainPoint> {
+  (first, last) = (stretch.from - margin, stretch.to + margin)
+  crowds = List.filled_by(last - first + 1, i => {
+    var held = 0.0
+    for year in max(first + i - 12, first)..=min(first + i + 12, last) {
+      held += votes[year].writers
+    }
+
+    max(held, 2.0)
+  })
+
+  List.filled_by(stretch.length(), i => {
+    year = stretch.from + i
+    var older = 0.0, newer = 0.0, a = 0.0, b = 0.0
+    for other in max(year - reach, first)..=min(year + reach, last) {
+      (nearness, size) = (1.0 - F64((other - year).abs()) / F64(reach), crowds[other - first])
+      older += nearness * votes[other].older / size
+      newer += nearness * votes[other].newer / size
+      a += nearness * votes[other].writers / size
+      b += nearness * votes[other].writers / (size * size)
+    }
+
+    PlainPoint { year, share: newer / (older + newer), sample: a * a / b }
+  })
 }
 
 // Each level, with each year in which the share rises to it.
-fn plain_rises(ledger: Ledger, stretch: Span, margin: Int, reach: Int) -> List<(Int, Int)> {
+fn plain_rises(points: [PlainPoint]) -> List<(Int, Int)> {
   var rises = List<(Int, Int)>(), before = 100.0
-  for year in stretch.from..=stretch.to {
-    share = 100.0 * Point { year, tally: plain_tally(ledger, stretch, margin, year, reach) }.share()
+  for point in points {
     for level in [20, 50, 80] {
-      if before < F64(level) - 0.000_5 <= share { rises.push((level, year)) }
+      if before < F64(level) - 0.000_5 <= 100.0 * point.share { rises.push((level, point.year)) }
     }
 
-    before = share
+    before = 100.0 * point.share
   }
 
   rises
 }
 
+// The page rounds, but by far less than the thousandth of a percent to which shares are compared.
+fn expect_plain_points(quotations: [Quotation], method: Method, smoothing: Smoothing) {
+  curve = Series(quotations, method, smoothing).curve
+  votes = plain_votes(quotations, method)
+  for stretch in curve.stretches {
+    wide = plain_points(votes, stretch, 12, smoothing.reach)
+    own = plain_points(votes, stretch, 0, smoothing.reach)
+    own_rises = plain_rises(own)
+    plain = if plain_rises(wide).all(it => own_rises.has(it)) { wide } else { own }
+    expect curve.points_in(stretch).map(it => it.year) == plain.map(it => it.year)
+    for i, point in curve.points_in(stretch) {
+      expect point.share().is_near(plain[i].share, 0.000_001)
+      expect (point.writers() / plain[i].sample).is_near(1.0, 0.000_1)
+      (low, high) = point.band()
+      expect low - 0.000_001 <= point.share() <= high + 0.000_001
+    }
+  }
+}
+
 test "the curve matches a slow, plain version" (
   sketches: List<Sketch>,
+  burst: (Few, Form, Offset),
   method: Method,
   smoothing: Smoothing,
 ) {
-  quotations = sketched(sketches) + yearly(:older, "1430-1440")
-  Series { ledger, curve, .. } = Series(quotations, method, smoothing)
+  (size, form, offset) = burst
+  quotations =
+    sketched(sketches) + yearly(:older, "1430-1440") + crowd(size * size, form, "{1400 + offset}")
+  curve = Series(quotations, method, smoothing).curve
   thin = plain_thin_runs(quotations, method.late_copies, 1356, 1650)
   for year in 1380..1650 {
     expect (curve.at(year) is none) == thin[year - 1380..year - 1355].has(true)
   }
 
-  for stretch in curve.stretches {
-    expect curve.points_in(stretch).size == stretch.length()
-    own_rises = plain_rises(ledger, stretch, 0, smoothing.reach)
-    is_harmless = plain_rises(ledger, stretch, 12, smoothing.reach).all(it => own_rises.has(it))
-    margin = if is_harmless { 12 } else { 0 }
-    for point in curve.points_in(stretch) {
-      expect point.tally == plain_tally(ledger, stretch, margin, point.year, smoothing.reach)
-      (low, high) = point.band()
-      expect low - 0.000_001 <= point.share() <= high + 0.000_001
-    }
-  }
+  expect_plain_points(quotations, method, smoothing)
 }
