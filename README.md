@@ -14,20 +14,16 @@ has only been tried in Chromium.
 The brief doesn't settle these, and each can give a scholar a wrong impression. The claims allow
 them.
 
-1. **Should a period with more writers pull the date toward itself?** With one writer a year using
-   the older form until 1399, and five a year using the newer from 1400, the page says 1387, with a
-   band of 1383 to 1391. That's before any newer quotation, and it can decide which region leads.
-   Weighting years equally would stop it, but would let thin years count for more.
-2. **Is a silence of under 25 years a gap?** Here it isn't, so a turning point can be dated inside
+1. **Is a silence of under 25 years a gap?** Here it isn't, so a turning point can be dated inside
    one. A stricter rule would leave more regions with no date.
-3. **Should a leader be named when another region has no curve?** It is, with a note, though that
+2. **Should a leader be named when another region has no curve?** It is, with a note, though that
    region may have been first. Otherwise one stray quotation from a new region would unseat it.
-4. **Are two identical rows one quotation?** They count as two. Repeating all of a writer's rows
+3. **Are two identical rows one quotation?** They count as two. Repeating all of a writer's rows
    changes nothing, but repeating only some moves that writer's one vote toward those.
-5. **Should a row's two dates narrow each other?** They don't. A text of 1300-1500 that was copied
+4. **Should a row's two dates narrow each other?** They don't. A text of 1300-1500 that was copied
    in 1320 is still spread up to 1500, and one that's dated by its copy can be spread over years
    before it was composed. The same range in both columns means an original, however long it is.
-6. **Is a stall on a contrived sheet acceptable?** If leaving out each of hundreds of writers leaves
+5. **Is a stall on a contrived sheet acceptable?** If leaving out each of hundreds of writers leaves
    exactly two votes in some 25 years, the slow, exact count runs for each. Such a sheet of 5,810
    rows froze the page for nearly a minute.
 
@@ -59,12 +55,20 @@ The brief leaves these open, so they're this page's choices. A scholar should ch
 | A vote | Each writer has one, shared equally among their counted quotations. Each of those is spread evenly over its years of composition. |
 | A late copy | One that may have been made more than 50 years after the composition. It's set aside, unless the scholar chooses otherwise. |
 | A gap | Any 25 years that hold fewer than two writers' votes, counted with no rounding. A shorter silence isn't one. No setting changes those numbers. |
-| The curve | The newer form's share, with a triangular taper of ±30 years, or 15 or 50. It takes in 12 years of a gap, and never the far side. If those years would make it rise to 20%, 50% or 80% in a year in which it otherwise wouldn't, that stretch of the curve takes in none. |
-| The band | A 95% Wilson interval, whose sample is the writers' votes under the taper. |
+| A crowd | The writers' votes in the 25 years centered on a year, or two if that's fewer. Only years that the stretch takes in count, so one that takes in none of a gap has none of it in its crowds. |
+| The curve | The newer form's share. Each year's tally is divided by its crowd, and then given a triangular taper of ±30 years, or 15 or 50. That's so for the country and each region, under every setting, and the best split uses the result too. The curve takes in 12 years of a gap, and never the far side. If those years would make it rise to 20%, 50% or 80% in a year in which it otherwise wouldn't, that stretch of the curve takes in none. |
+| The band | A 95% Wilson interval, whose sample is A × A ÷ B. A is the writers' votes under the taper, each divided by its year's crowd, and B is the same with the square of the crowd. Where the evidence is even, that's the votes under the taper. |
 | The turning point | Where the curve rises to half, to the nearest thousandth of a percent. If it does so more than once, it's the crossing that best splits the evidence. |
 | The duration | From 20% to 80%. If an end is in a gap or outside the evidence, only bounds are given. |
 | The leader | The region whose latest possible turning point is before every other's earliest. A region with no curve isn't compared. The page says so, and says if the lead is within the bands. |
 | Surviving | Without any one writer, the turning point moves at most 10 years, the duration changes by at most 20, and the leader is the same. A finding of "no answer" has to stay one, and an undated turning point has to stay in the same gap, or on the same side of the evidence. |
+
+Those rules have limits.
+
+- **A crowded period still pulls the date a few years toward itself.** A clean change in 1400 is
+  dated 1396 if five times as many writers come after it, and 1394 if twenty times as many do. The
+  band doesn't allow for that, and can miss the true year.
+- **A writer in a thin period counts for more** than one in a crowded period.
 
 ## What's proved
 
@@ -82,8 +86,8 @@ and those that compare two sheets are in promises.stet.
 - **Nor do late copies, while they're set aside,** in any number and anywhere. A region that has
   only late copies is listed, with no curve.
 - **The gaps are exact.** The curve has a point for a year just when every 25 years around it hold
-  at least two writers' votes, with no rounding. Each point is the tally under the taper, which
-  stops where the table says.
+  at least two writers' votes, with no rounding. Each point is the years' tallies, divided by their
+  crowds, under the taper. The crowds and the taper stop where the table says.
 - **Nothing is dated in a gap:** neither the turning point nor an end of the duration. A dated year
   is one in which the curve rises to its level from the year before, and a curve that does that
   just once, and stays there, does get its date.
@@ -105,14 +109,15 @@ and those that compare two sheets are in promises.stet.
 - **No experiments, tried or undone, take a study past 10,000 quotations.**
 
 **Where the proofs stop.** Apart from the gaps, they're about a tally in which each writer's running
-total is rounded to billionths. That its share is close to the exact one is only tested. The proofs
-start from a list of quotations, so they don't cover reading a sheet, and they end before anything
-is drawn.
+total is rounded to billionths, and which is rounded again when it's divided by a crowd. That its
+share is close to the exact one is only tested. The proofs start from a list of quotations, so they
+don't cover reading a sheet, and they end before anything is drawn.
 
 ## What's only tested
 
 - That nothing panics or overflows, up to the largest sheet. Sums and indexes that aren't proved
   safe are checked at run time.
+- How far a crowded period pulls the date.
 - The band, the years that it allows, and whether a lead is within it.
 - That a rise starts before it turns, and turns before it ends.
 - Reading and writing CSV, matching names, suggesting the newer form, and keeping a study in the
@@ -126,7 +131,7 @@ is drawn.
 
 | In site/src | |
 |-|-|
-| rules/ | The measuring, with no vars or views. Start at votes.stet and ledger.stet, and for the gaps at census.stet. Lemmas are in rules/proofs and repeats.stet. |
+| rules/ | The measuring, with no vars or views. Start at votes.stet and ledger.stet, for the gaps at census.stet, and for the curve at crowds.stet. Lemmas are in rules/proofs and repeats.stet. |
 | studies/ | The invented studies, and CSV. |
 | desk.stet, shelf.stet | The state: what's open, and what's saved. |
 | chart/ | The zoomable chart. |

@@ -25,9 +25,9 @@ test "the first study's findings are all dated" {
   tab = open_tab("/")
   expect tab.texts(css(".headline")) == ["maður overtook maðr around 1379."]
   expect tab.texts(css("#turning dd")) == ["1379", "The band allows 1350 to 1426."]
-  expect tab.texts(css("#duration dd")) == ["112 years", "From 20% (1330) to 80% (1442)."]
+  expect tab.texts(css("#duration dd")) == ["111 years", "From 20% (1330) to 80% (1441)."]
   expect tab.texts(css("#lead dd"))
-    == ["Norðurland", "It turned 36 years before the next, though that’s within the uncertainty."]
+    == ["Norðurland", "It turned 37 years before the next, though that’s within the uncertainty."]
   expect tab.texts(css("#survival dd"))
     == ["It survives", "No finding rests on any one of 287 writers."]
 }

@@ -1,8 +1,17 @@
 import ../rules/helpers { span }
-import ../rules/votes { Tally, whole }
+import ../rules/crowds { Weights }
+import ../rules/votes { whole }
 
 fn point(year: Int, percent: Int) -> Point {
-  Point { year, tally: Tally { older: 100 - percent, newer: percent, writers: 10 * whole } }
+  Point {
+    year,
+    tally: Weights {
+      older: 100 - percent,
+      newer: percent,
+      writers: 10 * whole,
+      squared: 10 * whole,
+    },
+  }
 }
 
 fn broken_curve() -> Curve {

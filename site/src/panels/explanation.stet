@@ -21,9 +21,17 @@ pub view Explanation() {
       "A gap is any {gap_years} years that hold fewer than {fewest_votes} writers’ votes. "
       "The curve stops there, smoothing never reaches across, and no date is given in it or drawn from it."
     </Note>
+    <Note title="Crowded years are evened out">
+      "Before smoothing, each year’s tally is divided by its crowd: the writers’ votes in the {gap_years} years "
+      "centered on it, or {fewest_votes} if that’s fewer. Only years that its stretch of the curve takes in count. "
+      "Where texts multiply suddenly, they still pull the date a few years toward them, "
+      "and a writer in a thin period counts for more than one in a crowded period."
+    </Note>
     <Note title="The band goes by writers">
-      "It’s a 95% Wilson interval, whose sample is the writers’ votes near each year. "
-      "It allows for how few they are, but not for dates that are wrong."
+      "It’s a 95% Wilson interval, whose sample is A × A ÷ B. A is the writers’ votes near each year, "
+      "each divided by its crowd, and B is the same with the square of the crowd. "
+      "Where the evidence is even, that’s just their votes. "
+      "It allows for how few they are, but not for dates that are wrong, or for a crowd’s pull."
     </Note>
     <Note title="The turning point is at half">
       "The change is timed from {start_level}% to {end_level}%. Where the curve crosses a level more than once, "

@@ -5,9 +5,9 @@ with test_tabs
 test "the regions are in the order in which they turned, and the leader is marked" {
   tab = open_tab("/")
   expect tab.texts(css(".region h3")) == ["Norðurland", "Vesturland", "Suðurland", "Austurland"]
-  expect tab.texts(css(".region .turning")) == ["1336", "1372", "1410", "1437"]
+  expect tab.texts(css(".region .turning")) == ["1335", "1372", "1411", "1436"]
   expect tab.texts(css(".region.leader h3")) == ["Norðurland"]
-  expect tab.texts(css(".region p"))[0].starts_with("Turned in 1336. The band allows ")
+  expect tab.texts(css(".region p"))[0].starts_with("Turned in 1335. The band allows ")
 }
 
 test "regions that turned in a gap have no dates and no leader" {

@@ -6,7 +6,7 @@ test "the map opens at the turning point, and shows each quarter's share" {
   tab = open_tab("/")
   expect tab.texts(css(".spread-map figcaption")) == ["The share of maður in 1379"]
   expect tab.texts(css(".spread-map text"))
-    == ["Vesturland", "56%", "Norðurland", "87%", "Austurland", "23%", "Suðurland", "36%"]
+    == ["Vesturland", "56%", "Norðurland", "86%", "Austurland", "25%", "Suðurland", "36%"]
   expect tab.count(css("polygon.newer:nth-of-type(-n + 2), polygon.older:nth-of-type(n + 3)")) == 4
 }
 

@@ -8,7 +8,7 @@ test "the writer on whom a finding rests is listed first, and leaving him out do
   expect tab.texts(css("#writers tbody tr:first-child td")) == [
     "Ari Hákonarson",
     "3",
-    "1680",
+    "1682",
     "137 years",
     "Suðurland",
     "Changes the leading region",
@@ -18,7 +18,7 @@ test "the writer on whom a finding rests is listed first, and leaving him out do
     == ["Vesturland", "229 writers", "Suðurland", "1 writer"]
   expect tab.texts(css(".spreads .upset span:first-child")) == ["Suðurland"]
   tab.click("Leave out Ari Hákonarson")
-  expect tab.texts(css(".findings .figure"))[..3] == ["1680", "137 years", "Suðurland"]
+  expect tab.texts(css(".findings .figure"))[..3] == ["1682", "137 years", "Suðurland"]
 }
 
 test "the trials follow the experiments" {
@@ -33,8 +33,8 @@ test "the trials follow the experiments" {
 test "the abbot hardly matters, unless each quotation has a vote" {
   tab = open_tab("/")
   expect tab.texts(css("#spread-turning li span:not(.bar)")) == [
-    "1377", "5 writers", "1378", "13 writers", "1379", "255 writers", "1380", "9 writers", "1381",
-    "5 writers",
+    "1377", "4 writers", "1378", "8 writers", "1379", "256 writers", "1380", "12 writers", "1381",
+    "7 writers",
   ]
   expect tab.count(css(".spreads .upset")) == 0
   tab.click("Each quotation")

@@ -1,8 +1,9 @@
 import ./analysis { Series }
+import ./crowds { Weights }
 import ./curve { Smoothing }
 import ./helpers { Sketch, crowd, crowded, quote, sketched, yearly }
 import ./quotation { Form, Quotation }
-import ./votes { Method, Tally, whole }
+import ./votes { Method, whole }
 import ./years { Span }
 
 fn points_of(quotations: [Quotation], smoothing: Smoothing = :medium) -> List<Point> {
@@ -13,7 +14,12 @@ fn points_of(quotations: [Quotation], smoothing: Smoothing = :medium) -> List<Po
 fn with_shares(percents: [Int]) -> List<Point> {
   List.filled_by(percents.size, i => Point {
     year: 1400 + i,
-    tally: Tally { older: 100 - percents[i], newer: percents[i], writers: 100 * whole },
+    tally: Weights {
+      older: 100 - percents[i],
+      newer: percents[i],
+      writers: 100 * whole,
+      squared: 100 * whole,
+    },
   })
 }
 
@@ -61,7 +67,7 @@ test "a share that's exactly a level in every year is at that level all along th
 }
 
 test "a thousandth of a percent short of half isn't half" {
-  short = Point { year: 1400, tally: Tally { older: 50_001, newer: 49_999 } }
+  short = Point { year: 1400, tally: Weights { older: 50_001, newer: 49_999 } }
   expect turning_point([short]) == :not_reached(1400)
 }
 

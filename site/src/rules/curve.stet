@@ -1,9 +1,9 @@
 // The newer form's share, year by year, with its uncertainty.
 import ./census { gap_years }
 import ./crossing { Percent, dated_levels, is_rise, rises_at, surplus }
+import ./crowds { Part, Weights, weigh, weight }
 import ./gaps { Gaps }
 import ./ledger { Ledger }
-import ./votes { Column, Tally, whole }
 import ./years { Span, first_year, last_year }
 
 part proofs/curve
@@ -18,16 +18,14 @@ pub table Smoothing | label: Str  | reach: Int {
 // The normal deviate for a 95% interval.
 const deviate = 1.96
 
-pub data Point { year: Int, tally: Tally }
+pub data Point { year: Int, tally: Weights }
 
 pub fn Point.share(self) -> F64 { F64(@tally.newer) / F64(@tally.older + @tally.newer) }
-
-pub fn Point.writers(self) -> F64 { F64(@tally.writers) / F64(whole) }
 
 // Wilson's interval. Its sample is the writers and not their quotations, so nobody can narrow it by
 // repeating themselves.
 pub fn Point.band(self) -> (F64, F64) {
-  (share, spread) = (@share(), deviate * deviate / @writers())
+  (share, spread) = (@share(), deviate * deviate / @tally.sample())
   middle = (share + spread / 2.0) / (1.0 + spread)
   half = (share * (1.0 - share) * spread + spread * spread / 4.0).sqrt() / (1.0 + spread)
   (max(middle - half, 0.0), min(middle + half, 1.0))
@@ -46,22 +44,34 @@ pub spec fn are_in_order(points: [Point]) -> Bool {
   }
 }
 
-// A triangular taper, as the mean of the runs year ± 0, year ± 1 and so on. Each run is cut off
-// `margin` years beyond the stretch.
+// The weights of the years `from..end`, when those from `first` to `last` are taken in.
+spec fn weight_between(
+  ledger: Ledger,
+  first: Int,
+  last: Int,
+  from: Int,
+  end: Int,
+  part: Part,
+) -> Int {
+  range_list(from, end).sum(year => weight(ledger, first, last, year, part))
+}
+
+// A triangular taper, as the mean of the runs year ± 0, year ± 1 and so on. The stretch takes in
+// `margin` years beyond each end.
 pub spec fn tapered(
   ledger: Ledger,
   stretch: Span,
   margin: Int,
   reach: Int,
   year: Int,
-  column: Column,
+  part: Part,
 ) -> Int {
   opaque
 
   if reach < 1 { return 0 }
+  (first, last) = (stretch.from - margin, stretch.to + margin)
   range_list(0, reach).sum(width => {
-    ledger.reading(min(year + width, stretch.to + margin) + 1, column)
-      - ledger.reading(max(year - width, stretch.from - margin), column)
+    weight_between(ledger, first, last, year - width, year + width + 1, part)
   }) / reach
 }
 
@@ -111,8 +121,8 @@ pub spec fn Point.is_on(self, stretch: Span, ledger: Ledger, reach: Int) -> Bool
 }
 
 spec fn Point.is_tapered(self, stretch: Span, ledger: Ledger, margin: Int, reach: Int) -> Bool {
-  stretch.from <= @year <= stretch.to and every column: Column {
-    @tally.get(column) == tapered(ledger, stretch, margin, reach, @year, column)
+  stretch.from <= @year <= stretch.to and every part: Part {
+    @tally.get(part) == tapered(ledger, stretch, margin, reach, @year, part)
   }
 }
 
@@ -167,10 +177,29 @@ fn smoothed(ledger: Ledger, stretch: Span, reach: Int) -> List<Point> {
   claim every point in result { point.is_on(stretch, ledger, reach) }
 
   wide = taper(ledger, stretch, gap_years / 2, reach)
-  own = taper(ledger, stretch, 0, reach)
   proof points_rise_with_the_taper(wide, ledger, stretch, 12, reach)
+
+  // The gaps' years reach no further in than this, by the taper or by a crowd. Most rises are
+  // beyond that, which saves a second taper.
+  depth = reach + gap_years / 2
+  proof the_middle_is_out_of_reach(ledger, stretch, reach)
+  if dated_levels.all(level => rises_only_in_the_middle(wide, level, depth)) { return wide }
+
+  own = taper(ledger, stretch, 0, reach)
   proof points_rise_with_the_taper(own, ledger, stretch, 0, reach)
   if dated_levels.all(level => shares_every_rise(own, wide, level)) { wide } else { own }
+}
+
+fn rises_only_in_the_middle(points: [Point], level: Percent, depth: Int) -> Bool {
+  claim result == every i in 1..points.size {
+    not is_rise(points, level, i) or depth < i < points.size - depth
+  }
+
+  for i in 1..points.size {
+    if not (depth < i < points.size - depth) and rises_at(points, level, i) { return false }
+  }
+
+  true
 }
 
 fn shares_every_rise(own: [Point], wide: [Point], level: Percent) -> Bool {
@@ -190,24 +219,29 @@ fn taper(ledger: Ledger, stretch: Span, margin: Int, reach: Int) -> List<Point> 
     and every i, point in result { point.year == stretch.from + i }
   claim every point in result { point.is_tapered(stretch, ledger, margin, reach) }
 
-  (start, end) = (stretch.from - margin, stretch.to + margin + 1)
-  first = stretch.from - reach + 1
+  (first, last) = (stretch.from - margin, stretch.to + margin)
+  start = stretch.from - reach + 1
 
-  // Sums of the ledger's running totals, from which each year's tapered sum takes three lookups.
-  var sums: List<Tally> = [Tally {}]
+  // Sums of the weights' running totals, from which each year's tapered sum takes three lookups.
+  var sums: List<Weights> = [Weights {}], total = Weights {}
   for i in 0..stretch.length() + 2 * reach - 1 {
     invariant sums.size == i + 1
+    invariant every part: Part {
+      total.get(part) == weight_between(ledger, first, last, start, start + i, part)
+    }
+
     invariant every j, sum in sums {
-      every column: Column {
-        sum.get(column) == readings_before(ledger, stretch, margin, first, first + j, column)
+      every part: Part {
+        sum.get(part) == totals_before(ledger, first, last, start, start + j, part)
       }
     }
 
-    sums.push(sums[i].plus(ledger.before((first + i).clamp(start, end))))
+    sums.push(sums[i].plus(total))
+    total = total.plus(weigh(ledger, first, last, start + i))
   }
 
   List.filled_by(stretch.length(), i => {
-    proof three_lookups_give_the_taper(ledger, stretch, margin, reach, first, stretch.from + i)
+    proof three_lookups_give_the_taper(ledger, stretch, margin, reach, start, stretch.from + i)
     later = sums[i + 2 * reach].minus(sums[i + reach])
     earlier = sums[i + reach].minus(sums[i])
     Point { year: stretch.from + i, tally: later.minus(earlier).divided_by(reach) }

@@ -1,7 +1,7 @@
 import ./analysis { Series }
 import ./helpers { Few, Offset, Sketch, crowd, plain_thin_runs, quote, sketched, span, yearly }
 import ./quotation { Form, Quotation }
-import ./votes { Method }
+import ./votes { Method, whole }
 
 fn curve_of(quotations: [Quotation], smoothing: Smoothing = :medium) -> Curve {
   Series(quotations, Method {}, smoothing).curve
@@ -40,7 +40,7 @@ test "nearer years count for more" {
   curve = curve_of(yearly(:older, "1300-1399") + yearly(:newer, "1400-1499"))
   expect share_at(curve, 1399).is_near(435.0 / 900.0, 0.000_001)
   expect share_at(curve, 1370) == 0.0 and share_at(curve, 1371) > 0.0
-  expect curve.at(1399)?.writers() == 30.0
+  expect curve.at(1399)?.tally.sample() == 30.0
 }
 
 test "each smoothing reaches as far as its label says" {
@@ -59,7 +59,7 @@ test "the band is Wilson's interval for the number of writers" {
   // Tables give 0.108 to 0.603 for 3 out of 10.
   point = Point {
     year: 1400,
-    tally: Tally { older: 700 * whole, newer: 300 * whole, writers: 10 * whole },
+    tally: Weights { older: 700, newer: 300, writers: 10 * whole, squared: 10 * whole },
   }
 
   (low, high) = point.band()
@@ -142,7 +142,7 @@ fn expect_plain_points(quotations: [Quotation], method: Method, smoothing: Smoot
     expect curve.points_in(stretch).map(it => it.year) == plain.map(it => it.year)
     for i, point in curve.points_in(stretch) {
       expect point.share().is_near(plain[i].share, 0.000_001)
-      expect (point.writers() / plain[i].sample).is_near(1.0, 0.000_1)
+      expect (point.tally.sample() / plain[i].sample).is_near(1.0, 0.000_1)
       (low, high) = point.band()
       expect low - 0.000_001 <= point.share() <= high + 0.000_001
     }

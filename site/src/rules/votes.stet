@@ -40,10 +40,6 @@ pub fn Tally.minus(self, other: Tally) -> Tally {
   }
 }
 
-pub fn Tally.divided_by(self, divisor: Int) -> Tally {
-  Tally { older: @older / divisor, newer: @newer / divisor, writers: @writers / divisor }
-}
-
 // A quotation is spread evenly over the years of its date.
 pub fn part_before(date: Span, year: Int) -> Int {
   claim result == portion(date, year)

@@ -1,42 +1,41 @@
 part of curve
 
-// The sum of the ledger's running totals for `first..end`, each held within the stretch's reach.
-spec fn readings_before(
+// The sum of the weights' running totals, counted from `start`, for the years `start..end`.
+spec fn totals_before(
   ledger: Ledger,
-  stretch: Span,
-  margin: Int,
   first: Int,
+  last: Int,
+  start: Int,
   end: Int,
-  column: Column,
+  part: Part,
 ) -> Int {
-  decreases end - first
+  decreases end - start
 
-  if end <= first { return 0 }
-  readings_before(ledger, stretch, margin, first, end - 1, column)
-    + ledger.reading(min(max(end - 1, stretch.from - margin), stretch.to + margin + 1), column)
+  if end <= start { return 0 }
+  totals_before(ledger, first, last, start, end - 1, part)
+    + weight_between(ledger, first, last, start, end - 1, part)
 }
 
 proof fn runs_add_up(
   ledger: Ledger,
-  stretch: Span,
-  margin: Int,
-  reach: Int,
   first: Int,
+  last: Int,
+  reach: Int,
+  start: Int,
   year: Int,
-  column: Column,
+  part: Part,
 ) {
-  require margin >= 0, reach >= 0, first <= year + 1 - reach, stretch.from <= year <= stretch.to
+  require reach >= 0, start <= year + 1 - reach
 
   claim range_list(0, reach).sum(width => {
-    ledger.reading(min(year + width, stretch.to + margin) + 1, column)
-      - ledger.reading(max(year - width, stretch.from - margin), column)
+    weight_between(ledger, first, last, year - width, year + width + 1, part)
   })
-    == readings_before(ledger, stretch, margin, first, year + 1 + reach, column)
-      - 2 * readings_before(ledger, stretch, margin, first, year + 1, column)
-      + readings_before(ledger, stretch, margin, first, year + 1 - reach, column)
+    == totals_before(ledger, first, last, start, year + 1 + reach, part)
+      - 2 * totals_before(ledger, first, last, start, year + 1, part)
+      + totals_before(ledger, first, last, start, year + 1 - reach, part)
 
   if reach > 0 {
-    runs_add_up(ledger, stretch, margin, reach - 1, first, year, column)
+    runs_add_up(ledger, first, last, reach - 1, start, year, part)
   }
 }
 
@@ -45,20 +44,22 @@ proof fn three_lookups_give_the_taper(
   stretch: Span,
   margin: Int,
   reach: Int,
-  first: Int,
+  start: Int,
   year: Int,
 ) {
-  require margin >= 0, reach > 0, first <= year + 1 - reach, stretch.from <= year <= stretch.to
+  spec (first, last) = (stretch.from - margin, stretch.to + margin)
 
-  claim every column: Column {
-    tapered(ledger, stretch, margin, reach, year, column)
+  require reach > 0, start <= year + 1 - reach
+
+  claim every part: Part {
+    tapered(ledger, stretch, margin, reach, year, part)
       == (
-        readings_before(ledger, stretch, margin, first, year + 1 + reach, column)
-          - 2 * readings_before(ledger, stretch, margin, first, year + 1, column)
-          + readings_before(ledger, stretch, margin, first, year + 1 - reach, column)
+        totals_before(ledger, first, last, start, year + 1 + reach, part)
+          - 2 * totals_before(ledger, first, last, start, year + 1, part)
+          + totals_before(ledger, first, last, start, year + 1 - reach, part)
       ) / reach
   } by {
-    runs_add_up(ledger, stretch, margin, reach, first, year, column)
+    runs_add_up(ledger, first, last, reach, start, year, part)
   }
 }
 
@@ -82,14 +83,53 @@ proof fn points_rise_with_the_taper(
   }
 }
 
+proof fn like_weights_taper_alike(
+  a: Ledger,
+  b: Ledger,
+  stretch: Span,
+  margin_a: Int,
+  margin_b: Int,
+  reach: Int,
+  year: Int,
+  part: Part,
+) {
+  spec (first_a, last_a) = (stretch.from - margin_a, stretch.to + margin_a)
+  spec (first_b, last_b) = (stretch.from - margin_b, stretch.to + margin_b)
+
+  require every other in year - reach + 1..year + reach {
+    weight(a, first_a, last_a, other, part) == weight(b, first_b, last_b, other, part)
+  }
+
+  claim tapered(a, stretch, margin_a, reach, year, part)
+    == tapered(b, stretch, margin_b, reach, year, part)
+
+  prove every width in 0..reach {
+    weight_between(a, first_a, last_a, year - width, year + width + 1, part)
+      == weight_between(b, first_b, last_b, year - width, year + width + 1, part)
+  }
+}
+
+proof fn the_middle_is_out_of_reach(ledger: Ledger, stretch: Span, reach: Int) {
+  claim every year in stretch.from + reach + 12..=stretch.to - reach - 12 {
+    every part: Part {
+      tapered(ledger, stretch, 12, reach, year, part)
+        == tapered(ledger, stretch, 0, reach, year, part)
+    }
+  } by {
+    like_weights_taper_alike(ledger, ledger, stretch, 12, 0, reach, year, part)
+  }
+}
+
 proof fn like_ledgers_taper_alike(a: Ledger, b: Ledger, stretch: Span, margin: Int, reach: Int) {
   require a.reads_like(b), 0 <= margin <= 12, 0 < reach <= 50
 
   claim every year in stretch.from..=stretch.to {
-    every column: Column {
-      tapered(a, stretch, margin, reach, year, column)
-        == tapered(b, stretch, margin, reach, year, column)
+    every part: Part {
+      tapered(a, stretch, margin, reach, year, part)
+        == tapered(b, stretch, margin, reach, year, part)
     }
+  } by {
+    like_weights_taper_alike(a, b, stretch, margin, margin, reach, year, part)
   }
 }
 
