@@ -92,7 +92,7 @@ and those that compare two sheets are in promises.stet.
   is one in which the curve rises to its level from the year before, and a curve that does that
   just once, and stays there, does get its date.
 - **What's inside a gap never makes the rise that's dated.** In a dated year, the share also rises
-  to its level when only the years between the gaps on either side are tallied.
+  to its level when only the years between the gaps on either side are tallied, in the crowds too.
 - **No date is given where only one writer wrote.** Any 25 years around a dated turning point have
   counted quotations by at least two writers that may be from those years.
 - **The earliest and latest year** at which a curve can have passed a level enclose exactly the

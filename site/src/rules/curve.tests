@@ -166,3 +166,29 @@ test "the curve matches a slow, plain version" (
 
   expect_plain_points(quotations, method, smoothing)
 }
+
+test "the largest crowd doesn't round away the few writers beside it" {
+  thin = crowd(9, :older, "1340-1450") + crowd(4, :newer, "1347-1449")
+  quotations = thin + crowd(1_987, :newer, "1400")
+  expect_plain_points(quotations, Method {}, each(Smoothing.all))
+}
+
+// The claims say nothing of a call that panics, and no sheet makes much larger weights.
+test "the most quotations, in the smallest crowd, overflow nothing" {
+  pair = crowd(2, :newer, "1400").flat_map(it => List.filled(4_950, it))
+  quotations = crowd(each(0, 100), :older, "851-2100") + pair
+  series = Series(quotations, Method { weighting: :by_quotation }, :heavy)
+  expect series.curve.at(1400)?.share().is_near(1.0, 0.001) == true
+}
+
+test "a stretch that takes in none of a gap has none of it in its crowds" {
+  // Jón's quotations would drag the change out of the gap, so the stretch before it takes in none.
+  around = yearly(:older, "1300-1396") + yearly(:newer, "1397-1399") + yearly(:newer, "1450-1499")
+  method = Method { weighting: :by_quotation }
+  (near, far) =
+    (List.filled(50, quote("Jón", :newer, "1405")), List.filled(50, quote("Jón", :newer, "1411")))
+  first = Series(around + near, method, :medium).curve
+  second = Series(around + far, method, :medium).curve
+  expect first.points_in(span("1300-1399")) == second.points_in(span("1300-1399"))
+  expect_plain_points(around + near, method, :medium)
+}

@@ -127,6 +127,16 @@ pub spec fn Ledger.reads_like(self, other: Ledger) -> Bool {
   }
 }
 
+// They agree about every run of years within the span, whatever they have outside it.
+pub spec fn Ledger.tallies_like(self, other: Ledger, span: Span) -> Bool {
+  every year in span.from..=span.to + 1 {
+    every column: Column {
+      @reading(year, column) - @reading(span.from, column)
+        == other.reading(year, column) - other.reading(span.from, column)
+    }
+  }
+}
+
 // It's right about every year, whichever years it has entries for.
 pub spec fn Ledger.reads_as(self, quotations: [Quotation], method: Method) -> Bool {
   every year: Int {

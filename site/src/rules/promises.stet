@@ -3,11 +3,12 @@ import ./analysis { Analysis, Findings, Region, Series }
 import ./crossing { Percent, Rise, is_best_split }
 import ./curve { Smoothing, taper_rises }
 import ./gaps { is_in_gap }
-import ./ledger { all_but, counted, writers_in }
+import ./ledger { Ledger, all_but, counted, writers_in }
 import ./quotation { Quotation }
 import ./repeats { is_repeated }
 import ./trials { Trial, leave_each_out }
 import ./votes { Method }
+import ./years { Span }
 import ./lead
 
 part proofs/promises
@@ -269,6 +270,24 @@ pub proof fn no_date_comes_from_a_gap(
   }
 
   curve.a_rise_is_the_stretchs_own(series.curve, series.ledger, series.gaps, smoothing, level, year)
+}
+
+// And taking in none of the gaps' years means none, even in a crowd. Whatever is outside the
+// stretch, the share rises in the same years.
+pub proof fn a_stretch_alone_ignores_the_gaps(
+  a: Ledger,
+  b: Ledger,
+  stretch: Span,
+  smoothing: Smoothing,
+  level: Percent,
+  year: Int,
+) {
+  require a.tallies_like(b, stretch)
+
+  claim taper_rises(a, stretch, 0, smoothing.reach, level, year)
+    == taper_rises(b, stretch, 0, smoothing.reach, level, year)
+
+  curve.like_stretches_taper_alike(a, b, stretch, smoothing.reach)
 }
 
 // The harm of a wrong leader: take any year in which its curve may have passed half, and any in

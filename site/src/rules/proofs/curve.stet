@@ -133,6 +133,18 @@ proof fn like_ledgers_taper_alike(a: Ledger, b: Ledger, stretch: Span, margin: I
   }
 }
 
+pub proof fn like_stretches_taper_alike(a: Ledger, b: Ledger, stretch: Span, reach: Int) {
+  require a.tallies_like(b, stretch)
+
+  claim every year in stretch.from..=stretch.to {
+    every part: Part {
+      tapered(a, stretch, 0, reach, year, part) == tapered(b, stretch, 0, reach, year, part)
+    }
+  } by {
+    like_weights_taper_alike(a, b, stretch, 0, 0, reach, year, part)
+  }
+}
+
 proof fn like_ledgers_have_like_margins(a: Ledger, b: Ledger, stretch: Span, reach: Int) {
   require a.reads_like(b), 0 < reach <= 50
 
