@@ -1,5 +1,5 @@
 import test_tabs { BrowserTab, css }
-import ../rules/helpers { crowded, yearly }
+import ../rules/helpers { copied_in, crowd, crowded, quote, yearly }
 import ./pasting { tab_with }
 
 with test_tabs
@@ -40,4 +40,14 @@ test "a turning point in a gap before a crowded period isn't dated, and that sur
   expect tab.texts(css("#turning dd"))
     == ["Not dated", "It falls in a gap in the evidence, 1400–1424."]
   expect tab.texts(css("#survival .figure")) == ["It survives"]
+}
+
+test "sagas that are dated only by their oldest manuscript aren't counted after it" {
+  letters = List.filled_by(80, i => {
+    quote("Writer {i}", if i < 40 { :older } else { :newer }, "{1200 + 5 * i}")
+  })
+
+  sagas = crowd(60, :older, "1300-1500").map(it => copied_in(it, "1320"))
+  tab = tab_with(sagas + letters)
+  expect dates(tab)[..3] == ["1398", "The band allows 1381 to 1415.", "22 years"]
 }

@@ -1,4 +1,6 @@
 import test_tabs { css, open_tab, wait }
+import ../rules/helpers { copied_in, quote }
+import ./pasting { tab_with }
 
 with test_tabs
 
@@ -38,4 +40,19 @@ test "choosing a row opens its quotation, and takes the chart there" {
   tab.click("Leave writer out")
   expect tab.count(css("#quotation")) == 0
   expect tab.texts(css(".tried li")) == ["Left out Loftur Hákonarson"]
+}
+
+test "a quotation counts in the years that both dates allow, but is shown and downloaded as written" {
+  saga = copied_in(quote("Ari", :older, "1300-1500"), "1200-1400")
+  tab = tab_with([saga, quote("Björn", :newer, "1390")])
+  tab.click(css("#quotations tbody tr:first-child button"))
+  expect tab.texts(css("#quotation dd"))[4].starts_with("Set aside.")
+  tab.click(each("Date by composition", "Date by the copy"))
+  expect tab.texts(css("#quotation dd"))[2..]
+    == ["1300–1500", "1200–1400, late", "One vote, spread over 1300–1400."]
+  tab.click("Show all the years")
+  wait(2s)
+  expect tab.texts(css("#years-shown")) == ["1300–1409"]
+  tab.click("Download CSV")
+  expect tab.downloads()[0].body.contains("ek,Ari,North,1300–1500,1200–1400,")
 }

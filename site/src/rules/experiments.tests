@@ -29,3 +29,11 @@ test "a fire takes whatever was composed or copied in its years" {
   quotations = [spared, quote("Ari", :older, "1380-1400"), copied_in(spared, "1440")]
   expect tampered(quotations, :burn(span("1400-1440"))) == [spared]
 }
+
+test "a fire spares a quotation whose other date rules its years out" {
+  saga = quote("Ari", :older, "1300-1500")
+  (early, vague) = (copied_in(saga, "1320"), copied_in(saga, "1200-1400"))
+  expect tampered([early], :burn(span("1321-1360"))) == [early]
+  expect tampered([vague], :burn(span("1260-1299"))) == [vague]
+  expect tampered([early, vague], :burn(span(each("1260-1300", "1320-1360")))) == []
+}
