@@ -25,12 +25,20 @@ pub fn tampered(quotations: [Quotation], experiment: Experiment) -> List<Quotati
     counted(result, :set_aside) == counted(quotations, :set_aside)
   }
 
+  claim if experiment is :burn(span) { result == quotations.filter(it => not is_from(it, span)) }
+
   match experiment {
     :duplicate(writer) => quotations + quotations.filter(it => it.writer == writer)
     :leave_out(writer) => quotations.filter(it => it.writer != writer)
     :forge(span) => quotations + forgeries(span, Set.of(quotations.map(it => it.region)).keys())
     :burn(span) =>
       quotations.filter(it => not it.composed.overlaps(span) and not it.copied.overlaps(span))
+  }
+}
+
+spec fn is_from(quotation: Quotation, span: Span) -> Bool {
+  any year in span.from..=span.to {
+    (quotation.composed.has(year) or quotation.copied.has(year)) and quotation.allows(year)
   }
 }
 

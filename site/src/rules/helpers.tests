@@ -24,6 +24,7 @@ pub data Sketch {
   start: Offset,
   length: Few,
   delay: Offset,
+  head_start: Few,  // It can take the copy's date back until each date limits the other.
 }
 
 pub fn sketched(sketches: [Sketch]) -> List<Quotation> {
@@ -31,7 +32,8 @@ pub fn sketched(sketches: [Sketch]) -> List<Quotation> {
     (from, to) = (1400 + it.start, 1400 + it.start + 4 * it.length)
     region = if it.is_northern { "North" } else { "South" }
     original = quote("Writer {it.writer}", it.form, "{from}-{to}", region: region)
-    copied_in(original, "{from + it.delay}-{to + it.delay}")
+    shift = it.delay - 4 * it.head_start
+    copied_in(original, "{from + shift}-{max(to + shift, from)}")
   })
 }
 

@@ -1,7 +1,7 @@
 // All the votes, added up by year. Everything that the page measures is worked out from a ledger.
 import ./quotation { LateCopies, Quotation, is_cover, years_covered }
 import ./votes { Column, Method, Tally, vote, vote_before, whole }
-import ./years { Span, first_year, last_year }
+import ./years { Span, Year, first_year, last_year }
 
 part proofs/ledger
 part proofs/totals

@@ -18,7 +18,10 @@ pub data Quotation {
   copied: Span,
   text: Text = "",
   translation: Text = "",
-}
+} where composed.from <= copied.to
+
+// Nothing is copied before it's composed, so each date limits the other.
+pub spec fn Quotation.allows(self, year: Int) -> Bool { @composed.from <= year <= @copied.to }
 
 pub fn Quotation.is_original(self) -> Bool { @copied == @composed }
 
@@ -43,10 +46,8 @@ pub fn Quotation.is_counted(self, late_copies: LateCopies) -> Bool {
 }
 
 pub fn Quotation.date(self, late_copies: LateCopies) -> Span {
-  claim if not @is_late_copy() { result == @composed }
-  claim if @is_late_copy() {
-    result == if late_copies == :by_copy { @copied } else { @composed }
-  }
+  spec written = if late_copies == :by_copy and @is_late_copy() { @copied } else { @composed }
+  claim every year: Int { result.has(year) == (written.has(year) and @allows(year)) }
 
   if late_copies == :by_copy and @is_late_copy() { @copied } else { @composed }
 }

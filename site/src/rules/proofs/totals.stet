@@ -91,6 +91,26 @@ pub proof fn everything_counts_once(quotations: [Quotation], method: Method) {
   all_votes_add_up(kept, method)
 }
 
+// The harm of a wrong spread: under any method, a year has no votes if each quotation was either
+// not yet composed or already copied.
+pub proof fn nothing_counts_in_an_impossible_year(
+  quotations: [Quotation],
+  method: Method,
+  year: Year,
+) {
+  require every it in quotations { year < it.composed.from or it.copied.to < year }
+
+  claim Ledger(quotations, method).between(year, year) == Tally {}
+
+  spec kept = counted(quotations, method.late_copies)
+  a_count_reads_right(Ledger(quotations, method), kept, method)
+  prove every column: Column {
+    votes_in(kept, method, year, column) == votes_in(kept, method, year + 1, column)
+  } by {
+    empty_years_add_nothing(kept, method, year, year + 1, column)
+  }
+}
+
 proof fn all_votes_add_up(quotations: [Quotation], method: Method) {
   spec voters = if method.weighting == :by_writer {
     writers_in(quotations).size
