@@ -20,10 +20,7 @@ them.
    region may have been first. Otherwise one stray quotation from a new region would unseat it.
 3. **Are two identical rows one quotation?** They count as two. Repeating all of a writer's rows
    changes nothing, but repeating only some moves that writer's one vote toward those.
-4. **Should a row's two dates narrow each other?** They don't. A text of 1300-1500 that was copied
-   in 1320 is still spread up to 1500, and one that's dated by its copy can be spread over years
-   before it was composed. The same range in both columns means an original, however long it is.
-5. **Is a stall on a contrived sheet acceptable?** If leaving out each of hundreds of writers leaves
+4. **Is a stall on a contrived sheet acceptable?** If leaving out each of hundreds of writers leaves
    exactly two votes in some 25 years, the slow, exact count runs for each. Such a sheet of 5,810
    rows froze the page for nearly a minute.
 
@@ -52,8 +49,9 @@ The brief leaves these open, so they're this page's choices. A scholar should ch
 
 | | |
 |-|-|
-| A vote | Each writer has one, shared equally among their counted quotations. Each of those is spread evenly over its years of composition. |
-| A late copy | One that may have been made more than 50 years after the composition. It's set aside, unless the scholar chooses otherwise. |
+| A vote | Each writer has one, shared equally among their counted quotations. Each of those is spread evenly over its years of composition, up to the last in which it may have been copied. |
+| A late copy | One that may have been made more than 50 years after the composition. It's set aside, unless the scholar chooses otherwise. If it's dated by the copy, it's spread over those years, from the first in which it may have been composed. |
+| The two dates | The chart and the experiments go by those narrowed years too. Whether a quotation is a late copy or an original is judged from its dates as written, which are what's saved, downloaded and shown in full. The same range in both columns is an original, however long it is. |
 | A gap | Any 25 years that hold fewer than two writers' votes, counted with no rounding. A shorter silence isn't one. No setting changes those numbers. |
 | A crowd | The writers' votes in the 25 years centered on a year, or two if that's fewer. Only years that the stretch takes in count, so one that takes in none of a gap has none of it in its crowds. |
 | The curve | The newer form's share. Each year's tally is divided by its crowd, and then given a triangular taper of ±30 years, or 15 or 50. That's so for the country and each region, under every setting, and the best split uses the result too. The curve takes in 12 years of a gap, and never the far side. If those years would make it rise to 20%, 50% or 80% in a year in which it otherwise wouldn't, that stretch of the curve takes in none. |
@@ -79,6 +77,9 @@ and those that compare two sheets are in promises.stet.
   add up to exactly one. The tally of all the years comes to exactly the number of counted
   quotations, or of their writers when those are weighted equally. Only a late copy can go
   uncounted.
+- **It's counted only in years that both of its dates allow.** Its range is all the years of its
+  date that the other doesn't rule out, and a fire takes it just when it may have been composed or
+  copied in the burned years.
 - **The order of the quotations changes nothing:** no curve or finding, for the country or a region,
   and no finding without any one writer.
 - **With writers weighted equally, duplicating one writer's quotations changes none of those
@@ -122,7 +123,7 @@ don't cover reading a sheet, and they end before anything is drawn.
 - That a rise starts before it turns, and turns before it ends.
 - Reading and writing CSV, matching names, suggesting the newer form, and keeping a study in the
   browser.
-- Burning years, that an experiment that fits is carried out, and that the page hands the right
+- Which years a fire is set in, that an experiment that fits is carried out, and that the page hands the right
   quotations and settings to the rules.
 - Everything else that the page draws and says, and its controls. Ctrl-scroll has only been tried by
   hand.

@@ -7,7 +7,8 @@ pub view Explanation() {
   <dl class="explanation">
     <Note title="A quotation counts once">
       "If its date is a range, it’s spread evenly over those years. "
-      "One from 1400–1439 puts a quarter of itself in each decade."
+      "One from 1400–1439 puts a quarter of itself in each decade. "
+      "It’s never counted before it can have been composed, or after it must have been copied."
     </Note>
     <Note title="A writer has one vote">
       "It’s shared among their quotations, so two hundred weigh no more than two. "

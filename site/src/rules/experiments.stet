@@ -31,15 +31,27 @@ pub fn tampered(quotations: [Quotation], experiment: Experiment) -> List<Quotati
     :duplicate(writer) => quotations + quotations.filter(it => it.writer == writer)
     :leave_out(writer) => quotations.filter(it => it.writer != writer)
     :forge(span) => quotations + forgeries(span, Set.of(quotations.map(it => it.region)).keys())
-    :burn(span) =>
-      quotations.filter(it => not it.composed.overlaps(span) and not it.copied.overlaps(span))
+    :burn(span) => quotations.filter(it => not is_burned(it, span))
   }
 }
 
-spec fn is_from(quotation: Quotation, span: Span) -> Bool {
-  any year in span.from..=span.to {
-    (quotation.composed.has(year) or quotation.copied.has(year)) and quotation.allows(year)
+fn is_burned(quotation: Quotation, span: Span) -> Bool {
+  claim result == is_from(quotation, span)
+
+  (composing, copying) = (quotation.composing_years(), quotation.copying_years())
+  prove every date in [composing, copying] {
+    not date.overlaps(span) or may_be_from(quotation, max(date.from, span.from))
   }
+
+  composing.overlaps(span) or copying.overlaps(span)
+}
+
+spec fn is_from(quotation: Quotation, span: Span) -> Bool {
+  any year in span.from..=span.to { may_be_from(quotation, year) }
+}
+
+spec fn may_be_from(quotation: Quotation, year: Int) -> Bool {
+  (quotation.composed.has(year) or quotation.copied.has(year)) and quotation.allows(year)
 }
 
 // `skipped` has the positions of the experiments that would have made too many quotations. One that

@@ -9,7 +9,8 @@ pub const most_quotations = 10_000
 
 pub type Form = older | newer
 
-// In a writer's own manuscript, `copied` is the same as `composed`.
+// The dates are as they were written. In a writer's own manuscript, `copied` is the same as
+// `composed`.
 pub data Quotation {
   form: Form,
   writer: Text,
@@ -33,6 +34,16 @@ pub fn Quotation.is_late_copy(self) -> Bool {
   not @is_original() and @copied.to - @composed.from > late_copy_years
 }
 
+// The two dates, less the years that the other rules out. They're read in the hottest loop, so a
+// span is only built where it differs.
+pub fn Quotation.composing_years(self) -> Span {
+  if @composed.to <= @copied.to { @composed } else { Span { ..@composed, to: @copied.to } }
+}
+
+pub fn Quotation.copying_years(self) -> Span {
+  if @composed.from <= @copied.from { @copied } else { Span { ..@copied, from: @composed.from } }
+}
+
 pub table LateCopies | label: Str {
   set_aside          | "Set aside"
   by_composition     | "Date by composition"
@@ -49,7 +60,7 @@ pub fn Quotation.date(self, late_copies: LateCopies) -> Span {
   spec written = if late_copies == :by_copy and @is_late_copy() { @copied } else { @composed }
   claim every year: Int { result.has(year) == (written.has(year) and @allows(year)) }
 
-  if late_copies == :by_copy and @is_late_copy() { @copied } else { @composed }
+  if late_copies == :by_copy and @is_late_copy() { @copying_years() } else { @composing_years() }
 }
 
 pub fn years_covered(quotations: [Quotation], late_copies: LateCopies) -> Span? {
