@@ -51,3 +51,21 @@ test "sagas that are dated only by their oldest manuscript aren't counted after 
   tab = tab_with(sagas + letters)
   expect dates(tab)[..3] == ["1398", "The band allows 1381 to 1415.", "22 years"]
 }
+
+test "with no curve there's no finding to test, and nothing says that one survives" {
+  tab = tab_with([quote("Ari", :older, "1300"), quote("Björn", :newer, "1400")])
+  expect tab.attribute(css("#plot .share"), "d") == ""
+  expect tab.texts(css("#survival dd")) == ["Untested", "There’s no finding to test yet."]
+  expect tab.texts(css("#writers tbody td:nth-child(6)")) == ["Untested", "Untested"]
+  expect not tab.screen().contains("survives")
+}
+
+test "a region's curve is tested, even if the country has none" {
+  // In the country, each writer's vote is split between two centuries.
+  north = crowd(3, :older, "1300")
+  south = north.map(it => quote(it.writer, :newer, "1400", region: "South"))
+  tab = tab_with(north + south)
+  expect tab.attribute(css("#plot .share"), "d") == ""
+  expect tab.texts(css("#survival .figure")) == ["It survives"]
+  expect tab.texts(css("#writers tbody td:nth-child(6)")) == ["Stands", "Stands", "Stands"]
+}
