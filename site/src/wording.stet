@@ -119,9 +119,11 @@ fn left_out(analysis: Analysis) -> Text {
   }
 }
 
-pub fn survival(trials: [Trial]) -> Answer {
+pub fn survival(analysis: Analysis, trials: [Trial]) -> Answer {
+  spec is_tested = analysis.has_a_curve() and trials.size > 0
+  claim (result.figure == "Untested") == not is_tested
   claim (result.figure == "It survives")
-    == (trials.size > 0 and every trial in trials { trial.upsets.size == 0 })
+    == (is_tested and every trial in trials { trial.upsets.size == 0 })
 
   if trials.is_empty() {
     return Answer { figure: "Untested", detail: "No writer is counted." }
@@ -141,6 +143,16 @@ pub fn survival(trials: [Trial]) -> Answer {
   Answer {
     figure: "It’s fragile",
     detail: "Leaving out {who} changes {listed(upset.map(it => it.label), joiner: joiner)}.",
+  }
+}
+
+pub fn verdict(analysis: Analysis, trial: Trial) -> Text {
+  claim (result == "Stands") == (analysis.has_a_curve() and trial.upsets.size == 0)
+
+  if trial.upsets.is_empty() {
+    "Stands"
+  } else {
+    "Changes {listed(trial.upsets.map(it => it.label))}"
   }
 }
 

@@ -78,14 +78,16 @@ test "a lead that's smaller than the bands says so" {
 }
 
 test "writers who upset different findings aren't each said to upset them all" {
+  analysis = analysis_of(yearly(:older, "1400-1450"))
   ari = Trial {
     writer: "Ari",
     quotation_count: 1,
-    findings: analysis_of([]).findings(),
+    findings: analysis.findings(),
     upsets: [:duration, :lead],
   }
 
-  expect survival([ari]).detail == "Leaving out Ari changes the duration and the leading region."
-  expect survival([ari, Trial { ..ari, writer: "Björn", upsets: [:lead] }]).detail
+  expect survival(analysis, [ari]).detail
+    == "Leaving out Ari changes the duration and the leading region."
+  expect survival(analysis, [ari, Trial { ..ari, writer: "Björn", upsets: [:lead] }]).detail
     == "Leaving out any of 2 writers changes the duration or the leading region."
 }

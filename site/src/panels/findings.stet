@@ -48,7 +48,7 @@ pub view Findings() {
     <Finding
       id="survival"
       question="Without any one writer"
-      answer={wording.survival(desk.trials)}
+      answer={wording.survival(desk.analysis, desk.trials)}
     />
   </dl>
 }

@@ -73,13 +73,12 @@ fn most_telling_first(trials: [Trial], usual: Findings) -> List<Trial> {
 }
 
 fn row_of(trial: Trial) -> WriterRow {
-  changed = wording.listed(trial.upsets.map(it => it.label))
   WriterRow {
     writer: trial.writer,
     quotations: trial.quotation_count,
     turning: trial.findings.turning.year(),
     duration: wording.length(trial.findings.rise.years()),
     leader: wording.leader(trial.findings.lead),
-    verdict: if trial.upsets.is_empty() { "Stands" } else { "Changes {changed}" },
+    verdict: wording.verdict(desk.analysis, trial),
   }
 }

@@ -97,6 +97,15 @@ pub fn Analysis.findings(self) -> Findings {
   Findings(@country, @regions.map(it => Turn { region: it.name, turning: it.series.turning }))
 }
 
+// A region can have one when the country doesn't, since there its writers' votes go undivided.
+pub fn Analysis.has_a_curve(self) -> Bool {
+  claim result
+    == (@country.curve.points.size > 0
+      or any region in @regions { region.series.curve.points.size > 0 })
+
+  not @country.curve.points.is_empty() or @regions.any(it => not it.series.curve.points.is_empty())
+}
+
 // Whether a region is still ahead of all the others when their bands are allowed for.
 pub fn Analysis.is_band_ahead(self, name: Str) -> Bool {
   leader = @regions.first_where(it => it.name == name) else return false
