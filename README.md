@@ -59,7 +59,7 @@ The brief leaves these open, so they're this page's choices. A scholar should ch
 | The turning point | Where the curve rises to half, to the nearest thousandth of a percent. If it does so more than once, it's the crossing that best splits the evidence. |
 | The duration | From 20% to 80%. If an end is in a gap or outside the evidence, only bounds are given. |
 | The leader | The region whose latest possible turning point is before every other's earliest. A region with no curve isn't compared. The page says so, and says if the lead is within the bands. |
-| Surviving | Without any one writer, the turning point moves at most 10 years, the duration changes by at most 20, and the leader is the same. A finding of "no answer" has to stay one, and an undated turning point has to stay in the same gap, or on the same side of the evidence. |
+| Surviving | Without any one writer, the turning point moves at most 10 years, the duration changes by at most 20, and the leader is the same. A finding of "no answer" has to stay one, and an undated turning point has to stay in the same gap, or on the same side of the evidence. If neither the country nor any region has a curve, there's no finding to test, and the answer is "Untested". A curve with an undated turning point is still tested. |
 
 Those rules have limits.
 
@@ -105,8 +105,9 @@ and those that compare two sheets are in promises.stet.
   is before every other's earliest. The stated years are exactly that margin.
 - **Every counted writer is left out once,** and the findings without them are those of the sheet
   with their rows deleted. A finding is marked as changed just when it passes the limits above, and
-  the answer is "It survives" just when somebody was left out and none is marked. So it never
-  survives if the newer form overtakes with a writer and not without them, or the other way round.
+  the answer is "It survives" just when the country or a region has a curve, somebody was left out
+  and none is marked. So it never survives if the newer form overtakes with a writer and not without
+  them, or the other way round. With no curve it's "Untested", and no writer's verdict is "Stands".
 - **No experiments, tried or undone, take a study past 10,000 quotations.**
 
 **Where the proofs stop.** Apart from the gaps, they're about a tally in which each writer's running

@@ -60,9 +60,13 @@ view Report() {
   <Chapter title="Without each writer">
     <p class="intro">
       "Everything is measured again with each writer left out in turn. "
-      "The result survives if the turning point never moves more than {year_tolerance} years, "
-      "the duration never changes by more than {duration_tolerance}, and the same region leads. "
-      "A turning point with no date has to stay in the same gap, or on the same side of the evidence."
+      if desk.analysis.has_a_curve() {
+        "The result survives if the turning point never moves more than {year_tolerance} years, "
+        "the duration never changes by more than {duration_tolerance}, and the same region leads. "
+        "A turning point with no date has to stay in the same gap, or on the same side of the evidence."
+      } else {
+        "With no curve, there’s no finding to test yet."
+      }
     </p>
     <Spreads/>
     <WriterTable/>

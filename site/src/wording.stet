@@ -125,8 +125,8 @@ pub fn survival(analysis: Analysis, trials: [Trial]) -> Answer {
   claim (result.figure == "It survives")
     == (is_tested and every trial in trials { trial.upsets.size == 0 })
 
-  if trials.is_empty() {
-    return Answer { figure: "Untested", detail: "No writer is counted." }
+  if not analysis.has_a_curve() or trials.is_empty() {
+    return Answer { figure: "Untested", detail: "There’s no finding to test yet." }
   }
 
   upsetting = trials.filter(it => not it.upsets.is_empty())
@@ -149,11 +149,9 @@ pub fn survival(analysis: Analysis, trials: [Trial]) -> Answer {
 pub fn verdict(analysis: Analysis, trial: Trial) -> Text {
   claim (result == "Stands") == (analysis.has_a_curve() and trial.upsets.size == 0)
 
-  if trial.upsets.is_empty() {
-    "Stands"
-  } else {
-    "Changes {listed(trial.upsets.map(it => it.label))}"
-  }
+  if not analysis.has_a_curve() { return "Untested" }
+  if trial.upsets.is_empty() { return "Stands" }
+  "Changes {listed(trial.upsets.map(it => it.label))}"
 }
 
 pub fn copying(quotation: Quotation) -> Text {

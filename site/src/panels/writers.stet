@@ -15,6 +15,7 @@ data WriterRow {
   duration: Text,
   leader: Text,
   verdict: Text,
+  is_upset: Bool,
 }
 
 WriterRow is fields.Fields
@@ -38,7 +39,7 @@ pub view WriterTable() {
     view cell(row, field) {
       match field {
         "turning" => if row.turning is some(year) { "{year}" } else { "Not dated" }
-        "verdict" => <span class={if row.verdict == "Stands" { "muted" } else { "badge warning" }}>
+        "verdict" => <span class={if row.is_upset { "badge warning" } else { "muted" }}>
           {row.verdict}
         </span>
         "actions" => <button
@@ -80,5 +81,6 @@ fn row_of(trial: Trial) -> WriterRow {
     duration: wording.length(trial.findings.rise.years()),
     leader: wording.leader(trial.findings.lead),
     verdict: wording.verdict(desk.analysis, trial),
+    is_upset: not trial.upsets.is_empty(),
   }
 }
