@@ -9,21 +9,6 @@ has only been tried in Chromium.
     stet prove          # proves the claims
     stet release        # writes the site to site/dist
 
-## Questions for the owner
-
-The brief doesn't settle these, and each can give a scholar a wrong impression. The claims allow
-them.
-
-1. **Is a silence of under 25 years a gap?** Here it isn't, so a turning point can be dated inside
-   one. A stricter rule would leave more regions with no date.
-2. **Should a leader be named when another region has no curve?** It is, with a note, though that
-   region may have been first. Otherwise one stray quotation from a new region would unseat it.
-3. **Are two identical rows one quotation?** They count as two. Repeating all of a writer's rows
-   changes nothing, but repeating only some moves that writer's one vote toward those.
-4. **Is a stall on a contrived sheet acceptable?** If leaving out each of hundreds of writers leaves
-   exactly two votes in some 25 years, the slow, exact count runs for each. Such a sheet of 5,810
-   rows froze the page for nearly a minute.
-
 ## Using it
 
 The page starts with three studies. Icelandic really went through these changes, but the
@@ -39,25 +24,26 @@ quotations, writers and dates are invented, and no speaker has checked the sente
   optionally `copied`, `text` and `translation`. A date is `1350` or `1325-1375`, from 800 to 2100,
   and a blank `copied` means an original. Names and headings that differ only in case, spacing or
   invisible characters are the same. The browser keeps one such study, of up to 10,000 quotations,
-  2,000 writers and 40 regions. At that size, measuring takes one to three seconds. **Download CSV**
-  gives an example. The page asks before a reload, a file or another tab's sheet would throw your
-  quotations away.
+  2,000 writers and 40 regions. At that size, measuring takes a second or two, or about six if the
+  dates span centuries and each writer is in several regions. **Download CSV** gives an example. The
+  page asks before a reload, a file or another tab's sheet would throw your quotations away.
 
 ## How it measures
 
-The brief leaves these open, so they're this page's choices. A scholar should check them first.
+These are the page's rules. A scholar should check them first.
 
 | | |
 |-|-|
 | A vote | Each writer has one, shared equally among their counted quotations. Each of those is spread evenly over its years of composition, up to the last in which it may have been copied. |
 | A late copy | One that may have been made more than 50 years after the composition. It's set aside, unless the scholar chooses otherwise. If it's dated by the copy, it's spread over those years, from the first in which it may have been composed. |
 | The two dates | The chart and the experiments go by those narrowed years too. Whether a quotation is a late copy or an original is judged from its dates as written, which are what's saved, downloaded and shown in full. The same range in both columns is an original, however long it is. |
-| A gap | Any 25 years that hold fewer than two writers' votes, counted with no rounding. A shorter silence isn't one. No setting changes those numbers. |
+| A gap | Any 25 years that hold fewer than two writers' votes, counted with no rounding. No setting changes those numbers. |
 | A crowd | The writers' votes in the 25 years centered on a year, or two if that's fewer. Only years that the stretch takes in count, so one that takes in none of a gap has none of it in its crowds. |
 | The curve | The newer form's share. Each year's tally is divided by its crowd, and then given a triangular taper of ±30 years, or 15 or 50. That's so for the country and each region, under every setting, and the best split uses the result too. The curve takes in 12 years of a gap, and never the far side. If those years would make it rise to 20%, 50% or 80% in a year in which it otherwise wouldn't, that stretch of the curve takes in none. |
 | The band | A 95% Wilson interval, whose sample is A × A ÷ B. A is the writers' votes under the taper, each divided by its year's crowd, and B is the same with the square of the crowd. Where the evidence is even, that's the votes under the taper. |
-| The turning point | Where the curve rises to half, to the nearest thousandth of a percent. If it does so more than once, it's the crossing that best splits the evidence. |
+| The turning point | Where the curve rises to half. If it does so more than once, it's the crossing that best splits the evidence. |
 | The duration | From 20% to 80%. If an end is in a gap or outside the evidence, only bounds are given. |
+| A level | Shares are compared with 20%, 50% and 80% to the nearest thousandth of a percent. |
 | The leader | The region whose latest possible turning point is before every other's earliest. A region with no curve isn't compared. The page says so, and says if the lead is within the bands. |
 | Surviving | Without any one writer, the turning point moves at most 10 years, the duration changes by at most 20, and the leader is the same. A finding of "no answer" has to stay one, and an undated turning point has to stay in the same gap, or on the same side of the evidence. If neither the country nor any region has a curve, there's no finding to test, and the answer is "Untested". A curve with an undated turning point is still tested. |
 
@@ -67,6 +53,14 @@ Those rules have limits.
   dated 1396 if five times as many writers come after it, and 1394 if twenty times as many do. The
   band doesn't allow for that, and can miss the true year.
 - **A writer in a thin period counts for more** than one in a crowded period.
+- **A silence of under 25 years isn't a gap,** so a turning point can be dated inside one.
+- **A leader is still named when another region has no curve,** with a note, though that region may
+  have been first.
+- **Two identical rows are two quotations.** Repeating all of a writer's rows changes nothing, but
+  repeating only some moves that writer's one vote toward those.
+- **A contrived sheet can stall the page.** If leaving out each of hundreds of writers leaves
+  exactly two votes in some 25 years, the slow, exact count runs for each. Such a sheet of 5,810
+  rows froze it for nearly a minute.
 
 ## What's proved
 
@@ -124,8 +118,8 @@ don't cover reading a sheet, and they end before anything is drawn.
 - That a rise starts before it turns, and turns before it ends.
 - Reading and writing CSV, matching names, suggesting the newer form, and keeping a study in the
   browser.
-- Which years a fire is set in, that an experiment that fits is carried out, and that the page hands the right
-  quotations and settings to the rules.
+- Which years a fire is set in, that an experiment that fits is carried out, and that the page hands
+  the right quotations and settings to the rules.
 - Everything else that the page draws and says, and its controls. Ctrl-scroll has only been tried by
   hand.
 
