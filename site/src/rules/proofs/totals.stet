@@ -103,7 +103,6 @@ pub proof fn nothing_counts_in_an_impossible_year(
   claim Ledger(quotations, method).between(year, year) == Tally {}
 
   spec kept = counted(quotations, method.late_copies)
-  a_count_reads_right(Ledger(quotations, method), kept, method)
   prove every column: Column {
     votes_in(kept, method, year, column) == votes_in(kept, method, year + 1, column)
   } by {
