@@ -21,12 +21,27 @@ quotations, writers and dates are invented, and no speaker has checked the sente
 - **Read a year's share** and its band by pointing at the chart, or by typing the year under it.
 - **Try to fool it** by duplicating a writer, forging late copies or burning the turning years.
 - **Use your own** takes CSV with the columns `form`, `writer`, `region` and `composed`, and
-  optionally `copied`, `text` and `translation`. A date is `1350` or `1325-1375`, from 800 to 2100,
-  and a blank `copied` means an original. Names and headings that differ only in case, spacing or
-  invisible characters are the same. The browser keeps one such study, of up to 10,000 quotations,
-  2,000 writers and 40 regions. At that size, measuring takes a second or two, or about six if the
-  dates span centuries and each writer is in several regions. **Download CSV** gives an example. The
-  page asks before a reload, a file or another tab's sheet would throw your quotations away.
+  optionally `copied`, `text`, `translation`, `manuscript` and `counts as`. The browser keeps one
+  such study, of up to 10,000 quotations, 2,000 writers, 40 regions and 40 spellings, whatever their
+  marks. At that size, measuring takes a second or two, or about six if the dates span centuries and
+  each writer is in several regions. **Download CSV** gives an example. The page asks before a
+  reload, a file or another tab's sheet would throw your quotations away.
+
+## How it reads a sheet
+
+| | |
+|-|-|
+| A name | Writers, regions, shelfmarks, spellings and headings that differ only in case, spacing or invisible characters are the same. Each is shown as its first row has it, leaving aside rows marked neither. |
+| An unnamed writer | One that's blank, "?", "unknown", "anon", "anon." or "anonymous". One manuscript's unnamed quotations are one writer, such as "Anonymous (AM 132 fol.)", for every rule, experiment and limit. Those with a blank `manuscript` are one writer, "Anonymous". A named writer stays one writer across manuscripts. |
+| An unplaced quotation | One whose region is blank, "?" or "unknown". It counts for the country and in no region, and not toward the 40. Forgeries go in the study's regions, or are unplaced if it has none. |
+| A date | `1350` or `1325-1375`, from 800 to 2100. `1325-75` is 1325-1375, with the two digits in the start's century. `14th century` and `14. öld` are 1300-1399. `c. 1350` is 1340-1360, cut to 800-2100, within which the year itself must lie. `c`, `ca`, `ca.` and `um` mean the same, with or without the space, and before a range of years they change nothing. Case doesn't matter, and anything else is refused, even `c. 14th century`. A blank `copied` means an original. |
+| Showing a date | A century, a short range or a date with `c.` is shown and downloaded as typed, and the card adds its years. Every rule goes by those years. |
+| A mark | Each spelling is marked older, newer or neither. Nothing is measured until all are marked, with at least one older and one newer. More than two come unmarked. Of just two, the one whose votes fall later comes marked newer, or if one has a side already, the other comes on the other side. Marks are kept with the study, stay with their spellings when the sheet is edited, and can be changed in the dialog. |
+| `counts as` | It marks a spelling, and a blank there gives no mark. The download has it. A mark that's changed in the dialog overrules it, until that spelling's `counts as` is changed, or a sheet that marks it is opened or pasted in with its headings. |
+| A side's name | Its spelling that the most writers in the sheet use, late copies included. A tie goes to the first in the Icelandic alphabet. The other spellings are listed under the headline. |
+| Neither | Such a row is in the table as "Not counted", and in the download. The chart, the findings, the naive count and the experiments go on as if it were deleted. If it's from years that the chart doesn't reach, the table has it while the chart is zoomed out. |
+| A fault | A line that isn't well-formed CSV, or has no form, a date that's refused, a copy before its composition, another word in `counts as`, or a second, different mark for its spelling. The dialog lists the first 20, and says how many more there are. Nothing is measured until all are mended. For a sound sheet, it says how many rows are unnamed and unplaced, and names the columns that it ignores. |
+| A study kept before there were marks | It opens with the same newer form. If a `counts as` or `manuscript` column of its own would now get it refused, it opens without that column. |
 
 ## How it measures
 
@@ -52,6 +67,7 @@ Those rules have limits.
 - **A crowded period still pulls the date a few years toward itself.** A clean change in 1400 is
   dated 1396 if five times as many writers come after it, and 1394 if twenty times as many do. The
   band doesn't allow for that, and can miss the true year.
+- **An anonymous scribe of two manuscripts has two votes.**
 - **A writer in a thin period counts for more** than one in a crowded period.
 - **A silence of under 25 years isn't a gap,** so a turning point can be dated inside one.
 - **A leader is still named when another region has no curve,** with a note, though that region may
