@@ -6,6 +6,7 @@ import ./rules/lead { Lead }
 import ./rules/quotation { Quotation }
 import ./rules/trials { Finding, Trial }
 import ./rules/votes { Method }
+import ./rules/years { Span }
 
 // A short answer, and a sentence that backs it up.
 pub data Answer { figure: Text, detail: Text }
@@ -154,9 +155,21 @@ pub fn verdict(analysis: Analysis, trial: Trial) -> Text {
   "Changes {listed(trial.upsets.map(it => it.label))}"
 }
 
-pub fn copying(quotation: Quotation) -> Text {
-  if quotation.is_original() { return "Original" }
-  "{quotation.copied.text()}{if quotation.is_late_copy() { ", late" } else { "" }}"
+// A date as it was typed. In full, it's followed by the years that it stands for.
+fn dating(span: Span, typed: Text?, is_in_full: Bool) -> Text {
+  words = typed else return span.text()
+  if is_in_full { "{words} ({span.text()})" } else { words }
+}
+
+pub fn composing(quotation: Quotation, is_in_full: Bool = false) -> Text {
+  dating(quotation.composed, quotation.composed_wording, is_in_full)
+}
+
+pub fn copying(quotation: Quotation, is_in_full: Bool = false) -> Text {
+  copied = dating(quotation.copied, quotation.copied_wording, is_in_full)
+  if quotation.is_late_copy() { return "{copied}, late" }
+  if not quotation.is_original() { return copied }
+  if quotation.copied_wording is none { "Original" } else { "Original, {copied}" }
 }
 
 // What a quotation adds to the curve.

@@ -66,7 +66,8 @@ test "a quotation says what it counts for" {
   expect counting(late, all, Method {}).starts_with("Set aside.")
   expect counting(late, all, Method { late_copies: :by_copy })
     == "1/3 of its writer’s vote, in 1650."
-  expect [letter, copied_in(saga, "1440"), late].map(copying) == ["Original", "1440", "1650, late"]
+  expect [letter, copied_in(saga, "1440"), late].map(it => copying(it))
+    == ["Original", "1440", "1650, late"]
 }
 
 test "a lead that's smaller than the bands says so" {

@@ -22,8 +22,8 @@ pub view QuotationCard() {
     <dl>
       <dt>"Writer"</dt><dd>{quotation.writer}</dd>
       <dt>"Region"</dt><dd>{quotation.region}</dd>
-      <dt>"Composed"</dt><dd>{quotation.composed.text()}</dd>
-      <dt>"Copied"</dt><dd>{wording.copying(quotation)}</dd>
+      <dt>"Composed"</dt><dd>{wording.composing(quotation, is_in_full: true)}</dd>
+      <dt>"Copied"</dt><dd>{wording.copying(quotation, is_in_full: true)}</dd>
       <dt>"Counts as"</dt><dd>{wording.counting(quotation, desk.quotations, desk.method)}</dd>
     </dl>
     <div class="row">

@@ -70,7 +70,7 @@ pub view QuotationTable() {
         "text" => <button class="plain" on.click={go_to(row.index)}>
           <Sentence quotation={quotation}/>
         </button>
-        "year" => "{quotation.composed.text()}"
+        "year" => "{wording.composing(quotation)}"
         "copy_year" => "{wording.copying(quotation)}"
         else => "{@table.cell_text(row, field)}"
       }

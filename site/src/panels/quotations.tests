@@ -1,6 +1,6 @@
 import test_tabs { css, open_tab, wait }
 import ../rules/helpers { copied_in, quote }
-import ./pasting { tab_with }
+import ./pasting { bring, tab_with }
 
 with test_tabs
 
@@ -55,4 +55,26 @@ test "a quotation counts in the years that both dates allow, but is shown and do
   expect tab.texts(css("#years-shown")) == ["1300–1409"]
   tab.click("Download CSV")
   expect tab.downloads()[0].body.contains("ek,Ari,North,1300–1500,1200–1400,")
+}
+
+test "a catalogue's dates count as their years, and are shown and downloaded as typed" {
+  rows = [
+    "ek,Ari,N,14th century,c. 1320",
+    "ek,Björn,N,c. 1350,c. 1380",
+    "eg,Einar,N,c. 1350,c. 1381",
+    "eg,Finnur,N,c. 1350,1340-60",
+  ]
+
+  tab = open_tab("/")
+  bring(tab, "form,writer,region,composed,copied\n{rows.join("\n")}")
+  wait(1s)
+  expect tab.texts(css("#quotations td:nth-child(n + 5)")) == [
+    "14th century", "c. 1320", "Counted", "c. 1350", "c. 1380", "Counted", "c. 1350",
+    "c. 1381, late", "Set aside", "c. 1350", "Original, 1340-60", "Counted",
+  ]
+  tab.click(css("#quotations tbody tr:first-child button"))
+  expect tab.texts(css("#quotation dd"))[2..]
+    == ["14th century (1300–1399)", "c. 1320 (1310–1330)", "One vote, spread over 1300–1330."]
+  tab.click("Download CSV")
+  for row in rows { expect tab.downloads()[0].body.contains("\n{row},") }
 }

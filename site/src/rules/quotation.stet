@@ -10,7 +10,7 @@ pub const most_quotations = 10_000
 pub type Form = older | newer
 
 // The dates are as they were written. In a writer's own manuscript, `copied` is the same as
-// `composed`.
+// `composed`. No rule reads the fields from `text` on.
 pub data Quotation {
   form: Form,
   writer: Text,
@@ -19,6 +19,8 @@ pub data Quotation {
   copied: Span,
   text: Text = "",
   translation: Text = "",
+  composed_wording: Text? = none,  // Such as "c. 1350", if it wasn't typed as just its years.
+  copied_wording: Text? = none,
 } where composed.from <= copied.to
 
 // Nothing is copied before it's composed, so each date limits the other.

@@ -2,7 +2,8 @@
 import csv
 import unicode
 import ../rules/quotation { Form, Quotation, most_quotations }
-import ../rules/years { Span, first_year, last_year }
+import ../rules/years { first_year, last_year }
+import ./dates { Date }
 import ./study { Study, spelling_key, tidied }
 
 const most_writers = 2_000
@@ -82,16 +83,26 @@ fn read_row(row: csv.Reader, edit roll: Roll) -> Quotation {
   }
 
   composed = date(row, "composed")
-  copied = if cell(row, "copied").is_empty() { composed } else { date(row, "copied") }
-  if copied.to < composed.from { fail on_line(row, "it’s copied before it was composed") }
+  copied = if cell(row, "copied").is_empty() {
+    Date { years: composed.years }
+  } else {
+    date(row, "copied")
+  }
+
+  if copied.years.to < composed.years.from {
+    fail on_line(row, "it’s copied before it was composed")
+  }
+
   Quotation {
     form: if word == forms[0] { Form.older } else { Form.newer },
     writer: roll.writers.spelling(cell(row, "writer")),
     region: roll.regions.spelling(cell(row, "region")),
-    composed,
-    copied,
+    composed: composed.years,
+    copied: copied.years,
     text: cell(row, "text"),
     translation: cell(row, "translation"),
+    composed_wording: composed.wording,
+    copied_wording: copied.wording,
   }
 }
 
@@ -99,11 +110,11 @@ fn cell(row: csv.Reader, column: Str) -> Text {
   unicode.trim(csv.unescape_formula(row.get(column) else ""))
 }
 
-fn date(row: csv.Reader, column: Str) -> Span {
+fn date(row: csv.Reader, column: Str) -> Date {
   typed = cell(row, column)
-  Span.read(typed) else fail on_line(
+  Date.read(typed) else fail on_line(
     row,
-    "“{typed}” isn’t a year from {first_year} to {last_year}, or a range such as 1325-1375",
+    "“{typed}” isn’t a date from {first_year} to {last_year}, such as 1350, c. 1350, 1325-75 or 14th century",
   )
 }
 
@@ -124,8 +135,8 @@ pub fn write_study(study: Study) -> Text {
       study.word(it.form),
       it.writer,
       it.region,
-      it.composed.text(),
-      copied,
+      it.composed_wording else it.composed.text(),
+      it.copied_wording else copied,
       it.text,
       it.translation,
     ])

@@ -123,7 +123,7 @@ test "a mistake is named, with its line" {
   expect problem(headings + "\nek,Ari,N,1400,\n\neg,Ari,,1400,") == "On line 5, “region” is blank."
   expect problem(headings + "ek,Ari,N,1400,1399")
     == "On line 2, it’s copied before it was composed."
-  expect problem(headings + "ek,Ari,N,c. 1400,").starts_with("On line 2, “c. 1400” isn’t a year")
+  expect problem(headings + "ek,Ari,N,1400s,").starts_with("On line 2, “1400s” isn’t a date")
   expect problem(headings + "ek,A,N,1400,\neg,B,N,1400,\nég,C,N,1400,")
     == "On line 4, “ég” is a third form, after “ek” and “eg”."
   expect problem(headings + "ek,Ari,N,1400,,extra").starts_with("This isn’t well-formed CSV: ")
