@@ -8,7 +8,7 @@ import ./panels/findings { Findings, Headline }
 import ./panels/method { Cautions, MethodChoices }
 import ./panels/quotation_card { QuotationCard }
 import ./panels/quotations { QuotationTable }
-import ./panels/regions { RegionCharts }
+import ./panels/regions { RegionCharts, Unplaced }
 import ./panels/spread_map { SpreadMap }
 import ./panels/spreads { Spreads }
 import ./panels/tampering { Experiments }
@@ -52,6 +52,7 @@ view Report() {
       "Each region is measured from its own quotations. "
       "One leads only if its curve can be shown to pass half before every other region’s curve."
     </p>
+    <Unplaced/>
     <div class="regions">
       <RegionCharts/>
       <SpreadMap/>

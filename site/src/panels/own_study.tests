@@ -119,9 +119,9 @@ test "a faulty sheet is explained, and isn't lost when the dialog is closed" {
   tab = open_tab("/")
   tab.click("Use your own")
   expect tab.is_disabled("Measure them")
-  faulty = "form,writer,region,composed\nek,Ari,,1400"
+  faulty = "form,writer,region,composed\n,Ari,N,1400"
   tab.type("Quotations as CSV", faulty)
-  expect tab.texts(css("#verdict")) == ["On line 2, “region” is blank."]
+  expect tab.texts(css("#verdict")) == ["On line 2, “form” is blank."]
     and tab.is_disabled("Measure them")
   tab.press("escape")
   tab.click("Use your own")

@@ -12,7 +12,7 @@ data QuotationRow {
   text: Text,
   form: Text,
   writer: Text,
-  region: Text,
+  region: Text?,
   year: Int,
   copy_year: Int,
   status: Text,
@@ -70,6 +70,7 @@ pub view QuotationTable() {
         "text" => <button class="plain" on.click={go_to(row.index)}>
           <Sentence quotation={quotation}/>
         </button>
+        "region" if row.region is none => <span class="muted">"Unplaced"</span>
         "year" => "{wording.composing(quotation)}"
         "copy_year" => "{wording.copying(quotation)}"
         else => "{@table.cell_text(row, field)}"

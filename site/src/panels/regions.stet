@@ -5,7 +5,18 @@ import ../desk
 import ../rules/analysis { Region }
 import ../wording
 
+pub view Unplaced() {
+  live count = desk.quotations.count(it => it.region is none)
+
+  if @count == 0 { return }
+  <p class="intro" id="unplaced">
+    "{@count.with_noun("quotation is", "quotations are")} unplaced. "
+    "Such a quotation counts for the country, and in no region."
+  </p>
+}
+
 pub view RegionCharts() {
+  if desk.analysis.regions.is_empty() { return }
   <div class="region-charts">
     for region in in_order_of_turning(desk.analysis.regions) {
       <div class="region" class.leader={desk.findings.lead.region() == region.name}>

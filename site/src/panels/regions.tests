@@ -1,4 +1,5 @@
 import test_tabs { css, open_tab }
+import ./pasting { bring, each_year, findings, plain_findings, plain_form, plain_sheet }
 
 with test_tabs
 
@@ -16,4 +17,32 @@ test "regions that turned in a gap have no dates and no leader" {
   expect tab.count(css(".region .gap")) == 4
   expect tab.count(css(".region .turning, .region.leader")) == 0
   expect tab.texts(css(".region p")).all(it => it.starts_with("Not dated. It falls in a gap"))
+}
+
+test "unplaced quotations count for the country, and in no region" {
+  unknown = each_year(1300, 1499, year => {
+    "{if year < 1350 { "ek" } else { "eg" }},Other {year},{["", "?", "Unknown"][year % 3]},{year}"
+  })
+
+  tab = open_tab("/")
+  expect tab.count(css("#unplaced")) == 0
+  bring(tab, plain_sheet(plain_form) + unknown)
+  expect findings(tab)[..3] == ["1375", "The band allows 1359 to 1391.", "56 years"]
+  expect findings(tab)[4..6] == ["No clear leader", "Fewer than two regions have enough evidence."]
+  expect tab.texts(css(".region h3, .region .turning")) == ["N", "1400"]
+  expect tab.texts(css("#unplaced"))[0].starts_with("200 quotations are unplaced.")
+}
+
+test "every experiment works when no quotation is placed" {
+  tab = open_tab("/")
+  bring(tab, plain_sheet(plain_form).replace(",N,", ",?,"))
+  expect findings(tab) == plain_findings
+  expect tab.count(css(".region, .spread-map")) == 0
+  expect tab.texts(css("#quotations tbody tr:first-child td"))[3] == "Unplaced"
+  tab.click("Duplicate the busiest writer")
+  tab.click("Forge 200 late copies")
+  expect tab.texts(css("#unplaced"))[0].starts_with("401 quotations are unplaced.")
+  expect findings(tab) == plain_findings and tab.count(css(".region")) == 0
+  tab.click("Burn the turning years")
+  expect findings(tab)[0] == "Not dated"
 }

@@ -14,8 +14,8 @@ pub view SpreadMap() {
   live year = (@picked_year else opening_year() else @span.from).clamp(@span.from, @span.to)
 
   // The map is no use for regions that aren't on it.
-  live is_iceland =
-    desk.analysis.regions.all(region => Quarter.all.any(it => it.region == region.name))
+  live is_iceland = not desk.analysis.regions.is_empty()
+    and desk.analysis.regions.all(region => Quarter.all.any(it => it.region == region.name))
 
   task play {
     run while @is_playing

@@ -88,7 +88,7 @@ pub fn Analysis.new(quotations: [Quotation], method: Method, smoothing: Smoothin
 fn region_names(quotations: [Quotation]) -> List<Text> {
   claim are_regions_of(result, quotations)
 
-  Set.of(quotations.map(it => it.region)).keys().sorted()
+  Set.of(quotations.filter_map(it => it.region)).keys().sorted()
 }
 
 pub fn Analysis.findings(self) -> Findings {
@@ -150,7 +150,9 @@ pub spec fn Series.is_series_of(
 // Each region once, in alphabetical order.
 pub spec fn are_regions_of(names: [Text], quotations: [Quotation]) -> Bool {
   names.strictly_sorted((a, b) => a < b)
-    and (every it in quotations { names.has(it.region) })
+    and (every it in quotations {
+      if it.region is some(name) { names.has(name) }
+    })
     and (every name in names {
       any it in quotations { it.region == name }
     })
@@ -203,7 +205,7 @@ pub spec fn are_turns_of(
 ) -> Bool {
   turns.strictly_sorted((a, b) => a.region < b.region)
     and (every it in kept {
-      any turn in turns { turn.region == it.region }
+      it.region is none or any turn in turns { turn.region == it.region }
     })
     and (every turn in turns {
       is_turning_of(turn.turning, from_region(kept, turn.region), method, smoothing)

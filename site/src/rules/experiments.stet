@@ -23,6 +23,7 @@ pub fn tampered(quotations: [Quotation], experiment: Experiment) -> List<Quotati
   claim if experiment is :leave_out(writer) { result == all_but(quotations, writer) }
   claim if experiment is :forge(_) {
     counted(result, :set_aside) == counted(quotations, :set_aside)
+      and result.size == quotations.size + 200
   }
 
   claim if experiment is :burn(span) { result == quotations.filter(it => not is_from(it, span)) }
@@ -30,7 +31,8 @@ pub fn tampered(quotations: [Quotation], experiment: Experiment) -> List<Quotati
   match experiment {
     :duplicate(writer) => quotations + quotations.filter(it => it.writer == writer)
     :leave_out(writer) => quotations.filter(it => it.writer != writer)
-    :forge(span) => quotations + forgeries(span, Set.of(quotations.map(it => it.region)).keys())
+    :forge(span) =>
+      quotations + forgeries(span, Set.of(quotations.filter_map(it => it.region)).keys())
     :burn(span) => quotations.filter(it => not is_burned(it, span))
   }
 }
@@ -71,16 +73,15 @@ pub fn after_all(quotations: [Quotation], experiments: [Experiment]) -> Aftermat
 }
 
 fn forgeries(span: Span, regions: [Text]) -> List<Quotation> {
-  claim every it in result { it.is_late_copy() }
+  claim result.size == forgery_count and every it in result { it.is_late_copy() }
 
   var forged = List<Quotation>()
-  if regions.is_empty() { return forged }
   for i in 0..forgery_count {
     year = min(span.from + span.length() * i / forgery_count, last_year - forgery_delay)
     forged.push(Quotation {
       form: :newer,
       writer: "Forger {i + 1}",
-      region: regions[i % regions.size],
+      region: if regions.is_empty() { none } else { regions[i % regions.size] },
       composed: Span { from: year, to: year },
       copied: Span { from: year + forgery_delay, to: year + forgery_delay },
     })

@@ -5,7 +5,7 @@ import ./years { Span }
 
 pub fn span(text: Str) -> Span { Span.read(text) else panic("that isn't a span") }
 
-pub fn quote(writer: Str, form: Form, date: Str, region: Str = "North") -> Quotation {
+pub fn quote(writer: Str, form: Form, date: Str, region: Text? = "North") -> Quotation {
   Quotation { form, writer, region, composed: span(date), copied: span(date) }
 }
 
@@ -20,7 +20,7 @@ pub type Offset = Int where 0 <= it <= 90
 pub data Sketch {
   writer: Few,
   form: Form,
-  is_northern: Bool,
+  is_northern: Bool?,  // It's none for an unplaced quotation.
   start: Offset,
   length: Few,
   delay: Offset,
@@ -30,11 +30,15 @@ pub data Sketch {
 pub fn sketched(sketches: [Sketch]) -> List<Quotation> {
   sketches.map(it => {
     (from, to) = (1400 + it.start, 1400 + it.start + 4 * it.length)
-    region = if it.is_northern { "North" } else { "South" }
+    region: Text? = it.is_northern.map(is_so => if is_so { "North" } else { "South" })
     original = quote("Writer {it.writer}", it.form, "{from}-{to}", region: region)
     shift = it.delay - 4 * it.head_start
     copied_in(original, "{from + shift}-{max(to + shift, from)}")
   })
+}
+
+pub fn unplaced(quotations: [Quotation]) -> List<Quotation> {
+  quotations.map(it => Quotation { ..it, region: none })
 }
 
 // A different writer for every year of `span`, each with one exactly dated quotation.

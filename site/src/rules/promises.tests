@@ -1,5 +1,5 @@
 import random
-import ./helpers { Few, Sketch, copied_in, quote, sketched, yearly }
+import ./helpers { Few, Sketch, copied_in, quote, sketched, unplaced, yearly }
 
 // Enough for a curve in both regions, and a leader, which the sketches then disturb.
 fn history(sketches: [Sketch]) -> List<Quotation> {
@@ -50,4 +50,16 @@ test "late copies anywhere change no finding, even from a region that has nothin
     (Analysis(rows, Method {}, :medium), Analysis(shuffled(rows + late, seed), Method {}, :medium))
   expect after.findings() == before.findings() and after.country == before.country
   expect after.regions[0].series.turning == :no_evidence and after.regions[1..] == before.regions
+}
+
+test "unplaced quotations change no region, and not the lead" (
+  sketches: List<Sketch>,
+  others: List<Sketch>,
+  seed: u32,
+  method: Method,
+) {
+  rows = history(sketches)
+  before = Analysis(rows, method, :medium)
+  after = Analysis(shuffled(rows + unplaced(sketched(others)), seed), method, :medium)
+  expect after.regions == before.regions and after.findings().lead == before.findings().lead
 }

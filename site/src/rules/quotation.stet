@@ -14,7 +14,7 @@ pub type Form = older | newer
 pub data Quotation {
   form: Form,
   writer: Text,
-  region: Text,
+  region: Text?,  // An unplaced quotation has none, and counts only for the country.
   composed: Span,
   copied: Span,
   text: Text = "",

@@ -12,6 +12,8 @@ const most_regions = 40
 const required_columns: List<Text> = ["form", "writer", "region", "composed"]
 const optional_columns: List<Text> = ["copied", "text", "translation"]
 
+const unknown_regions: List<Text> = ["", "?", "unknown"]
+
 pub data Problem { message: Text }
 
 // Gives each name its first spelling, so that "Jón" and "JÓN " can't have a vote each.
@@ -72,7 +74,7 @@ fn read_rows(text: Str, edit roll: Roll) -> List<Quotation> {
 }
 
 fn read_row(row: csv.Reader, edit roll: Roll) -> Quotation {
-  for column in required_columns {
+  for column in ["form", "writer", "composed"] {
     if cell(row, column).is_empty() { fail on_line(row, "“{column}” is blank") }
   }
 
@@ -93,10 +95,15 @@ fn read_row(row: csv.Reader, edit roll: Roll) -> Quotation {
     fail on_line(row, "it’s copied before it was composed")
   }
 
+  region = cell(row, "region")
   Quotation {
     form: if word == forms[0] { Form.older } else { Form.newer },
     writer: roll.writers.spelling(cell(row, "writer")),
-    region: roll.regions.spelling(cell(row, "region")),
+    region: if unknown_regions.has(spelling_key(region)) {
+      none
+    } else {
+      roll.regions.spelling(region)
+    },
     composed: composed.years,
     copied: copied.years,
     text: cell(row, "text"),
@@ -134,7 +141,7 @@ pub fn write_study(study: Study) -> Text {
     writer.write_row([
       study.word(it.form),
       it.writer,
-      it.region,
+      it.region else "",
       it.composed_wording else it.composed.text(),
       it.copied_wording else copied,
       it.text,

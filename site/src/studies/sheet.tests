@@ -120,7 +120,7 @@ test "a mistake is named, with its line" {
   expect problem(headings + "ek,Ari,N,1400,")
     == "Every row has the same form, and a change needs two."
   expect problem(headings + "ek,Ari,N,1400,\neg,,N,1400,") == "On line 3, “writer” is blank."
-  expect problem(headings + "\nek,Ari,N,1400,\n\neg,Ari,,1400,") == "On line 5, “region” is blank."
+  expect problem(headings + "\nek,Ari,N,1400,\n\neg,Ari,N,,") == "On line 5, “composed” is blank."
   expect problem(headings + "ek,Ari,N,1400,1399")
     == "On line 2, it’s copied before it was composed."
   expect problem(headings + "ek,Ari,N,1400s,").starts_with("On line 2, “1400s” isn’t a date")
@@ -146,6 +146,13 @@ test "a sheet may reach each limit, but not pass it" {
   expect problem(rows(10_001, 1, 1)) == "The page can measure at most 10,000 quotations."
   expect problem(rows(2_001, 2_001, 1)) == "The page can measure at most 2,000 writers."
   expect problem(rows(41, 1, 41)) == "The page can measure at most 40 regions."
+}
+
+test "an unknown region is no region, and doesn't count toward the limit" {
+  unknown = each("", "?", " Unknown ", "\u{200b}")
+  study = read_study("{rows(40, 1, 40)}\nf0,Ari,{unknown},1400,")
+  expect study.quotations[40].region is none
+  expect read_study(write_study(study)) == study
 }
 
 test "no text makes the reader panic" (cells: List<Text>) {

@@ -11,7 +11,7 @@ spec fn can_be_tried(analysis: Analysis, country: Coverage, regions: [Coverage])
   go_together(analysis.country, country, analysis)
     and analysis.regions.strictly_sorted((a, b) => a.name < b.name)
     and (every it in country.kept {
-      any region in analysis.regions { region.name == it.region }
+      it.region is none or any region in analysis.regions { region.name == it.region }
     })
     and regions.size == analysis.regions.size
     and every i, region in analysis.regions {
