@@ -21,6 +21,7 @@ pub view QuotationCard() {
     if not quotation.translation.is_empty() { <p class="muted">{quotation.translation}</p> }
     <dl>
       <dt>"Writer"</dt><dd>{quotation.writer}</dd>
+      if quotation.manuscript is some(shelfmark) { <dt>"Manuscript"</dt><dd>{shelfmark}</dd> }
       <dt>"Region"</dt><dd>{quotation.region else "Unplaced"}</dd>
       <dt>"Composed"</dt><dd>{wording.composing(quotation, is_in_full: true)}</dd>
       <dt>"Copied"</dt><dd>{wording.copying(quotation, is_in_full: true)}</dd>

@@ -12,6 +12,7 @@ data QuotationRow {
   text: Text,
   form: Text,
   writer: Text,
+  manuscript: Text?,
   region: Text?,
   year: Int,
   copy_year: Int,
@@ -20,10 +21,11 @@ data QuotationRow {
 
 QuotationRow is fields.Fields
 
-const columns = [
+const all_columns = [
   data_table.column("text", "Quotation", cell_class: "wrap"),
   data_table.column("form", "Form", filter: true),
   data_table.column("writer", "Writer"),
+  data_table.column("manuscript", "Manuscript"),
   data_table.column("region", "Region", filter: true),
   data_table.column("year", "Composed", searchable: false),
   data_table.column("copy_year", "Copied", searchable: false),
@@ -33,6 +35,8 @@ const columns = [
 pub view QuotationTable() {
   var query = Query { page_size: 10 }
   var span = lens.years
+  live has_manuscripts = desk.study.quotations.any(it => it.manuscript is not none)
+  live columns = all_columns.filter(it => it.field != "manuscript" or @has_manuscripts)
   live all_rows = List.filled_by(desk.quotations.size, index => row_of(index))
   live rows = @all_rows.filter(
     row => desk.quotations[row.index].date(desk.method.late_copies).overlaps(@span)
@@ -40,7 +44,7 @@ pub view QuotationTable() {
   live table = data_table.table(
     @rows,
     row => "{row.index}",
-    columns,
+    @columns,
     @query,
     default_sort: "year",
     on.query: @query = value,
@@ -86,6 +90,7 @@ fn row_of(index: Int) -> QuotationRow {
     text: quotation.text,
     form: desk.study.word(quotation.form),
     writer: quotation.writer,
+    manuscript: quotation.manuscript,
     region: quotation.region,
     year: quotation.composed.from,
     copy_year: quotation.copied.from,

@@ -78,3 +78,16 @@ test "a catalogue's dates count as their years, and are shown and downloaded as 
   tab.click("Download CSV")
   for row in rows { expect tab.downloads()[0].body.contains("\n{row},") }
 }
+
+test "a manuscript is in the table and on the card, and a search finds it" {
+  tab = open_tab("/")
+  expect not tab.is_visible("Manuscript")
+  bring(tab, "form,writer,region,composed,manuscript\nek,Ari,N,1300,\neg,Jón,N,1400,GKS 1005 fol.")
+  wait(1s)
+  expect tab.is_visible("Manuscript") and tab.count(css("#quotations tbody tr")) == 2
+  tab.type(css("[aria-label='The quotations'] input[type=search]"), "gks 1005")
+  wait(1s)
+  expect tab.texts(css("#quotations tbody td"))[2..4] == ["Jón", "GKS 1005 fol."]
+  tab.click(css("#quotations tbody button"))
+  expect tab.texts(css("#quotation dd"))[..3] == ["Jón", "GKS 1005 fol.", "N"]
+}

@@ -1,4 +1,5 @@
 import test_tabs { css, open_tab }
+import ./pasting { bring, each_year, findings, plain_findings, plain_form }
 
 with test_tabs
 
@@ -55,4 +56,33 @@ test "a toast's Undo brings a writer back, and does nothing once he's back alrea
   tab.click("Duplicate the busiest writer")
   tab.click("Undo")
   expect tab.count(css(".tried li")) == 1
+}
+
+const catalogue_headings = "form,writer,region,composed,manuscript"
+
+test "each anonymous manuscript has a vote, and texts with no manuscript have one between them" {
+  tab = open_tab("/")
+  bring(tab, catalogue_headings + each_year(1300, 1499, it => "{plain_form(it)},,N,{it},AM {it}"))
+  expect findings(tab) == plain_findings
+  bring(tab, catalogue_headings + each_year(1300, 1499, it => "{plain_form(it)},,N,{it},"))
+  expect tab.texts(css("#writers tbody td:nth-child(-n + 2)")) == ["Anonymous", "200"]
+  expect tab.attribute(css("#plot .share"), "d") == "" and findings(tab)[6] == "Untested"
+}
+
+test "an anonymous manuscript has one vote, however many quotations it has" {
+  named = catalogue_headings + each_year(1300, 1499, it => "{plain_form(it)},Writer {it},N,{it},")
+  first = "\neg,Anon.,N,1380,AM 132 fol."
+  tab = open_tab("/")
+  bring(tab, named + first)
+  (alone, share) = (findings(tab), tab.attribute(css("#plot .share"), "d"))
+  expect alone[..3] == ["1400", "The band allows 1393 to 1406.", "23 years"]
+  expect alone[7] == "No finding rests on any one of 201 writers."
+
+  bring(tab, named + first.repeat(150) + "\neg,?,N,1380,am 132 FOL.".repeat(150))
+  expect findings(tab) == alone and tab.attribute(css("#plot .share"), "d") == share
+  tab.type("Share in the year", "1380")
+  expect tab.texts(css("#year-reading"))[0].starts_with("1380: 9% ")
+  tab.click("Duplicate the busiest writer")
+  expect tab.texts(css(".tried li")) == ["Duplicated Anonymous (AM 132 fol.)"]
+  expect findings(tab) == alone and tab.attribute(css("#plot .share"), "d") == share
 }

@@ -19,6 +19,7 @@ pub data Quotation {
   copied: Span,
   text: Text = "",
   translation: Text = "",
+  manuscript: Text? = none,
   composed_wording: Text? = none,  // Such as "c. 1350", if it wasn't typed as just its years.
   copied_wording: Text? = none,
 } where composed.from <= copied.to

@@ -1,7 +1,7 @@
 // Dates as a catalogue gives them, such as "c. 1350", "1325-75" or "14th century".
 import unicode
 import ../rules/years { Span, first_year, last_year }
-import ./study { tidied }
+import ./names { tidied }
 
 pub const circa_years = 10
 

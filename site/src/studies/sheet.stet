@@ -4,47 +4,43 @@ import unicode
 import ../rules/quotation { Form, Quotation, most_quotations }
 import ../rules/years { first_year, last_year }
 import ./dates { Date }
-import ./study { Study, spelling_key, tidied }
+import ./names { anonymous, spelling_key, tidied, with_settled_names }
+import ./study { Study }
 
 const most_writers = 2_000
 const most_regions = 40
 
 const required_columns: List<Text> = ["form", "writer", "region", "composed"]
-const optional_columns: List<Text> = ["copied", "text", "translation"]
-
-const unknown_regions: List<Text> = ["", "?", "unknown"]
+const optional_columns: List<Text> = ["copied", "text", "translation", "manuscript"]
 
 pub data Problem { message: Text }
 
-// Gives each name its first spelling, so that "Jón" and "JÓN " can't have a vote each.
-type Names { spellings: Map<Text, Text> = Map() }
-
-fn Names.spelling(edit self, typed: Str) -> Text {
-  @spellings.get_or_insert(spelling_key(typed), tidied(typed))
-}
-
-type Roll { forms: Names = Names {}, writers: Names = Names {}, regions: Names = Names {} }
-
 // A sheet doesn't say which form is the older, so this takes it to be the one in the first row.
 pub fn read_study(text: Str) -> Study fails Problem {
-  var roll = Roll {}
-  quotations = read_rows(text, edit roll) catch csv.ParseError(error) {
+  var forms = Map<Text, Text>()
+  typed = read_rows(text, edit forms) catch csv.ParseError(error) {
     fail Problem { message: "This isn’t well-formed CSV: {error}." }
   }
 
+  quotations = with_settled_names(typed)
   if quotations.is_empty() {
     fail Problem { message: "There are no quotations under the headings." }
   }
 
-  if roll.writers.spellings.size > most_writers { fail too_many(most_writers, "writers") }
-  if roll.regions.spellings.size > most_regions { fail too_many(most_regions, "regions") }
-  forms = roll.forms.spellings.values()
-  [older, newer] = forms
+  if Set.of(quotations.map(it => it.writer)).size > most_writers {
+    fail too_many(most_writers, "writers")
+  }
+
+  if Set.of(quotations.filter_map(it => it.region)).size > most_regions {
+    fail too_many(most_regions, "regions")
+  }
+
+  [older, newer] = forms.values()
     else fail Problem { message: "Every row has the same form, and a change needs two." }
   Study { older, newer, about: "Your own quotations, which stay in this browser.", quotations }
 }
 
-fn read_rows(text: Str, edit roll: Roll) -> List<Quotation> {
+fn read_rows(text: Str, edit forms: Map<Text, Text>) -> List<Quotation> {
   separator = csv.guess_separator(text)
 
   // A spreadsheet pastes its cells with tabs between them, and doesn't escape their quotes.
@@ -67,19 +63,19 @@ fn read_rows(text: Str, edit roll: Roll) -> List<Quotation> {
     }
 
     if quotations.size == most_quotations { fail too_many(most_quotations, "quotations") }
-    quotations.push(read_row(reader, edit roll))
+    quotations.push(read_row(reader, edit forms))
   }
 
   quotations
 }
 
-fn read_row(row: csv.Reader, edit roll: Roll) -> Quotation {
-  for column in ["form", "writer", "composed"] {
+fn read_row(row: csv.Reader, edit spellings: Map<Text, Text>) -> Quotation {
+  for column in ["form", "composed"] {
     if cell(row, column).is_empty() { fail on_line(row, "“{column}” is blank") }
   }
 
-  word = roll.forms.spelling(cell(row, "form"))
-  forms = roll.forms.spellings.values()
+  word = spellings.get_or_insert(spelling_key(cell(row, "form")), tidied(cell(row, "form")))
+  forms = spellings.values()
   if forms.size > 2 {
     fail on_line(row, "“{word}” is a third form, after “{forms[0]}” and “{forms[1]}”")
   }
@@ -95,19 +91,15 @@ fn read_row(row: csv.Reader, edit roll: Roll) -> Quotation {
     fail on_line(row, "it’s copied before it was composed")
   }
 
-  region = cell(row, "region")
   Quotation {
     form: if word == forms[0] { Form.older } else { Form.newer },
-    writer: roll.writers.spelling(cell(row, "writer")),
-    region: if unknown_regions.has(spelling_key(region)) {
-      none
-    } else {
-      roll.regions.spelling(region)
-    },
+    writer: cell(row, "writer"),
+    region: cell(row, "region"),
     composed: composed.years,
     copied: copied.years,
     text: cell(row, "text"),
     translation: cell(row, "translation"),
+    manuscript: cell(row, "manuscript"),
     composed_wording: composed.wording,
     copied_wording: copied.wording,
   }
@@ -140,12 +132,13 @@ pub fn write_study(study: Study) -> Text {
     copied = if it.is_original() { "" } else { it.copied.text() }
     writer.write_row([
       study.word(it.form),
-      it.writer,
+      if it.writer == anonymous(it.manuscript) { "" } else { it.writer },
       it.region else "",
       it.composed_wording else it.composed.text(),
       it.copied_wording else copied,
       it.text,
       it.translation,
+      it.manuscript else "",
     ])
   }
 

@@ -119,7 +119,7 @@ test "a mistake is named, with its line" {
   expect problem(headings) == "There are no quotations under the headings."
   expect problem(headings + "ek,Ari,N,1400,")
     == "Every row has the same form, and a change needs two."
-  expect problem(headings + "ek,Ari,N,1400,\neg,,N,1400,") == "On line 3, “writer” is blank."
+  expect problem(headings + "ek,Ari,N,1400,\n,Ari,N,1400,") == "On line 3, “form” is blank."
   expect problem(headings + "\nek,Ari,N,1400,\n\neg,Ari,N,,") == "On line 5, “composed” is blank."
   expect problem(headings + "ek,Ari,N,1400,1399")
     == "On line 2, it’s copied before it was composed."
@@ -153,6 +153,43 @@ test "an unknown region is no region, and doesn't count toward the limit" {
   study = read_study("{rows(40, 1, 40)}\nf0,Ari,{unknown},1400,")
   expect study.quotations[40].region is none
   expect read_study(write_study(study)) == study
+}
+
+fn catalogue(entries: [Text]) -> Text {
+  lines = List.filled_by(entries.size, i => "f{i % 2},N,1400,{entries[i]}")
+  "form,region,composed,writer,manuscript\n{lines.join("\n")}"
+}
+
+test "a manuscript's unnamed quotations are one writer, and so is a named writer's in any" {
+  unnamed = each("", "?", "Unknown", "anon", " Anon. ", "ANONYMOUS", "\u{200b}")
+  study = read_study(catalogue([
+    "Ari,AM 132 fol.",
+    "{unnamed},am  132 FOL.",
+    "?,AM 132 f\u{ad}ol.",
+    "{unnamed},GKS 1005",
+    "{unnamed},",
+    "anon,\u{200b}",
+    "ari,GKS 1005",
+    "Anonsson,",
+  ]))
+
+  expect study.quotations.map(it => it.writer) == [
+    "Ari", "Anonymous (AM 132 fol.)", "Anonymous (AM 132 fol.)", "Anonymous (GKS 1005)",
+    "Anonymous", "Anonymous", "Ari", "Anonsson",
+  ]
+  expect read_study(write_study(study)) == study
+}
+
+test "a writer who's typed as the page would name them is that writer, and has no second vote" {
+  study = read_study(catalogue(["?,AM 1", "anonymous (am 1),"]))
+  expect study.quotations.map(it => it.writer) == ["Anonymous (AM 1)", "Anonymous (AM 1)"]
+  expect read_study(write_study(study)) == study
+}
+
+test "each anonymous manuscript counts toward the limit on writers" {
+  expect problem(catalogue(List.filled_by(4_000, i => "?,AM {i / 2}"))) == "none"
+  expect problem(catalogue(List.filled_by(2_001, i => "?,AM {i}")))
+    == "The page can measure at most 2,000 writers."
 }
 
 test "no text makes the reader panic" (cells: List<Text>) {

@@ -1,20 +1,11 @@
 // One word's two forms, and the quotations that show them.
-import unicode
 import ../rules/ledger { Ledger }
 import ../rules/quotation { Form, Quotation }
 import ../rules/votes { Method }
 import ../rules/years { first_year, last_year }
+import ./names { spelling_key }
 
 pub data Study { older: Text, newer: Text, about: Text, quotations: List<Quotation> }
-
-// Two headings, forms or names are the same if they differ only in case, in spacing, or in
-// characters that aren't drawn, such as a soft hyphen.
-pub fn spelling_key(typed: Str) -> Text {
-  visible = Text.from_chars(typed.char_list().filter(it => not unicode.is_default_ignorable(it)))
-  unicode.name_key(tidied(visible))
-}
-
-pub fn tidied(typed: Str) -> Text { unicode.words(typed).map(word => "{word}").join(" ") }
 
 pub fn Study.word(self, form: Form) -> Str {
   match form {

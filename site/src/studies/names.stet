@@ -1,0 +1,57 @@
+// Which of a sheet's names are the same, and which name nobody and nowhere.
+import unicode
+import ../rules/quotation { Quotation }
+
+const unknown_regions: List<Text> = ["", "?", "unknown"]
+const unknown_writers: List<Text> = ["", "?", "unknown", "anon", "anon.", "anonymous"]
+
+// Two headings, forms or names are the same if they differ only in case, in spacing, or in
+// characters that aren't drawn, such as a soft hyphen.
+pub fn spelling_key(typed: Str) -> Text {
+  visible = Text.from_chars(typed.char_list().filter(it => not unicode.is_default_ignorable(it)))
+  unicode.name_key(tidied(visible))
+}
+
+pub fn tidied(typed: Str) -> Text { unicode.words(typed).map(word => "{word}").join(" ") }
+
+// The one writer of all of a manuscript's unnamed quotations.
+pub fn anonymous(manuscript: Text?) -> Text {
+  if manuscript is some(shelfmark) { "Anonymous ({shelfmark})" } else { "Anonymous" }
+}
+
+// Gives each name its first spelling, so that "Jón" and "JÓN " can't have a vote each.
+pub type Names { by_key: Map<Text, Text?> = Map(), as_typed: Map<Text, Text?> = Map() }
+
+// The `unknown` words name nothing.
+pub fn Names.new(unknown: [Text]) -> Names {
+  Names { by_key: Map.of(unknown, word => (word, none)) }
+}
+
+pub fn Names.spelling(edit self, typed: Str) -> Text? {
+  if @as_typed.get(typed) is some(known) { return known }
+  name = @by_key.get_or_insert(spelling_key(typed), tidied(typed))
+  @as_typed[typed] = name
+  name
+}
+
+type Roll { writers: Names, regions: Names, manuscripts: Names }
+
+fn Roll.named(edit self, typed: Quotation) -> Quotation {
+  manuscript = @manuscripts.spelling(typed.manuscript else "")
+
+  // It's looked up too, so that a writer who's typed as "Anonymous (AM 132 fol.)" is the same one.
+  unnamed = anonymous(manuscript)
+  writer = @writers.spelling(typed.writer) else @writers.spelling(unnamed) else unnamed
+  Quotation { ..typed, writer, region: @regions.spelling(typed.region else ""), manuscript }
+}
+
+// Takes quotations whose writers, regions and manuscripts are as they were typed.
+pub fn with_settled_names(typed: [Quotation]) -> List<Quotation> {
+  var roll = Roll {
+    writers: Names(unknown_writers),
+    regions: Names(unknown_regions),
+    manuscripts: Names([""]),
+  }
+
+  typed.map(it => roll.named(it))
+}
