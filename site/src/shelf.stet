@@ -4,7 +4,7 @@ import json { Json }
 import storage
 import ./desk
 import ./studies/samples { Sample }
-import ./studies/sheet { read_study }
+import ./studies/sheet { read_sheet }
 import ./studies/study { Study }
 
 pub type Choice = sample(Sample) | own
@@ -23,8 +23,8 @@ pub live choices =
   Sample.all.map(it => Choice.sample(it)) + (if @own is none { [] } else { [Choice.own] })
 
 fn study_of(kept: Saved) -> Study? {
-  study = read_study(kept.sheet) catch _ { return none }
-  study.with_newer(kept.newer)
+  sheet = read_sheet(kept.sheet) catch _ { return none }
+  sheet.study.with_newer(kept.newer)
 }
 
 pub fn keep(kept: Saved) { @slot.set(kept) }

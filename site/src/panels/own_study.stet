@@ -3,9 +3,11 @@ import router
 import uploads
 import widgets/dialog
 import ../shelf { Saved }
-import ../studies/sheet { read_study }
+import ../studies/sheet { Sheet, read_sheet }
 import ../studies/study { Study }
 import ../wording
+
+const most_faults_listed = 20
 
 const example = """
   form,writer,region,composed,copied,text
@@ -13,7 +15,7 @@ const example = """
   eg,Helga Finnsdóttir,Suðurland,1502,1510-1530,Þar beið eg byrjar.
   """
 
-type Reading = blank | faulty(Text) | sound(Study)
+type Reading = blank | faulty(List<Text>) | sound(Sheet)
 
 // What's been typed outlasts the dialog, which a stray click can close.
 var draft: Text? = none
@@ -34,7 +36,7 @@ task guard_unkept_work {
 
 fn reading_of(text: Str) -> Reading {
   if text.is_blank() { return :blank }
-  :sound(read_study(text) catch problem { return :faulty(problem.message) })
+  :sound(read_sheet(text) catch problem { return :faulty(problem.faults) })
 }
 
 fn newer_form(study: Study) -> Text {
@@ -71,8 +73,8 @@ pub view OwnStudyDialog(on.close, on.change) {
   }
 
   fn measure() {
-    :sound(study) = @reading else return
-    saved = Saved { sheet: @sheet_text, newer: newer_form(study) }
+    :sound(sheet) = @reading else return
+    saved = Saved { sheet: @sheet_text, newer: newer_form(sheet.study) }
     is_overtaken = @draft is not none and shelf.saved.sheet != @drafted_from
     if not is_overtaken
         or await confirm_replacing(
@@ -151,19 +153,12 @@ view Verdict() {
     }
     match @reading {
       :blank => {}
-      :faulty(message) => <p class="danger">{message}</p>
-      :sound(study) => {
-        <p>"Found {wording.extent(study.quotations)}."</p>
-        if study.quotations.all(it => it.is_original()) {
-          <p>
-            "Every one counts as an original. If some are copies, their dates need a column headed "
-            <b>"copied"</b> "."
-          </p>
-        }
-      }
+      :faulty(faults) => <Faults faults={faults}/>
+      :sound(sheet) => <Contents sheet={sheet}/>
     }
   </div>
-  if @reading is :sound(study) {
+  if @reading is :sound(sheet) {
+    study = sheet.study
     newer = newer_form(study)
     <fieldset class="row">
       <legend>"Which is the newer form?"</legend>
@@ -179,5 +174,44 @@ view Verdict() {
         </label>
       }
     </fieldset>
+  }
+}
+
+view Faults(faults: [Text]) {
+  listed = faults[..min(faults.size, most_faults_listed)]
+  more = faults.size - listed.size
+
+  for i, fault in listed key i { <p class="danger">{fault}</p> }
+  if more > 0 {
+    <p>
+      "There {if more == 1 { "is" } else { "are" }} {more.with_noun("more faulty line", "more faulty lines")}."
+    </p>
+  }
+}
+
+view Contents(sheet: Sheet) {
+  quotations = sheet.study.quotations
+  unplaced = quotations.count(it => it.region is none)
+
+  <p>"Found {wording.extent(quotations)}."</p>
+  <p>
+    "{sheet.unnamed_count.with_noun("row is", "rows are")} unnamed, and "
+    "{unplaced.with_noun("is", "are")} unplaced."
+  </p>
+  if not sheet.ignored.is_empty() {
+    <p>
+      if sheet.ignored.size == 1 {
+        "This column is ignored: "
+      } else {
+        "These columns are ignored: "
+      }
+      "{wording.listed(sheet.ignored)}."
+    </p>
+  }
+  if quotations.all(it => it.is_original()) {
+    <p>
+      "Every one counts as an original. If some are copies, their dates need a column headed "
+      <b>"copied"</b> "."
+    </p>
   }
 }

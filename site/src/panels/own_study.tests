@@ -3,7 +3,7 @@ import ../rules/helpers { copied_in }
 import ../rules/quotation { Quotation }
 import ../studies/samples { Sample }
 import ../studies/sheet { write_study }
-import ./pasting { bring, paste_sheet }
+import ./pasting { bring, each_year, findings, paste_sheet, plain_findings, plain_form }
 
 with test_tabs
 
@@ -112,7 +112,10 @@ test "a sheet in which no date of copying was found says so, since its heading m
   paste_sheet(tab, "form,writer,region,composed,{each("copy", "Copied in", "")}{rows}")
   expect tab.has_text(css("#verdict"), "Every one counts as an original")
   paste_sheet(tab, "form,writer,region,composed,copied{rows}")
-  expect tab.texts(css("#verdict")) == ["Found 2 quotations by 2 writers, with 1 late copy."]
+  expect tab.texts(css("#verdict p")) == [
+    "Found 2 quotations by 2 writers, with 1 late copy.",
+    "0 rows are unnamed, and 0 are unplaced.",
+  ]
 }
 
 test "a faulty sheet is explained, and isn't lost when the dialog is closed" {
@@ -126,6 +129,53 @@ test "a faulty sheet is explained, and isn't lost when the dialog is closed" {
   tab.press("escape")
   tab.click("Use your own")
   expect tab.value("Quotations as CSV") == faulty
+}
+
+test "every faulty line is listed at once, with its reason" {
+  dates = ["1350", "1390-10", "1351", "before 1350", "1300s", "1352", "c. 795", "8th century"]
+  rows = List.filled_by(dates.size, i => "\n{["ek", "eg"][i % 2]},Ari,N,{dates[i]}")
+  tab = open_tab("/")
+  tab.click("Use your own")
+  paste_sheet(tab, "form,writer,region,composed{rows.join("")}")
+  expect tab.texts(css("#verdict p")) == [3, 5, 6, 8, 9].map(line => {
+    "On line {line}, “{dates[line - 2]}” isn’t a date from 800 to 2100, such as 1350, c. 1350, 1325-75 or 14th century."
+  })
+
+  expect tab.is_disabled("Measure them")
+}
+
+test "only the first 20 faulty lines are listed, and the rest are counted" {
+  (count, rest) =
+    each((20, ""), (21, "There is 1 more faulty line."), (25, "There are 5 more faulty lines."))
+  tab = open_tab("/")
+  tab.click("Use your own")
+  paste_sheet(tab, "form,writer,region,composed" + "\nek,Ari,N,".repeat(count))
+  said = tab.texts(css("#verdict p"))
+  expect said[..20] == List.filled_by(20, i => "On line {i + 2}, “composed” is blank.")
+  expect said[20..].join("") == rest
+}
+
+test "a sound sheet's unnamed and unplaced rows are counted" {
+  tab = open_tab("/")
+  tab.click("Use your own")
+  paste_sheet(
+    tab,
+    "form,writer,region,composed\nek,,N,1300\nek,anon,?,1300\neg,?,N,1400\neg,Ari,N,1400",
+  )
+  expect tab.texts(css("#verdict p"))[..2] == [
+    "Found 4 quotations by 2 writers, with 0 late copies.",
+    "3 rows are unnamed, and 1 is unplaced.",
+  ]
+}
+
+test "columns that are ignored are named, and change nothing" {
+  rows = each_year(1300, 1499, year => "{plain_form(year)},Writer {year},N,{year},a note,1700")
+  tab = open_tab("/")
+  tab.click("Use your own")
+  paste_sheet(tab, "form,writer,region,composed,notes,date copied{rows}")
+  expect tab.is_visible("These columns are ignored: “notes” and “date copied”.")
+  tab.click("Measure them")
+  expect findings(tab) == plain_findings
 }
 
 test "a reload asks first, while there are quotations that the browser hasn't kept" {
@@ -200,7 +250,7 @@ test "too few quotations get no curve, and no findings" {
 test "a downloaded study has no experiments in it, and gives the same findings when it's opened" {
   tab = open_tab("/")
   tab.click("vér → við")
-  findings = tab.texts(css(".findings dd"))
+  before = tab.texts(css(".findings dd"))
   tab.click("Burn the turning years")
   tab.click("Download CSV")
   file = tab.downloads()[0]
@@ -209,13 +259,13 @@ test "a downloaded study has no experiments in it, and gives the same findings w
   tab.click("Use your own")
   tab.drop_files(css(".drop-zone"), ["mine.csv"])
   tab.click("Measure them")
-  expect tab.texts(css(".findings dd")) == findings
+  expect tab.texts(css(".findings dd")) == before
 }
 
 test "a sheet that's reordered, and has duplicates and late copies all through it, reads the same" {
   tab = open_tab("/")
   tab.click("vér → við")
-  findings = tab.texts(css(".findings dd, .region p, .spreads li"))
+  before = tab.texts(css(".findings dd, .region p, .spreads li"))
   study = Sample.we.study()
   padded = study.quotations.reversed().flat_map(it => {
     forged = Quotation { ..copied_in(it, "2050"), form: :newer }
@@ -224,7 +274,7 @@ test "a sheet that's reordered, and has duplicates and late copies all through i
 
   bring(tab, write_study(Study { ..study, quotations: padded }))
   expect tab.count(css(".about strong")) == 0
-  expect tab.texts(css(".findings dd, .region p, .spreads li")) == findings
+  expect tab.texts(css(".findings dd, .region p, .spreads li")) == before
 }
 
 test "a file that isn't UTF-8 is refused" {

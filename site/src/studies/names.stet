@@ -14,6 +14,8 @@ pub fn spelling_key(typed: Str) -> Text {
 
 pub fn tidied(typed: Str) -> Text { unicode.words(typed).map(word => "{word}").join(" ") }
 
+pub fn is_unnamed(writer: Str) -> Bool { unknown_writers.has(spelling_key(writer)) }
+
 // The one writer of all of a manuscript's unnamed quotations.
 pub fn anonymous(manuscript: Text?) -> Text {
   if manuscript is some(shelfmark) { "Anonymous ({shelfmark})" } else { "Anonymous" }

@@ -4,7 +4,8 @@ import unicode
 import ../rules/quotation { Form, Quotation, most_quotations }
 import ../rules/years { first_year, last_year }
 import ./dates { Date }
-import ./names { anonymous, spelling_key, tidied, with_settled_names }
+import ./lines { Line, read_lines }
+import ./names { anonymous, is_unnamed, spelling_key, tidied, with_settled_names }
 import ./study { Study }
 
 const most_writers = 2_000
@@ -13,20 +14,31 @@ const most_regions = 40
 const required_columns: List<Text> = ["form", "writer", "region", "composed"]
 const optional_columns: List<Text> = ["copied", "text", "translation", "manuscript"]
 
-pub data Problem { message: Text }
+// One thing that's wrong with the whole sheet, or else the reason for each faulty line.
+pub data Problem { faults: List<Text> }
+
+type LineFault { reason: Text }
+
+// `ignored` names the columns that aren't read.
+pub data Sheet { study: Study, unnamed_count: Int, ignored: List<Text> }
 
 // A sheet doesn't say which form is the older, so this takes it to be the one in the first row.
-pub fn read_study(text: Str) -> Study fails Problem {
-  var forms = Map<Text, Text>()
-  typed = read_rows(text, edit forms) catch csv.ParseError(error) {
-    fail Problem { message: "This isn’t well-formed CSV: {error}." }
+pub fn read_sheet(text: Str) -> Sheet fails Problem {
+  lines = read_lines(text, most_quotations + 1)
+  headings = lines.first() else Line { number: 1 }
+  columns = read_headings(headings)
+  if lines.size - 1 > most_quotations { fail too_many(most_quotations, "quotations") }
+  var forms = Map<Text, Text>(), typed = List<Quotation>(), faults = List<Text>()
+  for line in lines[1..] {
+    typed.push(read_row(Row(line, columns), edit forms) catch LineFault(fault) {
+      faults.push(on_line(line, fault.reason))
+      continue
+    })
   }
 
+  if not faults.is_empty() { fail Problem { faults } }
   quotations = with_settled_names(typed)
-  if quotations.is_empty() {
-    fail Problem { message: "There are no quotations under the headings." }
-  }
-
+  if quotations.is_empty() { fail Problem("There are no quotations under the headings.") }
   if Set.of(quotations.map(it => it.writer)).size > most_writers {
     fail too_many(most_writers, "writers")
   }
@@ -35,94 +47,118 @@ pub fn read_study(text: Str) -> Study fails Problem {
     fail too_many(most_regions, "regions")
   }
 
-  [older, newer] = forms.values()
-    else fail Problem { message: "Every row has the same form, and a change needs two." }
-  Study { older, newer, about: "Your own quotations, which stay in this browser.", quotations }
+  [older, newer] =
+    forms.values() else fail Problem("Every row has the same form, and a change needs two.")
+  Sheet {
+    study: Study {
+      older,
+      newer,
+      about: "Your own quotations, which stay in this browser.",
+      quotations,
+    },
+    unnamed_count: typed.count(it => is_unnamed(it.writer)),
+    ignored: ignored_columns(lines, columns),
+  }
 }
 
-fn read_rows(text: Str, edit forms: Map<Text, Text>) -> List<Quotation> {
-  separator = csv.guess_separator(text)
+fn Problem.new(fault: Str) -> Problem { Problem { faults: [fault] } }
 
-  // A spreadsheet pastes its cells with tabs between them, and doesn't escape their quotes.
-  is_pasted = separator == '\t'
-  repaired = csv.repair(text, separator, csv.Leniency {
-    quotes: if is_pasted { :allow_stray } else { :strict },
-  })
-
-  var reader = csv.named_reader(repaired, separator)
-  reader.rename_columns(spelling_key)
-  if required_columns.first_where(name => not reader.names.has(name)) is some(name) {
-    fail Problem { message: "The first line needs a column headed “{name}”." }
-  }
-
-  var quotations = List<Quotation>()
-  while reader.next() {
-    if reader.row.all(it => it.is_blank()) { continue }
-    if is_pasted and reader.row.any(it => it.has('\n') and it.has('\t')) {
-      fail on_line(reader, "a cell opens a quote that runs on into the next row")
+fn read_headings(line: Line) -> List<Text> {
+  if line.fault is some(reason) { fail Problem(on_line(line, reason)) }
+  columns = line.cells.map(spelling_key)
+  var seen = Set<Text>()
+  for name in columns {
+    if not name.is_empty() and not seen.add(name) {
+      fail Problem("The first line has two columns headed “{name}”.")
     }
-
-    if quotations.size == most_quotations { fail too_many(most_quotations, "quotations") }
-    quotations.push(read_row(reader, edit forms))
   }
 
-  quotations
+  if required_columns.first_where(name => not columns.has(name)) is some(name) {
+    fail Problem("The first line needs a column headed “{name}”.")
+  }
+
+  columns
 }
 
-fn read_row(row: csv.Reader, edit spellings: Map<Text, Text>) -> Quotation {
+// A column with no heading is only worth naming if there's something in it.
+fn ignored_columns(lines: [Line], columns: [Text]) -> List<Text> {
+  var ignored = List<Text>()
+  for i, name in columns {
+    if required_columns.has(name) or optional_columns.has(name) { continue }
+    if not name.is_empty() {
+      ignored.push("“{tidied(lines[0].cells[i])}”")
+    } else if lines.any(it => not it.cells[i].is_blank()) {
+      ignored.push("number {i + 1} (no heading)")
+    }
+  }
+
+  ignored
+}
+
+type Row { cells: [Text], columns: [Text] }
+
+fn Row.new(line: Line, columns: [Text]) -> Row {
+  if line.fault is some(reason) { fail LineFault { reason } }
+  if line.cells.size != columns.size {
+    cells = line.cells.size.with_noun("cell", "cells")
+    fail LineFault { reason: "the row has {cells}, and the headings have {columns.size}" }
+  }
+
+  Row { cells: line.cells, columns }
+}
+
+fn Row.cell(self, column: Str) -> Text {
+  at = @columns.find(column) else return ""
+  unicode.trim(csv.unescape_formula(@cells[at]))
+}
+
+fn Row.date(self, column: Str) -> Date {
+  typed = @cell(column)
+  Date.read(typed) else fail LineFault {
+    reason: "“{typed}” isn’t a date from {first_year} to {last_year}, such as 1350, c. 1350, 1325-75 or 14th century",
+  }
+}
+
+fn read_row(row: Row, edit spellings: Map<Text, Text>) -> Quotation {
   for column in ["form", "composed"] {
-    if cell(row, column).is_empty() { fail on_line(row, "“{column}” is blank") }
+    if row.cell(column).is_empty() { fail LineFault { reason: "“{column}” is blank" } }
   }
 
-  word = spellings.get_or_insert(spelling_key(cell(row, "form")), tidied(cell(row, "form")))
+  word = spellings.get_or_insert(spelling_key(row.cell("form")), tidied(row.cell("form")))
   forms = spellings.values()
-  if forms.size > 2 {
-    fail on_line(row, "“{word}” is a third form, after “{forms[0]}” and “{forms[1]}”")
+  if word != forms[0] and word != forms[1] {
+    fail LineFault { reason: "“{word}” is a third form, after “{forms[0]}” and “{forms[1]}”" }
   }
 
-  composed = date(row, "composed")
-  copied = if cell(row, "copied").is_empty() {
+  composed = row.date("composed")
+  copied = if row.cell("copied").is_empty() {
     Date { years: composed.years }
   } else {
-    date(row, "copied")
+    row.date("copied")
   }
 
   if copied.years.to < composed.years.from {
-    fail on_line(row, "it’s copied before it was composed")
+    fail LineFault { reason: "it’s copied before it was composed" }
   }
 
   Quotation {
     form: if word == forms[0] { Form.older } else { Form.newer },
-    writer: cell(row, "writer"),
-    region: cell(row, "region"),
+    writer: row.cell("writer"),
+    region: row.cell("region"),
     composed: composed.years,
     copied: copied.years,
-    text: cell(row, "text"),
-    translation: cell(row, "translation"),
-    manuscript: cell(row, "manuscript"),
+    text: row.cell("text"),
+    translation: row.cell("translation"),
+    manuscript: row.cell("manuscript"),
     composed_wording: composed.wording,
     copied_wording: copied.wording,
   }
 }
 
-fn cell(row: csv.Reader, column: Str) -> Text {
-  unicode.trim(csv.unescape_formula(row.get(column) else ""))
-}
-
-fn date(row: csv.Reader, column: Str) -> Date {
-  typed = cell(row, column)
-  Date.read(typed) else fail on_line(
-    row,
-    "“{typed}” isn’t a date from {first_year} to {last_year}, such as 1350, c. 1350, 1325-75 or 14th century",
-  )
-}
-
-fn on_line(row: csv.Reader, fault: Str) -> Problem {
-  Problem { message: "On line {row.line}, {fault}." }
-}
+fn on_line(line: Line, reason: Str) -> Text { "On line {line.number}, {reason}." }
 
 fn too_many(limit: Int, things: Str) -> Problem {
-  Problem { message: "The page can measure at most {limit.with_commas()} {things}." }
+  Problem("The page can measure at most {limit.with_commas()} {things}.")
 }
 
 pub fn write_study(study: Study) -> Text {

@@ -3,8 +3,10 @@ import ./samples { Sample }
 
 const headings = "form,writer,region,composed,copied\n"
 
+fn read_study(text: Str) -> Study { read_sheet(text).study }
+
 fn problem(text: Str) -> Text {
-  _ = read_study(text) catch found { return found.message }
+  _ = read_sheet(text) catch found { return found.faults.join("\n") }
   "none"
 }
 
@@ -126,7 +128,38 @@ test "a mistake is named, with its line" {
   expect problem(headings + "ek,Ari,N,1400s,").starts_with("On line 2, “1400s” isn’t a date")
   expect problem(headings + "ek,A,N,1400,\neg,B,N,1400,\nég,C,N,1400,")
     == "On line 4, “ég” is a third form, after “ek” and “eg”."
-  expect problem(headings + "ek,Ari,N,1400,,extra").starts_with("This isn’t well-formed CSV: ")
+  expect problem(headings + "ek,Ari,N,1400,,extra")
+    == "On line 2, the row has 6 cells, and the headings have 5."
+  expect problem("form,writer,region,composed,Form\n")
+    == "The first line has two columns headed “form”."
+}
+
+test "a row that isn't well-formed CSV hides no fault under it, whatever ends the lines" {
+  lines = [
+    "\u{feff}\"form\",writer,region,composed",
+    "ek,Ari \"fróði\",N,1400",
+    "ek,\"Ari,N,1400",
+    "ek,Ari,N",
+    "",
+    "eg,Ari,N,1400",
+    "eg,Ari,N,140",
+  ]
+
+  faults = problem(lines.join(each("\n", "\r\n"))).lines()
+  expect faults.map(it => it[..10]) == ["On line 2,", "On line 3,", "On line 4,", "On line 7,"]
+}
+
+test "a cell may have line breaks, and the lines under it keep their numbers" {
+  end = each("\n", "\r\n", "\r")
+  sheet = "form,writer,region,composed,text{end}ek,Ari,N,1400,\"a{end}{end}b\"{end}eg,Ari,N,1400,"
+  expect read_study(sheet).quotations[0].text == "a{end}{end}b"
+  expect problem("{sheet}{end}eg,Ari,N,,".replace("\r\n", "\n").replace("\r", "\n"))
+    == "On line 6, “composed” is blank."
+}
+
+test "a column with no heading is named as ignored, unless it's empty" {
+  sheet = read_sheet("form,writer,region,composed,, Folio ,\nek,Ari,N,1400,,,\neg,Ari,N,1400,,,x")
+  expect sheet.ignored == ["“Folio”", "number 7 (no heading)"]
 }
 
 test "the form that's suggested as the newer doesn't depend on which row is first" {
