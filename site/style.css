@@ -52,6 +52,19 @@ h1, h2, h3, [lang="is"] { font-family: var(--font-heading) }
 .lede { display: flex; flex-wrap: wrap; align-items: center; gap: 0.3rem 0.6rem; margin: 1.3rem 0 0.3rem }
 .headline { margin: 0 auto 0 0; font-size: clamp(1.6rem, 3.6vw, 2.5rem); font-weight: 400; line-height: 1.15; overflow-wrap: anywhere }
 
+.other-spellings {
+  display: flex;
+  flex-wrap: wrap;
+  gap: 0 1.5rem;
+  margin: 0 0 0.3rem;
+  padding: 0;
+  list-style: none;
+  overflow-wrap: anywhere;
+
+  li { margin: 0 }
+  i { font-size: 1.1em }
+}
+
 .caption, .findings dt {
   color: var(--muted-foreground);
   font-size: 0.72rem;

@@ -4,7 +4,7 @@ import ./chart/chart { Chart }
 import ./desk
 import ./masthead { Masthead }
 import ./panels/explanation { Explanation }
-import ./panels/findings { Findings, Headline }
+import ./panels/findings { Findings, Headline, OtherSpellings }
 import ./panels/method { Cautions, MethodChoices }
 import ./panels/quotation_card { QuotationCard }
 import ./panels/quotations { QuotationTable }
@@ -32,6 +32,7 @@ view Report() {
     <Headline/>
     <Cautions/>
   </div>
+  <OtherSpellings/>
   <p class="about">
     if desk.choice != :own { <strong>"Invented quotations. "</strong> }
     {desk.study.about}

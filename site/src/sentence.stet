@@ -4,7 +4,7 @@ import ./desk
 import ./rules/quotation { Quotation }
 
 pub view Sentence(quotation: Quotation) {
-  (before, word, after) = split_at_word(quotation.text, desk.study.word(quotation.form))
+  (before, word, after) = split_at_word(quotation.text, desk.study.spelling(quotation))
 
   <span lang="is">{before}<b class={quotation.form.name}>{word}</b>{after}</span>
 }

@@ -104,6 +104,14 @@
   footer .danger { margin-right: auto }
 }
 
+.spelling-marks {
+  gap: 0;
+
+  [role="radiogroup"] { display: flex; flex-wrap: wrap; align-items: center; gap: 0 1rem; padding: 0.25rem 0; border-top: 1px solid var(--rule) }
+  .spelling { flex: 1 1 9rem; min-width: 0; overflow-wrap: anywhere }
+  i { font-size: 1.15rem }
+}
+
 .explanation {
   display: grid;
   grid-template-columns: repeat(auto-fill, minmax(min(20rem, 100%), 1fr));

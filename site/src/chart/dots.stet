@@ -71,7 +71,7 @@ pub view Labels(on.press: Int) {
     >
       match label.detail {
         :word => <span lang="is" class={quotation.form.name}>
-          {desk.study.word(quotation.form)}
+          {desk.study.spelling(quotation)}
         </span>
         :sentence => <Sentence quotation={quotation}/>
       }

@@ -1,6 +1,7 @@
 // The answers, at the top of the page.
 import ../desk
 import ../rules/quotation { Form }
+import ../studies/spellings { Mark }
 import ../wording { Answer }
 
 pub view Headline() {
@@ -30,6 +31,23 @@ pub view Headline() {
 
 pub view Word(form: Form) {
   <i lang="is" class={form.name}>{desk.study.word(form)}</i>
+}
+
+pub view OtherSpellings() {
+  if desk.study.others.is_empty() { return }
+  <ul class="other-spellings">
+    for mark in Mark.all {
+      words = desk.study.others.keys().filter(it => desk.study.others.get(it) == mark)
+      if words.is_empty() { continue }
+      <li>
+        match mark {
+          :older => { "Counted with " <Word form={:older}/> ": " }
+          :newer => { "Counted with " <Word form={:newer}/> ": " }
+        }
+        <i lang="is" class={mark.name}>{words.join(", ")}</i>
+      </li>
+    }
+  </ul>
 }
 
 pub view Findings() {

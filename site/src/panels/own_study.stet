@@ -3,9 +3,12 @@ import router
 import uploads
 import widgets/dialog
 import ../shelf { Saved }
+import ../studies/marking { marked }
+import ../studies/names { spelling_key }
 import ../studies/sheet { Sheet, read_sheet }
-import ../studies/study { Study }
+import ../studies/spellings { Decision, can_be_measured, decisions_in }
 import ../wording
+import ./spelling_marks { SpellingMarks }
 
 const most_faults_listed = 20
 
@@ -22,11 +25,17 @@ var draft: Text? = none
 
 // The sheet that was kept when the draft was begun. Another tab may have replaced it since.
 var drafted_from = ""
-var picked_newer: Text? = none
+var picked = List<Decision>()
 var is_file_unreadable = false
 
 live sheet_text = @draft else shelf.saved.sheet
 live reading = reading_of(@sheet_text)
+
+live spellings = if @reading is :sound(sheet) {
+  marked(sheet, @picked + shelf.saved.decisions())
+} else {
+  []
+}
 
 task guard_unkept_work {
   run while @sheet_text != shelf.saved.sheet or shelf.is_unkept
@@ -39,8 +48,10 @@ fn reading_of(text: Str) -> Reading {
   :sound(read_sheet(text) catch problem { return :faulty(problem.faults) })
 }
 
-fn newer_form(study: Study) -> Text {
-  study.spelling(@picked_newer else shelf.saved.newer) else study.likely_newer()
+// Changing one mark leaves the others as they were shown, even those that were only suggested.
+fn decide(decision: Decision) {
+  all = [decision] + decisions_in(@spellings) + @picked
+  @picked = all.group_by(it => spelling_key(it.word)).map((_, alike) => alike[0])
 }
 
 fn rewrite(text: Text?) {
@@ -68,13 +79,13 @@ pub view OwnStudyDialog(on.close, on.change) {
   fn keep(saved: Saved) {
     shelf.keep(saved)
     rewrite(none)
-    @picked_newer = none
+    @picked = []
     on.change()
   }
 
   fn measure() {
-    :sound(sheet) = @reading else return
-    saved = Saved { sheet: @sheet_text, newer: newer_form(sheet.study) }
+    if not can_be_measured(@spellings) { return }
+    saved = Saved { sheet: @sheet_text, marks: decisions_in(@spellings) }
     is_overtaken = @draft is not none and shelf.saved.sheet != @drafted_from
     if not is_overtaken
         or await confirm_replacing(
@@ -117,6 +128,9 @@ pub view OwnStudyDialog(on.close, on.change) {
         </uploads.FileButton>
       </uploads.DropZone>
       <Verdict/>
+      if @reading is :sound(_) {
+        <SpellingMarks spellings={@spellings} on.decide={decide(value)}/>
+      }
       <footer>
         if not shelf.saved.sheet.is_empty() {
           <button
@@ -128,7 +142,7 @@ pub view OwnStudyDialog(on.close, on.change) {
           </button>
         }
         <button type="button" on.click={on.close()}>"Close"</button>
-        <button class="primary" disabled={@reading is not :sound(_)}>"Measure them"</button>
+        <button class="primary" disabled={not can_be_measured(@spellings)}>"Measure them"</button>
       </footer>
     </form>
   </dialog.Dialog>
@@ -157,24 +171,6 @@ view Verdict() {
       :sound(sheet) => <Contents sheet={sheet}/>
     }
   </div>
-  if @reading is :sound(sheet) {
-    study = sheet.study
-    newer = newer_form(study)
-    <fieldset class="row">
-      <legend>"Which is the newer form?"</legend>
-      for word in [study.older, study.newer] {
-        <label>
-          <input
-            type="radio"
-            name="newer"
-            checked={word == newer}
-            on.change={@picked_newer = word}
-          />
-          {word}
-        </label>
-      }
-    </fieldset>
-  }
 }
 
 view Faults(faults: [Text]) {
@@ -190,7 +186,7 @@ view Faults(faults: [Text]) {
 }
 
 view Contents(sheet: Sheet) {
-  quotations = sheet.study.quotations
+  quotations = sheet.quotations
   unplaced = quotations.count(it => it.region is none)
 
   <p>"Found {wording.extent(quotations)}."</p>

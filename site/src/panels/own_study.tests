@@ -3,6 +3,7 @@ import ../rules/helpers { copied_in }
 import ../rules/quotation { Quotation }
 import ../studies/samples { Sample }
 import ../studies/sheet { write_study }
+import ../studies/study { Study }
 import ./pasting { bring, each_year, findings, paste_sheet, plain_findings, plain_form }
 
 with test_tabs
@@ -89,8 +90,11 @@ test "the scholar can say that the other form is the newer" {
   paste_sheet(tab, century())
   expect tab.texts(css("#verdict p"))[..1]
     == ["Found 100 quotations by 100 writers, with 0 late copies."]
-  expect tab.is_checked("eg")
-  tab.click(css("label", text: "ek"))
+  expect tab.is_checked("eg newer") and tab.is_checked("ek older")
+  tab.click("ek newer")
+  expect tab.is_disabled("Measure them")
+  expect tab.is_visible("Mark at least one spelling older, and one newer.")
+  tab.click("eg older")
   tab.click("Measure them")
   expect tab.texts(css(".headline")) == ["This evidence doesn’t show ek overtaking eg."]
 }
@@ -99,7 +103,8 @@ test "the scholar's choice of the newer form outlasts a row that spells it with 
   tab = open_tab("/")
   tab.click("Use your own")
   paste_sheet(tab, century())
-  tab.click(css("label", text: "ek"))
+  tab.click("ek newer")
+  tab.click("eg older")
   tab.click("Measure them")
   bring(tab, century().replace("ek,Writer 50,", "Ek,Writer 50,"))
   expect tab.texts(css(".headline")) == ["This evidence doesn’t show Ek overtaking eg."]

@@ -88,7 +88,7 @@ fn row_of(index: Int) -> QuotationRow {
   QuotationRow {
     index,
     text: quotation.text,
-    form: desk.study.word(quotation.form),
+    form: desk.study.spelling(quotation),
     writer: quotation.writer,
     manuscript: quotation.manuscript,
     region: quotation.region,

@@ -19,6 +19,7 @@ pub data Quotation {
   copied: Span,
   text: Text = "",
   translation: Text = "",
+  spelling: Text? = none,  // In a study, it's none if it's the one that its form is named by.
   manuscript: Text? = none,
   composed_wording: Text? = none,  // Such as "c. 1350", if it wasn't typed as just its years.
   copied_wording: Text? = none,

@@ -36,7 +36,7 @@ pub fn Names.spelling(edit self, typed: Str) -> Text? {
   name
 }
 
-type Roll { writers: Names, regions: Names, manuscripts: Names }
+type Roll { spellings: Names, writers: Names, regions: Names, manuscripts: Names }
 
 fn Roll.named(edit self, typed: Quotation) -> Quotation {
   manuscript = @manuscripts.spelling(typed.manuscript else "")
@@ -44,12 +44,19 @@ fn Roll.named(edit self, typed: Quotation) -> Quotation {
   // It's looked up too, so that a writer who's typed as "Anonymous (AM 132 fol.)" is the same one.
   unnamed = anonymous(manuscript)
   writer = @writers.spelling(typed.writer) else @writers.spelling(unnamed) else unnamed
-  Quotation { ..typed, writer, region: @regions.spelling(typed.region else ""), manuscript }
+  Quotation {
+    ..typed,
+    writer,
+    region: @regions.spelling(typed.region else ""),
+    spelling: @spellings.spelling(typed.spelling else ""),
+    manuscript,
+  }
 }
 
-// Takes quotations whose writers, regions and manuscripts are as they were typed.
+// Takes quotations whose spellings, writers, regions and manuscripts are as they were typed.
 pub fn with_settled_names(typed: [Quotation]) -> List<Quotation> {
   var roll = Roll {
+    spellings: Names([]),
     writers: Names(unknown_writers),
     regions: Names(unknown_regions),
     manuscripts: Names([""]),

@@ -1,11 +1,12 @@
 // Reads and writes a study as CSV, with a row for each quotation.
 import csv
 import unicode
-import ../rules/quotation { Form, Quotation, most_quotations }
+import ../rules/quotation { Quotation, most_quotations }
 import ../rules/years { first_year, last_year }
 import ./dates { Date }
 import ./lines { Line, read_lines }
 import ./names { anonymous, is_unnamed, spelling_key, tidied, with_settled_names }
+import ./spellings { Spelling, most_spellings, spellings_in }
 import ./study { Study }
 
 const most_writers = 2_000
@@ -19,18 +20,23 @@ pub data Problem { faults: List<Text> }
 
 type LineFault { reason: Text }
 
+// Each quotation has its spelling, but its form means nothing until the spellings are marked.
 // `ignored` names the columns that aren't read.
-pub data Sheet { study: Study, unnamed_count: Int, ignored: List<Text> }
+pub data Sheet {
+  quotations: List<Quotation>,
+  spellings: List<Spelling>,
+  unnamed_count: Int,
+  ignored: List<Text>,
+}
 
-// A sheet doesn't say which form is the older, so this takes it to be the one in the first row.
 pub fn read_sheet(text: Str) -> Sheet fails Problem {
   lines = read_lines(text, most_quotations + 1)
   headings = lines.first() else Line { number: 1 }
   columns = read_headings(headings)
   if lines.size - 1 > most_quotations { fail too_many(most_quotations, "quotations") }
-  var forms = Map<Text, Text>(), typed = List<Quotation>(), faults = List<Text>()
+  var typed = List<Quotation>(), faults = List<Text>()
   for line in lines[1..] {
-    typed.push(read_row(Row(line, columns), edit forms) catch LineFault(fault) {
+    typed.push(read_row(Row(line, columns)) catch LineFault(fault) {
       faults.push(on_line(line, fault.reason))
       continue
     })
@@ -47,15 +53,15 @@ pub fn read_sheet(text: Str) -> Sheet fails Problem {
     fail too_many(most_regions, "regions")
   }
 
-  [older, newer] =
-    forms.values() else fail Problem("Every row has the same form, and a change needs two.")
+  spellings = spellings_in(quotations)
+  if spellings.size > most_spellings { fail too_many(most_spellings, "spellings") }
+  if spellings.size < 2 {
+    fail Problem("Every row has the same form, and a change needs two.")
+  }
+
   Sheet {
-    study: Study {
-      older,
-      newer,
-      about: "Your own quotations, which stay in this browser.",
-      quotations,
-    },
+    quotations,
+    spellings,
     unnamed_count: typed.count(it => is_unnamed(it.writer)),
     ignored: ignored_columns(lines, columns),
   }
@@ -119,15 +125,9 @@ fn Row.date(self, column: Str) -> Date {
   }
 }
 
-fn read_row(row: Row, edit spellings: Map<Text, Text>) -> Quotation {
+fn read_row(row: Row) -> Quotation {
   for column in ["form", "composed"] {
     if row.cell(column).is_empty() { fail LineFault { reason: "“{column}” is blank" } }
-  }
-
-  word = spellings.get_or_insert(spelling_key(row.cell("form")), tidied(row.cell("form")))
-  forms = spellings.values()
-  if word != forms[0] and word != forms[1] {
-    fail LineFault { reason: "“{word}” is a third form, after “{forms[0]}” and “{forms[1]}”" }
   }
 
   composed = row.date("composed")
@@ -142,13 +142,14 @@ fn read_row(row: Row, edit spellings: Map<Text, Text>) -> Quotation {
   }
 
   Quotation {
-    form: if word == forms[0] { Form.older } else { Form.newer },
+    form: :older,
     writer: row.cell("writer"),
     region: row.cell("region"),
     composed: composed.years,
     copied: copied.years,
     text: row.cell("text"),
     translation: row.cell("translation"),
+    spelling: row.cell("form"),
     manuscript: row.cell("manuscript"),
     composed_wording: composed.wording,
     copied_wording: copied.wording,
@@ -167,7 +168,7 @@ pub fn write_study(study: Study) -> Text {
   for it in study.quotations {
     copied = if it.is_original() { "" } else { it.copied.text() }
     writer.write_row([
-      study.word(it.form),
+      study.spelling(it),
       if it.writer == anonymous(it.manuscript) { "" } else { it.writer },
       it.region else "",
       it.composed_wording else it.composed.text(),

@@ -1,9 +1,14 @@
 import ../rules/helpers { copied_in, quote }
+import ./spellings
+import ./marking { marked, study_of }
 import ./samples { Sample }
 
 const headings = "form,writer,region,composed,copied\n"
 
-fn read_study(text: Str) -> Study { read_sheet(text).study }
+fn read_study(text: Str) -> Study {
+  sheet = read_sheet(text)
+  study_of(sheet, marked(sheet, [])) else panic("its spellings aren't all marked")
+}
 
 fn problem(text: Str) -> Text {
   _ = read_sheet(text) catch found { return found.faults.join("\n") }
@@ -12,9 +17,8 @@ fn problem(text: Str) -> Text {
 
 test "a study reads back as it was written" {
   study = each(Sample.all).study()
-  read_back = read_study(write_study(study)).with_newer(study.newer)
+  read_back = read_study(write_study(study))
   expect Study { ..read_back, about: study.about } == study
-  expect read_study(write_study(study)).likely_newer() == study.newer
 }
 
 test "a text that looks like a formula is disarmed in the file, and comes back whole" {
@@ -80,7 +84,9 @@ test "any heading, form, writer or region can be spelled in any way that reads t
   study =
     read_study("{heads.join(",")}\n{first},1400,\nvið,Ari,N,1500,\n{names.join(",")},1400,1700")
   expect study == plain
-  expect study.with_newer(names[0]).newer == "vér"
+  sheet = read_sheet(write_study(study))
+  decision = spellings.Decision { word: names[0], mark: :newer }
+  expect study_of(sheet, marked(sheet, [decision]))?.newer == "vér"
 }
 
 // A spreadsheet puts its cells on the clipboard as they are, with tabs between them.
@@ -126,8 +132,6 @@ test "a mistake is named, with its line" {
   expect problem(headings + "ek,Ari,N,1400,1399")
     == "On line 2, it’s copied before it was composed."
   expect problem(headings + "ek,Ari,N,1400s,").starts_with("On line 2, “1400s” isn’t a date")
-  expect problem(headings + "ek,A,N,1400,\neg,B,N,1400,\nég,C,N,1400,")
-    == "On line 4, “ég” is a third form, after “ek” and “eg”."
   expect problem(headings + "ek,Ari,N,1400,,extra")
     == "On line 2, the row has 6 cells, and the headings have 5."
   expect problem("form,writer,region,composed,Form\n")
@@ -166,8 +170,8 @@ test "the form that's suggested as the newer doesn't depend on which row is firs
   // In the first, the two forms are equally early. In the second, only one of them is counted.
   (first, second) =
     each(("Ek,Ari,N,1400,", "eg,Jón,N,1400,"), ("Ek,Ari,N,1400,", "eg,Jón,N,1400,1700"))
-  expect read_study("{headings}{first}\n{second}").likely_newer() == "Ek"
-  expect read_study("{headings}{second}\n{first}").likely_newer() == "Ek"
+  expect read_study("{headings}{first}\n{second}").newer == "Ek"
+  expect read_study("{headings}{second}\n{first}").newer == "Ek"
 }
 
 fn rows(count: Int, writers: Int, regions: Int) -> Text {
@@ -179,6 +183,9 @@ test "a sheet may reach each limit, but not pass it" {
   expect problem(rows(10_001, 1, 1)) == "The page can measure at most 10,000 quotations."
   expect problem(rows(2_001, 2_001, 1)) == "The page can measure at most 2,000 writers."
   expect problem(rows(41, 1, 41)) == "The page can measure at most 40 regions."
+  spelled = List.filled_by(41, i => "f{i},Ari,N,1400,")
+  expect problem(headings + spelled[..40].join("\n")) == "none"
+  expect problem(headings + spelled.join("\n")) == "The page can measure at most 40 spellings."
 }
 
 test "an unknown region is no region, and doesn't count toward the limit" {

@@ -1,0 +1,37 @@
+// Where the scholar says which form each spelling is.
+import ../studies/spellings { Decision, Mark, Spelling, can_be_measured }
+
+pub view SpellingMarks(spellings: [Spelling], on.decide: Decision) {
+  unmarked = spellings.count(it => it.mark is none)
+
+  <fieldset class="spelling-marks">
+    <legend>"Which form is each spelling?"</legend>
+    for i, spelling in spellings key spelling.word {
+      <div role="radiogroup" aria-label={spelling.word}>
+        <span class="spelling">
+          <i lang="is">{spelling.word}</i> " "
+          <small>{spelling.rows.with_noun("row", "rows")}</small>
+        </span>
+        for mark in Mark.all {
+          <label>
+            <input
+              type="radio"
+              name="spelling-{i}"
+              aria-label="{spelling.word} {mark.name}"
+              checked={spelling.mark == mark}
+              on.change={on.decide(Decision { word: spelling.word, mark })}
+            />
+            {mark.name}
+          </label>
+        }
+      </div>
+    }
+  </fieldset>
+  <p id="marks-needed" role="status">
+    if unmarked > 0 {
+      "{unmarked.with_noun("spelling has", "spellings have")} still to be marked."
+    } else if not can_be_measured(spellings) {
+      "Mark at least one spelling older, and one newer."
+    }
+  </p>
+}

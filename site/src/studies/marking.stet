@@ -1,0 +1,74 @@
+// Turns a sheet into a study, by the marks on its spellings.
+import ../rules/ledger { Ledger }
+import ../rules/quotation { Form, Quotation }
+import ../rules/votes { Method }
+import ../rules/years { first_year, last_year }
+import ./names { spelling_key }
+import ./sheet { Sheet }
+import ./spellings { Decision, Mark, Spelling, can_be_measured, side_name }
+import ./study { Study }
+
+// The sheet's spellings, with their marks. Only a pair of spellings gets any by suggestion.
+pub fn marked(sheet: Sheet, decisions: [Decision]) -> List<Spelling> {
+  spellings = sheet.spellings.map(it => it.decided(decisions))
+  [first, second] = spellings else return spellings
+  is_first_newer = match (first.mark, second.mark) {
+    (none, none) => likely_newer(sheet.quotations, first.word, second.word) == first.word
+    (some(:newer), none) | (none, some(:older)) => true
+    (some(:older), none) | (none, some(:newer)) => false
+    else => return spellings
+  }
+
+  [
+    Spelling { ..first, mark: if is_first_newer { :newer } else { :older } },
+    Spelling { ..second, mark: if is_first_newer { :older } else { :newer } },
+  ]
+}
+
+// The form whose votes fall later on average. Going by votes keeps a prolific writer or a late copy
+// from turning the change round. If the votes can't say, it's the later in the alphabet, so that it
+// never depends on which row comes first.
+fn likely_newer(quotations: [Quotation], a: Str, b: Str) -> Text {
+  (older, newer) = if spelling_key(a) < spelling_key(b) { (a, b) } else { (b, a) }
+  guess = quotations.map(it => Quotation {
+    ..it,
+    form: if it.spelling == newer { :newer } else { :older },
+  })
+
+  ledger = Ledger(guess, Method {})
+  var older_years = 0.0, newer_years = 0.0
+  for year in first_year..=last_year {
+    tally = ledger.between(year, year)
+    older_years += F64(year * tally.older)
+    newer_years += F64(year * tally.newer)
+  }
+
+  total = ledger.total()
+  if older_years * F64(total.newer) > newer_years * F64(total.older) { older } else { newer }
+}
+
+pub fn study_of(sheet: Sheet, spellings: [Spelling]) -> Study? {
+  claim (result is not none)
+    == ((every it in spellings { it.mark is not none })
+      and (any it in spellings { it.mark == :older })
+      and (any it in spellings { it.mark == :newer }))
+
+  if not can_be_measured(spellings) { return none }
+  (older, newer) = (try side_name(spellings, :older), try side_name(spellings, :newer))
+  var others = Map<Text, Mark>()
+  for it in spellings {
+    if it.word != older and it.word != newer and it.mark is some(mark) { others[it.word] = mark }
+  }
+
+  quotations = sheet.quotations.map(it => {
+    word = it.spelling else panic("each row of a sheet has its spelling")
+    Quotation {
+      ..it,
+      form: if word == newer or others.get(word) == :newer { :newer } else { :older },
+      spelling: if others.has(word) { word } else { none },
+    }
+  })
+
+  about = "Your own quotations, which stay in this browser."
+  Study { older, newer, about, quotations, others }
+}

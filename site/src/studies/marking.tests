@@ -1,0 +1,53 @@
+import ./sheet { read_sheet }
+
+// Each entry is a spelling and its writer.
+fn sheet_of(entries: [Text]) -> Sheet {
+  read_sheet("form,writer,region,composed{entries.map(it => "\n{it},N,1400").join("")}")
+}
+
+// The name of the newer side, when every spelling but "old" is on it.
+fn newer_name(entries: [Text]) -> Text? {
+  sheet = sheet_of(["old,Ari"] + entries)
+  spellings = sheet.spellings.map(it => Spelling {
+    ..it,
+    mark: if it.word == "old" { :older } else { :newer },
+  })
+
+  study_of(sheet, spellings)?.newer
+}
+
+test "a side is named by the spelling that the most writers use, and not by the most rows" {
+  expect newer_name(["eg,Ari", "eg,ARI", "eg,?", "eg,anon", "ég,Björn", "ég,Einar", "Ég,Jón"])
+    == "ég"
+}
+
+test "a tie goes to the first in the Icelandic alphabet, whichever row is first" {
+  (first, second) = each(
+    ("eg", "ég"),
+    ("ek", "ég"),
+    ("ég", "jeg"),
+    ("ec", "Ek"),
+    ("e.", "ea"),
+    ("maðr", "mannr"),
+    ("þú", "æ"),
+    ("ök", "ǫk"),
+  )
+  expect newer_name(["{first},Ari", "{second},Jón"]) == first
+  expect newer_name(["{second},Jón", "{first},Ari"]) == first
+}
+
+test "more than two spellings come unmarked, and a decision marks only its own" {
+  sheet = sheet_of(["ek,Ari", "eg,Ari", "ég,Ari"])
+  expect marked(sheet, []).map(it => it.mark) == [none, none, none]
+  decided =
+    marked(sheet, [Decision { word: "EG", mark: :newer }, Decision { word: "ek", mark: :older }])
+  expect decided.map(it => it.mark) == [:older, :newer, none]
+  expect study_of(sheet, decided) is none
+}
+
+test "if one of two spellings has a side, the other gets the other" {
+  sheet = sheet_of(["ek,Ari", "eg,Ari"])
+  (word, mark) = (each("ek", "eg"), each(Mark.older, Mark.newer))
+  study = study_of(sheet, marked(sheet, [Decision { word, mark }])) else panic("both are marked")
+  expect (if mark == :older { study.older } else { study.newer }) == word
+}

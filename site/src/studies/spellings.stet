@@ -1,0 +1,70 @@
+// A sheet's spellings, and which form each is marked as.
+import json { Json }
+import unicode
+import ../rules/quotation { Quotation }
+import ./names { spelling_key }
+
+pub const most_spellings = 40
+
+// The Icelandic alphabet, with c, q, w and z in their usual places.
+const alphabet = "aábcdðeéfghiíjklmnoópqrstuúvwxyýzþæö"
+
+pub type Mark = older | newer
+pub Mark is Json
+
+pub data Spelling { key word: Text, rows: Int, writers: Int, mark: Mark? = none }
+
+// A mark that the scholar has given.
+pub data Decision { word: Text, mark: Mark }
+pub Decision is Json
+
+// The commonest come first.
+pub fn spellings_in(quotations: [Quotation]) -> List<Spelling> {
+  all = quotations.group_by(it => it.spelling else "").map((word, own) => Spelling {
+    word,
+    rows: own.size,
+    writers: Set.of(own.map(it => it.writer)).size,
+  })
+
+  all.sorted_by(it => -it.rows)
+}
+
+pub fn Decision.is_about(self, word: Str) -> Bool { spelling_key(@word) == spelling_key(word) }
+
+// The first decision about a spelling is the one that holds.
+pub fn Spelling.decided(self, decisions: [Decision]) -> Spelling {
+  Spelling { ..self, mark: decisions.first_where(it => it.is_about(@word))?.mark }
+}
+
+pub fn decisions_in(spellings: [Spelling]) -> List<Decision> {
+  spellings.filter_map(it => Decision { word: it.word, mark: try it.mark })
+}
+
+pub fn can_be_measured(spellings: [Spelling]) -> Bool {
+  spellings.all(it => it.mark is not none)
+    and spellings.any(it => it.mark == :older)
+    and spellings.any(it => it.mark == :newer)
+}
+
+// The spelling that a side is named by.
+pub fn side_name(spellings: [Spelling], mark: Mark) -> Text? {
+  claim (result is none) == (every it in spellings { it.mark != mark })
+  claim if result is some(word) {
+    any chosen in spellings {
+      chosen.word == word and chosen.mark == mark
+        and every it in spellings { it.mark != mark or it.writers <= chosen.writers }
+    }
+  }
+
+  side = spellings.filter(it => it.mark == mark)
+  most = (try side.max_by(it => it.writers)).writers
+  side.filter(it => it.writers == most).min_by(it => place_in_alphabet(it.word))?.word
+}
+
+// Signs such as a point come before the alphabet, and other letters after it.
+fn place_in_alphabet(word: Str) -> List<(Int, Char)> {
+  letters = alphabet.char_list()
+  spelling_key(word).char_list().map(c => {
+    (letters.find(c) else if unicode.is_letter(c) { letters.size } else { -1 }, c)
+  })
+}
