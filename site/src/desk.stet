@@ -17,7 +17,7 @@ pub var tried = List<Experiment>()
 pub var method = Method {}
 pub var smoothing = Smoothing.medium
 
-// The position of the quotation that's being read. It's cleared whenever the list changes.
+// The position in `listed` of the quotation that's being read. It's cleared whenever that changes.
 pub var chosen: Int? = none
 
 // Another tab may remove the scholar's own study while it's open here.
@@ -33,7 +33,8 @@ pub live study = if @choice is :sample(sample) {
   shelf.own else Sample.man.study()
 }
 
-live aftermath = after_all(@study.quotations, @tried)
+live evidence = @study.evidence()
+live aftermath = after_all(@evidence, @tried)
 pub live quotations = @aftermath.quotations
 pub live skipped = @aftermath.skipped
 pub live analysis = Analysis(@quotations, @method, @smoothing)
@@ -41,9 +42,12 @@ pub live findings = @analysis.findings()
 pub live trials = leave_each_out(@quotations, @analysis)
 pub live naive = Series(@quotations, naive_method, @smoothing)
 
+// What the table lists: those quotations, in the same positions, and then the rows marked neither.
+pub live listed = @quotations + @study.uncounted()
+
 // The same two curves without the experiments.
-pub live untouched = Series(@study.quotations, @method, @smoothing)
-pub live untouched_naive = Series(@study.quotations, naive_method, @smoothing)
+pub live untouched = Series(@evidence, @method, @smoothing)
+pub live untouched_naive = Series(@evidence, naive_method, @smoothing)
 
 pub fn open(choice: Choice) {
   @opened = choice

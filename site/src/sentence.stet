@@ -6,19 +6,21 @@ import ./rules/quotation { Quotation }
 pub view Sentence(quotation: Quotation) {
   (before, word, after) = split_at_word(quotation.text, desk.study.spelling(quotation))
 
-  <span lang="is">{before}<b class={quotation.form.name}>{word}</b>{after}</span>
+  <span lang="is">{before}<b class={desk.study.mark(quotation).name}>{word}</b>{after}</span>
 }
 
 // A quotation with no text is just its word. Only a whole word counts, since "ek" is also in
-// "tekur".
+// "tekur". An abbreviation's point is part of its word.
 fn split_at_word(text: Str, word: Str) -> (Text, Text, Text) {
   if text.is_blank() { return ("", word, "") }
+  (letters, point) = unicode.split_prefix_where(word, unicode.is_word_char)
   var rest = text
   while not rest.is_empty() {
     (_, from_word) = unicode.split_prefix_where(rest, c => not unicode.is_word_char(c))
     (found, after) = unicode.split_prefix_where(from_word, unicode.is_word_char)
-    if unicode.name_key(found) == unicode.name_key(word) {
-      return (text[..text.size - from_word.size], found, after)
+    if unicode.name_key(found) == unicode.name_key(letters)
+        and after.strip_prefix(point) is some(beyond) {
+      return (text[..text.size - from_word.size], "{found}{point}", beyond)
     }
 
     rest = after
@@ -30,4 +32,5 @@ fn split_at_word(text: Str, word: Str) -> (Text, Text, Text) {
 expect split_at_word("Það tekur ek, segir hann", "ek") == ("Það tekur ", "ek", ", segir hann")
 expect split_at_word("„Ek fer“", "ek") == ("„", "Ek", " fer“")
 expect split_at_word("Hann fer", "ek") == ("Hann fer", "", "")
+expect split_at_word("Þá e fer E. heim", "e.") == ("Þá e fer ", "E.", " heim")
 expect split_at_word("", "ek") == ("", "ek", "")

@@ -43,6 +43,7 @@ pub view OtherSpellings() {
         match mark {
           :older => { "Counted with " <Word form={:older}/> ": " }
           :newer => { "Counted with " <Word form={:newer}/> ": " }
+          :neither => "Not counted: "
         }
         <i lang="is" class={mark.name}>{words.join(", ")}</i>
       </li>

@@ -4,7 +4,7 @@ import uploads
 import widgets/dialog
 import ../shelf { Saved }
 import ../studies/marking { marked }
-import ../studies/names { spelling_key }
+import ../studies/names { is_unnamed, spelling_key }
 import ../studies/sheet { Sheet, read_sheet }
 import ../studies/spellings { Decision, can_be_measured, decisions_in }
 import ../wording
@@ -187,11 +187,12 @@ view Faults(faults: [Text]) {
 
 view Contents(sheet: Sheet) {
   quotations = sheet.quotations
+  unnamed = sheet.typed.count(it => is_unnamed(it.writer))
   unplaced = quotations.count(it => it.region is none)
 
   <p>"Found {wording.extent(quotations)}."</p>
   <p>
-    "{sheet.unnamed_count.with_noun("row is", "rows are")} unnamed, and "
+    "{unnamed.with_noun("row is", "rows are")} unnamed, and "
     "{unplaced.with_noun("is", "are")} unplaced."
   </p>
   if not sheet.ignored.is_empty() {

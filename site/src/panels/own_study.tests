@@ -272,12 +272,12 @@ test "a sheet that's reordered, and has duplicates and late copies all through i
   tab.click("vér → við")
   before = tab.texts(css(".findings dd, .region p, .spreads li"))
   study = Sample.we.study()
-  padded = study.quotations.reversed().flat_map(it => {
+  padded = study.rows.reversed().flat_map(it => {
     forged = Quotation { ..copied_in(it, "2050"), form: :newer }
     List.filled(if it.writer == "Ari Hákonarson" { 7 } else { 1 }, it) + [forged]
   })
 
-  bring(tab, write_study(Study { ..study, quotations: padded }))
+  bring(tab, write_study(Study { ..study, rows: padded }))
   expect tab.count(css(".about strong")) == 0
   expect tab.texts(css(".findings dd, .region p, .spreads li")) == before
 }

@@ -7,7 +7,8 @@ import ../wording
 import ./tampering { ExperimentButton }
 
 pub view QuotationCard() {
-  quotation = desk.quotations.get(desk.chosen else return) else return
+  quotation = desk.listed.get(desk.chosen else return) else return
+  is_neither = desk.study.mark(quotation) == :neither
 
   <article class="leaf quotation" id="quotation" aria-label="Chosen quotation" tabindex="-1">
     <button
@@ -25,15 +26,24 @@ pub view QuotationCard() {
       <dt>"Region"</dt><dd>{quotation.region else "Unplaced"}</dd>
       <dt>"Composed"</dt><dd>{wording.composing(quotation, is_in_full: true)}</dd>
       <dt>"Copied"</dt><dd>{wording.copying(quotation, is_in_full: true)}</dd>
-      <dt>"Counts as"</dt><dd>{wording.counting(quotation, desk.quotations, desk.method)}</dd>
+      <dt>"Counts as"</dt>
+      <dd>
+        if is_neither {
+          "Not counted. Its spelling is marked neither older nor newer."
+        } else {
+          {wording.counting(quotation, desk.quotations, desk.method)}
+        }
+      </dd>
     </dl>
-    <div class="row">
-      <ExperimentButton experiment={Experiment.duplicate(quotation.writer)}>
-        "Duplicate writer"
-      </ExperimentButton>
-      <ExperimentButton experiment={Experiment.leave_out(quotation.writer)}>
-        "Leave writer out"
-      </ExperimentButton>
-    </div>
+    if not is_neither {
+      <div class="row">
+        <ExperimentButton experiment={Experiment.duplicate(quotation.writer)}>
+          "Duplicate writer"
+        </ExperimentButton>
+        <ExperimentButton experiment={Experiment.leave_out(quotation.writer)}>
+          "Leave writer out"
+        </ExperimentButton>
+      </div>
+    }
   </article>
 }

@@ -3,6 +3,7 @@ import fields
 import extra/data_table { DataTable, Query }
 import ../chart/lens
 import ../desk
+import ../rules/quotation { Quotation }
 import ../sentence { Sentence }
 import ../wording
 
@@ -35,12 +36,14 @@ const all_columns = [
 pub view QuotationTable() {
   var query = Query { page_size: 10 }
   var span = lens.years
-  live has_manuscripts = desk.study.quotations.any(it => it.manuscript is not none)
+  live has_manuscripts = desk.study.rows.any(it => it.manuscript is not none)
   live columns = all_columns.filter(it => it.field != "manuscript" or @has_manuscripts)
-  live all_rows = List.filled_by(desk.quotations.size, index => row_of(index))
-  live rows = @all_rows.filter(
-    row => desk.quotations[row.index].date(desk.method.late_copies).overlaps(@span)
-  )
+  live all_rows = List.filled_by(desk.listed.size, index => row_of(index))
+  live in_view =
+    @all_rows.filter(row => desk.listed[row.index].date(desk.method.late_copies).overlaps(@span))
+
+  // A row that's marked neither may be from years that the chart doesn't reach.
+  live rows = if @span == lens.whole.years() { @all_rows } else { @in_view }
   live table = data_table.table(
     @rows,
     row => "{row.index}",
@@ -59,8 +62,11 @@ pub view QuotationTable() {
   }
 
   <p class="intro" id="in-view">
-    "{@rows.size.with_commas()} of {desk.quotations.size.with_commas()} may be from {@span.text()}, the years that the chart shows. "
+    "{@in_view.size.with_commas()} of {desk.listed.size.with_commas()} may be from {@span.text()}, the years that the chart shows. "
     "Choose one to find it there."
+    if @rows.size > @in_view.size {
+      " The table also has the rest, whose spellings aren’t counted."
+    }
   </p>
   <DataTable
     table={@table}
@@ -69,7 +75,7 @@ pub view QuotationTable() {
     empty="No quotation is from these years."
   >
     view cell(row, field) {
-      quotation = desk.quotations.get(row.index) else return
+      quotation = desk.listed.get(row.index) else return
       match field {
         "text" => <button class="plain" on.click={go_to(row.index)}>
           <Sentence quotation={quotation}/>
@@ -84,7 +90,7 @@ pub view QuotationTable() {
 }
 
 fn row_of(index: Int) -> QuotationRow {
-  quotation = desk.quotations[index]
+  quotation = desk.listed[index]
   QuotationRow {
     index,
     text: quotation.text,
@@ -94,13 +100,21 @@ fn row_of(index: Int) -> QuotationRow {
     region: quotation.region,
     year: quotation.composed.from,
     copy_year: quotation.copied.from,
-    status: if quotation.is_counted(desk.method.late_copies) { "Counted" } else { "Set aside" },
+    status: status(quotation),
   }
+}
+
+fn status(quotation: Quotation) -> Text {
+  if desk.study.mark(quotation) == :neither { return "Not counted" }
+  if quotation.is_counted(desk.method.late_copies) { "Counted" } else { "Set aside" }
 }
 
 fn go_to(index: Int) {
   desk.choose(index)
-  lens.read_around(desk.quotations[index].date(desk.method.late_copies).middle())
+  if desk.quotations.get(index) is some(on_chart) {
+    lens.read_around(on_chart.date(desk.method.late_copies).middle())
+  }
+
   Window.focus("quotation")
   Window.scroll_to("workbench")
 }

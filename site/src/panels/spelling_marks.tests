@@ -72,3 +72,63 @@ test "marks stay with their spellings when the sheet is edited, and can be chang
   tab.click("Measure them")
   expect headline(tab)[1..] == ["Counted with ek: ec, jeg", "Counted with eg: ÉG"]
 }
+
+fn abbreviated() -> Text {
+  plain_sheet(year => if 1400 <= year < 1430 { "e." } else { plain_form(year) })
+}
+
+const abbreviated_marks: List<Text> = ["e. neither", "ek older", "eg newer"]
+
+test "rows marked neither are in the table, and leave a gap" {
+  tab = open_tab("/")
+  measure_with(tab, abbreviated(), abbreviated_marks)
+  expect headline(tab) == ["eg overtook ek, but the evidence can’t say when.", "Not counted: e."]
+  expect findings(tab)[..2] == ["Not dated", "It falls in a gap in the evidence, 1399–1430."]
+  expect findings(tab)[7] == "No finding rests on any one of 170 writers."
+  wait(1s)
+  expect tab.texts(css("#in-view"))[0].starts_with("200 of 200 may be from 1300–1499")
+  tab.type("First year shown", "1429")
+  wait(1s)
+  expect tab.texts(css("#quotations td:last-child"))[..2] == ["Not counted", "Counted"]
+
+  tab.click("Use your own")
+  tab.click("e. newer")
+  tab.click("Measure them")
+  expect findings(tab) == plain_findings
+}
+
+fn all_that_is_measured(tab: BrowserTab) -> (List<Text>, List<Text?>) {
+  (
+    tab.texts(
+      css(".findings dd, .outcome dd, .tried li, .region, #unplaced, #years-shown, #writers td")
+    ),
+    [".share", ".band", ".naive", ".dots .older.heavy"].map(
+      it => tab.attribute(css("#plot {it}"), "d")
+    ),
+  )
+}
+
+test "a row marked neither changes no figure, region, dot or experiment, even from other years" {
+  strays = "composed\n{"e.,Busy,Elsewhere,1100\n".repeat(3)}e.,WRITER 1300,n,1300\ne.,?,?,1350\n"
+  (tab, deleted) = (open_tab("/"), open_tab("/", browser: "other"))
+  measure_with(tab, plain_sheet(plain_form).replace("composed\n", strays), abbreviated_marks)
+  measure_with(deleted, plain_sheet(plain_form), [])
+  expect all_that_is_measured(tab) == all_that_is_measured(deleted)
+  for it in [tab, deleted] {
+    it.click("Duplicate the busiest writer")
+    it.click("Forge 200 late copies")
+  }
+
+  expect all_that_is_measured(tab) == all_that_is_measured(deleted)
+  wait(1s)
+  expect tab.texts(css("#in-view"))[0].starts_with("403 of 406 may be from 1300–1499")
+  tab.click(css("#quotations tbody tr:first-child button"))
+  expect tab.texts(css("#quotation dd")) == [
+    "Busy",
+    "Elsewhere",
+    "1100",
+    "Original",
+    "Not counted. Its spelling is marked neither older nor newer.",
+  ]
+  expect tab.count(css(".chosen-ring")) == 0
+}

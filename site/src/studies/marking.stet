@@ -3,7 +3,7 @@ import ../rules/ledger { Ledger }
 import ../rules/quotation { Form, Quotation }
 import ../rules/votes { Method }
 import ../rules/years { first_year, last_year }
-import ./names { spelling_key }
+import ./names { spelling_key, with_settled_names }
 import ./sheet { Sheet }
 import ./spellings { Decision, Mark, Spelling, can_be_measured, side_name }
 import ./study { Study }
@@ -60,7 +60,13 @@ pub fn study_of(sheet: Sheet, spellings: [Spelling]) -> Study? {
     if it.word != older and it.word != newer and it.mark is some(mark) { others[it.word] = mark }
   }
 
-  quotations = sheet.quotations.map(it => {
+  // A row that's marked neither mustn't even decide how a writer or a region is spelled.
+  var counted = List<Quotation>()
+  for i, it in sheet.quotations {
+    if others.get(it.spelling else "") != :neither { counted.push(sheet.typed[i]) }
+  }
+
+  rows = with_settled_names(sheet.typed, first: counted).map(it => {
     word = it.spelling else panic("each row of a sheet has its spelling")
     Quotation {
       ..it,
@@ -70,5 +76,5 @@ pub fn study_of(sheet: Sheet, spellings: [Spelling]) -> Study? {
   })
 
   about = "Your own quotations, which stay in this browser."
-  Study { older, newer, about, quotations, others }
+  Study { older, newer, about, rows, others }
 }

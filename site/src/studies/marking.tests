@@ -1,3 +1,4 @@
+import ../rules/years { Year }
 import ./sheet { read_sheet }
 
 // Each entry is a spelling and its writer.
@@ -50,4 +51,40 @@ test "if one of two spellings has a side, the other gets the other" {
   (word, mark) = (each("ek", "eg"), each(Mark.older, Mark.newer))
   study = study_of(sheet, marked(sheet, [Decision { word, mark }])) else panic("both are marked")
   expect (if mark == :older { study.older } else { study.newer }) == word
+}
+
+type Word = ek | ec | eg | e
+type Name = jon | capitals | blank | other
+data Entry { word: Word, writer: Name, region: Name, manuscript: Name, year: Year }
+
+table typed(name: Name) -> Str {
+  :jon      => "Jón"
+  :capitals => "JÓN"
+  :blank    => ""
+  :other    => "Ari"
+}
+
+const decisions = [
+  Decision { word: "ek", mark: :older },
+  Decision { word: "ec", mark: :older },
+  Decision { word: "eg", mark: :newer },
+  Decision { word: "e", mark: :neither },
+]
+
+fn study_with(entries: [Entry]) -> Study {
+  lines = entries.map(
+    it => "{it.word.name},{typed(it.writer)},{typed(it.region)},c. {it.year},{typed(it.manuscript)}\n"
+  )
+  sheet =
+    read_sheet("form,writer,region,composed,manuscript\n{lines.join("")}ek,A,N,1300,\neg,B,N,1400,")
+  study_of(sheet, marked(sheet, decisions)) else panic("every spelling is marked")
+}
+
+test "rows marked neither leave just what deleting them would, even in how names are spelled" (
+  entries: List<Entry>,
+) {
+  (study, deleted) = (study_with(entries), study_with(entries.filter(it => it.word != :e)))
+  expect study.evidence() == deleted.rows
+  expect (study.older, study.newer) == (deleted.older, deleted.newer)
+  expect study.uncounted().size == entries.count(it => it.word == :e)
 }

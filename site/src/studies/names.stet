@@ -53,8 +53,9 @@ fn Roll.named(edit self, typed: Quotation) -> Quotation {
   }
 }
 
-// Takes quotations whose spellings, writers, regions and manuscripts are as they were typed.
-pub fn with_settled_names(typed: [Quotation]) -> List<Quotation> {
+// Takes quotations whose spellings, writers, regions and manuscripts are as they were typed. A
+// name that's in `first` takes its spelling from there.
+pub fn with_settled_names(typed: [Quotation], first: [Quotation] = []) -> List<Quotation> {
   var roll = Roll {
     spellings: Names([]),
     writers: Names(unknown_writers),
@@ -62,5 +63,6 @@ pub fn with_settled_names(typed: [Quotation]) -> List<Quotation> {
     manuscripts: Names([""]),
   }
 
+  for it in first { _ = roll.named(it) }
   typed.map(it => roll.named(it))
 }

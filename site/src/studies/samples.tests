@@ -3,7 +3,7 @@ import ../rules/trials { leave_each_out }
 import ../rules/votes { Method }
 
 fn analysis_of(sample: Sample, method: Method = Method {}) -> Analysis {
-  Analysis(sample.study().quotations, method, :medium)
+  Analysis(sample.study().rows, method, :medium)
 }
 
 fn turning_year(analysis: Analysis) -> Int {
@@ -15,7 +15,7 @@ test "the history behind the first study is found again" {
   analysis = analysis_of(:man)
   expect (turning_year(analysis) - 1383).abs() <= 10
   expect analysis.findings().lead.region() == "Norðurland"
-  expect leave_each_out(Sample.man.study().quotations, analysis).all(it => it.upsets.is_empty())
+  expect leave_each_out(Sample.man.study().rows, analysis).all(it => it.upsets.is_empty())
 }
 
 test "a naive count puts the first study's change a century early" {
@@ -29,13 +29,13 @@ test "the second study turns in its gap" {
 }
 
 test "the third study's lead rests on one writer" {
-  trials = leave_each_out(Sample.we.study().quotations, analysis_of(:we))
+  trials = leave_each_out(Sample.we.study().rows, analysis_of(:we))
   expect trials.flat_map(it => it.upsets) == [:lead]
 }
 
 test "every invented quotation has its own form in it, and was copied after it was composed" {
   study = each(Sample.all).study()
-  for quotation in study.quotations {
+  for quotation in study.rows {
     expect quotation.text.contains(" {study.word(quotation.form)} ")
     expect quotation.composed.from <= quotation.copied.from and quotation.copied.to < 1920
   }

@@ -5,7 +5,7 @@ import ../rules/quotation { Quotation, most_quotations }
 import ../rules/years { first_year, last_year }
 import ./dates { Date }
 import ./lines { Line, read_lines }
-import ./names { anonymous, is_unnamed, spelling_key, tidied, with_settled_names }
+import ./names { anonymous, spelling_key, tidied, with_settled_names }
 import ./spellings { Spelling, most_spellings, spellings_in }
 import ./study { Study }
 
@@ -21,11 +21,12 @@ pub data Problem { faults: List<Text> }
 type LineFault { reason: Text }
 
 // Each quotation has its spelling, but its form means nothing until the spellings are marked.
-// `ignored` names the columns that aren't read.
+// `typed` has the same rows with their names as they were typed, and `ignored` names the columns
+// that aren't read.
 pub data Sheet {
   quotations: List<Quotation>,
+  typed: List<Quotation>,
   spellings: List<Spelling>,
-  unnamed_count: Int,
   ignored: List<Text>,
 }
 
@@ -59,12 +60,7 @@ pub fn read_sheet(text: Str) -> Sheet fails Problem {
     fail Problem("Every row has the same form, and a change needs two.")
   }
 
-  Sheet {
-    quotations,
-    spellings,
-    unnamed_count: typed.count(it => is_unnamed(it.writer)),
-    ignored: ignored_columns(lines, columns),
-  }
+  Sheet { quotations, spellings, typed, ignored: ignored_columns(lines, columns) }
 }
 
 fn Problem.new(fault: Str) -> Problem { Problem { faults: [fault] } }
@@ -165,7 +161,7 @@ fn too_many(limit: Int, things: Str) -> Problem {
 pub fn write_study(study: Study) -> Text {
   var writer = csv.Writer.for_people(',')
   writer.write_row(required_columns + optional_columns)
-  for it in study.quotations {
+  for it in study.rows {
     copied = if it.is_original() { "" } else { it.copied.text() }
     writer.write_row([
       study.spelling(it),

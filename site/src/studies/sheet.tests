@@ -27,11 +27,11 @@ test "a text that looks like a formula is disarmed in the file, and comes back w
     older: "ek",
     newer: "eg",
     about: "",
-    quotations: [tricky, quote("Ari", :newer, "1500")],
+    rows: [tricky, quote("Ari", :newer, "1500")],
   }
 
   expect write_study(study).contains("'=1+1")
-  expect read_study(write_study(study)).quotations == study.quotations
+  expect read_study(write_study(study)).rows == study.rows
 }
 
 test "a sheet may have semicolons, any order of columns, blank rows and careless spelling" {
@@ -39,7 +39,7 @@ test "a sheet may have semicolons, any order of columns, blank rows and careless
     "Writer; Form ;Region;Composed;Copied;Notes\nJón Arason;eg;North;1500-1520;1650;x\n;;;;;\n JÓN  arason ;Ek;north;1400;;"
   )
   expect (study.older, study.newer) == ("eg", "Ek")
-  expect study.quotations == [
+  expect study.rows == [
     copied_in(quote("Jón Arason", :older, "1500-1520"), "1650"),
     quote("Jón Arason", :newer, "1400"),
   ]
@@ -49,8 +49,8 @@ test "what can't be seen in a heading or a name makes no difference" {
   study = read_study(
     "form,writer,region,composed,copied\u{a0}\nek,Sturla,N,1250,\neg,Stur\u{ad}la,N,1250,1650"
   )
-  expect study.quotations[1].is_late_copy()
-  expect study.quotations.map(it => it.writer) == ["Sturla", "Sturla"]
+  expect study.rows[1].is_late_copy()
+  expect study.rows.map(it => it.writer) == ["Sturla", "Sturla"]
 }
 
 type Disguise = capitals | space | no_break_space | soft_hyphen | zero_width_space | decomposed
@@ -97,7 +97,7 @@ fn pasted(texts: [Text]) -> Text {
 
 test "a pasted sentence may have speech in it" {
   texts: List<Text> = ["Hann sagði \"ek fer\"", "\"Eg fer,\" sagði hann"]
-  expect read_study(pasted(texts)).quotations.map(it => it.text) == texts
+  expect read_study(pasted(texts)).rows.map(it => it.text) == texts
 }
 
 test "a pasted sentence that opens a quote doesn't swallow the rows under it" {
@@ -118,7 +118,7 @@ test "whatever its quotation marks, a pasted sheet that's accepted has a quotati
     return
   }
 
-  expect study.quotations.size == texts.size
+  expect study.rows.size == texts.size
 }
 
 test "a mistake is named, with its line" {
@@ -156,7 +156,7 @@ test "a row that isn't well-formed CSV hides no fault under it, whatever ends th
 test "a cell may have line breaks, and the lines under it keep their numbers" {
   end = each("\n", "\r\n", "\r")
   sheet = "form,writer,region,composed,text{end}ek,Ari,N,1400,\"a{end}{end}b\"{end}eg,Ari,N,1400,"
-  expect read_study(sheet).quotations[0].text == "a{end}{end}b"
+  expect read_study(sheet).rows[0].text == "a{end}{end}b"
   expect problem("{sheet}{end}eg,Ari,N,,".replace("\r\n", "\n").replace("\r", "\n"))
     == "On line 6, “composed” is blank."
 }
@@ -191,7 +191,7 @@ test "a sheet may reach each limit, but not pass it" {
 test "an unknown region is no region, and doesn't count toward the limit" {
   unknown = each("", "?", " Unknown ", "\u{200b}")
   study = read_study("{rows(40, 1, 40)}\nf0,Ari,{unknown},1400,")
-  expect study.quotations[40].region is none
+  expect study.rows[40].region is none
   expect read_study(write_study(study)) == study
 }
 
@@ -213,7 +213,7 @@ test "a manuscript's unnamed quotations are one writer, and so is a named writer
     "Anonsson,",
   ]))
 
-  expect study.quotations.map(it => it.writer) == [
+  expect study.rows.map(it => it.writer) == [
     "Ari", "Anonymous (AM 132 fol.)", "Anonymous (AM 132 fol.)", "Anonymous (GKS 1005)",
     "Anonymous", "Anonymous", "Ari", "Anonsson",
   ]
@@ -222,7 +222,7 @@ test "a manuscript's unnamed quotations are one writer, and so is a named writer
 
 test "a writer who's typed as the page would name them is that writer, and has no second vote" {
   study = read_study(catalogue(["?,AM 1", "anonymous (am 1),"]))
-  expect study.quotations.map(it => it.writer) == ["Anonymous (AM 1)", "Anonymous (AM 1)"]
+  expect study.rows.map(it => it.writer) == ["Anonymous (AM 1)", "Anonymous (AM 1)"]
   expect read_study(write_study(study)) == study
 }
 

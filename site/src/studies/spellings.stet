@@ -9,7 +9,7 @@ pub const most_spellings = 40
 // The Icelandic alphabet, with c, q, w and z in their usual places.
 const alphabet = "aábcdðeéfghiíjklmnoópqrstuúvwxyýzþæö"
 
-pub type Mark = older | newer
+pub type Mark = older | newer | neither
 pub Mark is Json
 
 pub data Spelling { key word: Text, rows: Int, writers: Int, mark: Mark? = none }
