@@ -31,11 +31,8 @@ var is_file_unreadable = false
 live sheet_text = @draft else shelf.saved.sheet
 live reading = reading_of(@sheet_text)
 
-live spellings = if @reading is :sound(sheet) {
-  marked(sheet, @picked + shelf.saved.decisions())
-} else {
-  []
-}
+live decisions = @picked + shelf.saved.decisions()
+live spellings = if @reading is :sound(sheet) { marked(sheet, @decisions) } else { [] }
 
 task guard_unkept_work {
   run while @sheet_text != shelf.saved.sheet or shelf.is_unkept
@@ -49,9 +46,17 @@ fn reading_of(text: Str) -> Reading {
 }
 
 // Changing one mark leaves the others as they were shown, even those that were only suggested.
-fn decide(decision: Decision) {
-  all = [decision] + decisions_in(@spellings) + @picked
-  @picked = all.group_by(it => spelling_key(it.word)).map((_, alike) => alike[0])
+fn decide(decision: Decision) { pick([decision] + decisions_in(@spellings) + @picked) }
+
+// A sheet that's brought in whole arrives with its own marks, even those that were overruled.
+fn stop_overruling() { pick(@decisions.map(it => Decision { ..it, written: none })) }
+
+fn pick(decisions: [Decision]) {
+  @picked = decisions.group_by(it => spelling_key(it.word)).map((_, alike) => alike[0])
+}
+
+fn hear_paste(text: Str) {
+  if spelling_key(text.cut('\n').0).contains("counts as") { stop_overruling() }
 }
 
 fn rewrite(text: Text?) {
@@ -71,6 +76,7 @@ action open_file(file: File) {
   if @sheet_text.is_blank()
       or await confirm_replacing("Replace these quotations with the file’s?") {
     rewrite(text)
+    stop_overruling()
   }
 }
 
@@ -118,6 +124,7 @@ pub view OwnStudyDialog(on.close, on.change) {
           wrap="off"
           value={@sheet_text}
           on.input={rewrite(value)}
+          on.paste={hear_paste(event.text)}
         ></textarea>
         <uploads.FileButton
           accept=".csv,.tsv,.txt"

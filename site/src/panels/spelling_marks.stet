@@ -10,7 +10,12 @@ pub view SpellingMarks(spellings: [Spelling], on.decide: Decision) {
       <div role="radiogroup" aria-label={spelling.word}>
         <span class="spelling">
           <i lang="is">{spelling.word}</i> " "
-          <small>{spelling.rows.with_noun("row", "rows")}</small>
+          <small>
+            {spelling.rows.with_noun("row", "rows")}
+            if spelling.written is some(written) and spelling.mark != written {
+              ", {written.name} in the sheet"
+            }
+          </small>
         </span>
         for mark in Mark.all {
           <label>
@@ -19,7 +24,11 @@ pub view SpellingMarks(spellings: [Spelling], on.decide: Decision) {
               name="spelling-{i}"
               aria-label="{spelling.word} {mark.name}"
               checked={spelling.mark == mark}
-              on.change={on.decide(Decision { word: spelling.word, mark })}
+              on.change={on.decide(Decision {
+                word: spelling.word,
+                mark,
+                written: spelling.written,
+              })}
             />
             {mark.name}
           </label>

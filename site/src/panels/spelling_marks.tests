@@ -132,3 +132,53 @@ test "a row marked neither changes no figure, region, dot or experiment, even fr
   ]
   expect tab.count(css(".chosen-ring")) == 0
 }
+
+// Opens the download of the abbreviated sheet in a fresh browser, and leaves the dialog open.
+fn with_download() -> BrowserTab {
+  tab = open_tab("/")
+  measure_with(tab, abbreviated(), abbreviated_marks)
+  tab.click("Download CSV")
+  other = open_tab("/", browser: "other")
+  other.add_file("study.csv", "text/csv", tab.downloads()[0].body)
+  other.click("Use your own")
+  other.drop_files(css(".drop-zone"), ["study.csv"])
+  other
+}
+
+test "a download has every row, arrives marked and gives the same findings" {
+  tab = with_download()
+  lines = tab.value("Quotations as CSV").lines()
+  expect lines[0].ends_with(
+    "form,writer,region,composed,copied,text,translation,manuscript,counts as"
+  )
+  expect lines.size == 201 and lines[101] == "e.,Writer 1400,N,1400,,,,,neither"
+  expect abbreviated_marks.all(it => tab.is_checked(it))
+  tab.click("Measure them")
+  first = open_tab("/")
+  first.click("Yours")
+  expect all_that_is_measured(tab) == all_that_is_measured(first)
+}
+
+test "a changed mark overrules the sheet's, through edits, until the sheet is brought in again" {
+  tab = with_download()
+  sheet = tab.value("Quotations as CSV")
+  tab.click("e. newer")
+  expect tab.texts(css(".spelling"))[2] == "e. 30 rows, neither in the sheet"
+  tab.click("Measure them")
+  tab.reload()
+  tab.click("Yours")
+  expect findings(tab) == plain_findings
+
+  tab.click("Use your own")
+  tab.paste("Quotations as CSV", "e.,Ari,N,1400,,,,,neither")
+  expect tab.texts(css(".spelling"))[2] == "e. 31 rows, neither in the sheet"
+    and tab.is_checked("e. newer")
+  if each(true, false) {
+    tab.drop_files(css(".drop-zone"), ["study.csv"])
+    tab.click("Replace")
+  } else {
+    paste_sheet(tab, sheet)
+  }
+
+  expect tab.is_checked("e. neither")
+}

@@ -1,5 +1,5 @@
 import ../rules/years { Year }
-import ./sheet { read_sheet }
+import ./sheet { read_sheet, write_study }
 
 // Each entry is a spelling and its writer.
 fn sheet_of(entries: [Text]) -> Sheet {
@@ -87,4 +87,21 @@ test "rows marked neither leave just what deleting them would, even in how names
   expect study.evidence() == deleted.rows
   expect (study.older, study.newer) == (deleted.older, deleted.newer)
   expect study.uncounted().size == entries.count(it => it.word == :e)
+}
+
+test "a download is the same study, whatever marks its spellings had in the other browser" (
+  entries: List<Entry>,
+  theirs: List<(Word, Mark)>,
+) {
+  study = study_with(entries)
+  sheet = read_sheet(write_study(study))
+  kept = theirs.map(((word, mark)) => Decision { word: word.name, mark })
+  expect study_of(sheet, marked(sheet, kept)) == study
+}
+
+test "a decision overrules the sheet's mark only while that stays as it was" {
+  decision = Decision { word: "e.", mark: :newer, written: :neither }
+  (cell, mark) = each(("neither", Mark.newer), ("", Mark.newer), ("older", Mark.older))
+  sheet = read_sheet("form,writer,region,composed,counts as\ne.,Ari,N,1400,{cell}\nek,Ari,N,1400,")
+  expect marked(sheet, [decision])[0].mark == mark
 }

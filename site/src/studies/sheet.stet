@@ -6,14 +6,14 @@ import ../rules/years { first_year, last_year }
 import ./dates { Date }
 import ./lines { Line, read_lines }
 import ./names { anonymous, spelling_key, tidied, with_settled_names }
-import ./spellings { Spelling, most_spellings, spellings_in }
+import ./spellings { Mark, Spelling, most_spellings, spellings_in }
 import ./study { Study }
 
 const most_writers = 2_000
 const most_regions = 40
 
 const required_columns: List<Text> = ["form", "writer", "region", "composed"]
-const optional_columns: List<Text> = ["copied", "text", "translation", "manuscript"]
+const optional_columns: List<Text> = ["copied", "text", "translation", "manuscript", "counts as"]
 
 // One thing that's wrong with the whole sheet, or else the reason for each faulty line.
 pub data Problem { faults: List<Text> }
@@ -35,9 +35,9 @@ pub fn read_sheet(text: Str) -> Sheet fails Problem {
   headings = lines.first() else Line { number: 1 }
   columns = read_headings(headings)
   if lines.size - 1 > most_quotations { fail too_many(most_quotations, "quotations") }
-  var typed = List<Quotation>(), faults = List<Text>()
+  var typed = List<Quotation>(), marks = Map<Text, Mark>(), faults = List<Text>()
   for line in lines[1..] {
-    typed.push(read_row(Row(line, columns)) catch LineFault(fault) {
+    typed.push(read_row(Row(line, columns), edit marks) catch LineFault(fault) {
       faults.push(on_line(line, fault.reason))
       continue
     })
@@ -54,7 +54,7 @@ pub fn read_sheet(text: Str) -> Sheet fails Problem {
     fail too_many(most_regions, "regions")
   }
 
-  spellings = spellings_in(quotations)
+  spellings = spellings_in(quotations, marks)
   if spellings.size > most_spellings { fail too_many(most_spellings, "spellings") }
   if spellings.size < 2 {
     fail Problem("Every row has the same form, and a change needs two.")
@@ -121,11 +121,30 @@ fn Row.date(self, column: Str) -> Date {
   }
 }
 
-fn read_row(row: Row) -> Quotation {
-  for column in ["form", "composed"] {
-    if row.cell(column).is_empty() { fail LineFault { reason: "“{column}” is blank" } }
-  }
+fn Row.require_cell(self, column: Str) {
+  if @cell(column).is_empty() { fail LineFault { reason: "“{column}” is blank" } }
+}
 
+fn read_mark(row: Row, edit marks: Map<Text, Mark>) {
+  typed = row.cell("counts as")
+  if typed.is_empty() { return }
+  mark = Mark.from_name(spelling_key(typed))
+    else fail LineFault { reason: "“counts as” has “{typed}”, and not older, newer or neither" }
+  word = row.cell("form")
+  first = marks.get_or_insert(spelling_key(word), mark)
+  if mark != first {
+    fail LineFault {
+      reason: "“{word}” is marked {mark.name}, but a line above marks it {first.name}",
+    }
+  }
+}
+
+fn read_row(row: Row, edit marks: Map<Text, Mark>) -> Quotation {
+  row.require_cell("form")
+
+  // The mark is read before the dates, so that a faulty date can't hide a clash further down.
+  read_mark(row, edit marks)
+  row.require_cell("composed")
   composed = row.date("composed")
   copied = if row.cell("copied").is_empty() {
     Date { years: composed.years }
@@ -172,6 +191,7 @@ pub fn write_study(study: Study) -> Text {
       it.text,
       it.translation,
       it.manuscript else "",
+      study.mark(it).name,
     ])
   }
 

@@ -19,6 +19,9 @@ test "a study reads back as it was written" {
   study = each(Sample.all).study()
   read_back = read_study(write_study(study))
   expect Study { ..read_back, about: study.about } == study
+
+  // The newer form is also the one that's suggested.
+  expect read_study(write_study(study).replace("counts as", "notes")) == read_back
 }
 
 test "a text that looks like a formula is disarmed in the file, and comes back whole" {
@@ -84,7 +87,7 @@ test "any heading, form, writer or region can be spelled in any way that reads t
   study =
     read_study("{heads.join(",")}\n{first},1400,\nvið,Ari,N,1500,\n{names.join(",")},1400,1700")
   expect study == plain
-  sheet = read_sheet(write_study(study))
+  sheet = read_sheet("{headings}{first},1400,\nvið,Ari,N,1500,")
   decision = spellings.Decision { word: names[0], mark: :newer }
   expect study_of(sheet, marked(sheet, [decision]))?.newer == "vér"
 }
@@ -230,6 +233,30 @@ test "each anonymous manuscript counts toward the limit on writers" {
   expect problem(catalogue(List.filled_by(4_000, i => "?,AM {i / 2}"))) == "none"
   expect problem(catalogue(List.filled_by(2_001, i => "?,AM {i}")))
     == "The page can measure at most 2,000 writers."
+}
+
+fn with_marks(entries: [Text]) -> Text {
+  "writer,region,composed,form,Counts As{entries.map(it => "\nAri,N,{it}").join("")}"
+}
+
+test "one row's mark is its spelling's, and a blank gives none" {
+  sheet = read_sheet(with_marks([
+    "1400,ek,", "1400,Ek, OLDER", "1400,ek,older", "1400,eg,newer", "1400,e.,neither", "1400,ég,",
+  ]))
+  expect marked(sheet, []).map(it => (it.word, it.mark))
+    == [("ek", :older), ("eg", :newer), ("e.", :neither), ("ég", none)]
+}
+
+test "another word, or a second mark, is a fault on its line" {
+  expect problem(with_marks([
+    "1400,ek,old", ",ek,older", "1400,EK,newer", "1400,ek,older", "1400,ek,neither",
+  ])).lines()
+    == [
+      "On line 2, “counts as” has “old”, and not older, newer or neither.",
+      "On line 3, “composed” is blank.",
+      "On line 4, “EK” is marked newer, but a line above marks it older.",
+      "On line 6, “ek” is marked neither, but a line above marks it older.",
+    ]
 }
 
 test "no text makes the reader panic" (cells: List<Text>) {

@@ -12,32 +12,36 @@ const alphabet = "aábcdðeéfghiíjklmnoópqrstuúvwxyýzþæö"
 pub type Mark = older | newer | neither
 pub Mark is Json
 
-pub data Spelling { key word: Text, rows: Int, writers: Int, mark: Mark? = none }
+// `written` is the mark that the sheet gives it, under "counts as".
+pub data Spelling { key word: Text, rows: Int, writers: Int, written: Mark?, mark: Mark? = none }
 
-// A mark that the scholar has given.
-pub data Decision { word: Text, mark: Mark }
+// A mark that the scholar has given, and the one that the sheet gave at the time.
+pub data Decision { word: Text, mark: Mark, written: Mark? = none }
 pub Decision is Json
 
-// The commonest come first.
-pub fn spellings_in(quotations: [Quotation]) -> List<Spelling> {
+// The commonest come first. `written` has the sheet's marks, by each spelling's key.
+pub fn spellings_in(quotations: [Quotation], written: Map<Text, Mark>) -> List<Spelling> {
   all = quotations.group_by(it => it.spelling else "").map((word, own) => Spelling {
     word,
     rows: own.size,
     writers: Set.of(own.map(it => it.writer)).size,
+    written: written.get(spelling_key(word)),
   })
 
   all.sorted_by(it => -it.rows)
 }
 
-pub fn Decision.is_about(self, word: Str) -> Bool { spelling_key(@word) == spelling_key(word) }
-
-// The first decision about a spelling is the one that holds.
+// Only the first decision about a spelling counts, and it gives way if the sheet has marked that
+// spelling anew.
 pub fn Spelling.decided(self, decisions: [Decision]) -> Spelling {
-  Spelling { ..self, mark: decisions.first_where(it => it.is_about(@word))?.mark }
+  wanted = spelling_key(@word)
+  decision = decisions.first_where(it => spelling_key(it.word) == wanted)
+  is_standing = @written is none or @written == decision?.written
+  Spelling { ..self, mark: if is_standing { decision?.mark } else { @written } }
 }
 
 pub fn decisions_in(spellings: [Spelling]) -> List<Decision> {
-  spellings.filter_map(it => Decision { word: it.word, mark: try it.mark })
+  spellings.filter_map(it => Decision { word: it.word, mark: try it.mark, written: it.written })
 }
 
 pub fn can_be_measured(spellings: [Spelling]) -> Bool {
