@@ -6,7 +6,7 @@ import ../shelf { Saved }
 import ../studies/marking { marked }
 import ../studies/names { is_unnamed, spelling_key }
 import ../studies/sheet { Sheet, read_sheet }
-import ../studies/spellings { Decision, can_be_measured, decisions_in }
+import ../studies/spellings { Decision, can_be_measured, decisions_in, side_name }
 import ../wording
 import ./spelling_marks { SpellingMarks }
 
@@ -31,7 +31,7 @@ var is_file_unreadable = false
 live sheet_text = @draft else shelf.saved.sheet
 live reading = reading_of(@sheet_text)
 
-live decisions = @picked + shelf.saved.decisions()
+live decisions = @picked + shelf.decisions
 live spellings = if @reading is :sound(sheet) { marked(sheet, @decisions) } else { [] }
 
 task guard_unkept_work {
@@ -91,7 +91,8 @@ pub view OwnStudyDialog(on.close, on.change) {
 
   fn measure() {
     if not can_be_measured(@spellings) { return }
-    saved = Saved { sheet: @sheet_text, marks: decisions_in(@spellings) }
+    newer = side_name(@spellings, :newer) else panic("a spelling is marked newer")
+    saved = Saved { sheet: @sheet_text, newer, marks: decisions_in(@spellings) }
     is_overtaken = @draft is not none and shelf.saved.sheet != @drafted_from
     if not is_overtaken
         or await confirm_replacing(

@@ -30,10 +30,10 @@ pub data Sheet {
   ignored: List<Text>,
 }
 
-pub fn read_sheet(text: Str) -> Sheet fails Problem {
+pub fn read_sheet(text: Str, ignoring: [Text] = []) -> Sheet fails Problem {
   lines = read_lines(text, most_quotations + 1)
   headings = lines.first() else Line { number: 1 }
-  columns = read_headings(headings)
+  columns: List<Text> = read_headings(headings).map(it => if ignoring.has(it) { "" } else { it })
   if lines.size - 1 > most_quotations { fail too_many(most_quotations, "quotations") }
   var typed = List<Quotation>(), marks = Map<Text, Mark>(), faults = List<Text>()
   for line in lines[1..] {
