@@ -70,3 +70,11 @@ test "clicking about at random breaks nothing" {
   tab.set_frame_rate(2)
   tab.run_random_steps(60)
 }
+
+test "the explanation and the dialog both give the limit on anonymous scribes" {
+  tab = open_tab("/")
+  tab.click("Use your own")
+  for part in [".explanation", ".sheet-rules"] {
+    expect tab.has_text(css(part), "anonymous scribe of two manuscripts has two votes.")
+  }
+}

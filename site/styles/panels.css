@@ -99,6 +99,9 @@
 
   form { max-width: none }
   p { margin: 0 }
+  .sheet-rules { margin: 0; color: var(--muted-foreground); font-size: 0.85rem }
+  .sheet-rules li { margin: 0 }
+  #verdict { overflow-wrap: anywhere }
   .drop-zone { display: grid; justify-items: start; gap: 0.5rem; padding: 0; border: 0 }
   textarea { width: 100%; height: 12rem; field-sizing: fixed; font: 0.8rem/1.5 ui-monospace, monospace }
   footer .danger { margin-right: auto }
@@ -110,6 +113,8 @@
   [role="radiogroup"] { display: flex; flex-wrap: wrap; align-items: center; gap: 0 1rem; padding: 0.25rem 0; border-top: 1px solid var(--rule) }
   .spelling { flex: 1 1 9rem; min-width: 0; overflow-wrap: anywhere }
   i { font-size: 1.15rem }
+
+  @media (width < 34rem) { .spelling { flex-basis: 100% } }
 }
 
 .explanation {

@@ -2,6 +2,8 @@
 import ../rules/census { fewest_votes, gap_years }
 import ../rules/crossing { end_level, start_level }
 import ../rules/quotation { late_copy_years }
+import ../rules/years { first_year, last_year }
+import ../studies/dates { circa_years }
 
 pub view Explanation() {
   <dl class="explanation">
@@ -13,6 +15,23 @@ pub view Explanation() {
     <Note title="A writer has one vote">
       "It’s shared among their quotations, so two hundred weigh no more than two. "
       "You can give each quotation a vote instead, to see what that would do."
+    </Note>
+    <Note title="An anonymous manuscript is one writer">
+      "Its unnamed quotations share one vote, and so do all those with no manuscript. "
+      "A named writer stays one writer across manuscripts, "
+      "but an anonymous scribe of two manuscripts has two votes."
+    </Note>
+    <Note title="An unplaced text has no region">
+      "It counts for the country. It’s never listed or compared as a region, so it can’t lead."
+    </Note>
+    <Note title="A loose date is a range">
+      "“c. 1350” reaches {circa_years} years each way, within {first_year}–{last_year}, and so does “ca.” or “um”. "
+      "Before a range they change nothing. “1325-75” is 1325–1375, and “14th century” or “14. öld” is 1300–1399."
+    </Note>
+    <Note title="A form may have many spellings">
+      "You mark each as older, newer or neither. A form is named by its spelling that the most writers use, "
+      "or in a tie the first in the alphabet. A row marked neither is in the table and the download, "
+      "but everything is measured as if it were deleted."
     </Note>
     <Note title="Late copies are set aside">
       "Scribes modernized as they went. A copy is late if it may have been made more than "

@@ -6,16 +6,17 @@ import ../shelf { Saved }
 import ../studies/marking { marked }
 import ../studies/names { is_unnamed, spelling_key }
 import ../studies/sheet { Sheet, read_sheet }
-import ../studies/spellings { Decision, can_be_measured, decisions_in, side_name }
+import ../studies/spellings { Decision, can_be_measured, decisions_in, most_spellings, side_name }
 import ../wording
 import ./spelling_marks { SpellingMarks }
 
 const most_faults_listed = 20
 
 const example = """
-  form,writer,region,composed,copied,text
-  ek,Ari Jónsson,Norðurland,1320-1340,,Þá reið ek til þings.
-  eg,Helga Finnsdóttir,Suðurland,1502,1510-1530,Þar beið eg byrjar.
+  form,writer,region,composed,copied,manuscript,text
+  ek,Ari Jónsson,Norðurland,1320-1340,,,Þá reið ek til þings.
+  ec,?,?,c. 1350,,AM 132 fol.,Þat veit ec eigi.
+  eg,Helga Finnsdóttir,Suðurland,1502,1510-30,,Þar beið eg byrjar.
   """
 
 type Reading = blank | faulty(List<Text>) | sound(Sheet)
@@ -111,12 +112,12 @@ pub view OwnStudyDialog(on.close, on.change) {
         " and "
         <b>"composed"</b> ". "
         "You can add "
-        <b>"copied, text"</b>
+        <b>"copied, text, translation, manuscript"</b>
         " and "
-        <b>"translation"</b>
-        ". A date is a year or a range. "
-        "Leave " <b>"copied"</b> " blank for an original. Nothing leaves this browser."
+        <b>"counts as"</b>
+        ". Nothing leaves this browser."
       </p>
+      <Rules/>
       <uploads.DropZone on.files={for file in value { open_file(file) }}>
         <textarea
           aria-label="Quotations as CSV"
@@ -166,6 +167,26 @@ fn confirm_forgetting() -> Bool {
 
 fn confirm_replacing(question: Str) -> Bool {
   await dialog.confirm(question, accept: "Replace", is_destructive: true)
+}
+
+view Rules() {
+  <ul class="sheet-rules">
+    <li>
+      "A date is like 1350, c. 1350 (1340–1360), 1325-1375, 1325-75, 14th century or 14. öld. "
+      "Leave " <b>"copied"</b> " blank for an original."
+    </li>
+    <li>
+      "A writer that’s blank, “?”, “unknown”, “anon”, “anon.” or “anonymous” is unnamed. "
+      "One manuscript’s unnamed rows are one writer, and so are all those with no manuscript. "
+      "An anonymous scribe of two manuscripts has two votes."
+    </li>
+    <li>"A region that’s blank, “?” or “unknown” is unplaced, and counts only for the country."</li>
+    <li>
+      "Mark each of up to {most_spellings} spellings older, newer or neither, below or under "
+      <b>"counts as"</b>
+      ". Rows marked neither, such as abbreviations, aren’t counted."
+    </li>
+  </ul>
 }
 
 view Verdict() {

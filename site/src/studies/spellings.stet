@@ -55,7 +55,8 @@ pub fn side_name(spellings: [Spelling], mark: Mark) -> Text? {
   claim (result is none) == (every it in spellings { it.mark != mark })
   claim if result is some(word) {
     any chosen in spellings {
-      chosen.word == word and chosen.mark == mark
+      chosen.word == word
+        and chosen.mark == mark
         and every it in spellings { it.mark != mark or it.writers <= chosen.writers }
     }
   }
