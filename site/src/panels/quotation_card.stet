@@ -21,6 +21,10 @@ pub view QuotationCard() {
     <blockquote><Sentence quotation={quotation}/></blockquote>
     if not quotation.translation.is_empty() { <p class="muted">{quotation.translation}</p> }
     <dl>
+      // The sentence may be from an edition that spells it otherwise.
+      if not desk.study.others.is_empty() {
+        <dt>"Spelling"</dt><dd lang="is">{desk.study.spelling(quotation)}</dd>
+      }
       <dt>"Writer"</dt><dd>{quotation.writer}</dd>
       if quotation.manuscript is some(shelfmark) { <dt>"Manuscript"</dt><dd>{shelfmark}</dd> }
       <dt>"Region"</dt><dd>{quotation.region else "Unplaced"}</dd>

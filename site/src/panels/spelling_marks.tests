@@ -46,7 +46,7 @@ test "four spellings are measured once they're all marked, and their marks are k
   wait(1s)
   expect tab.texts(css("#quotations td:nth-child(-n + 2)"))[..4] == ["ec", "ec", "ek", "ek"]
   tab.click(css("#quotations tbody tr:first-child button"))
-  expect tab.texts(css("#quotation blockquote .older")) == ["ec"]
+  expect tab.texts(css("#quotation blockquote .older, #quotation dd"))[..2] == ["ec", "ec"]
 }
 
 test "marks stay with their spellings when the sheet is edited, and can be changed" {
@@ -124,6 +124,7 @@ test "a row marked neither changes no figure, region, dot or experiment, even fr
   expect tab.texts(css("#in-view"))[0].starts_with("403 of 406 may be from 1300–1499")
   tab.click(css("#quotations tbody tr:first-child button"))
   expect tab.texts(css("#quotation dd")) == [
+    "e.",
     "Busy",
     "Elsewhere",
     "1100",
