@@ -224,6 +224,43 @@ pub proof fn each_region_is_measured_alone(
   }
 }
 
+// Unplaced quotations make no region of their own, and change no other, so they can't move the
+// lead.
+pub proof fn unplaced_quotations_change_no_region(
+  sheet: [Quotation],
+  placed: [Quotation],
+  method: Method,
+  smoothing: Smoothing,
+  after: Analysis,
+  before: Analysis,
+) {
+  require placed == sheet.filter(it => it.region is not none)
+  require after == Analysis(sheet, method, smoothing), before == Analysis(placed, method, smoothing)
+
+  claim after.regions == before.regions and after.findings().lead == before.findings().lead
+
+  same_members_sorted(
+    after.regions.map(it => it.name),
+    before.regions.map(it => it.name),
+    (x, y) => x < y,
+  )
+  prove every i, region in after.regions { region == before.regions[i] } by {
+    spec local = analysis.from_region(sheet, region.name)
+    a_region_has_only_placed_rows(sheet, region.name)
+    prove region.name == before.regions[i].name
+    analysis.whole_series_agree(
+      region.series,
+      before.regions[i].series,
+      local,
+      local,
+      "",
+      1,
+      method,
+      smoothing,
+    )
+  }
+}
+
 // Neither the turning point nor an end of the duration is ever dated in a gap, or just after one.
 pub proof fn nothing_is_dated_in_a_gap(
   quotations: [Quotation],

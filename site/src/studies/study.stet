@@ -13,7 +13,12 @@ pub data Study {
 }
 
 // All that's measured, drawn or experimented on.
-pub fn Study.evidence(self) -> List<Quotation> { @rows.filter(it => @mark(it) != :neither) }
+pub fn Study.evidence(self) -> List<Quotation> {
+  claim result
+    == @rows.filter(it => not (it.spelling is some(word) and @others.get(word) == :neither))
+
+  @rows.filter(it => @mark(it) != :neither)
+}
 
 pub fn Study.uncounted(self) -> List<Quotation> { @rows.filter(it => @mark(it) == :neither) }
 

@@ -161,3 +161,10 @@ proof fn a_region_allows(
 
   prove region.series.follows_its_counts(smoothing)
 }
+
+proof fn a_region_has_only_placed_rows(sheet: [Quotation], name: Str) {
+  claim analysis.from_region(sheet.filter(it => it.region is not none), name)
+    == analysis.from_region(sheet, name)
+
+  if sheet.size > 0 { a_region_has_only_placed_rows(sheet[..sheet.size - 1], name) }
+}
