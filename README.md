@@ -33,7 +33,7 @@ quotations, writers and dates are invented, and no speaker has checked the sente
 |-|-|
 | A name | Writers, regions, shelfmarks, spellings and headings that differ only in case, spacing or invisible characters are the same. Each is shown as its first row has it, leaving aside rows marked neither. |
 | An unnamed writer | One that's blank, "?", "unknown", "anon", "anon." or "anonymous". One manuscript's unnamed quotations are one writer, such as "Anonymous (AM 132 fol.)", for every rule, experiment and limit. Those with a blank `manuscript` are one writer, "Anonymous". A named writer stays one writer across manuscripts. |
-| An unplaced quotation | One whose region is blank, "?" or "unknown". It counts for the country and in no region, and not toward the 40. Forgeries go in the study's regions, or are unplaced if it has none. |
+| An unplaced quotation | One whose region is blank, "?" or "unknown". It counts for the country and in no region, and not toward the 40. The regions' section says how many there are, after any experiments and leaving aside rows marked neither. Forgeries go in the study's regions, or are unplaced if it has none. |
 | A date | `1350` or `1325-1375`, from 800 to 2100. `1325-75` is 1325-1375, with the two digits in the start's century. `14th century` and `14. öld` are 1300-1399. `c. 1350` is 1340-1360, cut to 800-2100, within which the year itself must lie. `c`, `ca`, `ca.` and `um` mean the same, with or without the space, and before a range of years they change nothing. Case doesn't matter, and anything else is refused, even `c. 14th century`. A blank `copied` means an original. |
 | Showing a date | A century, a short range or a date with `c.` is shown and downloaded as typed, and the card adds its years. Every rule goes by those years. |
 | A mark | Each spelling is marked older, newer or neither. Nothing is measured until all are marked, with at least one older and one newer. More than two come unmarked. Of just two, the one whose votes fall later comes marked newer, or if one has a side already, the other comes on the other side. Marks are kept with the study, stay with their spellings when the sheet is edited, and can be changed in the dialog. |
@@ -80,8 +80,9 @@ Those rules have limits.
 
 ## What's proved
 
-These hold for any list of quotations, in any call that returns. The claims are in site/src/rules,
-and those that compare two sheets are in promises.stet.
+These hold for any list of quotations, in any call that returns. Rows marked neither are taken out
+first. Most of the claims are in site/src/rules, and those that compare two sheets are in
+promises.stet.
 
 - **Each quotation is counted once.** The parts of a range are never negative, lie within it, and
   add up to exactly one. The tally of all the years comes to exactly the number of counted
@@ -93,7 +94,8 @@ and those that compare two sheets are in promises.stet.
 - **The order of the quotations changes nothing:** no curve or finding, for the country or a region,
   and no finding without any one writer.
 - **With writers weighted equally, duplicating one writer's quotations changes none of those
-  either,** however many times all of theirs are repeated, and wherever the copies are put.
+  either,** however many times all of theirs are repeated, and wherever the copies are put. That
+  holds for an anonymous manuscript too, but gathering its rows under one writer is only tested.
 - **Nor do late copies, while they're set aside,** in any number and anywhere. A region that has
   only late copies is listed, with no curve.
 - **The gaps are exact.** The curve has a point for a year just when every 25 years around it hold
@@ -111,6 +113,7 @@ and those that compare two sheets are in promises.stet.
 - **The duration** runs from 20% to 80%. Its bounds hold whichever of the possible years its ends
   fell in, and are worked out from the earliest and latest of those.
 - **Each region is measured from its own quotations,** in the same way as the country.
+- **Unplaced quotations make no region and change none,** and don't change the leader.
 - **A region is named as the leader** if, and only if, at least two have a curve and its latest year
   is before every other's earliest. The stated years are exactly that margin.
 - **Every counted writer is left out once,** and the findings without them are those of the sheet
@@ -118,12 +121,23 @@ and those that compare two sheets are in promises.stet.
   the answer is "It survives" just when the country or a region has a curve, somebody was left out
   and none is marked. So it never survives if the newer form overtakes with a writer and not without
   them, or the other way round. With no curve it's "Untested", and no writer's verdict is "Stands".
-- **No experiments, tried or undone, take a study past 10,000 quotations.**
+- **No experiments, tried or undone, take a study past 10,000 quotations,** not counting rows marked
+  neither. Forging adds 200, even if nothing is placed.
+
+These are claimed in site/src/studies, of a sheet that's been read.
+
+- **"c." reaches just ten years each way,** within 800-2100, a century is just its hundred years, and
+  a short range ends in the century in which it starts. Recognizing them in a cell is only tested.
+- **A sheet becomes a study** just when every spelling is marked, with one older and one newer. A
+  side's name is one of its spellings, and none of the others has more writers. Counting those
+  writers, and breaking a tie, are only tested.
+- **A study's evidence is exactly its rows whose spellings it doesn't list as neither.** That the
+  page then shows just what it would without them is only tested.
 
 **Where the proofs stop.** Apart from the gaps, they're about a tally in which each writer's running
 total is rounded to billionths, and which is rounded again when it's divided by a crowd. That its
-share is close to the exact one is only tested. The proofs start from a list of quotations, so they
-don't cover reading a sheet, and they end before anything is drawn.
+share is close to the exact one is only tested. The proofs of the measuring start from a list of
+quotations, so they don't cover reading a sheet, and they end before anything is drawn.
 
 ## What's only tested
 
@@ -132,8 +146,9 @@ don't cover reading a sheet, and they end before anything is drawn.
 - How far a crowded period pulls the date.
 - The band, the years that it allows, and whether a lead is within it.
 - That a rise starts before it turns, and turns before it ends.
-- Reading and writing CSV, matching names, suggesting the newer form, and keeping a study in the
-  browser.
+- Reading and writing CSV, listing its faults, matching names, telling what's unnamed or unplaced,
+  which mark a spelling gets, and keeping a study in the browser.
+- That a download gives the same study in another browser.
 - Which years a fire is set in, that an experiment that fits is carried out, and that the page hands
   the right quotations and settings to the rules.
 - Everything else that the page draws and says, and its controls. Ctrl-scroll has only been tried by
@@ -144,7 +159,7 @@ don't cover reading a sheet, and they end before anything is drawn.
 | In site/src | |
 |-|-|
 | rules/ | The measuring, with no vars or views. Start at votes.stet and ledger.stet, for the gaps at census.stet, and for the curve at crowds.stet. Lemmas are in rules/proofs and repeats.stet. |
-| studies/ | The invented studies, and CSV. |
+| studies/ | The invented studies, CSV, a catalogue's dates and names, and the marks on its spellings. |
 | desk.stet, shelf.stet | The state: what's open, and what's saved. |
 | chart/ | The zoomable chart. |
 | panels/ | The rest of the page. |
@@ -154,3 +169,5 @@ icons. It leaves extra/zoomable, which magnifies a picture both ways, where this
 only its years and redraws itself with more detail. It leaves widgets/tooltips, since the readout
 follows the pointer along a curve and not an element, and widgets/shortcuts, since gestures has the
 chart's keys. It leaves extra/undo, since any experiment can be taken back, and not just the last.
+The dialog's spellings are groups of radio buttons and not a data_table, since they're a form's fields,
+with nothing to sort, search or page.
