@@ -247,7 +247,6 @@ pub proof fn unplaced_quotations_change_no_region(
   prove every i, region in after.regions { region == before.regions[i] } by {
     spec local = analysis.from_region(sheet, region.name)
     a_region_has_only_placed_rows(sheet, region.name)
-    prove region.name == before.regions[i].name
     analysis.whole_series_agree(
       region.series,
       before.regions[i].series,
