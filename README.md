@@ -19,6 +19,7 @@ quotations, writers and dates are invented, and no speaker has checked the sente
 - **Zoom** by the buttons, the slider, a double click, a pinch, Ctrl-scroll or the + and − keys. The
   dots become words, and then sentences. Click one, or a row of the last table, to read it in full.
 - **Read a year's share** and its band by pointing at the chart, or by typing the year under it.
+- **By half-century** is a table of periods to print beside the chart. **Download table** saves it.
 - **Try to fool it** by duplicating a writer, forging late copies or burning the turning years.
 - **Use your own** takes CSV with the columns `form`, `writer`, `region` and `composed`, and
   optionally `copied`, `text`, `translation`, `manuscript` and `counts as`. The browser keeps one
@@ -32,7 +33,7 @@ quotations, writers and dates are invented, and no speaker has checked the sente
 | | |
 |-|-|
 | A name | Writers, regions, shelfmarks, spellings and headings that differ only in case, spacing or invisible characters are the same. Each is shown as its first row has it, leaving aside rows marked neither. |
-| An unnamed writer | One that's blank, "?", "unknown", "anon", "anon." or "anonymous". One manuscript's unnamed quotations are one writer, such as "Anonymous (AM 132 fol.)", for every rule, experiment and limit. Those with a blank `manuscript` are one writer, "Anonymous". A named writer stays one writer across manuscripts. |
+| An unnamed writer | One that's blank, "?", "unknown", "anon", "anon." or "anonymous". One manuscript's unnamed quotations are one writer, such as "Anonymous (AM 132 fol.)", for every rule, experiment and limit. Those whose `manuscript` is blank, "?" or "unknown" have none, and are one writer, "Anonymous". A named writer stays one writer across manuscripts. |
 | An unplaced quotation | One whose region is blank, "?" or "unknown". It counts for the country and in no region, and not toward the 40. The regions' section says how many there are, after any experiments and leaving aside rows marked neither. Forgeries go in the study's regions, or are unplaced if it has none. |
 | A date | `1350` or `1325-1375`, from 800 to 2100. `1325-75` is 1325-1375, with the two digits in the start's century. `14th century` and `14. öld` are 1300-1399. `c. 1350` is 1340-1360, cut to 800-2100, within which the year itself must lie. `c`, `ca`, `ca.` and `um` mean the same, with or without the space, and before a range of years they change nothing. Case doesn't matter, and anything else is refused, even `c. 14th century`. A blank `copied` means an original. |
 | Showing a date | A century, a short range or a date with `c.` is shown and downloaded as typed, and the card adds its years. Every rule goes by those years. |
@@ -77,6 +78,23 @@ Those rules have limits.
 - **A contrived sheet can stall the page.** If leaving out each of hundreds of writers leaves
   exactly two votes in some 25 years, the slow, exact count runs for each. Such a sheet of 5,810
   rows froze it for nearly a minute.
+
+## The table by half-century
+
+It has a row for each half-century, such as 1300–1349, from the first that has a counted quotation
+to the last, and then "All". It's for the whole country, and counts just the quotations that the
+curve does, in the same years, under the same settings and experiments. Zooming and smoothing don't
+change it. If nothing is counted, the section says so, and has no table.
+
+The ticket didn't say how a range or a prolific writer counts here, so both follow the curve's
+rules. A scholar should check the first two rows.
+
+| | |
+|-|-|
+| A count | The quotations that have that form. A range is spread evenly over its years, so one of 1340–1359 is half in each of two periods, and once in "All". A count is shown to the nearest tenth, with no ".0", and as "<0.1" if that would hide it. So a column as shown may not add up to exactly its "All". |
+| Share | The newer form's part of the period's votes, as a whole percent, with a half rounded up. There are no crowds and no taper, and it's given in a gap too. With a vote for each writer, it needn't be the ratio of the two counts: duplicating a writer raises the counts, and moves no share. With a vote for each quotation, it is that ratio. |
+| An empty period | It shows 0, 0 and a dash. |
+| Download table | The headings and rows as they're shown, as CSV. As in the other download, a form's name that a spreadsheet would run as a formula, such as "-ur", gets a ' before it. |
 
 ## What's proved
 
