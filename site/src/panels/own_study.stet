@@ -177,7 +177,7 @@ view Rules() {
     </li>
     <li>
       "A writer that’s blank, “?”, “unknown”, “anon”, “anon.” or “anonymous” is unnamed. "
-      "One manuscript’s unnamed rows are one writer, and so are all those with no manuscript. "
+      "One manuscript’s unnamed rows are one writer, and so are all those whose manuscript is blank, “?” or “unknown”. "
       "An anonymous scribe of two manuscripts has two votes."
     </li>
     <li>"A region that’s blank, “?” or “unknown” is unplaced, and counts only for the country."</li>

@@ -1,4 +1,4 @@
-import test_tabs { css, open_tab }
+import test_tabs { css, open_tab, wait }
 import ./pasting { bring, each_year, findings, plain_findings, plain_form }
 
 with test_tabs
@@ -67,6 +67,17 @@ test "each anonymous manuscript has a vote, and texts with no manuscript have on
   bring(tab, catalogue_headings + each_year(1300, 1499, it => "{plain_form(it)},,N,{it},"))
   expect tab.texts(css("#writers tbody td:nth-child(-n + 2)")) == ["Anonymous", "200"]
   expect tab.attribute(css("#plot .share"), "d") == "" and findings(tab)[6] == "Untested"
+}
+
+test "unnamed texts whose manuscripts are blank, “?” and “Unknown” have one vote between them" {
+  named = catalogue_headings + each_year(1300, 1499, it => "{plain_form(it)},Writer {it},N,{it},")
+  tab = open_tab("/")
+  bring(tab, named + "\neg,,N,1380,\neg,,N,1380,?\neg,,N,1380,Unknown")
+  expect findings(tab)[..3] == ["1400", "The band allows 1393 to 1406.", "23 years"]
+  expect findings(tab)[7] == "No finding rests on any one of 201 writers."
+  tab.type(css("[aria-label='Without each writer'] input[type=search]"), "Anonymous")
+  wait(1s)
+  expect tab.texts(css("#writers tbody td:nth-child(-n + 2)")) == ["Anonymous", "3"]
 }
 
 test "an anonymous manuscript has one vote, however many quotations it has" {

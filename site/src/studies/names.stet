@@ -2,7 +2,8 @@
 import unicode
 import ../rules/quotation { Quotation }
 
-const unknown_regions: List<Text> = ["", "?", "unknown"]
+// These name no region, and no manuscript.
+const unknown_words: List<Text> = ["", "?", "unknown"]
 const unknown_writers: List<Text> = ["", "?", "unknown", "anon", "anon.", "anonymous"]
 
 // Two headings, forms or names are the same if they differ only in case, in spacing, or in
@@ -59,8 +60,8 @@ pub fn with_settled_names(typed: [Quotation], first: [Quotation] = []) -> List<Q
   var roll = Roll {
     spellings: Names([]),
     writers: Names(unknown_writers),
-    regions: Names(unknown_regions),
-    manuscripts: Names([""]),
+    regions: Names(unknown_words),
+    manuscripts: Names(unknown_words),
   }
 
   for it in first { _ = roll.named(it) }

@@ -223,6 +223,13 @@ test "a manuscript's unnamed quotations are one writer, and so is a named writer
   expect read_study(write_study(study)) == study
 }
 
+test "a manuscript of “?” or “unknown” is the same as a blank one" {
+  unknown = each("?", "unknown", " UNKNOWN ")
+  study = read_study(catalogue(["?,{unknown}", "Ari,{unknown}", ",", "?,anon"]))
+  expect study == read_study(catalogue(["?,", "Ari,", ",", "?,anon"]))
+  expect study.rows.map(it => it.writer) == ["Anonymous", "Ari", "Anonymous", "Anonymous (anon)"]
+}
+
 test "a writer who's typed as the page would name them is that writer, and has no second vote" {
   study = read_study(catalogue(["?,AM 1", "anonymous (am 1),"]))
   expect study.rows.map(it => it.writer) == ["Anonymous (AM 1)", "Anonymous (AM 1)"]
