@@ -96,6 +96,10 @@
 .own-study {
   width: min(46rem, 100vw - 1.5rem);
   max-width: none;
+  padding-bottom: 0;
+
+  /* A field that gets the focus is scrolled clear of the buttons, even if they take two lines. */
+  scroll-padding-bottom: 8rem;
 
   form { max-width: none }
   p { margin: 0 }
@@ -105,6 +109,17 @@
   .drop-zone { display: grid; justify-items: start; gap: 0.5rem; padding: 0; border: 0 }
   textarea { width: 100%; height: 12rem; field-sizing: fixed; font: 0.8rem/1.5 ui-monospace, monospace }
   footer .danger { margin-right: auto }
+
+  /* The buttons stay in view while the rest scrolls. The shadow hides a focus ring's sides. */
+  footer {
+    position: sticky;
+    bottom: 0;
+    margin: 0;
+    padding-block: 0.9rem;
+    border-top: 1px solid var(--rule);
+    background: var(--leaf);
+    box-shadow: -0.5rem 0 var(--leaf), 0.5rem 0 var(--leaf);
+  }
 }
 
 .spelling-marks {

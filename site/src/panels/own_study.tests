@@ -1,4 +1,4 @@
-import test_tabs { css, open_tab, wait }
+import test_tabs { BoundingBox, css, open_tab, wait }
 import ../rules/helpers { copied_in }
 import ../rules/quotation { Quotation }
 import ../studies/samples { Sample }
@@ -158,6 +158,55 @@ test "only the first 20 faulty lines are listed, and the rest are counted" {
   said = tab.texts(css("#verdict p"))
   expect said[..20] == List.filled_by(20, i => "On line {i + 2}, “composed” is blank.")
   expect said[20..].join("") == rest
+}
+
+const five_spellings = "\nek,A,N,1300\nec,B,N,1300\neg,C,N,1400\nég,D,N,1400\ne.,E,N,1400"
+
+test "the buttons are in view without scrolling, under five spellings or 25 faulty lines" {
+  set_time_limit(120s)
+  (width, height) = each((1360, 900), (390, 800))
+  tab = open_tab("/")
+  tab.resize(width, height)
+  tab.set_frame_rate(5)
+
+  // A study that's been kept adds a third button.
+  if each(false, true) { bring(tab, century()) }
+  tab.click("Use your own")
+  for rows in [five_spellings, "\nek,Ari,N,".repeat(25)] {
+    paste_sheet(tab, "form,writer,region,composed{rows}")
+    wait(1s)
+    frame = tab.bounding_box(css(".own-study"))
+    expect tab.bounding_box(css(".own-study form")).height > frame.height
+    expect is_within(frame, BoundingBox { x: 0.0, y: 0.0, width: F64(width), height: F64(height) })
+    expect is_within(tab.bounding_box("Close"), frame)
+    expect is_within(tab.bounding_box("Measure them"), frame)
+  }
+}
+
+test "the buttons don't cover a mark that gets the focus, or the end of what scrolls" {
+  tab = open_tab("/")
+  tab.resize(390, 800)
+  tab.set_frame_rate(5)
+  tab.click("Use your own")
+  paste_sheet(tab, "form,writer,region,composed{five_spellings}")
+  tab.focus("ek older")
+  for word in ["ec", "eg", "ég", "e."] {
+    tab.press("tab")
+    expect tab.is_focused("{word} older")
+    expect not tab.bounding_box("{word} older").overlaps(tab.bounding_box(css(".own-study footer")))
+  }
+
+  tab.scroll_by(css(".own-study"), 0.0, 2000.0)
+  wait(1s)
+  last = tab.bounding_box(css("#marks-needed"))
+  expect last.y + last.height <= tab.bounding_box(css(".own-study footer")).y
+}
+
+fn is_within(inner: BoundingBox, outer: BoundingBox) -> Bool {
+  outer.x <= inner.x
+    and outer.y <= inner.y
+    and inner.x + inner.width <= outer.x + outer.width
+    and inner.y + inner.height <= outer.y + outer.height
 }
 
 test "a sound sheet's unnamed and unplaced rows are counted" {
