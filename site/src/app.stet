@@ -5,6 +5,7 @@ import ./desk
 import ./masthead { Masthead }
 import ./panels/explanation { Explanation }
 import ./panels/findings { Findings, Headline, OtherSpellings }
+import ./panels/half_centuries { HalfCenturies }
 import ./panels/method { Cautions, MethodChoices }
 import ./panels/quotation_card { QuotationCard }
 import ./panels/quotations { QuotationTable }
@@ -48,6 +49,7 @@ view Report() {
       <Experiments/>
     </aside>
   </div>
+  <Chapter title="By half-century"><HalfCenturies/></Chapter>
   <Chapter title="Region by region">
     <p class="intro">
       "Each region is measured from its own quotations. "

@@ -2,6 +2,7 @@
 import ./rules/analysis { Analysis, Series }
 import ./rules/curve { Smoothing }
 import ./rules/experiments { Experiment, after_all, forgery_count }
+import ./rules/periods { by_half_century }
 import ./rules/quotation { most_quotations }
 import ./rules/trials { leave_each_out }
 import ./rules/votes { Method }
@@ -40,6 +41,7 @@ pub live skipped = @aftermath.skipped
 pub live analysis = Analysis(@quotations, @method, @smoothing)
 pub live findings = @analysis.findings()
 pub live trials = leave_each_out(@quotations, @analysis)
+pub live periods = by_half_century(@quotations, @method)
 pub live naive = Series(@quotations, naive_method, @smoothing)
 
 // What the table lists: those quotations, in the same positions, and then the rows marked neither.

@@ -5,7 +5,7 @@ import ./rules/curve { Curve }
 import ./rules/lead { Lead }
 import ./rules/quotation { Quotation }
 import ./rules/trials { Finding, Trial }
-import ./rules/votes { Method }
+import ./rules/votes { Method, whole }
 import ./rules/years { Span }
 
 // A short answer, and a sentence that backs it up.
@@ -14,6 +14,13 @@ pub data Answer { figure: Text, detail: Text }
 pub fn years(count: Int) -> Text { count.with_noun("year", "years") }
 
 pub fn percent(share: F64) -> Text { "{(share * 100.0).to_fixed(0)}%" }
+
+// Takes billionths of a quotation, and gives the nearest tenth. Only none at all is "0".
+pub fn quotation_count(parts: Int) -> Text {
+  tenths = (10 * parts + whole / 2) / whole
+  if tenths == 0 and parts > 0 { return "<0.1" }
+  if tenths % 10 == 0 { "{tenths / 10}" } else { "{tenths / 10}.{tenths % 10}" }
+}
 
 // Joins names as in "a, b and c".
 pub fn listed(names: [Text], joiner: Str = "and") -> Text {

@@ -92,3 +92,13 @@ test "writers who upset different findings aren't each said to upset them all" {
   expect survival(analysis, [ari, Trial { ..ari, writer: "Björn", upsets: [:lead] }]).detail
     == "Leaving out any of 2 writers changes the duration or the leading region."
 }
+
+test quotation_count {
+  0                  => "0"
+  1                  => "<0.1"
+  49_999_999         => "<0.1"
+  50_000_000         => "0.1"
+  999_999_999        => "1"
+  12_340_000_000     => "12.3"
+  10_000_000_000_000 => "10000"
+}

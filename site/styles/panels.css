@@ -77,6 +77,14 @@
   li { display: flex; align-items: center; justify-content: space-between; margin: 0; border-top: 1px solid var(--rule) }
 }
 
+#half-centuries {
+  max-width: 32rem;
+
+  /* A form's name may be of any length, and the table has to fit a phone. */
+  th:nth-child(2), th:nth-child(3) { white-space: normal; overflow-wrap: anywhere; font-style: italic }
+  tbody tr:last-child td { font-weight: 600 }
+}
+
 .spreads {
   display: grid;
   grid-template-columns: repeat(auto-fit, minmax(min(18rem, 100%), 1fr));

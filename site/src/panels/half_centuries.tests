@@ -1,0 +1,139 @@
+import test_tabs { BrowserTab, css, open_tab, wait }
+import ./pasting {
+  bring, each_year, findings, paste_sheet, plain_findings, plain_form, plain_sheet,
+}
+
+with test_tabs
+
+// The headings and then each row, with commas between the cells.
+fn lines(tab: BrowserTab) -> List<Text> {
+  tab.texts(css("#half-centuries th, #half-centuries td")).chunks(4).map(it => it.join(","))
+}
+
+fn tab_showing(sheet: Str) -> BrowserTab {
+  tab = open_tab("/")
+  bring(tab, sheet)
+  tab
+}
+
+const plain_lines: List<Text> = [
+  "Period,ek,eg,Share",
+  "1300–1349,50,0,0%",
+  "1350–1399,50,0,0%",
+  "1400–1449,0,50,100%",
+  "1450–1499,0,50,100%",
+  "All,100,100,50%",
+]
+
+const headings = "form,writer,region,composed,copied"
+
+test "the table comes before the regions, and zooming and smoothing don't change it" {
+  tab = tab_showing(plain_sheet(plain_form))
+  expect tab.texts(css(".chapter > h2"))[..2] == ["By half-century", "Region by region"]
+  expect lines(tab) == plain_lines and findings(tab) == plain_findings
+  tab.type("First year shown", "1390")
+  tab.type("Last year shown", "1410")
+  wait(1s)
+  expect tab.texts(css("#years-shown")) == ["1390–1410"] and lines(tab) == plain_lines
+  tab.click("±15 years")
+  expect lines(tab) == plain_lines
+}
+
+test "the table follows a fire, and its undoing" {
+  tab = tab_showing(plain_sheet(plain_form))
+  tab.click("Burn the turning years")
+  expect lines(tab)[1..] == [
+    "1300–1349,50,0,0%",
+    "1350–1399,30,0,0%",
+    "1400–1449,0,29,100%",
+    "1450–1499,0,50,100%",
+    "All,80,79,50%",
+  ]
+  tab.click("Undo experiment 1")
+  expect lines(tab) == plain_lines
+}
+
+test "a half is rounded up, and an empty period has a dash" {
+  older = each_year(1310, 1316, year => "ek,Writer {year},N,{year},")
+  expect lines(tab_showing("{headings}{older}\neg,Ari,N,1349,\neg,Jón,N,1450,"))[1..] == [
+    "1300–1349,7,1,13%",
+    "1350–1399,0,0,–",
+    "1400–1449,0,0,–",
+    "1450–1499,0,1,100%",
+    "All,7,2,22%",
+  ]
+}
+
+test "a late copy is counted where the setting puts it" {
+  plain = each_year(1300, 1499, year => "{plain_form(year)},Writer {year},N,{year},")
+  tab = tab_showing("{headings}{plain}\neg,Ari,N,1310,1520")
+  expect lines(tab) == plain_lines
+  tab.click("Date by composition")
+  expect lines(tab)[1..] == ["1300–1349,50,1,2%"] + plain_lines[2..5] + ["All,100,101,50%"]
+  tab.click("Date by the copy")
+  expect lines(tab) == plain_lines[..5] + ["1500–1549,0,1,100%", "All,100,101,50%"]
+}
+
+test "a spelling counts with its side, and one marked neither doesn't count" {
+  tab = open_tab("/")
+  tab.click("Use your own")
+  paste_sheet(tab, plain_sheet(year => match year {
+    1300..=1309 => "ec"
+    1400..=1429 => "e."
+    else => plain_form(year)
+  }))
+
+  for mark in ["ek older", "ec older", "eg newer", "e. neither"] { tab.click(mark) }
+  tab.click("Measure them")
+  expect lines(tab)
+    == plain_lines[..3] + ["1400–1449,0,20,100%", "1450–1499,0,50,100%", "All,100,70,41%"]
+}
+
+test "if nothing is counted, the section says so" {
+  tab = tab_showing("{headings}\nek,Ari,N,1300,1700\neg,Jón,N,1400,1700")
+  expect tab.texts(css("[aria-label='By half-century'] p"))
+    == ["Nothing is counted, so there’s no table."]
+  expect tab.count(css("#half-centuries")) == 0
+  tab.click("Date by the copy")
+  expect lines(tab)[1..] == ["1700–1749,1,1,50%", "All,1,1,50%"]
+}
+
+test "a range is spread over its periods, and an unplaced quotation counts" {
+  rows = "\nek,Ari,N,14th century,\neg,Jón,?,1325-50,\neg,Helga,S,1390-1429,"
+
+  // Jón has 25/26 in the first period, and 1/26 in the second, where Helga has 1/4.
+  expect lines(tab_showing("{headings}{rows}"))[1..] == [
+    "1300–1349,0.5,1,66%",
+    "1350–1399,0.5,0.3,37%",
+    "1400–1449,0,0.8,100%",
+    "All,1,2,67%",
+  ]
+}
+
+test "duplicating a writer moves no share, unless each quotation has a vote" {
+  tab = tab_showing("{headings}\nek,Ari,N,1300,\neg,Jón,N,1310,\neg,Jón,N,1350,")
+  expect lines(tab)[1..] == ["1300–1349,1,1,33%", "1350–1399,0,1,100%", "All,1,2,50%"]
+  tab.click("Duplicate the busiest writer")
+  expect lines(tab)[1..] == ["1300–1349,1,2,33%", "1350–1399,0,2,100%", "All,1,4,50%"]
+  tab.click("Each quotation")
+  expect lines(tab)[1..] == ["1300–1349,1,2,67%", "1350–1399,0,2,100%", "All,1,4,80%"]
+}
+
+test "the table follows the open study" {
+  tab = open_tab("/")
+  expect lines(tab)[0] == "Period,maðr,maður,Share"
+  tab.click("vér → við")
+  expect lines(tab)[0] == "Period,vér,við,Share"
+}
+
+test "the longest table has all its rows, and fits a phone however long the forms' names are" {
+  (older, newer) =
+    each(("ek", "eg"), ("Vaðlaheiðarvegavinnuverkfærageymsluskúr", "þeir hafa verit"))
+  tab = open_tab("/")
+  tab.resize(320, 740)
+  tab.set_frame_rate(5)
+  bring(tab, "{headings}\n{older},Ari,N,800,\n{newer},Jón,N,2100,")
+  expect lines(tab).size == 29 and lines(tab)[27..] == ["2100–2149,0,1,100%", "All,1,1,50%"]
+  expect not tab.overflows_horizontally(css("#half-centuries"))
+  expect not tab.overflows_horizontally(css("html"))
+}
