@@ -92,6 +92,7 @@
   padding: 0;
   font-size: 0.82rem;
   list-style: none;
+  overflow-wrap: anywhere;
 
   li { display: flex; align-items: center; gap: 0.4rem; margin: 0 }
   li::before { content: ""; flex: none }

@@ -85,6 +85,9 @@
   tbody tr:last-child td { font-weight: 600 }
 }
 
+[aria-label="By half-century"] .intro { overflow-wrap: anywhere }
+.download-table { margin-top: 0.8rem }
+
 .spreads {
   display: grid;
   grid-template-columns: repeat(auto-fit, minmax(min(18rem, 100%), 1fr));

@@ -1,5 +1,8 @@
 // The table of periods that a paper prints beside its chart.
+import browser
+import csv
 import fields
+import icons { Icon }
 import extra/data_table { Query }
 import ../desk
 import ../rules/periods { Period, Periods }
@@ -40,7 +43,20 @@ view PeriodTable(periods: Periods) {
   // There are at most 27 half-centuries, so one page holds them all.
   live table = data_table.table(@rows, row => row.period, @columns, Query { page_size: 50 })
 
+  fn download() {
+    var writer = csv.Writer.for_people(',')
+    writer.write_row(@columns.map(it => it.label))
+    for row in @rows { writer.write_row(@table.cell_texts(row, @columns)) }
+
+    // Excel needs this mark to know that the file is UTF-8.
+    text = "\u{feff}{writer.take_text()}"
+    Files.download(File([text], "{desk.study.older}-{desk.study.newer}-by-half-century.csv"))
+  }
+
   <data_table.Table table={@table} label="Half-centuries" id="half-centuries" cards={false}/>
+  <button class="small download-table" on.click={download()}>
+    <Icon name={icons.download}/>"Download table"
+  </button>
 }
 
 fn row_of(name: Str, period: Period) -> PeriodRow {

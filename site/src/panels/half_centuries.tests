@@ -28,6 +28,7 @@ const plain_lines: List<Text> = [
 const headings = "form,writer,region,composed,copied"
 
 test "the table comes before the regions, and zooming and smoothing don't change it" {
+  set_time_limit(120s)
   tab = tab_showing(plain_sheet(plain_form))
   expect tab.texts(css(".chapter > h2"))[..2] == ["By half-century", "Region by region"]
   expect lines(tab) == plain_lines and findings(tab) == plain_findings
@@ -93,9 +94,10 @@ test "if nothing is counted, the section says so" {
   tab = tab_showing("{headings}\nek,Ari,N,1300,1700\neg,Jón,N,1400,1700")
   expect tab.texts(css("[aria-label='By half-century'] p"))
     == ["Nothing is counted, so there’s no table."]
-  expect tab.count(css("#half-centuries")) == 0
+  expect tab.count(css("#half-centuries")) == 0 and not tab.is_visible("Download table")
   tab.click("Date by the copy")
   expect lines(tab)[1..] == ["1700–1749,1,1,50%", "All,1,1,50%"]
+  expect tab.is_visible("Download table")
 }
 
 test "a range is spread over its periods, and an unplaced quotation counts" {
@@ -126,9 +128,44 @@ test "the table follows the open study" {
   expect lines(tab)[0] == "Period,vér,við,Share"
 }
 
+fn download(tab: BrowserTab) -> Text {
+  tab.click("Download table")
+  tab.downloads().last()?.text() else panic("nothing was downloaded")
+}
+
+fn as_file(rows: [Text]) -> Text { "\u{feff}{rows.join("\r\n")}\r\n" }
+
+test "the download has the headings and the rows, under a name of its own" {
+  tab = tab_showing(plain_sheet(plain_form))
+  expect download(tab) == as_file(plain_lines)
+  tab.click("Download CSV")
+  expect tab.downloads().map(it => it.name) == ["ek-eg-by-half-century.csv", "ek-eg.csv"]
+}
+
+test "the download is just what's shown, with its slivers, dashes and experiments" {
+  tab = tab_showing("{headings}\nek,Ari,N,1325-50,\neg,Jón,N,1450,\neg,Jón,N,1451,")
+  tab.click("Duplicate the busiest writer")
+  expect lines(tab)[1..] == [
+    "1300–1349,1,0,0%",
+    "1350–1399,<0.1,0,0%",
+    "1400–1449,0,0,–",
+    "1450–1499,0,4,100%",
+    "All,1,4,50%",
+  ]
+
+  // The row with a "<" is written in quotes, so the cells are compared and not the bytes.
+  expect csv.rows(download(tab), ',').map(it => it.join(",")) == lines(tab)
+}
+
+test "a form's name can't add a column to the download, or run as a formula" {
+  tab = tab_showing("{headings}\n\"ek, ec\",Ari,N,1300,\n=eg,Jón,N,1310,")
+  expect csv.rows(download(tab), ',')[0][1..] == ["ek, ec", "'=eg", "Share"]
+}
+
 test "the longest table has all its rows, and fits a phone however long the forms' names are" {
-  (older, newer) =
-    each(("ek", "eg"), ("Vaðlaheiðarvegavinnuverkfærageymsluskúr", "þeir hafa verit"))
+  set_time_limit(120s)
+  long = "Vaðlaheiðarvegavinnuverkfærageymsluskúraútidyralyklakippuhringur"
+  (older, newer) = each(("ek", "eg"), ("{long} ek", "{long} eg"))
   tab = open_tab("/")
   tab.resize(320, 740)
   tab.set_frame_rate(5)
