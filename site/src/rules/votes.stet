@@ -49,7 +49,12 @@ pub fn part_before(date: Span, year: Int) -> Int {
   whole * (year - date.from) / date.length()
 }
 
-pub fn parts_before(quotations: [Quotation], form: Form, late_copies: LateCopies, year: Int) -> Int {
+pub fn parts_before(
+  quotations: [Quotation],
+  form: Form,
+  late_copies: LateCopies,
+  year: Int,
+) -> Int {
   claim result == parts(quotations, form, late_copies, year)
 
   quotations.sum(it => if it.form == form { part_before(it.date(late_copies), year) } else { 0 })
