@@ -1,8 +1,11 @@
 // The evidence half-century by half-century, with no crowds and no smoothing.
-import ./ledger { counted, split_by_writer, writers_in, written_by }
+import ./ledger { Ledger, counted, split_by_writer, writers_in, written_by }
 import ./quotation { Form, LateCopies, Quotation, years_covered }
-import ./votes { Method, parts, parts_before }
+import ./repeats { is_repeated }
+import ./votes { Method, parts, parts_before, whole }
 import ./years { Span, first_year, last_year }
+
+part proofs/periods
 
 const period_years = 50
 

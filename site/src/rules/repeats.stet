@@ -2,7 +2,8 @@
 // only proofs.
 import ./census { exact_unit, is_thin, vote_held, votes_held }
 import ./ledger { votes_in, writers_in, written_by }
-import ./quotation { LateCopies, Quotation }
+import ./periods { all_votes, fine_part, fine_parts, writers_vote }
+import ./quotation { Form, LateCopies, Quotation }
 import ./votes { Column, Method, parts, portion, vote }
 
 // `sheet` has the same rows as `original`, in any order, but has each of this writer's `times` as
@@ -327,4 +328,67 @@ pub proof fn repeating_keeps_the_votes(
   } by {
     repeating_keeps_the_gaps(sheet, original, writer, times, method.late_copies, start)
   }
+}
+
+// The table by half-century.
+
+proof fn a_multiple_gives_a_period_the_same_vote(
+  many: [Quotation],
+  own: [Quotation],
+  times: Int,
+  form: Form,
+  method: Method,
+  from: Int,
+  to: Int,
+) {
+  require is_multiple(many, own, times), own.size > 0, times == 1 or method.weighting == :by_writer
+
+  claim writers_vote(many, form, method, from, to) == writers_vote(own, form, method, from, to)
+
+  a_multiple_adds_up(many, own, times, it => if it.form == form {
+    fine_part(it.date(method.late_copies), form, from, to)
+  } else {
+    0
+  })
+
+  scaling_keeps_a_quotient(fine_parts(own, form, method.late_copies, from, to), own.size, times)
+}
+
+pub proof fn repeating_keeps_a_periods_votes(
+  sheet: [Quotation],
+  original: [Quotation],
+  writer: Str,
+  times: Int,
+  form: Form,
+  method: Method,
+  from: Int,
+  to: Int,
+) {
+  require is_repeated(sheet, original, writer, times), times == 1 or method.weighting == :by_writer
+
+  claim all_votes(sheet, form, method, from, to) == all_votes(original, form, method, from, to)
+
+  prove every name in writers_in(original) {
+    writers_vote(written_by(sheet, name), form, method, from, to)
+      == writers_vote(written_by(original, name), form, method, from, to)
+  } by {
+    each_writer_is_a_multiple(sheet, original, writer, times, name)
+    a_multiple_gives_a_period_the_same_vote(
+      written_by(sheet, name),
+      written_by(original, name),
+      if name == writer { times } else { 1 },
+      form,
+      method,
+      from,
+      to,
+    )
+  }
+
+  the_same_writers_give_the_same_total(
+    sheet,
+    original,
+    writer,
+    times,
+    own => writers_vote(own, form, method, from, to),
+  )
 }

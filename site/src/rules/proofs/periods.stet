@@ -1,0 +1,228 @@
+part of periods
+
+// The table and the curve agree on what counts, and in which years: each count is what the curve's
+// own ledger has for those years, when it gives each quotation a vote.
+pub proof fn the_table_counts_what_the_curve_does(
+  quotations: [Quotation],
+  method: Method,
+  periods: Periods,
+  tallies: Ledger,
+) {
+  spec one_each = Method { ..method, weighting: :by_quotation }
+
+  require by_half_century(quotations, method) == periods, tallies == Ledger(quotations, one_each)
+
+  claim every row in periods.half_centuries + [periods.all] { row.is_tallied_in(tallies) }
+
+  spec kept = counted(quotations, method.late_copies)
+  prove every row in periods.half_centuries + [periods.all] { row.is_tallied_in(tallies) } by {
+    a_row_is_tallied(row, kept, method, tallies)
+  }
+}
+
+pub spec fn Period.is_tallied_in(self, tallies: Ledger) -> Bool {
+  @older == tallies.reading(@to + 1, :older) - tallies.reading(@from, :older)
+    and @newer == tallies.reading(@to + 1, :newer) - tallies.reading(@from, :newer)
+}
+
+proof fn a_row_is_tallied(row: Period, kept: [Quotation], method: Method, tallies: Ledger) {
+  spec one_each = Method { ..method, weighting: :by_quotation }
+
+  require row.measures(kept, method), tallies.is_count_of(kept, one_each)
+
+  claim row.is_tallied_in(tallies)
+
+  ledger.reads_every_year(tallies, kept, one_each, row.from, :older)
+  ledger.reads_every_year(tallies, kept, one_each, row.from, :newer)
+  ledger.reads_every_year(tallies, kept, one_each, row.to + 1, :older)
+  ledger.reads_every_year(tallies, kept, one_each, row.to + 1, :newer)
+  votes_are_parts(kept, one_each, row.from)
+  votes_are_parts(kept, one_each, row.to + 1)
+}
+
+proof fn votes_are_parts(kept: [Quotation], method: Method, year: Int) {
+  require method.weighting == :by_quotation
+
+  claim ledger.votes_in(kept, method, year, :older) == parts(kept, :older, method.late_copies, year)
+  claim ledger.votes_in(kept, method, year, :newer) == parts(kept, :newer, method.late_copies, year)
+
+  each_part_has_one_writer(kept, writers_in(kept), :older, method.late_copies, year)
+  each_part_has_one_writer(kept, writers_in(kept), :newer, method.late_copies, year)
+}
+
+proof fn each_part_has_one_writer(
+  kept: [Quotation],
+  names: [Text],
+  form: Form,
+  late_copies: LateCopies,
+  year: Int,
+) {
+  require names.all_distinct(it => it), every it in kept { names.has(it.writer) }
+
+  claim names.sum(name => parts(written_by(kept, name), form, late_copies, year))
+    == parts(kept, form, late_copies, year)
+
+  last = kept.last() else return
+  spec earlier = kept[..kept.size - 1]
+  spec added = parts([last], form, late_copies, year)
+  each_part_has_one_writer(earlier, names, form, late_copies, year)
+  ledger.a_name_is_listed_once(names, last.writer, added)
+  prove every name in names {
+    parts(written_by(kept, name), form, late_copies, year)
+      == parts(written_by(earlier, name), form, late_copies, year)
+        + (if name == last.writer { added } else { 0 })
+  }
+}
+
+// No quotation is lost or counted twice, however its range falls across the periods.
+pub proof fn the_table_counts_each_quotation_once(
+  quotations: [Quotation],
+  method: Method,
+  periods: Periods,
+) {
+  spec kept = counted(quotations, method.late_copies)
+
+  require by_half_century(quotations, method) == periods
+
+  claim periods.all.older == whole * kept.count(it => it.form == :older)
+  claim periods.all.newer == whole * kept.count(it => it.form == :newer)
+  claim periods.half_centuries.sum(it => it.older) == periods.all.older
+  claim periods.half_centuries.sum(it => it.newer) == periods.all.newer
+
+  spec rows = periods.half_centuries
+  rows_add_up(rows, kept, method)
+  all_parts_are_in(kept, :older, method.late_copies, rows[0].from, rows[rows.size - 1].to)
+  all_parts_are_in(kept, :newer, method.late_copies, rows[0].from, rows[rows.size - 1].to)
+  all_parts_are_in(kept, :older, method.late_copies, first_year, last_year)
+  all_parts_are_in(kept, :newer, method.late_copies, first_year, last_year)
+}
+
+proof fn all_parts_are_in(
+  kept: [Quotation],
+  form: Form,
+  late_copies: LateCopies,
+  from: Int,
+  to: Int,
+) {
+  require every it in kept {
+    from <= it.date(late_copies).from and it.date(late_copies).to <= to
+  }
+
+  claim parts(kept, form, late_copies, from) == 0
+  claim parts(kept, form, late_copies, to + 1) == whole * kept.count(it => it.form == form)
+
+  if kept.size > 0 {
+    all_parts_are_in(kept[..kept.size - 1], form, late_copies, from, to)
+  }
+}
+
+proof fn rows_add_up(rows: [Period], kept: [Quotation], method: Method) {
+  require rows.size > 0, every row in rows { row.measures(kept, method) }
+  require every i in 1..rows.size { rows[i].from == rows[i - 1].to + 1 }
+
+  spec (from, end) = (rows[0].from, rows[rows.size - 1].to + 1)
+  claim rows.sum(it => it.older)
+    == parts(kept, :older, method.late_copies, end) - parts(kept, :older, method.late_copies, from)
+  claim rows.sum(it => it.newer)
+    == parts(kept, :newer, method.late_copies, end) - parts(kept, :newer, method.late_copies, from)
+
+  if rows.size > 1 { rows_add_up(rows[..rows.size - 1], kept, method) }
+}
+
+// A prolific writer can't fake a share in the table, and nor can late copies that are set aside, or
+// the order of the rows.
+pub proof fn the_same_evidence_gives_the_same_shares(
+  sheet: [Quotation],
+  original: [Quotation],
+  writer: Str,
+  times: Int,
+  method: Method,
+  after: Periods,
+  before: Periods,
+) {
+  spec (kept, kept_before) =
+    (counted(sheet, method.late_copies), counted(original, method.late_copies))
+
+  require is_repeated(sheet, original, writer, times)
+    or is_repeated(kept, kept_before, writer, times)
+  require times == 1 or method.weighting == :by_writer
+  require by_half_century(sheet, method) == after, by_half_century(original, method) == before
+
+  claim after.half_centuries.size == before.half_centuries.size
+  claim every i, row in after.half_centuries {
+    row.from == before.half_centuries[i].from and row.percent == before.half_centuries[i].percent
+  }
+
+  claim after.all.percent == before.all.percent
+
+  if is_repeated(sheet, original, writer, times) {
+    repeats.a_part_is_repeated_too(
+      sheet,
+      original,
+      writer,
+      times,
+      it => it.is_counted(method.late_copies),
+    )
+  }
+
+  repeats.repeating_keeps_the_rows(kept, kept_before, writer, times)
+  the_same_rows_give_the_same_periods(after, before, kept, kept_before, method)
+  prove every i, row in after.half_centuries {
+    row.percent == before.half_centuries[i].percent
+  } by {
+    shares_agree(row, before.half_centuries[i], kept, kept_before, writer, times, method)
+  }
+
+  shares_agree(after.all, before.all, kept, kept_before, writer, times, method)
+}
+
+proof fn the_same_rows_give_the_same_periods(
+  after: Periods,
+  before: Periods,
+  kept: [Quotation],
+  kept_before: [Quotation],
+  method: Method,
+) {
+  require after.are_those_of(kept, method), before.are_those_of(kept_before, method)
+  require every it in kept { kept_before.has(it) }
+  require every it in kept_before { kept.has(it) }
+
+  claim after.half_centuries[0].from == before.half_centuries[0].from
+  claim after.half_centuries.size == before.half_centuries.size
+}
+
+proof fn shares_agree(
+  after: Period,
+  before: Period,
+  kept: [Quotation],
+  kept_before: [Quotation],
+  writer: Str,
+  times: Int,
+  method: Method,
+) {
+  require is_repeated(kept, kept_before, writer, times),
+    times == 1 or method.weighting == :by_writer
+  require after.measures(kept, method), before.measures(kept_before, method)
+  require after.from == before.from, after.to == before.to
+
+  claim after.percent == before.percent
+
+  repeats.repeating_keeps_a_periods_votes(
+    kept, kept_before, writer, times, :older, method, after.from, after.to,
+  )
+  repeats.repeating_keeps_a_periods_votes(
+    kept, kept_before, writer, times, :newer, method, after.from, after.to,
+  )
+  a_share_is_unique(
+    after.percent,
+    before.percent,
+    all_votes(kept, :older, method, after.from, after.to),
+    all_votes(kept, :newer, method, after.from, after.to),
+  )
+}
+
+proof fn a_share_is_unique(a: Int?, b: Int?, older: Int, newer: Int) {
+  require is_share(a, older, newer), is_share(b, older, newer)
+
+  claim a == b
+}
