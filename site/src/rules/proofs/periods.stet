@@ -226,3 +226,74 @@ proof fn a_share_is_unique(a: Int?, b: Int?, older: Int, newer: Int) {
 
   claim a == b
 }
+
+// A row shows 0, 0 and a dash just when no counted quotation may be from its years. So rounding
+// never hides one, in a study of any size that the page takes.
+pub proof fn only_an_empty_period_looks_empty(row: Period, kept: [Quotation], method: Method) {
+  require row.measures(kept, method), row.from <= row.to, kept.size <= 10_000
+
+  spec is_empty = every it in kept { not row.meets(it.date(method.late_copies)) }
+  claim (row.percent is none) == is_empty
+  claim (row.older == 0 and row.newer == 0) == is_empty
+
+  parts_show_evidence(row, kept, method.late_copies)
+  votes_show_evidence(row, kept, writers_in(kept), method)
+}
+
+pub spec fn Period.meets(self, date: Span) -> Bool { @from <= date.to and date.from <= @to }
+
+proof fn votes_show_evidence(row: Period, kept: [Quotation], names: [Text], method: Method) {
+  require row.from <= row.to, kept.size <= 10_000
+
+  spec older =
+    names.sum(name => writers_vote(written_by(kept, name), :older, method, row.from, row.to))
+  spec newer =
+    names.sum(name => writers_vote(written_by(kept, name), :newer, method, row.from, row.to))
+  claim older >= 0 and newer >= 0
+  claim (older + newer > 0) == any it in kept {
+    names.has(it.writer) and row.meets(it.date(method.late_copies))
+  }
+
+  last = names.last() else return
+  votes_show_evidence(row, kept, names[..names.size - 1], method)
+  a_vote_shows_evidence(row, written_by(kept, last), method)
+}
+
+proof fn a_vote_shows_evidence(row: Period, own: [Quotation], method: Method) {
+  require row.from <= row.to, own.size <= 10_000
+
+  spec vote = writers_vote(own, :older, method, row.from, row.to)
+    + writers_vote(own, :newer, method, row.from, row.to)
+  claim (vote > 0) == any it in own { row.meets(it.date(method.late_copies)) }
+
+  parts_show_evidence(row, own, method.late_copies)
+}
+
+proof fn parts_show_evidence(row: Period, own: [Quotation], late_copies: LateCopies) {
+  require row.from <= row.to
+
+  spec older =
+    parts(own, :older, late_copies, row.to + 1) - parts(own, :older, late_copies, row.from)
+  spec newer =
+    parts(own, :newer, late_copies, row.to + 1) - parts(own, :newer, late_copies, row.from)
+  spec weight = fine_parts(own, :older, late_copies, row.from, row.to)
+    + fine_parts(own, :newer, late_copies, row.from, row.to)
+  claim older >= 0 and newer >= 0
+  claim if every it in own { not row.meets(it.date(late_copies)) } {
+    older + newer == 0 and weight == 0
+  } else {
+    older + newer > 0 and weight >= 1_000_000
+  }
+
+  last = own.last() else return
+  parts_show_evidence(row, own[..own.size - 1], late_copies)
+  a_part_shows_evidence(row, last.date(late_copies), last.form)
+}
+
+proof fn a_part_shows_evidence(row: Period, date: Span, form: Form) {
+  require row.from <= row.to
+
+  spec count = votes.portion(date, row.to + 1) - votes.portion(date, row.from)
+  spec weight = fine_part(date, form, row.from, row.to)
+  claim if row.meets(date) { count > 0 and weight >= 1_000_000 } else { count == 0 and weight == 0 }
+}
