@@ -26,7 +26,8 @@ quotations, writers and dates are invented, and no speaker has checked the sente
   such study, of up to 10,000 quotations, 2,000 writers, 40 regions and 40 spellings, whatever their
   marks. At that size, measuring takes a second or two, or about six if the dates span centuries and
   each writer is in several regions. **Download CSV** gives an example. The page asks before a
-  reload, a file or another tab's sheet would throw your quotations away.
+  reload, a file or another tab's sheet would throw your quotations away. The dialog's buttons stay
+  in view while the rest of it scrolls.
 
 ## How it reads a sheet
 
@@ -142,6 +143,20 @@ promises.stet.
 - **No experiments, tried or undone, take a study past 10,000 quotations,** not counting rows marked
   neither. Forging adds 200, even if nothing is placed.
 
+These are claimed of the table by half-century, in rules/periods.stet and rules/proofs/periods.stet.
+
+- **The table counts what the curve does.** Each count is exactly what the curve's tally has for
+  that form in those years, when each quotation has a vote. "All" has each counted quotation once,
+  and the periods add up to it exactly, before they're rounded for showing.
+- **Its rows** are the half-centuries in order, from the first that a counted quotation may be from
+  to the last. There's no table just when nothing is counted. In a study of up to 10,000, a row has
+  no share, and two counts of nothing, just when no counted quotation may be from its years.
+- **A share** is the nearest whole percent of the period's votes, with a half rounded up. Those
+  votes are in trillionths, rounded up for the newer form and down for the older. That this gives
+  the same percent as exact fractions is only tested, and a share a hair under a half may go up.
+- **No share or period changes** with the order of the rows, with late copies that are set aside, or,
+  with writers weighted equally, when a writer's quotations are duplicated.
+
 These are claimed in site/src/studies, of a sheet that's been read.
 
 - **"c." reaches just ten years each way,** within 800-2100, a century is just its hundred years, and
@@ -167,6 +182,8 @@ quotations, so they don't cover reading a sheet, and they end before anything is
 - Reading and writing CSV, listing its faults, matching names, telling what's unnamed or unplaced,
   which mark a spelling gets, and keeping a study in the browser.
 - That a download gives the same study in another browser.
+- Showing the table's counts to a tenth, that its download is what's shown, and that zooming and
+  smoothing leave it alone. That it changes no curve or finding has no claim: they don't read it.
 - Which years a fire is set in, that an experiment that fits is carried out, and that the page hands
   the right quotations and settings to the rules.
 - Everything else that the page draws and says, and its controls. Ctrl-scroll has only been tried by
@@ -176,7 +193,7 @@ quotations, so they don't cover reading a sheet, and they end before anything is
 
 | In site/src | |
 |-|-|
-| rules/ | The measuring, with no vars or views. Start at votes.stet and ledger.stet, for the gaps at census.stet, and for the curve at crowds.stet. Lemmas are in rules/proofs and repeats.stet. |
+| rules/ | The measuring, with no vars or views. Start at votes.stet and ledger.stet, for the gaps at census.stet, for the curve at crowds.stet, and for the table at periods.stet. Lemmas are in rules/proofs and repeats.stet. |
 | studies/ | The invented studies, CSV, a catalogue's dates and names, and the marks on its spellings. |
 | desk.stet, shelf.stet | The state: what's open, and what's saved. |
 | chart/ | The zoomable chart. |
