@@ -32,10 +32,8 @@ proof fn a_row_is_tallied(row: Period, kept: [Quotation], method: Method, tallie
 
   claim row.is_tallied_in(tallies)
 
+  // The ledger is right even about years that it has no entry for.
   ledger.reads_every_year(tallies, kept, one_each, row.from, :older)
-  ledger.reads_every_year(tallies, kept, one_each, row.from, :newer)
-  ledger.reads_every_year(tallies, kept, one_each, row.to + 1, :older)
-  ledger.reads_every_year(tallies, kept, one_each, row.to + 1, :newer)
   votes_are_parts(kept, one_each, row.from)
   votes_are_parts(kept, one_each, row.to + 1)
 }
@@ -66,7 +64,6 @@ proof fn each_part_has_one_writer(
   spec earlier = kept[..kept.size - 1]
   spec added = parts([last], form, late_copies, year)
   each_part_has_one_writer(earlier, names, form, late_copies, year)
-  ledger.a_name_is_listed_once(names, last.writer, added)
   prove every name in names {
     parts(written_by(kept, name), form, late_copies, year)
       == parts(written_by(earlier, name), form, late_copies, year)
@@ -213,18 +210,6 @@ proof fn shares_agree(
   repeats.repeating_keeps_a_periods_votes(
     kept, kept_before, writer, times, :newer, method, after.from, after.to,
   )
-  a_share_is_unique(
-    after.percent,
-    before.percent,
-    all_votes(kept, :older, method, after.from, after.to),
-    all_votes(kept, :newer, method, after.from, after.to),
-  )
-}
-
-proof fn a_share_is_unique(a: Int?, b: Int?, older: Int, newer: Int) {
-  require is_share(a, older, newer), is_share(b, older, newer)
-
-  claim a == b
 }
 
 // A row shows 0, 0 and a dash just when no counted quotation may be from its years. So rounding
