@@ -87,8 +87,8 @@ to the last, and then "All". It's for the whole country, and counts just the quo
 curve does, in the same years, under the same settings and experiments. Zooming and smoothing don't
 change it. If nothing is counted, the section says so, and has no table.
 
-The ticket didn't say how a range or a prolific writer counts here, so both follow the curve's
-rules. A scholar should check the first two rows.
+A range and a prolific writer count here as they do for the curve. Those two choices are the
+page's own, so a scholar should check them before printing the table.
 
 | | |
 |-|-|
