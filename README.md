@@ -99,17 +99,16 @@ page's own, so a scholar should check them before printing the table.
 
 ## What's proved
 
-These hold for any list of quotations, in any call that returns. Rows marked neither are taken out
-first. Most of the claims are in site/src/rules, and those that compare two sheets are in
-promises.stet.
+These hold for any list of quotations, provided that the measuring finishes. Rows marked neither are
+taken out first. A writer here is a name, so an anonymous scribe of two manuscripts is two writers.
+Most of the claims are in site/src/rules, and those that compare two sheets are in promises.stet.
 
 - **Each quotation is counted once.** The parts of a range are never negative, lie within it, and
   add up to exactly one. The tally of all the years comes to exactly the number of counted
   quotations, or of their writers when those are weighted equally. Only a late copy can go
   uncounted.
-- **It's counted only in years that both of its dates allow.** Its range is all the years of its
-  date that the other doesn't rule out, and a fire takes it just when it may have been composed or
-  copied in the burned years.
+- **It's counted only in years that both of its dates allow,** and its range loses no other years.
+  A fire removes it just when it may have been composed or copied in the burned years.
 - **The order of the quotations changes nothing:** no curve or finding, for the country or a region,
   and no finding without any one writer.
 - **With writers weighted equally, duplicating one writer's quotations changes none of those
@@ -119,58 +118,69 @@ promises.stet.
   only late copies is listed, with no curve.
 - **The gaps are exact.** The curve has a point for a year just when every 25 years around it hold
   at least two writers' votes, with no rounding. Each point is the years' tallies, divided by their
-  crowds, under the taper. The crowds and the taper stop where the table says.
-- **Nothing is dated in a gap:** neither the turning point nor an end of the duration. A dated year
-  is one in which the curve rises to its level from the year before, and a curve that does that
-  just once, and stays there, does get its date.
-- **What's inside a gap never makes the rise that's dated.** In a dated year, the share also rises
-  to its level when only the years between the gaps on either side are tallied, in the crowds too.
+  crowds, under the taper. It takes in only as much of a gap as "How it measures" says.
+- **Nothing is dated in a gap:** neither the turning point nor an end of the duration. In a dated
+  year, the curve rises to its level (20%, 50% or 80%) from the year before.
+- **A clean rise is dated.** That's a curve that's below the level in all its years up to some year,
+  and at or above it from the next year on. If it rises across a gap instead, the page's range of
+  years includes every year in which it could have done so.
+- **The page always takes the curve's best split:** the place that best divides it into years below
+  the level, and then years above. That's one year, or a range if it's in a gap or beyond the
+  evidence. The range has exactly the years that split the curve best.
+- **What's inside a gap never makes the rise that's dated.** The share still rises in that year if
+  nothing inside a gap is counted, even in a crowd.
 - **No date is given where only one writer wrote.** Any 25 years around a dated turning point have
   counted quotations by at least two writers that may be from those years.
-- **The earliest and latest year** at which a curve can have passed a level enclose exactly the
-  years that split it best. If it passed just once, in a gap or not, the true year is among them.
-- **The duration** runs from 20% to 80%. Its bounds hold whichever of the possible years its ends
-  fell in, and are worked out from the earliest and latest of those.
+- **The duration** runs from the best split at 20% to the one at 80%. If either is a range of years,
+  any bounds that it gives are the shortest and longest that those allow.
 - **Each region is measured from its own quotations,** in the same way as the country.
 - **Unplaced quotations make no region and change none,** and don't change the leader.
-- **A region is named as the leader** if, and only if, at least two have a curve and its latest year
-  is before every other's earliest. The stated years are exactly that margin.
+- **A region is named as the leader** just when at least two have a curve, and its latest possible
+  year is before the earliest of every other that has one. The stated years are exactly that margin.
 - **Every counted writer is left out once,** and the findings without them are those of the sheet
-  with their rows deleted. A finding is marked as changed just when it passes the limits above, and
-  the answer is "It survives" just when the country or a region has a curve, somebody was left out
-  and none is marked. So it never survives if the newer form overtakes with a writer and not without
-  them, or the other way round. With no curve it's "Untested", and no writer's verdict is "Stands".
+  with their rows deleted. A finding is marked as changed just when it passes the limits under
+  "Surviving". So it's marked if the page finds an overtaking with a writer and none without them,
+  or the other way round.
+- **The answer is "It survives"** just when the country or a region has a curve, somebody was left
+  out and no finding is marked. With no curve it's "Untested", and no writer's verdict is "Stands".
 - **No experiments, tried or undone, take a study past 10,000 quotations,** not counting rows marked
   neither. Forging adds 200, even if nothing is placed.
 
-These are claimed of the table by half-century, in rules/periods.stet and rules/proofs/periods.stet.
+**The best split isn't always where the curve rises.** If a curve starts above a level, or falls back
+below it, the best split can be at either end of the evidence, even when the curve rises just once.
+The page then says that the rise isn't seen, and works out the duration and the leader from that
+end. A few early or late writers can cause this (bug 1 in REVIEWS.md). Nor is it proved that the
+curve rises in the year in which the language changed.
+
+These are proved of the table by half-century, in rules/periods.stet and rules/proofs/periods.stet.
 
 - **The table counts what the curve does.** Each count is exactly what the curve's tally has for
   that form in those years, when each quotation has a vote. "All" has each counted quotation once,
   and the periods add up to it exactly, before they're rounded for showing.
 - **Its rows** are the half-centuries in order, from the first that a counted quotation may be from
-  to the last. There's no table just when nothing is counted. In a study of up to 10,000, a row has
-  no share, and two counts of nothing, just when no counted quotation may be from its years.
-- **A share** is the nearest whole percent of the period's votes, with a half rounded up. Those
-  votes are in trillionths, rounded up for the newer form and down for the older. That this gives
-  the same percent as exact fractions is only tested, and a share a hair under a half may go up.
+  to the last. The table is missing just when nothing is counted. In a study of up to 10,000
+  quotations, a row is empty just when no counted quotation may be from its years.
+- **A share** is the nearest whole percent of the period's votes, with a half rounded up. The votes
+  are first rounded to trillionths, in the newer form's favor, so a share a hair under a half may go
+  up too. That it otherwise matches exact fractions is only tested.
 - **No share or period changes** with the order of the rows, with late copies that are set aside, or,
   with writers weighted equally, when a writer's quotations are duplicated.
 
-These are claimed in site/src/studies, of a sheet that's been read.
+These are proved of a sheet that's been read, in site/src/studies.
 
 - **"c." reaches just ten years each way,** within 800-2100, a century is just its hundred years, and
   a short range ends in the century in which it starts. Recognizing them in a cell is only tested.
-- **A sheet becomes a study** just when every spelling is marked, with one older and one newer. A
-  side's name is one of its spellings, and none of the others has more writers. Counting those
-  writers, and breaking a tie, are only tested.
-- **A study's evidence is exactly its rows whose spellings it doesn't list as neither.** That the
-  page then shows just what it would without them is only tested.
+- **A sheet becomes a study** just when every spelling is marked, with at least one older and one
+  newer. A side's name is one of its spellings, and none of the others has more writers. Counting
+  those writers, and breaking a tie, are only tested.
+- **Of a study's rows, just those marked neither are left out of the evidence.** It's only tested
+  that the study gets every row of the sheet, each with its spelling's mark, and that the page shows
+  what it would if the rows marked neither were deleted.
 
-**Where the proofs stop.** Apart from the gaps, they're about a tally in which each writer's running
-total is rounded to billionths, and which is rounded again when it's divided by a crowd. That its
-share is close to the exact one is only tested. The proofs of the measuring start from a list of
-quotations, so they don't cover reading a sheet, and they end before anything is drawn.
+**Where the proofs stop.** The gaps are proved of exact votes. The curve is proved of votes that are
+rounded to billionths, and again when they're divided by a crowd. That its share is close to the
+exact one is only tested. The proofs of the measuring start from a list of quotations, so they don't
+cover reading a sheet, and they end before anything is drawn.
 
 ## What's only tested
 
