@@ -89,3 +89,80 @@ README.md allows each of these, and I saw each happen.
 - **A count of exactly 0.25 can show as 0.2 or 0.3.** An ek of 1349-1360 and one of 1349-1354 give
   0.2 in 1300–1349. One of 1339-1350 and one of 1345-1350 give 0.3 in 1350–1399. Shares round a half
   up, but README.md doesn't say that counts do.
+
+## 2027-01-09, at 040d53f
+
+I drove the built page in Chromium, looking where the review above didn't, and found four more
+bugs. The code hasn't changed since that review, so its four still stand. Its first also shows on
+the opening study: choose "Date by composition" and forge 200 late copies. The curve rises to half
+once, around 1370, and the page says that it "doesn't show maður overtaking maðr".
+
+I tried the suggested marks, pasting from the clipboard, dropping files, and going Back to a tab
+after another had saved. I zoomed by keys, slider, pinch and Ctrl-scroll, clicked labels, played the
+map, and searched, filtered and paged the tables. I opened files with a byte-order mark, in other
+encodings, with blank lines and with verse. Fourteen random sheets full of quotes, line breaks and
+formula signs read back the same from their downloads. Five sheets of about 9,000 rows, four of them
+with thin years throughout, were each measured in about two seconds or less. Nothing panicked.
+
+The plain sheet and the defaults are as above.
+
+### Bugs, worst first
+
+**1. If one form survives only in late copies, the two spellings can come marked backward.**
+
+- Input: choose "Date by composition". Bring in the plain sheet with every ek copied in 1650, and
+  press "Measure them" without touching the marks.
+- Right: eg comes marked newer, and "eg overtook ek around 1400". README.md says that the spelling
+  whose votes fall later comes marked newer. Under this setting every row votes, and every eg was
+  composed after every ek.
+- Did: marked ek newer and eg older, with no warning, and said "This evidence doesn't show ek
+  overtaking eg". Swapping the marks by hand gives 1400.
+- The marks are the same if every row was copied in 1650, or if the sheet is brought in under "Set
+  aside". In a window of 1366 by 700, or 390 by 800, they're out of sight below "Measure them".
+
+**2. Pasting a row that has the words "counts as" undoes a mark that the scholar changed.**
+
+- Input: the plain sheet, with the columns `counts as` and `translation`, plus an "e." in each year
+  of 1360-1399 that the sheet marks newer. In the dialog, mark "e." neither, and measure it: 1400.
+  Reopen the dialog, paste `eg,Q,N,1450,,I say that it counts as theft` at the end, and measure again.
+- Right: "e." is still neither, and it's 1400, as it is with "I say that it is theft". README.md
+  says that a changed mark holds until that spelling's `counts as` is changed, or a sheet is opened
+  or pasted in with its headings. This row has no headings, and isn't an "e.".
+- Did: put "e." back to newer, with no warning, and said "eg overtook ek around 1380".
+- The reverse goes wrong too. Paste the whole sheet over itself, headings and all, with a blank line
+  first. The sheet is read, but "e." stays neither. Without the blank line it goes back to newer.
+
+**3. "Zoom in to read" shows no quotations when a catalogue is dated by ranges.**
+
+- Input: 20 ek of 1350-1374, 20 ek of 1375-1399, 20 eg of 1400-1424 and 20 eg of 1425-1449, each
+  with a text. Press "Zoom in to read".
+- Right: some quotations to read. SPEC.md has the chart "resolving into the quotations themselves as
+  the scholar zooms in", and the page says that 40 of the 80 may be from the years that it shows.
+- Did: went to 1395–1405, and drew the curve with no dot, word or sentence.
+- There's nothing to read either with 40 ek of "14th century" and 40 eg of "15th century", or with
+  200 ek of "c. 1390" and 200 eg of "c. 1410".
+
+**4. Shelfmarks that differ only by a space are different writers.**
+
+- Input: 30 unnamed rows, one in each year of 1385-1414, with ek before 1400 and eg from then on.
+  Their manuscripts are "AM 132 fol.", "AM132 fol.", "AM 132fol." and "AM132fol." in turn.
+- Right: one writer, and too little evidence, as when all are "AM 132 fol.". README.md says that
+  shelfmarks that differ only in spacing are the same.
+- Did: found four writers, and said "eg overtook ek around 1400" from one manuscript. It's called
+  fragile. If only extra spaces were meant to be ignored, it's README.md that's wrong.
+
+### For the owner to decide
+
+I saw each of these happen, and neither SPEC.md nor README.md rules it out.
+
+- **Thin early evidence is treated as none, and the headline denies the change.** Take an ek every
+  15 years in 1100-1385, and an eg in each year of 1400-1499. The table by half-century goes from 0%
+  to 100%. The page says "This evidence doesn't show eg overtaking ek", that the evidence begins in
+  1400, and "It survives".
+- **A short duration is the smoothing's, and not the change's.** The plain sheet changes overnight.
+  It "took" 11, 22 or 36 years, at ±15, ±30 or ±50. README.md's limits don't mention that.
+- **A study of late copies is given the wrong reason.** With every row of the plain sheet copied in
+  1700, the turning point says "There are too few writers, too far apart". There are 200, a year
+  apart, and no finding says that they were set aside.
+- **Of two files dropped together, only the last is read.** Files of 100 and 70 rows gave "Found 70
+  quotations", and nothing about the other file.
