@@ -1,6 +1,7 @@
 import test_tabs { BrowserTab, css }
 import ../rules/helpers { copied_in, crowd, crowded, quote, yearly }
-import ./pasting { tab_with }
+import ../rules/quotation { Quotation }
+import ./pasting { findings, plain_findings, tab_with }
 
 with test_tabs
 
@@ -68,4 +69,37 @@ test "a region's curve is tested, even if the country has none" {
   expect tab.attribute(css("#plot .share"), "d") == ""
   expect tab.texts(css("#survival .figure")) == ["It survives"]
   expect tab.texts(css("#writers tbody td:nth-child(6)")) == ["Stands", "Stands", "Stands"]
+}
+
+// A row for each year of 1300-1499, with the newer form from `year` on.
+fn turning_in(year: Int, region: Str = "N") -> List<Quotation> {
+  yearly(:older, "1300-{year - 1}", region: region) + yearly(:newer, "{year}-1499", region: region)
+}
+
+fn early_newer(region: Str) -> List<Quotation> {
+  crowd(12, :newer, "1100-1199", region: region) + crowd(12, :newer, "1200-1299", region: region)
+}
+
+test "writers far from a change don't hide it, or stretch it" {
+  set_time_limit(120s)
+  tab = tab_with(
+    each(
+      turning_in(1400) + early_newer("N"),
+      turning_in(1400)
+        + crowd(2, :newer, "1225", region: "N")
+        + crowd(2, :newer, "1250", region: "N"),
+      turning_in(1400)
+        + crowd(12, :older, "1700-1799", region: "N")
+        + crowd(12, :older, "1800-1899", region: "N"),
+      yearly(:older, "1300-1399") + yearly(:newer, "1400-1479") + yearly(:older, "1480-1599"),
+    )
+  )
+  expect tab.texts(css(".headline")) == ["eg overtook ek around 1400."]
+  expect findings(tab)[..7] == plain_findings[..7]
+}
+
+test "nor do they hand the lead to their region" {
+  tab = tab_with(turning_in(1380) + turning_in(1440, region: "S") + early_newer("S"))
+  expect tab.texts(css(".findings .figure")) == ["1409", "66 years", "N", "It survives"]
+  expect tab.texts(css("#lead dd"))[1] == "It turned 60 years before the next."
 }
