@@ -97,6 +97,32 @@ pub spec fn Crossing.is_crossing_of(self, points: [Point], level: Percent) -> Bo
   }
 }
 
+// A full rise runs from the curve's first point below 20% to its last at 80% or more.
+pub spec fn is_full_rise(points: [Point], first: Int, last: Int) -> Bool {
+  0 <= first < last < points.size
+    and not is_at_least(points[first], 20)
+    and is_at_least(points[last], 80)
+    and (every i in 0..first { is_at_least(points[i], 20) })
+    and (every i in last + 1..points.size { not is_at_least(points[i], 80) })
+}
+
+// If the curve has a full rise, this is within it, and is dated or in a gap.
+pub spec fn Crossing.is_in_any_full_rise(self, points: [Point]) -> Bool {
+  every first in 0..points.size {
+    every last in 0..points.size {
+      not is_full_rise(points, first, last) or @is_between(points[first].year, points[last].year)
+    }
+  }
+}
+
+spec fn Crossing.is_between(self, first_year: Int, last_year: Int) -> Bool {
+  match self {
+    :dated(year) => first_year < year <= last_year
+    :in_gap(from, to) => first_year < from and to < last_year
+    else => false
+  }
+}
+
 // Whether the curve has this year and the one before, and rises to the level between them.
 pub spec fn rises_in(points: [Point], level: Percent, year: Int) -> Bool {
   any i in 1..points.size {
@@ -174,7 +200,11 @@ pub fn crossing(points: [Point], level: Percent) -> Crossing {
   if above == below + 1 { :dated(above) } else { :in_gap(below + 1, above - 1) }
 }
 
-pub fn turning_point(points: [Point]) -> Crossing { crossing(points, 50) }
+pub fn turning_point(points: [Point]) -> Crossing {
+  claim if are_in_order(points) { result.is_in_any_full_rise(points) }
+
+  crossing(points, 50)
+}
 
 // The years around a turning point in which the band still allows an even split.
 pub fn plausible_years(points: [Point], turning_year: Int) -> Bounds {
@@ -196,6 +226,10 @@ pub fn Rise.new(points: [Point]) -> Rise {
   claim if result.end is :dated(year) { rises_in(points, 80, year) }
   claim if are_in_order(points) {
     result.start.is_crossing_of(points, 20) and result.end.is_crossing_of(points, 80)
+  }
+
+  claim if are_in_order(points) {
+    result.start.is_in_any_full_rise(points) and result.end.is_in_any_full_rise(points)
   }
 
   Rise { start: crossing(points, start_level), end: crossing(points, end_level) }

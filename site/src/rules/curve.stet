@@ -18,7 +18,7 @@ pub table Smoothing | label: Str  | reach: Int {
 // The normal deviate for a 95% interval.
 const deviate = 1.96
 
-pub data Point { year: Int, tally: Weights }
+pub data Point { year: Int, tally: Weights } where tally.older + tally.newer >= 0
 
 pub fn Point.share(self) -> F64 { F64(@tally.newer) / F64(@tally.older + @tally.newer) }
 
