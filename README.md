@@ -58,6 +58,7 @@ These are the page's rules. A scholar should check them first.
 | A crowd | The writers' votes in the 25 years centered on a year, or two if that's fewer. Only years that the stretch takes in count, so one that takes in none of a gap has none of it in its crowds. |
 | The curve | The newer form's share. Each year's tally is divided by its crowd, and then given a triangular taper of ±30 years, or 15 or 50. That's so for the country and each region, under every setting, and the best split uses the result too. The curve takes in 12 years of a gap, and never the far side. If those years would make it rise to 20%, 50% or 80% in a year in which it otherwise wouldn't, that stretch of the curve takes in none. |
 | The band | A 95% Wilson interval, whose sample is A × A ÷ B. A is the writers' votes under the taper, each divided by its year's crowd, and B is the same with the square of the crowd. Where the evidence is even, that's the votes under the taper. |
+| A full rise | It runs from a curve's first year below 20% to its last at 80% or more, if they come in that order. Where there is one, the turning point and the duration's ends are the best splits of those years alone. Otherwise they're those of the whole curve. That's so for the country, each region and each trial. |
 | The turning point | Where the curve rises to half. If it does so more than once, it's the crossing that best splits the evidence. |
 | The duration | From 20% to 80%. If an end is in a gap or outside the evidence, only bounds are given. |
 | A level | Shares are compared with 20%, 50% and 80% to the nearest thousandth of a percent. |
@@ -69,6 +70,9 @@ Those rules have limits.
 - **A crowded period still pulls the date a few years toward itself.** A clean change in 1400 is
   dated 1396 if five times as many writers come after it, and 1394 if twenty times as many do. The
   band doesn't allow for that, and can miss the true year.
+- **Far evidence can still hide a rise that isn't full.** If a curve starts above a level, or falls
+  back below it, the best split can be at an end of the evidence, even when the curve rises just
+  once. The duration and the leader are then worked out from that end.
 - **An anonymous scribe of two manuscripts has two votes.**
 - **A writer in a thin period counts for more** than one in a crowded period.
 - **A silence of under 25 years isn't a gap,** so a turning point can be dated inside one.

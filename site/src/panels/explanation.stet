@@ -55,7 +55,9 @@ pub view Explanation() {
     </Note>
     <Note title="The turning point is at half">
       "The change is timed from {start_level}% to {end_level}%. Where the curve crosses a level more than once, "
-      "the page takes the crossing that best splits the evidence."
+      "the page takes the crossing that best splits the evidence. "
+      "If the curve rises from below {start_level}% to {end_level}% or more, only the years of that rise are split. "
+      "Far evidence can still hide a rise that’s less than that."
     </Note>
   </dl>
 }

@@ -91,7 +91,7 @@ pub spec fn is_best_split(points: [Point], level: Percent, split: Int) -> Bool {
 }
 
 // The years that it allows are exactly those that split the curve best.
-pub spec fn Crossing.is_crossing_of(self, points: [Point], level: Percent) -> Bool {
+spec fn Crossing.splits_best(self, points: [Point], level: Percent) -> Bool {
   (self == :no_evidence) == (points.size == 0) and every year: Int {
     @allows(year) == is_best_split(points, level, points.count(it => it.year < year))
   }
@@ -104,6 +104,17 @@ pub spec fn is_full_rise(points: [Point], first: Int, last: Int) -> Bool {
     and is_at_least(points[last], 80)
     and (every i in 0..first { is_at_least(points[i], 20) })
     and (every i in last + 1..points.size { not is_at_least(points[i], 80) })
+}
+
+// The points that are split: those of the full rise, or all of them if there's none.
+pub spec fn deciding(points: [Point]) -> [Point] {
+  first = points.find_where(it => not is_at_least(it, 20)) else return points
+  last = points.find_last_where(it => is_at_least(it, 80)) else return points
+  if first < last { points[first..last + 1] } else { points }
+}
+
+pub spec fn Crossing.is_crossing_of(self, points: [Point], level: Percent) -> Bool {
+  (self == :no_evidence) == (points.size == 0) and @splits_best(deciding(points), level)
 }
 
 // If the curve has a full rise, this is within it, and is dated or in a gap.
@@ -189,6 +200,28 @@ pub fn crossing(points: [Point], level: Percent) -> Crossing {
       result == :dated(points[split].year)
     }
   }
+
+  (first, last) = full_rise(points) else return best_crossing(points, level)
+  best_crossing(points[first..last + 1], level)
+}
+
+// Evidence from before a full rise, or after it, has no say in where its levels are passed.
+fn full_rise(points: [Point]) -> (Int, Int)? {
+  claim if result is some((first, last)) { is_full_rise(points, first, last) }
+  claim every first in 0..points.size {
+    every last in 0..points.size {
+      not is_full_rise(points, first, last) or result == (first, last)
+    }
+  }
+
+  first = try points.find_where(it => excess(it, start_level) < 0)
+  last = try points.find_last_where(it => excess(it, end_level) >= 0)
+  if first < last { (first, last) } else { none }
+}
+
+fn best_crossing(points: [Point], level: Percent) -> Crossing {
+  claim if result is :dated(year) { rises_in(points, level, year) }
+  claim if are_in_order(points) { result.splits_best(points, level) }
 
   if points.is_empty() { return :no_evidence }
   split = best_split(points, level)

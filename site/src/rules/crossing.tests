@@ -75,6 +75,17 @@ test "a brief early spike, or a late dip, isn't the turning point" {
   expect turning_point(with_shares([10, 60, 10, 20, 70, 90, 40, 90])) == :dated(1404)
 }
 
+test "a full rise is split by itself, whatever comes before it or after it" {
+  points = with_shares([90, 90, 90, 90, 19, 30, 60, 80, 10, 10, 10, 10])
+  expect turning_point(points) == :dated(1406)
+  expect Rise(points) == Rise { start: :dated(1405), end: :dated(1407) }
+}
+
+test "a rise from just 20%, or to just under 80%, isn't full" {
+  expect Rise(with_shares([90, 90, 90, 20, 80])).start == :before_evidence(1400)
+  expect Rise(with_shares([19, 79, 10, 10, 10])).end == :not_reached(1404)
+}
+
 type WritersAYear = Int where 1 <= it <= 20
 
 test "however the writers multiply or dwindle at a clean change, it's dated within seven years" (
@@ -180,4 +191,13 @@ test "no other split leaves more weight below the level before it" (
 test "a rise starts before it turns, and turns before it ends" (sketches: List<Sketch>) {
   points = points_of(sketched(sketches) + yearly(:older, "1420-1425") + yearly(:newer, "1460-1465"))
   expect best_split(points, start_level) <= best_split(points, 50) <= best_split(points, end_level)
+}
+
+test "and that's so of the years that are given, with a full rise or without" (
+  percents: List<Percent>,
+) {
+  points = with_shares(percents)
+  rise = Rise(points)
+  years = [rise.start, turning_point(points), rise.end].map(it => it.bounds().low else 0)
+  expect years[0] <= years[1] <= years[2]
 }

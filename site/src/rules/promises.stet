@@ -1,6 +1,6 @@
 // What the page promises about all that it measures. This module has only claims.
 import ./analysis { Analysis, Findings, Region, Series }
-import ./crossing { Percent, Rise, is_best_split }
+import ./crossing { Percent, Rise, deciding, is_best_split }
 import ./curve { Smoothing, taper_rises }
 import ./gaps { is_in_gap }
 import ./ledger { Ledger, all_but, counted, writers_in }
@@ -358,6 +358,6 @@ pub proof fn the_leader_turned_first(
 }
 
 spec fn may_have_turned(region: Region, year: Int) -> Bool {
-  points = region.series.curve.points
+  points = deciding(region.series.curve.points)
   is_best_split(points, 50, points.count(it => it.year < year))
 }
