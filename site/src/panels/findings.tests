@@ -1,4 +1,4 @@
-import test_tabs { BrowserTab, css }
+import test_tabs { BrowserTab, css, open_tab }
 import ../rules/helpers { copied_in, crowd, crowded, quote, yearly }
 import ../rules/quotation { Quotation }
 import ./pasting { findings, plain_findings, tab_with }
@@ -102,4 +102,26 @@ test "nor do they hand the lead to their region" {
   tab = tab_with(turning_in(1380) + turning_in(1440, region: "S") + early_newer("S"))
   expect tab.texts(css(".findings .figure")) == ["1409", "66 years", "N", "It survives"]
   expect tab.texts(css("#lead dd"))[1] == "It turned 60 years before the next."
+}
+
+// Its curve falls to 33%, and rises again.
+fn dipping(region: Str) -> List<Quotation> {
+  yearly(:newer, "1200-1499", region: region) + crowded(2, :older, "1320-1379", region: region)
+}
+
+const both_ways = "The curve crosses half both ways."
+
+test "a curve that rises to half, but is best split at an end, is mixed" {
+  tab = tab_with(dipping("N"))
+  expect tab.texts(css(".headline")) == ["The evidence for eg overtaking ek is mixed."]
+  expect dates(tab)[..3] == ["Not dated", both_ways, "At least 189 years"]
+  expect tab.texts(css(".region p")) == ["Not dated. {both_ways}"]
+  expect tab.texts(css("#survival .figure")) == ["It survives"]
+}
+
+test "forgeries that are trusted make the first study mixed" {
+  tab = open_tab("/")
+  tab.click("Date by composition")
+  tab.click("Forge 200 late copies")
+  expect tab.texts(css(".headline")) == ["The evidence for maður overtaking maðr is mixed."]
 }
