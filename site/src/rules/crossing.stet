@@ -148,6 +148,11 @@ pub spec fn is_rise(points: [Point], level: Percent, i: Int) -> Bool {
   0 < i < points.size and not is_at_least(points[i - 1], level) and is_at_least(points[i], level)
 }
 
+// Even across a gap.
+pub spec fn ever_rises(points: [Point], level: Percent) -> Bool {
+  any i in 1..points.size { is_rise(points, level, i) }
+}
+
 pub fn rises_at(points: [Point], level: Percent, i: Int) -> Bool {
   proved require 0 < i < points.size
   claim result == is_rise(points, level, i)
@@ -235,6 +240,9 @@ fn best_crossing(points: [Point], level: Percent) -> Crossing {
 
 pub fn turning_point(points: [Point]) -> Crossing {
   claim if are_in_order(points) { result.is_in_any_full_rise(points) }
+
+  // These two are what the page words as showing no overtaking.
+  claim if result is :before_evidence(_) | :not_reached(_) { not ever_rises(points, 50) }
 
   crossing(points, 50)
 }
