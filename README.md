@@ -60,6 +60,7 @@ These are the page's rules. A scholar should check them first.
 | The band | A 95% Wilson interval, whose sample is A × A ÷ B. A is the writers' votes under the taper, each divided by its year's crowd, and B is the same with the square of the crowd. Where the evidence is even, that's the votes under the taper. |
 | A full rise | It runs from a curve's first year below 20% to its last at 80% or more, if they come in that order. Where there is one, the turning point and the duration's ends are the best splits of those years alone. Otherwise they're those of the whole curve. That's so for the country, each region and each trial. |
 | The turning point | Where the curve rises to half. If it does so more than once, it's the crossing that best splits the evidence. |
+| Mixed | A curve that rises to half, even across a gap, but whose best split still lies at an end of the evidence. Its turning point isn't dated, and the page says that it crosses half both ways. Its duration, and whether it survives, go by that end. Among the trials it's "mostly newer" if that's the start, and "mostly older" if it's the finish. |
 | The duration | From 20% to 80%. If an end is in a gap or outside the evidence, only bounds are given. |
 | A level | Shares are compared with 20%, 50% and 80% to the nearest thousandth of a percent. |
 | The leader | The region whose latest possible turning point is before every other's earliest. A region with no curve isn't compared. The page says so, and says if the lead is within the bands. |
@@ -72,7 +73,7 @@ Those rules have limits.
   band doesn't allow for that, and can miss the true year.
 - **Far evidence can still hide a rise that isn't full.** If a curve starts above a level, or falls
   back below it, the best split can be at an end of the evidence, even when the curve rises just
-  once. The duration and the leader are then worked out from that end.
+  once. At half, the page calls that mixed. The duration is still worked out from that end.
 - **An anonymous scribe of two manuscripts has two votes.**
 - **A writer in a thin period counts for more** than one in a crowded period.
 - **A silence of under 25 years isn't a gap,** so a turning point can be dated inside one.

@@ -40,6 +40,8 @@ pub fn when(crossing: Crossing) -> Text {
     :in_gap(from, to) => "in the gap of {from}–{to}"
     :before_evidence(year) => "by {year}"
     :not_reached(year) => "not by {year}"
+    :mixed_from(_) => "mixed, mostly newer"
+    :mixed_until(_) => "mixed, mostly older"
     :no_evidence => "too little evidence"
   }
 }
@@ -50,6 +52,7 @@ pub fn turning(series: Series) -> Answer {
     :in_gap(from, to) => undated("It falls in a gap in the evidence, {from}–{to}.")
     :before_evidence(year) => undated("It isn’t seen after the evidence begins, in {year}.")
     :not_reached(year) => undated("It isn’t seen before the evidence ends, in {year}.")
+    :mixed_from(_) | :mixed_until(_) => undated("The curve crosses half both ways.")
     :no_evidence => undated("There are too few writers, too far apart.")
   }
 }

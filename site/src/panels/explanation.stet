@@ -57,7 +57,8 @@ pub view Explanation() {
       "The change is timed from {start_level}% to {end_level}%. Where the curve crosses a level more than once, "
       "the page takes the crossing that best splits the evidence. "
       "If the curve rises from below {start_level}% to {end_level}% or more, only the years of that rise are split. "
-      "Far evidence can still hide a rise that’s less than that."
+      "Far evidence can still hide a rise that’s less than that. "
+      "A curve that rises to half, but is best split at an end of the evidence, is mixed, and isn’t dated."
     </Note>
   </dl>
 }

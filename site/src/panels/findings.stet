@@ -19,6 +19,9 @@ pub view Headline() {
       :before_evidence(_) | :not_reached(_) => {
         "This evidence doesn’t show " <Word form={:newer}/> " overtaking " <Word form={:older}/> "."
       }
+      :mixed_from(_) | :mixed_until(_) => {
+        "The evidence for " <Word form={:newer}/> " overtaking " <Word form={:older}/> " is mixed."
+      }
       :no_evidence => {
         "There’s too little evidence to weigh "
         <Word form={:newer}/>

@@ -125,3 +125,10 @@ test "forgeries that are trusted make the first study mixed" {
   tab.click("Forge 200 late copies")
   expect tab.texts(css(".headline")) == ["The evidence for maður overtaking maðr is mixed."]
 }
+
+test "a curve that rises to half and falls back for good is mixed too, whoever is left out" {
+  tab = tab_with(yearly(:older, "1300-1499") + crowded(2, :newer, "1350-1389"))
+  expect tab.texts(css(".headline")) == ["The evidence for eg overtaking ek is mixed."]
+  expect tab.texts(css("#spread-turning li span:not(.bar)"))
+    == ["mixed, mostly older", "280 writers"]
+}

@@ -32,9 +32,9 @@ pub view Spreads() {
 }
 
 fn bars(trials: [Trial], finding: Finding) -> List<Bar> {
-  all = trials.group_by(it => answer(it.findings, finding)).map(((text, order), alike) => Bar {
+  all = trials.group_by(it => answer(it.findings, finding).0).map((text, alike) => Bar {
     answer: text,
-    order,
+    order: answer(alike[0].findings, finding).1,
     count: alike.size,
     is_upset: alike[0].upsets.has(finding),
   })

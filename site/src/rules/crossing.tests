@@ -101,7 +101,14 @@ test "however the writers multiply or dwindle at a clean change, it's dated with
 test "a change outside the evidence isn't dated" {
   expect turning_point([]) == :no_evidence
   expect turning_point(with_shares([60, 80])) == :before_evidence(1400)
-  expect turning_point(with_shares([10, 55, 20])) == :not_reached(1402)
+  expect turning_point(with_shares([60, 40, 20])) == :not_reached(1402)
+}
+
+test "a curve that rises to half, even across a gap, is mixed if it's best split at an end" {
+  expect turning_point(with_shares([10, 55, 20])) == :mixed_until(1402)
+  expect turning_point(with_shares([90, 40, 50])) == :mixed_from(1400)
+  apart = with_shares([90, 40, 90]).map(it => Point { ..it, year: 1400 + 50 * (it.year - 1400) })
+  expect turning_point(apart) == :mixed_from(1400)
 }
 
 test "a turning point in a gap isn't dated, however heavy the smoothing or the later evidence" {

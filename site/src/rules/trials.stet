@@ -193,13 +193,14 @@ fn stands(finding: Finding, usual: Findings, trial: Findings) -> Bool {
   }
 }
 
-// One that isn't dated has to stay undated for the same reason. Its gap may widen, but not move.
+// One that isn't dated has to stay undated for the same reason. Its gap may widen, but not move,
+// and one at an end of the evidence has to stay at that end, mixed or not.
 fn is_same_turning(usual: Crossing, trial: Crossing) -> Bool {
   match usual {
     :dated(year) => are_close(year, trial.year(), year_tolerance)
     :in_gap(from, to) => trial is :in_gap(start, end) and start <= to and from <= end
-    :before_evidence(_) => trial is :before_evidence(_)
-    :not_reached(_) => trial is :not_reached(_)
+    :before_evidence(_) | :mixed_from(_) => trial is :before_evidence(_) | :mixed_from(_)
+    :not_reached(_) | :mixed_until(_) => trial is :not_reached(_) | :mixed_until(_)
     :no_evidence => trial == :no_evidence
   }
 }
@@ -232,7 +233,8 @@ pub spec fn survives(finding: Finding, usual: Findings, trial: Findings) -> Bool
     :turning => match (usual.turning, trial.turning) {
       (:dated(before), :dated(after)) => -10 <= after - before <= 10
       (:in_gap(from, to), :in_gap(start, end)) => start <= to and from <= end
-      (:before_evidence(_), :before_evidence(_)) | (:not_reached(_), :not_reached(_)) => true
+      (:before_evidence(_) | :mixed_from(_), :before_evidence(_) | :mixed_from(_)) => true
+      (:not_reached(_) | :mixed_until(_), :not_reached(_) | :mixed_until(_)) => true
       (:no_evidence, :no_evidence) => true
       else => false
     }

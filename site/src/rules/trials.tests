@@ -94,6 +94,18 @@ test "an undated turning point is upset when it moves to another gap, or out of 
   expect is_same_turning(:not_reached(1500), :not_reached(1480))
 }
 
+test "a mixed turning point survives just when it stays on its side of the evidence" {
+  expect is_same_turning(
+    :mixed_from(1400),
+    each(Crossing.mixed_from(1420), Crossing.before_evidence(1400)),
+  )
+  expect is_same_turning(:not_reached(1500), :mixed_until(1500))
+  expect not is_same_turning(
+    :mixed_from(1400),
+    each(Crossing.mixed_until(1500), Crossing.dated(1400)),
+  )
+}
+
 // The claims say nothing of a call that panics, and no sheet makes larger sums than this.
 test "the largest sheet, all in two years, overflows nothing" {
   set_time_limit(2m)
