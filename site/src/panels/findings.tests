@@ -132,3 +132,34 @@ test "a curve that rises to half and falls back for good is mixed too, whoever i
   expect tab.texts(css("#spread-turning li span:not(.bar)"))
     == ["mixed, mostly older", "280 writers"]
 }
+
+fn turning_back_in(year: Int, region: Str) -> List<Quotation> {
+  yearly(:newer, "1300-{year - 1}", region: region) + yearly(:older, "{year}-1499", region: region)
+}
+
+const no_leader: List<Text> = ["No clear leader", "No region can be shown to have turned first."]
+
+test "no region leads where none turns" {
+  tab = tab_with(
+    yearly(:newer, "1300-1499", region: "N") + yearly(:older, "1300-1499", region: "S")
+  )
+  expect tab.texts(css("#lead dd")) == no_leader
+}
+
+test "nor where they all go over to the older form" {
+  tab = tab_with(turning_back_in(1390, "N") + turning_back_in(1400, "S"))
+  expect tab.texts(css("#lead dd")) == no_leader
+  expect tab.texts(css(".headline")) == ["This evidence doesn’t show eg overtaking ek."]
+}
+
+test "a mixed region doesn't lead" {
+  tab = tab_with(dipping("S") + turning_in(1380))
+  expect tab.texts(css("#lead dd")) == no_leader
+  expect tab.texts(css(".region h3, .region p"))
+    == ["S", "Not dated. {both_ways}", "N", "Turned in 1380. The band allows 1374 to 1386."]
+}
+
+test "a region that always had the newer form leads one that turns" {
+  tab = tab_with(yearly(:newer, "1300-1499", region: "N") + turning_in(1400, region: "S"))
+  expect tab.texts(css("#lead dd")) == ["N", "It turned at least 99 years before the next."]
+}
