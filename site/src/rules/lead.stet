@@ -39,6 +39,12 @@ pub fn lead(turns: [Turn]) -> Lead {
     }
   }
 
+  // The harm of a leader from nothing: some region was seen to turn, and its own curve isn't mixed.
+  claim if result is :led(region, _) {
+    (any turn in turns { turn.turning is :dated(_) | :in_gap(_, _) })
+      and any leader in turns { leader.region == region and not leader.turning.is_mixed() }
+  }
+
   lead_among(turns.filter(it => it.turning != :no_evidence))
 }
 
