@@ -63,7 +63,7 @@ These are the page's rules. A scholar should check them first.
 | Mixed | A curve that rises to half, even across a gap, but whose best split still lies at an end of the evidence. Its turning point isn't dated, and the page says that it crosses half both ways. Its duration, and whether it survives, go by that end. Among the trials it's "mostly newer" if that's the start, and "mostly older" if it's the finish. |
 | The duration | From 20% to 80%. If an end is in a gap or outside the evidence, only bounds are given. |
 | A level | Shares are compared with 20%, 50% and 80% to the nearest thousandth of a percent. |
-| The leader | The region whose latest possible turning point is before every other's earliest. A region with no curve isn't compared. The page says so, and says if the lead is within the bands. |
+| The leader | The region whose latest possible turning point is before every other's earliest. A mixed region is compared by the end that it lies at, but never leads. None leads unless some region's turning point is dated or in a gap. A region with no curve isn't compared. The page says so, and says if the lead is within the bands. |
 | Surviving | Without any one writer, the turning point moves at most 10 years, the duration changes by at most 20, and the leader is the same. A finding of "no answer" has to stay one, and an undated turning point has to stay in the same gap, or on the same side of the evidence. If neither the country nor any region has a curve, there's no finding to test, and the answer is "Untested". A curve with an undated turning point is still tested. |
 
 Those rules have limits.
@@ -73,7 +73,8 @@ Those rules have limits.
   band doesn't allow for that, and can miss the true year.
 - **Far evidence can still hide a rise that isn't full.** If a curve starts above a level, or falls
   back below it, the best split can be at an end of the evidence, even when the curve rises just
-  once. At half, the page calls that mixed. The duration is still worked out from that end.
+  once. At half, the page calls that mixed. The duration is still worked out from that end, and
+  another region can still lead one that's mixed.
 - **An anonymous scribe of two manuscripts has two votes.**
 - **A writer in a thin period counts for more** than one in a crowded period.
 - **A silence of under 25 years isn't a gap,** so a turning point can be dated inside one.

@@ -14,7 +14,8 @@ pub fn Lead.region(self) -> Text? {
 
 // A region leads only if the latest that it can have turned is before the earliest that any other
 // can have. So a gap in one region's curve can't hand the lead to another. But a region with no
-// curve at all isn't compared, and may have been first.
+// curve at all isn't compared, and may have been first. A mixed region is compared, but
+// can't lead, and none can unless some region was seen to turn.
 pub fn lead(turns: [Turn]) -> Lead {
   claim (result == :too_few_regions) == (compared(turns).size < 2)
   claim if result is :led(region, years) {
@@ -26,7 +27,10 @@ pub fn lead(turns: [Turn]) -> Lead {
   }
 
   claim if result == :unclear {
-    every i in 0..compared(turns).size { not leads_by(compared(turns), i, 1) }
+    (every turn in turns { turn.turning is not :dated(_) | :in_gap(_, _) })
+      or every i, turn in compared(turns) {
+        turn.turning.is_mixed() or not leads_by(compared(turns), i, 1)
+      }
   }
 
   claim if result is :led(region, years) {
@@ -50,7 +54,9 @@ pub fn lead(turns: [Turn]) -> Lead {
 
 fn lead_among(rivals: [Turn]) -> Lead {
   if rivals.size < 2 { return :too_few_regions }
+  if not rivals.any(it => it.turning is :dated(_) | :in_gap(_, _)) { return :unclear }
   for i, turn in rivals {
+    if turn.turning.is_mixed() { continue }
     if head_start(rivals, i) is some(years) { return :led(turn.region, years) }
   }
 

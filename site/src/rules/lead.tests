@@ -22,7 +22,20 @@ test "a region that may have turned earlier, unseen, leaves the lead unclear" {
 
 test "a region can lead without a date" {
   expect lead_of(:in_gap(1350, 1389), :dated(1400)) == :led("North", 10)
-  expect lead_of(:before_evidence(1300), :not_reached(1399)) == :led("North", 100)
+  expect lead_of(:before_evidence(1300), :not_reached(1399), west: :in_gap(1450, 1499))
+    == :led("North", 100)
+}
+
+test "none leads unless some region was seen to turn" {
+  expect lead_of(
+    :before_evidence(1300),
+    each(Crossing.not_reached(1399), Crossing.mixed_until(1399)),
+  ) == :unclear
+}
+
+test "a mixed region never leads, and is a rival by the end of the evidence that it lies at" {
+  expect lead_of(:mixed_from(1300), :dated(1400)) == :unclear
+  expect lead_of(:dated(1400), :mixed_until(1499)) == :led("North", 100)
 }
 
 test "one region has nobody to lead" {
