@@ -130,9 +130,14 @@ Most of the claims are in site/src/rules, and those that compare two sheets are 
 - **A clean rise is dated.** That's a curve that's below the level in all its years up to some year,
   and at or above it from the next year on. If it rises across a gap instead, the page's range of
   years includes every year in which it could have done so.
-- **The page always takes the curve's best split:** the place that best divides it into years below
-  the level, and then years above. That's one year, or a range if it's in a gap or beyond the
-  evidence. The range has exactly the years that split the curve best.
+- **The page always takes the best split** of the full rise, or of the whole curve if it has none:
+  the place that best divides it into years below the level, and then years above. That's one year,
+  or a range if it's in a gap or beyond the evidence. The range has exactly the years that split it
+  best.
+- **A full rise has the turning point and both ends of the duration within it,** each dated or in a
+  gap, whatever evidence comes before or after.
+- **A rise to half is never denied.** The turning point is dated, in a gap or mixed just when the
+  curve rises to half somewhere, even across a gap. The headline for each is only tested.
 - **What's inside a gap never makes the rise that's dated.** The share still rises in that year if
   nothing inside a gap is counted, even in a crowd.
 - **No date is given where only one writer wrote.** Any 25 years around a dated turning point have
@@ -141,8 +146,9 @@ Most of the claims are in site/src/rules, and those that compare two sheets are 
   any bounds that it gives are the shortest and longest that those allow.
 - **Each region is measured from its own quotations,** in the same way as the country.
 - **Unplaced quotations make no region and change none,** and don't change the leader.
-- **A region is named as the leader** just when at least two have a curve, and its latest possible
-  year is before the earliest of every other that has one. The stated years are exactly that margin.
+- **A region is named as the leader** just when at least two have a curve, some region's turning
+  point is dated or in a gap, its own isn't mixed, and its latest possible year is before the
+  earliest of every other that has a curve. The stated years are exactly that margin.
 - **Every counted writer is left out once,** and the findings without them are those of the sheet
   with their rows deleted. A finding is marked as changed just when it passes the limits under
   "Surviving". So it's marked if the page finds an overtaking with a writer and none without them,
@@ -152,11 +158,7 @@ Most of the claims are in site/src/rules, and those that compare two sheets are 
 - **No experiments, tried or undone, take a study past 10,000 quotations,** not counting rows marked
   neither. Forging adds 200, even if nothing is placed.
 
-**The best split isn't always where the curve rises.** If a curve starts above a level, or falls back
-below it, the best split can be at either end of the evidence, even when the curve rises just once.
-The page then says that the rise isn't seen, and works out the duration and the leader from that
-end. A few early or late writers can cause this (bug 1 in REVIEWS.md). Nor is it proved that the
-curve rises in the year in which the language changed.
+It isn't proved that the curve rises in the year in which the language changed.
 
 These are proved of the table by half-century, in rules/periods.stet and rules/proofs/periods.stet.
 

@@ -1,5 +1,5 @@
 // When the newer form's share rose past a level, if the evidence can say.
-import ./curve { Point, are_in_order }
+import ./curve { Point, are_in_order, are_never_negative }
 
 part proofs/crossing
 
@@ -153,6 +153,13 @@ pub spec fn is_rise(points: [Point], level: Percent, i: Int) -> Bool {
   0 < i < points.size and not is_at_least(points[i - 1], level) and is_at_least(points[i], level)
 }
 
+// The curve is below the level up to one year, and at or above it from the next year on.
+spec fn is_clean_rise(points: [Point], level: Percent, split: Int) -> Bool {
+  0 < split < points.size
+    and points[split].year == points[split - 1].year + 1
+    and every i, point in points { is_at_least(point, level) == (i >= split) }
+}
+
 // Even across a gap.
 pub spec fn ever_rises(points: [Point], level: Percent) -> Bool {
   any i in 1..points.size { is_rise(points, level, i) }
@@ -205,13 +212,13 @@ pub fn crossing(points: [Point], level: Percent) -> Crossing {
 
   // It doesn't decline without a reason: a clean rise between two neighboring years is dated.
   claim every split in 1..points.size {
-    if points[split].year == points[split - 1].year + 1
-        and every i, point in points { is_at_least(point, level) == (i >= split) } {
+    if are_never_negative(points) and is_clean_rise(points, level, split) {
       result == :dated(points[split].year)
     }
   }
 
   (first, last) = full_rise(points) else return best_crossing(points, level)
+  proof a_full_rise_holds_a_clean_one(points, level, first, last)
   best_crossing(points[first..last + 1], level)
 }
 
@@ -232,6 +239,9 @@ fn full_rise(points: [Point]) -> (Int, Int)? {
 fn best_crossing(points: [Point], level: Percent) -> Crossing {
   claim if result is :dated(year) { rises_in(points, level, year) }
   claim if are_in_order(points) { result.splits_best(points, level) }
+  claim every split in 1..points.size {
+    if is_clean_rise(points, level, split) { result == :dated(points[split].year) }
+  }
 
   if points.is_empty() { return :no_evidence }
   split = best_split(points, level)
@@ -244,7 +254,9 @@ fn best_crossing(points: [Point], level: Percent) -> Crossing {
 }
 
 pub fn turning_point(points: [Point]) -> Crossing {
-  claim if are_in_order(points) { result.is_in_any_full_rise(points) }
+  claim if are_in_order(points) and are_never_negative(points) {
+    result.is_in_any_full_rise(points)
+  }
 
   // These two are what the page words as showing no overtaking.
   claim if result is :before_evidence(_) | :not_reached(_) { not ever_rises(points, 50) }
@@ -290,7 +302,7 @@ pub fn Rise.new(points: [Point]) -> Rise {
     result.start.is_crossing_of(points, 20) and result.end.is_crossing_of(points, 80)
   }
 
-  claim if are_in_order(points) {
+  claim if are_in_order(points) and are_never_negative(points) {
     result.start.is_in_any_full_rise(points) and result.end.is_in_any_full_rise(points)
   }
 

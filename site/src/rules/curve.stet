@@ -18,7 +18,7 @@ pub table Smoothing | label: Str  | reach: Int {
 // The normal deviate for a 95% interval.
 const deviate = 1.96
 
-pub data Point { year: Int, tally: Weights } where tally.older + tally.newer >= 0
+pub data Point { year: Int, tally: Weights }
 
 pub fn Point.share(self) -> F64 { F64(@tally.newer) / F64(@tally.older + @tally.newer) }
 
@@ -42,6 +42,11 @@ pub spec fn are_in_order(points: [Point]) -> Bool {
   every later in 0..points.size {
     every earlier in 0..later { points[earlier].year < points[later].year }
   }
+}
+
+// Only then is a point that's at one level at every lower one too.
+pub spec fn are_never_negative(points: [Point]) -> Bool {
+  every point in points { point.tally.older >= 0 and point.tally.newer >= 0 }
 }
 
 // The weights of the years `from..end`, when those from `first` to `last` are taken in.

@@ -127,6 +127,13 @@ pub spec fn Ledger.reads_like(self, other: Ledger) -> Bool {
   }
 }
 
+// No year that a curve can take in has a negative tally.
+pub spec fn Ledger.never_shrinks(self) -> Bool {
+  every year in first_year - 12..=last_year + 12 {
+    every column: Column { @reading(year, column) <= @reading(year + 1, column) }
+  }
+}
+
 // They agree about every run of years within the span, whatever they have outside it.
 pub spec fn Ledger.tallies_like(self, other: Ledger, span: Span) -> Bool {
   every year in span.from..=span.to + 1 {

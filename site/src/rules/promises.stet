@@ -1,6 +1,6 @@
 // What the page promises about all that it measures. This module has only claims.
 import ./analysis { Analysis, Findings, Region, Series }
-import ./crossing { Percent, Rise, deciding, is_best_split }
+import ./crossing { Percent, Rise, deciding, ever_rises, is_best_split }
 import ./curve { Smoothing, taper_rises }
 import ./gaps { is_in_gap }
 import ./ledger { Ledger, all_but, counted, writers_in }
@@ -258,6 +258,31 @@ pub proof fn unplaced_quotations_change_no_region(
       smoothing,
     )
   }
+}
+
+// The harm of far evidence. Whatever else is in the sheet, a full rise has the turning point and
+// both ends of the duration, and no overtaking is denied of a curve that rises to half.
+pub proof fn a_rise_is_never_denied(
+  quotations: [Quotation],
+  method: Method,
+  smoothing: Smoothing,
+  whole: Analysis,
+  findings: Findings,
+) {
+  require whole == Analysis(quotations, method, smoothing), findings == whole.findings()
+
+  spec points = whole.country.curve.points
+  claim curve.are_never_negative(points)
+  claim findings.turning.is_in_any_full_rise(points)
+    and findings.rise.start.is_in_any_full_rise(points)
+    and findings.rise.end.is_in_any_full_rise(points)
+  claim (findings.turning is :dated(_) | :in_gap(_, _) or findings.turning.is_mixed())
+    == ever_rises(points, 50)
+
+  spec (country, kept) = (whole.country, counted(quotations, method.late_copies))
+  prove country.follows_its_counts(smoothing) and country.ledger.reads_as(kept, method)
+  ledger.no_year_is_negative(country.ledger, kept, method)
+  curve.no_point_is_negative(country.curve, country.ledger, country.gaps, smoothing)
 }
 
 // Neither the turning point nor an end of the duration is ever dated in a gap, or just after one.

@@ -24,10 +24,42 @@ proof fn only_one_split_is_best(points: [Point], level: Percent, split: Int) {
   }
 }
 
+proof fn a_full_rise_holds_a_clean_one(points: [Point], level: Percent, first: Int, last: Int) {
+  require is_full_rise(points, first, last)
+
+  claim every split in 1..points.size {
+    if are_never_negative(points) and is_clean_rise(points, level, split) {
+      first < split <= last and is_clean_rise(points[first..last + 1], level, split - first)
+    }
+  } by {
+    if are_never_negative(points) and is_clean_rise(points, level, split) {
+      if split <= first {
+        // The first point would be below 20% too.
+        a_lower_level_is_reached_first(points[first], 20, level)
+        a_lower_level_is_reached_first(points[0], level, 20)
+      }
+
+      if last < split {
+        a_lower_level_is_reached_first(points[last], level, 80)
+        a_lower_level_is_reached_first(points[split], 80, level)
+      }
+
+      prove first < split <= last
+    }
+  }
+}
+
+proof fn a_lower_level_is_reached_first(point: Point, low: Percent, high: Percent) {
+  require point.tally.older >= 0, point.tally.newer >= 0
+
+  claim if low <= high and is_at_least(point, high) { is_at_least(point, low) }
+}
+
 // The harm of a wrong bound, said without the rule: if the share really passed the level in some
 // year and stayed there, then that year is allowed, however few of the years were seen.
 pub proof fn the_true_year_is_never_ruled_out(points: [Point], level: Percent, year: Int) {
   require are_in_order(points),
+    are_never_negative(points),
     every point in points { is_at_least(point, level) == (point.year >= year) }
 
   claim if crossing(points, level) returns found { found.allows(year) }

@@ -265,3 +265,42 @@ pub proof fn a_curve_is_unique(
 
   same_members_sorted(a.points, b.points, (x, y) => x.year < y.year)
 }
+
+pub proof fn no_point_is_negative(curve: Curve, ledger: Ledger, gaps: Gaps, smoothing: Smoothing) {
+  require curve.is_drawn_from(ledger, gaps, smoothing), ledger.never_shrinks()
+
+  claim are_never_negative(curve.points)
+
+  prove every point in curve.points {
+    every stretch in curve.stretches {
+      not point.is_on(stretch, ledger, smoothing.reach)
+        or (point.tally.get(:older) >= 0 and point.tally.get(:newer) >= 0)
+    }
+  } by {
+    spec margin = margin_of(ledger, stretch, smoothing.reach)
+    no_taper_is_negative(ledger, stretch, margin, smoothing.reach, point.year, :older)
+    no_taper_is_negative(ledger, stretch, margin, smoothing.reach, point.year, :newer)
+  }
+}
+
+proof fn no_taper_is_negative(
+  ledger: Ledger,
+  stretch: Span,
+  margin: Int,
+  reach: Int,
+  year: Int,
+  part: Part,
+) {
+  require ledger.never_shrinks(), 0 <= margin <= 12, part == :older or part == :newer
+
+  claim tapered(ledger, stretch, margin, reach, year, part) >= 0
+
+  spec (first, last) = (stretch.from - margin, stretch.to + margin)
+  prove every width in range_list(0, reach) {
+    weight_between(ledger, first, last, year - width, year + width + 1, part) >= 0
+  } by {
+    prove every at in range_list(year - width, year + width + 1) {
+      weight(ledger, first, last, at, part) >= 0
+    }
+  }
+}

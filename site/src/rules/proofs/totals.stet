@@ -166,3 +166,28 @@ pub proof fn a_lone_writer_has_one_vote(
     }
   }
 }
+
+pub proof fn no_year_is_negative(ledger: Ledger, quotations: [Quotation], method: Method) {
+  require ledger.reads_as(quotations, method)
+
+  claim ledger.never_shrinks()
+
+  prove every year in first_year - 12..=last_year + 12 {
+    every column: Column {
+      votes_in(quotations, method, year, column) <= votes_in(quotations, method, year + 1, column)
+    }
+  } by {
+    votes_never_shrink(quotations, method, year, column)
+  }
+}
+
+proof fn votes_never_shrink(quotations: [Quotation], method: Method, year: Int, column: Column) {
+  claim votes_in(quotations, method, year, column) <= votes_in(quotations, method, year + 1, column)
+
+  prove every writer in writers_in(quotations) {
+    vote(written_by(quotations, writer), method, year, column)
+      <= vote(written_by(quotations, writer), method, year + 1, column)
+  } by {
+    votes.a_vote_never_shrinks(written_by(quotations, writer), method, year, column)
+  }
+}

@@ -46,3 +46,15 @@ pub proof fn silence_adds_nothing(
 
   claim vote(own, method, earlier, column) == vote(own, method, later, column)
 }
+
+pub proof fn a_vote_never_shrinks(own: [Quotation], method: Method, year: Int, column: Column) {
+  claim vote(own, method, year, column) <= vote(own, method, year + 1, column)
+
+  prove every it in own {
+    portion(it.date(method.late_copies), year) <= portion(it.date(method.late_copies), year + 1)
+  }
+
+  prove every form: Form {
+    parts(own, form, method.late_copies, year) <= parts(own, form, method.late_copies, year + 1)
+  }
+}
