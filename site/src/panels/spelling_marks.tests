@@ -73,6 +73,12 @@ test "marks stay with their spellings when the sheet is edited, and can be chang
   expect headline(tab)[1..] == ["Counted with ek: ec, jeg", "Counted with eg: ÉG"]
 }
 
+test "a space makes two spellings different" {
+  tab = open_tab("/")
+  measure_with(tab, plain_sheet(year => if year < 1400 { "á meðan" } else { "ámeðan" }), [])
+  expect headline(tab) == ["ámeðan overtook á meðan around 1400."]
+}
+
 fn abbreviated() -> Text {
   plain_sheet(year => if 1400 <= year < 1430 { "e." } else { plain_form(year) })
 }

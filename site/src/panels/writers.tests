@@ -97,3 +97,12 @@ test "an anonymous manuscript has one vote, however many quotations it has" {
   expect tab.texts(css(".tried li")) == ["Duplicated Anonymous (AM 132 fol.)"]
   expect findings(tab) == alone and tab.attribute(css("#plot .share"), "d") == share
 }
+
+test "a manuscript is one writer, however its shelfmark is spaced" {
+  shelfmarks = ["AM 132 fol.", "AM132 fol.", "AM 132fol.", "AM132fol."]
+  rows = each_year(1385, 1414, it => "{plain_form(it)},,N,{it},{shelfmarks[(it - 1385) % 4]}")
+  tab = open_tab("/")
+  bring(tab, catalogue_headings + rows)
+  expect tab.texts(css("#writers tbody td:nth-child(-n + 2)")) == ["Anonymous (AM 132 fol.)", "30"]
+  expect tab.attribute(css("#plot .share"), "d") == "" and findings(tab)[6] == "Untested"
+}
