@@ -1,4 +1,4 @@
-import ../rules/helpers { copied_in, quote }
+import ../rules/helpers { Few, copied_in, quote }
 import ./spellings
 import ./marking { marked, study_of }
 import ./samples { Sample }
@@ -234,6 +234,52 @@ test "a writer who's typed as the page would name them is that writer, and has n
   study = read_study(catalogue(["?,AM 1", "anonymous (am 1),"]))
   expect study.rows.map(it => it.writer) == ["Anonymous (AM 1)", "Anonymous (AM 1)"]
   expect read_study(write_study(study)) == study
+}
+
+table Shelfmark | letters: Str {
+  folio         | "AM132fol."
+  quarto        | "AM1324to"
+  royal         | "GKS1005"
+  unknown       | "unknown"
+}
+
+table Space | text: Str {
+  plain     | " "
+  no_break  | "\u{a0}"
+  thin      | "\u{2009}"
+}
+
+// `is_typed_out` names the writer as the page would, in place of giving the manuscript.
+data Shelved { shelfmark: Shelfmark, spaces: List<(Few, Space)>, is_typed_out: Bool }
+
+fn shelved_entry(row: Shelved) -> Text {
+  var typed: Text = row.shelfmark.letters
+  for (place, space) in row.spaces {
+    at = min(place, row.shelfmark.letters.size)
+    (before, after) = (typed.first_bytes(at), typed[typed.first_bytes(at).size..])
+    typed = "{before}{space.text}{after}"
+  }
+
+  if row.is_typed_out and row.shelfmark != :unknown { "Anonymous ({typed})," } else { "?,{typed}" }
+}
+
+test "two unnamed rows have one writer just when their shelfmarks differ only in spaces" (
+  rows: List<Shelved>,
+) {
+  study = read_study(catalogue(rows.map(shelved_entry) + ["Ari,", "Ari,"]))
+  for i, a in rows {
+    for j, b in rows {
+      expect (study.rows[i].writer == study.rows[j].writer) == (a.shelfmark == b.shelfmark)
+    }
+  }
+
+  expect read_study(write_study(study)) == study
+}
+
+test "a space still tells other names apart" {
+  study = read_study("{headings}ek,Jón Ari,Efri Vík,1400,\neg,JónAri,EfriVík,1400,")
+  expect study.rows[0].writer != study.rows[1].writer
+    and study.rows[0].region != study.rows[1].region
 }
 
 test "each anonymous manuscript counts toward the limit on writers" {
