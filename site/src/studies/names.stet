@@ -13,6 +13,16 @@ pub fn spelling_key(typed: Str) -> Text {
   unicode.name_key(tidied(visible))
 }
 
+// Catalogues space one shelfmark in many ways, so there the spaces don't matter at all.
+fn shelfmark_key(typed: Str) -> Text { spelling_key(unicode.words(typed).join("")) }
+
+// Nor do they in a writer who's named after a manuscript, as by `anonymous`.
+fn writer_key(typed: Str) -> Text {
+  key = spelling_key(typed)
+  shelfmark = key.strip_prefix("anonymous (")?.strip_suffix(")") else return key
+  "anonymous ({shelfmark_key(shelfmark)})"
+}
+
 pub fn tidied(typed: Str) -> Text { unicode.words(typed).map(word => "{word}").join(" ") }
 
 pub fn is_unnamed(writer: Str) -> Bool { unknown_writers.has(spelling_key(writer)) }
@@ -23,16 +33,20 @@ pub fn anonymous(manuscript: Text?) -> Text {
 }
 
 // Gives each name its first spelling, so that "Jón" and "JÓN " can't have a vote each.
-pub type Names { by_key: Map<Text, Text?> = Map(), as_typed: Map<Text, Text?> = Map() }
+pub type Names {
+  key_of: fn(Str) -> Text,
+  by_key: Map<Text, Text?> = Map(),
+  as_typed: Map<Text, Text?> = Map(),
+}
 
 // The `unknown` words name nothing.
-pub fn Names.new(unknown: [Text]) -> Names {
-  Names { by_key: Map.of(unknown, word => (word, none)) }
+pub fn Names.new(take key_of: fn(Str) -> Text, unknown: [Text]) -> Names {
+  Names { key_of, by_key: Map.of(unknown, word => (word, none)) }
 }
 
 pub fn Names.spelling(edit self, typed: Str) -> Text? {
   if @as_typed.get(typed) is some(known) { return known }
-  name = @by_key.get_or_insert(spelling_key(typed), tidied(typed))
+  name = @by_key.get_or_insert(@key_of(typed), tidied(typed))
   @as_typed[typed] = name
   name
 }
@@ -58,10 +72,10 @@ fn Roll.named(edit self, typed: Quotation) -> Quotation {
 // name that's in `first` takes its spelling from there.
 pub fn with_settled_names(typed: [Quotation], first: [Quotation] = []) -> List<Quotation> {
   var roll = Roll {
-    spellings: Names([]),
-    writers: Names(unknown_writers),
-    regions: Names(unknown_words),
-    manuscripts: Names(unknown_words),
+    spellings: Names(spelling_key, []),
+    writers: Names(writer_key, unknown_writers),
+    regions: Names(spelling_key, unknown_words),
+    manuscripts: Names(shelfmark_key, unknown_words),
   }
 
   for it in first { _ = roll.named(it) }
