@@ -30,6 +30,13 @@ pub fn plain_sheet(form: fn(Int) -> Text) -> Text {
     + each_year(1300, 1499, year => "{form(year)},Writer {year},N,{year}")
 }
 
+// The plain sheet, with the rows of some years copied in 1650.
+pub fn copied_late(is_copied: fn(Int) -> Bool) -> Text {
+  "form,writer,region,composed,copied" + each_year(1300, 1499, year => {
+    "{plain_form(year)},Writer {year},N,{year},{if is_copied(year) { "1650" } else { "" }}"
+  })
+}
+
 pub fn findings(tab: BrowserTab) -> List<Text> { tab.texts(css(".findings dd")) }
 
 pub const plain_findings: List<Text> = [

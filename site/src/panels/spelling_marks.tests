@@ -1,5 +1,5 @@
 import test_tabs { BrowserTab, css, open_tab, wait }
-import ./pasting { findings, paste_sheet, plain_findings, plain_form, plain_sheet }
+import ./pasting { copied_late, findings, paste_sheet, plain_findings, plain_form, plain_sheet }
 
 with test_tabs
 
@@ -77,6 +77,28 @@ test "a space makes two spellings different" {
   tab = open_tab("/")
   measure_with(tab, plain_sheet(year => if year < 1400 { "á meðan" } else { "ámeðan" }), [])
   expect headline(tab) == ["ámeðan overtook á meðan around 1400."]
+}
+
+test "two spellings come unmarked if either has only late copies, and one mark gives the other" {
+  set_time_limit(120s)
+  last_copied = each(1399, 1499)
+  tab = open_tab("/")
+  if each(false, true) { tab.click("Date by composition") }
+  tab.click("Use your own")
+  paste_sheet(tab, copied_late(year => year <= last_copied))
+  expect tab.count(css(".spelling-marks :checked")) == 0 and tab.is_disabled("Measure them")
+  tab.click("eg newer")
+  expect tab.is_checked("ek older")
+  tab.click("Measure them")
+  tab.click("Date by composition")
+  expect headline(tab) == ["eg overtook ek around 1400."]
+}
+
+test "they still come marked if each has a quotation that isn't late" {
+  tab = open_tab("/")
+  tab.click("Use your own")
+  paste_sheet(tab, copied_late(year => year < 1400 and year % 2 == 0))
+  expect tab.is_checked("eg newer") and tab.is_checked("ek older")
 }
 
 fn abbreviated() -> Text {
