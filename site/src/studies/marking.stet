@@ -10,6 +10,14 @@ import ./study { Study }
 
 // The sheet's spellings, with their marks. Only a pair of spellings gets any by suggestion.
 pub fn marked(sheet: Sheet, decisions: [Decision]) -> List<Spelling> {
+  // No mark comes from nothing: unless one was given, every spelling has votes to be judged by.
+  claim if (every it in sheet.spellings { it.decided(decisions).mark is none })
+      and (any it in result { it.mark is not none }) {
+    every spelling in sheet.spellings {
+      any it in sheet.quotations { it.spelling == spelling.word and not it.is_late_copy() }
+    }
+  }
+
   spellings = sheet.spellings.map(it => it.decided(decisions))
   [first, second] = spellings else return spellings
   is_first_newer = match (first.mark, second.mark) {
