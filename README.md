@@ -38,7 +38,7 @@ quotations, writers and dates are invented, and no speaker has checked the sente
 | An unplaced quotation | One whose region is blank, "?" or "unknown". It counts for the country and in no region, and not toward the 40. The regions' section says how many there are, after any experiments and leaving aside rows marked neither. Forgeries go in the study's regions, or are unplaced if it has none. |
 | A date | `1350` or `1325-1375`, from 800 to 2100. `1325-75` is 1325-1375, with the two digits in the start's century. `14th century` and `14. öld` are 1300-1399. `c. 1350` is 1340-1360, cut to 800-2100, within which the year itself must lie. `c`, `ca`, `ca.` and `um` mean the same, with or without the space, and before a range of years they change nothing. Case doesn't matter, and anything else is refused, even `c. 14th century`. A blank `copied` means an original. |
 | Showing a date | A century, a short range or a date with `c.` is shown and downloaded as typed, and the card adds its years. Every rule goes by those years. |
-| A mark | Each spelling is marked older, newer or neither. Nothing is measured until all are marked, with at least one older and one newer. More than two come unmarked. Of just two, the one whose votes fall later comes marked newer, or if one has a side already, the other comes on the other side. Marks are kept with the study, stay with their spellings when the sheet is edited, and can be changed in the dialog. |
+| A mark | Each spelling is marked older, newer or neither. Nothing is measured until all are marked, with at least one older and one newer. More than two come unmarked. Of just two, the one whose votes fall later comes marked newer, with late copies set aside. If either has only late copies, both come unmarked, under any setting. But if one has a side already, the other comes on the other side. Marks are kept with the study, stay with their spellings when the sheet is edited, and can be changed in the dialog. |
 | `counts as` | It marks a spelling, and a blank there gives no mark. The download has it. A mark that's changed in the dialog overrules it, until that spelling's `counts as` is changed, or a sheet that marks it is opened or pasted in with its headings. |
 | A side's name | Its spelling that the most writers in the sheet use, late copies included. A tie goes to the first in the Icelandic alphabet. The other spellings are listed under the headline. |
 | Neither | Such a row is in the table as "Not counted", and in the download. The chart, the findings, the naive count and the experiments go on as if it were deleted. If it's from years that the chart doesn't reach, the table has it while the chart is zoomed out. |

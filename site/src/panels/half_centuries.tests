@@ -91,7 +91,7 @@ test "a spelling counts with its side, and one marked neither doesn't count" {
 }
 
 test "if nothing is counted, the section says so" {
-  tab = tab_showing("{headings}\nek,Ari,N,1300,1700\neg,Jón,N,1400,1700")
+  tab = tab_showing("{headings},counts as\nek,Ari,N,1300,1700,older\neg,Jón,N,1400,1700,newer")
   expect tab.texts(css("[aria-label='By half-century'] p"))
     == ["Nothing is counted, so there’s no table."]
   expect tab.count(css("#half-centuries")) == 0 and not tab.is_visible("Download table")

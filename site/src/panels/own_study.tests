@@ -295,7 +295,10 @@ test "undoing a fire doesn't let later duplicates take the page past its limit" 
 
 test "too few quotations get no curve, and no findings" {
   tab = open_tab("/")
-  bring(tab, "form,writer,region,composed,copied\nek,Ari,N,1400,1700\neg,Ari,N,1500,1700")
+  tab.click("Use your own")
+  paste_sheet(tab, "form,writer,region,composed,copied\nek,Ari,N,1400,1700\neg,Ari,N,1500,1700")
+  tab.click("eg newer")
+  tab.click("Measure them")
   expect tab.texts(css(".findings .figure"))
     == ["Not dated", "Unknown", "No clear leader", "Untested"]
   expect tab.attribute(css("#plot .share"), "d") == ""

@@ -21,7 +21,8 @@ pub fn marked(sheet: Sheet, decisions: [Decision]) -> List<Spelling> {
   spellings = sheet.spellings.map(it => it.decided(decisions))
   [first, second] = spellings else return spellings
   is_first_newer = match (first.mark, second.mark) {
-    (none, none) => likely_newer(sheet.quotations, first.word, second.word) == first.word
+    (none, none) if has_votes(sheet, first) and has_votes(sheet, second) =>
+      likely_newer(sheet.quotations, first.word, second.word) == first.word
     (some(:newer), none) | (none, some(:older)) => true
     (some(:older), none) | (none, some(:newer)) => false
     else => return spellings
@@ -31,6 +32,11 @@ pub fn marked(sheet: Sheet, decisions: [Decision]) -> List<Spelling> {
     Spelling { ..first, mark: if is_first_newer { :newer } else { :older } },
     Spelling { ..second, mark: if is_first_newer { :older } else { :newer } },
   ]
+}
+
+// Late copies have no say in the suggestion, whatever the scholar has chosen to do with them.
+fn has_votes(sheet: Sheet, spelling: Spelling) -> Bool {
+  sheet.quotations.any(it => it.spelling == spelling.word and not it.is_late_copy())
 }
 
 // The form whose votes fall later on average. Going by votes keeps a prolific writer or a late copy

@@ -1,13 +1,15 @@
 import ../rules/helpers { Few, copied_in, quote }
-import ./spellings
+import ./spellings { Decision }
 import ./marking { marked, study_of }
 import ./samples { Sample }
 
 const headings = "form,writer,region,composed,copied\n"
 
-fn read_study(text: Str) -> Study {
+const eg_newer: List<Decision> = [Decision { word: "eg", mark: :newer }]
+
+fn read_study(text: Str, decisions: [Decision] = []) -> Study {
   sheet = read_sheet(text)
-  study_of(sheet, marked(sheet, [])) else panic("its spellings aren't all marked")
+  study_of(sheet, marked(sheet, decisions)) else panic("its spellings aren't all marked")
 }
 
 fn problem(text: Str) -> Text {
@@ -39,18 +41,20 @@ test "a text that looks like a formula is disarmed in the file, and comes back w
 
 test "a sheet may have semicolons, any order of columns, blank rows and careless spelling" {
   study = read_study(
-    "Writer; Form ;Region;Composed;Copied;Notes\nJón Arason;eg;North;1500-1520;1650;x\n;;;;;\n JÓN  arason ;Ek;north;1400;;"
+    "Writer; Form ;Region;Composed;Copied;Notes\nJón Arason;eg;North;1500-1520;1650;x\n;;;;;\n JÓN  arason ;Ek;north;1400;;",
+    decisions: eg_newer,
   )
-  expect (study.older, study.newer) == ("eg", "Ek")
+  expect (study.older, study.newer) == ("Ek", "eg")
   expect study.rows == [
-    copied_in(quote("Jón Arason", :older, "1500-1520"), "1650"),
-    quote("Jón Arason", :newer, "1400"),
+    copied_in(quote("Jón Arason", :newer, "1500-1520"), "1650"),
+    quote("Jón Arason", :older, "1400"),
   ]
 }
 
 test "what can't be seen in a heading or a name makes no difference" {
   study = read_study(
-    "form,writer,region,composed,copied\u{a0}\nek,Sturla,N,1250,\neg,Stur\u{ad}la,N,1250,1650"
+    "form,writer,region,composed,copied\u{a0}\nek,Sturla,N,1250,\neg,Stur\u{ad}la,N,1250,1650",
+    decisions: eg_newer,
   )
   expect study.rows[1].is_late_copy()
   expect study.rows.map(it => it.writer) == ["Sturla", "Sturla"]
@@ -88,7 +92,7 @@ test "any heading, form, writer or region can be spelled in any way that reads t
     read_study("{heads.join(",")}\n{first},1400,\nvið,Ari,N,1500,\n{names.join(",")},1400,1700")
   expect study == plain
   sheet = read_sheet("{headings}{first},1400,\nvið,Ari,N,1500,")
-  decision = spellings.Decision { word: names[0], mark: :newer }
+  decision = Decision { word: names[0], mark: :newer }
   expect study_of(sheet, marked(sheet, [decision]))?.newer == "vér"
 }
 
@@ -170,11 +174,16 @@ test "a column with no heading is named as ignored, unless it's empty" {
 }
 
 test "the form that's suggested as the newer doesn't depend on which row is first" {
-  // In the first, the two forms are equally early. In the second, only one of them is counted.
-  (first, second) =
-    each(("Ek,Ari,N,1400,", "eg,Jón,N,1400,"), ("Ek,Ari,N,1400,", "eg,Jón,N,1400,1700"))
+  // The two forms are equally early.
+  (first, second) = ("Ek,Ari,N,1400,", "eg,Jón,N,1400,")
   expect read_study("{headings}{first}\n{second}").newer == "Ek"
   expect read_study("{headings}{second}\n{first}").newer == "Ek"
+}
+
+test "nothing is suggested if only one form is counted, whichever row is first" {
+  (original, late) = ("Ek,Ari,N,1400,", "eg,Jón,N,1400,1700")
+  sheet = read_sheet(headings + each("{original}\n{late}", "{late}\n{original}"))
+  expect marked(sheet, []).map(it => it.mark) == [none, none]
 }
 
 fn rows(count: Int, writers: Int, regions: Int) -> Text {
