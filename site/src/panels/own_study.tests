@@ -1,10 +1,12 @@
-import test_tabs { BoundingBox, css, open_tab, wait }
+import test_tabs { BoundingBox, BrowserTab, css, open_tab, wait }
 import ../rules/helpers { copied_in }
 import ../rules/quotation { Quotation }
 import ../studies/samples { Sample }
 import ../studies/sheet { write_study }
 import ../studies/study { Study }
-import ./pasting { bring, each_year, findings, paste_sheet, plain_findings, plain_form }
+import ./pasting {
+  bring, copied_late, each_year, findings, paste_sheet, plain_findings, plain_form,
+}
 
 with test_tabs
 
@@ -181,6 +183,28 @@ test "the buttons are in view without scrolling, under five spellings or 25 faul
     expect is_within(tab.bounding_box("Close"), frame)
     expect is_within(tab.bounding_box("Measure them"), frame)
   }
+}
+
+// It has to be on the bar that has the buttons, since that covers whatever scrolls under it.
+fn shows_beside_the_buttons(tab: BrowserTab, reason: Str) -> Bool {
+  wait(1s)
+  (box, bar) = (tab.bounding_box(css("#marks-needed")), tab.bounding_box(css(".own-study footer")))
+  tab.texts(css("#marks-needed")) == [reason]
+    and is_within(box, bar)
+    and is_within(box, tab.bounding_box(css(".own-study")))
+    and not box.overlaps(tab.bounding_box("Measure them"))
+}
+
+test "the reason that two unmarked spellings can't be measured is in view without scrolling" {
+  set_time_limit(120s)
+  (width, height) = each((1366, 700), (390, 800))
+  tab = open_tab("/")
+  tab.resize(width, height)
+  tab.set_frame_rate(5)
+  tab.click("Use your own")
+  paste_sheet(tab, copied_late(year => year < 1400))
+  expect tab.is_disabled("Measure them")
+  expect shows_beside_the_buttons(tab, "2 spellings have still to be marked.")
 }
 
 test "the buttons don't cover a mark that gets the focus, or the end of what scrolls" {
