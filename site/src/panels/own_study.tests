@@ -207,6 +207,28 @@ test "the reason that two unmarked spellings can't be measured is in view withou
   expect shows_beside_the_buttons(tab, "2 spellings have still to be marked.")
 }
 
+test "so is either reason, under any number of spellings, wherever the dialog is scrolled to" {
+  set_time_limit(120s)
+  (width, height) = each((1366, 700), (360, 640))
+  tab = open_tab("/")
+  tab.resize(width, height)
+  tab.set_frame_rate(5)
+  bring(tab, "form,writer,region,composed\nek,Ari,N,1300\neg,Jón,N,1400")
+  tab.click("Use your own")
+  for (count, mark, reason) in [
+    (3, "", "3 spellings have still to be marked."),
+    (40, "", "40 spellings have still to be marked."),
+    (40, "older", "Mark at least one spelling older, and one newer."),
+  ] {
+    rows = each_year(1, count, i => "f{i},Ari,N,1400,{mark}")
+    paste_sheet(tab, "form,writer,region,composed,counts as{rows}")
+    for pixels in [-5_000.0, 300.0, 5_000.0] {
+      tab.scroll_by(css(".own-study"), 0.0, pixels)
+      expect shows_beside_the_buttons(tab, reason)
+    }
+  }
+}
+
 test "the buttons don't cover a mark that gets the focus, or the end of what scrolls" {
   tab = open_tab("/")
   tab.resize(390, 800)
