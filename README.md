@@ -27,7 +27,7 @@ quotations, writers and dates are invented, and no speaker has checked the sente
   marks. At that size, measuring takes a second or two, or about six if the dates span centuries and
   each writer is in several regions. **Download CSV** gives an example. The page asks before a
   reload, a file or another tab's sheet would throw your quotations away. The dialog's buttons stay
-  in view while the rest of it scrolls.
+  in view while the rest of it scrolls, and if marks are wanting, so does a line that says so.
 
 ## How it reads a sheet
 

@@ -109,8 +109,8 @@
   max-width: none;
   padding-bottom: 0;
 
-  /* A field that gets the focus is scrolled clear of the buttons, even if they take two lines. */
-  scroll-padding-bottom: 8rem;
+  /* A field that gets the focus is scrolled clear of the buttons, even if they take two lines under a reason. */
+  scroll-padding-bottom: 11rem;
 
   form { max-width: none }
   p { margin: 0 }
@@ -120,6 +120,10 @@
   .drop-zone { display: grid; justify-items: start; gap: 0.5rem; padding: 0; border: 0 }
   textarea { width: 100%; height: 12rem; field-sizing: fixed; font: 0.8rem/1.5 ui-monospace, monospace }
   footer .danger { margin-right: auto }
+  #marks-needed { flex-basis: 100%; text-align: end }
+
+  /* With nothing to say it takes no room, but stays where a screen reader is listening. */
+  #marks-needed:empty { position: absolute }
 
   /* The buttons stay in view while the rest scrolls. The shadow hides a focus ring's sides. */
   footer {

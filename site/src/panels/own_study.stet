@@ -8,7 +8,7 @@ import ../studies/names { is_unnamed, spelling_key }
 import ../studies/sheet { Sheet, read_sheet }
 import ../studies/spellings { Decision, can_be_measured, decisions_in, most_spellings, side_name }
 import ../wording
-import ./spelling_marks { SpellingMarks }
+import ./spelling_marks { MarksNeeded, SpellingMarks }
 
 const most_faults_listed = 20
 
@@ -141,6 +141,7 @@ pub view OwnStudyDialog(on.close, on.change) {
         <SpellingMarks spellings={@spellings} on.decide={decide(value)}/>
       }
       <footer>
+        <MarksNeeded spellings={@spellings}/>
         if not shelf.saved.sheet.is_empty() {
           <button
             type="button"

@@ -128,7 +128,7 @@ test "a sheet in which no date of copying was found says so, since its heading m
 test "a faulty sheet is explained, and isn't lost when the dialog is closed" {
   tab = open_tab("/")
   tab.click("Use your own")
-  expect tab.is_disabled("Measure them")
+  expect tab.is_disabled("Measure them") and tab.texts(css("#marks-needed")).join("") == ""
   faulty = "form,writer,region,composed\n,Ari,N,1400"
   tab.type("Quotations as CSV", faulty)
   expect tab.texts(css("#verdict")) == ["On line 2, “form” is blank."]
@@ -244,7 +244,7 @@ test "the buttons don't cover a mark that gets the focus, or the end of what scr
 
   tab.scroll_by(css(".own-study"), 0.0, 2000.0)
   wait(1s)
-  last = tab.bounding_box(css("#marks-needed"))
+  last = tab.bounding_box(css(".spelling-marks"))
   expect last.y + last.height <= tab.bounding_box(css(".own-study footer")).y
 }
 

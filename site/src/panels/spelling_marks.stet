@@ -2,8 +2,6 @@
 import ../studies/spellings { Decision, Mark, Spelling, can_be_measured }
 
 pub view SpellingMarks(spellings: [Spelling], on.decide: Decision) {
-  unmarked = spellings.count(it => it.mark is none)
-
   <fieldset class="spelling-marks">
     <legend>"Which form is each spelling?"</legend>
     for i, spelling in spellings key spelling.word {
@@ -36,10 +34,16 @@ pub view SpellingMarks(spellings: [Spelling], on.decide: Decision) {
       </div>
     }
   </fieldset>
+}
+
+// Why a sound sheet can't be measured yet. Any other sheet has no spellings.
+pub view MarksNeeded(spellings: [Spelling]) {
+  unmarked = spellings.count(it => it.mark is none)
+
   <p id="marks-needed" role="status">
     if unmarked > 0 {
       "{unmarked.with_noun("spelling has", "spellings have")} still to be marked."
-    } else if not can_be_measured(spellings) {
+    } else if not spellings.is_empty() and not can_be_measured(spellings) {
       "Mark at least one spelling older, and one newer."
     }
   </p>
