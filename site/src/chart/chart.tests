@@ -1,4 +1,7 @@
 import test_tabs { BrowserTab, css, open_tab, wait }
+import ../panels/pasting { tab_with }
+import ../rules/helpers { crowd, crowded, yearly }
+import ../rules/quotation { Quotation }
 
 with test_tabs
 
@@ -127,6 +130,41 @@ test "where the turning point is in a gap, zooming in to read still finds quotat
   tab.click("Zoom in to read")
   wait(2s)
   expect tab.count(css(".label.sentence")) >= 10
+}
+
+const sentence = "Þá reið hann til þings."
+
+fn tab_zoomed_in_on(quotations: [Quotation]) -> BrowserTab {
+  tab = tab_with(quotations.map(it => Quotation { ..it, text: sentence }))
+  tab.resize(1360, 900)
+  tab.set_frame_rate(5)
+  tab.click("Zoom in to read")
+  wait(2s)
+  tab
+}
+
+test "where no quotation is drawn at the turning point, zooming in to read goes to the nearest" {
+  set_time_limit(120s)
+  quarters = crowd(20, :older, "1350-1374")
+    + crowd(20, :older, "1375-1399")
+    + crowd(20, :newer, "1400-1424")
+    + crowd(20, :newer, "1425-1449")
+  centuries = crowd(40, :older, "1300-1399") + crowd(40, :newer, "1400-1499")
+  circa = crowd(200, :older, "1380-1400") + crowd(200, :newer, "1400-1420")
+  (quotations, years) =
+    each((quarters, "1407–1417"), (centuries, "1444–1454"), (circa, "1405–1415"))
+  tab = tab_zoomed_in_on(quotations)
+  expect tab.texts(css(".label.sentence")).has(sentence)
+  expect years_shown(tab) == years
+}
+
+test "it stays at the turning point if quotations are drawn there, however many" {
+  set_time_limit(120s)
+  plain = yearly(:older, "1300-1399") + yearly(:newer, "1400-1499")
+  both = crowded(25, :older, "1390-1409") + crowded(25, :newer, "1390-1409")
+  tab = tab_zoomed_in_on(each(plain, plain + both))
+  expect years_shown(tab) == "1395–1405"
+  expect tab.texts(css(".label.sentence")).has(sentence)
 }
 
 test "clicking a dot opens its quotation, and clicking bare chart closes it" {
