@@ -1,12 +1,15 @@
 // The main chart, with its legend, its axes and the controls that zoom it.
 import icons { Icon }
+import page
 import widgets/range_slider { Range }
 import ../desk
 import ../rules/years { Year }
 import ../wording
+import ./dots
 import ./layers { YearAxis }
 import ./lens
 import ./plot { Plot }
+import ./reading { view_to_read }
 import ./viewport { Viewport }
 
 pub view Chart() {
@@ -92,12 +95,15 @@ view ZoomButtons() {
   </button>
   <button
     class="primary small"
-    on.click={
-      if lens.can_zoom_out { lens.glide_to(lens.whole) } else { lens.read_around(place_to_read()) }
-    }
+    on.click={if lens.can_zoom_out { lens.glide_to(lens.whole) } else { zoom_in_to_read() }}
   >
     if lens.can_zoom_out { "Show all the years" } else { "Zoom in to read" }
   </button>
+}
+
+fn zoom_in_to_read() {
+  plot = page.rect("#plot") else panic("the chart is drawn above its buttons")
+  lens.glide_to(view_to_read(dots.all_marks, place_to_read(), lens.whole, plot.width))
 }
 
 // With no turning point to go to, this goes to the median quotation, which can't be in an empty

@@ -7,7 +7,7 @@ import ./labels
 import ./lens
 import ./marks { Weight }
 
-live all_marks = marks.marks(desk.quotations, desk.method, desk.analysis.country.curve)
+pub live all_marks = marks.marks(desk.quotations, desk.method, desk.analysis.country.curve)
 pub live shown_marks = marks.in_view(@all_marks, lens.shown).list()
 
 pub view Dots() {

@@ -6,9 +6,6 @@ import ./viewport { Viewport }
 
 const glide_ms = 900.0
 
-// How many years are shown on going in to read, unless the study is very short.
-const reading_years = 10.0
-
 var zoomed: Viewport? = none
 
 pub live whole = Viewport.around(desk.quotations, desk.method.late_copies)
@@ -39,10 +36,7 @@ pub fn follow(motion: Motion, pixels_wide: F64) {
   zoom(motion.scale, x: motion.x * per_pixel)
 }
 
-pub fn read_around(year: F64) {
-  width = min(reading_years, 0.4 * @whole.width())
-  glide_to(Viewport { from: year - width / 2.0, to: year + width / 2.0 }.kept_within(@whole))
-}
+pub fn read_around(year: F64) { glide_to(@whole.close_up(year)) }
 
 pub action glide_to(goal: Viewport) {
   restart if running

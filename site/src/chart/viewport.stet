@@ -5,6 +5,9 @@ import ../rules/years { Span }
 // The fewest years that can fill a chart.
 pub const narrowest = 4.0
 
+// How many years are shown on going in to read, unless the study is very short.
+const reading_years = 10.0
+
 pub data Viewport { from: F64, to: F64 }
 
 // All the years that the quotations cover, out to whole decades.
@@ -27,6 +30,12 @@ pub fn Viewport.zoomed(self, factor: F64, x: F64, whole: Viewport) -> Viewport {
   width = (@width() / max(factor, 0.000_1)).clamp(narrowest, whole.width())
   from = @year_at(x) - width * x / 100.0
   Viewport { from, to: from + width }.kept_within(whole)
+}
+
+// The part of this whole in which to read a year's quotations.
+pub fn Viewport.close_up(self, year: F64) -> Viewport {
+  width = min(reading_years, 0.4 * @width())
+  Viewport { from: year - width / 2.0, to: year + width / 2.0 }.kept_within(self)
 }
 
 pub fn Viewport.dragged(self, dx: F64, whole: Viewport) -> Viewport {
