@@ -18,6 +18,9 @@ quotations, writers and dates are invented, and no speaker has checked the sente
 
 - **Zoom** by the buttons, the slider, a double click, a pinch, Ctrl-scroll or the + and − keys. The
   dots become words, and then sentences. Click one, or a row of the last table, to read it in full.
+- **Zoom in to read** goes to the turning point, or to the median quotation if that isn't dated. If
+  there's no sentence to read there, it goes on to the nearest quotations that have room for one.
+  Each quotation is drawn once, at the middle of its years.
 - **Read a year's share** and its band by pointing at the chart, or by typing the year under it.
 - **By half-century** is a table of periods to print beside the chart. **Download table** saves it.
 - **Try to fool it** by duplicating a writer, forging late copies or burning the turning years.

@@ -10,6 +10,10 @@ import ./viewport { Viewport }
 pub const row_count = 18
 const reach_pixels = 14.0
 
+// The marks in the top and bottom rows are at least this far apart, so that even the most crowded
+// years have room for a few sentences.
+const outer_row_years = 6.0
+
 // Marks begin to settle into rows at a view this wide, and have settled at this part of that.
 const scattered_years = 260.0
 const settled_part = 0.42
@@ -70,7 +74,11 @@ fn assign_rows(edit all: List<Mark>) {
     border =
       (row_count * nearby.count(it => it.form == :older) / nearby.size).clamp(2, row_count - 2)
     (first, end) = if all[i].form == :older { (0, border) } else { (border, row_count) }
-    rows = List.filled_by(end - first, n => first + n)
+    rows = List.filled_by(end - first, n => first + n).filter(it => {
+      0 < it < row_count - 1
+        or last_used[it] < 0
+        or all[i].year - all[last_used[it]].year >= outer_row_years
+    })
 
     // Without the small shuffle, the marks would line up in stripes.
     row = rows.min_by(it => last_used[it] + (it * 7 + i * 3) % 5) else panic("each form has rows")
