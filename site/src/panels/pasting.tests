@@ -37,6 +37,15 @@ pub fn copied_late(is_copied: fn(Int) -> Bool) -> Text {
   })
 }
 
+pub fn long_s_sheet() -> Text {
+  plain_sheet(year => match year {
+    1300 => "ſva"
+    1350 => "Sva"
+    1301..=1399 => "sva"
+    else => "svo"
+  })
+}
+
 pub fn findings(tab: BrowserTab) -> List<Text> { tab.texts(css(".findings dd")) }
 
 pub const plain_findings: List<Text> = [

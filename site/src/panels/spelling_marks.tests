@@ -1,5 +1,7 @@
 import test_tabs { BrowserTab, css, open_tab, wait }
-import ./pasting { copied_late, findings, paste_sheet, plain_findings, plain_form, plain_sheet }
+import ./pasting {
+  copied_late, findings, long_s_sheet, paste_sheet, plain_findings, plain_form, plain_sheet,
+}
 
 with test_tabs
 
@@ -77,6 +79,31 @@ test "a space makes two spellings different" {
   tab = open_tab("/")
   measure_with(tab, plain_sheet(year => if year < 1400 { "á meðan" } else { "ámeðan" }), [])
   expect headline(tab) == ["ámeðan overtook á meðan around 1400."]
+}
+
+test "so does a long s, or a sharp one" {
+  (older, newer) = each(("ſem", "sem"), ("daß", "dass"))
+  tab = open_tab("/")
+  measure_with(tab, plain_sheet(year => if year < 1400 { older } else { newer }), [])
+  expect headline(tab) == ["{newer} overtook {older} around 1400."]
+}
+
+test "a long s is kept apart from a short one, in the marks, the table and the download" {
+  tab = open_tab("/")
+  tab.click("Use your own")
+  paste_sheet(tab, long_s_sheet())
+  expect tab.texts(css(".spelling")) == ["svo 100 rows", "sva 99 rows", "ſva 1 row"]
+  for mark in ["ſva older", "sva older", "svo newer"] {
+    expect tab.is_disabled("Measure them")
+    tab.click(mark)
+  }
+
+  tab.click("Measure them")
+  expect headline(tab) == ["svo overtook sva around 1400.", "Counted with sva: ſva"]
+  expect tab.texts(css("#quotations td:nth-child(2)"))[..2] == ["ſva", "sva"]
+  tab.click("Download CSV")
+  lines = tab.downloads()[0].body.utf8_lossy().lines()
+  expect ["ſva,", "sva,"].map(word => lines.count(it => it.starts_with(word))) == [1, 99]
 }
 
 test "two spellings come unmarked if either has only late copies, and one mark gives the other" {
