@@ -1,3 +1,4 @@
+import unicode
 import ../rules/years { Year }
 import ./sheet { read_sheet, write_study }
 
@@ -97,6 +98,29 @@ test "a download is the same study, whatever marks its spellings had in the othe
   sheet = read_sheet(write_study(study))
   kept = theirs.map(((word, mark)) => Decision { word: word.name, mark })
   expect study_of(sheet, marked(sheet, kept)) == study
+}
+
+test "any two letters that differ in lower case make two spellings, each with its own mark" {
+  // Folding a letter's case is what's likeliest to confuse it with others.
+  for code in 0x41..0x1_0000 {
+    letter = "{Char.of(code) else continue}"
+    folded = unicode.fold_full(letter)
+    if folded == letter { continue }
+    (first, second) = ("a{letter}a", "a{folded}a")
+    sheet =
+      read_sheet("form,writer,region,composed\n{first},A,N,1400\n{second},A,N,1400\nx,A,N,1400")
+    is_same = unicode.nfc(unicode.lower(first)) == unicode.nfc(second)
+    decided = marked(sheet, [
+      Decision { word: first, mark: :older },
+      Decision { word: second, mark: :newer },
+    ])
+    if is_same {
+      expect decided[0].word == first and decided[0].rows == 2
+    } else {
+      expect decided.map(it => (it.word, it.mark))
+        == [(first, :older), (second, :newer), ("x", none)]
+    }
+  }
 }
 
 test "a decision overrules the sheet's mark only while that stays as it was" {
