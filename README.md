@@ -36,7 +36,7 @@ quotations, writers and dates are invented, and no speaker has checked the sente
 
 | | |
 |-|-|
-| A name | Writers, regions, shelfmarks, spellings and headings that differ only in case, extra spaces or invisible characters are the same. In a shelfmark, spaces don't matter at all, even in a writer who's typed as "Anonymous (AM132 fol.)". Elsewhere they do, so "á meðan" and "ámeðan" are two spellings. Each is shown as its first row has it, leaving aside rows marked neither. |
+| A name | Writers, regions, shelfmarks, spellings and headings that differ only in case, extra spaces or invisible characters are the same. In a shelfmark, spaces don't matter at all, even in a writer who's typed as "Anonymous (AM132 fol.)". Elsewhere they do, so "á meðan" and "ámeðan" are two spellings. Spellings that differ in lower case are different, such as "ſem" and "sem", or "daß" and "dass", though in any other name those letters are the same. Each is shown as its first row has it, leaving aside rows marked neither. |
 | An unnamed writer | One that's blank, "?", "unknown", "anon", "anon." or "anonymous". One manuscript's unnamed quotations are one writer, such as "Anonymous (AM 132 fol.)", for every rule, experiment and limit. Those whose `manuscript` is blank, "?" or "unknown" have none, and are one writer, "Anonymous". A named writer stays one writer across manuscripts. |
 | An unplaced quotation | One whose region is blank, "?" or "unknown". It counts for the country and in no region, and not toward the 40. The regions' section says how many there are, after any experiments and leaving aside rows marked neither. Forgeries go in the study's regions, or are unplaced if it has none. |
 | A date | `1350` or `1325-1375`, from 800 to 2100. `1325-75` is 1325-1375, with the two digits in the start's century. `14th century` and `14. öld` are 1300-1399. `c. 1350` is 1340-1360, cut to 800-2100, within which the year itself must lie. `c`, `ca`, `ca.` and `um` mean the same, with or without the space, and before a range of years they change nothing. Case doesn't matter, and anything else is refused, even `c. 14th century`. A blank `copied` means an original. |
@@ -47,6 +47,7 @@ quotations, writers and dates are invented, and no speaker has checked the sente
 | Neither | Such a row is in the table as "Not counted", and in the download. The chart, the findings, the naive count and the experiments go on as if it were deleted. If it's from years that the chart doesn't reach, the table has it while the chart is zoomed out. |
 | A fault | A line that isn't well-formed CSV, or has no form, a date that's refused, a copy before its composition, another word in `counts as`, or a second, different mark for its spelling. The dialog lists the first 20, and says how many more there are. Nothing is measured until all are mended. For a sound sheet, it says how many rows are unnamed and unplaced, and names the columns that it ignores. |
 | A study kept before there were marks | It opens with the same newer form. If a `counts as` or `manuscript` column of its own would now get it refused, it opens without that column. |
+| A study kept when ſ was s | Spellings that were taken as one open on the side that they shared. It opens even if that makes more than 40, but the dialog won't measure it again until there are at most 40. |
 
 ## How it measures
 

@@ -3,8 +3,9 @@
 import json { Json }
 import storage
 import ./desk
+import ./rules/quotation { most_quotations }
 import ./studies/marking { marked, study_of }
-import ./studies/names { spelling_key }
+import ./studies/names { name_key }
 import ./studies/samples { Sample }
 import ./studies/sheet { Sheet, read_sheet }
 import ./studies/spellings { Decision, Spelling, decisions_in }
@@ -29,21 +30,33 @@ pub live choices =
 
 fn opened(kept: Saved) -> (Sheet, List<Spelling>)? {
   if kept.marks.is_empty() { return opened_without_marks(kept) }
-  sheet = read_sheet(kept.sheet) catch _ { return none }
-  (sheet, marked(sheet, kept.marks))
+  sheet = read_kept(kept) catch _ { return none }
+  (sheet, marked(sheet, kept.marks + shared_marks(sheet, kept.marks)))
+}
+
+// The page used to compare spellings as it does names, so one that was kept, such as "ſva", may now
+// be several. Those mustn't take the study past the limit on spellings.
+fn read_kept(kept: Saved, ignoring: [Text] = []) -> Sheet {
+  read_sheet(kept.sheet, ignoring: ignoring, spelling_limit: most_quotations)
+}
+
+// And each of them has the mark that they shared.
+fn shared_marks(sheet: Sheet, marks: [Decision]) -> List<Decision> {
+  by_name = Map.of(marks, it => (name_key(it.word), it))
+  sheet.spellings.filter_map(it => Decision { ..try by_name.get(name_key(it.word)), word: it.word })
 }
 
 // The page used to ignore these two columns, so nothing in them may lock the scholar out now.
 fn opened_without_marks(kept: Saved) -> (Sheet, List<Spelling>)? {
   new_columns: List<Text> = ["counts as", "manuscript"]
   for count in 0..=new_columns.size {
-    sheet = read_sheet(kept.sheet, ignoring: new_columns[..count]) catch _ { continue }
+    sheet = read_kept(kept, ignoring: new_columns[..count]) catch _ { continue }
     return (
       sheet,
       sheet.spellings.map(it => {
         Spelling {
           ..it,
-          mark: if spelling_key(it.word) == spelling_key(kept.newer) { :newer } else { :older },
+          mark: if name_key(it.word) == name_key(kept.newer) { :newer } else { :older },
         }
       }),
     )

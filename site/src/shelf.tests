@@ -1,5 +1,5 @@
 import test_tabs { BrowserTab, css, open_tab }
-import ./panels/pasting { each_year, paste_sheet, plain_form, plain_sheet }
+import ./panels/pasting { each_year, long_s_sheet, paste_sheet, plain_form, plain_sheet }
 
 with test_tabs
 
@@ -8,8 +8,12 @@ data Unmarked { sheet: Text, newer: Text }
 Unmarked is Json
 
 fn tab_that_kept(sheet: Str, newer: Str) -> BrowserTab {
+  tab_that_stored(json.encode(Unmarked { sheet, newer }))
+}
+
+fn tab_that_stored(text: Str) -> BrowserTab {
   tab = open_tab("/")
-  tab.store(:local, "own-study", json.encode(Unmarked { sheet, newer }))
+  tab.store(:local, "own-study", text)
   tab.reload()
   tab.click("Yours")
   tab
@@ -43,4 +47,60 @@ test "such a study opens even if its manuscripts would now be too many writers" 
   rows = List.filled_by(2_001, i => "\n{["ek", "eg"][i % 2]},Anonymous,N,1400,AM {i}")
   tab = tab_that_kept("form,writer,region,composed,manuscript{rows.join("")}", "eg")
   expect tab.texts(css("#writers tbody td:nth-child(-n + 2)")) == ["Anonymous", "2001"]
+}
+
+fn tab_that_marked(sheet: Str, marks: List<Decision>) -> BrowserTab {
+  tab_that_stored(json.encode(Saved { sheet, newer: "svo", marks }))
+}
+
+const long_s_marks: List<Decision> = [
+  Decision { word: "ſva", mark: :older },
+  Decision { word: "svo", mark: :newer },
+]
+
+test "a study that was kept when ſ was s opens with both spellings on the side that they shared" {
+  tab = if each(true, false) {
+    tab_that_marked(long_s_sheet(), long_s_marks)
+  } else {
+    tab_that_kept(long_s_sheet(), "svo")
+  }
+
+  expect tab.texts(css(".headline, .other-spellings li"))
+    == ["svo overtook sva around 1400.", "Counted with sva: ſva"]
+
+  // From then on, each has a mark of its own.
+  tab.click("Use your own")
+  expect ["ſva older", "sva older", "svo newer"].all(it => tab.is_checked(it))
+  tab.click("ſva neither")
+  tab.click("Measure them")
+  tab.reload()
+  tab.click("Yours")
+  expect tab.texts(css(".other-spellings li")) == ["Not counted: ſva"]
+
+  // And one that's added isn't given another's.
+  tab.click("Use your own")
+  paste_sheet(tab, long_s_sheet() + "\nſvo,Ari,N,1450")
+  expect tab.is_visible("1 spelling has still to be marked.")
+}
+
+test "that's so if they were the newer form, or overruled the sheet's mark on just one of them" {
+  sheet = "form,writer,region,composed,counts as\nſva,A,N,1400,\nsva,B,N,1400,older\nsvo,C,N,1300,"
+  overruled: List<Decision> = [
+    Decision { word: "ſva", mark: :newer, written: :older },
+    Decision { word: "svo", mark: :older },
+  ]
+  tab = if each(true, false) {
+    tab_that_marked(sheet, overruled)
+  } else {
+    tab_that_kept(sheet, "ſva")
+  }
+
+  expect tab.texts(css(".other-spellings .newer")) == ["sva", "ſva"]
+}
+
+test "such a study opens even if it now has more than 40 spellings" {
+  others = List.filled_by(38, i => Decision { word: "f{i}", mark: :neither })
+  sheet = long_s_sheet() + others.map(it => "\n{it.word},Ari,N,1400").join("")
+  expect tab_that_marked(sheet, long_s_marks + others).texts(css(".headline"))
+    == ["svo overtook sva around 1400."]
 }

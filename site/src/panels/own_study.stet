@@ -4,7 +4,7 @@ import uploads
 import widgets/dialog
 import ../shelf { Saved }
 import ../studies/marking { marked }
-import ../studies/names { is_unnamed, spelling_key }
+import ../studies/names { is_unnamed, name_key, spelling_key }
 import ../studies/sheet { Sheet, read_sheet }
 import ../studies/spellings { Decision, can_be_measured, decisions_in, most_spellings, side_name }
 import ../wording
@@ -57,7 +57,7 @@ fn pick(decisions: [Decision]) {
 }
 
 fn hear_paste(text: Str) {
-  if spelling_key(text.cut('\n').0).contains("counts as") { stop_overruling() }
+  if name_key(text.cut('\n').0).contains("counts as") { stop_overruling() }
 }
 
 fn rewrite(text: Text?) {

@@ -3,7 +3,7 @@ import ../rules/ledger { Ledger }
 import ../rules/quotation { Form, Quotation }
 import ../rules/votes { Method }
 import ../rules/years { first_year, last_year }
-import ./names { spelling_key, with_settled_names }
+import ./names { name_key, spelling_key, with_settled_names }
 import ./sheet { Sheet }
 import ./spellings { Decision, Mark, Spelling, can_be_measured, side_name }
 import ./study { Study }
@@ -43,7 +43,8 @@ fn has_votes(sheet: Sheet, spelling: Spelling) -> Bool {
 // from turning the change round. If the votes can't say, it's the later in the alphabet, so that it
 // never depends on which row comes first.
 fn likely_newer(quotations: [Quotation], a: Str, b: Str) -> Text {
-  (older, newer) = if spelling_key(a) < spelling_key(b) { (a, b) } else { (b, a) }
+  is_in_order = (name_key(a), spelling_key(a)) < (name_key(b), spelling_key(b))
+  (older, newer) = if is_in_order { (a, b) } else { (b, a) }
   guess = quotations.map(it => Quotation {
     ..it,
     form: if it.spelling == newer { :newer } else { :older },

@@ -33,6 +33,8 @@ test "a tie goes to the first in the Icelandic alphabet, whichever row is first"
     ("maðr", "mannr"),
     ("þú", "æ"),
     ("ök", "ǫk"),
+    ("ſva", "svo"),
+    ("sva", "ſva"),
   )
   expect newer_name(["{first},Ari", "{second},Jón"]) == first
   expect newer_name(["{second},Jón", "{first},Ari"]) == first
@@ -109,7 +111,7 @@ test "any two letters that differ in lower case make two spellings, each with it
     (first, second) = ("a{letter}a", "a{folded}a")
     sheet =
       read_sheet("form,writer,region,composed\n{first},A,N,1400\n{second},A,N,1400\nx,A,N,1400")
-    is_same = unicode.nfc(unicode.lower(first)) == unicode.nfc(second)
+    is_same = unicode.nfc(unicode.lower(first)) == unicode.nfc(unicode.lower(second))
     decided = marked(sheet, [
       Decision { word: first, mark: :older },
       Decision { word: second, mark: :newer },

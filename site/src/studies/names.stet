@@ -6,26 +6,31 @@ import ../rules/quotation { Quotation }
 const unknown_words: List<Text> = ["", "?", "unknown"]
 const unknown_writers: List<Text> = ["", "?", "unknown", "anon", "anon.", "anonymous"]
 
-// Two headings, forms or names are the same if they differ only in case, in spacing, or in
-// characters that aren't drawn, such as a soft hyphen.
-pub fn spelling_key(typed: Str) -> Text {
-  visible = Text.from_chars(typed.char_list().filter(it => not unicode.is_default_ignorable(it)))
-  unicode.name_key(tidied(visible))
+// Two headings or names are the same if they differ only in case, in extra spaces, or in characters
+// that aren't drawn, such as a soft hyphen.
+pub fn name_key(typed: Str) -> Text { unicode.name_key(visible(typed)) }
+
+// So are two spellings. But a name's key also reads "ſ" as "s" and "ß" as "ss", and here that may
+// be the very change that's being studied.
+pub fn spelling_key(typed: Str) -> Text { unicode.nfc(unicode.lower(visible(typed))) }
+
+fn visible(typed: Str) -> Text {
+  tidied(Text.from_chars(typed.char_list().filter(it => not unicode.is_default_ignorable(it))))
 }
 
 // Catalogues space one shelfmark in many ways, so there the spaces don't matter at all.
-fn shelfmark_key(typed: Str) -> Text { spelling_key(unicode.words(typed).join("")) }
+fn shelfmark_key(typed: Str) -> Text { name_key(unicode.words(typed).join("")) }
 
 // Nor do they in a writer who's named after a manuscript, as by `anonymous`.
 fn writer_key(typed: Str) -> Text {
-  key = spelling_key(typed)
+  key = name_key(typed)
   shelfmark = key.strip_prefix("anonymous (")?.strip_suffix(")") else return key
   "anonymous ({shelfmark_key(shelfmark)})"
 }
 
 pub fn tidied(typed: Str) -> Text { unicode.words(typed).map(word => "{word}").join(" ") }
 
-pub fn is_unnamed(writer: Str) -> Bool { unknown_writers.has(spelling_key(writer)) }
+pub fn is_unnamed(writer: Str) -> Bool { unknown_writers.has(name_key(writer)) }
 
 // The one writer of all of a manuscript's unnamed quotations.
 pub fn anonymous(manuscript: Text?) -> Text {
@@ -74,7 +79,7 @@ pub fn with_settled_names(typed: [Quotation], first: [Quotation] = []) -> List<Q
   var roll = Roll {
     spellings: Names(spelling_key, []),
     writers: Names(writer_key, unknown_writers),
-    regions: Names(spelling_key, unknown_words),
+    regions: Names(name_key, unknown_words),
     manuscripts: Names(shelfmark_key, unknown_words),
   }
 

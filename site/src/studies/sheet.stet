@@ -5,7 +5,7 @@ import ../rules/quotation { Quotation, most_quotations }
 import ../rules/years { first_year, last_year }
 import ./dates { Date }
 import ./lines { Line, read_lines }
-import ./names { anonymous, spelling_key, tidied, with_settled_names }
+import ./names { anonymous, name_key, spelling_key, tidied, with_settled_names }
 import ./spellings { Mark, Spelling, most_spellings, spellings_in }
 import ./study { Study }
 
@@ -30,7 +30,8 @@ pub data Sheet {
   ignored: List<Text>,
 }
 
-pub fn read_sheet(text: Str, ignoring: [Text] = []) -> Sheet fails Problem {
+pub fn read_sheet(text: Str, ignoring: [Text] = [], spelling_limit: Int = most_spellings) -> Sheet
+    fails Problem {
   lines = read_lines(text, most_quotations + 1)
   headings = lines.first() else Line { number: 1 }
   columns: List<Text> = read_headings(headings).map(it => if ignoring.has(it) { "" } else { it })
@@ -55,7 +56,7 @@ pub fn read_sheet(text: Str, ignoring: [Text] = []) -> Sheet fails Problem {
   }
 
   spellings = spellings_in(quotations, marks)
-  if spellings.size > most_spellings { fail too_many(most_spellings, "spellings") }
+  if spellings.size > spelling_limit { fail too_many(spelling_limit, "spellings") }
   if spellings.size < 2 {
     fail Problem("Every row has the same form, and a change needs two.")
   }
@@ -67,7 +68,7 @@ fn Problem.new(fault: Str) -> Problem { Problem { faults: [fault] } }
 
 fn read_headings(line: Line) -> List<Text> {
   if line.fault is some(reason) { fail Problem(on_line(line, reason)) }
-  columns = line.cells.map(spelling_key)
+  columns = line.cells.map(name_key)
   var seen = Set<Text>()
   for name in columns {
     if not name.is_empty() and not seen.add(name) {
@@ -128,7 +129,7 @@ fn Row.require_cell(self, column: Str) {
 fn read_mark(row: Row, edit marks: Map<Text, Mark>) {
   typed = row.cell("counts as")
   if typed.is_empty() { return }
-  mark = Mark.from_name(spelling_key(typed))
+  mark = Mark.from_name(name_key(typed))
     else fail LineFault { reason: "“counts as” has “{typed}”, and not older, newer or neither" }
   word = row.cell("form")
   first = marks.get_or_insert(spelling_key(word), mark)

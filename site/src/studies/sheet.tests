@@ -291,6 +291,13 @@ test "a space still tells other names apart" {
     and study.rows[0].region != study.rows[1].region
 }
 
+test "a long s doesn't tell writers, regions or manuscripts apart" {
+  study = read_study(
+    "form,writer,region,composed,manuscript\nek,Þorſteinn,Auſtur,1400,Iſl. 1\neg,Þorsteinn,Austur,1400,Isl. 1"
+  )
+  expect Set.of(study.rows.map(it => (it.writer, it.region, it.manuscript))).size == 1
+}
+
 test "each anonymous manuscript counts toward the limit on writers" {
   expect problem(catalogue(List.filled_by(4_000, i => "?,AM {i / 2}"))) == "none"
   expect problem(catalogue(List.filled_by(2_001, i => "?,AM {i}")))

@@ -2,7 +2,7 @@
 import json { Json }
 import unicode
 import ../rules/quotation { Quotation }
-import ./names { spelling_key }
+import ./names { name_key, spelling_key }
 
 pub const most_spellings = 40
 
@@ -63,13 +63,15 @@ pub fn side_name(spellings: [Spelling], mark: Mark) -> Text? {
 
   side = spellings.filter(it => it.mark == mark)
   most = (try side.max_by(it => it.writers)).writers
-  side.filter(it => it.writers == most).min_by(it => place_in_alphabet(it.word))?.word
+  side
+    .filter(it => it.writers == most)
+    .min_by(it => (place_in_alphabet(it.word), spelling_key(it.word)))?.word
 }
 
-// Signs such as a point come before the alphabet, and other letters after it.
+// Signs such as a point come before the alphabet, and other letters after it. A long s is an s.
 fn place_in_alphabet(word: Str) -> List<(Int, Char)> {
   letters = alphabet.char_list()
-  spelling_key(word).char_list().map(c => {
+  name_key(word).char_list().map(c => {
     (letters.find(c) else if unicode.is_letter(c) { letters.size } else { -1 }, c)
   })
 }
