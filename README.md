@@ -182,6 +182,8 @@ These are proved of a sheet that's been read, in site/src/studies.
 
 - **"c." reaches just ten years each way,** within 800-2100, a century is just its hundred years, and
   a short range ends in the century in which it starts. Recognizing them in a cell is only tested.
+- **No mark is guessed without evidence.** If neither of two spellings has been given a mark, they
+  only come marked if each has a quotation that isn't a late copy. Which way round is only tested.
 - **A sheet becomes a study** just when every spelling is marked, with at least one older and one
   newer. A side's name is one of its spellings, and none of the others has more writers. Counting
   those writers, and breaking a tie, are only tested.
@@ -203,6 +205,9 @@ cover reading a sheet, and they end before anything is drawn.
 - That a rise starts before it turns, and turns before it ends.
 - Reading and writing CSV, listing its faults, matching names, telling what's unnamed or unplaced,
   which mark a spelling gets, and keeping a study in the browser.
+- That respacing a shelfmark changes no writer, and so no finding, and that spellings that differ in
+  lower case stay apart.
+- That "Zoom in to read" ends on a sentence, on a chart that's at least 290 pixels wide.
 - That a download gives the same study in another browser.
 - Showing the table's counts to a tenth, that its download is what's shown, and that zooming and
   smoothing leave it alone. That it changes no curve or finding has no claim: they don't read it.

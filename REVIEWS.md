@@ -1,5 +1,7 @@
 # Reviews
 
+Of the bugs below, the first review's 1 and 3 and the second's 1, 3 and 4 have since been fixed.
+
 ## 2027-01-09, at af9c987
 
 I drove the built page in Chromium, and found four bugs.

@@ -38,6 +38,7 @@ test "the second study's turning point is declined" {
   expect tab.texts(css(".headline")) == ["eg overtook ek, but the evidence can’t say when."]
   expect tab.texts(css("#turning dd"))
     == ["Not dated", "It falls in a gap in the evidence, 1401–1447."]
+  expect tab.texts(css("#duration .figure")) == ["142 years"]
   expect tab.texts(css("#lead dd"))
     == ["No clear leader", "No region can be shown to have turned first."]
 }
