@@ -33,18 +33,17 @@ proof fn a_full_rise_holds_a_clean_one(points: [Point], level: Percent, first: I
     }
   } by {
     if are_never_negative(points) and is_clean_rise(points, level, split) {
+      // If it came sooner, the curve's very first point would be below 20% too.
       if split <= first {
-        // The first point would be below 20% too.
         a_lower_level_is_reached_first(points[first], 20, level)
         a_lower_level_is_reached_first(points[0], level, 20)
       }
 
+      // And if it came later, a point after the last would be at 80%.
       if last < split {
         a_lower_level_is_reached_first(points[last], level, 80)
         a_lower_level_is_reached_first(points[split], 80, level)
       }
-
-      prove first < split <= last
     }
   }
 }
