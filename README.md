@@ -29,8 +29,8 @@ quotations, writers and dates are invented, and no speaker has checked the sente
   such study, of up to 10,000 quotations, 2,000 writers, 40 regions and 40 spellings, whatever their
   marks. At that size, measuring takes a second or two, or about six if the dates span centuries and
   each writer is in several regions. **Download CSV** gives an example. The page asks before a
-  reload, a file or another tab's sheet would throw your quotations away. The dialog's buttons stay
-  in view while the rest of it scrolls, and if marks are wanting, so does a line that says so.
+  reload, a file or another tab's sheet would throw your quotations away, except as the known bugs
+  say. The dialog's buttons stay in view while the rest of it scrolls, and if marks are wanting, so does a line that says so.
 
 ## How it reads a sheet
 
@@ -42,7 +42,7 @@ quotations, writers and dates are invented, and no speaker has checked the sente
 | A date | `1350` or `1325-1375`, from 800 to 2100. `1325-75` is 1325-1375, with the two digits in the start's century. `14th century` and `14. öld` are 1300-1399. `c. 1350` is 1340-1360, cut to 800-2100, within which the year itself must lie. `c`, `ca`, `ca.` and `um` mean the same, with or without the space, and before a range of years they change nothing. Case doesn't matter, and anything else is refused, even `c. 14th century`. A blank `copied` means an original. |
 | Showing a date | A century, a short range or a date with `c.` is shown and downloaded as typed, and the card adds its years. Every rule goes by those years. |
 | A mark | Each spelling is marked older, newer or neither. Nothing is measured until all are marked, with at least one older and one newer. More than two come unmarked. Of just two, the one whose votes fall later comes marked newer, with late copies set aside. If either has only late copies, both come unmarked, under any setting. But if one has a side already, the other comes on the other side. Marks are kept with the study, stay with their spellings when the sheet is edited, and can be changed in the dialog. |
-| `counts as` | It marks a spelling, and a blank there gives no mark. The download has it. A mark that's changed in the dialog overrules it, until that spelling's `counts as` is changed, or a sheet that marks it is opened or pasted in with its headings. |
+| `counts as` | It marks a spelling, and a blank there gives no mark. The download has it. A mark that's changed in the dialog overrules it, until that spelling's `counts as` is changed, or a sheet that marks it is opened as a file, or text is pasted whose first line has the words "counts as". |
 | A side's name | Its spelling that the most writers in the sheet use, late copies included. A tie goes to the first in the Icelandic alphabet. The other spellings are listed under the headline. |
 | Neither | Such a row is in the table as "Not counted", and in the download. The chart, the findings, the naive count and the experiments go on as if it were deleted. If it's from years that the chart doesn't reach, the table has it while the chart is zoomed out. |
 | A fault | A line that isn't well-formed CSV, or has no form, a date that's refused, a copy before its composition, another word in `counts as`, or a second, different mark for its spelling. The dialog lists the first 20, and says how many more there are. Nothing is measured until all are mended. For a sound sheet, it says how many rows are unnamed and unplaced, and names the columns that it ignores. |
@@ -89,6 +89,22 @@ Those rules have limits.
 - **A contrived sheet can stall the page.** If leaving out each of hundreds of writers leaves
   exactly two votes in some 25 years, the slow, exact count runs for each. Such a sheet of 5,810
   rows froze it for nearly a minute.
+- **The smoothing sets a short duration.** A change that happens overnight is said to take 11, 22 or
+  36 years, at ±15, ±30 or ±50.
+- **Thin early evidence counts as none.** With an ek every 15 years before 1400, and an eg in each
+  year from then on, the curve starts in 1400, and the page says that it doesn't show the change.
+- **A new study inherits the last one's marks.** After ek → eg, a sheet of eg and ég comes with eg
+  marked newer and ég older.
+- **A result that goes from mixed to "doesn't show" without one writer can still survive.**
+- **A mixed region that starts high is listed first.**
+
+Three bugs are known, and haven't been fixed.
+
+- **A tab whose sheet was too large to keep can replace another tab's study without asking.**
+- **A paste is taken for a whole sheet if its first line has the words "counts as".** So a row with
+  those words in its translation undoes the marks that overruled the sheet's, and a whole sheet that
+  starts with a blank line doesn't.
+- **Forgeries are never composed after 2000,** though the list of experiments may give later years.
 
 ## The table by half-century
 
