@@ -101,6 +101,9 @@ test "that's so if they were the newer form, or overruled the sheet's mark on ju
 test "such a study opens even if it now has more than 40 spellings" {
   others = List.filled_by(38, i => Decision { word: "f{i}", mark: :neither })
   sheet = long_s_sheet() + others.map(it => "\n{it.word},Ari,N,1400").join("")
-  expect tab_that_marked(sheet, long_s_marks + others).texts(css(".headline"))
-    == ["svo overtook sva around 1400."]
+  tab = tab_that_marked(sheet, long_s_marks + others)
+  expect tab.texts(css(".headline")) == ["svo overtook sva around 1400."]
+  tab.click("Use your own")
+  expect tab.texts(css("#verdict")) == ["The page can measure at most 40 spellings."]
+  expect tab.is_disabled("Measure them")
 }

@@ -163,3 +163,52 @@ test "a region that always had the newer form leads one that turns" {
   tab = tab_with(yearly(:newer, "1300-1499", region: "N") + turning_in(1400, region: "S"))
   expect tab.texts(css("#lead dd")) == ["N", "It turned at least 99 years before the next."]
 }
+
+test "a change overnight turns in its own year under any smoothing, which sets how long it took" {
+  (smoothing, band, length, ends) = each(
+    ("±15 years", "1396 to 1404", "11 years", "From 20% (1394) to 80% (1405)."),
+    ("±50 years", "1393 to 1407", "36 years", "From 20% (1382) to 80% (1418)."),
+  )
+  tab = tab_with(turning_in(1400))
+  tab.click(smoothing)
+  expect dates(tab) == ["1400", "The band allows {band}.", length, ends]
+}
+
+test "a band can be open at either end, or at both" {
+  rising_to_half = yearly(:older, "1300-1499") + yearly(:newer, "1400-1499")
+  thin_before = crowd(2, :older, "1380")
+    + crowd(2, :older, "1390")
+    + yearly(:newer, "1400-1495").filter(it => it.composed.from % 5 == 0)
+  thin_throughout = (yearly(:older, "1380-1399") + yearly(:newer, "1400-1420")).filter(
+    it => it.composed.from % 8 == 4
+  )
+  (quotations, year, band) = each(
+    (rising_to_half, "1429", "The band allows any year from 1405 on."),
+    (thin_before, "1396", "The band allows any year up to 1413."),
+    (thin_throughout, "1400", "The band is too wide to rule out any year."),
+  )
+  expect dates(tab_with(quotations))[..2] == [year, band]
+}
+
+test "writers far from a change don't hide that it's in a gap" {
+  tab = tab_with(
+    turning_in(1400).filter(it => not (1385 <= it.composed.from <= 1419)) + early_newer("N")
+  )
+  expect tab.texts(css(".headline")) == ["eg overtook ek, but the evidence can’t say when."]
+  expect dates(tab)[1..3] == ["It falls in a gap in the evidence, 1384–1420.", "At most 37 years"]
+  expect tab.texts(css("#survival .figure")) == ["It survives"]
+}
+
+test "a region leads a mixed one that passed half earlier, but fell back for good" {
+  south = yearly(:older, "1300-1499", region: "S") + crowded(2, :newer, "1350-1389", region: "S")
+  tab = tab_with(turning_in(1400) + south)
+  expect tab.texts(css(".region h3, .region p"))
+    == ["N", "Turned in 1400. The band allows 1394 to 1406.", "S", "Not dated. {both_ways}"]
+  expect tab.texts(css("#lead dd")) == ["N", "It turned at least 99 years before the next."]
+}
+
+test "a mixed curve that starts high is “mostly newer”, whoever is left out" {
+  tab = tab_with(dipping("S") + turning_in(1380))
+  expect tab.texts(css("#spread-turning li span:not(.bar)"))
+    == ["mixed, mostly newer", "620 writers"]
+}

@@ -174,3 +174,10 @@ test "the longest table has all its rows, and fits a phone however long the form
   expect not tab.overflows_horizontally(css("#half-centuries"))
   expect not tab.overflows_horizontally(css("html"))
 }
+
+test "a range that's typed with a long dash counts as any other, and is shown as any other" {
+  tab = tab_showing("{headings}\nek,Ari,N,1325—1375,\nek,Jón,N,1325—75,\neg,Helga,N,c. 1400—1410,")
+  wait(1s)
+  expect tab.texts(css("#quotations td:nth-child(5)")) == ["1325–1375", "1325—75", "c. 1400—1410"]
+  expect lines(tab)[1..4] == ["1300–1349,1,0,0%", "1350–1399,1,0,0%", "1400–1449,0,1,100%"]
+}

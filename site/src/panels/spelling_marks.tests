@@ -238,3 +238,12 @@ test "a changed mark overrules the sheet's, through edits, until the sheet is br
 
   expect tab.is_checked("e. neither")
 }
+
+test "of two spellings that are equally early, the later by character codes comes marked newer" {
+  (older, newer) = each(("sem", "ſem"), ("jeg", "ég"))
+  (first, second) = each((older, newer), (newer, older))
+  tab = open_tab("/")
+  tab.click("Use your own")
+  paste_sheet(tab, "form,writer,region,composed\n{first},Ari,N,1400\n{second},Jón,N,1400")
+  expect tab.is_checked("{newer} newer") and tab.is_checked("{older} older")
+}
