@@ -67,7 +67,7 @@ pub fn smooth_by(smoothing: Smoothing) { @smoothing = smoothing }
 pub fn can_try(experiment: Experiment) -> Bool {
   added = match experiment {
     :duplicate(writer) => @quotations.count(it => it.writer == writer)
-    :forge(_) => forgery_count
+    :forge(_, _) => forgery_count
     :leave_out(_) | :burn(_) => 0
   }
 

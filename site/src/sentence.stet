@@ -5,7 +5,7 @@ import ./rules/quotation { Quotation }
 import ./studies/names { name_key, spelling_key }
 
 pub view Sentence(quotation: Quotation) {
-  (before, word, after) = split_at_word(quotation.text, desk.study.spelling(quotation))
+  (before, word, after) = split_at_word(quotation.text, quotation.spelling)
 
   <span lang="is">{before}<b class={desk.study.mark(quotation).name}>{word}</b>{after}</span>
 }

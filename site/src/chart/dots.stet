@@ -70,7 +70,7 @@ pub view Labels(on.press: Int) {
       style.width="{label.width.round_to(2)}%"
     >
       match label.detail {
-        :word => <span lang="is" class={quotation.form.name}>{desk.study.spelling(quotation)}</span>
+        :word => <span lang="is" class={quotation.form.name}>{quotation.spelling}</span>
         :sentence => <Sentence quotation={quotation}/>
       }
     </div>

@@ -37,10 +37,12 @@ pub view Word(form: Form) {
 }
 
 pub view OtherSpellings() {
-  if desk.study.others.is_empty() { return }
+  others = desk.study.other_spellings()
+
+  if others.is_empty() { return }
   <ul class="other-spellings">
     for mark in Mark.all {
-      words = desk.study.others.keys().filter(it => desk.study.others.get(it) == mark)
+      words = others.filter(it => desk.study.marks.get(it) == mark)
       if words.is_empty() { continue }
       <li>
         match mark {

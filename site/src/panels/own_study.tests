@@ -371,7 +371,7 @@ test "a sheet that's reordered, and has duplicates and late copies all through i
   before = tab.texts(css(".findings dd, .region p, .spreads li"))
   study = Sample.we.study()
   padded = study.rows.reversed().flat_map(it => {
-    forged = Quotation { ..copied_in(it, "2050"), form: :newer }
+    forged = Quotation { ..copied_in(it, "2050"), form: :newer, spelling: study.newer }
     List.filled(if it.writer == "Ari Hákonarson" { 7 } else { 1 }, it) + [forged]
   })
 
@@ -412,4 +412,22 @@ test "quotations that the browser has no room to keep are still measured" {
   tab.set_storage_full(true)
   bring(tab, century())
   expect tab.texts(css(".headline")) == ["eg overtook ek around 1400."]
+}
+
+test "a quotation that's open, and forgeries, give way to another tab's study of other words" {
+  first = open_tab("/")
+  first.set_frame_rate(5)
+  bring(first, century())
+  first.click("Forge 200 late copies")
+  first.click(css("#quotations tbody tr:first-child button"))
+  wait(2s)
+  first.type(css("[aria-label='The quotations'] input[type=search]"), "Forger 1")
+  wait(1s)
+  expect first.texts(css("#quotations tbody tr:first-child td"))[..3] == ["eg", "eg", "Forger 1"]
+
+  bring(open_tab("/"), century().replace("ek,", "vér,").replace("eg,", "við,"))
+  wait(1s)
+  expect first.texts(css(".headline")) == ["við overtook vér around 1400."]
+  expect first.texts(css("#quotations td:nth-child(1)"))[0] == "vér"
+  expect first.count(css("#quotation, .tried li")) == 0
 }

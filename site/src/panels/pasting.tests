@@ -61,6 +61,6 @@ pub const plain_findings: List<Text> = [
 
 pub fn tab_with(quotations: List<Quotation>) -> BrowserTab {
   tab = open_tab("/")
-  bring(tab, write_study(Study { older: "ek", newer: "eg", about: "", rows: quotations }))
+  bring(tab, write_study(Study.of_pair("ek", "eg", "", quotations)))
   tab
 }

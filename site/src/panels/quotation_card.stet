@@ -22,8 +22,8 @@ pub view QuotationCard() {
     if not quotation.translation.is_empty() { <p class="muted">{quotation.translation}</p> }
     <dl>
       // The sentence may be from an edition that spells it otherwise.
-      if not desk.study.others.is_empty() {
-        <dt>"Spelling"</dt><dd lang="is">{desk.study.spelling(quotation)}</dd>
+      if not desk.study.other_spellings().is_empty() {
+        <dt>"Spelling"</dt><dd lang="is">{quotation.spelling}</dd>
       }
       <dt>"Writer"</dt><dd>{quotation.writer}</dd>
       if quotation.manuscript is some(shelfmark) { <dt>"Manuscript"</dt><dd>{shelfmark}</dd> }

@@ -94,7 +94,7 @@ fn row_of(index: Int) -> QuotationRow {
   QuotationRow {
     index,
     text: quotation.text,
-    form: desk.study.spelling(quotation),
+    form: quotation.spelling,
     writer: quotation.writer,
     manuscript: quotation.manuscript,
     region: quotation.region,

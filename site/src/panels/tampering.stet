@@ -18,7 +18,7 @@ pub view Experiments() {
     <ExperimentButton experiment={@prolific.map(it => Experiment.duplicate(it))}>
       <Icon name={icons.copy_plus}/>"Duplicate the busiest writer"
     </ExperimentButton>
-    <ExperimentButton experiment={@early_years.map(it => Experiment.forge(it))}>
+    <ExperimentButton experiment={@early_years.map(it => Experiment.forge(it, desk.study.newer))}>
       <Icon name={icons.feather}/>"Forge {forgery_count} late copies"
     </ExperimentButton>
     <ExperimentButton experiment={@fire.map(it => Experiment.burn(it))}>
@@ -97,7 +97,7 @@ fn describe(experiment: Experiment) -> Text {
   match experiment {
     :duplicate(writer) => "Duplicated {writer}"
     :leave_out(writer) => "Left out {writer}"
-    :forge(span) => "Forged texts of {span.text()}"
+    :forge(span, _) => "Forged texts of {span.text()}"
     :burn(span) => "Burned {span.text()}"
   }
 }

@@ -11,7 +11,7 @@ pub type Experiment =
   | duplicate(writer: Text)
   | leave_out(writer: Text)
   // Adds late copies, by as many new writers, that put the newer form in these years.
-  | forge(Span)
+  | forge(years: Span, spelling: Text)
   | burn(Span)  // Removes everything that may have been composed or copied in these years.
 
 pub fn tampered(quotations: [Quotation], experiment: Experiment) -> List<Quotation> {
@@ -21,7 +21,7 @@ pub fn tampered(quotations: [Quotation], experiment: Experiment) -> List<Quotati
   }
 
   claim if experiment is :leave_out(writer) { result == all_but(quotations, writer) }
-  claim if experiment is :forge(_) {
+  claim if experiment is :forge(_, _) {
     counted(result, :set_aside) == counted(quotations, :set_aside)
       and result.size == quotations.size + 200
   }
@@ -31,8 +31,8 @@ pub fn tampered(quotations: [Quotation], experiment: Experiment) -> List<Quotati
   match experiment {
     :duplicate(writer) => quotations + quotations.filter(it => it.writer == writer)
     :leave_out(writer) => quotations.filter(it => it.writer != writer)
-    :forge(span) =>
-      quotations + forgeries(span, Set.of(quotations.filter_map(it => it.region)).keys())
+    :forge(span, spelling) =>
+      quotations + forgeries(span, spelling, Set.of(quotations.filter_map(it => it.region)).keys())
     :burn(span) => quotations.filter(it => not is_burned(it, span))
   }
 }
@@ -72,7 +72,7 @@ pub fn after_all(quotations: [Quotation], experiments: [Experiment]) -> Aftermat
   Aftermath { quotations: current, skipped }
 }
 
-fn forgeries(span: Span, regions: [Text]) -> List<Quotation> {
+fn forgeries(span: Span, spelling: Str, regions: [Text]) -> List<Quotation> {
   claim result.size == forgery_count and every it in result { it.is_late_copy() }
 
   var forged = List<Quotation>()
@@ -84,6 +84,7 @@ fn forgeries(span: Span, regions: [Text]) -> List<Quotation> {
       region: if regions.is_empty() { none } else { regions[i % regions.size] },
       composed: Span { from: year, to: year },
       copied: Span { from: year + forgery_delay, to: year + forgery_delay },
+      spelling,
     })
   }
 

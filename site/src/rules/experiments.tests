@@ -19,7 +19,7 @@ test "duplicating a writer, again and again, changes nothing in any region" (
 
 test "forged late copies change nothing in any region" (sketches: List<Sketch>, years: Span) {
   quotations = sketched(sketches) + [quote("Ari", :older, "1400")]
-  forged = tampered(quotations, :forge(years))
+  forged = tampered(quotations, :forge(years, "eg"))
   expect forged.size == quotations.size + 200
   expect Analysis(forged, Method {}, :medium) == Analysis(quotations, Method {}, :medium)
 }

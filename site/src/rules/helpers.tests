@@ -6,7 +6,8 @@ import ./years { Span }
 pub fn span(text: Str) -> Span { Span.read(text) else panic("that isn't a span") }
 
 pub fn quote(writer: Str, form: Form, date: Str, region: Text? = "North") -> Quotation {
-  Quotation { form, writer, region, composed: span(date), copied: span(date) }
+  spelling = if form == :older { "ek" } else { "eg" }
+  Quotation { form, writer, region, composed: span(date), copied: span(date), spelling }
 }
 
 pub fn copied_in(quotation: Quotation, date: Str) -> Quotation {

@@ -10,16 +10,16 @@ pub const most_quotations = 10_000
 pub type Form = older | newer
 
 // The dates are as they were written. In a writer's own manuscript, `copied` is the same as
-// `composed`. No rule reads the fields from `text` on.
+// `composed`. No rule reads the fields from `spelling` on.
 pub data Quotation {
   form: Form,
   writer: Text,
   region: Text?,  // An unplaced quotation has none, and counts only for the country.
   composed: Span,
   copied: Span,
+  spelling: Text,
   text: Text = "",
   translation: Text = "",
-  spelling: Text? = none,  // In a study, it's none if it's the one that its form is named by.
   manuscript: Text? = none,
   composed_wording: Text? = none,  // Such as "c. 1350", if it wasn't typed as just its years.
   copied_wording: Text? = none,

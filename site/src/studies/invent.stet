@@ -26,6 +26,10 @@ pub data History {
   zealot: Zealot? = none,
 }
 
+fn History.word(self, form: Form) -> Str {
+  if form == :newer { @newer } else { @older }
+}
+
 // One writer who leaves a great many quotations, all in the newer form.
 pub data Zealot { name: Text, region: Text, years: Span, count: Int }
 
@@ -78,6 +82,7 @@ fn career(
       region: province.name,
       composed,
       copied,
+      spelling: history.word(form),
       text,
       translation,
     })
@@ -96,6 +101,7 @@ fn outpouring(edit rng: Rng, history: History, zealot: Zealot) -> List<Quotation
       region: zealot.region,
       composed,
       copied: composed,
+      spelling: history.newer,
       text,
       translation,
     }
@@ -122,9 +128,8 @@ fn prompt_copy(edit rng: Rng, composed: Span) -> Span {
 fn sentence(edit rng: Rng, history: History, form: Form) -> (Text, Text) {
   opening = history.openings[rng.below(history.openings.size)]
   ending = phrases.endings[rng.below(phrases.endings.size)]
-  word = if form == :newer { history.newer } else { history.older }
   (
-    "{opening.icelandic.replace("_", word)}{ending.icelandic}.",
+    "{opening.icelandic.replace("_", history.word(form))}{ending.icelandic}.",
     "{opening.english}{ending.english}.",
   )
 }

@@ -70,26 +70,19 @@ pub fn study_of(sheet: Sheet, spellings: [Spelling]) -> Study? {
 
   if not can_be_measured(spellings) { return none }
   (older, newer) = (try side_name(spellings, :older), try side_name(spellings, :newer))
-  var others = Map<Text, Mark>()
-  for it in spellings {
-    if it.word != older and it.word != newer and it.mark is some(mark) { others[it.word] = mark }
-  }
+  marks = Map.of(spellings, it => (it.word, it.mark else panic("every spelling is marked")))
 
   // A row that's marked neither mustn't even decide how a writer or a region is spelled.
   var counted = List<Quotation>()
   for i, it in sheet.quotations {
-    if others.get(it.spelling else "") != :neither { counted.push(sheet.typed[i]) }
+    if marks.get(it.spelling) != :neither { counted.push(sheet.typed[i]) }
   }
 
-  rows = with_settled_names(sheet.typed, first: counted).map(it => {
-    word = it.spelling else panic("each row of a sheet has its spelling")
-    Quotation {
-      ..it,
-      form: if word == newer or others.get(word) == :newer { :newer } else { :older },
-      spelling: if others.has(word) { word } else { none },
-    }
+  rows = with_settled_names(sheet.typed, first: counted).map(it => Quotation {
+    ..it,
+    form: if marks.get(it.spelling) == :newer { :newer } else { :older },
   })
 
   about = "Your own quotations, which stay in this browser."
-  Study { older, newer, about, rows, others }
+  Study { older, newer, about, rows, marks }
 }

@@ -68,7 +68,7 @@ fn Roll.named(edit self, typed: Quotation) -> Quotation {
     ..typed,
     writer,
     region: @regions.spelling(typed.region else ""),
-    spelling: @spellings.spelling(typed.spelling else ""),
+    spelling: @spellings.spelling(typed.spelling) else panic("no spelling is unknown"),
     manuscript,
   }
 }

@@ -18,7 +18,7 @@ table about(sample: Sample) -> Str {
 }
 
 pub fn Sample.study(self) -> Study {
-  Study { older: @older, newer: @newer, about: about(self), rows: invent.invent(history(self)) }
+  Study.of_pair(@older, @newer, about(self), invent.invent(history(self)))
 }
 
 fn history(sample: Sample) -> History {

@@ -36,7 +36,8 @@ test "the third study's lead rests on one writer" {
 test "every invented quotation has its own form in it, and was copied after it was composed" {
   study = each(Sample.all).study()
   for quotation in study.rows {
-    expect quotation.text.contains(" {study.word(quotation.form)} ")
+    expect quotation.spelling == study.word(quotation.form)
+    expect quotation.text.contains(" {quotation.spelling} ")
     expect quotation.composed.from <= quotation.copied.from and quotation.copied.to < 1920
   }
 }

@@ -184,7 +184,7 @@ pub fn write_study(study: Study) -> Text {
   for it in study.rows {
     copied = if it.is_original() { "" } else { it.copied.text() }
     writer.write_row([
-      study.spelling(it),
+      it.spelling,
       if it.writer == anonymous(it.manuscript) { "" } else { it.writer },
       it.region else "",
       it.composed_wording else it.composed.text(),

@@ -28,13 +28,7 @@ test "a study reads back as it was written" {
 
 test "a text that looks like a formula is disarmed in the file, and comes back whole" {
   tricky = Quotation { ..quote("Ari", :older, "1400"), text: "=1+1, \"ek\"" }
-  study = Study {
-    older: "ek",
-    newer: "eg",
-    about: "",
-    rows: [tricky, quote("Ari", :newer, "1500")],
-  }
-
+  study = Study.of_pair("ek", "eg", "", [tricky, quote("Ari", :newer, "1500")])
   expect write_study(study).contains("'=1+1")
   expect read_study(write_study(study)).rows == study.rows
 }
@@ -47,7 +41,7 @@ test "a sheet may have semicolons, any order of columns, blank rows and careless
   expect (study.older, study.newer) == ("Ek", "eg")
   expect study.rows == [
     copied_in(quote("Jón Arason", :newer, "1500-1520"), "1650"),
-    quote("Jón Arason", :older, "1400"),
+    Quotation { ..quote("Jón Arason", :older, "1400"), spelling: "Ek" },
   ]
 }
 

@@ -21,7 +21,7 @@ pub Decision is Json
 
 // The commonest come first. `written` has the sheet's marks, by each spelling's key.
 pub fn spellings_in(quotations: [Quotation], written: Map<Text, Mark>) -> List<Spelling> {
-  all = quotations.group_by(it => it.spelling else "").map((word, own) => Spelling {
+  all = quotations.group_by(it => it.spelling).map((word, own) => Spelling {
     word,
     rows: own.size,
     writers: Set.of(own.map(it => it.writer)).size,

@@ -2,30 +2,37 @@
 import ../rules/quotation { Form, Quotation }
 import ./spellings { Mark }
 
-// `older` and `newer` are the spellings that name the two forms, and `others` has the rest. `rows`
-// is in the sheet's order, and includes those that are marked neither, whose form means nothing.
+// `older` and `newer` are the spellings that name the two forms. A row's mark is that of its
+// spelling in `marks`, which has those two as well. `rows` is in the sheet's order, and includes
+// those that are marked neither, whose form is never read.
 pub data Study {
   older: Text,
   newer: Text,
   about: Text,
   rows: List<Quotation>,
-  others: Map<Text, Mark> = Map(),
+  marks: Map<Text, Mark>,
+}
+
+// A study in which each form has just one spelling.
+pub fn Study.of_pair(older: Str, newer: Str, about: Str, take rows: List<Quotation>) -> Study {
+  var marks = Map<Text, Mark>()
+  marks[older] = :older
+  marks[newer] = :newer
+  Study { older, newer, about, rows, marks }
+}
+
+pub fn Study.mark(self, row: Quotation) -> Mark {
+  @marks.get(row.spelling) else panic("each of a study's spellings is marked")
 }
 
 // All that's measured, drawn or experimented on.
 pub fn Study.evidence(self) -> List<Quotation> {
-  claim result
-    == @rows.filter(it => not (it.spelling is some(word) and @others.get(word) == :neither))
+  claim result == @rows.filter(it => @marks.get(it.spelling) != :neither)
 
   @rows.filter(it => @mark(it) != :neither)
 }
 
 pub fn Study.uncounted(self) -> List<Quotation> { @rows.filter(it => @mark(it) == :neither) }
-
-pub fn Study.mark(self, row: Quotation) -> Mark {
-  if row.spelling is some(word) and @others.get(word) == :neither { return :neither }
-  if row.form == :older { :older } else { :newer }
-}
 
 pub fn Study.word(self, form: Form) -> Str {
   match form {
@@ -34,6 +41,7 @@ pub fn Study.word(self, form: Form) -> Str {
   }
 }
 
-pub fn Study.spelling(self, quotation: Quotation) -> Text {
-  quotation.spelling else @word(quotation.form)
+// The spellings that don't name a form.
+pub fn Study.other_spellings(self) -> List<Text> {
+  @marks.keys().filter(it => it != @older and it != @newer)
 }
