@@ -7,6 +7,7 @@ import ./rules/quotation { Quotation }
 import ./rules/trials { Finding, Trial }
 import ./rules/votes { Method, whole }
 import ./rules/years { Span }
+import ./studies/rows { Row, writer_count }
 
 // A short answer, and a sentence that backs it up.
 pub data Answer { figure: Text, detail: Text }
@@ -203,8 +204,7 @@ pub fn counting(quotation: Quotation, all: [Quotation], method: Method) -> Text 
   }
 }
 
-pub fn extent(quotations: [Quotation]) -> Text {
-  writers = Set.of(quotations.map(it => it.writer)).size
-  late = quotations.count(it => it.is_late_copy())
-  "{quotations.size.with_noun("quotation", "quotations")} by {writers.with_noun("writer", "writers")}, with {late.with_noun("late copy", "late copies")}"
+pub fn extent(rows: [Row]) -> Text {
+  (writers, late) = (writer_count(rows), rows.count(it => it.is_late_copy()))
+  "{rows.size.with_noun("quotation", "quotations")} by {writers.with_noun("writer", "writers")}, with {late.with_noun("late copy", "late copies")}"
 }

@@ -4,7 +4,7 @@ import uploads
 import widgets/dialog
 import ../shelf { Saved }
 import ../studies/marking { marked }
-import ../studies/names { is_unnamed, name_key, spelling_key }
+import ../studies/names { name_key, spelling_key }
 import ../studies/sheet { Sheet, read_sheet }
 import ../studies/spellings { Decision, can_be_measured, decisions_in, most_spellings, side_name }
 import ../wording
@@ -216,11 +216,10 @@ view Faults(faults: [Text]) {
 }
 
 view Contents(sheet: Sheet) {
-  quotations = sheet.quotations
-  unnamed = sheet.typed.count(it => is_unnamed(it.writer))
-  unplaced = quotations.count(it => it.region is none)
+  unnamed = sheet.rows.count(it => it.is_unnamed)
+  unplaced = sheet.rows.count(it => it.region is none)
 
-  <p>"Found {wording.extent(quotations)}."</p>
+  <p>"Found {wording.extent(sheet.rows)}."</p>
   <p>
     "{unnamed.with_noun("row is", "rows are")} unnamed, and "
     "{unplaced.with_noun("is", "are")} unplaced."
@@ -235,7 +234,7 @@ view Contents(sheet: Sheet) {
       "{wording.listed(sheet.ignored)}."
     </p>
   }
-  if quotations.all(it => it.is_original()) {
+  if sheet.rows.all(it => it.is_original()) {
     <p>
       "Every one counts as an original. If some are copies, their dates need a column headed "
       <b>"copied"</b> "."

@@ -30,12 +30,16 @@ pub spec fn Quotation.allows(self, year: Int) -> Bool { @composed.from <= year <
 
 pub fn Quotation.is_original(self) -> Bool { @copied == @composed }
 
-// Where the dates are ranges, a copy is late if any reading of them makes it so.
 pub fn Quotation.is_late_copy(self) -> Bool {
   claim if @copied.from - @composed.to > 50 { result }
   claim result == (@copied != @composed and @copied.to - @composed.from > 50)
 
-  not @is_original() and @copied.to - @composed.from > late_copy_years
+  is_copied_late(@composed, @copied)
+}
+
+// Where the dates are ranges, a copy is late if any reading of them makes it so.
+pub fn is_copied_late(composed: Span, copied: Span) -> Bool {
+  copied != composed and copied.to - composed.from > late_copy_years
 }
 
 // The two dates, less the years that the other rules out. They're read in the hottest loop, so a

@@ -1,11 +1,11 @@
 // Turns a sheet into a study, by the marks on its spellings.
 import ../rules/ledger { Ledger }
-import ../rules/quotation { Form, Quotation }
 import ../rules/votes { Method }
 import ../rules/years { first_year, last_year }
-import ./names { name_key, spelling_key, with_settled_names }
+import ./names { name_key, spelling_key }
+import ./rows { Row, quotations_of }
 import ./sheet { Sheet }
-import ./spellings { Decision, Mark, Spelling, can_be_measured, side_name }
+import ./spellings { Decision, Mark, Spelling, can_be_measured, pair_marks, side_name }
 import ./study { Study }
 
 // The sheet's spellings, with their marks. Only a pair of spellings gets any by suggestion.
@@ -14,7 +14,7 @@ pub fn marked(sheet: Sheet, decisions: [Decision]) -> List<Spelling> {
   claim if (every it in sheet.spellings { it.decided(decisions).mark is none })
       and (any it in result { it.mark is not none }) {
     every spelling in sheet.spellings {
-      any it in sheet.quotations { it.spelling == spelling.word and not it.is_late_copy() }
+      any it in sheet.rows { it.spelling == spelling.word and not it.is_late_copy() }
     }
   }
 
@@ -22,7 +22,7 @@ pub fn marked(sheet: Sheet, decisions: [Decision]) -> List<Spelling> {
   [first, second] = spellings else return spellings
   is_first_newer = match (first.mark, second.mark) {
     (none, none) if has_votes(sheet, first) and has_votes(sheet, second) =>
-      likely_newer(sheet.quotations, first.word, second.word) == first.word
+      likely_newer(sheet.rows, first.word, second.word) == first.word
     (some(:newer), none) | (none, some(:older)) => true
     (some(:older), none) | (none, some(:newer)) => false
     else => return spellings
@@ -36,21 +36,16 @@ pub fn marked(sheet: Sheet, decisions: [Decision]) -> List<Spelling> {
 
 // Late copies have no say in the suggestion, whatever the scholar has chosen to do with them.
 fn has_votes(sheet: Sheet, spelling: Spelling) -> Bool {
-  sheet.quotations.any(it => it.spelling == spelling.word and not it.is_late_copy())
+  sheet.rows.any(it => it.spelling == spelling.word and not it.is_late_copy())
 }
 
 // The form whose votes fall later on average. Going by votes keeps a prolific writer or a late copy
 // from turning the change round. If the votes can't say, it's the later in the alphabet, so that it
 // never depends on which row comes first.
-fn likely_newer(quotations: [Quotation], a: Str, b: Str) -> Text {
+fn likely_newer(rows: [Row], a: Str, b: Str) -> Text {
   is_in_order = (name_key(a), spelling_key(a)) < (name_key(b), spelling_key(b))
   (older, newer) = if is_in_order { (a, b) } else { (b, a) }
-  guess = quotations.map(it => Quotation {
-    ..it,
-    form: if it.spelling == newer { :newer } else { :older },
-  })
-
-  ledger = Ledger(guess, Method {})
+  ledger = Ledger(quotations_of(rows, pair_marks(older, newer)), Method {})
   var older_years = 0.0, newer_years = 0.0
   for year in first_year..=last_year {
     tally = ledger.between(year, year)
@@ -71,18 +66,6 @@ pub fn study_of(sheet: Sheet, spellings: [Spelling]) -> Study? {
   if not can_be_measured(spellings) { return none }
   (older, newer) = (try side_name(spellings, :older), try side_name(spellings, :newer))
   marks = Map.of(spellings, it => (it.word, it.mark else panic("every spelling is marked")))
-
-  // A row that's marked neither mustn't even decide how a writer or a region is spelled.
-  var counted = List<Quotation>()
-  for i, it in sheet.quotations {
-    if marks.get(it.spelling) != :neither { counted.push(sheet.typed[i]) }
-  }
-
-  rows = with_settled_names(sheet.typed, first: counted).map(it => Quotation {
-    ..it,
-    form: if marks.get(it.spelling) == :newer { :newer } else { :older },
-  })
-
   about = "Your own quotations, which stay in this browser."
-  Study { older, newer, about, rows, marks }
+  Study { older, newer, about, rows: quotations_of(sheet.rows, marks), marks }
 }

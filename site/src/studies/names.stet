@@ -1,6 +1,5 @@
 // Which of a sheet's names are the same, and which name nobody and nowhere.
 import unicode
-import ../rules/quotation { Quotation }
 
 // These name no region, and no manuscript.
 const unknown_words: List<Text> = ["", "?", "unknown"]
@@ -30,59 +29,40 @@ fn writer_key(typed: Str) -> Text {
 
 pub fn tidied(typed: Str) -> Text { unicode.words(typed).map(word => "{word}").join(" ") }
 
-pub fn is_unnamed(writer: Str) -> Bool { unknown_writers.has(name_key(writer)) }
-
 // The one writer of all of a manuscript's unnamed quotations.
 pub fn anonymous(manuscript: Text?) -> Text {
   if manuscript is some(shelfmark) { "Anonymous ({shelfmark})" } else { "Anonymous" }
 }
 
-// Gives each name its first spelling, so that "Jón" and "JÓN " can't have a vote each.
-pub type Names {
+// A name as it was typed, less its extra spaces. Two that have the same `id` are the same name.
+pub data Name { id: Text, typed: Text }
+
+// Reads one kind of name. Working out a key is slow, so it remembers each cell that it has read.
+pub type NameReader {
   key_of: fn(Str) -> Text,
-  by_key: Map<Text, Text?> = Map(),
-  as_typed: Map<Text, Text?> = Map(),
+  unknown: List<Text> = [],
+  by_cell: Map<Text, Name?> = Map(),
 }
 
-// The `unknown` words name nothing.
-pub fn Names.new(take key_of: fn(Str) -> Text, unknown: [Text]) -> Names {
-  Names { key_of, by_key: Map.of(unknown, word => (word, none)) }
+pub fn NameReader.for_spellings() -> NameReader { NameReader { key_of: spelling_key } }
+
+pub fn NameReader.for_writers() -> NameReader {
+  NameReader { key_of: writer_key, unknown: unknown_writers }
 }
 
-pub fn Names.spelling(edit self, typed: Str) -> Text? {
-  if @as_typed.get(typed) is some(known) { return known }
-  name = @by_key.get_or_insert(@key_of(typed), tidied(typed))
-  @as_typed[typed] = name
+pub fn NameReader.for_regions() -> NameReader {
+  NameReader { key_of: name_key, unknown: unknown_words }
+}
+
+pub fn NameReader.for_manuscripts() -> NameReader {
+  NameReader { key_of: shelfmark_key, unknown: unknown_words }
+}
+
+// This is none if the cell names nothing.
+pub fn NameReader.read(edit self, cell: Str) -> Name? {
+  if @by_cell.get(cell) is some(known) { return known }
+  id = @key_of(cell)
+  name: Name? = if @unknown.has(id) { none } else { Name { id, typed: tidied(cell) } }
+  @by_cell[cell] = name
   name
-}
-
-type Roll { spellings: Names, writers: Names, regions: Names, manuscripts: Names }
-
-fn Roll.named(edit self, typed: Quotation) -> Quotation {
-  manuscript = @manuscripts.spelling(typed.manuscript else "")
-
-  // It's looked up too, so that a writer who's typed as "Anonymous (AM 132 fol.)" is the same one.
-  unnamed = anonymous(manuscript)
-  writer = @writers.spelling(typed.writer) else @writers.spelling(unnamed) else unnamed
-  Quotation {
-    ..typed,
-    writer,
-    region: @regions.spelling(typed.region else ""),
-    spelling: @spellings.spelling(typed.spelling) else panic("no spelling is unknown"),
-    manuscript,
-  }
-}
-
-// Takes quotations whose spellings, writers, regions and manuscripts are as they were typed. A
-// name that's in `first` takes its spelling from there.
-pub fn with_settled_names(typed: [Quotation], first: [Quotation] = []) -> List<Quotation> {
-  var roll = Roll {
-    spellings: Names(spelling_key, []),
-    writers: Names(writer_key, unknown_writers),
-    regions: Names(name_key, unknown_words),
-    manuscripts: Names(shelfmark_key, unknown_words),
-  }
-
-  for it in first { _ = roll.named(it) }
-  typed.map(it => roll.named(it))
 }

@@ -1,11 +1,12 @@
 // Reads and writes a study as CSV, with a row for each quotation.
 import csv
 import unicode
-import ../rules/quotation { Quotation, most_quotations }
+import ../rules/quotation { most_quotations }
 import ../rules/years { first_year, last_year }
 import ./dates { Date }
 import ./lines { Line, read_lines }
-import ./names { anonymous, name_key, spelling_key, tidied, with_settled_names }
+import ./names { Name, NameReader, anonymous, name_key, tidied }
+import ./rows { Row, region_count, writer_count }
 import ./spellings { Mark, Spelling, most_spellings, spellings_in }
 import ./study { Study }
 
@@ -20,15 +21,8 @@ pub data Problem { faults: List<Text> }
 
 type LineFault { reason: Text }
 
-// Each quotation has its spelling, but its form means nothing until the spellings are marked.
-// `typed` has the same rows with their names as they were typed, and `ignored` names the columns
-// that aren't read.
-pub data Sheet {
-  quotations: List<Quotation>,
-  typed: List<Quotation>,
-  spellings: List<Spelling>,
-  ignored: List<Text>,
-}
+// `ignored` names the columns that aren't read.
+pub data Sheet { rows: List<Row>, spellings: List<Spelling>, ignored: List<Text> }
 
 pub fn read_sheet(text: Str, ignoring: [Text] = [], spelling_limit: Int = most_spellings) -> Sheet
     fails Problem {
@@ -36,32 +30,25 @@ pub fn read_sheet(text: Str, ignoring: [Text] = [], spelling_limit: Int = most_s
   headings = lines.first() else Line { number: 1 }
   columns: List<Text> = read_headings(headings).map(it => if ignoring.has(it) { "" } else { it })
   if lines.size - 1 > most_quotations { fail too_many(most_quotations, "quotations") }
-  var typed = List<Quotation>(), marks = Map<Text, Mark>(), faults = List<Text>()
+  var reader = RowReader {}, rows = List<Row>(), faults = List<Text>()
   for line in lines[1..] {
-    typed.push(read_row(Row(line, columns), edit marks) catch LineFault(fault) {
+    rows.push(reader.read(Cells(line, columns)) catch LineFault(fault) {
       faults.push(on_line(line, fault.reason))
       continue
     })
   }
 
   if not faults.is_empty() { fail Problem { faults } }
-  quotations = with_settled_names(typed)
-  if quotations.is_empty() { fail Problem("There are no quotations under the headings.") }
-  if Set.of(quotations.map(it => it.writer)).size > most_writers {
-    fail too_many(most_writers, "writers")
-  }
-
-  if Set.of(quotations.filter_map(it => it.region)).size > most_regions {
-    fail too_many(most_regions, "regions")
-  }
-
-  spellings = spellings_in(quotations, marks)
+  if rows.is_empty() { fail Problem("There are no quotations under the headings.") }
+  if writer_count(rows) > most_writers { fail too_many(most_writers, "writers") }
+  if region_count(rows) > most_regions { fail too_many(most_regions, "regions") }
+  spellings = spellings_in(rows, reader.written)
   if spellings.size > spelling_limit { fail too_many(spelling_limit, "spellings") }
   if spellings.size < 2 {
     fail Problem("Every row has the same form, and a change needs two.")
   }
 
-  Sheet { quotations, spellings, typed, ignored: ignored_columns(lines, columns) }
+  Sheet { rows, spellings, ignored: ignored_columns(lines, columns) }
 }
 
 fn Problem.new(fault: Str) -> Problem { Problem { faults: [fault] } }
@@ -98,78 +85,96 @@ fn ignored_columns(lines: [Line], columns: [Text]) -> List<Text> {
   ignored
 }
 
-type Row { cells: [Text], columns: [Text] }
+type Cells { cells: [Text], columns: [Text] }
 
-fn Row.new(line: Line, columns: [Text]) -> Row {
+fn Cells.new(line: Line, columns: [Text]) -> Cells {
   if line.fault is some(reason) { fail LineFault { reason } }
   if line.cells.size != columns.size {
     cells = line.cells.size.with_noun("cell", "cells")
     fail LineFault { reason: "the row has {cells}, and the headings have {columns.size}" }
   }
 
-  Row { cells: line.cells, columns }
+  Cells { cells: line.cells, columns }
 }
 
-fn Row.cell(self, column: Str) -> Text {
+fn Cells.get(self, column: Str) -> Text {
   at = @columns.find(column) else return ""
   unicode.trim(csv.unescape_formula(@cells[at]))
 }
 
-fn Row.date(self, column: Str) -> Date {
-  typed = @cell(column)
+fn Cells.date(self, column: Str) -> Date {
+  typed = @get(column)
   Date.read(typed) else fail LineFault {
     reason: "“{typed}” isn’t a date from {first_year} to {last_year}, such as 1350, c. 1350, 1325-75 or 14th century",
   }
 }
 
-fn Row.require_cell(self, column: Str) {
-  if @cell(column).is_empty() { fail LineFault { reason: "“{column}” is blank" } }
+fn Cells.require_filled(self, column: Str) {
+  if @get(column).is_empty() { fail LineFault { reason: "“{column}” is blank" } }
 }
 
-fn read_mark(row: Row, edit marks: Map<Text, Mark>) {
-  typed = row.cell("counts as")
-  if typed.is_empty() { return }
-  mark = Mark.from_name(name_key(typed))
-    else fail LineFault { reason: "“counts as” has “{typed}”, and not older, newer or neither" }
-  word = row.cell("form")
-  first = marks.get_or_insert(spelling_key(word), mark)
-  if mark != first {
-    fail LineFault {
-      reason: "“{word}” is marked {mark.name}, but a line above marks it {first.name}",
-    }
-  }
+// Reads a sheet's rows from the top. `words` has each spelling as it was first typed, by its id,
+// and `written` has the marks under "counts as", by those words.
+type RowReader {
+  spellings: NameReader = NameReader.for_spellings(),
+  writers: NameReader = NameReader.for_writers(),
+  regions: NameReader = NameReader.for_regions(),
+  manuscripts: NameReader = NameReader.for_manuscripts(),
+  words: Map<Text, Text> = Map(),
+  written: Map<Text, Mark> = Map(),
 }
 
-fn read_row(row: Row, edit marks: Map<Text, Mark>) -> Quotation {
-  row.require_cell("form")
+fn RowReader.read(edit self, cells: Cells) -> Row {
+  cells.require_filled("form")
+  form = @spellings.read(cells.get("form")) else panic("any word is a spelling")
+  spelling = @words.get_or_insert(form.id, form.typed)
 
   // The mark is read before the dates, so that a faulty date can't hide a clash further down.
-  read_mark(row, edit marks)
-  row.require_cell("composed")
-  composed = row.date("composed")
-  copied = if row.cell("copied").is_empty() {
+  @read_mark(cells, spelling)
+  cells.require_filled("composed")
+  composed = cells.date("composed")
+  copied = if cells.get("copied").is_empty() {
     Date { years: composed.years }
   } else {
-    row.date("copied")
+    cells.date("copied")
   }
 
   if copied.years.to < composed.years.from {
     fail LineFault { reason: "it’s copied before it was composed" }
   }
 
-  Quotation {
-    form: :older,
-    writer: row.cell("writer"),
-    region: row.cell("region"),
-    composed: composed.years,
-    copied: copied.years,
-    text: row.cell("text"),
-    translation: row.cell("translation"),
-    spelling: row.cell("form"),
-    manuscript: row.cell("manuscript"),
-    composed_wording: composed.wording,
-    copied_wording: copied.wording,
+  manuscript = @manuscripts.read(cells.get("manuscript"))
+  named = @writers.read(cells.get("writer"))
+  Row {
+    spelling,
+    writer: named else @unnamed_writer(manuscript),
+    is_unnamed: named is none,
+    region: @regions.read(cells.get("region")),
+    manuscript,
+    composed,
+    copied,
+    text: cells.get("text"),
+    translation: cells.get("translation"),
   }
+}
+
+fn RowReader.read_mark(edit self, cells: Cells, spelling: Str) {
+  typed = cells.get("counts as")
+  if typed.is_empty() { return }
+  mark = Mark.from_name(name_key(typed))
+    else fail LineFault { reason: "“counts as” has “{typed}”, and not older, newer or neither" }
+  first = @written.get_or_insert(spelling, mark)
+  if mark != first {
+    fail LineFault {
+      reason: "“{cells.get("form")}” is marked {mark.name}, but a line above marks it {first.name}",
+    }
+  }
+}
+
+// It's read as any writer is, so that one who's typed as "Anonymous (AM 132 fol.)" is the same one.
+fn RowReader.unnamed_writer(edit self, manuscript: Name?) -> Name {
+  typed = anonymous(manuscript?.typed)
+  @writers.read(typed) else Name { id: "", typed }
 }
 
 fn on_line(line: Line, reason: Str) -> Text { "On line {line.number}, {reason}." }

@@ -1,4 +1,5 @@
 import ../rules/helpers { Few, copied_in, quote }
+import ../rules/quotation { Quotation }
 import ./spellings { Decision }
 import ./marking { marked, study_of }
 import ./samples { Sample }

@@ -1,8 +1,8 @@
 // A sheet's spellings, and which form each is marked as.
 import json { Json }
 import unicode
-import ../rules/quotation { Quotation }
 import ./names { name_key, spelling_key }
+import ./rows { Row, writer_count }
 
 pub const most_spellings = 40
 
@@ -19,13 +19,13 @@ pub data Spelling { key word: Text, rows: Int, writers: Int, written: Mark?, mar
 pub data Decision { word: Text, mark: Mark, written: Mark? = none }
 pub Decision is Json
 
-// The commonest come first. `written` has the sheet's marks, by each spelling's key.
-pub fn spellings_in(quotations: [Quotation], written: Map<Text, Mark>) -> List<Spelling> {
-  all = quotations.group_by(it => it.spelling).map((word, own) => Spelling {
+// The commonest come first. `written` has the sheet's marks, by their words.
+pub fn spellings_in(rows: [Row], written: Map<Text, Mark>) -> List<Spelling> {
+  all = rows.group_by(it => it.spelling).map((word, own) => Spelling {
     word,
     rows: own.size,
-    writers: Set.of(own.map(it => it.writer)).size,
-    written: written.get(spelling_key(word)),
+    writers: writer_count(own),
+    written: written.get(word),
   })
 
   all.sorted_by(it => -it.rows)
@@ -42,6 +42,13 @@ pub fn Spelling.decided(self, decisions: [Decision]) -> Spelling {
 
 pub fn decisions_in(spellings: [Spelling]) -> List<Decision> {
   spellings.filter_map(it => Decision { word: it.word, mark: try it.mark, written: it.written })
+}
+
+pub fn pair_marks(older: Str, newer: Str) -> Map<Text, Mark> {
+  var marks = Map<Text, Mark>()
+  marks[older] = :older
+  marks[newer] = :newer
+  marks
 }
 
 pub fn can_be_measured(spellings: [Spelling]) -> Bool {

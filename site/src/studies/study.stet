@@ -1,6 +1,6 @@
 // One word's two forms, and the quotations that show them.
 import ../rules/quotation { Form, Quotation }
-import ./spellings { Mark }
+import ./spellings { Mark, pair_marks }
 
 // `older` and `newer` are the spellings that name the two forms. A row's mark is that of its
 // spelling in `marks`, which has those two as well. `rows` is in the sheet's order, and includes
@@ -15,10 +15,7 @@ pub data Study {
 
 // A study in which each form has just one spelling.
 pub fn Study.of_pair(older: Str, newer: Str, about: Str, take rows: List<Quotation>) -> Study {
-  var marks = Map<Text, Mark>()
-  marks[older] = :older
-  marks[newer] = :newer
-  Study { older, newer, about, rows, marks }
+  Study { older, newer, about, rows, marks: pair_marks(older, newer) }
 }
 
 pub fn Study.mark(self, row: Quotation) -> Mark {
