@@ -5,6 +5,7 @@ import ./rules/curve { Curve }
 import ./rules/lead { Lead }
 import ./rules/quotation { Quotation }
 import ./rules/trials { Finding, Trial }
+import ./rules/turning { Turning }
 import ./rules/votes { Method, whole }
 import ./rules/years { Span }
 import ./studies/rows { Row, writer_count }
@@ -41,26 +42,29 @@ pub fn when(crossing: Crossing) -> Text {
     :in_gap(from, to) => "in the gap of {from}–{to}"
     :before_evidence(year) => "by {year}"
     :not_reached(year) => "not by {year}"
-    :mixed_from(_) => "mixed, mostly newer"
-    :mixed_until(_) => "mixed, mostly older"
     :no_evidence => "too little evidence"
   }
 }
 
+pub fn when_turned(turned: Turning) -> Text {
+  if not turned.is_mixed { return when(turned.crossing) }
+  if turned.crossing is :before_evidence(_) { "mixed, mostly newer" } else { "mixed, mostly older" }
+}
+
 pub fn turning(series: Series) -> Answer {
-  match series.turning {
+  if series.turning.is_mixed { return undated("The curve crosses half both ways.") }
+  match series.turning.crossing {
     :dated(year) => Answer { figure: "{year}", detail: allowed(series.plausible_years()) }
     :in_gap(from, to) => undated("It falls in a gap in the evidence, {from}–{to}.")
     :before_evidence(year) => undated("It isn’t seen after the evidence begins, in {year}.")
     :not_reached(year) => undated("It isn’t seen before the evidence ends, in {year}.")
-    :mixed_from(_) | :mixed_until(_) => undated("The curve crosses half both ways.")
     :no_evidence => undated("There are too few writers, too far apart.")
   }
 }
 
 pub fn regional_turning(series: Series) -> Text {
   answer = turning(series)
-  "{if series.turning is :dated(_) { "Turned in " } else { "" }}{answer.figure}. {answer.detail}"
+  "{if series.turning.crossing is :dated(_) { "Turned in " } else { "" }}{answer.figure}. {answer.detail}"
 }
 
 fn undated(reason: Str) -> Answer { Answer { figure: "Not dated", detail: reason } }
@@ -96,8 +100,8 @@ pub fn duration(rise: Rise) -> Answer {
 pub fn leader(lead: Lead) -> Text { lead.region() else "No clear leader" }
 
 pub fn leadership(analysis: Analysis, lead: Lead) -> Answer {
-  compared = analysis.regions.filter(it => it.series.turning != :no_evidence)
-  is_exact = compared.all(it => it.series.turning is :dated(_))
+  compared = analysis.regions.filter(it => it.series.turning.crossing != :no_evidence)
+  is_exact = compared.all(it => it.series.turning.crossing is :dated(_))
   detail = match lead {
     :led(name, margin) => {
       caveat = if analysis.is_band_ahead(name) {
@@ -122,7 +126,7 @@ pub fn leadership(analysis: Analysis, lead: Lead) -> Answer {
 // A region that has counted quotations, but no curve, may have turned before the leader.
 fn left_out(analysis: Analysis) -> Text {
   thin = analysis.regions.filter(
-    it => it.series.turning == :no_evidence and it.series.ledger.total().writers > 0
+    it => it.series.turning.crossing == :no_evidence and it.series.ledger.total().writers > 0
   )
   match thin {
     [] => ""

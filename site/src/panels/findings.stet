@@ -6,7 +6,10 @@ import ../wording { Answer }
 
 pub view Headline() {
   <h2 class="headline">
-    match desk.findings.turning {
+    match desk.findings.turning.crossing {
+      _ if desk.findings.turning.is_mixed => {
+        "The evidence for " <Word form={:newer}/> " overtaking " <Word form={:older}/> " is mixed."
+      }
       :dated(year) => {
         <Word form={:newer}/> " overtook " <Word form={:older}/> " around {year}."
       }
@@ -18,9 +21,6 @@ pub view Headline() {
       }
       :before_evidence(_) | :not_reached(_) => {
         "This evidence doesn’t show " <Word form={:newer}/> " overtaking " <Word form={:older}/> "."
-      }
-      :mixed_from(_) | :mixed_until(_) => {
-        "The evidence for " <Word form={:newer}/> " overtaking " <Word form={:older}/> " is mixed."
       }
       :no_evidence => {
         "There’s too little evidence to weigh "

@@ -37,5 +37,5 @@ pub view RegionCharts() {
 
 // A region that isn't dated goes by the latest that it can have turned.
 fn in_order_of_turning(regions: [Region]) -> List<Region> {
-  regions.sorted_by(it => it.series.turning.bounds().high else Int.max_value())
+  regions.sorted_by(it => it.series.turning.crossing.bounds().high else Int.max_value())
 }

@@ -73,7 +73,7 @@ pub view SpreadMap() {
 
 // The first year, from the turning point on, for which every region has a share to show.
 fn opening_year() -> Int? {
-  earliest = desk.findings.turning.bounds().low else 0
+  earliest = desk.findings.turning.crossing.bounds().low else 0
   regions = desk.analysis.regions
   points = desk.analysis.country.curve.points.filter(it => it.year >= earliest)
   full = points.first_where(point => regions.all(it => it.series.curve.at(point.year) is not none))

@@ -45,7 +45,8 @@ fn bars(trials: [Trial], finding: Finding) -> List<Bar> {
 // A finding in words, with a number by which to put it in order.
 fn answer(findings: Findings, finding: Finding) -> (Text, Int) {
   match finding {
-    :turning => (wording.when(findings.turning), findings.turning.bounds().low else 0)
+    :turning =>
+      (wording.when_turned(findings.turning), findings.turning.crossing.bounds().low else 0)
     :duration => (wording.length(findings.rise.years()), findings.rise.years().low else 0)
     :lead => (wording.leader(findings.lead), 0)
   }

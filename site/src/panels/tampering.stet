@@ -1,8 +1,8 @@
 // Invites the scholar to tamper with the evidence, and shows what that did.
 import icons { Icon }
 import ../desk
-import ../rules/crossing { Crossing }
 import ../rules/experiments { Experiment, forgery_count, most_prolific }
+import ../rules/turning { Turning }
 import ../rules/years { Span }
 
 // A fire reaches this far on each side of the turning point, which is enough to leave a gap.
@@ -86,12 +86,12 @@ view Outcome() {
   </p>
 }
 
-view Change(before: Crossing, now: Crossing) {
+view Change(before: Turning, now: Turning) {
   if before.year() != now.year() { <del>{date(before)}</del> " " }
   <strong>{date(now)}</strong>
 }
 
-fn date(turning: Crossing) -> Text { turning.year().map(year => "{year}") else "no date" }
+fn date(turning: Turning) -> Text { turning.year().map(year => "{year}") else "no date" }
 
 fn describe(experiment: Experiment) -> Text {
   match experiment {

@@ -1,5 +1,5 @@
 // Measures a set of quotations, for the whole country and for each region.
-import ./crossing { Bounds, Crossing, Rise, plausible_years, turning_point }
+import ./crossing { Bounds, Rise, plausible_years }
 import ./coverage { Coverage }
 import ./curve { Curve, Smoothing, has_year }
 import ./gaps { Gaps, is_in_gap }
@@ -7,13 +7,14 @@ import ./lead { Lead, Turn }
 import ./ledger { Ledger, counted }
 import ./quotation { Quotation }
 import ./repeats { have_same_votes, is_repeated }
+import ./turning { Turning, turning_point }
 import ./votes { Method }
 import ./years { first_year, last_year }
 
 part proofs/agreement
 part proofs/analysis
 
-pub data Series { ledger: Ledger, gaps: Gaps, curve: Curve, turning: Crossing }
+pub data Series { ledger: Ledger, gaps: Gaps, curve: Curve, turning: Turning }
 
 pub fn Series.new(quotations: [Quotation], method: Method, smoothing: Smoothing) -> Series {
   spec kept = counted(quotations, method.late_copies)
@@ -22,8 +23,8 @@ pub fn Series.new(quotations: [Quotation], method: Method, smoothing: Smoothing)
     has_year(result.curve.points, year) == not is_in_gap(kept, method.late_copies, year)
   }
 
-  claim result.turning.is_crossing_of(result.curve.points, 50)
-  claim if result.turning is :dated(year) {
+  claim result.turning.crossing.is_crossing_of(result.curve.points, 50)
+  claim if result.turning.crossing is :dated(year) {
     not is_in_gap(kept, method.late_copies, year)
       and not is_in_gap(kept, method.late_copies, year - 1)
   }
@@ -40,8 +41,8 @@ pub fn Series.from_counts(take ledger: Ledger, take gaps: Gaps, smoothing: Smoot
     has_year(result.curve.points, year) == not result.gaps.has(year)
   }
 
-  claim result.turning.is_crossing_of(result.curve.points, 50)
-  claim if result.turning is :dated(year) {
+  claim result.turning.crossing.is_crossing_of(result.curve.points, 50)
+  claim if result.turning.crossing is :dated(year) {
     not result.gaps.has(year) and not result.gaps.has(year - 1)
   }
 
@@ -52,13 +53,13 @@ pub fn Series.from_counts(take ledger: Ledger, take gaps: Gaps, smoothing: Smoot
 
 // The years in which it may have turned, allowing for the band.
 pub fn Series.plausible_years(self) -> Bounds {
-  bounds = @turning.bounds()
+  bounds = @turning.crossing.bounds()
   plausible_years(@curve.points, bounds.high else bounds.low else return Bounds {})
 }
 
 pub data Region { key name: Text, series: Series }
 
-pub data Findings { turning: Crossing, rise: Rise, lead: Lead }
+pub data Findings { turning: Turning, rise: Rise, lead: Lead }
 
 pub fn Findings.new(country: Series, turns: [Turn]) -> Findings {
   claim result.are_read_from(country, turns)
@@ -110,7 +111,7 @@ pub fn Analysis.has_a_curve(self) -> Bool {
 pub fn Analysis.is_band_ahead(self, name: Str) -> Bool {
   leader = @regions.first_where(it => it.name == name) else return false
   latest = leader.series.plausible_years().high else return false
-  rivals = @regions.filter(it => it.name != name and it.series.turning != :no_evidence)
+  rivals = @regions.filter(it => it.name != name and it.series.turning.crossing != :no_evidence)
   rivals.all(it => it.series.plausible_years().low is some(earliest) and latest < earliest)
 }
 
@@ -186,7 +187,7 @@ pub spec fn Findings.are_read_from(self, country: Series, turns: [Turn]) -> Bool
 }
 
 pub spec fn is_turning_of(
-  turning: Crossing,
+  turning: Turning,
   kept: [Quotation],
   method: Method,
   smoothing: Smoothing,

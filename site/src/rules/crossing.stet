@@ -10,9 +10,6 @@ pub type Crossing =
   | in_gap(from: Int, to: Int)  // The gap's first and last years.
   | before_evidence(Int)        // The first year that has evidence.
   | not_reached(Int)            // The last year that has evidence.
-  // A turning point is one of these in place of the two above, if its curve does rise to half.
-  | mixed_from(Int)
-  | mixed_until(Int)
   | no_evidence
 
 // What's known of a year or a number of years. An end that's none is open.
@@ -27,8 +24,8 @@ pub spec fn Crossing.allows(self, year: Int) -> Bool {
   match self {
     :dated(dated) => year == dated
     :in_gap(from, to) => from <= year <= to + 1
-    :before_evidence(first) | :mixed_from(first) => year <= first
-    :not_reached(last) | :mixed_until(last) => year > last
+    :before_evidence(first) => year <= first
+    :not_reached(last) => year > last
     :no_evidence => true
   }
 }
@@ -37,16 +34,16 @@ pub spec fn Crossing.allows(self, year: Int) -> Bool {
 pub spec fn Crossing.earliest(self) -> Int? {
   match self {
     :dated(year) | :in_gap(year, _) => year
-    :not_reached(last) | :mixed_until(last) => last + 1
-    :before_evidence(_) | :mixed_from(_) | :no_evidence => none
+    :not_reached(last) => last + 1
+    :before_evidence(_) | :no_evidence => none
   }
 }
 
 pub spec fn Crossing.latest(self) -> Int? {
   match self {
-    :dated(year) | :before_evidence(year) | :mixed_from(year) => year
+    :dated(year) | :before_evidence(year) => year
     :in_gap(_, to) => to + 1
-    :not_reached(_) | :mixed_until(_) | :no_evidence => none
+    :not_reached(_) | :no_evidence => none
   }
 }
 
@@ -56,8 +53,6 @@ pub fn Crossing.year(self) -> Int? {
   if self is :dated(year) { year } else { none }
 }
 
-pub fn Crossing.is_mixed(self) -> Bool { self is :mixed_from(_) | :mixed_until(_) }
-
 pub fn Crossing.bounds(self) -> Bounds {
   claim every year: Int { result.has(year) == @allows(year) }
   claim result.low == @earliest() and result.high == @latest()
@@ -65,8 +60,8 @@ pub fn Crossing.bounds(self) -> Bounds {
   match self {
     :dated(year) => Bounds { low: year, high: year }
     :in_gap(from, to) => Bounds { low: from, high: to + 1 }
-    :before_evidence(year) | :mixed_from(year) => Bounds { high: year }
-    :not_reached(year) | :mixed_until(year) => Bounds { low: year + 1 }
+    :before_evidence(year) => Bounds { high: year }
+    :not_reached(year) => Bounds { low: year + 1 }
     :no_evidence => Bounds {}
   }
 }
@@ -251,33 +246,6 @@ fn best_crossing(points: [Point], level: Percent) -> Crossing {
   if split == points.size { return :not_reached(below) }
   above = points[split].year
   if above == below + 1 { :dated(above) } else { :in_gap(below + 1, above - 1) }
-}
-
-pub fn turning_point(points: [Point]) -> Crossing {
-  claim if are_in_order(points) and are_never_negative(points) {
-    result.is_in_any_full_rise(points)
-  }
-
-  // These two are what the page words as showing no overtaking.
-  claim if result is :before_evidence(_) | :not_reached(_) { not ever_rises(points, 50) }
-  claim if result.is_mixed() { ever_rises(points, 50) }
-
-  found = crossing(points, 50)
-  match found {
-    :before_evidence(year) if rises_to_half(points) => :mixed_from(year)
-    :not_reached(year) if rises_to_half(points) => :mixed_until(year)
-    else => found
-  }
-}
-
-fn rises_to_half(points: [Point]) -> Bool {
-  claim result == ever_rises(points, 50)
-
-  for i in 1..points.size {
-    if rises_at(points, 50, i) { return true }
-  }
-
-  false
 }
 
 // The years around a turning point in which the band still allows an even split.

@@ -31,7 +31,7 @@ test "exactly two votes in every 25 years are enough for a curve" {
   early = crowd(6, :older, "1225-1299") + crowd(6, :older, "1300-1374")
   late = crowd(6, :newer, "1375-1449") + crowd(6, :newer, "1450-1524")
   series = Series(early + late, Method {}, :medium)
-  expect series.curve.stretches == [span("1249-1500")] and series.turning == :dated(1375)
+  expect series.curve.stretches == [span("1249-1500")] and series.turning.crossing == :dated(1375)
   expect curve_of(early[1..] + late).stretches == [span("1324-1500")]
 }
 

@@ -1,6 +1,8 @@
 // Short ways to write quotations in tests.
 import big { Integer }
+import ./crossing { Crossing }
 import ./quotation { Form, LateCopies, Quotation }
+import ./turning { Turning }
 import ./years { Span }
 
 pub fn span(text: Str) -> Span { Span.read(text) else panic("that isn't a span") }
@@ -13,6 +15,10 @@ pub fn quote(writer: Str, form: Form, date: Str, region: Text? = "North") -> Quo
 pub fn copied_in(quotation: Quotation, date: Str) -> Quotation {
   Quotation { ..quotation, copied: span(date) }
 }
+
+pub fn unmixed(crossing: Crossing) -> Turning { Turning { crossing } }
+
+pub fn mixed(end: Crossing) -> Turning { Turning { crossing: end, is_mixed: true } }
 
 pub type Few = Int where 0 <= it <= 11
 pub type Offset = Int where 0 <= it <= 90

@@ -1,7 +1,8 @@
 // Which region changed first.
 import ./crossing { Crossing }
+import ./turning { Turning }
 
-pub data Turn { region: Text, turning: Crossing }
+pub data Turn { region: Text, turning: Turning }
 
 pub type Lead =
   | led(region: Text, years: Int)  // It turned at least this long before every other.
@@ -27,9 +28,9 @@ pub fn lead(turns: [Turn]) -> Lead {
   }
 
   claim if result == :unclear {
-    (every turn in turns { turn.turning is not :dated(_) | :in_gap(_, _) })
+    (every turn in turns { turn.turning.crossing is not :dated(_) | :in_gap(_, _) })
       or every i, turn in compared(turns) {
-        turn.turning.is_mixed() or not leads_by(compared(turns), i, 1)
+        turn.turning.is_mixed or not leads_by(compared(turns), i, 1)
       }
   }
 
@@ -37,26 +38,26 @@ pub fn lead(turns: [Turn]) -> Lead {
     any leader in turns {
       leader.region == region and every other in turns {
         other == leader
-          or other.turning == :no_evidence
-          or is_ahead(leader.turning, other.turning, years)
+          or other.turning.crossing == :no_evidence
+          or is_ahead(leader.turning.crossing, other.turning.crossing, years)
       }
     }
   }
 
   // The harm of a leader from nothing: some region was seen to turn, and its own curve isn't mixed.
   claim if result is :led(region, _) {
-    (any turn in turns { turn.turning is :dated(_) | :in_gap(_, _) })
-      and any leader in turns { leader.region == region and not leader.turning.is_mixed() }
+    (any turn in turns { turn.turning.crossing is :dated(_) | :in_gap(_, _) })
+      and any leader in turns { leader.region == region and not leader.turning.is_mixed }
   }
 
-  lead_among(turns.filter(it => it.turning != :no_evidence))
+  lead_among(turns.filter(it => it.turning.crossing != :no_evidence))
 }
 
 fn lead_among(rivals: [Turn]) -> Lead {
   if rivals.size < 2 { return :too_few_regions }
-  if not rivals.any(it => it.turning is :dated(_) | :in_gap(_, _)) { return :unclear }
+  if not rivals.any(it => it.turning.crossing is :dated(_) | :in_gap(_, _)) { return :unclear }
   for i, turn in rivals {
-    if turn.turning.is_mixed() { continue }
+    if turn.turning.is_mixed { continue }
     if head_start(rivals, i) is some(years) { return :led(turn.region, years) }
   }
 
@@ -71,25 +72,28 @@ fn head_start(turns: [Turn], index: Int) -> Int? {
     not leads_by(turns, index, 1)
   }
 
-  latest = try turns[index].turning.bounds().high
+  latest = try turns[index].turning.crossing.bounds().high
   var years = Int.max_value()
   for i, other in turns {
     invariant (years == Int.max_value() and (i == 0 or (i == 1 and index == 0))) or any j in 0..i {
-      j != index and not is_ahead(turns[index].turning, turns[j].turning, years + 1)
+      j != index
+        and not is_ahead(turns[index].turning.crossing, turns[j].turning.crossing, years + 1)
     }
 
     if i == index { continue }
-    years = min(years, (try other.turning.bounds().low) - latest)
+    years = min(years, (try other.turning.crossing.bounds().low) - latest)
   }
 
   if years > 0 { years } else { none }
 }
 
-pub spec fn compared(turns: [Turn]) -> [Turn] { turns.filter(it => it.turning != :no_evidence) }
+pub spec fn compared(turns: [Turn]) -> [Turn] {
+  turns.filter(it => it.turning.crossing != :no_evidence)
+}
 
 pub spec fn leads_by(turns: [Turn], index: Int, years: Int) -> Bool {
   0 <= index < turns.size and every i, other in turns {
-    i == index or is_ahead(turns[index].turning, other.turning, years)
+    i == index or is_ahead(turns[index].turning.crossing, other.turning.crossing, years)
   }
 }
 

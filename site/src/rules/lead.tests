@@ -1,4 +1,10 @@
+import ./helpers { mixed, unmixed }
+
 fn lead_of(north: Crossing, south: Crossing, west: Crossing = :no_evidence) -> Lead {
+  lead_between(unmixed(north), unmixed(south), west: unmixed(west))
+}
+
+fn lead_between(north: Turning, south: Turning, west: Turning = unmixed(:no_evidence)) -> Lead {
   lead([
     Turn { region: "North", turning: north },
     Turn { region: "South", turning: south },
@@ -27,15 +33,13 @@ test "a region can lead without a date" {
 }
 
 test "none leads unless some region was seen to turn" {
-  expect lead_of(
-    :before_evidence(1300),
-    each(Crossing.not_reached(1399), Crossing.mixed_until(1399)),
-  ) == :unclear
+  south = Turning { crossing: :not_reached(1399), is_mixed: each(false, true) }
+  expect lead_between(unmixed(:before_evidence(1300)), south) == :unclear
 }
 
 test "a mixed region never leads, and is a rival by the end of the evidence that it lies at" {
-  expect lead_of(:mixed_from(1300), :dated(1400)) == :unclear
-  expect lead_of(:dated(1400), :mixed_until(1499)) == :led("North", 100)
+  expect lead_between(mixed(:before_evidence(1300)), unmixed(:dated(1400))) == :unclear
+  expect lead_between(unmixed(:dated(1400)), mixed(:not_reached(1499))) == :led("North", 100)
 }
 
 test "one region has nobody to lead" {

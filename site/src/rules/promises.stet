@@ -273,10 +273,10 @@ pub proof fn a_rise_is_never_denied(
 
   spec points = whole.country.curve.points
   claim curve.are_never_negative(points)
-  claim findings.turning.is_in_any_full_rise(points)
+  claim findings.turning.crossing.is_in_any_full_rise(points)
     and findings.rise.start.is_in_any_full_rise(points)
     and findings.rise.end.is_in_any_full_rise(points)
-  claim (findings.turning is :dated(_) | :in_gap(_, _) or findings.turning.is_mixed())
+  claim (findings.turning.crossing is :dated(_) | :in_gap(_, _) or findings.turning.is_mixed)
     == ever_rises(points, 50)
 
   spec (country, kept) = (whole.country, counted(quotations, method.late_copies))
@@ -294,7 +294,7 @@ pub proof fn nothing_is_dated_in_a_gap(
   year: Int,
 ) {
   require findings == Analysis(quotations, method, smoothing).findings()
-  require findings.turning == :dated(year)
+  require findings.turning.crossing == :dated(year)
     or findings.rise.start == :dated(year)
     or findings.rise.end == :dated(year)
 
@@ -322,7 +322,7 @@ pub proof fn no_date_comes_from_a_gap(
   year: Int,
 ) {
   require series == Series(quotations, method, smoothing)
-  require (level == 50 and series.turning == :dated(year))
+  require (level == 50 and series.turning.crossing == :dated(year))
     or (level == 20 and Rise(series.curve.points).start == :dated(year))
     or (level == 80 and Rise(series.curve.points).end == :dated(year))
 
@@ -379,7 +379,7 @@ pub proof fn the_leader_turned_first(
   }
 
   prove whole.turns().has(lead.Turn { region: other.name, turning: other.series.turning })
-  prove lead.is_ahead(leader.series.turning, other.series.turning, years)
+  prove lead.is_ahead(leader.series.turning.crossing, other.series.turning.crossing, years)
 }
 
 spec fn may_have_turned(region: Region, year: Int) -> Bool {

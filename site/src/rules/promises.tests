@@ -17,7 +17,7 @@ fn shuffled(take rows: List<Quotation>, seed: u32) -> List<Quotation> {
 
 test "the history that these tests start from has all three findings" {
   findings = Analysis(history([]), Method {}, :medium).findings()
-  expect findings.turning is :dated(_) and findings.rise.end is :dated(_)
+  expect findings.turning.crossing is :dated(_) and findings.rise.end is :dated(_)
   expect findings.lead == :led("North", 20)
 }
 
@@ -49,7 +49,8 @@ test "late copies anywhere change no finding, even from a region that has nothin
   (before, after) =
     (Analysis(rows, Method {}, :medium), Analysis(shuffled(rows + late, seed), Method {}, :medium))
   expect after.findings() == before.findings() and after.country == before.country
-  expect after.regions[0].series.turning == :no_evidence and after.regions[1..] == before.regions
+  expect after.regions[0].series.turning.crossing == :no_evidence
+    and after.regions[1..] == before.regions
 }
 
 test "unplaced quotations change no region, and not the lead" (

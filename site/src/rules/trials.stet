@@ -6,6 +6,7 @@ import ./curve { Smoothing }
 import ./lead { Turn, is_ahead }
 import ./ledger { Ledger, all_but, counted, split_by_writer, writers_in, written_by }
 import ./quotation { Quotation }
+import ./turning { Turning }
 import ./votes { Method }
 
 part proofs/trials
@@ -123,7 +124,7 @@ fn turning_without(
   coverage: Coverage,
   writer: Str,
   own: [Quotation],
-) -> Crossing {
+) -> Turning {
   claim if go_together(series, coverage, analysis) and own == written_by(coverage.kept, writer) {
     is_turning_of(result, all_but(coverage.kept, writer), analysis.method, analysis.smoothing)
   }
@@ -177,13 +178,13 @@ fn stands(finding: Finding, usual: Findings, trial: Findings) -> Bool {
   // The harm of a false survival: without the writer, the newer form no longer overtakes, or starts
   // to, or must have done so more than 10 years earlier or later.
   claim if finding == :turning and result {
-    is_overtaking(usual.turning) == is_overtaking(trial.turning)
-      and not is_ahead(usual.turning, trial.turning, 11)
-      and not is_ahead(trial.turning, usual.turning, 11)
+    is_overtaking(usual.turning.crossing) == is_overtaking(trial.turning.crossing)
+      and not is_ahead(usual.turning.crossing, trial.turning.crossing, 11)
+      and not is_ahead(trial.turning.crossing, usual.turning.crossing, 11)
   }
 
   match finding {
-    :turning => is_same_turning(usual.turning, trial.turning)
+    :turning => is_same_turning(usual.turning.crossing, trial.turning.crossing)
     :duration => {
       (before, after) = (usual.rise.years(), trial.rise.years())
       are_close(before.low, after.low, duration_tolerance)
@@ -199,8 +200,8 @@ fn is_same_turning(usual: Crossing, trial: Crossing) -> Bool {
   match usual {
     :dated(year) => are_close(year, trial.year(), year_tolerance)
     :in_gap(from, to) => trial is :in_gap(start, end) and start <= to and from <= end
-    :before_evidence(_) | :mixed_from(_) => trial is :before_evidence(_) | :mixed_from(_)
-    :not_reached(_) | :mixed_until(_) => trial is :not_reached(_) | :mixed_until(_)
+    :before_evidence(_) => trial is :before_evidence(_)
+    :not_reached(_) => trial is :not_reached(_)
     :no_evidence => trial == :no_evidence
   }
 }
@@ -230,11 +231,11 @@ pub spec fn upset_findings(usual: Findings, trial: Findings) -> [Finding] {
 
 pub spec fn survives(finding: Finding, usual: Findings, trial: Findings) -> Bool {
   match finding {
-    :turning => match (usual.turning, trial.turning) {
+    :turning => match (usual.turning.crossing, trial.turning.crossing) {
       (:dated(before), :dated(after)) => -10 <= after - before <= 10
       (:in_gap(from, to), :in_gap(start, end)) => start <= to and from <= end
-      (:before_evidence(_) | :mixed_from(_), :before_evidence(_) | :mixed_from(_)) => true
-      (:not_reached(_) | :mixed_until(_), :not_reached(_) | :mixed_until(_)) => true
+      (:before_evidence(_), :before_evidence(_)) => true
+      (:not_reached(_), :not_reached(_)) => true
       (:no_evidence, :no_evidence) => true
       else => false
     }

@@ -1,6 +1,6 @@
 import ./crossing { Rise }
 import ./curve { Smoothing }
-import ./helpers { Sketch, copied_in, crowd, quote, sketched, yearly }
+import ./helpers { Sketch, copied_in, crowd, mixed, quote, sketched, unmixed, yearly }
 import ./votes { Method, Weighting }
 
 fn trials_of(quotations: [Quotation]) -> List<Trial> {
@@ -24,14 +24,18 @@ test "a writer with only late copies isn't tried, since they aren't counted" {
 
 test "each finding has its own tolerance" {
   usual = Findings {
-    turning: :dated(1400),
+    turning: unmixed(:dated(1400)),
     rise: Rise { start: :dated(1350), end: :dated(1450) },
     lead: :led("North", 30),
   }
 
-  expect stands(:turning, usual, Findings { ..usual, turning: :dated(each(1390, 1410)) })
-  expect not stands(:turning, usual, Findings { ..usual, turning: :dated(each(1389, 1411)) })
-  expect not stands(:turning, usual, Findings { ..usual, turning: :in_gap(1395, 1425) })
+  expect stands(:turning, usual, Findings { ..usual, turning: unmixed(:dated(each(1390, 1410))) })
+  expect not stands(:turning, usual, Findings {
+    ..usual,
+    turning: unmixed(:dated(each(1389, 1411))),
+  })
+
+  expect not stands(:turning, usual, Findings { ..usual, turning: unmixed(:in_gap(1395, 1425)) })
   expect stands(:duration, usual, Findings {
     ..usual,
     rise: Rise { ..usual.rise, end: :dated(1470) },
@@ -66,13 +70,13 @@ test "each trial matches counting again without its writer" (
 
 test "a finding that there's no answer is upset when one appears" {
   undated = Findings {
-    turning: :in_gap(1400, 1449),
+    turning: unmixed(:in_gap(1400, 1449)),
     rise: Rise { start: :no_evidence, end: :no_evidence },
     lead: :unclear,
   }
 
   answered = Findings {
-    turning: :dated(1420),
+    turning: unmixed(:dated(1420)),
     rise: Rise { start: :dated(1400), end: :dated(1410) },
     lead: :led("North", 1),
   }
@@ -80,7 +84,7 @@ test "a finding that there's no answer is upset when one appears" {
   expect upsets(undated, answered) == [:turning, :duration, :lead]
   expect upsets(undated, Findings {
     ..undated,
-    turning: :in_gap(1370, 1480),
+    turning: unmixed(:in_gap(1370, 1480)),
     lead: :too_few_regions,
   }) == []
 }
@@ -94,16 +98,21 @@ test "an undated turning point is upset when it moves to another gap, or out of 
   expect is_same_turning(:not_reached(1500), :not_reached(1480))
 }
 
+fn turning_stands(usual: Turning, trial: Turning) -> Bool {
+  findings = Findings {
+    turning: usual,
+    rise: Rise { start: :no_evidence, end: :no_evidence },
+    lead: :unclear,
+  }
+
+  stands(:turning, findings, Findings { ..findings, turning: trial })
+}
+
 test "a mixed turning point survives just when it stays on its side of the evidence" {
-  expect is_same_turning(
-    :mixed_from(1400),
-    each(Crossing.mixed_from(1420), Crossing.before_evidence(1400)),
-  )
-  expect is_same_turning(:not_reached(1500), :mixed_until(1500))
-  expect not is_same_turning(
-    :mixed_from(1400),
-    each(Crossing.mixed_until(1500), Crossing.dated(1400)),
-  )
+  (early, late) = (mixed(:before_evidence(1400)), mixed(:not_reached(1500)))
+  expect turning_stands(early, each(mixed(:before_evidence(1420)), unmixed(:before_evidence(1400))))
+  expect turning_stands(unmixed(:not_reached(1500)), late)
+  expect not turning_stands(early, each(late, unmixed(:dated(1400))))
 }
 
 // The claims say nothing of a call that panics, and no sheet makes larger sums than this.
@@ -113,5 +122,5 @@ test "the largest sheet, all in two years, overflows nothing" {
   quotations = writers.flat_map(it => List.filled(5, it))
   analysis = Analysis(quotations, Method { weighting: each(Weighting.all) }, :heavy)
   trials = leave_each_out(quotations, analysis)
-  expect trials.size == 2_000 and trials.all(it => it.findings.turning == :dated(1401))
+  expect trials.size == 2_000 and trials.all(it => it.findings.turning.crossing == :dated(1401))
 }

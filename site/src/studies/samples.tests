@@ -25,7 +25,7 @@ test "a naive count puts the first study's change a century early" {
 }
 
 test "the second study turns in its gap" {
-  expect analysis_of(:i).country.turning == :in_gap(1401, 1447)
+  expect analysis_of(:i).country.turning.crossing == :in_gap(1401, 1447)
 }
 
 test "the third study's lead rests on one writer" {

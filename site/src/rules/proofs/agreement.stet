@@ -36,7 +36,7 @@ pub proof fn nothing_shows_nothing(
 ) {
   require series.measures(kept, method, smoothing), kept.size == 0
 
-  claim series.curve.points.size == 0 and series.turning == :no_evidence
+  claim series.curve.points.size == 0 and series.turning.crossing == :no_evidence
 
   if series.curve.stretches.first() is some(stretch) {
     prove series.gaps.has(stretch.from) and stretch.has(stretch.from)
@@ -44,8 +44,8 @@ pub proof fn nothing_shows_nothing(
 }
 
 proof fn turnings_agree(
-  a: Crossing,
-  b: Crossing,
+  a: Turning,
+  b: Turning,
   kept_a: [Quotation],
   kept_b: [Quotation],
   method: Method,
@@ -70,18 +70,18 @@ proof fn turnings_agree(
 }
 
 proof fn a_turn_needs_quotations(
-  turning: Crossing,
+  turning: Turning,
   kept: [Quotation],
   method: Method,
   smoothing: Smoothing,
 ) {
   require is_turning_of(turning, kept, method, smoothing)
 
-  claim kept.size > 0 or turning == :no_evidence
+  claim kept.size > 0 or turning.crossing == :no_evidence
 
   prove every series: Series {
     if series.measures(kept, method, smoothing) and kept.size == 0 {
-      series.turning == :no_evidence
+      series.turning.crossing == :no_evidence
     }
   } by {
     nothing_shows_nothing(series, kept, method, smoothing)
@@ -98,7 +98,8 @@ proof fn a_turn_is_in_both(
 ) {
   spec (local_a, local_b) = (from_region(kept_a, turn.region), from_region(kept_b, turn.region))
 
-  require is_turning_of(turn.turning, local_a, method, smoothing), turn.turning != :no_evidence
+  require is_turning_of(turn.turning, local_a, method, smoothing),
+    turn.turning.crossing != :no_evidence
   require are_turns_of(turns, kept_b, method, smoothing), every it in kept_a { kept_b.has(it) }
   require have_same_votes(local_a, local_b, method)
 

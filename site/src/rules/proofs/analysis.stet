@@ -12,7 +12,7 @@ pub proof fn no_date_rests_on_one_writer(
   writer: Str,
   start: Int,
 ) {
-  claim if Series(quotations, method, smoothing).turning is :dated(year)
+  claim if Series(quotations, method, smoothing).turning.crossing is :dated(year)
       and start <= year < start + 25 {
     any it in quotations {
       date = it.date(method.late_copies)

@@ -156,8 +156,8 @@ proof fn a_region_allows(
 ) {
   require region.series.is_series_of(local, method, smoothing), may_have_turned(region, year)
 
-  claim region.series.turning.allows(year)
-  claim (region.series.turning == :no_evidence) == (region.series.curve.points.size == 0)
+  claim region.series.turning.crossing.allows(year)
+  claim (region.series.turning.crossing == :no_evidence) == (region.series.curve.points.size == 0)
 
   prove region.series.follows_its_counts(smoothing)
 }
