@@ -1,13 +1,14 @@
 // Puts the findings into words.
 import ./rules/analysis { Analysis, Findings, Series }
-import ./rules/crossing { Bounds, Crossing, Rise }
+import ./rules/crossing { Crossing }
 import ./rules/curve { Curve }
 import ./rules/lead { Lead }
 import ./rules/quotation { Quotation }
+import ./rules/rise { Rise }
 import ./rules/trials { Finding, Trial }
 import ./rules/turning { Turning }
 import ./rules/votes { Method, whole }
-import ./rules/years { Span }
+import ./rules/years { Bounds, Span }
 import ./studies/rows { Row, writer_count }
 
 // A short answer, and a sentence that backs it up.

@@ -1,6 +1,6 @@
 // How the page measures, for anyone who has to defend a date that it gave.
 import ../rules/census { fewest_votes, gap_years }
-import ../rules/crossing { end_level, start_level }
+import ../rules/levels { end_level, start_level }
 import ../rules/quotation { late_copy_years }
 import ../rules/years { first_year, last_year }
 import ../studies/dates { circa_years }

@@ -1,5 +1,5 @@
 // Measures a set of quotations, for the whole country and for each region.
-import ./crossing { Bounds, Rise, plausible_years }
+import ./band { plausible_years }
 import ./coverage { Coverage }
 import ./curve { Curve, Smoothing, has_year }
 import ./gaps { Gaps, is_in_gap }
@@ -7,9 +7,10 @@ import ./lead { Lead, Turn }
 import ./ledger { Ledger, counted }
 import ./quotation { Quotation }
 import ./repeats { have_same_votes, is_repeated }
+import ./rise { Rise }
 import ./turning { Turning, turning_point }
 import ./votes { Method }
-import ./years { first_year, last_year }
+import ./years { Bounds, first_year, last_year }
 
 part proofs/agreement
 part proofs/analysis

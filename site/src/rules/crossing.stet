@@ -1,9 +1,9 @@
 // When the newer form's share rose past a level, if the evidence can say.
 import ./curve { Point, are_in_order, are_never_negative }
+import ./levels { Percent, end_level, excess, is_at_least, rises_in, start_level, weight_above }
+import ./years { Bounds }
 
 part proofs/crossing
-
-pub type Percent = Int where 0 <= it <= 100
 
 pub type Crossing =
   | dated(Int)                  // The first year at or above the level.
@@ -11,13 +11,6 @@ pub type Crossing =
   | before_evidence(Int)        // The first year that has evidence.
   | not_reached(Int)            // The last year that has evidence.
   | no_evidence
-
-// What's known of a year or a number of years. An end that's none is open.
-pub data Bounds { low: Int? = none, high: Int? = none }
-
-pub spec fn Bounds.has(self, number: Int) -> Bool {
-  (@low else number) <= number <= (@high else number)
-}
 
 // Whether this may be the first year at or above the level.
 pub spec fn Crossing.allows(self, year: Int) -> Bool {
@@ -64,18 +57,6 @@ pub fn Crossing.bounds(self) -> Bounds {
     :not_reached(year) => Bounds { low: year + 1 }
     :no_evidence => Bounds {}
   }
-}
-
-// A share is taken to the nearest thousandth of a percent. Its last digits are only the ledger's
-// rounding, which would otherwise decide when a share that stays exactly at a level got there.
-pub spec fn is_at_least(point: Point, level: Percent) -> Bool { weight_above(point, level) >= 0 }
-
-pub spec fn weight_above(point: Point, level: Percent) -> Int {
-  surplus(point.tally.older, point.tally.newer, level)
-}
-
-pub spec fn surplus(older: Int, newer: Int, level: Percent) -> Int {
-  100 * newer - level * (older + newer) + (older + newer) / 2_000
 }
 
 pub spec fn weight_before(points: [Point], level: Percent, split: Int) -> Int {
@@ -134,45 +115,11 @@ spec fn Crossing.is_between(self, first_year: Int, last_year: Int) -> Bool {
   }
 }
 
-// Whether the curve has this year and the one before, and rises to the level between them.
-pub spec fn rises_in(points: [Point], level: Percent, year: Int) -> Bool {
-  any i in 1..points.size {
-    points[i - 1].year == year - 1
-      and points[i].year == year
-      and not is_at_least(points[i - 1], level)
-      and is_at_least(points[i], level)
-  }
-}
-
-pub spec fn is_rise(points: [Point], level: Percent, i: Int) -> Bool {
-  0 < i < points.size and not is_at_least(points[i - 1], level) and is_at_least(points[i], level)
-}
-
 // The curve is below the level up to one year, and at or above it from the next year on.
 spec fn is_clean_rise(points: [Point], level: Percent, split: Int) -> Bool {
   0 < split < points.size
     and points[split].year == points[split - 1].year + 1
     and every i, point in points { is_at_least(point, level) == (i >= split) }
-}
-
-// Even across a gap.
-pub spec fn ever_rises(points: [Point], level: Percent) -> Bool {
-  any i in 1..points.size { is_rise(points, level, i) }
-}
-
-pub fn rises_at(points: [Point], level: Percent, i: Int) -> Bool {
-  proved require 0 < i < points.size
-  claim result == is_rise(points, level, i)
-
-  excess(points[i - 1], level) < 0 and excess(points[i], level) >= 0
-}
-
-// How far a point is above the level, weighted by its evidence.
-fn excess(point: Point, level: Percent) -> Int {
-  claim result == weight_above(point, level)
-
-  total = point.tally.older + point.tally.newer
-  100 * point.tally.newer - level * total + total / 2_000
 }
 
 // A curve can wobble across a level several times. This picks the place that leaves the most weight
@@ -246,68 +193,4 @@ fn best_crossing(points: [Point], level: Percent) -> Crossing {
   if split == points.size { return :not_reached(below) }
   above = points[split].year
   if above == below + 1 { :dated(above) } else { :in_gap(below + 1, above - 1) }
-}
-
-// The years around a turning point in which the band still allows an even split.
-pub fn plausible_years(points: [Point], turning_year: Int) -> Bounds {
-  surely_below = points.last_where(it => it.year < turning_year and it.band().1 < 0.5)
-  surely_above = points.first_where(it => it.year >= turning_year and it.band().0 > 0.5)
-  Bounds { low: surely_below.map(it => it.year + 1), high: surely_above?.year }
-}
-
-// The change is timed from when one use in five is the newer form until four in five are.
-pub const start_level = 20
-pub const end_level = 80
-
-pub const dated_levels: List<Percent> = [start_level, 50, end_level]
-
-pub data Rise { start: Crossing, end: Crossing }
-
-pub fn Rise.new(points: [Point]) -> Rise {
-  claim if result.start is :dated(year) { rises_in(points, 20, year) }
-  claim if result.end is :dated(year) { rises_in(points, 80, year) }
-  claim if are_in_order(points) {
-    result.start.is_crossing_of(points, 20) and result.end.is_crossing_of(points, 80)
-  }
-
-  claim if are_in_order(points) and are_never_negative(points) {
-    result.start.is_in_any_full_rise(points) and result.end.is_in_any_full_rise(points)
-  }
-
-  Rise { start: crossing(points, start_level), end: crossing(points, end_level) }
-}
-
-// How many years it took. That's exact only if both ends are dated.
-pub fn Rise.years(self) -> Bounds {
-  // Whichever years it really began and ended in, its length is within the bounds.
-  claim every began: Int {
-    every ended: Int {
-      if @start.allows(began) and @end.allows(ended) { result.has(ended - began) }
-    }
-  }
-
-  claim result.low == @shortest() and result.high == @longest()
-
-  // If neither end was seen, the two forms may simply have lived side by side.
-  if @start is :before_evidence(_) and @end is :not_reached(_) { return Bounds {} }
-  (start, end) = (@start.bounds(), @end.bounds())
-  Bounds { low: years_between(start.high, end.low), high: years_between(start.low, end.high) }
-}
-
-// The bounds are as tight as the two ends allow, so they're equal if both ends are dated.
-pub spec fn Rise.shortest(self) -> Int? {
-  if @start is :before_evidence(_) and @end is :not_reached(_) { return none }
-  distance(@start.latest(), @end.earliest())
-}
-
-pub spec fn Rise.longest(self) -> Int? { distance(@start.earliest(), @end.latest()) }
-
-spec fn distance(earlier: Int?, later: Int?) -> Int? {
-  if earlier is some(from) and later is some(to) and from <= to { to - from } else { none }
-}
-
-// This is none unless `later` is known to be later.
-fn years_between(earlier: Int?, later: Int?) -> Int? {
-  years = (try later) - (try earlier)
-  if years >= 0 { years } else { none }
 }

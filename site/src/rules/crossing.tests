@@ -1,28 +1,13 @@
 import ./analysis { Series }
 import ./crowds { Weights }
 import ./curve { Smoothing }
-import ./helpers { Sketch, crowd, crowded, mixed, quote, sketched, unmixed, yearly }
+import ./helpers {
+  Sketch, crowd, crowded, mixed, points_of, quote, sketched, unmixed, with_shares, yearly,
+}
 import ./quotation { Form, Quotation }
+import ./rise { Rise }
 import ./turning { Turning, turning_point }
-import ./votes { Method, whole }
-import ./years { Span }
-
-fn points_of(quotations: [Quotation], smoothing: Smoothing = :medium) -> List<Point> {
-  Series(quotations, Method {}, smoothing).curve.points
-}
-
-// A point for each year from 1400, with these shares, and a hundred writers behind each.
-fn with_shares(percents: [Int]) -> List<Point> {
-  List.filled_by(percents.size, i => Point {
-    year: 1400 + i,
-    tally: Weights {
-      older: 100 - percents[i],
-      newer: percents[i],
-      writers: 100 * whole,
-      squared: 100 * whole,
-    },
-  })
-}
+import ./votes { Method }
 
 test "the turning point is the first year at half or more" {
   expect turning_point(with_shares([10, 49, 50, 90])).crossing == :dated(1402)
@@ -44,29 +29,6 @@ test "writers who use both forms equally get no turning point, however loosely t
   undecided = crowd(33, :older, "1000-1386").flat_map(it => [it, Quotation { ..it, form: :newer }])
   expect turning_point(points_of(undecided, smoothing: :light))
     is Turning { crossing: :before_evidence(_), is_mixed: false }
-}
-
-type Copies = Int where 1 <= it <= 7
-
-test "a share that's exactly a level in every year is at that level all along the curve" (
-  dates: List<Span>,
-  copies: Copies,
-  method: Method,
-  smoothing: Smoothing,
-) {
-  (level, older, newer) = each((20, 4, 1), (50, 1, 1), (80, 1, 4))
-
-  // Each date gets just enough writers for a curve, which is where rounding counts for the most.
-  writers =
-    dates[..min(dates.size, 3)].flat_map(it => crowd(it.length() / 12 + 2, :older, it.text()))
-  quotations = writers.flat_map(it => {
-    List.filled(copies * older, it) + List.filled(copies * newer, Quotation { ..it, form: :newer })
-  })
-
-  for point in Series(quotations, method, smoothing).curve.points {
-    expect excess(point, level) >= 0
-    expect (100.0 * point.share()).is_near(F64(level), 0.000_5)
-  }
 }
 
 test "a thousandth of a percent short of half isn't half" {
@@ -169,27 +131,6 @@ test "one writer who changes forms isn't evidence of a change" {
   expect turning_point(points_of(diary)).crossing == :no_evidence
 }
 
-test "the plausible years end where the band leaves half" {
-  // With a hundred writers, the band is about ten points either way.
-  expect plausible_years(with_shares([10, 38, 42, 55, 58, 62]), 1403)
-    == Bounds { low: 1402, high: 1405 }
-  expect plausible_years(with_shares([45, 55]), 1401) == Bounds {}
-}
-
-test "a rise is timed from a fifth to four fifths" {
-  expect Rise(with_shares([0, 19, 20, 50, 79, 80, 100])).years() == Bounds { low: 3, high: 3 }
-}
-
-test "a rise that isn't seen whole has only bounds" {
-  expect Rise(with_shares([0, 20, 50, 70])).years() == Bounds { low: 3 }
-  expect Rise(with_shares([30, 50, 80])).years() == Bounds { low: 2 }
-  expect Rise(with_shares([40, 50, 40])).years() == Bounds {}
-  expect Rise { start: :dated(1380), end: :in_gap(1400, 1449) }.years()
-    == Bounds { low: 20, high: 70 }
-  expect Rise { start: :in_gap(1400, 1449), end: :in_gap(1400, 1449) }.years()
-    == Bounds { high: 50 }
-}
-
 test "no other split leaves more weight below the level before it" (
   percents: List<Percent>,
   level: Percent,
@@ -202,13 +143,4 @@ test "no other split leaves more weight below the level before it" (
 test "a rise starts before it turns, and turns before it ends" (sketches: List<Sketch>) {
   points = points_of(sketched(sketches) + yearly(:older, "1420-1425") + yearly(:newer, "1460-1465"))
   expect best_split(points, start_level) <= best_split(points, 50) <= best_split(points, end_level)
-}
-
-test "and that's so of the years that are given, with a full rise or without" (
-  percents: List<Percent>,
-) {
-  points = with_shares(percents)
-  rise = Rise(points)
-  years = [rise.start, turning_point(points).crossing, rise.end].map(it => it.bounds().low else 0)
-  expect years[0] <= years[1] <= years[2]
 }

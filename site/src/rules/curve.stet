@@ -1,9 +1,9 @@
 // The newer form's share, year by year, with its uncertainty.
 import ./census { gap_years }
-import ./crossing { Percent, dated_levels, is_rise, rises_at, surplus }
 import ./crowds { Part, Weights, weigh, weight }
 import ./gaps { Gaps }
 import ./ledger { Ledger }
+import ./levels { Percent, dated_levels, is_rise, rises_at, surplus }
 import ./years { Span, first_year, last_year }
 
 part proofs/curve

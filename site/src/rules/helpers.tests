@@ -1,8 +1,12 @@
 // Short ways to write quotations in tests.
 import big { Integer }
+import ./analysis { Series }
 import ./crossing { Crossing }
+import ./crowds { Weights }
+import ./curve { Point, Smoothing }
 import ./quotation { Form, LateCopies, Quotation }
 import ./turning { Turning }
+import ./votes { Method, whole }
 import ./years { Span }
 
 pub fn span(text: Str) -> Span { Span.read(text) else panic("that isn't a span") }
@@ -114,5 +118,22 @@ pub fn plain_thin_runs(
     }
 
     above.compare(below.mul_int(2)) < 0
+  })
+}
+
+pub fn points_of(quotations: [Quotation], smoothing: Smoothing = :medium) -> List<Point> {
+  Series(quotations, Method {}, smoothing).curve.points
+}
+
+// A point for each year from 1400, with these shares, and a hundred writers behind each.
+pub fn with_shares(percents: [Int]) -> List<Point> {
+  List.filled_by(percents.size, i => Point {
+    year: 1400 + i,
+    tally: Weights {
+      older: 100 - percents[i],
+      newer: percents[i],
+      writers: 100 * whole,
+      squared: 100 * whole,
+    },
   })
 }

@@ -1,11 +1,13 @@
 // What the page promises about all that it measures. This module has only claims.
 import ./analysis { Analysis, Findings, Region, Series }
-import ./crossing { Percent, Rise, deciding, ever_rises, is_best_split }
+import ./crossing { deciding, is_best_split }
 import ./curve { Smoothing, taper_rises }
 import ./gaps { is_in_gap }
 import ./ledger { Ledger, all_but, counted, writers_in }
+import ./levels { Percent, ever_rises }
 import ./quotation { Quotation }
 import ./repeats { is_repeated }
+import ./rise { Rise }
 import ./trials { Trial, leave_each_out }
 import ./votes { Method }
 import ./years { Span }

@@ -1,6 +1,6 @@
-import ./crossing { Rise }
 import ./curve { Smoothing }
 import ./helpers { Sketch, copied_in, crowd, mixed, quote, sketched, unmixed, yearly }
+import ./rise { Rise }
 import ./votes { Method, Weighting }
 
 fn trials_of(quotations: [Quotation]) -> List<Trial> {

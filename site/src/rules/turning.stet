@@ -1,6 +1,7 @@
 // The turning point: where a curve rises to half.
-import ./crossing { Crossing, crossing, ever_rises, rises_at }
+import ./crossing { Crossing, crossing }
 import ./curve { Point, are_in_order, are_never_negative }
+import ./levels { ever_rises, rises_at }
 
 // It's mixed if the curve does rise to half, but is still best split at an end of the evidence. A
 // rule that doesn't ask about that goes by the end, as it would for any other curve.

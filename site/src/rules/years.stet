@@ -6,6 +6,13 @@ pub const last_year = 2100
 
 pub type Year = Int where first_year <= it <= last_year
 
+// What's known of a year or a number of years. An end that's none is open.
+pub data Bounds { low: Int? = none, high: Int? = none }
+
+pub spec fn Bounds.has(self, number: Int) -> Bool {
+  (@low else number) <= number <= (@high else number)
+}
+
 // Both ends are included, so an exact date is a span of one year.
 pub data Span { from: Year, to: Year } where from <= to
 

@@ -163,7 +163,7 @@ pub proof fn a_rise_is_the_stretchs_own(
   year: Int,
 ) {
   require curve.is_drawn_from(ledger, gaps, smoothing)
-  require dated_levels.has(level), crossing.rises_in(curve.points, level, year)
+  require dated_levels.has(level), levels.rises_in(curve.points, level, year)
 
   claim any stretch in curve.stretches {
     taper_rises(ledger, stretch, 0, smoothing.reach, level, year)
