@@ -56,3 +56,10 @@ pub spec fn is_rise(points: [Point], level: Percent, i: Int) -> Bool {
 pub spec fn ever_rises(points: [Point], level: Percent) -> Bool {
   any i in 1..points.size { is_rise(points, level, i) }
 }
+
+// The curve is below the level up to one year, and at or above it from the next year on.
+pub spec fn is_clean_rise(points: [Point], level: Percent, split: Int) -> Bool {
+  0 < split < points.size
+    and points[split].year == points[split - 1].year + 1
+    and every i, point in points { is_at_least(point, level) == (i >= split) }
+}

@@ -1,13 +1,14 @@
 // What the page promises about all that it measures. This module has only claims.
 import ./analysis { Analysis, Findings, Region, Series }
-import ./crossing { deciding, is_best_split }
 import ./curve { Smoothing, taper_rises }
+import ./full_rise { deciding }
 import ./gaps { is_in_gap }
 import ./ledger { Ledger, all_but, counted, writers_in }
 import ./levels { Percent, ever_rises }
 import ./quotation { Quotation }
 import ./repeats { is_repeated }
 import ./rise { Rise }
+import ./split { is_best_split }
 import ./trials { Trial, leave_each_out }
 import ./votes { Method }
 import ./years { Span }

@@ -1,12 +1,8 @@
 import ./analysis { Series }
 import ./crowds { Weights }
 import ./curve { Smoothing }
-import ./helpers {
-  Sketch, crowd, crowded, mixed, points_of, quote, sketched, unmixed, with_shares, yearly,
-}
+import ./helpers { crowd, crowded, mixed, points_of, quote, unmixed, with_shares, yearly }
 import ./quotation { Form, Quotation }
-import ./rise { Rise }
-import ./turning { Turning, turning_point }
 import ./votes { Method }
 
 test "the turning point is the first year at half or more" {
@@ -38,17 +34,6 @@ test "a thousandth of a percent short of half isn't half" {
 
 test "a brief early spike, or a late dip, isn't the turning point" {
   expect turning_point(with_shares([10, 60, 10, 20, 70, 90, 40, 90])).crossing == :dated(1404)
-}
-
-test "a full rise is split by itself, whatever comes before it or after it" {
-  points = with_shares([90, 90, 90, 90, 19, 30, 60, 80, 10, 10, 10, 10])
-  expect turning_point(points).crossing == :dated(1406)
-  expect Rise(points) == Rise { start: :dated(1405), end: :dated(1407) }
-}
-
-test "a rise from just 20%, or to just under 80%, isn't full" {
-  expect Rise(with_shares([90, 90, 90, 20, 80])).start == :before_evidence(1400)
-  expect Rise(with_shares([19, 79, 10, 10, 10])).end == :not_reached(1404)
 }
 
 type WritersAYear = Int where 1 <= it <= 20
@@ -129,18 +114,4 @@ test "a gap elsewhere doesn't stop the dating" {
 test "one writer who changes forms isn't evidence of a change" {
   diary = List.filled_by(100, i => quote("Jón", if i < 50 { :older } else { :newer }, "{1400 + i}"))
   expect turning_point(points_of(diary)).crossing == :no_evidence
-}
-
-test "no other split leaves more weight below the level before it" (
-  percents: List<Percent>,
-  level: Percent,
-) {
-  points = with_shares(percents)
-  best = points[..best_split(points, level)].sum(it => excess(it, level))
-  for split in 0..=points.size { expect best <= points[..split].sum(it => excess(it, level)) }
-}
-
-test "a rise starts before it turns, and turns before it ends" (sketches: List<Sketch>) {
-  points = points_of(sketched(sketches) + yearly(:older, "1420-1425") + yearly(:newer, "1460-1465"))
-  expect best_split(points, start_level) <= best_split(points, 50) <= best_split(points, end_level)
 }
