@@ -4,11 +4,12 @@ import json { Json }
 import storage
 import ./desk
 import ./rules/quotation { most_quotations }
+import ./studies/decisions { Decision, decisions_in }
 import ./studies/marking { marked, study_of }
 import ./studies/names { name_key }
 import ./studies/samples { Sample }
 import ./studies/sheet { Sheet, read_sheet }
-import ./studies/spellings { Decision, Spelling, decisions_in }
+import ./studies/spellings { Spelling }
 
 pub type Choice = sample(Sample) | own
 

@@ -1,12 +1,10 @@
 // The dialog in which a scholar brings their own quotations.
-import router
 import uploads
 import widgets/dialog
+import ../draft
 import ../shelf { Saved }
-import ../studies/marking { marked }
-import ../studies/names { name_key, spelling_key }
-import ../studies/sheet { Sheet, read_sheet }
-import ../studies/spellings { Decision, can_be_measured, decisions_in, most_spellings, side_name }
+import ../studies/sheet { Sheet }
+import ../studies/spellings { can_be_measured, most_spellings }
 import ../wording
 import ./spelling_marks { MarksNeeded, SpellingMarks }
 
@@ -19,50 +17,10 @@ const example = """
   eg,Helga Finnsdóttir,Suðurland,1502,1510-30,,Þar beið eg byrjar.
   """
 
-type Reading = blank | faulty(List<Text>) | sound(Sheet)
-
-// What's been typed outlasts the dialog, which a stray click can close.
-var draft: Text? = none
-
-// The sheet that was kept when the draft was begun. Another tab may have replaced it since.
-var drafted_from = ""
-var picked = List<Decision>()
 var is_file_unreadable = false
 
-live sheet_text = @draft else shelf.saved.sheet
-live reading = reading_of(@sheet_text)
-
-live decisions = @picked + shelf.decisions
-live spellings = if @reading is :sound(sheet) { marked(sheet, @decisions) } else { [] }
-
-task guard_unkept_work {
-  run while @sheet_text != shelf.saved.sheet or shelf.is_unkept
-
-  await router.ask_before_leaving("Leave without keeping your quotations?")
-}
-
-fn reading_of(text: Str) -> Reading {
-  if text.is_blank() { return :blank }
-  :sound(read_sheet(text) catch problem { return :faulty(problem.faults) })
-}
-
-// Changing one mark leaves the others as they were shown, even those that were only suggested.
-fn decide(decision: Decision) { pick([decision] + decisions_in(@spellings) + @picked) }
-
-// A sheet that's brought in whole arrives with its own marks, even those that were overruled.
-fn stop_overruling() { pick(@decisions.map(it => Decision { ..it, written: none })) }
-
-fn pick(decisions: [Decision]) {
-  @picked = decisions.group_by(it => spelling_key(it.word)).map((_, alike) => alike[0])
-}
-
-fn hear_paste(text: Str) {
-  if name_key(text.cut('\n').0).contains("counts as") { stop_overruling() }
-}
-
-fn rewrite(text: Text?) {
-  if @draft is none { @drafted_from = shelf.saved.sheet }
-  @draft = text
+fn hear_typing(text: Text) {
+  draft.rewrite(text)
   @is_file_unreadable = false
 }
 
@@ -74,10 +32,9 @@ action open_file(file: File) {
     return
   }
 
-  if @sheet_text.is_blank()
-      or await confirm_replacing("Replace these quotations with the file’s?") {
-    rewrite(text)
-    stop_overruling()
+  if draft.text.is_blank() or await confirm_replacing("Replace these quotations with the file’s?") {
+    draft.replace_whole(text)
+    @is_file_unreadable = false
   }
 }
 
@@ -85,17 +42,14 @@ action open_file(file: File) {
 pub view OwnStudyDialog(on.close, on.change) {
   fn keep(saved: Saved) {
     shelf.keep(saved)
-    rewrite(none)
-    @picked = []
+    draft.discard()
+    @is_file_unreadable = false
     on.change()
   }
 
   fn measure() {
-    if not can_be_measured(@spellings) { return }
-    newer = side_name(@spellings, :newer) else panic("a spelling is marked newer")
-    saved = Saved { sheet: @sheet_text, newer, marks: decisions_in(@spellings) }
-    is_overtaken = @draft is not none and shelf.saved.sheet != @drafted_from
-    if not is_overtaken
+    saved = draft.to_keep() else return
+    if not draft.is_overtaken
         or await confirm_replacing(
           "Another tab has changed your quotations. Replace them with these?"
         ) {
@@ -124,9 +78,9 @@ pub view OwnStudyDialog(on.close, on.change) {
           placeholder={example}
           spellcheck="false"
           wrap="off"
-          value={@sheet_text}
-          on.input={rewrite(value)}
-          on.paste={hear_paste(event.text)}
+          value={draft.text}
+          on.input={hear_typing(value)}
+          on.paste={draft.hear_paste(event.text)}
         ></textarea>
         <uploads.FileButton
           accept=".csv,.tsv,.txt"
@@ -137,11 +91,11 @@ pub view OwnStudyDialog(on.close, on.change) {
         </uploads.FileButton>
       </uploads.DropZone>
       <Verdict/>
-      if @reading is :sound(_) {
-        <SpellingMarks spellings={@spellings} on.decide={decide(value)}/>
+      if draft.reading is :sound(_) {
+        <SpellingMarks spellings={draft.spellings} on.decide={draft.decide(value)}/>
       }
       <footer>
-        <MarksNeeded spellings={@spellings}/>
+        <MarksNeeded spellings={draft.spellings}/>
         if not shelf.saved.sheet.is_empty() {
           <button
             type="button"
@@ -152,7 +106,9 @@ pub view OwnStudyDialog(on.close, on.change) {
           </button>
         }
         <button type="button" on.click={on.close()}>"Close"</button>
-        <button class="primary" disabled={not can_be_measured(@spellings)}>"Measure them"</button>
+        <button class="primary" disabled={not can_be_measured(draft.spellings)}>
+          "Measure them"
+        </button>
       </footer>
     </form>
   </dialog.Dialog>
@@ -195,7 +151,7 @@ view Verdict() {
     if @is_file_unreadable {
       <p class="danger">"That file isn’t UTF-8 text. In Excel, save it as “CSV UTF-8”."</p>
     }
-    match @reading {
+    match draft.reading {
       :blank => {}
       :faulty(faults) => <Faults faults={faults}/>
       :sound(sheet) => <Contents sheet={sheet}/>

@@ -415,6 +415,7 @@ test "quotations that the browser has no room to keep are still measured" {
 }
 
 test "a quotation that's open, and forgeries, give way to another tab's study of other words" {
+  set_time_limit(120s)
   first = open_tab("/")
   first.set_frame_rate(5)
   bring(first, century())

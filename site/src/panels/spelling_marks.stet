@@ -1,5 +1,6 @@
 // Where the scholar says which form each spelling is.
-import ../studies/spellings { Decision, Mark, Spelling, can_be_measured }
+import ../studies/decisions { Decision }
+import ../studies/spellings { Mark, Spelling, can_be_measured }
 
 pub view SpellingMarks(spellings: [Spelling], on.decide: Decision) {
   <fieldset class="spelling-marks">

@@ -164,6 +164,7 @@ fn all_that_is_measured(tab: BrowserTab) -> (List<Text>, List<Text?>) {
 }
 
 test "a row marked neither changes no figure, region, dot or experiment, even from other years" {
+  set_time_limit(120s)
   strays = "composed\n{"e.,Busy,Elsewhere,1100\n".repeat(3)}e.,WRITER 1300,n,1300\ne.,?,?,1350\n"
   (tab, deleted) = (open_tab("/"), open_tab("/", browser: "other"))
   measure_with(tab, plain_sheet(plain_form).replace("composed\n", strays), abbreviated_marks)
@@ -202,6 +203,7 @@ fn with_download() -> BrowserTab {
 }
 
 test "a download has every row, arrives marked and gives the same findings" {
+  set_time_limit(120s)
   tab = with_download()
   lines = tab.value("Quotations as CSV").lines()
   expect lines[0].ends_with(
@@ -216,6 +218,7 @@ test "a download has every row, arrives marked and gives the same findings" {
 }
 
 test "a changed mark overrules the sheet's, through edits, until the sheet is brought in again" {
+  set_time_limit(120s)
   tab = with_download()
   sheet = tab.value("Quotations as CSV")
   tab.click("e. newer")

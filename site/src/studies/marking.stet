@@ -2,23 +2,24 @@
 import ../rules/ledger { Ledger }
 import ../rules/votes { Method }
 import ../rules/years { first_year, last_year }
+import ./decisions { Decision, decided }
 import ./names { name_key, spelling_key }
 import ./rows { Row, quotations_of }
 import ./sheet { Sheet }
-import ./spellings { Decision, Mark, Spelling, can_be_measured, pair_marks, side_name }
+import ./spellings { Spelling, can_be_measured, pair_marks, side_name }
 import ./study { Study }
 
 // The sheet's spellings, with their marks. Only a pair of spellings gets any by suggestion.
 pub fn marked(sheet: Sheet, decisions: [Decision]) -> List<Spelling> {
   // No mark comes from nothing: unless one was given, every spelling has votes to be judged by.
-  claim if (every it in sheet.spellings { it.decided(decisions).mark is none })
+  claim if (every it in sheet.spellings { decided(it, decisions).mark is none })
       and (any it in result { it.mark is not none }) {
     every spelling in sheet.spellings {
       any it in sheet.rows { it.spelling == spelling.word and not it.is_late_copy() }
     }
   }
 
-  spellings = sheet.spellings.map(it => it.decided(decisions))
+  spellings = sheet.spellings.map(it => decided(it, decisions))
   [first, second] = spellings else return spellings
   is_first_newer = match (first.mark, second.mark) {
     (none, none) if has_votes(sheet, first) and has_votes(sheet, second) =>

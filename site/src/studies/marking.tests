@@ -1,6 +1,7 @@
 import unicode
 import ../rules/years { Year }
 import ./sheet { read_sheet, write_study }
+import ./spellings { Mark }
 
 // Each entry is a spelling and its writer.
 fn sheet_of(entries: [Text]) -> Sheet {
@@ -43,10 +44,10 @@ test "a tie goes to the first in the Icelandic alphabet, whichever row is first"
 test "more than two spellings come unmarked, and a decision marks only its own" {
   sheet = sheet_of(["ek,Ari", "eg,Ari", "ég,Ari"])
   expect marked(sheet, []).map(it => it.mark) == [none, none, none]
-  decided =
+  spellings =
     marked(sheet, [Decision { word: "EG", mark: :newer }, Decision { word: "ek", mark: :older }])
-  expect decided.map(it => it.mark) == [:older, :newer, none]
-  expect study_of(sheet, decided) is none
+  expect spellings.map(it => it.mark) == [:older, :newer, none]
+  expect study_of(sheet, spellings) is none
 }
 
 test "if one of two spellings has a side, the other gets the other" {
@@ -67,7 +68,7 @@ table typed(name: Name) -> Str {
   :other    => "Ari"
 }
 
-const decisions = [
+const every_mark = [
   Decision { word: "ek", mark: :older },
   Decision { word: "ec", mark: :older },
   Decision { word: "eg", mark: :newer },
@@ -80,7 +81,7 @@ fn study_with(entries: [Entry]) -> Study {
   )
   sheet =
     read_sheet("form,writer,region,composed,manuscript\n{lines.join("")}ek,A,N,1300,\neg,B,N,1400,")
-  study_of(sheet, marked(sheet, decisions)) else panic("every spelling is marked")
+  study_of(sheet, marked(sheet, every_mark)) else panic("every spelling is marked")
 }
 
 test "rows marked neither leave just what deleting them would, even in how names are spelled" (
@@ -112,22 +113,15 @@ test "any two letters that differ in lower case make two spellings, each with it
     sheet =
       read_sheet("form,writer,region,composed\n{first},A,N,1400\n{second},A,N,1400\nx,A,N,1400")
     is_same = unicode.nfc(unicode.lower(first)) == unicode.nfc(unicode.lower(second))
-    decided = marked(sheet, [
+    spellings = marked(sheet, [
       Decision { word: first, mark: :older },
       Decision { word: second, mark: :newer },
     ])
     if is_same {
-      expect decided[0].word == first and decided[0].rows == 2
+      expect spellings[0].word == first and spellings[0].rows == 2
     } else {
-      expect decided.map(it => (it.word, it.mark))
+      expect spellings.map(it => (it.word, it.mark))
         == [(first, :older), (second, :newer), ("x", none)]
     }
   }
-}
-
-test "a decision overrules the sheet's mark only while that stays as it was" {
-  decision = Decision { word: "e.", mark: :newer, written: :neither }
-  (cell, mark) = each(("neither", Mark.newer), ("", Mark.newer), ("older", Mark.older))
-  sheet = read_sheet("form,writer,region,composed,counts as\ne.,Ari,N,1400,{cell}\nek,Ari,N,1400,")
-  expect marked(sheet, [decision])[0].mark == mark
 }

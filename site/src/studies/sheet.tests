@@ -1,6 +1,6 @@
 import ../rules/helpers { Few, copied_in, quote }
 import ../rules/quotation { Quotation }
-import ./spellings { Decision }
+import ./decisions { Decision }
 import ./marking { marked, study_of }
 import ./samples { Sample }
 

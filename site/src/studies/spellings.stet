@@ -15,10 +15,6 @@ pub Mark is Json
 // `written` is the mark that the sheet gives it, under "counts as".
 pub data Spelling { key word: Text, rows: Int, writers: Int, written: Mark?, mark: Mark? = none }
 
-// A mark that the scholar has given, and the one that the sheet gave at the time.
-pub data Decision { word: Text, mark: Mark, written: Mark? = none }
-pub Decision is Json
-
 // The commonest come first. `written` has the sheet's marks, by their words.
 pub fn spellings_in(rows: [Row], written: Map<Text, Mark>) -> List<Spelling> {
   all = rows.group_by(it => it.spelling).map((word, own) => Spelling {
@@ -29,19 +25,6 @@ pub fn spellings_in(rows: [Row], written: Map<Text, Mark>) -> List<Spelling> {
   })
 
   all.sorted_by(it => -it.rows)
-}
-
-// Only the first decision about a spelling counts, and it gives way if the sheet has marked that
-// spelling anew.
-pub fn Spelling.decided(self, decisions: [Decision]) -> Spelling {
-  wanted = spelling_key(@word)
-  decision = decisions.first_where(it => spelling_key(it.word) == wanted)
-  is_standing = @written is none or @written == decision?.written
-  Spelling { ..self, mark: if is_standing { decision?.mark } else { @written } }
-}
-
-pub fn decisions_in(spellings: [Spelling]) -> List<Decision> {
-  spellings.filter_map(it => Decision { word: it.word, mark: try it.mark, written: it.written })
 }
 
 pub fn pair_marks(older: Str, newer: Str) -> Map<Text, Mark> {
