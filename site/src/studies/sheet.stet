@@ -24,8 +24,15 @@ type LineFault { reason: Text }
 // `ignored` names the columns that aren't read.
 pub data Sheet { rows: List<Row>, spellings: List<Spelling>, ignored: List<Text> }
 
-pub fn read_sheet(text: Str, ignoring: [Text] = [], spelling_limit: Int = most_spellings) -> Sheet
-    fails Problem {
+pub fn read_sheet(text: Str) -> Sheet fails Problem {
+  sheet = read_kept_sheet(text)
+  if sheet.spellings.size > most_spellings { fail too_many(most_spellings, "spellings") }
+  sheet
+}
+
+// A study that's kept already isn't held to the limit on spellings, since it may have been kept
+// when fewer of them were told apart.
+pub fn read_kept_sheet(text: Str, ignoring: [Text] = []) -> Sheet fails Problem {
   lines = read_lines(text, most_quotations + 1)
   headings = lines.first() else Line { number: 1 }
   columns: List<Text> = read_headings(headings).map(it => if ignoring.has(it) { "" } else { it })
@@ -43,7 +50,6 @@ pub fn read_sheet(text: Str, ignoring: [Text] = [], spelling_limit: Int = most_s
   if writer_count(rows) > most_writers { fail too_many(most_writers, "writers") }
   if region_count(rows) > most_regions { fail too_many(most_regions, "regions") }
   spellings = spellings_in(rows, reader.written)
-  if spellings.size > spelling_limit { fail too_many(spelling_limit, "spellings") }
   if spellings.size < 2 {
     fail Problem("Every row has the same form, and a change needs two.")
   }
