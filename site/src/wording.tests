@@ -1,6 +1,4 @@
-import ./rules/helpers { copied_in, quote, yearly }
-
-fn analysis_of(quotations: [Quotation]) -> Analysis { Analysis(quotations, Method {}, :medium) }
+import ./rules/helpers { analysis_of, copied_in, quote, turning_in, yearly }
 
 fn lead_detail(quotations: [Quotation]) -> Text {
   analysis = analysis_of(quotations)
@@ -26,18 +24,17 @@ test "a turning point outside the evidence is declined, with the reason" {
 }
 
 test "a lead over a region that isn't dated is only a least margin" {
-  north = yearly(:older, "1350-1399") + yearly(:newer, "1400-1450")
+  north = turning_in(1400, years: "1350-1450")
   south = yearly(:older, "1350-1429", region: "South")
-  expect lead_detail(north + south + yearly(:newer, "1430-1480", region: "South"))
+  expect lead_detail(north + turning_in(1430, years: "1350-1480", region: "South"))
     == "It turned 30 years before the next."
   expect lead_detail(north + south) == "It turned at least 29 years before the next."
   expect lead_detail(north) == "Fewer than two regions have enough evidence."
 }
 
 test "a lead says if a region had too little evidence to be compared" {
-  north = yearly(:older, "1350-1399") + yearly(:newer, "1400-1450")
-  south =
-    yearly(:older, "1350-1429", region: "South") + yearly(:newer, "1430-1480", region: "South")
+  north = turning_in(1400, years: "1350-1450")
+  south = turning_in(1430, years: "1350-1480", region: "South")
   west = List.filled_by(10, i => quote("Writer {i}", :newer, "{1200 + 26 * i}", region: "West"))
   expect lead_detail(north + south + west)
     == "It turned 30 years before the next. West has too little evidence to compare."
@@ -50,9 +47,8 @@ test "a lead says if a region had too little evidence to be compared" {
 }
 
 test "regions that turned in the same year have no leader, and the page says why" {
-  north = yearly(:older, "1350-1399") + yearly(:newer, "1400-1450")
-  south =
-    yearly(:older, "1350-1399", region: "South") + yearly(:newer, "1400-1450", region: "South")
+  north = turning_in(1400, years: "1350-1450")
+  south = turning_in(1400, years: "1350-1450", region: "South")
   expect lead_detail(north + south) == "The earliest regions turned in the same year."
 }
 
@@ -71,9 +67,8 @@ test "a quotation says what it counts for" {
 }
 
 test "a lead that's smaller than the bands says so" {
-  north = yearly(:older, "1350-1399") + yearly(:newer, "1400-1450")
-  south =
-    yearly(:older, "1350-1404", region: "South") + yearly(:newer, "1405-1450", region: "South")
+  north = turning_in(1400, years: "1350-1450")
+  south = turning_in(1405, years: "1350-1450", region: "South")
   expect lead_detail(north + south)
     == "It turned 5 years before the next, though that’s within the uncertainty."
 }

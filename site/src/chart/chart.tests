@@ -1,6 +1,6 @@
 import test_tabs { BrowserTab, css, open_tab, wait }
 import ../panels/pasting { tab_with }
-import ../rules/helpers { crowd, crowded, yearly }
+import ../rules/helpers { crowd, crowded, turning_in }
 import ../rules/quotation { Quotation }
 
 with test_tabs
@@ -160,7 +160,7 @@ test "where no quotation is drawn at the turning point, zooming in to read goes 
 
 test "it stays at the turning point if quotations are drawn there, however many" {
   set_time_limit(120s)
-  plain = yearly(:older, "1300-1399") + yearly(:newer, "1400-1499")
+  plain = turning_in(1400)
   both = crowded(25, :older, "1390-1409") + crowded(25, :newer, "1390-1409")
   tab = tab_zoomed_in_on(each(plain, plain + both))
   expect years_shown(tab) == "1395–1405"

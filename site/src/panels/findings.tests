@@ -1,5 +1,5 @@
 import test_tabs { BrowserTab, css, open_tab }
-import ../rules/helpers { copied_in, crowd, crowded, quote, yearly }
+import ../rules/helpers { copied_in, crowd, crowded, quote, turning_in, yearly }
 import ../rules/quotation { Quotation }
 import ./pasting { findings, plain_findings, tab_with }
 
@@ -20,15 +20,14 @@ test "five times the writers before a change push its date on by only four years
 }
 
 test "a change in even evidence is dated in its own year" {
-  tab = tab_with(yearly(:older, "1300-1399") + yearly(:newer, "1400-1499"))
+  tab = tab_with(turning_in(1400))
   expect dates(tab)
     == ["1400", "The band allows 1394 to 1406.", "22 years", "From 20% (1389) to 80% (1411)."]
 }
 
 test "a region whose texts multiply doesn't take the lead from one that turned eight years before" {
   north = yearly(:older, "1300-1399") + crowded(5, :newer, "1400-1499")
-  south =
-    yearly(:older, "1300-1391", region: "South") + yearly(:newer, "1392-1499", region: "South")
+  south = turning_in(1392, region: "South")
   tab = tab_with(north + south)
   expect tab.texts(css(".region h3, .region .turning")) == ["South", "1392", "North", "1396"]
   expect tab.texts(css("#lead dd"))
@@ -71,11 +70,6 @@ test "a region's curve is tested, even if the country has none" {
   expect tab.texts(css("#writers tbody td:nth-child(6)")) == ["Stands", "Stands", "Stands"]
 }
 
-// A row for each year of 1300-1499, with the newer form from `year` on.
-fn turning_in(year: Int, region: Str = "N") -> List<Quotation> {
-  yearly(:older, "1300-{year - 1}", region: region) + yearly(:newer, "{year}-1499", region: region)
-}
-
 fn early_newer(region: Str) -> List<Quotation> {
   crowd(12, :newer, "1100-1199", region: region) + crowd(12, :newer, "1200-1299", region: region)
 }
@@ -84,14 +78,10 @@ test "writers far from a change don't hide it, or stretch it" {
   set_time_limit(120s)
   tab = tab_with(
     each(
-      turning_in(1400) + early_newer("N"),
-      turning_in(1400)
-        + crowd(2, :newer, "1225", region: "N")
-        + crowd(2, :newer, "1250", region: "N"),
-      turning_in(1400)
-        + crowd(12, :older, "1700-1799", region: "N")
-        + crowd(12, :older, "1800-1899", region: "N"),
-      yearly(:older, "1300-1399") + yearly(:newer, "1400-1479") + yearly(:older, "1480-1599"),
+      turning_in(1400) + early_newer("North"),
+      turning_in(1400) + crowd(2, :newer, "1225") + crowd(2, :newer, "1250"),
+      turning_in(1400) + crowd(12, :older, "1700-1799") + crowd(12, :older, "1800-1899"),
+      turning_in(1400, years: "1300-1479") + yearly(:older, "1480-1599"),
     )
   )
   expect tab.texts(css(".headline")) == ["eg overtook ek around 1400."]
@@ -99,8 +89,8 @@ test "writers far from a change don't hide it, or stretch it" {
 }
 
 test "nor do they hand the lead to their region" {
-  tab = tab_with(turning_in(1380) + turning_in(1440, region: "S") + early_newer("S"))
-  expect tab.texts(css(".findings .figure")) == ["1409", "66 years", "N", "It survives"]
+  tab = tab_with(turning_in(1380) + turning_in(1440, region: "South") + early_newer("South"))
+  expect tab.texts(css(".findings .figure")) == ["1409", "66 years", "North", "It survives"]
   expect tab.texts(css("#lead dd"))[1] == "It turned 60 years before the next."
 }
 
@@ -112,7 +102,7 @@ fn dipping(region: Str) -> List<Quotation> {
 const both_ways = "The curve crosses half both ways."
 
 test "a curve that rises to half, but is best split at an end, is mixed" {
-  tab = tab_with(dipping("N"))
+  tab = tab_with(dipping("North"))
   expect tab.texts(css(".headline")) == ["The evidence for eg overtaking ek is mixed."]
   expect dates(tab)[..3] == ["Not dated", both_ways, "At least 189 years"]
   expect tab.texts(css(".region p")) == ["Not dated. {both_ways}"]
@@ -140,28 +130,26 @@ fn turning_back_in(year: Int, region: Str) -> List<Quotation> {
 const no_leader: List<Text> = ["No clear leader", "No region can be shown to have turned first."]
 
 test "no region leads where none turns" {
-  tab = tab_with(
-    yearly(:newer, "1300-1499", region: "N") + yearly(:older, "1300-1499", region: "S")
-  )
+  tab = tab_with(yearly(:newer, "1300-1499") + yearly(:older, "1300-1499", region: "South"))
   expect tab.texts(css("#lead dd")) == no_leader
 }
 
 test "nor where they all go over to the older form" {
-  tab = tab_with(turning_back_in(1390, "N") + turning_back_in(1400, "S"))
+  tab = tab_with(turning_back_in(1390, "North") + turning_back_in(1400, "South"))
   expect tab.texts(css("#lead dd")) == no_leader
   expect tab.texts(css(".headline")) == ["This evidence doesn’t show eg overtaking ek."]
 }
 
 test "a mixed region doesn't lead" {
-  tab = tab_with(dipping("S") + turning_in(1380))
+  tab = tab_with(dipping("South") + turning_in(1380))
   expect tab.texts(css("#lead dd")) == no_leader
   expect tab.texts(css(".region h3, .region p"))
-    == ["S", "Not dated. {both_ways}", "N", "Turned in 1380. The band allows 1374 to 1386."]
+    == ["South", "Not dated. {both_ways}", "North", "Turned in 1380. The band allows 1374 to 1386."]
 }
 
 test "a region that always had the newer form leads one that turns" {
-  tab = tab_with(yearly(:newer, "1300-1499", region: "N") + turning_in(1400, region: "S"))
-  expect tab.texts(css("#lead dd")) == ["N", "It turned at least 99 years before the next."]
+  tab = tab_with(yearly(:newer, "1300-1499") + turning_in(1400, region: "South"))
+  expect tab.texts(css("#lead dd")) == ["North", "It turned at least 99 years before the next."]
 }
 
 test "a change overnight turns in its own year under any smoothing, which sets how long it took" {
@@ -179,9 +167,7 @@ test "a band can be open at either end, or at both" {
   thin_before = crowd(2, :older, "1380")
     + crowd(2, :older, "1390")
     + yearly(:newer, "1400-1495").filter(it => it.composed.from % 5 == 0)
-  thin_throughout = (yearly(:older, "1380-1399") + yearly(:newer, "1400-1420")).filter(
-    it => it.composed.from % 8 == 4
-  )
+  thin_throughout = turning_in(1400, years: "1380-1420").filter(it => it.composed.from % 8 == 4)
   (quotations, year, band) = each(
     (rising_to_half, "1429", "The band allows any year from 1405 on."),
     (thin_before, "1396", "The band allows any year up to 1413."),
@@ -192,7 +178,7 @@ test "a band can be open at either end, or at both" {
 
 test "writers far from a change don't hide that it's in a gap" {
   tab = tab_with(
-    turning_in(1400).filter(it => not (1385 <= it.composed.from <= 1419)) + early_newer("N")
+    turning_in(1400).filter(it => not (1385 <= it.composed.from <= 1419)) + early_newer("North")
   )
   expect tab.texts(css(".headline")) == ["eg overtook ek, but the evidence can’t say when."]
   expect dates(tab)[1..3] == ["It falls in a gap in the evidence, 1384–1420.", "At most 37 years"]
@@ -200,15 +186,16 @@ test "writers far from a change don't hide that it's in a gap" {
 }
 
 test "a region leads a mixed one that passed half earlier, but fell back for good" {
-  south = yearly(:older, "1300-1499", region: "S") + crowded(2, :newer, "1350-1389", region: "S")
+  south =
+    yearly(:older, "1300-1499", region: "South") + crowded(2, :newer, "1350-1389", region: "South")
   tab = tab_with(turning_in(1400) + south)
   expect tab.texts(css(".region h3, .region p"))
-    == ["N", "Turned in 1400. The band allows 1394 to 1406.", "S", "Not dated. {both_ways}"]
-  expect tab.texts(css("#lead dd")) == ["N", "It turned at least 99 years before the next."]
+    == ["North", "Turned in 1400. The band allows 1394 to 1406.", "South", "Not dated. {both_ways}"]
+  expect tab.texts(css("#lead dd")) == ["North", "It turned at least 99 years before the next."]
 }
 
 test "a mixed curve that starts high is “mostly newer”, whoever is left out" {
-  tab = tab_with(dipping("S") + turning_in(1380))
+  tab = tab_with(dipping("South") + turning_in(1380))
   expect tab.texts(css("#spread-turning li span:not(.bar)"))
     == ["mixed, mostly newer", "620 writers"]
 }

@@ -1,5 +1,7 @@
 import ./analysis { Series }
-import ./helpers { Few, Offset, Sketch, crowd, plain_thin_runs, quote, sketched, span, yearly }
+import ./helpers {
+  Few, Offset, Sketch, crowd, plain_thin_runs, quote, sketched, span, turning_in, yearly,
+}
 import ./quotation { Form, Quotation }
 import ./votes { Method, whole }
 
@@ -37,7 +39,7 @@ test "exactly two votes in every 25 years are enough for a curve" {
 
 test "nearer years count for more" {
   // In 1399 the older form has the weights 30, 29 … 1, and the newer 29, 28 … 1.
-  curve = curve_of(yearly(:older, "1300-1399") + yearly(:newer, "1400-1499"))
+  curve = curve_of(turning_in(1400))
   expect share_at(curve, 1399).is_near(435.0 / 900.0, 0.000_001)
   expect share_at(curve, 1370) == 0.0 and share_at(curve, 1371) > 0.0
   expect curve.at(1399)?.tally.sample() == 30.0
@@ -45,7 +47,7 @@ test "nearer years count for more" {
 
 test "each smoothing reaches as far as its label says" {
   (smoothing, years) = each((Smoothing.light, 15), (Smoothing.medium, 30), (Smoothing.heavy, 50))
-  curve = curve_of(yearly(:older, "1300-1399") + yearly(:newer, "1400-1499"), smoothing: smoothing)
+  curve = curve_of(turning_in(1400), smoothing: smoothing)
   expect smoothing.label == "±{years} years"
   expect share_at(curve, 1400 - years) == 0.0 and share_at(curve, 1401 - years) > 0.0
 }
@@ -183,7 +185,7 @@ test "the most quotations, in the smallest crowd, overflow nothing" {
 
 test "a stretch that takes in none of a gap has none of it in its crowds" {
   // Jón's quotations would drag the change out of the gap, so the stretch before it takes in none.
-  around = yearly(:older, "1300-1396") + yearly(:newer, "1397-1399") + yearly(:newer, "1450-1499")
+  around = turning_in(1397, years: "1300-1399") + yearly(:newer, "1450-1499")
   method = Method { weighting: :by_quotation }
   (near, far) =
     (List.filled(50, quote("Jón", :newer, "1405")), List.filled(50, quote("Jón", :newer, "1411")))

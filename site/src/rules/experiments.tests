@@ -1,6 +1,6 @@
 import ./analysis { Analysis }
 import ./curve { Smoothing }
-import ./helpers { Sketch, copied_in, quote, sketched, span }
+import ./helpers { Sketch, analysis_of, copied_in, quote, sketched, span }
 import ./quotation { LateCopies }
 import ./votes { Method }
 
@@ -21,7 +21,7 @@ test "forged late copies change nothing in any region" (sketches: List<Sketch>, 
   quotations = sketched(sketches) + [quote("Ari", :older, "1400")]
   forged = tampered(quotations, :forge(years, "eg"))
   expect forged.size == quotations.size + 200
-  expect Analysis(forged, Method {}, :medium) == Analysis(quotations, Method {}, :medium)
+  expect analysis_of(forged) == analysis_of(quotations)
 }
 
 test "a fire takes whatever was composed or copied in its years" {

@@ -1,6 +1,6 @@
 // Short ways to write quotations in tests.
 import big { Integer }
-import ./analysis { Series }
+import ./analysis { Analysis, Series }
 import ./crossing { Crossing }
 import ./crowds { Weights }
 import ./curve { Point, Smoothing }
@@ -61,6 +61,13 @@ pub fn yearly(form: Form, years: Str, region: Str = "North") -> List<Quotation> 
   })
 }
 
+// A change overnight: the older form in each year before `year`, and the newer from then on.
+pub fn turning_in(year: Int, years: Str = "1300-1499", region: Str = "North") -> List<Quotation> {
+  dates = span(years)
+  yearly(:older, "{dates.from}-{year - 1}", region: region)
+    + yearly(:newer, "{year}-{dates.to}", region: region)
+}
+
 // For each (some, all), a writer with `all` quotations, of which `some` are from 1400 and the rest
 // from 900.
 fn fractions_of_votes(fractions: [(Int, Int)]) -> List<Quotation> {
@@ -119,6 +126,10 @@ pub fn plain_thin_runs(
 
     above.compare(below.mul_int(2)) < 0
   })
+}
+
+pub fn analysis_of(quotations: [Quotation], method: Method = Method {}) -> Analysis {
+  Analysis(quotations, method, :medium)
 }
 
 pub fn points_of(quotations: [Quotation], smoothing: Smoothing = :medium) -> List<Point> {

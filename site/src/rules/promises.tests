@@ -1,11 +1,10 @@
 import random
-import ./helpers { Few, Sketch, copied_in, quote, sketched, unplaced, yearly }
+import ./helpers { Few, Sketch, analysis_of, copied_in, sketched, turning_in, unplaced, yearly }
 
 // Enough for a curve in both regions, and a leader, which the sketches then disturb.
 fn history(sketches: [Sketch]) -> List<Quotation> {
-  north = yearly(:older, "1400-1429") + yearly(:newer, "1430-1459")
-  south =
-    yearly(:older, "1420-1449", region: "South") + yearly(:newer, "1450-1479", region: "South")
+  north = turning_in(1430, years: "1400-1459")
+  south = turning_in(1450, years: "1420-1479", region: "South")
   north + south + sketched(sketches)
 }
 
@@ -16,7 +15,7 @@ fn shuffled(take rows: List<Quotation>, seed: u32) -> List<Quotation> {
 }
 
 test "the history that these tests start from has all three findings" {
-  findings = Analysis(history([]), Method {}, :medium).findings()
+  findings = analysis_of(history([])).findings()
   expect findings.turning.crossing is :dated(_) and findings.rise.end is :dated(_)
   expect findings.lead == :led("North", 20)
 }
@@ -34,7 +33,7 @@ test "a writer's rows can be scattered through the sheet any number of times" (
   rows = history(sketches)
   own = rows.filter(it => it.writer == rows[rows.size - 1].writer)
   padded = shuffled(rows + own.flat_map(it => List.filled(extra, it)), seed)
-  expect Analysis(padded, Method {}, :medium) == Analysis(rows, Method {}, :medium)
+  expect analysis_of(padded) == analysis_of(rows)
 }
 
 test "late copies anywhere change no finding, even from a region that has nothing else" (
@@ -46,8 +45,7 @@ test "late copies anywhere change no finding, even from a region that has nothin
   late = (sketched(forged) + yearly(:newer, "1400-1409", region: "East")).map(
     it => copied_in(it, "1900")
   )
-  (before, after) =
-    (Analysis(rows, Method {}, :medium), Analysis(shuffled(rows + late, seed), Method {}, :medium))
+  (before, after) = (analysis_of(rows), analysis_of(shuffled(rows + late, seed)))
   expect after.findings() == before.findings() and after.country == before.country
   expect after.regions[0].series.turning.crossing == :no_evidence
     and after.regions[1..] == before.regions

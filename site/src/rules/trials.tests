@@ -1,14 +1,16 @@
 import ./curve { Smoothing }
-import ./helpers { Sketch, copied_in, crowd, mixed, quote, sketched, unmixed, yearly }
+import ./helpers {
+  Sketch, analysis_of, copied_in, crowd, mixed, quote, sketched, turning_in, unmixed, yearly,
+}
 import ./rise { Rise }
 import ./votes { Method, Weighting }
 
 fn trials_of(quotations: [Quotation]) -> List<Trial> {
-  leave_each_out(quotations, Analysis(quotations, Method {}, :medium))
+  leave_each_out(quotations, analysis_of(quotations))
 }
 
 test "a well attested change survives" {
-  trials = trials_of(yearly(:older, "1370-1399") + yearly(:newer, "1400-1429"))
+  trials = trials_of(turning_in(1400, years: "1370-1429"))
   expect trials.size == 60 and trials.all(it => it.upsets.is_empty())
 }
 

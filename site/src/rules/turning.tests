@@ -1,7 +1,9 @@
 import ./analysis { Series }
 import ./crowds { Weights }
 import ./curve { Smoothing }
-import ./helpers { crowd, crowded, mixed, points_of, quote, unmixed, with_shares, yearly }
+import ./helpers {
+  crowd, crowded, mixed, points_of, quote, turning_in, unmixed, with_shares, yearly,
+}
 import ./quotation { Form, Quotation }
 import ./votes { Method }
 
@@ -105,9 +107,7 @@ test "where the older form ends at a gap and the newer starts after it, nothing 
 }
 
 test "a gap elsewhere doesn't stop the dating" {
-  points = points_of(
-    yearly(:older, "1200-1250") + yearly(:older, "1300-1399") + yearly(:newer, "1400-1499")
-  )
+  points = points_of(yearly(:older, "1200-1250") + turning_in(1400))
   expect turning_point(points).crossing == :dated(1400)
 }
 
