@@ -1,5 +1,5 @@
 import test_tabs { BrowserTab, css, open_tab }
-import ./panels/pasting { each_year, long_s_sheet, paste_sheet, plain_form, plain_sheet }
+import ./panels/pasting { as_sheet_with, long_s_sheet, paste_sheet, plain_rows, plain_sheet }
 
 with test_tabs
 
@@ -23,23 +23,21 @@ const reversed = "This evidence doesn’t show ek overtaking eg."
 
 test "a study that was kept before there were marks opens with the same newer form" {
   (newer, headline) = each(("eg", "eg overtook ek around 1400."), ("ek", reversed))
-  expect tab_that_kept(plain_sheet(plain_form), newer).texts(css(".headline")) == [headline]
+  expect tab_that_kept(plain_sheet(), newer).texts(css(".headline")) == [headline]
 }
 
 test "both of such a study's marks stay when a spelling is added" {
-  tab = tab_that_kept(plain_sheet(plain_form), "ek")
+  tab = tab_that_kept(plain_sheet(), "ek")
   tab.click("Use your own")
-  paste_sheet(tab, plain_sheet(plain_form) + "\nég,Ari,N,1450")
+  paste_sheet(tab, plain_sheet() + "\nég,Ari,N,1450")
   expect tab.is_checked("ek newer") and tab.is_checked("eg older")
 }
 
 test "such a study opens the same, whatever it had under “counts as”" {
   (for_ek, for_eg) = each(("older", "newer"), ("neither", ""), ("a pronoun", "?"))
-  rows = each_year(1300, 1499, year => {
-    "{plain_form(year)},Writer {year},N,{year},{if year < 1400 { for_ek } else { for_eg }}"
-  })
-
-  tab = tab_that_kept("form,writer,region,composed,counts as{rows}", "ek")
+  sheet =
+    as_sheet_with(plain_rows(), "counts as", it => if it.form == :older { for_ek } else { for_eg })
+  tab = tab_that_kept(sheet, "ek")
   expect tab.texts(css(".headline")) == [reversed]
 }
 

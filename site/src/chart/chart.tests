@@ -1,5 +1,5 @@
 import test_tabs { BrowserTab, css, open_tab, wait }
-import ../panels/pasting { tab_with }
+import ../panels/pasting { as_download, tab_with }
 import ../rules/helpers { crowd, crowded, turning_in }
 import ../rules/quotation { Quotation }
 
@@ -135,7 +135,7 @@ test "where the turning point is in a gap, zooming in to read still finds quotat
 const sentence = "Þá reið hann til þings."
 
 fn tab_zoomed_in_on(quotations: [Quotation]) -> BrowserTab {
-  tab = tab_with(quotations.map(it => Quotation { ..it, text: sentence }))
+  tab = tab_with(as_download(quotations.map(it => Quotation { ..it, text: sentence })))
   tab.resize(1360, 900)
   tab.set_frame_rate(5)
   tab.click("Zoom in to read")

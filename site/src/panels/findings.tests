@@ -1,26 +1,26 @@
 import test_tabs { BrowserTab, css, open_tab }
 import ../rules/helpers { copied_in, crowd, crowded, quote, turning_in, yearly }
 import ../rules/quotation { Quotation }
-import ./pasting { findings, plain_findings, tab_with }
+import ./pasting { as_download, findings, plain_findings, tab_with }
 
 with test_tabs
 
 fn dates(tab: BrowserTab) -> List<Text> { tab.texts(css("#turning dd, #duration dd")) }
 
 test "five times the writers after a change pull its date back by only four years" {
-  tab = tab_with(yearly(:older, "1300-1399") + crowded(5, :newer, "1400-1499"))
+  tab = tab_with(as_download(yearly(:older, "1300-1399") + crowded(5, :newer, "1400-1499")))
   expect dates(tab)
     == ["1396", "The band allows 1391 to 1400.", "20 years", "From 20% (1386) to 80% (1406)."]
 }
 
 test "five times the writers before a change push its date on by only four years" {
-  tab = tab_with(crowded(5, :older, "1300-1399") + yearly(:newer, "1400-1499"))
+  tab = tab_with(as_download(crowded(5, :older, "1300-1399") + yearly(:newer, "1400-1499")))
   expect dates(tab)
     == ["1404", "The band allows 1400 to 1409.", "20 years", "From 20% (1394) to 80% (1414)."]
 }
 
 test "a change in even evidence is dated in its own year" {
-  tab = tab_with(turning_in(1400))
+  tab = tab_with(as_download(turning_in(1400)))
   expect dates(tab)
     == ["1400", "The band allows 1394 to 1406.", "22 years", "From 20% (1389) to 80% (1411)."]
 }
@@ -28,7 +28,7 @@ test "a change in even evidence is dated in its own year" {
 test "a region whose texts multiply doesn't take the lead from one that turned eight years before" {
   north = yearly(:older, "1300-1399") + crowded(5, :newer, "1400-1499")
   south = turning_in(1392, region: "South")
-  tab = tab_with(north + south)
+  tab = tab_with(as_download(north + south))
   expect tab.texts(css(".region h3, .region .turning")) == ["South", "1392", "North", "1396"]
   expect tab.texts(css("#lead dd"))
     == ["South", "It turned 4 years before the next, though that’s within the uncertainty."]
@@ -36,7 +36,7 @@ test "a region whose texts multiply doesn't take the lead from one that turned e
 }
 
 test "a turning point in a gap before a crowded period isn't dated, and that survives" {
-  tab = tab_with(crowded(2, :older, "1300-1399") + crowded(10, :newer, "1425-1499"))
+  tab = tab_with(as_download(crowded(2, :older, "1300-1399") + crowded(10, :newer, "1425-1499")))
   expect tab.texts(css("#turning dd"))
     == ["Not dated", "It falls in a gap in the evidence, 1400–1424."]
   expect tab.texts(css("#survival .figure")) == ["It survives"]
@@ -48,12 +48,12 @@ test "sagas that are dated only by their oldest manuscript aren't counted after 
   })
 
   sagas = crowd(60, :older, "1300-1500").map(it => copied_in(it, "1320"))
-  tab = tab_with(sagas + letters)
+  tab = tab_with(as_download(sagas + letters))
   expect dates(tab)[..3] == ["1398", "The band allows 1381 to 1415.", "22 years"]
 }
 
 test "with no curve there's no finding to test, and nothing says that one survives" {
-  tab = tab_with([quote("Ari", :older, "1300"), quote("Björn", :newer, "1400")])
+  tab = tab_with(as_download([quote("Ari", :older, "1300"), quote("Björn", :newer, "1400")]))
   expect tab.attribute(css("#plot .share"), "d") == ""
   expect tab.texts(css("#survival dd")) == ["Untested", "There’s no finding to test yet."]
   expect tab.texts(css("#writers tbody td:nth-child(6)")) == ["Untested", "Untested"]
@@ -64,7 +64,7 @@ test "a region's curve is tested, even if the country has none" {
   // In the country, each writer's vote is split between two centuries.
   north = crowd(3, :older, "1300")
   south = north.map(it => quote(it.writer, :newer, "1400", region: "South"))
-  tab = tab_with(north + south)
+  tab = tab_with(as_download(north + south))
   expect tab.attribute(css("#plot .share"), "d") == ""
   expect tab.texts(css("#survival .figure")) == ["It survives"]
   expect tab.texts(css("#writers tbody td:nth-child(6)")) == ["Stands", "Stands", "Stands"]
@@ -76,20 +76,21 @@ fn early_newer(region: Str) -> List<Quotation> {
 
 test "writers far from a change don't hide it, or stretch it" {
   set_time_limit(120s)
-  tab = tab_with(
-    each(
-      turning_in(1400) + early_newer("North"),
-      turning_in(1400) + crowd(2, :newer, "1225") + crowd(2, :newer, "1250"),
-      turning_in(1400) + crowd(12, :older, "1700-1799") + crowd(12, :older, "1800-1899"),
-      turning_in(1400, years: "1300-1479") + yearly(:older, "1480-1599"),
-    )
+  quotations = each(
+    turning_in(1400) + early_newer("North"),
+    turning_in(1400) + crowd(2, :newer, "1225") + crowd(2, :newer, "1250"),
+    turning_in(1400) + crowd(12, :older, "1700-1799") + crowd(12, :older, "1800-1899"),
+    turning_in(1400, years: "1300-1479") + yearly(:older, "1480-1599"),
   )
+  tab = tab_with(as_download(quotations))
   expect tab.texts(css(".headline")) == ["eg overtook ek around 1400."]
   expect findings(tab)[..7] == plain_findings[..7]
 }
 
 test "nor do they hand the lead to their region" {
-  tab = tab_with(turning_in(1380) + turning_in(1440, region: "South") + early_newer("South"))
+  tab = tab_with(
+    as_download(turning_in(1380) + turning_in(1440, region: "South") + early_newer("South"))
+  )
   expect tab.texts(css(".findings .figure")) == ["1409", "66 years", "North", "It survives"]
   expect tab.texts(css("#lead dd"))[1] == "It turned 60 years before the next."
 }
@@ -102,7 +103,7 @@ fn dipping(region: Str) -> List<Quotation> {
 const both_ways = "The curve crosses half both ways."
 
 test "a curve that rises to half, but is best split at an end, is mixed" {
-  tab = tab_with(dipping("North"))
+  tab = tab_with(as_download(dipping("North")))
   expect tab.texts(css(".headline")) == ["The evidence for eg overtaking ek is mixed."]
   expect dates(tab)[..3] == ["Not dated", both_ways, "At least 189 years"]
   expect tab.texts(css(".region p")) == ["Not dated. {both_ways}"]
@@ -117,7 +118,7 @@ test "forgeries that are trusted make the first study mixed" {
 }
 
 test "a curve that rises to half and falls back for good is mixed too, whoever is left out" {
-  tab = tab_with(yearly(:older, "1300-1499") + crowded(2, :newer, "1350-1389"))
+  tab = tab_with(as_download(yearly(:older, "1300-1499") + crowded(2, :newer, "1350-1389")))
   expect tab.texts(css(".headline")) == ["The evidence for eg overtaking ek is mixed."]
   expect tab.texts(css("#spread-turning li span:not(.bar)"))
     == ["mixed, mostly older", "280 writers"]
@@ -130,25 +131,27 @@ fn turning_back_in(year: Int, region: Str) -> List<Quotation> {
 const no_leader: List<Text> = ["No clear leader", "No region can be shown to have turned first."]
 
 test "no region leads where none turns" {
-  tab = tab_with(yearly(:newer, "1300-1499") + yearly(:older, "1300-1499", region: "South"))
+  tab = tab_with(
+    as_download(yearly(:newer, "1300-1499") + yearly(:older, "1300-1499", region: "South"))
+  )
   expect tab.texts(css("#lead dd")) == no_leader
 }
 
 test "nor where they all go over to the older form" {
-  tab = tab_with(turning_back_in(1390, "North") + turning_back_in(1400, "South"))
+  tab = tab_with(as_download(turning_back_in(1390, "North") + turning_back_in(1400, "South")))
   expect tab.texts(css("#lead dd")) == no_leader
   expect tab.texts(css(".headline")) == ["This evidence doesn’t show eg overtaking ek."]
 }
 
 test "a mixed region doesn't lead" {
-  tab = tab_with(dipping("South") + turning_in(1380))
+  tab = tab_with(as_download(dipping("South") + turning_in(1380)))
   expect tab.texts(css("#lead dd")) == no_leader
   expect tab.texts(css(".region h3, .region p"))
     == ["South", "Not dated. {both_ways}", "North", "Turned in 1380. The band allows 1374 to 1386."]
 }
 
 test "a region that always had the newer form leads one that turns" {
-  tab = tab_with(yearly(:newer, "1300-1499") + turning_in(1400, region: "South"))
+  tab = tab_with(as_download(yearly(:newer, "1300-1499") + turning_in(1400, region: "South")))
   expect tab.texts(css("#lead dd")) == ["North", "It turned at least 99 years before the next."]
 }
 
@@ -157,7 +160,7 @@ test "a change overnight turns in its own year under any smoothing, which sets h
     ("±15 years", "1396 to 1404", "11 years", "From 20% (1394) to 80% (1405)."),
     ("±50 years", "1393 to 1407", "36 years", "From 20% (1382) to 80% (1418)."),
   )
-  tab = tab_with(turning_in(1400))
+  tab = tab_with(as_download(turning_in(1400)))
   tab.click(smoothing)
   expect dates(tab) == ["1400", "The band allows {band}.", length, ends]
 }
@@ -173,13 +176,12 @@ test "a band can be open at either end, or at both" {
     (thin_before, "1396", "The band allows any year up to 1413."),
     (thin_throughout, "1400", "The band is too wide to rule out any year."),
   )
-  expect dates(tab_with(quotations))[..2] == [year, band]
+  expect dates(tab_with(as_download(quotations)))[..2] == [year, band]
 }
 
 test "writers far from a change don't hide that it's in a gap" {
-  tab = tab_with(
-    turning_in(1400).filter(it => not (1385 <= it.composed.from <= 1419)) + early_newer("North")
-  )
+  around_a_gap = turning_in(1400).filter(it => not (1385 <= it.composed.from <= 1419))
+  tab = tab_with(as_download(around_a_gap + early_newer("North")))
   expect tab.texts(css(".headline")) == ["eg overtook ek, but the evidence can’t say when."]
   expect dates(tab)[1..3] == ["It falls in a gap in the evidence, 1384–1420.", "At most 37 years"]
   expect tab.texts(css("#survival .figure")) == ["It survives"]
@@ -188,14 +190,14 @@ test "writers far from a change don't hide that it's in a gap" {
 test "a region leads a mixed one that passed half earlier, but fell back for good" {
   south =
     yearly(:older, "1300-1499", region: "South") + crowded(2, :newer, "1350-1389", region: "South")
-  tab = tab_with(turning_in(1400) + south)
+  tab = tab_with(as_download(turning_in(1400) + south))
   expect tab.texts(css(".region h3, .region p"))
     == ["North", "Turned in 1400. The band allows 1394 to 1406.", "South", "Not dated. {both_ways}"]
   expect tab.texts(css("#lead dd")) == ["North", "It turned at least 99 years before the next."]
 }
 
 test "a mixed curve that starts high is “mostly newer”, whoever is left out" {
-  tab = tab_with(dipping("South") + turning_in(1380))
+  tab = tab_with(as_download(dipping("South") + turning_in(1380)))
   expect tab.texts(css("#spread-turning li span:not(.bar)"))
     == ["mixed, mostly newer", "620 writers"]
 }

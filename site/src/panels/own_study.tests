@@ -1,27 +1,18 @@
 import test_tabs { BoundingBox, BrowserTab, css, open_tab, wait }
-import ../rules/helpers { copied_in }
+import ../rules/helpers { copied_in, turning_in }
 import ../rules/quotation { Quotation }
 import ../studies/samples { Sample }
 import ../studies/sheet { write_study }
 import ../studies/study { Study }
 import ./pasting {
-  bring, copied_late, each_year, findings, paste_sheet, plain_findings, plain_form,
+  as_sheet, as_sheet_with, bring, copied_late, findings, paste_sheet, plain_findings, plain_rows,
+  plain_sheet, respelled, tab_with,
 }
 
 with test_tabs
 
-// A new writer every year, who uses "ek" until 1399 and "eg" from then on. The newer come first.
-fn century(first_newer_year: Int = 1400) -> Text {
-  rows = List.filled_by(
-    100,
-    i => "{if 1449 - i < first_newer_year { "ek" } else { "eg" }},Writer {i},Strandir,{1449 - i}",
-  )
-  "form,writer,region,composed\n{rows.join("\n")}"
-}
-
 test "pasted quotations are measured, and are still there after a reload" {
-  tab = open_tab("/")
-  bring(tab, century())
+  tab = tab_with(as_sheet(turning_in(1400, years: "1350-1449").reversed()))
 
   // With the taper, k years' weights add up to k(k + 1)/2 out of 900. That first reaches a fifth 11
   // years before 1400, where k is 19, and the curve is symmetrical.
@@ -39,8 +30,7 @@ test "pasted quotations are measured, and are still there after a reload" {
 }
 
 test "the chart draws the share and the band that were worked out by hand" {
-  tab = open_tab("/")
-  bring(tab, century())
+  tab = tab_with(as_sheet(turning_in(1400, years: "1350-1449")))
 
   // In 1400, halfway across, the share is 465/900 from 30 votes, and Wilson gives 34.64% to 68.32%.
   for chart in ["#plot", ".region"] {
@@ -58,8 +48,7 @@ test "a sheet with exactly two votes in every 25 years gets its curve and its da
     "{if from < 1375 { "ek" } else { "eg" }},Writer {i},Strandir,{from}-{from + 74}"
   })
 
-  tab = open_tab("/")
-  bring(tab, "form,writer,region,composed\n{rows.join("\n")}")
+  tab = tab_with("form,writer,region,composed\n{rows.join("\n")}")
   expect tab.texts(css(".headline")) == ["eg overtook ek around 1375."]
   expect tab.count(css("#plot .gap")) == 0
 
@@ -74,8 +63,7 @@ test "a change that one writer's absence takes away doesn't survive, even with n
     "{if 6 <= i < 15 { "eg" } else { "ek" }},Writer {i},Strandir,{if i < 10 { 1400 } else { 1500 }}"
   })
 
-  tab = open_tab("/")
-  bring(tab, "form,writer,region,composed\n{rows.join("\n")}")
+  tab = tab_with("form,writer,region,composed\n{rows.join("\n")}")
   expect tab.texts(css(".headline")) == ["eg overtook ek, but the evidence can’t say when."]
   expect tab.texts(css("#survival dd"))
     == ["It’s fragile", "Leaving out any of 5 writers changes the turning point."]
@@ -89,9 +77,9 @@ test "a change that one writer's absence takes away doesn't survive, even with n
 test "the scholar can say that the other form is the newer" {
   tab = open_tab("/")
   tab.click("Use your own")
-  paste_sheet(tab, century())
+  paste_sheet(tab, as_sheet(plain_rows().reversed()))
   expect tab.texts(css("#verdict p"))[..1]
-    == ["Found 100 quotations by 100 writers, with 0 late copies."]
+    == ["Found 200 quotations by 200 writers, with 0 late copies."]
   expect tab.is_checked("eg newer") and tab.is_checked("ek older")
   tab.click("ek newer")
   expect tab.is_disabled("Measure them")
@@ -104,11 +92,11 @@ test "the scholar can say that the other form is the newer" {
 test "the scholar's choice of the newer form outlasts a row that spells it with a capital" {
   tab = open_tab("/")
   tab.click("Use your own")
-  paste_sheet(tab, century())
+  paste_sheet(tab, plain_sheet())
   tab.click("ek newer")
   tab.click("eg older")
   tab.click("Measure them")
-  bring(tab, century().replace("ek,Writer 50,", "Ek,Writer 50,"))
+  bring(tab, respelled(year => if year == 1300 { "Ek" } else { none }))
   expect tab.texts(css(".headline")) == ["This evidence doesn’t show Ek overtaking eg."]
 }
 
@@ -172,7 +160,7 @@ test "the buttons are in view without scrolling, under five spellings or 25 faul
   tab.set_frame_rate(5)
 
   // A study that's been kept adds a third button.
-  if each(false, true) { bring(tab, century()) }
+  if each(false, true) { bring(tab, plain_sheet()) }
   tab.click("Use your own")
   for rows in [five_spellings, "\nek,Ari,N,".repeat(25)] {
     paste_sheet(tab, "form,writer,region,composed{rows}")
@@ -220,7 +208,7 @@ test "so is either reason, under any number of spellings, wherever the dialog is
     (40, "", "40 spellings have still to be marked."),
     (40, "older", "Mark at least one spelling older, and one newer."),
   ] {
-    rows = each_year(1, count, i => "f{i},Ari,N,1400,{mark}")
+    rows = List.filled_by(count, i => "\nf{i + 1},Ari,N,1400,{mark}").join("")
     paste_sheet(tab, "form,writer,region,composed,counts as{rows}")
     for pixels in [-5_000.0, 300.0, 5_000.0] {
       tab.scroll_by(css(".own-study"), 0.0, pixels)
@@ -269,10 +257,9 @@ test "a sound sheet's unnamed and unplaced rows are counted" {
 }
 
 test "columns that are ignored are named, and change nothing" {
-  rows = each_year(1300, 1499, year => "{plain_form(year)},Writer {year},N,{year},a note,1700")
   tab = open_tab("/")
   tab.click("Use your own")
-  paste_sheet(tab, "form,writer,region,composed,notes,date copied{rows}")
+  paste_sheet(tab, as_sheet_with(plain_rows(), "notes,date copied", _ => "a note,1700"))
   expect tab.is_visible("These columns are ignored: “notes” and “date copied”.")
   tab.click("Measure them")
   expect findings(tab) == plain_findings
@@ -283,42 +270,42 @@ test "a reload asks first, while there are quotations that the browser hasn't ke
   is_storage_full = each(false, true)
   tab.set_storage_full(is_storage_full)
   tab.click("Use your own")
-  paste_sheet(tab, century())
+  paste_sheet(tab, plain_sheet())
   tab.click(if is_storage_full { "Measure them" } else { "Close" })
   tab.reload()
   expect tab.browser_messages() == ["Leave site?"]
 
   tab.set_storage_full(false)
-  bring(tab, century())
+  bring(tab, plain_sheet())
   tab.reload()
   expect tab.browser_messages() == ["Leave site?"]
 }
 
 test "a file asks before it replaces quotations that were typed, or kept" {
   tab = open_tab("/")
-  tab.add_file("other.csv", "text/csv", century(first_newer_year: 1410).bytes)
-  if each(false, true) { bring(tab, century()) }
+  tab.add_file("other.csv", "text/csv", as_sheet(turning_in(1410)).bytes)
+  if each(false, true) { bring(tab, plain_sheet()) }
   tab.click("Use your own")
-  paste_sheet(tab, century())
+  paste_sheet(tab, plain_sheet())
   tab.drop_files(css(".drop-zone"), ["other.csv"])
   tab.click("Cancel")
-  expect tab.value("Quotations as CSV") == century()
+  expect tab.value("Quotations as CSV") == plain_sheet()
   tab.drop_files(css(".drop-zone"), ["other.csv"])
   tab.click("Replace")
-  expect tab.value("Quotations as CSV") == century(first_newer_year: 1410)
+  expect tab.value("Quotations as CSV") == as_sheet(turning_in(1410))
 }
 
 test "a sheet asks before it replaces one that another tab kept while it was being typed" {
   (first, second) = (open_tab("/"), open_tab("/"))
   first.click("Use your own")
-  paste_sheet(first, century())
-  bring(second, century(first_newer_year: 1410))
+  paste_sheet(first, plain_sheet())
+  bring(second, as_sheet(turning_in(1410)))
   wait(1s)
   first.click("Measure them")
   wait(1s)
   expect second.texts(css(".headline")) == ["eg overtook ek around 1410."]
   first.click("Cancel")
-  expect first.value("Quotations as CSV") == century()
+  expect first.value("Quotations as CSV") == plain_sheet()
   first.click("Measure them")
   first.click("Replace")
   wait(1s)
@@ -326,11 +313,8 @@ test "a sheet asks before it replaces one that another tab kept while it was bei
 }
 
 test "undoing a fire doesn't let later duplicates take the page past its limit" {
-  tab = open_tab("/")
-  bring(
-    tab,
-    century() + "\nek,Jón,Strandir,1350".repeat(2) + "\neg,Jón,Strandir,1410".repeat(1_998),
-  )
+  busy = "\nek,Jón,North,1350".repeat(2) + "\neg,Jón,North,1410".repeat(1_998)
+  tab = tab_with(as_sheet(turning_in(1400, years: "1350-1449")) + busy)
   tab.click("Burn the turning years")
   for _ in 0..3 { tab.click("Duplicate the busiest writer") }
   tab.click("Undo experiment 1")
@@ -389,11 +373,9 @@ test "a file that isn't UTF-8 is refused" {
 }
 
 test "another tab's changes are followed, and clear the experiments" {
-  first = open_tab("/")
-  bring(first, century())
+  first = tab_with(plain_sheet())
   first.click("Burn the turning years")
-  second = open_tab("/")
-  bring(second, century(first_newer_year: 1410))
+  second = tab_with(as_sheet(turning_in(1410)))
   wait(1s)
   expect first.texts(css(".headline")) == ["eg overtook ek around 1410."]
 
@@ -410,7 +392,7 @@ test "another tab's changes are followed, and clear the experiments" {
 test "quotations that the browser has no room to keep are still measured" {
   tab = open_tab("/")
   tab.set_storage_full(true)
-  bring(tab, century())
+  bring(tab, plain_sheet())
   expect tab.texts(css(".headline")) == ["eg overtook ek around 1400."]
 }
 
@@ -418,7 +400,7 @@ test "a quotation that's open, and forgeries, give way to another tab's study of
   set_time_limit(120s)
   first = open_tab("/")
   first.set_frame_rate(5)
-  bring(first, century())
+  bring(first, plain_sheet())
   first.click("Forge 200 late copies")
   first.click(css("#quotations tbody tr:first-child button"))
   wait(2s)
@@ -426,7 +408,7 @@ test "a quotation that's open, and forgeries, give way to another tab's study of
   wait(1s)
   expect first.texts(css("#quotations tbody tr:first-child td"))[..3] == ["eg", "eg", "Forger 1"]
 
-  bring(open_tab("/"), century().replace("ek,", "vér,").replace("eg,", "við,"))
+  bring(open_tab("/"), respelled(year => if year < 1400 { "vér" } else { "við" }))
   wait(1s)
   expect first.texts(css(".headline")) == ["við overtook vér around 1400."]
   expect first.texts(css("#quotations td:nth-child(1)"))[0] == "vér"

@@ -1,6 +1,6 @@
 import test_tabs { css, open_tab, wait }
 import ../rules/helpers { copied_in, quote }
-import ./pasting { bring, tab_with }
+import ./pasting { as_download, bring, tab_with }
 
 with test_tabs
 
@@ -44,7 +44,7 @@ test "choosing a row opens its quotation, and takes the chart there" {
 
 test "a quotation counts in the years that both dates allow, but is shown and downloaded as written" {
   saga = copied_in(quote("Ari", :older, "1300-1500"), "1200-1400")
-  tab = tab_with([saga, quote("Björn", :newer, "1390")])
+  tab = tab_with(as_download([saga, quote("Björn", :newer, "1390")]))
   tab.click(css("#quotations tbody tr:first-child button"))
   expect tab.texts(css("#quotation dd"))[4].starts_with("Set aside.")
   tab.click(each("Date by composition", "Date by the copy"))
@@ -65,8 +65,7 @@ test "a catalogue's dates count as their years, and are shown and downloaded as 
     "eg,Finnur,N,c. 1350,1340-60",
   ]
 
-  tab = open_tab("/")
-  bring(tab, "form,writer,region,composed,copied\n{rows.join("\n")}")
+  tab = tab_with("form,writer,region,composed,copied\n{rows.join("\n")}")
   wait(1s)
   expect tab.texts(css("#quotations td:nth-child(n + 5)")) == [
     "14th century", "c. 1320", "Counted", "c. 1350", "c. 1380", "Counted", "c. 1350",

@@ -1,5 +1,7 @@
 import test_tabs { css, open_tab }
-import ./pasting { bring, each_year, findings, plain_findings, plain_form, plain_sheet }
+import ../rules/helpers { turning_in }
+import ../rules/quotation { Quotation }
+import ./pasting { as_sheet, bring, findings, plain_findings, plain_rows, plain_sheet, tab_with }
 
 with test_tabs
 
@@ -20,13 +22,12 @@ test "regions that turned in a gap have no dates and no leader" {
 }
 
 test "unplaced quotations count for the country, and in no region" {
-  unknown = each_year(1300, 1499, year => {
-    "{if year < 1350 { "ek" } else { "eg" }},Other {year},{["", "?", "Unknown"][year % 3]},{year}"
-  })
+  unknown = turning_in(1350)
+    .map(it => Quotation { ..it, region: ["", "?", "Unknown"][it.composed.from % 3] })
 
   tab = open_tab("/")
   expect tab.count(css("#unplaced")) == 0
-  bring(tab, plain_sheet(plain_form) + unknown)
+  bring(tab, as_sheet(plain_rows() + unknown))
   expect findings(tab)[..3] == ["1375", "The band allows 1359 to 1391.", "56 years"]
   expect findings(tab)[4..6] == ["No clear leader", "Fewer than two regions have enough evidence."]
   expect tab.texts(css(".region h3, .region .turning")) == ["N", "1400"]
@@ -34,8 +35,7 @@ test "unplaced quotations count for the country, and in no region" {
 }
 
 test "every experiment works when no quotation is placed" {
-  tab = open_tab("/")
-  bring(tab, plain_sheet(plain_form).replace(",N,", ",?,"))
+  tab = tab_with(plain_sheet().replace(",N,", ",?,"))
   expect findings(tab) == plain_findings
   expect tab.count(css(".region, .spread-map")) == 0
   expect tab.texts(css("#quotations tbody tr:first-child td"))[3] == "Unplaced"

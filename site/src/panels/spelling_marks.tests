@@ -1,25 +1,13 @@
 import test_tabs { BrowserTab, css, open_tab, wait }
 import ./pasting {
-  copied_late, findings, long_s_sheet, paste_sheet, plain_findings, plain_form, plain_sheet,
+  bring, copied_late, findings, long_s_sheet, paste_sheet, plain_findings, plain_sheet, respelled,
+  tab_with,
 }
 
 with test_tabs
 
 fn four_spellings() -> Text {
-  plain_sheet(year => if year % 4 != 0 {
-    plain_form(year)
-  } else if year < 1400 {
-    "ec"
-  } else {
-    "ég"
-  })
-}
-
-fn measure_with(tab: BrowserTab, sheet: Str, marks: [Text]) {
-  tab.click("Use your own")
-  paste_sheet(tab, sheet)
-  for mark in marks { tab.click(mark) }
-  tab.click("Measure them")
+  respelled(year => if year % 4 != 0 { none } else if year < 1400 { "ec" } else { "ég" })
 }
 
 fn headline(tab: BrowserTab) -> List<Text> { tab.texts(css(".headline, .other-spellings li")) }
@@ -52,8 +40,7 @@ test "four spellings are measured once they're all marked, and their marks are k
 }
 
 test "marks stay with their spellings when the sheet is edited, and can be changed" {
-  tab = open_tab("/")
-  measure_with(tab, four_spellings(), ["ek older", "eg newer", "ec older", "ég newer"])
+  tab = tab_with(four_spellings(), marks: ["ek older", "eg newer", "ec older", "ég newer"])
   tab.click("Use your own")
   paste_sheet(
     tab,
@@ -76,15 +63,13 @@ test "marks stay with their spellings when the sheet is edited, and can be chang
 }
 
 test "a space makes two spellings different" {
-  tab = open_tab("/")
-  measure_with(tab, plain_sheet(year => if year < 1400 { "á meðan" } else { "ámeðan" }), [])
+  tab = tab_with(respelled(year => if year < 1400 { "á meðan" } else { "ámeðan" }))
   expect headline(tab) == ["ámeðan overtook á meðan around 1400."]
 }
 
 test "so does a long s, or a sharp one" {
   (older, newer) = each(("ſem", "sem"), ("daß", "dass"))
-  tab = open_tab("/")
-  measure_with(tab, plain_sheet(year => if year < 1400 { older } else { newer }), [])
+  tab = tab_with(respelled(year => if year < 1400 { older } else { newer }))
   expect headline(tab) == ["{newer} overtook {older} around 1400."]
 }
 
@@ -129,14 +114,13 @@ test "they still come marked if each has a quotation that isn't late" {
 }
 
 fn abbreviated() -> Text {
-  plain_sheet(year => if 1400 <= year < 1430 { "e." } else { plain_form(year) })
+  respelled(year => if 1400 <= year < 1430 { "e." } else { none })
 }
 
 const abbreviated_marks: List<Text> = ["e. neither", "ek older", "eg newer"]
 
 test "rows marked neither are in the table, and leave a gap" {
-  tab = open_tab("/")
-  measure_with(tab, abbreviated(), abbreviated_marks)
+  tab = tab_with(abbreviated(), marks: abbreviated_marks)
   expect headline(tab) == ["eg overtook ek, but the evidence can’t say when.", "Not counted: e."]
   expect findings(tab)[..2] == ["Not dated", "It falls in a gap in the evidence, 1399–1430."]
   expect findings(tab)[7] == "No finding rests on any one of 170 writers."
@@ -165,10 +149,10 @@ fn all_that_is_measured(tab: BrowserTab) -> (List<Text>, List<Text?>) {
 
 test "a row marked neither changes no figure, region, dot or experiment, even from other years" {
   set_time_limit(120s)
-  strays = "composed\n{"e.,Busy,Elsewhere,1100\n".repeat(3)}e.,WRITER 1300,n,1300\ne.,?,?,1350\n"
+  strays = "composed\n{"e.,Busy,Elsewhere,1100\n".repeat(3)}e.,N OLDER 1300,n,1300\ne.,?,?,1350\n"
   (tab, deleted) = (open_tab("/"), open_tab("/", browser: "other"))
-  measure_with(tab, plain_sheet(plain_form).replace("composed\n", strays), abbreviated_marks)
-  measure_with(deleted, plain_sheet(plain_form), [])
+  bring(tab, plain_sheet().replace("composed\n", strays), marks: abbreviated_marks)
+  bring(deleted, plain_sheet())
   expect all_that_is_measured(tab) == all_that_is_measured(deleted)
   for it in [tab, deleted] {
     it.click("Duplicate the busiest writer")
@@ -192,8 +176,7 @@ test "a row marked neither changes no figure, region, dot or experiment, even fr
 
 // Opens the download of the abbreviated sheet in a fresh browser, and leaves the dialog open.
 fn with_download() -> BrowserTab {
-  tab = open_tab("/")
-  measure_with(tab, abbreviated(), abbreviated_marks)
+  tab = tab_with(abbreviated(), marks: abbreviated_marks)
   tab.click("Download CSV")
   other = open_tab("/", browser: "other")
   other.add_file("study.csv", "text/csv", tab.downloads()[0].body)
@@ -209,7 +192,7 @@ test "a download has every row, arrives marked and gives the same findings" {
   expect lines[0].ends_with(
     "form,writer,region,composed,copied,text,translation,manuscript,counts as"
   )
-  expect lines.size == 201 and lines[101] == "e.,Writer 1400,N,1400,,,,,neither"
+  expect lines.size == 201 and lines[101] == "e.,N newer 1400,N,1400,,,,,neither"
   expect abbreviated_marks.all(it => tab.is_checked(it))
   tab.click("Measure them")
   first = open_tab("/")

@@ -1,5 +1,7 @@
 import test_tabs { css, open_tab, wait }
-import ./pasting { bring, each_year, findings, plain_findings, plain_form }
+import ../rules/helpers { turning_in }
+import ../rules/quotation { Quotation }
+import ./pasting { as_sheet_with, bring, findings, plain_findings, plain_rows, tab_with }
 
 with test_tabs
 
@@ -58,21 +60,23 @@ test "a toast's Undo brings a writer back, and does nothing once he's back alrea
   expect tab.count(css(".tried li")) == 1
 }
 
-const catalogue_headings = "form,writer,region,composed,manuscript"
+// The rows with no writers, and each in this manuscript.
+fn unnamed_in(rows: [Quotation], manuscript: fn(Int) -> Text) -> Text {
+  unnamed = rows.map(it => Quotation { ..it, writer: "" })
+  as_sheet_with(unnamed, "manuscript", it => manuscript(it.composed.from))
+}
 
 test "each anonymous manuscript has a vote, and texts with no manuscript have one between them" {
-  tab = open_tab("/")
-  bring(tab, catalogue_headings + each_year(1300, 1499, it => "{plain_form(it)},,N,{it},AM {it}"))
+  tab = tab_with(unnamed_in(plain_rows(), year => "AM {year}"))
   expect findings(tab) == plain_findings
-  bring(tab, catalogue_headings + each_year(1300, 1499, it => "{plain_form(it)},,N,{it},"))
+  bring(tab, unnamed_in(plain_rows(), _ => ""))
   expect tab.texts(css("#writers tbody td:nth-child(-n + 2)")) == ["Anonymous", "200"]
   expect tab.attribute(css("#plot .share"), "d") == "" and findings(tab)[6] == "Untested"
 }
 
 test "unnamed texts whose manuscripts are blank, “?” and “Unknown” have one vote between them" {
-  named = catalogue_headings + each_year(1300, 1499, it => "{plain_form(it)},Writer {it},N,{it},")
-  tab = open_tab("/")
-  bring(tab, named + "\neg,,N,1380,\neg,,N,1380,?\neg,,N,1380,Unknown")
+  named = as_sheet_with(plain_rows(), "manuscript", _ => "")
+  tab = tab_with(named + "\neg,,N,1380,\neg,,N,1380,?\neg,,N,1380,Unknown")
   expect findings(tab)[..3] == ["1400", "The band allows 1393 to 1406.", "23 years"]
   expect findings(tab)[7] == "No finding rests on any one of 201 writers."
   tab.type(css("[aria-label='Without each writer'] input[type=search]"), "Anonymous")
@@ -81,10 +85,9 @@ test "unnamed texts whose manuscripts are blank, “?” and “Unknown” have 
 }
 
 test "an anonymous manuscript has one vote, however many quotations it has" {
-  named = catalogue_headings + each_year(1300, 1499, it => "{plain_form(it)},Writer {it},N,{it},")
+  named = as_sheet_with(plain_rows(), "manuscript", _ => "")
   first = "\neg,Anon.,N,1380,AM 132 fol."
-  tab = open_tab("/")
-  bring(tab, named + first)
+  tab = tab_with(named + first)
   (alone, share) = (findings(tab), tab.attribute(css("#plot .share"), "d"))
   expect alone[..3] == ["1400", "The band allows 1393 to 1406.", "23 years"]
   expect alone[7] == "No finding rests on any one of 201 writers."
@@ -100,9 +103,8 @@ test "an anonymous manuscript has one vote, however many quotations it has" {
 
 test "a manuscript is one writer, however its shelfmark is spaced" {
   shelfmarks = ["AM 132 fol.", "AM132 fol.", "AM 132fol.", "AM132fol."]
-  rows = each_year(1385, 1414, it => "{plain_form(it)},,N,{it},{shelfmarks[(it - 1385) % 4]}")
-  tab = open_tab("/")
-  bring(tab, catalogue_headings + rows)
+  rows = turning_in(1400, years: "1385-1414")
+  tab = tab_with(unnamed_in(rows, year => shelfmarks[(year - 1385) % 4]))
   expect tab.texts(css("#writers tbody td:nth-child(-n + 2)")) == ["Anonymous (AM 132 fol.)", "30"]
   expect tab.attribute(css("#plot .share"), "d") == "" and findings(tab)[6] == "Untested"
 }
