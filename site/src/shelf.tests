@@ -1,5 +1,9 @@
-import test_tabs { BrowserTab, css, open_tab }
-import ./panels/pasting { as_sheet_with, long_s_sheet, paste_sheet, plain_rows, plain_sheet }
+import test_tabs { BrowserTab, css, open_tab, wait }
+import ./panels/pasting {
+  as_sheet, as_sheet_with, bring, long_s_sheet, paste_sheet, plain_rows, plain_sheet, respelled,
+  tab_with,
+}
+import ./rules/helpers { turning_in }
 
 with test_tabs
 
@@ -104,4 +108,48 @@ test "such a study opens even if it now has more than 40 spellings" {
   tab.click("Use your own")
   expect tab.texts(css("#verdict")) == ["The page can measure at most 40 spellings."]
   expect tab.is_disabled("Measure them")
+}
+
+test "another tab's changes are followed, and clear the experiments" {
+  set_time_limit(120s)
+  first = tab_with(plain_sheet())
+  first.click("Burn the turning years")
+  second = tab_with(as_sheet(turning_in(1410)))
+  wait(1s)
+  expect first.texts(css(".headline")) == ["eg overtook ek around 1410."]
+
+  second.click("Use your own")
+  second.click("Forget them")
+  second.click("Remove")
+  wait(1s)
+  for tab in [first, second] {
+    expect tab.texts(css(".headline")) == ["maður overtook maðr around 1379."]
+      and not tab.is_visible("Yours")
+  }
+}
+
+test "a quotation that's open, and forgeries, give way to another tab's study of other words" {
+  set_time_limit(120s)
+  first = open_tab("/")
+  first.set_frame_rate(5)
+  bring(first, plain_sheet())
+  first.click("Forge 200 late copies")
+  first.click(css("#quotations tbody tr:first-child button"))
+  wait(2s)
+  first.type(css("[aria-label='The quotations'] input[type=search]"), "Forger 1")
+  wait(1s)
+  expect first.texts(css("#quotations tbody tr:first-child td"))[..3] == ["eg", "eg", "Forger 1"]
+
+  bring(open_tab("/"), respelled(year => if year < 1400 { "vér" } else { "við" }))
+  wait(1s)
+  expect first.texts(css(".headline")) == ["við overtook vér around 1400."]
+  expect first.texts(css("#quotations td:nth-child(1)"))[0] == "vér"
+  expect first.count(css("#quotation, .tried li")) == 0
+}
+
+test "quotations that the browser has no room to keep are still measured" {
+  tab = open_tab("/")
+  tab.set_storage_full(true)
+  bring(tab, plain_sheet())
+  expect tab.texts(css(".headline")) == ["eg overtook ek around 1400."]
 }

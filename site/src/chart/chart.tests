@@ -1,5 +1,5 @@
 import test_tabs { BrowserTab, css, open_tab, wait }
-import ../panels/pasting { as_download, tab_with }
+import ../panels/pasting { as_download, as_sheet, tab_with }
 import ../rules/helpers { crowd, crowded, turning_in }
 import ../rules/quotation { Quotation }
 
@@ -222,4 +222,17 @@ test "a sideways scroll moves the view, and a plain one is left to the page" {
   // A tenth of the chart is 20.5 years.
   tab.scroll_by(css("#plot"), tab.bounding_box(css("#plot")).width * 0.101, 0.0)
   expect years_shown(tab) == "1303–1508"
+}
+
+test "the chart draws the share and the band that were worked out by hand" {
+  tab = tab_with(as_sheet(turning_in(1400, years: "1350-1449")))
+
+  // In 1400, halfway across, the share is 465/900 from 30 votes, and Wilson gives 34.64% to 68.32%.
+  for chart in ["#plot", ".region"] {
+    share = tab.attribute(css("{chart} .share"), "d") else ""
+    expect share.starts_with("M1.50,100.00 ") and share.ends_with(" 98.50,0.00")
+    expect share.contains(" 50.50,48.33 ")
+    band = tab.attribute(css("{chart} .band"), "d") else ""
+    expect band.contains(" 50.50,31.68 ") and band.contains(" 50.50,65.36 ")
+  }
 }

@@ -1,7 +1,10 @@
 import test_tabs { BrowserTab, css, open_tab }
 import ../rules/helpers { copied_in, crowd, crowded, quote, turning_in, yearly }
 import ../rules/quotation { Quotation }
-import ./pasting { as_download, findings, plain_findings, tab_with }
+import ../studies/samples { Sample }
+import ../studies/sheet { write_study }
+import ../studies/study { Study }
+import ./pasting { as_download, bring, findings, paste_sheet, plain_findings, tab_with }
 
 with test_tabs
 
@@ -200,4 +203,45 @@ test "a mixed curve that starts high is “mostly newer”, whoever is left out"
   tab = tab_with(as_download(dipping("South") + turning_in(1380)))
   expect tab.texts(css("#spread-turning li span:not(.bar)"))
     == ["mixed, mostly newer", "620 writers"]
+}
+
+test "a sheet with exactly two votes in every 25 years gets its curve and its date" {
+  rows = List.filled_by(24, i => {
+    from = 1225 + 75 * (i / 6)
+    "{if from < 1375 { "ek" } else { "eg" }},Writer {i},Strandir,{from}-{from + 74}"
+  })
+
+  tab = tab_with("form,writer,region,composed\n{rows.join("\n")}")
+  expect tab.texts(css(".headline")) == ["eg overtook ek around 1375."]
+  expect tab.count(css("#plot .gap")) == 0
+
+  // Without any of the twelve writers next to 1375, a gap opens there.
+  expect tab.texts(css("#survival dd"))
+    == ["It’s fragile", "Leaving out any of 12 writers changes the turning point and the duration."]
+}
+
+test "too few quotations get no curve, and no findings" {
+  tab = open_tab("/")
+  tab.click("Use your own")
+  paste_sheet(tab, "form,writer,region,composed,copied\nek,Ari,N,1400,1700\neg,Ari,N,1500,1700")
+  tab.click("eg newer")
+  tab.click("Measure them")
+  expect tab.texts(css(".findings .figure"))
+    == ["Not dated", "Unknown", "No clear leader", "Untested"]
+  expect tab.attribute(css("#plot .share"), "d") == ""
+}
+
+test "a sheet that's reordered, and has duplicates and late copies all through it, reads the same" {
+  tab = open_tab("/")
+  tab.click("vér → við")
+  before = tab.texts(css(".findings dd, .region p, .spreads li"))
+  study = Sample.we.study()
+  padded = study.rows.reversed().flat_map(it => {
+    forged = Quotation { ..copied_in(it, "2050"), form: :newer, spelling: study.newer }
+    List.filled(if it.writer == "Ari Hákonarson" { 7 } else { 1 }, it) + [forged]
+  })
+
+  bring(tab, write_study(Study { ..study, rows: padded }))
+  expect tab.count(css(".about strong")) == 0
+  expect tab.texts(css(".findings dd, .region p, .spreads li")) == before
 }

@@ -1,4 +1,6 @@
 import test_tabs { BrowserTab, css, open_tab }
+import ../rules/helpers { turning_in }
+import ./pasting { as_sheet, tab_with }
 
 with test_tabs
 
@@ -62,4 +64,15 @@ test "duplicating stops before the page would have too many quotations" {
   for _ in 0..5 { tab.click("Duplicate the busiest writer") }
   expect tab.is_disabled("Duplicate the busiest writer")
   expect tab.texts(css("#outcome")) == ["The curve hasn’t moved at all."]
+}
+
+test "undoing a fire doesn't let later duplicates take the page past its limit" {
+  busy = "\nek,Jón,North,1350".repeat(2) + "\neg,Jón,North,1410".repeat(1_998)
+  tab = tab_with(as_sheet(turning_in(1400, years: "1350-1449")) + busy)
+  tab.click("Burn the turning years")
+  for _ in 0..3 { tab.click("Duplicate the busiest writer") }
+  tab.click("Undo experiment 1")
+  expect tab.has_text(css("#in-view"), " of 8,100 ")
+  expect tab.texts(css(".tried li"))
+    == ["Duplicated Jón", "Duplicated Jón", "Duplicated Jón (skipped: too many quotations)"]
 }

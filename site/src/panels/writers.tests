@@ -108,3 +108,20 @@ test "a manuscript is one writer, however its shelfmark is spaced" {
   expect tab.texts(css("#writers tbody td:nth-child(-n + 2)")) == ["Anonymous (AM 132 fol.)", "30"]
   expect tab.attribute(css("#plot .share"), "d") == "" and findings(tab)[6] == "Untested"
 }
+
+test "a change that one writer's absence takes away doesn't survive, even with no date" {
+  // The newer form has 4 writers in 10 in 1400, and 5 in 10 in 1500.
+  rows = List.filled_by(20, i => {
+    "{if 6 <= i < 15 { "eg" } else { "ek" }},Writer {i},Strandir,{if i < 10 { 1400 } else { 1500 }}"
+  })
+
+  tab = tab_with("form,writer,region,composed\n{rows.join("\n")}")
+  expect tab.texts(css(".headline")) == ["eg overtook ek, but the evidence can’t say when."]
+  expect tab.texts(css("#survival dd"))
+    == ["It’s fragile", "Leaving out any of 5 writers changes the turning point."]
+  expect tab.texts(css("#spread-turning li span:not(.bar)"))
+    == ["in the gap of 1401–1499", "15 writers", "not by 1500", "5 writers"]
+  expect tab.texts(css(".spreads .upset span:first-child")) == ["not by 1500"]
+  tab.click("Leave out Writer 10")
+  expect tab.texts(css(".headline")) == ["This evidence doesn’t show eg overtaking ek."]
+}
