@@ -30,14 +30,14 @@ test "a study that was kept before there were marks opens with the same newer fo
   expect tab_that_kept(plain_sheet(), newer).texts(css(".headline")) == [headline]
 }
 
-test "both of such a study's marks stay when a spelling is added" {
+test "a study from before there were marks keeps both its sides when a spelling is added" {
   tab = tab_that_kept(plain_sheet(), "ek")
   tab.click("Use your own")
   paste_sheet(tab, plain_sheet() + "\nég,Ari,N,1450")
   expect tab.is_checked("ek newer") and tab.is_checked("eg older")
 }
 
-test "such a study opens the same, whatever it had under “counts as”" {
+test "a study from before there were marks opens the same, whatever it had under “counts as”" {
   (for_ek, for_eg) = each(("older", "newer"), ("neither", ""), ("a pronoun", "?"))
   sheet =
     as_sheet_with(plain_rows(), "counts as", it => if it.form == :older { for_ek } else { for_eg })
@@ -45,7 +45,7 @@ test "such a study opens the same, whatever it had under “counts as”" {
   expect tab.texts(css(".headline")) == [reversed]
 }
 
-test "such a study opens even if its manuscripts would now be too many writers" {
+test "a study from before there were marks opens even if its manuscripts are now too many writers" {
   rows = List.filled_by(2_001, i => "\n{["ek", "eg"][i % 2]},Anonymous,N,1400,AM {i}")
   tab = tab_that_kept("form,writer,region,composed,manuscript{rows.join("")}", "eg")
   expect tab.texts(css("#writers tbody td:nth-child(-n + 2)")) == ["Anonymous", "2001"]
@@ -85,7 +85,7 @@ test "a study that was kept when ſ was s opens with both spellings on the side 
   expect tab.is_visible("1 spelling has still to be marked.")
 }
 
-test "that's so if they were the newer form, or overruled the sheet's mark on just one of them" {
+test "spellings that were one when ſ was s stay on the newer side, even if the sheet marks one older" {
   sheet = "form,writer,region,composed,counts as\nſva,A,N,1400,\nsva,B,N,1400,older\nsvo,C,N,1300,"
   overruled: List<Decision> = [
     Decision { word: "ſva", mark: :newer, written: :older },
@@ -100,7 +100,7 @@ test "that's so if they were the newer form, or overruled the sheet's mark on ju
   expect tab.texts(css(".other-spellings .newer")) == ["sva", "ſva"]
 }
 
-test "such a study opens even if it now has more than 40 spellings" {
+test "a study from when ſ was s opens with more than 40 spellings, but can't be measured again" {
   others = List.filled_by(38, i => Decision { word: "f{i}", mark: :neither })
   sheet = long_s_sheet() + others.map(it => "\n{it.word},Ari,N,1400").join("")
   tab = tab_that_marked(sheet, long_s_marks + others)

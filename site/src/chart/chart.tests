@@ -158,7 +158,7 @@ test "where no quotation is drawn at the turning point, zooming in to read goes 
   expect years_shown(tab) == years
 }
 
-test "it stays at the turning point if quotations are drawn there, however many" {
+test "zooming in to read stays at the turning point if quotations are drawn there, however many" {
   set_time_limit(120s)
   plain = turning_in(1400)
   both = crowded(25, :older, "1390-1409") + crowded(25, :newer, "1390-1409")

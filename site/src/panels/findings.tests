@@ -90,7 +90,7 @@ test "writers far from a change don't hide it, or stretch it" {
   expect findings(tab)[..7] == plain_findings[..7]
 }
 
-test "nor do they hand the lead to their region" {
+test "writers far from a change don't hand the lead to their region" {
   tab = tab_with(
     as_download(turning_in(1380) + turning_in(1440, region: "South") + early_newer("South"))
   )
@@ -120,7 +120,7 @@ test "forgeries that are trusted make the first study mixed" {
   expect tab.texts(css(".headline")) == ["The evidence for maður overtaking maðr is mixed."]
 }
 
-test "a curve that rises to half and falls back for good is mixed too, whoever is left out" {
+test "a curve that rises to half and falls back for good is mixed, whoever is left out" {
   tab = tab_with(as_download(yearly(:older, "1300-1499") + crowded(2, :newer, "1350-1389")))
   expect tab.texts(css(".headline")) == ["The evidence for eg overtaking ek is mixed."]
   expect tab.texts(css("#spread-turning li span:not(.bar)"))
@@ -140,7 +140,7 @@ test "no region leads where none turns" {
   expect tab.texts(css("#lead dd")) == no_leader
 }
 
-test "nor where they all go over to the older form" {
+test "no region leads where they all go over to the older form" {
   tab = tab_with(as_download(turning_back_in(1390, "North") + turning_back_in(1400, "South")))
   expect tab.texts(css("#lead dd")) == no_leader
   expect tab.texts(css(".headline")) == ["This evidence doesn’t show eg overtaking ek."]

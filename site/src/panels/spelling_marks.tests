@@ -67,7 +67,7 @@ test "a space makes two spellings different" {
   expect headline(tab) == ["ámeðan overtook á meðan around 1400."]
 }
 
-test "so does a long s, or a sharp one" {
+test "a long s, or a sharp one, makes two spellings different" {
   (older, newer) = each(("ſem", "sem"), ("daß", "dass"))
   tab = tab_with(respelled(year => if year < 1400 { older } else { newer }))
   expect headline(tab) == ["{newer} overtook {older} around 1400."]
@@ -106,7 +106,7 @@ test "two spellings come unmarked if either has only late copies, and one mark g
   expect headline(tab) == ["eg overtook ek around 1400."]
 }
 
-test "they still come marked if each has a quotation that isn't late" {
+test "two spellings come marked if each has a quotation that isn't a late copy" {
   tab = open_tab("/")
   tab.click("Use your own")
   paste_sheet(tab, copied_late(year => year < 1400 and year % 2 == 0))

@@ -15,7 +15,7 @@ test "votes that are too close to two for the quick count are counted exactly" {
   expect not is_thin_from(Coverage(crowd(58, :older, "1001-1725"), :set_aside).gaps, 1390)
 }
 
-test "so are the votes that are left without a writer" {
+test "votes that are very close to two once a writer is left out are counted exactly" {
   ari = quote("Ari", :newer, "1400")
   expect is_thin_from(without(a_hair_under_two_votes() + [ari], "Ari"), 1390)
   expect not is_thin_from(without(a_hair_over_two_votes() + [ari], "Ari"), 1390)

@@ -32,7 +32,7 @@ test "a region can lead without a date" {
     == :led("North", 100)
 }
 
-test "none leads unless some region was seen to turn" {
+test "no region leads unless some region was seen to turn" {
   south = Turning { crossing: :not_reached(1399), is_mixed: each(false, true) }
   expect lead_between(unmixed(:before_evidence(1300)), south) == :unclear
 }

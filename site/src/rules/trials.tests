@@ -14,7 +14,7 @@ test "a well attested change survives" {
   expect trials.size == 60 and trials.all(it => it.upsets.is_empty())
 }
 
-test "a date that rests on two writers doesn't survive either" {
+test "a date that rests on two writers doesn't survive the loss of either one" {
   bridge = [quote("Ari", :older, "1415"), quote("Björn", :newer, "1416")]
   trials = trials_of(yearly(:older, "1370-1399") + yearly(:newer, "1430-1459") + bridge[..])
   expect trials.filter(it => it.upsets.has(:turning)).map(it => it.writer) == ["Ari", "Björn"]

@@ -78,7 +78,7 @@ test "quotations just inside a gap don't drag its turning point out, to be dated
     == :in_gap(1400, 1450)
 }
 
-test "nor does a prolific writer in a gap, when each quotation has a vote" {
+test "a prolific writer in a gap doesn't drag its turning point out, even with a vote for each row" {
   around = yearly(:older, "1300-1399") + yearly(:newer, "1450-1499")
   (form, date, gap) = each(
     (Form.newer, "1405", Crossing.in_gap(1400, 1450)),

@@ -24,7 +24,7 @@ test "each word for circa means the same, with or without the space" {
   expect years_of("{each("c", "c.", "ca", "ca.", "um")}{each("", " ")}1350") == "1340–1360"
 }
 
-test "any other date is refused" {
+test "a date in any form that the page doesn't know, or out of its range, is refused" {
   for typed in [
     "", "c.", "1390-10", "before 1350", "1300s", "c. 795", "c. 2101", "8th century", "22nd century",
     "22. öld", "21th century", "14st century", "14 öld", "14th", "1325-5", "1325-075", "1325-+5",

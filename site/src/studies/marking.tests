@@ -24,7 +24,7 @@ test "a side is named by the spelling that the most writers use, and not by the 
     == "ég"
 }
 
-test "a tie goes to the first in the Icelandic alphabet, whichever row is first" {
+test "a tie for a side's name goes to the first in the Icelandic alphabet, whichever row is first" {
   (first, second) = each(
     ("eg", "ég"),
     ("ek", "ég"),

@@ -280,7 +280,7 @@ test "two unnamed rows have one writer just when their shelfmarks differ only in
   expect read_study(write_study(study)) == study
 }
 
-test "a space still tells other names apart" {
+test "a space tells two writers, or two regions, apart" {
   study = read_study("{headings}ek,Jón Ari,Efri Vík,1400,\neg,JónAri,EfriVík,1400,")
   expect study.rows[0].writer != study.rows[1].writer
     and study.rows[0].region != study.rows[1].region
@@ -311,7 +311,7 @@ test "one row's mark is its spelling's, and a blank gives none" {
     == [("ek", :older), ("eg", :newer), ("e.", :neither), ("ég", none)]
 }
 
-test "another word, or a second mark, is a fault on its line" {
+test "an unknown word under “counts as”, or a spelling's second mark, is a fault on its line" {
   expect problem(with_marks([
     "1400,ek,old", ",ek,older", "1400,EK,newer", "1400,ek,older", "1400,ek,neither",
   ])).lines()
