@@ -103,7 +103,7 @@ view ZoomButtons() {
 
 fn zoom_in_to_read() {
   plot = page.rect("#plot") else panic("the chart is drawn above its buttons")
-  lens.glide_to(view_to_read(dots.all_marks, place_to_read(), lens.whole, plot.width))
+  lens.glide_to(view_to_read(dots.all_dots, place_to_read(), lens.whole, plot.width))
 }
 
 // With no turning point to go to, this goes to the median quotation, which can't be in an empty

@@ -5,17 +5,17 @@ import ../rules/quotation { Form }
 import ../sentence { Sentence }
 import ./labels
 import ./lens
-import ./marks { Weight }
+import ./placing { Weight }
 
-pub live all_marks = marks.marks(desk.quotations, desk.method, desk.analysis.country.curve)
-pub live shown_marks = marks.in_view(@all_marks, lens.shown).list()
+pub live all_dots = placing.placed_dots(desk.quotations, desk.method, desk.analysis.country.curve)
+pub live shown_dots = placing.in_view(@all_dots, lens.shown).list()
 
 pub view Dots() {
   <svg class="dots" viewBox="0 0 100 100" preserveAspectRatio="none" aria-hidden="true">
     for weight in Weight.all {
       for form in Form.all {
-        path = marks.dots(
-          @shown_marks.filter(it => it.form == form and it.weight == weight),
+        path = placing.dot_path(
+          @shown_dots.filter(it => it.form == form and it.weight == weight),
           lens.camera,
         )
         <path class="{form.name} {weight.name}" d={path}/>
@@ -28,13 +28,13 @@ pub view Dots() {
 // A ring round the chosen quotation, on a bar that spans its date.
 pub view Chosen() {
   index = desk.chosen else return
-  mark = @all_marks.first_where(it => it.index == index) else return
+  dot = @all_dots.first_where(it => it.index == index) else return
   date = (desk.quotations.get(index) else return).date(desk.method.late_copies)
-  (x, y) = mark.position(lens.camera)
+  (x, y) = dot.position(lens.camera)
   (left, right) = (lens.shown.x(F64(date.from)), lens.shown.x(F64(date.to + 1)))
 
   <div
-    class="chosen-date {mark.form.name}"
+    class="chosen-date {dot.form.name}"
     style.left="{left.round_to(2)}%"
     style.top="{y.round_to(2)}%"
     style.width="{(right - left).round_to(2)}%"
@@ -58,7 +58,7 @@ pub view Labels(on.press: Int) {
   }
 
   if @pixels_wide <= 0.0 { return }
-  for label in labels.labels(@shown_marks, lens.camera, @pixels_wide) {
+  for label in labels.labels(@shown_dots, lens.camera, @pixels_wide) {
     quotation = desk.quotations.get(label.index) else continue
     <div
       class="label {label.detail.name}"

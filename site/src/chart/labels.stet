@@ -1,6 +1,6 @@
-// What's written beside each mark. That depends only on the room in its row, so a dot becomes a
+// What's written beside each dot. That depends only on the room in its row, so a dot becomes a
 // word, and then a sentence, as the scholar zooms in.
-import ./marks { Camera, Mark, row_count }
+import ./placing { Camera, Dot, row_count }
 
 const word_pixels = 54.0
 const shortest_sentence_pixels = 170.0
@@ -8,10 +8,10 @@ const full_sentence_pixels = 420.0
 
 pub type Detail = word | sentence
 
-// A label starts at its mark and runs right for `width`, or left if it's flipped.
+// A label starts at its dot and runs right for `width`, or left if it's flipped.
 pub data Label { key index: Int, x: F64, y: F64, width: F64, is_flipped: Bool, detail: Detail }
 
-pub fn labels(shown: [Mark], camera: Camera, pixels_wide: F64) -> List<Label> {
+pub fn labels(shown: [Dot], camera: Camera, pixels_wide: F64) -> List<Label> {
   var all = List<Label>()
   if camera.closeness < 1.0 { return all }
   for row in 0..row_count {
@@ -21,11 +21,11 @@ pub fn labels(shown: [Mark], camera: Camera, pixels_wide: F64) -> List<Label> {
   all
 }
 
-fn label_row(row: [Mark], camera: Camera, pixel: F64) -> List<Label> {
+fn label_row(row: [Dot], camera: Camera, pixel: F64) -> List<Label> {
   var placed = List<Label>(), taken_until = 0.0
   full_width = full_sentence_pixels * pixel
-  for i, mark in row {
-    (x, y) = mark.position(camera)
+  for i, dot in row {
+    (x, y) = dot.position(camera)
     room_left = x - taken_until
     room_right = (row.get(i + 1).map(next => camera.viewport.x(next.year)) else 100.0) - x
     is_flipped =
@@ -36,7 +36,7 @@ fn label_row(row: [Mark], camera: Camera, pixel: F64) -> List<Label> {
 
     detail: Detail = if room < shortest_sentence_pixels * pixel { :word } else { :sentence }
     width = min(room, full_width)
-    placed.push(Label { index: mark.index, x, y, width, is_flipped, detail })
+    placed.push(Label { index: dot.index, x, y, width, is_flipped, detail })
     if not is_flipped { taken_until = x + width }
   }
 

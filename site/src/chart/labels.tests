@@ -1,10 +1,10 @@
-import ./marks { in_view }
+import ./placing { in_view }
 import ./viewport { Viewport }
 
 const whole = Viewport { from: 1200.0, to: 1600.0 }
 
-fn in_one_row(years: [F64]) -> List<Mark> {
-  List.filled_by(years.size, index => Mark {
+fn in_one_row(years: [F64]) -> List<Dot> {
+  List.filled_by(years.size, index => Dot {
     index,
     form: :newer,
     weight: :heavy,
@@ -25,10 +25,7 @@ test "dots become words, and then sentences" {
   expect details(years, 1400.0, 1410.0) == [:sentence, :sentence, :sentence]
 }
 
-test "a label stays in the chart, and covers no other label or mark" (
-  offsets: List<u8>,
-  width: u8,
-) {
+test "a label stays in the chart, and covers no other label or dot" (offsets: List<u8>, width: u8) {
   viewport = Viewport { from: 1400.0, to: 1404.0 + F64(width) / 4.0 }
   shown = in_view(in_one_row(offsets.sorted().map(it => 1400.0 + F64(it) / 4.0)), viewport).list()
   var taken_until = 0.0

@@ -1,7 +1,7 @@
 // Which years the scholar is looking at.
 import extra/gestures { Motion }
 import ../desk
-import ./marks { Camera }
+import ./placing { Camera }
 import ./viewport { Viewport }
 
 const glide_ms = 900.0

@@ -5,7 +5,7 @@ import ../rules/votes { whole }
 fn point(year: Int, percent: Int) -> Point {
   Point {
     year,
-    tally: Weights {
+    weights: Weights {
       older: 100 - percent,
       newer: percent,
       writers: 10 * whole,

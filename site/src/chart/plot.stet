@@ -5,7 +5,7 @@ import ../wording
 import ./dots { Chosen, Dots, Labels }
 import ./layers { Gaps, Share, TurningPoint }
 import ./lens
-import ./marks
+import ./placing
 import ./paths
 
 pub view Plot() {
@@ -23,8 +23,8 @@ pub view Plot() {
     label = @pressed_label.take()
     if not @pointers.lift(event) { return }
     if @taps.is_double(event) { return lens.zoom(3.0, x: across(event)) }
-    dot = marks.nearest(
-      dots.shown_marks,
+    dot = placing.nearest(
+      dots.shown_dots,
       lens.camera,
       (event.x, event.y),
       (event.width, event.height),

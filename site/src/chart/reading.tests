@@ -3,7 +3,7 @@ import ../rules/helpers { Few, Offset, quote }
 import ../rules/quotation { Form }
 import ../rules/votes { Method }
 import ./labels { labels }
-import ./marks { Camera, in_view, marks }
+import ./placing { Camera, in_view, placed_dots }
 
 type Copies = Int where 1 <= it <= 60
 
@@ -26,18 +26,18 @@ test "however quotations are dated or crowded, the view has a sentence, and no f
     })
   })
 
-  all = marks(quotations, Method {}, Curve { stretches: [], points: [] })
+  all = placed_dots(quotations, Method {}, Curve { stretches: [], points: [] })
   whole = Viewport.around(quotations, :set_aside)
   year = (1400.5 + F64(offset)).clamp(whole.from + 0.5, whole.to - 0.5)
   (there, view) = (whole.close_up(year), view_to_read(all, year, whole, F64(pixels)))
   expect sentences(all, view, whole, pixels) > 0
   if sentences(all, there, whole, pixels) > 0 { expect view == there }
   if in_view(all, there).is_empty() {
-    nearest = all.min_by(it => (it.year - year).abs().ordered_bits()) else panic("there's a mark")
+    nearest = all.min_by(it => (it.year - year).abs().ordered_bits()) else panic("there's a dot")
     expect view.from <= nearest.year < view.to
   }
 }
 
-fn sentences(all: [Mark], view: Viewport, whole: Viewport, pixels: Int) -> Int {
+fn sentences(all: [Dot], view: Viewport, whole: Viewport, pixels: Int) -> Int {
   labels(in_view(all, view), Camera(view, whole), F64(pixels)).count(it => it.detail == :sentence)
 }

@@ -50,17 +50,17 @@ pub fn weigh(ledger: Ledger, first: Int, last: Int, year: Int) -> Weights {
   around = ledger.between(max(year - gap_years / 2, first), min(year + gap_years / 2, last))
   crowd = max(around.writers, fewest_votes * whole) / millionth
   tally = ledger.between(year, year)
-  writers = divided(tally.writers, crowd)
+  writers = per_crowd(tally.writers, crowd)
   Weights {
-    older: divided(tally.older, crowd),
-    newer: divided(tally.newer, crowd),
+    older: per_crowd(tally.older, crowd),
+    newer: per_crowd(tally.newer, crowd),
     writers,
-    squared: divided(writers, crowd),
+    squared: per_crowd(writers, crowd),
   }
 }
 
 // This is long division, since the whole product would overflow, and mul_div is slow in a browser.
-fn divided(amount: Int, crowd: Int) -> Int {
+fn per_crowd(amount: Int, crowd: Int) -> Int {
   proved require crowd > 0
   claim result == amount * magnified / crowd
 

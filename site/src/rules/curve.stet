@@ -18,14 +18,14 @@ pub table Smoothing | label: Str  | reach: Int {
 // The normal deviate for a 95% interval.
 const deviate = 1.96
 
-pub data Point { year: Int, tally: Weights }
+pub data Point { year: Int, weights: Weights }
 
-pub fn Point.share(self) -> F64 { F64(@tally.newer) / F64(@tally.older + @tally.newer) }
+pub fn Point.share(self) -> F64 { F64(@weights.newer) / F64(@weights.older + @weights.newer) }
 
 // Wilson's interval. Its sample is the writers and not their quotations, so nobody can narrow it by
 // repeating themselves.
 pub fn Point.band(self) -> (F64, F64) {
-  (share, spread) = (@share(), deviate * deviate / @tally.sample())
+  (share, spread) = (@share(), deviate * deviate / @weights.sample())
   middle = (share + spread / 2.0) / (1.0 + spread)
   half = (share * (1.0 - share) * spread + spread * spread / 4.0).sqrt() / (1.0 + spread)
   (max(middle - half, 0.0), min(middle + half, 1.0))
@@ -46,7 +46,7 @@ pub spec fn are_in_order(points: [Point]) -> Bool {
 
 // Only then is a point that's at one level at every lower one too.
 pub spec fn are_never_negative(points: [Point]) -> Bool {
-  every point in points { point.tally.older >= 0 and point.tally.newer >= 0 }
+  every point in points { point.weights.older >= 0 and point.weights.newer >= 0 }
 }
 
 // The weights of the years `from..end`, when those from `first` to `last` are taken in.
@@ -127,7 +127,7 @@ pub spec fn Point.is_on(self, stretch: Span, ledger: Ledger, reach: Int) -> Bool
 
 spec fn Point.is_tapered(self, stretch: Span, ledger: Ledger, margin: Int, reach: Int) -> Bool {
   stretch.from <= @year <= stretch.to and every part: Part {
-    @tally.get(part) == tapered(ledger, stretch, margin, reach, @year, part)
+    @weights.get(part) == tapered(ledger, stretch, margin, reach, @year, part)
   }
 }
 
@@ -249,7 +249,7 @@ fn taper(ledger: Ledger, stretch: Span, margin: Int, reach: Int) -> List<Point> 
     proof three_lookups_give_the_taper(ledger, stretch, margin, reach, start, stretch.from + i)
     later = sums[i + 2 * reach].minus(sums[i + reach])
     earlier = sums[i + reach].minus(sums[i])
-    Point { year: stretch.from + i, tally: later.minus(earlier).divided_by(reach) }
+    Point { year: stretch.from + i, weights: later.minus(earlier).divided_by(reach) }
   })
 }
 

@@ -42,7 +42,7 @@ test "nearer years count for more" {
   curve = curve_of(turning_in(1400))
   expect share_at(curve, 1399).is_near(435.0 / 900.0, 0.000_001)
   expect share_at(curve, 1370) == 0.0 and share_at(curve, 1371) > 0.0
-  expect curve.at(1399)?.tally.sample() == 30.0
+  expect curve.at(1399)?.weights.sample() == 30.0
 }
 
 test "each smoothing reaches as far as its label says" {
@@ -61,7 +61,7 @@ test "the band is Wilson's interval for the number of writers" {
   // Tables give 0.108 to 0.603 for 3 out of 10.
   point = Point {
     year: 1400,
-    tally: Weights { older: 700, newer: 300, writers: 10 * whole, squared: 10 * whole },
+    weights: Weights { older: 700, newer: 300, writers: 10 * whole, squared: 10 * whole },
   }
 
   (low, high) = point.band()
@@ -144,7 +144,7 @@ fn expect_plain_points(quotations: [Quotation], method: Method, smoothing: Smoot
     expect curve.points_in(stretch).map(it => it.year) == plain.map(it => it.year)
     for i, point in curve.points_in(stretch) {
       expect point.share().is_near(plain[i].share, 0.000_001)
-      expect (point.tally.sample() / plain[i].sample).is_near(1.0, 0.000_1)
+      expect (point.weights.sample() / plain[i].sample).is_near(1.0, 0.000_1)
       (low, high) = point.band()
       expect low - 0.000_001 <= point.share() <= high + 0.000_001
     }

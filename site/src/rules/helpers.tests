@@ -140,7 +140,7 @@ pub fn points_of(quotations: [Quotation], smoothing: Smoothing = :medium) -> Lis
 pub fn with_shares(percents: [Int]) -> List<Point> {
   List.filled_by(percents.size, i => Point {
     year: 1400 + i,
-    tally: Weights {
+    weights: Weights {
       older: 100 - percents[i],
       newer: percents[i],
       writers: 100 * whole,

@@ -13,8 +13,8 @@ pub const dated_levels: List<Percent> = [start_level, 50, end_level]
 pub fn excess(point: Point, level: Percent) -> Int {
   claim result == weight_above(point, level)
 
-  total = point.tally.older + point.tally.newer
-  100 * point.tally.newer - level * total + total / 2_000
+  total = point.weights.older + point.weights.newer
+  100 * point.weights.newer - level * total + total / 2_000
 }
 
 pub fn rises_at(points: [Point], level: Percent, i: Int) -> Bool {
@@ -31,7 +31,7 @@ pub fn rises_at(points: [Point], level: Percent, i: Int) -> Bool {
 pub spec fn is_at_least(point: Point, level: Percent) -> Bool { weight_above(point, level) >= 0 }
 
 pub spec fn weight_above(point: Point, level: Percent) -> Int {
-  surplus(point.tally.older, point.tally.newer, level)
+  surplus(point.weights.older, point.weights.newer, level)
 }
 
 pub spec fn surplus(older: Int, newer: Int, level: Percent) -> Int {

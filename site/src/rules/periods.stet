@@ -78,19 +78,23 @@ fn vote_between(own: [Quotation], form: Form, method: Method, from: Int, to: Int
     if it.form == form { part_between(it.date(method.late_copies), form, from, to) } else { 0 }
   })
 
-  if method.weighting == :by_quotation { total } else { divided(total, own.size, form) }
+  if method.weighting == :by_quotation {
+    total
+  } else {
+    quotient_favoring_newer(total, own.size, form)
+  }
 }
 
 fn part_between(date: Span, form: Form, from: Int, to: Int) -> Int {
   claim result == fine_part(date, form, from, to)
 
   years = min(date.to, to) - max(date.from, from) + 1
-  if years <= 0 { 0 } else { divided(fine * years, date.length(), form) }
+  if years <= 0 { 0 } else { quotient_favoring_newer(fine * years, date.length(), form) }
 }
 
 // The newer form is rounded up and the older down, so that a share of exactly 12½% can't come out a
 // hair under, and be shown as 12%. The ledger's running totals can err either way.
-fn divided(amount: Int, among: Int, form: Form) -> Int {
+fn quotient_favoring_newer(amount: Int, among: Int, form: Form) -> Int {
   if form == :newer { amount.ceil_div(among) } else { amount / among }
 }
 

@@ -30,7 +30,7 @@ test "writers who use both forms equally get no turning point, however loosely t
 }
 
 test "a thousandth of a percent short of half isn't half" {
-  short = Point { year: 1400, tally: Weights { older: 50_001, newer: 49_999 } }
+  short = Point { year: 1400, weights: Weights { older: 50_001, newer: 49_999 } }
   expect turning_point([short]) == unmixed(:not_reached(1400))
 }
 

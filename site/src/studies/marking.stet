@@ -41,8 +41,9 @@ fn has_votes(sheet: Sheet, spelling: Spelling) -> Bool {
 }
 
 // The form whose votes fall later on average. Going by votes keeps a prolific writer or a late copy
-// from turning the change round. If the votes can't say, it's the later in the alphabet, so that it
-// never depends on which row comes first.
+// from turning the change round. If the votes can't say, it's the later by character codes, so that
+// it never depends on which row comes first. That's not the alphabet that `side_name` goes by,
+// since here "ég" comes after "jeg". A long s is taken as an s, unless that's all the difference.
 fn likely_newer(rows: [Row], a: Str, b: Str) -> Text {
   is_in_order = (name_key(a), spelling_key(a)) < (name_key(b), spelling_key(b))
   (older, newer) = if is_in_order { (a, b) } else { (b, a) }

@@ -274,7 +274,7 @@ pub proof fn no_point_is_negative(curve: Curve, ledger: Ledger, gaps: Gaps, smoo
   prove every point in curve.points {
     every stretch in curve.stretches {
       not point.is_on(stretch, ledger, smoothing.reach)
-        or (point.tally.get(:older) >= 0 and point.tally.get(:newer) >= 0)
+        or (point.weights.get(:older) >= 0 and point.weights.get(:newer) >= 0)
     }
   } by {
     spec margin = margin_of(ledger, stretch, smoothing.reach)

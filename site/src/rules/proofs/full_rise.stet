@@ -25,7 +25,7 @@ pub proof fn a_full_rise_holds_a_clean_one(points: [Point], level: Percent, firs
 }
 
 proof fn a_lower_level_is_reached_first(point: Point, low: Percent, high: Percent) {
-  require point.tally.older >= 0, point.tally.newer >= 0
+  require point.weights.older >= 0, point.weights.newer >= 0
 
   claim if low <= high and is_at_least(point, high) { is_at_least(point, low) }
 }

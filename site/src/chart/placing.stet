@@ -10,11 +10,11 @@ import ./viewport { Viewport }
 pub const row_count = 18
 const reach_pixels = 14.0
 
-// The marks in the top and bottom rows are at least this far apart, so that even the most crowded
+// The dots in the top and bottom rows are at least this far apart, so that even the most crowded
 // years have room for a few sentences.
 const outer_row_years = 6.0
 
-// Marks begin to settle into rows at a view this wide, and have settled at this part of that.
+// Dots begin to settle into rows at a view this wide, and have settled at this part of that.
 const scattered_years = 260.0
 const settled_part = 0.42
 
@@ -22,10 +22,10 @@ const settled_part = 0.42
 pub type Weight = set_aside | slight | middling | heavy
 
 // `index` is the quotation's position in its list.
-pub data Mark { index: Int, form: Form, weight: Weight, year: F64, scattered_y: F64, row: Int = 0 }
+pub data Dot { index: Int, form: Form, weight: Weight, year: F64, scattered_y: F64, row: Int = 0 }
 
 // There's one for each quotation, in order of year.
-pub fn marks(quotations: [Quotation], method: Method, curve: Curve) -> List<Mark> {
+pub fn placed_dots(quotations: [Quotation], method: Method, curve: Curve) -> List<Dot> {
   counted = quotations.filter(it => it.is_counted(method.late_copies)).group_by(it => it.writer)
   var all = List.filled_by(quotations.size, index => {
     quotation = quotations[index]
@@ -33,7 +33,7 @@ pub fn marks(quotations: [Quotation], method: Method, curve: Curve) -> List<Mark
 
     // Quotations with the same date are nudged apart, within their year.
     year = quotation.date(method.late_copies).middle() + 0.9 * (rng.float() - 0.5)
-    Mark {
+    Dot {
       index,
       form: quotation.form,
       weight: weight(quotation, method, counted.get(quotation.writer)?.size else 0),
@@ -65,9 +65,9 @@ fn scatter(form: Form, share: F64, fraction: F64) -> F64 {
   paths.y(bottom + (top - bottom) * fraction)
 }
 
-// The older form gets the upper rows, as many as its part of the marks nearby. Each mark takes one
+// The older form gets the upper rows, as many as its part of the dots nearby. Each dot takes one
 // of its form's rows that has long been free, which leaves the most room for labels.
-fn assign_rows(edit all: List<Mark>) {
+fn assign_rows(edit all: List<Dot>) {
   var last_used = List.filled(row_count, -row_count)
   for i in 0..all.size {
     nearby = all[max(i - row_count, 0)..min(i + row_count, all.size)]
@@ -80,14 +80,14 @@ fn assign_rows(edit all: List<Mark>) {
         or all[i].year - all[last_used[it]].year >= outer_row_years
     })
 
-    // Without the small shuffle, the marks would line up in stripes.
+    // Without the small shuffle, the dots would line up in stripes.
     row = rows.min_by(it => last_used[it] + (it * 7 + i * 3) % 5) else panic("each form has rows")
     all[i].row = row
     last_used[row] = i
   }
 }
 
-pub fn in_view(all: [Mark], viewport: Viewport) -> [Mark] {
+pub fn in_view(all: [Dot], viewport: Viewport) -> [Dot] {
   all[
     all.partition_point(it => it.year < viewport.from)..all.partition_point(
       it => it.year < viewport.to
@@ -95,7 +95,7 @@ pub fn in_view(all: [Mark], viewport: Viewport) -> [Mark] {
   ]
 }
 
-// `closeness` runs from 0, where the marks are scattered, to 1, where they're in rows.
+// `closeness` runs from 0, where the dots are scattered, to 1, where they're in rows.
 pub data Camera { viewport: Viewport, closeness: F64 }
 
 // However few years a study covers, a view of them all is left to the curve.
@@ -105,28 +105,28 @@ pub fn Camera.new(viewport: Viewport, whole: Viewport) -> Camera {
 }
 
 // The top and the bottom of the chart are left clear for the readout and the turning point.
-pub fn Mark.position(self, camera: Camera) -> (F64, F64) {
+pub fn Dot.position(self, camera: Camera) -> (F64, F64) {
   row_y = 7.0 + 85.0 * F64(@row) / F64(row_count - 1)
   (camera.viewport.x(@year), @scattered_y + (row_y - @scattered_y) * camera.closeness)
 }
 
-// The mark that a click at this pixel means, on a chart of this size.
-pub fn nearest(shown: [Mark], camera: Camera, pixel: (F64, F64), size: (F64, F64)) -> Int? {
+// The dot that a click at this pixel means, on a chart of this size.
+pub fn nearest(shown: [Dot], camera: Camera, pixel: (F64, F64), size: (F64, F64)) -> Int? {
   var best: Int? = none, best_distance = reach_pixels
-  for mark in shown {
-    (x, y) = mark.position(camera)
+  for dot in shown {
+    (x, y) = dot.position(camera)
     distance = (x * size.0 / 100.0 - pixel.0).hypot(y * size.1 / 100.0 - pixel.1)
-    if distance < best_distance { (best, best_distance) = (mark.index, distance) }
+    if distance < best_distance { (best, best_distance) = (dot.index, distance) }
   }
 
   best
 }
 
 // A path of lines with no length, whose round ends are drawn as dots.
-pub fn dots(some_marks: [Mark], camera: Camera) -> Text {
+pub fn dot_path(some_dots: [Dot], camera: Camera) -> Text {
   var path = ""
-  for mark in some_marks {
-    (x, y) = mark.position(camera)
+  for dot in some_dots {
+    (x, y) = dot.position(camera)
     path.add("M{x.to_fixed(2)},{y.to_fixed(2)}h0")
   }
 
