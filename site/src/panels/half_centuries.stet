@@ -1,11 +1,11 @@
 // The table of periods that a paper prints beside its chart.
 import browser
-import csv
 import fields
 import icons { Icon }
 import extra/data_table { Query }
 import ../desk
 import ../rules/periods { Period, Periods }
+import ../studies/lines { write_lines }
 import ../wording
 
 data PeriodRow { period: Text, older: Text, newer: Text, share: Text }
@@ -44,12 +44,8 @@ view PeriodTable(periods: Periods) {
   live table = data_table.table(@rows, row => row.period, @columns, Query { page_size: 50 })
 
   fn download() {
-    var writer = csv.Writer.for_people(',')
-    writer.write_row(@columns.map(it => it.label))
-    for row in @rows { writer.write_row(@table.cell_texts(row, @columns)) }
-
-    // Excel needs this mark to know that the file is UTF-8.
-    text = "\u{feff}{writer.take_text()}"
+    headings: List<Text> = @columns.map(it => it.label)
+    text = write_lines([headings] + @rows.map(row => @table.cell_texts(row, @columns)))
     Files.download(File([text], "{desk.study.older}-{desk.study.newer}-by-half-century.csv"))
   }
 

@@ -1,3 +1,4 @@
+import csv
 import test_tabs { BrowserTab, css, open_tab, wait }
 import ../rules/helpers { yearly }
 import ./pasting {

@@ -31,7 +31,6 @@ pub spec fn Quotation.allows(self, year: Int) -> Bool { @composed.from <= year <
 pub fn Quotation.is_original(self) -> Bool { @copied == @composed }
 
 pub fn Quotation.is_late_copy(self) -> Bool {
-  claim if @copied.from - @composed.to > 50 { result }
   claim result == (@copied != @composed and @copied.to - @composed.from > 50)
 
   is_copied_late(@composed, @copied)

@@ -34,11 +34,17 @@ pub fn Span.text(self) -> Text {
   if @from == @to { "{@from}" } else { "{@from}–{@to}" }
 }
 
-// Reads "1350", or "1325-1375" with a hyphen or a dash.
+// Reads "1350", or "1325-1375".
 pub fn Span.read(text: Str) -> Span? {
+  (from, to) = range_ends(text) else (text.trim(), text.trim())
+  Span.of(try from.to_int(), try to.to_int())
+}
+
+// What's on each side of the first hyphen or dash, if there is one.
+pub fn range_ends(text: Str) -> (Text, Text)? {
   plain = text.replace("–", "-").replace("—", "-")
   (from, to) = plain.cut('-')
-  Span.of(try from.trim().to_int(), try (to else from).trim().to_int())
+  (from.trim(), (try to).trim())
 }
 
 expect Span.read("1350") == Span { from: 1350, to: 1350 }

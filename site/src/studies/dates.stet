@@ -1,6 +1,6 @@
 // Dates as a catalogue gives them, such as "c. 1350", "1325-75" or "14th century".
 import unicode
-import ../rules/years { Span, first_year, last_year }
+import ../rules/years { Span, first_year, last_year, range_ends }
 import ./names { tidied }
 
 pub const circa_years = 10
@@ -24,10 +24,9 @@ fn worded_years(text: Str) -> Span? {
 }
 
 fn range(text: Str) -> Span? {
-  plain = text.replace("–", "-").replace("—", "-")
-  (start, some(end)) = plain.cut('-') else return none
-  (from, to) = (try start.trim().parse_digits(10), try end.trim().parse_digits(10))
-  if end.trim().size == 2 { short_range(from, to) } else { Span.of(from, to) }
+  (start, end) = try range_ends(text)
+  (from, to) = (try start.parse_digits(10), try end.parse_digits(10))
+  if end.size == 2 { short_range(from, to) } else { Span.of(from, to) }
 }
 
 fn century_named(text: Str) -> Int? {

@@ -1,4 +1,4 @@
-// Splits a sheet into rows of cells. It reads on after a row that isn't well-formed CSV.
+// Splits CSV into rows of cells, and joins them again. It reads on after a row that's malformed.
 import csv
 
 // `number` is the line on which the row starts. A row that has a fault has no cells.
@@ -40,4 +40,13 @@ pub fn read_lines(text: Str, most: Int) -> List<Line> {
   }
 
   lines
+}
+
+// A file for a spreadsheet, in which no cell can run as a formula.
+pub fn write_lines(rows: [List<Text>]) -> Text {
+  var writer = csv.Writer.for_people(',')
+  for row in rows { writer.write_row(row) }
+
+  // Excel needs this byte order mark to know that the file is UTF-8.
+  "\u{feff}{writer.take_text()}"
 }

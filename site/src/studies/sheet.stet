@@ -1,10 +1,10 @@
 // Reads and writes a study as CSV, with a row for each quotation.
 import csv
 import unicode
-import ../rules/quotation { most_quotations }
+import ../rules/quotation { Quotation, most_quotations }
 import ../rules/years { first_year, last_year }
 import ./dates { Date }
-import ./lines { Line, read_lines }
+import ./lines { Line, read_lines, write_lines }
 import ./names { Name, NameReader, anonymous, name_key, tidied }
 import ./rows { Row, region_count, writer_count }
 import ./spellings { Mark, Spelling, most_spellings, spellings_in }
@@ -190,23 +190,20 @@ fn too_many(limit: Int, things: Str) -> Problem {
 }
 
 pub fn write_study(study: Study) -> Text {
-  var writer = csv.Writer.for_people(',')
-  writer.write_row(required_columns + optional_columns)
-  for it in study.rows {
-    copied = if it.is_original() { "" } else { it.copied.text() }
-    writer.write_row([
-      it.spelling,
-      if it.writer == anonymous(it.manuscript) { "" } else { it.writer },
-      it.region else "",
-      it.composed_wording else it.composed.text(),
-      it.copied_wording else copied,
-      it.text,
-      it.translation,
-      it.manuscript else "",
-      study.mark(it).name,
-    ])
-  }
+  write_lines([required_columns + optional_columns] + study.rows.map(it => cells_of(it, study)))
+}
 
-  // Excel needs this mark to know that the file is UTF-8.
-  "\u{feff}{writer.take_text()}"
+fn cells_of(row: Quotation, study: Study) -> List<Text> {
+  copied = if row.is_original() { "" } else { row.copied.text() }
+  [
+    row.spelling,
+    if row.writer == anonymous(row.manuscript) { "" } else { row.writer },
+    row.region else "",
+    row.composed_wording else row.composed.text(),
+    row.copied_wording else copied,
+    row.text,
+    row.translation,
+    row.manuscript else "",
+    study.mark(row).name,
+  ]
 }

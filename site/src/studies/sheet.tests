@@ -1,5 +1,4 @@
 import ../rules/helpers { Few, copied_in, quote }
-import ../rules/quotation { Quotation }
 import ./decisions { Decision }
 import ./marking { marked, study_of }
 import ./samples { Sample }
