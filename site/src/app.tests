@@ -1,4 +1,5 @@
 import test_tabs { css, open_tab }
+import ./panels/pasting { findings, tab_with }
 
 with test_tabs
 
@@ -78,4 +79,16 @@ test "the explanation and the dialog both give the limit on anonymous scribes" {
   for part in [".explanation", ".sheet-rules"] {
     expect tab.has_text(css(part), "anonymous scribe of two manuscripts has two votes.")
   }
+}
+
+const readme: Str = embed "../../README.md"
+
+test "the README's sheet can be pasted as shown, and gives what the README says" {
+  tab = tab_with(readme.split_text("```").list()[1].trim_prefix("csv\n"))
+  headline = tab.texts(css(".headline"))[0]
+  expect headline == "eg overtook ek around 1401." and readme.contains("\n> {headline}\n")
+  expect findings(tab)[1] == "The band is too wide to rule out any year."
+  expect findings(tab)[4] == "No clear leader"
+  expect findings(tab)[6..]
+    == ["It’s fragile", "Leaving out any of 4 writers changes the duration."]
 }

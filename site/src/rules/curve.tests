@@ -68,7 +68,7 @@ test "the band is Wilson's interval for the number of writers" {
   expect (low.to_fixed(3), high.to_fixed(3)) == ("0.108", "0.603")
 }
 
-// The rest is a slow, plain version of README.md's table, in fractions of a vote.
+// The rest is a slow, plain version of README.md's rules, in fractions of a vote.
 
 data Votes { older: F64 = 0.0, newer: F64 = 0.0, writers: F64 = 0.0 }
 
