@@ -17,8 +17,8 @@ The page is written in Stet, whose pages are experimental, and it has only been 
 
 It starts with three studies. Icelandic really went through these changes, but the quotations,
 writers and dates are invented, and no speaker has checked the sentences. In *maðr → maður*, an
-abbot and some late copies fool a naive count. *ek → eg* turns in a gap in the evidence, and in *vér
-→ við* the leading region rests on one writer.
+abbot and some late copies fool a naive count. *ek → eg* turns in a gap in the evidence, and in
+*vér → við* the leading region rests on one writer.
 
 ## Dating a change from your own quotations
 

@@ -23,7 +23,8 @@ pub fn from_before_marks(text: Str, newer: Str) -> (Sheet, List<Spelling>)? {
 }
 
 // The page once compared spellings as it does names, so one that it kept, such as "ſva", may now be
-// several. Only then does a kept study have a spelling with no mark of its own.
+// several, and `read_kept_sheet` lets those pass the limit. Only such a study has a spelling with
+// no mark of its own.
 pub fn is_from_when_long_s_was_s(sheet: Sheet, marks: [Decision]) -> Bool {
   sheet.spellings.any(it => decision_on(it, marks) is none)
 }
