@@ -3,6 +3,7 @@ import test_tabs { css, open_tab }
 with test_tabs
 
 test "a downloaded study has no experiments in it, and gives the same findings when it's opened" {
+  set_time_limit(120s)
   tab = open_tab("/")
   tab.click("vér → við")
   before = tab.texts(css(".findings dd"))

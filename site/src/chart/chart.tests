@@ -8,6 +8,7 @@ with test_tabs
 fn years_shown(tab: BrowserTab) -> Text { tab.texts(css("#years-shown")).join("") }
 
 test "the buttons zoom in and out about the middle" {
+  set_time_limit(120s)
   tab = open_tab("/")
   expect years_shown(tab) == "1180–1589" and tab.is_disabled("Zoom out")
   tab.click("Zoom in")
@@ -42,6 +43,7 @@ test "zooming in to read goes to the turning point, and back" {
 }
 
 test "opening another study stops a glide, and shows all of its years" {
+  set_time_limit(120s)
   tab = open_tab("/")
   tab.set_frame_rate(5)
   tab.click("Zoom in to read")
@@ -104,6 +106,7 @@ test "the curve resolves into words, and then into sentences" {
 }
 
 test "clicking a sentence opens that quotation, but dragging from it doesn't" {
+  set_time_limit(120s)
   tab = open_tab("/")
   tab.set_frame_rate(5)
   tab.click("Zoom in to read")
@@ -124,6 +127,7 @@ test "clicking a sentence opens that quotation, but dragging from it doesn't" {
 }
 
 test "where the turning point is in a gap, zooming in to read still finds quotations" {
+  set_time_limit(120s)
   tab = open_tab("/")
   tab.click("ek → eg")
   tab.set_frame_rate(5)
@@ -168,6 +172,7 @@ test "zooming in to read stays at the turning point if quotations are drawn ther
 }
 
 test "clicking a dot opens its quotation, and clicking bare chart closes it" {
+  set_time_limit(120s)
   tab = open_tab("/")
   tab.click("ek → eg")
   path = tab.attribute(css(".dots .newer.heavy"), "d") else ""

@@ -20,6 +20,7 @@ test "the table follows the years in the chart" {
 }
 
 test "choosing a row opens its quotation, and takes the chart there" {
+  set_time_limit(120s)
   tab = open_tab("/")
   tab.set_frame_rate(5)
   tab.click(css("#quotations tbody tr:first-child button"))

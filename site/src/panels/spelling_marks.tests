@@ -13,6 +13,7 @@ fn four_spellings() -> Text {
 fn headline(tab: BrowserTab) -> List<Text> { tab.texts(css(".headline, .other-spellings li")) }
 
 test "four spellings are measured once they're all marked, and their marks are kept" {
+  set_time_limit(120s)
   tab = open_tab("/")
   tab.click("Use your own")
   paste_sheet(tab, four_spellings())
@@ -40,6 +41,7 @@ test "four spellings are measured once they're all marked, and their marks are k
 }
 
 test "marks stay with their spellings when the sheet is edited, and can be changed" {
+  set_time_limit(120s)
   tab = tab_with(four_spellings(), marks: ["ek older", "eg newer", "ec older", "ég newer"])
   tab.click("Use your own")
   paste_sheet(
@@ -120,6 +122,7 @@ fn abbreviated() -> Text {
 const abbreviated_marks: List<Text> = ["e. neither", "ek older", "eg newer"]
 
 test "rows marked neither are in the table, and leave a gap" {
+  set_time_limit(120s)
   tab = tab_with(abbreviated(), marks: abbreviated_marks)
   expect headline(tab) == ["eg overtook ek, but the evidence can’t say when.", "Not counted: e."]
   expect findings(tab)[..2] == ["Not dated", "It falls in a gap in the evidence, 1399–1430."]

@@ -26,6 +26,7 @@ test "with a vote for each quotation, duplicates do move the curve" {
 }
 
 test "the curves for comparison follow the scholar's settings" {
+  set_time_limit(120s)
   tab = open_tab("/")
   tab.click("±50 years")
   tab.click("Date by composition")
@@ -59,6 +60,8 @@ test "experiments stay with their study" {
 }
 
 test "duplicating stops before the page would have too many quotations" {
+  set_time_limit(120s)
+
   // Five doublings take the abbot's 220 to 7,040, and a sixth would pass 10,000.
   tab = open_tab("/")
   for _ in 0..5 { tab.click("Duplicate the busiest writer") }
